@@ -1,0 +1,13 @@
+# Notes
+
+## Open questions
+- **What is an identifier?** SPEC.md doesn't say. It's any `u64` here, 0 and the largest included. An app whose keys are texts or UUIDs has to number them first.
+- **What about two identical lists that hold a duplicate?** SPEC.md says both that duplicates are refused and that identical lists give no steps. They're refused, so that a bad list is found the first time it's seen.
+
+## Rules that must always hold
+1. If I apply the steps to my old list, in order, I get exactly my new list.
+2. No shorter list of single-item steps would do it.
+3. No item is in more than one step, so it moves at most once, and an item that's in both lists is never removed and inserted again.
+4. A list that has an identifier twice is refused, and good lists are never refused if the workspace is as large as I was told.
+5. Identical lists give no steps.
+6. A million rows need no memory but the workspace that I supply, and what was in it before doesn't matter.
