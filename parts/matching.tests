@@ -1,0 +1,30 @@
+fn sources_of(old_ids: [u64], new_ids: [u64]) -> List<u32> {
+  var workspace = List.filled(workspace_size(u32(max(old_ids.size, new_ids.size))), u32(7))
+  find_sources(old_ids, new_ids, edit workspace)
+  copy workspace[..new_ids.size]
+}
+
+expect sources_of([30, 10, 20], [20, 40, 30]) == [2, absent, 0]
+expect sources_of([], [5]) == [absent]
+expect sources_of([5], []) == []
+
+test "identifiers that differ in only one bit don't match" {
+  id = each(u64(0), u64.max_value())
+  other = id ^ (u64(1) << each(0..64))
+  expect sources_of([id], [other, id]) == [absent, 0]
+}
+
+test "it agrees with a search of the old list" (old_bytes: List<u8>, new_bytes: List<u8>) {
+  old_ids = Set.of(old_bytes).keys().map(byte => u64(byte))
+  new_ids = Set.of(new_bytes).keys().map(byte => u64(byte))
+  expected = new_ids.map(id => old_ids.find(id).map(row => u32(row)) else absent)
+  expect sources_of(old_ids, new_ids) == expected
+}
+
+test "the smallest duplicate is named, and the old list's comes first" {
+  expect sources_of([9, 4, 9, 4], [1, 1]) fails :in_old(4)
+  expect sources_of([9, 4], [9, 8, 9, 8]) fails :in_new(8)
+  expect sources_of([0, 0], []) fails :in_old(0)
+  expect "{Duplicate.in_old(4)}" == "identifier 4 is in the old list more than once"
+  expect "{Duplicate.in_new(8)}" == "identifier 8 is in the new list more than once"
+}
