@@ -1,0 +1,147 @@
+// Holds the package to the rules in NOTES.md, using plain versions that share no code with it.
+import random
+import reorder { Step }
+
+fn steps_between(old_ids: [u64], new_ids: [u64]) -> List<Step> {
+  size = reorder.workspace_size(max(old_ids.size, new_ids.size))
+  var workspace = List.filled_by(size, i => u32.wrap(-1 - i % 3))
+  reorder.list_steps(old_ids, new_ids, edit workspace)
+}
+
+// Applies the steps, and expects that each names the row at its position, and no row twice.
+fn replay(old_ids: [u64], steps: [Step]) -> List<u64> {
+  var ids = copy old_ids, touched = Set<u64>()
+  for step in steps {
+    :remove(id, _) | :move(id, _, _) | :insert(id, _) = step
+    expect not touched.has(id)
+    touched.add(id)
+
+    if step is :remove(_, at) | :move(_, at, _) { expect ids.remove(at) == id }
+    if step is :insert(_, at) | :move(_, _, at) { ids.insert(at, id) }
+  }
+
+  ids
+}
+
+// Every row that's in either list takes a step, apart from a longest common subsequence.
+fn fewest_steps(old_ids: [u64], new_ids: [u64]) -> Int {
+  var longest = List.filled(new_ids.size + 1, 0)
+  for old_id in old_ids {
+    previous = copy longest
+    for i, new_id in new_ids {
+      longest[i + 1] = if old_id == new_id {
+        previous[i] + 1
+      } else {
+        max(longest[i], previous[i + 1])
+      }
+    }
+  }
+
+  Set.of(old_ids + new_ids).size - longest[new_ids.size]
+}
+
+fn expect_rules(old_ids: [u64], new_ids: [u64]) {
+  if Set.of(old_ids).size < old_ids.size {
+    expect steps_between(old_ids, new_ids) fails :in_old(id) and old_ids.count(x => x == id) > 1
+  } else if Set.of(new_ids).size < new_ids.size {
+    expect steps_between(old_ids, new_ids) fails :in_new(id) and new_ids.count(x => x == id) > 1
+  } else {
+    steps = steps_between(old_ids, new_ids)
+    expect replay(old_ids, steps) == new_ids
+    expect steps.size == fewest_steps(old_ids, new_ids)
+    expect steps.is_sorted_by(step => match step {
+      :remove(..) => 0
+      :move(..) => 1
+      :insert(..) => 2
+    })
+  }
+}
+
+// Searches breadth first through every possible step, to find how far each list of the identifiers
+// below `limit` is from `start`. Unlike fewest_steps, this relies on no theorem.
+fn distances(start: [u64], limit: u64) -> Map<List<u64>, Int> {
+  var found = Map.of_pairs([(copy start, 0)]), queue: List<List<u64>> = [copy start], next = 0
+  while next < queue.size {
+    ids = copy queue[next]
+    next += 1
+    for id in 0..limit {
+      without = ids.filter(other => other != id)
+      neighbors = List.filled_by(without.size + 1, at => without[..at] + [id] + without[at..])
+      for neighbor in neighbors + [without] {
+        if found.has(neighbor) { continue }
+        found[neighbor] = found[ids] + 1
+        queue.push(neighbor)
+      }
+    }
+  }
+
+  found
+}
+
+test "no search finds a shorter way, between lists of up to six identifiers" {
+  all_ids: List<u64> = [3, 0, 5, 1, 4, 2]
+  old_ids = all_ids[..each(0..=6)]
+  reached = distances(old_ids, 6)
+  expect reached.size == 1957
+
+  for new_ids, distance in reached {
+    steps = steps_between(old_ids, new_ids)
+    expect steps.size == distance and replay(old_ids, steps) == new_ids
+  }
+}
+
+test "every pair of short lists of three identifiers, with duplicates or without" {
+  var lists: List<List<u64>> = [[]]
+  for shorter in 0..40 {
+    for id in [u64(0), 1 << 32, u64.max_value()] { lists.push(lists[shorter] + [id]) }
+  }
+
+  for old_ids in lists {
+    for new_ids in lists { expect_rules(old_ids, new_ids) }
+  }
+}
+
+test "any two lists" (old_ids: List<u64>, new_ids: List<u64>) { expect_rules(old_ids, new_ids) }
+
+test "identical lists give no steps" (ids: Set<u64>) {
+  expect steps_between(ids.keys(), ids.keys()) == []
+}
+
+type Edit = shuffle | reverse | rotate | sort | cut | add | thin_out | swap_ends | repeat_one
+
+fn apply_edit(edit ids: List<u64>, change: Edit, edit rng: random.Rng) {
+  start = rng.between(0, ids.size)
+  end = rng.between(start, ids.size)
+  match change {
+    :shuffle => rng.shuffle(edit ids[start..end])
+    :reverse => ids[start..end].reverse()
+    :rotate => ids[start..end].rotate_left(rng.between(0, end - start))
+    :sort => ids[start..end].sort()
+    :cut => ids.remove_range(start, end)
+    :add => for _ in 0..rng.below(40) { ids.insert(rng.between(start, end), rng.next()) }
+    :thin_out => ids.retain(_ => rng.chance(0.9))
+    :swap_ends => if start < end { ids.swap(start, end - 1) }
+    :repeat_one => if start < end and rng.chance(0.3) { ids.insert(end, ids[start]) }
+  }
+}
+
+test "a longer list and an edited copy of it" (seed: u32, edits: List<Edit>) {
+  var rng = random.new(seed)
+  shift = rng.below(56)
+  old_ids = Set.of(List.filled_by(rng.below(700), _ => rng.next() >> shift)).keys()
+  var new_ids = copy old_ids
+  for change in edits { apply_edit(edit new_ids, change, edit rng) }
+
+  expect_rules(old_ids, new_ids)
+  expect_rules(new_ids, old_ids)
+}
+
+test "a workspace can be used again, after a larger job or a refusal" (seed: u32) {
+  var rng = random.new(seed), workspace = List.filled(reorder.workspace_size(100), u32(0))
+  for size in [100, 3, 60, 0, 99] {
+    old_ids = List.filled_by(size, _ => rng.next())
+    new_ids = rng.sample(old_ids, size - size / 4)
+    expect reorder.list_steps(old_ids, new_ids, edit workspace) == steps_between(old_ids, new_ids)
+    expect reorder.list_steps(old_ids, [8, 8], edit workspace) fails :in_new(8)
+  }
+}
