@@ -1,0 +1,102 @@
+// Plans a million rows in one workspace, replays the steps, and checks that they're the fewest.
+import reorder
+
+import ../bench/loads { Change, Ids }
+
+const rows = 1_000_000
+const block_size = 4096
+
+data Broken { rule: Text }
+
+fn check_that(holds: Bool, rule: Str) {
+  if not holds { fail Broken { rule } }
+}
+
+// A list that's kept in pieces, since a million insertions into a plain one would take minutes.
+type Blocks { blocks: List<List<u64>> }
+
+fn Blocks.remove(edit self, position: Int) -> u64 {
+  var at = position, number = 0
+  while at >= @blocks[number].size {
+    at -= @blocks[number].size
+    number += 1
+  }
+
+  @blocks[number].remove(at)
+}
+
+fn Blocks.insert(edit self, position: Int, id: u64) {
+  var at = position, number = 0
+  while at > @blocks[number].size {
+    at -= @blocks[number].size
+    number += 1
+  }
+
+  @blocks[number].insert(at, id)
+  if @blocks[number].size > 2 * block_size {
+    back = @blocks[number].split_off(block_size)
+    @blocks.insert(number + 1, back)
+  }
+}
+
+// The textbook way, with a hash table and a binary search.
+fn fewest_steps(old_ids: [u64], new_ids: [u64]) -> Int {
+  var old_rows = Map<u64, Int>(), tops = List<Int>(), inserted = 0
+  for row, id in old_ids { old_rows[id] = row }
+  for id in new_ids {
+    if old_rows.get(id) is some(row) {
+      pile = tops.partition_point(top => top < row)
+      if pile == tops.size { tops.push(row) } else { tops[pile] = row }
+    } else {
+      inserted += 1
+    }
+  }
+
+  old_ids.size + inserted - tops.size
+}
+
+fn check_steps(old_ids: [u64], new_ids: [u64], edit workspace: [u32]) -> Int {
+  var list = Blocks { blocks: old_ids.chunks(block_size).map(block => copy block) }
+  var touched = Set<u64>()
+  reorder.each_step(old_ids, new_ids, edit workspace, step => {
+    :remove(id, _) | :move(id, _, _) | :insert(id, _) = step
+    check_that(not touched.has(id), "no row is in two steps")
+    touched.add(id)
+
+    if step is :remove(_, at) | :move(_, at, _) {
+      check_that(list.remove(at) == id, "a step names the row at its position")
+    }
+
+    if step is :insert(_, at) | :move(_, _, at) { list.insert(at, id) }
+  })
+
+  check_that(list.blocks.flatten() == new_ids, "the steps give the new list")
+  check_that(touched.size == fewest_steps(old_ids, new_ids), "the steps are the fewest")
+  touched.size
+}
+
+fn duplicate_in(old_ids: [u64], new_ids: [u64], edit workspace: [u32]) -> reorder.Duplicate? {
+  _ = reorder.list_steps(old_ids, new_ids, edit workspace) catch reorder.Duplicate(e) { return e }
+  none
+}
+
+fn check_duplicates(ids: [u64], edit workspace: [u32]) {
+  var repeated = copy ids
+  repeated[rows / 2] = ids[0]
+  check_that(duplicate_in(repeated, ids, edit workspace) == :in_old(ids[0]), "an old duplicate")
+  check_that(duplicate_in(ids, repeated, edit workspace) == :in_new(ids[0]), "a new duplicate")
+}
+
+fn main() {
+  var workspace = List.filled(reorder.workspace_size(rows), u32(0))
+
+  // Each change is tried once, and the kinds of identifier take turns.
+  for turn, change in Change.all {
+    kind = Ids.all[turn % Ids.all.size]
+    old_ids = loads.old_list(kind, rows)
+    count = check_steps(old_ids, loads.new_list(old_ids, change), edit workspace)
+    Console.print("{kind.name} identifiers, {change.name}: {count} steps")
+  }
+
+  check_duplicates(loads.old_list(:random, rows), edit workspace)
+}
