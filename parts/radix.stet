@@ -9,6 +9,7 @@ pub const entry_words = 3
 
 // The places that a pass writes to should all stay in the cache.
 const max_digit_bits = 11
+const cache_line_words = 16
 
 // A bucket of up to this many entries is left to insertion sort.
 const small_bucket = 24
@@ -88,6 +89,9 @@ inline fn deal(
     edit place = places[dealt.bucket(id)]
     put(edit entries, place, id, row_of(index))
     place += 1
+
+    // There are too many buckets for the processor to fetch their next cache lines by itself.
+    entries.prefetch(entry_words * Int(place) + cache_line_words)
   }
 
   dealt
