@@ -52,9 +52,14 @@ pub fn each_step<E>(old_ids: [u64], new_ids: [u64], edit workspace: [u32], visit
   needed = workspace_size(rows)
   if workspace.size < needed { fail NoRoom.small_workspace(workspace.size, needed) }
 
-  matching.find_sources(old_ids, new_ids, edit workspace)
-  workspace.edit_split(new_ids.size, (sources, scratch) => {
-    steps.each(old_ids, new_ids, sources, edit scratch, visit)
+  // Rows that both lists start or end with never need a step.
+  ends = matching.shared_ends(old_ids, new_ids)
+  old_middle = ends.middle(old_ids)
+  new_middle = ends.middle(new_ids)
+
+  matching.find_sources(old_ids, new_ids, ends, edit workspace)
+  workspace.edit_split(new_middle.size, (sources, scratch) => {
+    steps.each(old_middle, new_middle, sources, ends.front, edit scratch, visit)
   })
 }
 

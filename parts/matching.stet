@@ -18,20 +18,31 @@ Duplicate is Shown {
 // Returns how many words `find_sources` needs, if neither list has more rows than this.
 pub fn workspace_size(rows: u32) -> Size { radix.scratch_size(rows) + 2 * entry_words * Int(rows) }
 
-// Leaves each new row's source, which is its row in the old list or `absent`, at the start of the
-// workspace.
-pub fn find_sources(old_ids: [u64], new_ids: [u64], edit workspace: [u32]) fails Duplicate {
+// How many rows two lists have in common at their starts, and then at the ends of what's left.
+pub data SharedEnds { front: Size, back: Size }
+
+pub fn shared_ends(old_ids: [u64], new_ids: [u64]) -> SharedEnds {
+  front = old_ids.common_prefix(new_ids).size
+  SharedEnds { front, back: old_ids[front..].common_suffix(new_ids[front..]).size }
+}
+
+pub fn SharedEnds.middle(self, ids: [u64]) -> [u64] { ids[@front..ids.size - @back] }
+
+// Leaves a source for each row of the new list's middle at the start of the workspace. That's its
+// row in the old list's middle, or `absent`.
+pub fn find_sources(old_ids: [u64], new_ids: [u64], ends: SharedEnds, edit workspace: [u32])
+    fails Duplicate {
   rows = u32(max(old_ids.size, new_ids.size))
+  new_middle = ends.middle(new_ids)
   workspace.edit_split(radix.scratch_size(rows), (scratch, rest) => {
-    edit entries = rest[..entry_words * (old_ids.size + new_ids.size)]
+    edit entries = rest[..entry_words * (old_ids.size + new_middle.size)]
     entries.edit_split(entry_words * old_ids.size, (old_entries, new_entries) => {
+      // The shared ends can hold a duplicate too, so they're sorted once, with the old list.
       radix.sort(old_ids, edit old_entries, edit scratch)
       if first_repeat(old_entries) is some(id) { fail Duplicate.in_old(id) }
 
-      radix.sort(new_ids, edit new_entries, edit scratch)
-      if first_repeat(new_entries) is some(id) { fail Duplicate.in_new(id) }
-
-      merge(old_entries, new_entries, edit scratch[..new_ids.size])
+      radix.sort(new_middle, edit new_entries, edit scratch)
+      merge(old_entries, new_entries, ends, edit scratch[..new_middle.size])
     })
   })
 }
@@ -44,16 +55,22 @@ fn first_repeat(entries: [u32]) -> u64? {
   none
 }
 
-fn merge(old_entries: [u32], new_entries: [u32], edit sources: [u32]) {
+fn merge(old_entries: [u32], new_entries: [u32], ends: SharedEnds, edit sources: [u32])
+    fails Duplicate {
   old_size = old_entries.size / entry_words
   var at = 0
   for index in 0..sources.size {
     id = id_at(new_entries, index)
+    if index > 0 and id_at(new_entries, index - 1) == id { fail Duplicate.in_new(id) }
     while at < old_size and id_at(old_entries, at) < id { at += 1 }
 
     var source = absent
     if at < old_size and id_at(old_entries, at) == id {
-      source = row_at(old_entries, at)
+      // A row in one of the shared ends is in the new list's end as well as its middle.
+      old_row = Int(row_at(old_entries, at))
+      if not (ends.front <= old_row < old_size - ends.back) { fail Duplicate.in_new(id) }
+
+      source = u32(old_row - ends.front)
       at += 1
     }
 

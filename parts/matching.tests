@@ -1,7 +1,9 @@
-fn sources_of(old_ids: [u64], new_ids: [u64]) -> List<u32> {
+const no_ends = SharedEnds { front: 0, back: 0 }
+
+fn sources_of(old_ids: [u64], new_ids: [u64], ends: SharedEnds = no_ends) -> List<u32> {
   var workspace = List.filled(workspace_size(u32(max(old_ids.size, new_ids.size))), u32(7))
-  find_sources(old_ids, new_ids, edit workspace)
-  copy workspace[..new_ids.size]
+  find_sources(old_ids, new_ids, ends, edit workspace)
+  copy workspace[..ends.middle(new_ids).size]
 }
 
 expect sources_of([30, 10, 20], [20, 40, 30]) == [2, absent, 0]
@@ -27,4 +29,19 @@ test "the smallest duplicate is named, and the old list's comes first" {
   expect sources_of([0, 0], []) fails :in_old(0)
   expect "{Duplicate.in_old(4)}" == "identifier 4 is in the old list more than once"
   expect "{Duplicate.in_new(8)}" == "identifier 8 is in the new list more than once"
+}
+
+test shared_ends {
+  [1, 2, 3, 4], [1, 3, 2, 4] => SharedEnds { front: 1, back: 1 }
+  [1, 2], [1, 2]             => SharedEnds { front: 2, back: 0 }
+  [1, 2], [1, 2, 1, 2]       => SharedEnds { front: 2, back: 0 }
+  [1, 2], [3, 1, 2]          => SharedEnds { front: 0, back: 2 }
+}
+
+test "sources count from the middle, and a row from a shared end is a duplicate there" {
+  ends = SharedEnds { front: 1, back: 1 }
+  expect sources_of([1, 2, 3, 4], [1, 3, 5, 2, 4], ends) == [1, absent, 0]
+  expect sources_of([1, 2, 3, 4], [1, 3, 1, 4], ends) fails :in_new(1)
+  expect sources_of([1, 2, 3, 4], [1, 4, 2, 4], ends) fails :in_new(4)
+  expect sources_of([1, 2, 1], [1, 3, 1], ends) fails :in_old(1)
 }

@@ -12,11 +12,13 @@ pub type Step =
 // Returns how many words of scratch space `each` needs, if neither list has more rows than this.
 pub fn scratch_size(rows: u32) -> Size { 2 * Int(rows) + Tree(rows).size() }
 
-// Calls `visit` with each step, given each new row's source.
+// Calls `visit` with each step, given each new row's source. The two lists are the middles of
+// longer ones, and start at `offset` in those.
 pub fn each<E>(
   old_ids: [u64],
   new_ids: [u64],
   sources: [u32],
+  offset: Size,
   edit scratch: [u32],
   visit: fn(Step) fails E,
 ) fails E {
@@ -32,14 +34,16 @@ pub fn each<E>(
 
       // Going backward leaves each row at its position in the old list until it's removed.
       for row, id in reverse old_ids {
-        if not unmoved.has(memory, u32(row)) { visit(:remove(id, row)) }
+        if not unmoved.has(memory, u32(row)) { visit(:remove(id, offset + row)) }
       }
 
-      each_move(new_ids, sources, marks, per_old_row, unmoved, edit memory, visit)
+      each_move(sources, marks, per_old_row, unmoved, edit memory, (row, position, target) => {
+        visit(:move(new_ids[row], offset + position, offset + target))
+      })
 
       // Going forward puts each row straight into its position in the new list.
       for row, id in new_ids {
-        if sources[row] == absent { visit(:insert(id, row)) }
+        if sources[row] == absent { visit(:insert(id, offset + row)) }
       }
     })
   })
@@ -63,16 +67,17 @@ fn count_arrivals(sources: [u32], marks: [u32], edit arrivals: [u32]) {
 }
 
 // Goes through the new list, and moves each row that doesn't stay to just after the one before it.
+// `visit` gets the row's place in the new list, and its positions before and after the move.
+//
 // `unmoved` holds the old rows that have been neither removed nor moved, so a row's position is the
 // number of those that are ahead of it, plus the moves so far that have landed ahead of it.
 fn each_move<E>(
-  new_ids: [u64],
   sources: [u32],
   marks: [u32],
   arrivals: [u32],
   unmoved: Tree,
   edit memory: [u32],
-  visit: fn(Step) fails E,
+  visit: fn(Int, Int, Int) fails E,
 ) fails E {
   var moves = 0
 
@@ -90,7 +95,7 @@ fn each_move<E>(
       position = unmoved.count_before(memory, source) + min(moves, Int(arrivals[source]))
       unmoved.remove(edit memory, source)
       through_anchor -= Int(source < anchor)
-      visit(:move(new_ids[row], position, through_anchor + moves))
+      visit(row, position, through_anchor + moves)
       moves += 1
     }
   }
