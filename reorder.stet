@@ -66,7 +66,38 @@ pub fn each_step<E>(old_ids: [u64], new_ids: [u64], edit workspace: [u32], visit
 // Returns the steps of `each_step` as a list.
 pub fn list_steps(old_ids: [u64], new_ids: [u64], edit workspace: [u32]) -> List<Step>
     fails Duplicate | NoRoom {
+  // That the steps are the fewest is tested in tests/rules.tests.
+  tested claim if succeeds { leads_to(old_ids, result, new_ids) }
+  tested claim if succeeds { Set.of(result.map(step => id_of(step))).size == result.size }
+  tested claim if not (fails NoRoom) {
+    (fails Duplicate)
+      == (Set.of(old_ids).size < old_ids.size or Set.of(new_ids).size < new_ids.size)
+  }
+
   var found = List<Step>()
   each_step(old_ids, new_ids, edit workspace, step => found.push(step))
   found
 }
+
+// The claims above are written in terms of these definitions, which are never compiled.
+
+spec fn id_of(step: Step) -> u64 {
+  match step {
+    :remove(id, _) | :move(id, _, _) | :insert(id, _) => id
+  }
+}
+
+// Whether each step can be applied in turn, and they turn `ids` into `goal`.
+spec fn leads_to(ids: [u64], pending: [Step], goal: [u64]) -> Bool {
+  step = pending.first() else return ids == goal
+  match step {
+    :remove(id, at) => ids.get(at) == id and leads_to(without(ids, at), pending[1..], goal)
+    :insert(id, at) => at <= ids.size and leads_to(inserted(ids, at, id), pending[1..], goal)
+    :move(id, at, to) => ids.get(at) == id
+      and to < ids.size
+      and leads_to(inserted(without(ids, at), to, id), pending[1..], goal)
+  }
+}
+
+spec fn without(ids: [u64], at: Int) -> [u64] { ids[..at] + ids[at + 1..] }
+spec fn inserted(ids: [u64], at: Int, id: u64) -> [u64] { ids[..at] + [id] + ids[at..] }

@@ -100,6 +100,9 @@ inline fn deal(
 // Finishes sorting a group that has been dealt. Each level of the recursion uses up at least six of
 // an identifier's 64 bits, so it's never more than 11 deep.
 fn sort_buckets(edit entries: [u32], dealt: Dealt, edit counts: [u32], edit spare: [u32]) {
+  claim terminates
+  decreases dealt.shift
+
   if dealt.shift == 0 { return }  // The identifiers in a bucket are all equal.
   if dealt.largest_bucket <= small_bucket { return insertion_sort(edit entries) }
 
@@ -116,6 +119,7 @@ fn sort_buckets(edit entries: [u32], dealt: Dealt, edit counts: [u32], edit spar
     } else {
       spare[..bucket.size].copy_from(bucket)
       inner = deal(at => id_at(spare, at), at => row_at(spare, at), edit bucket, edit counts)
+      if inner.shift >= dealt.shift { panic("a bucket should differ only in its lower digits") }
       sort_buckets(edit bucket, inner, edit counts, edit spare)
     }
 
