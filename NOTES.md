@@ -11,3 +11,9 @@
 4. A list that has an identifier twice is refused, and good lists are never refused if the workspace is as large as I was told.
 5. Identical lists give no steps.
 6. A million rows need no memory but the workspace that I supply, and what was in it before doesn't matter.
+
+## Other rules
+- A removal, a move and an insertion each count as one step.
+- Where several sets of moves are equally short, the same two lists always get the same one.
+- If there are several duplicates, the old list's is reported ahead of the new list's, and the smallest identifier ahead of the others.
+- The workspace that's needed depends only on the longer list's length, however little has changed. Lack of room is reported ahead of a duplicate.
