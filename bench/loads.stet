@@ -32,7 +32,7 @@ pub fn new_list(old_ids: [u64], change: Change) -> List<u64> {
   size = ids.size
   match change {
     :identical => {}
-    :one_move => ids[size / 3..size / 2].rotate_left(1)
+    :one_move => if size / 3 < size / 2 { ids[size / 3..size / 2].rotate_left(1) }
     :few_moves => for _ in 0..size / 200 { ids.swap(rng.below(size), rng.below(size)) }
     :rotated => ids.rotate_left(size / 3)
     :reversed => ids.reverse()
