@@ -1,6 +1,9 @@
 // Holds the package to the rules in NOTES.md, using plain versions that share no code with it.
 import random
-import reorder { Step }
+import reorder { Duplicate, Step }
+
+import ../bench/app_load { Ids }
+import ./plain
 
 fn steps_between(old_ids: [u64], new_ids: [u64]) -> List<Step> {
   size = reorder.workspace_size(max(old_ids.size, new_ids.size))
@@ -40,7 +43,17 @@ fn fewest_steps(old_ids: [u64], new_ids: [u64]) -> Int {
   Set.of(old_ids + new_ids).size - longest[new_ids.size]
 }
 
+fn expect_same_as_plain(old_ids: [u64], new_ids: [u64]) {
+  expected = plain.steps_between(old_ids, new_ids) catch refusal {
+    expect steps_between(old_ids, new_ids) fails Duplicate(e) and e == refusal
+    return
+  }
+
+  expect steps_between(old_ids, new_ids) == expected
+}
+
 fn expect_rules(old_ids: [u64], new_ids: [u64]) {
+  expect_same_as_plain(old_ids, new_ids)
   if Set.of(old_ids).size < old_ids.size {
     expect steps_between(old_ids, new_ids) fails :in_old(id) and old_ids.count(x => x == id) > 1
   } else if Set.of(new_ids).size < new_ids.size {
@@ -144,4 +157,9 @@ test "a workspace can be used again, after a larger job or a refusal" (seed: u32
     expect reorder.list_steps(old_ids, new_ids, edit workspace) == steps_between(old_ids, new_ids)
     expect reorder.list_steps(old_ids, [8, 8], edit workspace) fails :in_new(8)
   }
+}
+
+test "an app's list gets the plain version's steps, change after change" {
+  lists = app_load.history(each(Ids.all), each(1, 2, 70, 1000, 3000), 1)
+  for turn in 1..lists.size { expect_same_as_plain(lists[turn - 1], lists[turn]) }
 }
