@@ -7,7 +7,9 @@
 
 pub module
 
+import ./parts/bits
 import ./parts/matching
+import ./parts/radix { absent }
 import ./parts/steps
 
 // One change to a list: `:remove(id, at)`, `:move(id, from, to)` or `:insert(id, at)`. Positions
@@ -37,7 +39,7 @@ NoRoom is Shown {
 
 // Returns how many words are enough for any two lists, if neither has more rows than this.
 pub fn workspace_size(rows: RowCount) -> Size {
-  max(matching.workspace_size(u32(rows)), rows + steps.scratch_size(u32(rows)))
+  rows + bits.size(rows) + max(matching.scratch_size(rows), steps.scratch_size(u32(rows)))
 }
 
 // Calls `visit` with each step from the old list to the new: the removals from last to first, then
@@ -57,9 +59,16 @@ pub fn each_step<E>(old_ids: [u64], new_ids: [u64], edit workspace: [u32], visit
   old_middle = ends.middle(old_ids)
   new_middle = ends.middle(new_ids)
 
-  matching.find_sources(old_ids, new_ids, ends, edit workspace)
-  workspace.edit_split(new_middle.size, (sources, scratch) => {
-    steps.each(old_middle, new_middle, sources, ends.front, edit scratch, visit)
+  workspace.edit_split(new_ids.size, (all_sources, rest) => {
+    rest.edit_split(bits.size(old_ids.size), (kept, scratch) => {
+      matching.find_sources(old_ids, new_ids, edit all_sources, edit kept, edit scratch)
+      edit sources = all_sources[ends.front..new_ids.size - ends.back]
+      for edit source in sources {
+        if source != absent { source -= u32(ends.front) }
+      }
+
+      steps.each(old_middle, new_middle, sources, ends.front, edit scratch, visit)
+    })
   })
 }
 

@@ -1,8 +1,8 @@
-// Finds each new row's identifier in the old list, by sorting both lists and merging them.
-import ./radix { entry_words, id_at, row_at }
-
-// The source of a row that isn't in the old list.
-pub const absent = u32.max_value()
+// Finds each new row's source, which is the old row with the same identifier, and refuses lists
+// that have an identifier twice.
+import masks
+import ./bits
+import ./radix { Sorted, absent }
 
 pub type Duplicate = in_old(u64) | in_new(u64)
 
@@ -15,8 +15,8 @@ Duplicate is Shown {
   }
 }
 
-// Returns how many words `find_sources` needs, if neither list has more rows than this.
-pub fn workspace_size(rows: u32) -> Size { radix.scratch_size(rows) + 2 * entry_words * Int(rows) }
+// Returns how many words of scratch space are enough, if neither list has more rows than this.
+pub fn scratch_size(rows: Size) -> Size { radix.memory_size(rows) }
 
 // How many rows two lists have in common at their starts, and then at the ends of what's left.
 pub data SharedEnds { front: Size, back: Size }
@@ -28,52 +28,93 @@ pub fn shared_ends(old_ids: [u64], new_ids: [u64]) -> SharedEnds {
 
 pub fn SharedEnds.middle(self, ids: [u64]) -> [u64] { ids[@front..ids.size - @back] }
 
-// Leaves a source for each row of the new list's middle at the start of the workspace. That's its
-// row in the old list's middle, or `absent`.
-pub fn find_sources(old_ids: [u64], new_ids: [u64], ends: SharedEnds, edit workspace: [u32])
-    fails Duplicate {
-  rows = u32(max(old_ids.size, new_ids.size))
-  new_middle = ends.middle(new_ids)
-  workspace.edit_split(radix.scratch_size(rows), (scratch, rest) => {
-    edit entries = rest[..entry_words * (old_ids.size + new_middle.size)]
-    entries.edit_split(entry_words * old_ids.size, (old_entries, new_entries) => {
-      // The shared ends can hold a duplicate too, so they're sorted once, with the old list.
-      radix.sort(old_ids, edit old_entries, edit scratch)
-      if first_repeat(old_entries) is some(id) { fail Duplicate.in_old(id) }
+// Sets each new row's source, or `absent`, and makes `kept` the set of those sources.
+pub simd fn find_sources(
+  old_ids: [u64],
+  new_ids: [u64],
+  edit sources: [u32],
+  edit kept: [u32],
+  edit scratch: [u32],
+) fails Duplicate {
+  require sources.size == new_ids.size
 
-      radix.sort(new_middle, edit new_entries, edit scratch)
-      merge(old_entries, new_entries, ends, edit scratch[..new_middle.size])
+  kept.fill(0)
+  radix.sort(old_ids, edit scratch)
+  sorted = Sorted(old_ids, old_ids.size, scratch)
+  var inserted = 0
+  sorted.find_each(new_ids, (row, source) => {
+    sources[row] = source
+    if source == absent { inserted += 1 } else { bits.add(edit kept, source) }
+  })
+
+  // An identifier is always found at the same row, so a second old row with it is never a source.
+  var is_sound = bits.count(kept) == new_ids.size - inserted
+  bits.each_missing(kept, old_ids.size, row => {
+    if sorted.find(old_ids[row]) != row { is_sound = false }
+  })
+
+  if not is_sound or repeats_inserted(new_ids, sources, inserted, edit scratch) {
+    fail first_duplicate(old_ids, new_ids, edit scratch)
+  }
+}
+
+// Whether two of the rows that have no source have the same identifier.
+simd fn repeats_inserted(
+  new_ids: [u64],
+  sources: [u32],
+  inserted: Size,
+  edit scratch: [u32],
+) -> Bool {
+  if inserted < 2 { return false }
+  if scratch.size < inserted + radix.memory_size(inserted) {
+    return smallest_repeat(new_ids, edit scratch) is not none
+  }
+
+  scratch.edit_split(inserted, (rows, memory) => {
+    var count = 0
+    each_inserted(sources, row => {
+      rows[count] = u32(row)
+      count += 1
     })
+
+    radix.sort_rows(new_ids, rows, edit memory)
+    sorted = Sorted(new_ids, rows.size, memory)
+    rows.any(row => sorted.find(new_ids[row]) != row)
   })
 }
 
-fn first_repeat(entries: [u32]) -> u64? {
-  for index in 1..entries.size / entry_words {
-    if id_at(entries, index) == id_at(entries, index - 1) { return id_at(entries, index) }
+// Calls `visit` with each row that has no source, in order.
+pub inline fn each_inserted<E>(sources: [u32], visit: fn(Size) fails E) fails E {
+  whole = sources.size - sources.size % 64
+  for first in 0..whole by 64 {
+    batch = sources[first..first + 64]
+    var found = masks.bitmask_x64(lane => batch[lane] == absent)
+    while found != 0 {
+      decreases found
+
+      visit(first + masks.first_set_bit(found))
+      found = masks.clear_first_set_bit(found)
+    }
   }
 
-  none
+  for row in whole..sources.size {
+    if sources[row] == absent { visit(row) }
+  }
 }
 
-fn merge(old_entries: [u32], new_entries: [u32], ends: SharedEnds, edit sources: [u32])
-    fails Duplicate {
-  old_size = old_entries.size / entry_words
-  var at = 0
-  for index in 0..sources.size {
-    id = id_at(new_entries, index)
-    if index > 0 and id_at(new_entries, index - 1) == id { fail Duplicate.in_new(id) }
-    while at < old_size and id_at(old_entries, at) < id { at += 1 }
+// Chooses the duplicate to report, once there's known to be one.
+fn first_duplicate(old_ids: [u64], new_ids: [u64], edit scratch: [u32]) -> Duplicate {
+  if smallest_repeat(old_ids, edit scratch) is some(id) { return :in_old(id) }
+  :in_new(smallest_repeat(new_ids, edit scratch) else panic("one of the lists has a duplicate"))
+}
 
-    var source = absent
-    if at < old_size and id_at(old_entries, at) == id {
-      // A row in one of the shared ends is in the new list's end as well as its middle.
-      old_row = Int(row_at(old_entries, at))
-      if not (ends.front <= old_row < old_size - ends.back) { fail Duplicate.in_new(id) }
+simd fn smallest_repeat(ids: [u64], edit scratch: [u32]) -> u64? {
+  radix.sort(ids, edit scratch)
+  sorted = Sorted(ids, ids.size, scratch)
+  var smallest: u64? = none
+  sorted.find_each(ids, (row, found) => {
+    if found != row { smallest = min(ids[row], smallest else ids[row]) }
+  })
 
-      source = u32(old_row - ends.front)
-      at += 1
-    }
-
-    sources[row_at(new_entries, index)] = source
-  }
+  smallest
 }

@@ -1,9 +1,9 @@
-const no_ends = SharedEnds { front: 0, back: 0 }
-
-fn sources_of(old_ids: [u64], new_ids: [u64], ends: SharedEnds = no_ends) -> List<u32> {
-  var workspace = List.filled(workspace_size(u32(max(old_ids.size, new_ids.size))), u32(7))
-  find_sources(old_ids, new_ids, ends, edit workspace)
-  copy workspace[..ends.middle(new_ids).size]
+fn sources_of(old_ids: [u64], new_ids: [u64]) -> List<u32> {
+  var scratch = List.filled(scratch_size(max(old_ids.size, new_ids.size)), u32(7))
+  var sources = List.filled(new_ids.size, u32(7))
+  var kept = List.filled(bits.size(old_ids.size), u32(7))
+  find_sources(old_ids, new_ids, edit sources, edit kept, edit scratch)
+  sources
 }
 
 expect sources_of([30, 10, 20], [20, 40, 30]) == [2, absent, 0]
@@ -38,10 +38,9 @@ test shared_ends {
   [1, 2], [3, 1, 2]          => SharedEnds { front: 0, back: 2 }
 }
 
-test "sources count from the middle, and a row from a shared end is a duplicate there" {
-  ends = SharedEnds { front: 1, back: 1 }
-  expect sources_of([1, 2, 3, 4], [1, 3, 5, 2, 4], ends) == [1, absent, 0]
-  expect sources_of([1, 2, 3, 4], [1, 3, 1, 4], ends) fails :in_new(1)
-  expect sources_of([1, 2, 3, 4], [1, 4, 2, 4], ends) fails :in_new(4)
-  expect sources_of([1, 2, 1], [1, 3, 1], ends) fails :in_old(1)
+test "a row from a shared end is a duplicate in the middle" {
+  expect sources_of([1, 2, 3, 4], [1, 3, 5, 2, 4]) == [0, 2, absent, 1, 3]
+  expect sources_of([1, 2, 3, 4], [1, 3, 1, 4]) fails :in_new(1)
+  expect sources_of([1, 2, 3, 4], [1, 4, 2, 4]) fails :in_new(4)
+  expect sources_of([1, 2, 1], [1, 3, 1]) fails :in_old(1)
 }

@@ -2,7 +2,7 @@
 //
 // Patience sorting deals each source onto the first pile whose top is larger, or onto a new pile.
 // A source on pile p then ends an increasing run of p + 1 rows, and no run can use a pile twice.
-import ./matching { absent }
+import ./radix { absent }
 
 // What `choose_staying` leaves for a row that stays. No pile has this number.
 pub const stays = u32.max_value()

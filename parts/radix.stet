@@ -1,144 +1,192 @@
-// Sorts a list's identifiers, each with the row that it came from.
+// Radix sorts a list's rows by identifier, so that the row with a given identifier can be found.
 //
-// This is a radix sort that starts at the highest digit. One pass over main memory splits a million
-// identifiers into buckets that fit in the cache, where a pass for each digit would take six. Each
-// digit is chosen from the range of the identifiers in hand, so bits that they share cost nothing.
+// The sort key is the identifier, scrambled in a way that keeps different ones different. That
+// spreads counters and timestamps evenly over the digits. The sort starts at the key's highest
+// digit, which is so wide that one counting pass leaves only a few rows in a bucket. Those are left
+// as they are, since one vector compares them all. A crowded bucket is sorted by the later digits.
+//
+// An entry is one word. Its low bits are a row, and the others are its tag, which is as many of the
+// key's bits after the first digit as fit.
+import hint
 
-// An entry is an identifier's low half, its high half and its row.
-pub const entry_words = 3
+// What a search gives for an identifier that isn't there. No list has such a row.
+pub const absent = u32.max_value()
 
-// The places that a pass writes to should all stay in the cache.
-const max_digit_bits = 11
-const cache_line_words = 16
+// How many entries are compared at once.
+const lanes = 8
 
-// A bucket of up to this many entries is left to insertion sort.
-const small_bucket = 24
+// A bucket with more entries than this is sorted in full.
+const small_bucket = 16
 
-pub inline fn id_at(entries: [u32], index: Int) -> u64 {
-  entry = entries.chunk(index, entry_words)
-  u64(entry[0]) | (u64(entry[1]) << 32)
+// The entries of a longer list don't stay in the processor's own cache, so they're prefetched.
+const cached_rows = 150_000
+const prefetch_distance = 24
+
+// How many identifiers go through each stage of `find_each` together.
+const batch_size = 128
+
+// Multiplying by an odd number can be undone, so each identifier has a key of its own.
+pub inline fn key_of(id: u64) -> u64 { id *% 0x9e37_79b9_7f4a_7c15 }
+
+// Where the first digit and the tag are in a key, and the row in an entry.
+data Layout { shift: Int where 0 <= it <= 32, row_mask: u32 }
+
+fn Layout.new(entries: Size, rows: Size) -> Layout {
+  Layout { shift: 32 - digit_bits(entries), row_mask: u32((1 << u64(rows).bit_width()) - 1) }
 }
 
-pub inline fn row_at(entries: [u32], index: Int) -> u32 { entries.chunk(index, entry_words)[2] }
+// There are two to four entries for each bucket.
+fn digit_bits(entries: Size) -> Int { max(u64(entries).bit_width() - 2, 0) }
 
-inline fn put(edit entries: [u32], index: Int, id: u64, row: u32) {
-  edit entry = entries.chunk(index, entry_words)
-  entry[0] = u32.wrap(id)
-  entry[1] = u32(id >> 32)
-  entry[2] = row
+inline fn Layout.digit(self, id: u64) -> u32 { u32((key_of(id) >> @shift) >> 32) }
+inline fn Layout.tag(self, id: u64) -> u32 { u32.wrap(key_of(id) >> @shift) & ~@row_mask }
+
+// Some of a list's rows, sorted. The entries of bucket b run from `starts[b]` to `starts[b + 1]`.
+// After the last come `lanes` spare ones, so that a whole vector can be read at any bucket.
+pub type Sorted { ids: [u64], layout: Layout, starts: [u32], entries: [u32] }
+
+// Returns how many words of memory it takes to sort this many rows.
+pub fn memory_size(rows: Size) -> Size { (1 << digit_bits(rows)) + 1 + rows + lanes }
+
+// Reads the memory in which `size` of a list's rows have been sorted.
+pub fn Sorted.new(ids: [u64], size: Size, memory: [u32]) -> Sorted {
+  split = (1 << digit_bits(size)) + 1
+  entries = memory[split..memory_size(size)]
+  Sorted { ids, layout: Layout(size, ids.size), starts: memory[..split], entries }
 }
 
-// Returns how many words of scratch space `sort` needs for this many identifiers.
-pub fn scratch_size(size: u32) -> Size { (1 << digit_bits(size)) + entry_words * Int(size) }
+// Sorts all of a list's rows.
+pub simd fn sort(ids: [u64], edit memory: [u32]) {
+  sort_any(ids, ids.size, index => index, edit memory)
+}
 
-// Fills `entries` with the identifiers and their rows, in order of identifier.
-pub fn sort(ids: [u64], edit entries: [u32], edit scratch: [u32]) {
-  require entries.size == entry_words * ids.size, scratch.size >= scratch_size(u32(ids.size))
+// Sorts just the given rows.
+pub simd fn sort_rows(ids: [u64], rows: [u32], edit memory: [u32]) {
+  sort_any(ids, rows.size, index => Int(rows[index]), edit memory)
+}
 
-  // Rows are often still in the order in which they were numbered.
-  if ids.is_sorted() {
-    for row, id in ids { put(edit entries, row, id, u32(row)) }
-    return
-  }
+inline fn sort_any(ids: [u64], size: Size, row_at: fn(Int) -> Int, edit memory: [u32]) {
+  layout = Layout(size, ids.size)
+  split = (1 << digit_bits(size)) + 1
+  memory[..memory_size(size)].edit_split(split, (starts, entries) => {
+    starts.fill(0)
+    for index in 0..size { starts[layout.digit(ids[row_at(index)])] += 1 }
+    largest = starts.max() else 0
 
-  scratch.edit_split(1 << digit_bits(ids.size), (counts, spare) => {
-    dealt = deal(row => ids[row], row => u32(row), edit entries, edit counts)
-    sort_buckets(edit entries, dealt, edit counts, edit spare)
+    // Each count becomes its bucket's end, and comes down to its start as the bucket is filled.
+    var end = u32(0)
+    for edit place in starts {
+      end += place
+      place = end
+    }
+
+    prefetched = if size > cached_rows { size - prefetch_distance } else { 0 }
+    for index in 0..prefetched {
+      entries.prefetch(Int(starts[layout.digit(ids[row_at(index + prefetch_distance)])]) - 1)
+      deal(ids, row_at(index), layout, edit starts, edit entries)
+    }
+
+    for index in prefetched..size { deal(ids, row_at(index), layout, edit starts, edit entries) }
+    entries[size..].fill(if size == 0 { 0 } else { entries[0] })
+    if largest > small_bucket { sort_crowded(ids, layout, starts, edit entries) }
   })
 }
 
-// A small group gets a few buckets for each entry, so that most entries are alone in theirs.
-fn digit_bits(size: Size) -> Int { min(u64(size).bit_width() + 1, max_digit_bits) }
-
-type Shift = Int where 0 <= it < 64
-
-// How a group of entries was split into buckets.
-data Dealt { lowest: u64, shift: Shift, largest_bucket: Size }
-
-inline fn Dealt.bucket(self, id: u64) -> u64 { (id - @lowest) >> @shift }
-
-// Writes a group to `entries`, ordered by the highest digit in which its identifiers differ.
-inline fn deal(
-  id_of: fn(Int) -> u64,
-  row_of: fn(Int) -> u32,
-  edit entries: [u32],
-  edit counts: [u32],
-) -> Dealt {
-  size = entries.size / entry_words
-  var lowest = id_of(0), highest = lowest
-  for index in 1..size {
-    lowest = min(lowest, id_of(index))
-    highest = max(highest, id_of(index))
-  }
-
-  shift = max((highest - lowest).bit_width() - digit_bits(size), 0)
-  var dealt = Dealt { lowest, shift, largest_bucket: 0 }
-  edit places = counts[..Int(dealt.bucket(highest)) + 1]
-  places.fill(0)
-  for index in 0..size { places[dealt.bucket(id_of(index))] += 1 }
-
-  // Each count becomes the place for its bucket's next entry.
-  var start = u32(0)
-  for edit place in places {
-    dealt.largest_bucket = max(dealt.largest_bucket, Int(place))
-    start += replace(edit place, start)
-  }
-
-  for index in 0..size {
-    id = id_of(index)
-    edit place = places[dealt.bucket(id)]
-    put(edit entries, place, id, row_of(index))
-    place += 1
-
-    // There are too many buckets for the processor to fetch their next cache lines by itself.
-    entries.prefetch(entry_words * Int(place) + cache_line_words)
-  }
-
-  dealt
+inline fn deal(ids: [u64], row: Int, layout: Layout, edit starts: [u32], edit entries: [u32]) {
+  edit place = starts[layout.digit(ids[row])]
+  place -= 1
+  entries[place] = layout.tag(ids[row]) | u32(row)
 }
 
-// Finishes sorting a group that has been dealt. Each level of the recursion uses up at least six of
-// an identifier's 64 bits, so it's never more than 11 deep.
-fn sort_buckets(edit entries: [u32], dealt: Dealt, edit counts: [u32], edit spare: [u32]) {
+fn sort_crowded(ids: [u64], layout: Layout, starts: [u32], edit entries: [u32]) {
+  for number in 1..starts.size {
+    edit bucket = entries[starts[number - 1]..starts[number]]
+    if bucket.size > small_bucket { sort_by_bits(ids, layout, edit bucket, 32 + layout.shift) }
+  }
+}
+
+// Sorts entries whose keys differ only in their lowest `width` bits, in place and a bit at a time.
+fn sort_by_bits(ids: [u64], layout: Layout, edit entries: [u32], width: Int) {
+  require 0 <= width <= 64
   claim terminates
-  decreases dealt.shift
+  decreases width
 
-  if dealt.shift == 0 { return }  // The identifiers in a bucket are all equal.
-  if dealt.largest_bucket <= small_bucket { return insertion_sort(edit entries) }
+  if width == 0 or entries.size < 2 { return }
 
-  size = entries.size / entry_words
-  var start = 0
-  while start < size {
-    number = dealt.bucket(id_at(entries, start))
-    var end = start + 1
-    while end < size and dealt.bucket(id_at(entries, end)) == number { end += 1 }
+  var zeros = 0
+  for index in 0..entries.size {
+    bit = (key_of(ids[entries[index] & layout.row_mask]) >> (width - 1)) & 1
+    entries.swap(zeros, index)
+    zeros += Int(bit == 0)
+  }
 
-    edit bucket = entries[entry_words * start..entry_words * end]
-    if end - start <= small_bucket {
-      insertion_sort(edit bucket)
-    } else {
-      spare[..bucket.size].copy_from(bucket)
-      inner = deal(at => id_at(spare, at), at => row_at(spare, at), edit bucket, edit counts)
-      if inner.shift >= dealt.shift { panic("a bucket should differ only in its lower digits") }
-      sort_buckets(edit bucket, inner, edit counts, edit spare)
+  sort_by_bits(ids, layout, edit entries[..zeros], width - 1)
+  sort_by_bits(ids, layout, edit entries[zeros..], width - 1)
+}
+
+// Returns the row that has this identifier, or `absent`. If several have it, then every search
+// gives the same one of them.
+pub inline fn Sorted.find(self, id: u64) -> u32 {
+  if @entries.size == lanes { return absent }
+  @confirm(id, @guess(@starts[@layout.digit(id)], @layout.tag(id)))
+}
+
+// Finds each of the identifiers, and calls `visit` with its index among them and its row.
+pub inline fn Sorted.find_each(self, wanted: [u64], visit: fn(Int, u32)) {
+  if @entries.size <= cached_rows {
+    for index, id in wanted { visit(index, @find(id)) }
+    return
+  }
+
+  // Each stage fetches what the next will read.
+  var found = [u32(0); batch_size]
+  for first in 0..wanted.size by batch_size {
+    batch = wanted[first..].first_items(batch_size)
+    for lane, id in batch {
+      found[lane] = @starts[@layout.digit(id)]
+      @entries.prefetch(found[lane])
     }
 
-    start = end
+    for lane, id in batch {
+      found[lane] = @guess(found[lane], @layout.tag(id))
+      @ids.prefetch(found[lane])
+    }
+
+    for lane, id in batch { visit(first + lane, @confirm(id, found[lane])) }
   }
 }
 
-fn insertion_sort(edit entries: [u32]) {
-  for index in 1..entries.size / entry_words {
-    id = id_at(entries, index)
-    if id_at(entries, index - 1) <= id { continue }
-
-    row = row_at(entries, index)
-    var hole = index
-    while hole > 0 and id_at(entries, hole - 1) > id {
-      put(edit entries, hole, id_at(entries, hole - 1), row_at(entries, hole - 1))
-      hole -= 1
-    }
-
-    put(edit entries, hole, id, row)
+// Returns the first row from `start` with this tag, if it's near, or else some other sorted row.
+inline fn Sorted.guess(self, start: u32, tag: u32) -> u32 {
+  near = @entries[start..Int(start) + lanes]
+  var matches = u32(0)
+  for lane in 0..lanes {
+    matches |= if (near[lane] & ~@layout.row_mask) == tag { u32(1) << lane } else { 0 }
   }
+
+  near[matches.trailing_zeros() % lanes] & @layout.row_mask
+}
+
+inline fn Sorted.confirm(self, id: u64, row: u32) -> u32 {
+  if @ids[row] == id { return row }
+
+  hint.cold_path()
+  @search_bucket(id)
+}
+
+fn Sorted.search_bucket(self, id: u64) -> u32 {
+  hint.no_inline()
+  digit = Int(@layout.digit(id))
+  var bucket = @entries[@starts[digit]..@starts[digit + 1]]
+  if bucket.size > small_bucket {
+    first = bucket.partition_point(entry => key_of(@ids[entry & @layout.row_mask]) < key_of(id))
+    bucket = bucket[first..].first_items(1)
+  }
+
+  for entry in bucket {
+    row = entry & @layout.row_mask
+    if entry - row == @layout.tag(id) and @ids[row] == id { return row }
+  }
+
+  absent
 }

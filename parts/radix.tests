@@ -1,35 +1,61 @@
 import random
 
-fn expect_sorts(ids: [u64]) {
-  var entries = List.filled(entry_words * ids.size, u32.max_value())
-  var scratch = List.filled(scratch_size(u32(ids.size)), u32.max_value())
-  sort(ids, edit entries, edit scratch)
+// Undoes `key_of`, so that a test can choose where its rows are sorted to.
+fn id_with_key(key: u64) -> u64 { key *% 0xf1de_83e1_9937_733d }
 
-  found = List.filled_by(ids.size, index => (id_at(entries, index), row_at(entries, index)))
-  expect found == List.filled_by(ids.size, row => (ids[row], u32(row))).sorted()
+test "each key has one identifier" (key: u64) { expect key_of(id_with_key(key)) == key }
+
+// Each identifier has to be found at a row that has it, and each near miss not at all.
+fn expect_finds(ids: [u64]) {
+  var memory = List.filled(memory_size(ids.size), u32.max_value())
+  sort(ids, edit memory)
+  sorted = Sorted(ids, ids.size, memory)
+  present = Set.of(ids)
+  wanted = ids + ids.map(id => id_with_key(key_of(id) ^ 1)) + [0, u64.max_value()]
+
+  var visited = 0
+  sorted.find_each(wanted, (index, row) => {
+    id = wanted[index]
+    if index != visited or row != sorted.find(id) { panic("the two searches differ") }
+    if (if present.has(id) { ids.get(row) != id } else { row != absent }) { panic("wrong row") }
+    visited += 1
+  })
+
+  expect visited == wanted.size
 }
 
-test "it agrees with a plain sort" (ids: List<u64>) { expect_sorts(ids) }
+test "any identifiers are found" (ids: List<u64>) { expect_finds(ids) }
 
-test "identifiers of every width are sorted, at the sizes where the method changes" {
+test "keys of every width are found, at the sizes where the method changes" {
   var rng = random.new(1)
   for width in 1..=64 {
-    for size in [2, small_bucket, small_bucket + 1, 300] {
-      expect_sorts(List.filled_by(size, _ => rng.next() >> (64 - width)))
+    for size in [2, lanes, lanes + 1, small_bucket, small_bucket + 1, 300] {
+      expect_finds(List.filled_by(size, _ => id_with_key(rng.next() >> (64 - width))))
     }
   }
 }
 
-test "a list with more entries than buckets is sorted" {
+test "a list that's too long for the cache is found" {
   var rng = random.new(2)
-  expect_sorts(List.filled_by(60_000, _ => rng.next()))
+  expect_finds(List.filled_by(cached_rows + 1, _ => rng.next()))
 }
 
-// Each pass splits off only the few largest of these, so the recursion goes as deep as it can.
-test "identifiers that crowd into one bucket at every level are sorted" {
+// Each pass splits off only one of these, so the recursion goes as deep as it can.
+test "keys that crowd into one bucket at every level are found" {
   crowd = each(0, small_bucket, small_bucket + 1, 3000)
   powers = List.filled_by(64, bit => u64(1) << (63 - bit))
-  ids = powers + List.filled_by(crowd, index => u64(index % 7))
-  expect_sorts(ids)
-  expect_sorts(ids.map(id => ~id))
+  keys = powers + List.filled_by(crowd, index => u64(index % 7))
+  expect_finds(keys.map(key => id_with_key(key)))
+  expect_finds(keys.map(key => id_with_key(~key)))
+}
+
+test "only the rows that were sorted are found" (ids: Set<u64>, chosen: List<Bool>) {
+  all_ids = ids.keys()
+  rows = List.filled_by(ids.size, row => u32(row)).filter(row => chosen.get(row) == true)
+  var memory = List.filled(memory_size(rows.size), u32(0))
+  sort_rows(all_ids, rows, edit memory)
+  sorted = Sorted(all_ids, rows.size, memory)
+  for row, id in all_ids {
+    expect sorted.find(id) == if rows.has(u32(row)) { u32(row) } else { absent }
+  }
 }

@@ -1,7 +1,7 @@
 // Turns matched rows into steps, and works out where each row is at the time of its step.
 import ./counting { Tree }
-import ./matching { absent }
 import ./patience { stays }
+import ./radix { absent }
 
 // One change to a list. Positions count from 0, in the list as the earlier steps have left it.
 pub type Step =

@@ -1,0 +1,37 @@
+// Sets of rows, with a bit for each. The workspace is made of u32s, and a set uses them in pairs,
+// which the compiler reads and writes as one 64-bit block.
+
+pub const block_bits = 64
+
+// Returns how many words a set needs, to hold any row below `rows`.
+pub fn size(rows: Size) -> Size { 2 * rows.ceil_div(block_bits) }
+
+pub inline fn block(set: [u32], number: Int) -> u64 {
+  pair = set.chunk(number, 2)
+  u64(pair[0]) | (u64(pair[1]) << 32)
+}
+
+pub inline fn set_block(edit set: [u32], number: Int, members: u64) {
+  edit pair = set.chunk(number, 2)
+  pair[0] = u32.wrap(members)
+  pair[1] = u32(members >> 32)
+}
+
+pub inline fn add(edit set: [u32], row: u32) { set[row / 32] |= u32(1) << (row % 32) }
+
+pub simd fn count(set: [u32]) -> Int { set.sum(word => word.count_ones()) }
+
+// Calls `visit` with each row below `rows` that isn't in the set, from the last to the first.
+pub inline fn each_missing<E>(set: [u32], rows: Size, visit: fn(Size) fails E) fails E {
+  for number in reverse 0..rows.ceil_div(block_bits) {
+    first = block_bits * number
+    var missing = ~block(set, number) & (u64.max_value() >> max(first + block_bits - rows, 0))
+    while missing != 0 {
+      decreases missing
+
+      bit = missing.bit_width() - 1
+      visit(first + bit)
+      missing -= u64(1) << bit
+    }
+  }
+}
