@@ -19,6 +19,8 @@ pub inline fn set_block(edit set: [u32], number: Int, members: u64) {
 
 pub inline fn add(edit set: [u32], row: u32) { set[row / 32] |= u32(1) << (row % 32) }
 
+pub inline fn has(set: [u32], row: u32) -> Bool { (set[row / 32] >> (row % 32)) & 1 == 1 }
+
 pub simd fn count(set: [u32]) -> Int { set.sum(word => word.count_ones()) }
 
 // Calls `visit` with each row below `rows` that isn't in the set, from the last to the first.

@@ -6,5 +6,6 @@ test "a set knows which rows it has" (members: Set<u8>, spare: u8) {
 
   expected = List.filled_by(rows, row => row).filter(row => not members.any(other => other == row))
   expect missing == expected.reversed()
+  expect members.all(row => has(set, row)) and not missing.any(row => has(set, u32(row)))
   expect count(set) == members.size
 }

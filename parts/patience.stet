@@ -2,90 +2,217 @@
 //
 // Patience sorting deals each source onto the first pile whose top is larger, or onto a new pile.
 // A source on pile p then ends an increasing run of p + 1 rows, and no run can use a pile twice.
+// The chosen run ends with the last pile's top, and each row in it follows the one that was on top
+// of the pile before its own when it was dealt.
+//
+// There are two ways to keep the tops, and both choose the same rows. A shuffled list has few
+// piles, whose tops fit in a short array. A list that's roughly in order has many, whose tops are
+// close together, and are kept as bits.
+import hint
+import masks
+import cpu/simd512
+
+import ./bits { block_bits }
+import ./ordered
 import ./radix { absent }
 
-// What `choose_staying` leaves for a row that stays. No pile has this number.
-pub const stays = u32.max_value()
-
-// How many sources are searched for at once.
+// How many sources are searched for at once, and how many tops each is compared with.
 const batch_size = 8
+const lanes = 16
 
-// Sets `marks[row]` to `stays` for each row that's chosen, and to something else for the others.
-// `tops` is scratch space, with a word for each source that isn't absent.
-pub fn choose_staying(sources: [u32], edit marks: [u32], edit tops: [u32]) {
-  require marks.size == sources.size
+// How many sources are sampled, to guess whether a list is roughly in order.
+const samples = 8
 
-  var piles = deal(sources, edit marks, edit tops)
+// Returns how many words of scratch space are enough, if neither list has more rows than this.
+pub fn scratch_size(rows: Size) -> Size {
+  rows + max(tops_size(rows) + hints_size(rows), ordered.size(top_blocks(rows)))
+}
 
-  // When a source was dealt, the top of the pile before its own was smaller. That top is the
-  // nearest earlier row on that pile, so the run can be traced back without storing any links.
-  for row in reverse 0..sources.size {
-    if marks[row] == piles - 1 and sources[row] != absent {
-      marks[row] = stays
-      piles -= 1
-    }
+// Makes `staying` the set of the chosen rows' sources, which are all less than `old_rows`.
+pub fn choose_staying(sources: [u32], old_rows: Size, edit staying: [u32], edit scratch: [u32]) {
+  staying.fill(0)
+  if is_roughly_in_order(sources)
+      or not choose_by_array(sources, old_rows, edit staying, edit scratch) {
+    choose_by_bits(sources, old_rows, edit staying, edit scratch)
   }
 }
 
-// Sets each row's mark to its pile, or to 0 if it's absent, and returns the number of piles.
-fn deal(sources: [u32], edit marks: [u32], edit tops: [u32]) -> Size {
-  var piles: Size = 0, next = 0, row = 0
-  while row < sources.size {
-    source = sources[row]
-    if source == absent {
-      marks[row] = 0
-      row += 1
-      continue
-    }
+fn is_roughly_in_order(sources: [u32]) -> Bool {
+  gap = sources.size / (samples + 1)
+  if gap == 0 { return false }
 
-    // In a stretch that has kept its order, each source goes on the pile after the last one's.
-    if (next == 0 or tops[next - 1] < source) & (next == piles or tops[next] > source) {
-      tops[next] = source
-      marks[row] = u32(next)
-      next += 1
-      piles = max(piles, next)
-      row += 1
-      continue
-    }
+  var falls = 0
+  for sample in 0..samples {
+    falls += Int(sources[gap * sample] > sources[gap * (sample + 1)])
+  }
 
-    batch = sources[row..].first_items(batch_size)
-    found = search(tops[..piles], batch)
-    for lane, dealt in batch {
-      if dealt == absent {
-        marks[row + lane] = 0
-        continue
+  falls <= 1
+}
+
+// A shuffled list has about 2 √rows piles, and the array has room for twice as many.
+fn most_piles(rows: Size) -> Size { 4 << ((u64(rows).bit_width() + 1) / 2) }
+fn tops_size(rows: Size) -> Size { most_piles(rows) + batch_size + lanes }
+
+// There's a hint for each range of sources, of which there are about √rows.
+fn hint_shift(rows: Size) -> Int { u64(rows).bit_width() / 2 }
+fn hints_size(rows: Size) -> Size { (1 << (u64(rows).bit_width() - hint_shift(rows))) + 1 }
+
+// Returns false, having chosen nothing, if there are too many piles.
+simd fn choose_by_array(
+  sources: [u32],
+  old_rows: Size,
+  edit staying: [u32],
+  edit scratch: [u32],
+) -> Bool {
+  simd512.enable()
+  scratch.edit_split(tops_size(old_rows), (tops, rest) => {
+    rest.edit_split(hints_size(old_rows), (hints, unused) => {
+      edit marks = unused[..sources.size]
+      tops.fill(absent)
+      hints.fill(0)
+
+      whole = sources.size - sources.size % batch_size
+      shift = hint_shift(old_rows)
+      for first in 0..whole by batch_size {
+        end = first + batch_size
+        deal_batch(sources[first..end], shift, edit marks[first..end], edit tops, edit hints)
+        if tops[tops.size - batch_size - lanes] != absent { return false }
       }
 
-      // The batch's earlier sources may have lowered a few tops since the search.
-      var pile = found[lane]
-      while pile < piles and tops[pile] < dealt { pile += 1 }
+      for row in whole..sources.size {
+        deal_batch(sources[row..row + 1], shift, edit marks[row..row + 1], edit tops, edit hints)
+      }
 
-      tops[pile] = dealt
-      marks[row + lane] = u32(pile)
-      next = pile + 1
-      piles = max(piles, next)
-    }
-
-    row += batch.size
-  }
-
-  piles
+      trace_marks(sources, marks, tops.partition_point(top => top != absent), edit staying)
+      true
+    })
+  })
 }
 
-// Counts the tops that are less than each source. The binary searches run side by side, so that
-// the processor can overlap their loads.
-inline fn search(tops: [u32], batch: [u32]) -> [Int; batch_size] {
-  var sources = [u32(0); batch_size], found = [0; batch_size], span = tops.size + 1
-  for lane, source in batch { sources[lane] = source }
-  while span > 1 {
-    half = span / 2
-    for lane in 0..batch_size {
-      probe = found[lane] + half
-      found[lane] = if tops[probe - 1] < sources[lane] { probe } else { found[lane] }
-    }
-
-    span -= half
+// Deals each source, and sets its mark to its pile. The tops are followed by `absent`s, and an
+// absent source lands on the first of those, which changes nothing.
+//
+// Tops only get smaller, so a source goes on no earlier pile than a smaller one did before. That's
+// what the hints are. The searches all come first, so that none has to wait for the one before.
+inline fn deal_batch(
+  batch: [u32],
+  shift: Int,
+  edit marks: [u32],
+  edit tops: [u32],
+  edit hints: [u32],
+) {
+  last_range = u32(hints.size - 2)
+  var found = [0; batch_size]
+  for lane, source in batch {
+    start = Int(hints[min(source >> shift, last_range)])
+    near = tops[start..start + lanes]
+    found[lane] = start + masks.bitmask_x16(index => near[index] < source).count_ones()
   }
 
-  found
+  for lane, source in batch {
+    // The batch's earlier sources may have lowered a top since the search, or the hint was far off.
+    var pile = found[lane]
+    if tops[pile] < source {
+      hint.cold_path()
+      pile += 1
+      if tops[pile] < source { pile += count_smaller(tops[pile..], source) }
+    }
+
+    tops[pile] = source
+    marks[lane] = u32(pile)
+    hints[min(source >> shift, last_range) + 1] = u32(pile)
+  }
+}
+
+inline fn count_smaller(tops: [u32], source: u32) -> Int {
+  if tops.size >= lanes and tops[lanes - 1] >= source {
+    return masks.bitmask_x16(index => tops[index] < source).count_ones()
+  }
+
+  tops.partition_point(top => top < source)
+}
+
+// The top of the pile before a row's own was the nearest earlier row on that pile.
+inline fn trace_marks(sources: [u32], marks: [u32], piles: Size, edit staying: [u32]) {
+  var row = marks.size
+  for pile in reverse 0..u32(piles) {
+    loop {
+      decreases row
+
+      row = last_marked(marks[..row], pile)
+      if sources[row] != absent { break }
+    }
+
+    bits.add(edit staying, sources[row])
+  }
+}
+
+inline fn last_marked(marks: [u32], pile: u32) -> Size {
+  var end = marks.size
+  while end >= 64 {
+    near = marks[end - 64..end]
+    found = masks.bitmask_x64(index => near[index] == pile)
+    if found != 0 { return end - 1 - found.leading_zeros() }
+    end -= 64
+  }
+
+  marks[..end].find_last(pile) else panic("each pile has a row ahead of the next pile's")
+}
+
+// Source s is member s + 64 of the set of tops, and there's a spare block at each end. Member 63 is
+// always there, and stands for the source -1, which is `absent`.
+fn top_blocks(rows: Size) -> Size { rows / block_bits + 3 }
+
+simd fn choose_by_bits(sources: [u32], old_rows: Size, edit staying: [u32], edit scratch: [u32]) {
+  blocks = top_blocks(old_rows)
+  scratch.edit_split(ordered.size(blocks), (tops, rest) => {
+    edit links = rest[..old_rows]
+    tops.fill(0)
+    ordered.add(edit tops, blocks, block_bits - 1)
+
+    // No top is in a later block than this.
+    var last_block = 0
+    for source in sources {
+      if source == absent { continue }
+
+      number = Int(source / block_bits) + 1
+      offset = Int(source % block_bits)
+      bit = u64(1) << offset
+      edit near = tops[2 * number - 2..2 * number + 4]
+      lower = bits.block(near, 0)
+      own = bits.block(near, 1)
+      upper = bits.block(near, 2)
+
+      // Subtracting the bit borrows from the next top up, which is the one that it replaces.
+      bits.set_block(edit near, 1, (own & (own -% bit)) | bit)
+      bits.set_block(edit near, 2, upper & (upper -% u64(own < bit)))
+
+      earlier = (own <<% (63 - offset)) | ((lower >> 1) >> offset)
+      links[source] = source -% u32(earlier.leading_zeros())
+      last_block = max(last_block, number)
+      is_far = ((own >> offset) | upper | u64(last_block <= number + 1)) == 0
+      if own == 0 or earlier == 0 or is_far {
+        hint.cold_path()
+        member = Int(source) + block_bits
+        if own == 0 { ordered.add(edit tops, blocks, member) }
+        if earlier == 0 { links[source] = top_before(edit tops, blocks, member) }
+        if is_far {
+          replaced = ordered.above(edit tops, blocks, member)
+          if replaced is some(top) { ordered.remove(edit tops, top) } else { last_block = number }
+        }
+      }
+    }
+
+    var chosen = top_before(edit tops, blocks, block_bits * blocks - 1)
+    for _ in sources {
+      if chosen == absent { break }
+      bits.add(edit staying, chosen)
+      chosen = links[chosen]
+    }
+  })
+}
+
+// Returns the largest top that comes before a member of the set, or `absent`.
+fn top_before(edit tops: [u32], blocks: Size, member: Size) -> u32 {
+  u32.wrap((ordered.below(edit tops, blocks, member) else panic("63 is a member")) - block_bits)
 }

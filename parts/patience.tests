@@ -1,16 +1,17 @@
 import random
 
+// Both ways of keeping the tops have to choose the same rows, unless the array overflows.
 fn staying(sources: [u32]) -> List<u32> {
-  var marks = List.filled(sources.size, stays)
-  var tops = List.filled(sources.count(source => source != absent), u32(3))
-  choose_staying(sources, edit marks, edit tops)
+  old_rows = Int(sources.filter(source => source != absent).max() else 0) + 1
+  var scratch = List.filled(scratch_size(max(old_rows, sources.size)), u32(3))
+  var chosen = List.filled(bits.size(old_rows), u32(3))
+  choose_staying(sources, old_rows, edit chosen, edit scratch)
 
-  var chosen = List<u32>()
-  for row, source in sources {
-    if marks[row] == stays { chosen.push(source) }
-  }
-
-  chosen
+  var by_bits = List.filled(chosen.size, u32(0)), by_array = List.filled(chosen.size, u32(0))
+  choose_by_bits(sources, old_rows, edit by_bits, edit scratch)
+  fits = choose_by_array(sources, old_rows, edit by_array, edit scratch)
+  expect by_bits == chosen and if fits { by_array == chosen } else { bits.count(by_array) == 0 }
+  sources.filter(source => source != absent and bits.has(chosen, source))
 }
 
 // Tries to extend every earlier run with every source.
@@ -46,4 +47,20 @@ test "the rows that stay are in order, and no more could be" (seed: u16, size: u
   chosen = staying(sources)
   expect chosen.is_sorted() and not chosen.has(absent)
   expect chosen.size == longest_run(sources)
+}
+
+test "sources that are far apart are chosen as close ones would be" (seed: u16, size: u8) {
+  var rng = random.new(seed), sources = List.filled_by(size, row => u32(row))
+  spread = u32(1 + rng.below(300))
+  rng.shuffle(edit sources[rng.between(0, size)..])
+  expect staying(sources.map(source => spread * source))
+    == staying(sources).map(source => spread * source)
+}
+
+test "a list with just as many piles as the array holds, or a few more" {
+  rows = 1000
+  piles = most_piles(rows) + each(-1..=batch_size + 1)
+  falling = List.filled_by(rows - piles - each(0..batch_size), row => u32(rows - 1 - row))
+  rising = List.filled_by(piles, row => u32(row))
+  expect staying(falling + rising + [absent]) == rising
 }

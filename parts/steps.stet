@@ -1,6 +1,7 @@
 // Turns matched rows into steps, and works out where each row is at the time of its step.
+import ./bits
 import ./counting { Tree }
-import ./patience { stays }
+import ./patience
 import ./radix { absent }
 
 // One change to a list. Positions count from 0, in the list as the earlier steps have left it.
@@ -10,7 +11,9 @@ pub type Step =
   | insert(id: u64, at: Size)
 
 // Returns how many words of scratch space `each` needs, if neither list has more rows than this.
-pub fn scratch_size(rows: u32) -> Size { 2 * Int(rows) + Tree(rows).size() }
+pub fn scratch_size(rows: u32) -> Size {
+  bits.size(rows) + max(patience.scratch_size(rows), Int(rows) + Tree(rows).size())
+}
 
 // Calls `visit` with each step, given each new row's source. The two lists are the middles of
 // longer ones, and start at `offset` in those.
@@ -24,10 +27,10 @@ pub fn each<E>(
 ) fails E {
   require sources.size == new_ids.size
 
-  scratch.edit_split(old_ids.size, (per_old_row, rest) => {
-    rest.edit_split(new_ids.size, (marks, memory) => {
-      patience.choose_staying(sources, edit marks, edit per_old_row)
-      count_arrivals(sources, marks, edit per_old_row)
+  scratch.edit_split(bits.size(old_ids.size), (staying, rest) => {
+    patience.choose_staying(sources, old_ids.size, edit staying, edit rest)
+    rest.edit_split(old_ids.size, (per_old_row, memory) => {
+      count_arrivals(sources, staying, edit per_old_row)
 
       unmoved = Tree(u32(old_ids.size))
       unmoved.fill(edit memory, sources, except: absent)
@@ -37,7 +40,7 @@ pub fn each<E>(
         if not unmoved.has(memory, u32(row)) { visit(:remove(id, offset + row)) }
       }
 
-      each_move(sources, marks, per_old_row, unmoved, edit memory, (row, position, target) => {
+      each_move(sources, staying, per_old_row, unmoved, edit memory, (row, position, target) => {
         visit(:move(new_ids[row], offset + position, offset + target))
       })
 
@@ -52,10 +55,10 @@ pub fn each<E>(
 // For each old row that has to move, counts the moves that would land ahead of it if it didn't.
 // Those are the moves that come before the next staying row, since each_move puts a row ahead of
 // the ones that are still waiting between the same two staying rows.
-fn count_arrivals(sources: [u32], marks: [u32], edit arrivals: [u32]) {
+fn count_arrivals(sources: [u32], staying: [u32], edit arrivals: [u32]) {
   var moves = u32(0), start = 0
-  for row, source in sources {
-    if marks[row] == stays {
+  for source in sources {
+    if source != absent and bits.has(staying, source) {
       arrivals[start..source].fill(moves)
       start = Int(source) + 1
     } else {
@@ -73,7 +76,7 @@ fn count_arrivals(sources: [u32], marks: [u32], edit arrivals: [u32]) {
 // number of those that are ahead of it, plus the moves so far that have landed ahead of it.
 fn each_move<E>(
   sources: [u32],
-  marks: [u32],
+  staying: [u32],
   arrivals: [u32],
   unmoved: Tree,
   edit memory: [u32],
@@ -85,7 +88,7 @@ fn each_move<E>(
   // it. That count is only looked up once a move needs it.
   var anchor = u32(0), through_anchor = 0, is_counted = true
   for row, source in sources {
-    if marks[row] == stays {
+    if source != absent and bits.has(staying, source) {
       anchor = source
       is_counted = false
     } else if source != absent {
