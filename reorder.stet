@@ -9,7 +9,6 @@ pub module
 
 import ./parts/bits
 import ./parts/matching
-import ./parts/radix { absent }
 import ./parts/steps
 
 // One change to a list: `:remove(id, at)`, `:move(id, from, to)` or `:insert(id, at)`. Positions
@@ -56,18 +55,10 @@ pub fn each_step<E>(old_ids: [u64], new_ids: [u64], edit workspace: [u32], visit
 
   // Rows that both lists start or end with never need a step.
   ends = matching.shared_ends(old_ids, new_ids)
-  old_middle = ends.middle(old_ids)
-  new_middle = ends.middle(new_ids)
-
-  workspace.edit_split(new_ids.size, (all_sources, rest) => {
+  workspace.edit_split(new_ids.size, (sources, rest) => {
     rest.edit_split(bits.size(old_ids.size), (kept, scratch) => {
-      matching.find_sources(old_ids, new_ids, edit all_sources, edit kept, edit scratch)
-      edit sources = all_sources[ends.front..new_ids.size - ends.back]
-      for edit source in sources {
-        if source != absent { source -= u32(ends.front) }
-      }
-
-      steps.each(old_middle, new_middle, sources, ends.front, edit scratch, visit)
+      matching.find_sources(old_ids, new_ids, edit sources, edit kept, edit scratch)
+      steps.each(old_ids, new_ids, ends, sources, edit kept, edit scratch, visit)
     })
   })
 }

@@ -1,5 +1,6 @@
 // Sets of rows, with a bit for each. The workspace is made of u32s, and a set uses them in pairs,
 // which the compiler reads and writes as one 64-bit block.
+import masks
 
 pub const block_bits = 64
 
@@ -21,7 +22,23 @@ pub inline fn add(edit set: [u32], row: u32) { set[row / 32] |= u32(1) << (row %
 
 pub inline fn has(set: [u32], row: u32) -> Bool { (set[row / 32] >> (row % 32)) & 1 == 1 }
 
+// Returns how many members of a row's own word are less than it.
+pub inline fn count_below(word: u32, row: u32) -> u32 {
+  u32((word & ~(u32.max_value() <<% (row % 32))).count_ones())
+}
+
 pub simd fn count(set: [u32]) -> Int { set.sum(word => word.count_ones()) }
+
+// Calls `visit` with the position of each bit that's set, from the lowest.
+pub inline fn each_in_block<E>(members: u64, visit: fn(masks.Lane64) fails E) fails E {
+  var left = members
+  while left != 0 {
+    decreases left
+
+    visit(masks.first_set_bit(left))
+    left = masks.clear_first_set_bit(left)
+  }
+}
 
 // Calls `visit` with each row below `rows` that isn't in the set, from the last to the first.
 pub inline fn each_missing<E>(set: [u32], rows: Size, visit: fn(Size) fails E) fails E {

@@ -88,13 +88,8 @@ pub inline fn each_inserted<E>(sources: [u32], visit: fn(Size) fails E) fails E 
   whole = sources.size - sources.size % 64
   for first in 0..whole by 64 {
     batch = sources[first..first + 64]
-    var found = masks.bitmask_x64(lane => batch[lane] == absent)
-    while found != 0 {
-      decreases found
-
-      visit(first + masks.first_set_bit(found))
-      found = masks.clear_first_set_bit(found)
-    }
+    inserted = masks.bitmask_x64(lane => batch[lane] == absent)
+    bits.each_in_block(inserted, lane => visit(first + lane))
   }
 
   for row in whole..sources.size {
