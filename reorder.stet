@@ -55,6 +55,12 @@ pub fn each_step<E>(old_ids: [u64], new_ids: [u64], edit workspace: [u32], visit
 
   // Rows that both lists start or end with never need a step.
   ends = matching.shared_ends(old_ids, new_ids)
+  if matching.is_mirrored(ends.middle(old_ids), ends.middle(new_ids)) {
+    // That includes identical lists, whose middles are empty.
+    matching.check_old(old_ids, edit workspace)
+    return steps.each_in_reversal(new_ids, ends, visit)
+  }
+
   workspace.edit_split(new_ids.size, (sources, rest) => {
     rest.edit_split(bits.size(old_ids.size), (kept, scratch) => {
       matching.find_sources(old_ids, new_ids, edit sources, edit kept, edit scratch)

@@ -3,6 +3,7 @@
 import masks
 import ./bits
 import ./radix { Sorted, absent }
+import ./sieve
 
 pub type Duplicate = in_old(u64) | in_new(u64)
 
@@ -16,7 +17,14 @@ Duplicate is Shown {
 }
 
 // Returns how many words of scratch space are enough, if neither list has more rows than this.
-pub fn scratch_size(rows: Size) -> Size { radix.memory_size(rows) }
+pub fn scratch_size(rows: Size) -> Size { max(radix.memory_size(rows), sieving_size(rows)) }
+
+// If the sieve picks more rows than this, the whole list is sorted.
+fn most_picked(rows: Size) -> Size { rows / 8 + 64 }
+
+fn sieving_size(rows: Size) -> Size {
+  most_picked(rows) + max(sieve.filter_size(rows), radix.memory_size(most_picked(rows)))
+}
 
 // How many rows two lists have in common at their starts, and then at the ends of what's left.
 pub data SharedEnds { front: Size, back: Size }
@@ -27,6 +35,41 @@ pub fn shared_ends(old_ids: [u64], new_ids: [u64]) -> SharedEnds {
 }
 
 pub fn SharedEnds.middle(self, ids: [u64]) -> [u64] { ids[@front..ids.size - @back] }
+
+// Whether one list is the other backward.
+pub simd fn is_mirrored(old_ids: [u64], new_ids: [u64]) -> Bool {
+  size = old_ids.size
+  if new_ids.size != size { return false }
+
+  for first in 0..size by 256 {
+    forward = new_ids[first..].first_items(256)
+    backward = old_ids[size - first - forward.size..size - first]
+    var differences = u64(0)
+    for index, id in forward { differences |= id ^ backward[forward.size - 1 - index] }
+    if differences != 0 { return false }
+  }
+
+  true
+}
+
+// Refuses an old list that has a duplicate.
+pub fn check_old(old_ids: [u64], edit scratch: [u32]) fails Duplicate {
+  is_distinct = scratch.edit_split(most_picked(old_ids.size), (picked, memory) => {
+    count = sieve.pick(old_ids, [], [], edit picked, edit memory) else return false
+    not repeats_among(old_ids, picked[..count], edit memory)
+  })
+
+  if not is_distinct and smallest_repeat(old_ids, edit scratch) is some(id) {
+    fail Duplicate.in_old(id)
+  }
+}
+
+// Whether two of the rows have the same identifier. It leaves them sorted in `memory`.
+simd fn repeats_among(ids: [u64], rows: [u32], edit memory: [u32]) -> Bool {
+  radix.sort_rows(ids, rows, edit memory)
+  sorted = Sorted(ids, rows.size, memory)
+  rows.any(row => sorted.find(ids[row]) != row)
+}
 
 // Sets each new row's source, or `absent`, and makes `kept` the set of those sources.
 pub simd fn find_sources(
@@ -77,9 +120,7 @@ simd fn repeats_inserted(
       count += 1
     })
 
-    radix.sort_rows(new_ids, rows, edit memory)
-    sorted = Sorted(new_ids, rows.size, memory)
-    rows.any(row => sorted.find(new_ids[row]) != row)
+    repeats_among(new_ids, rows, edit memory)
   })
 }
 

@@ -44,3 +44,21 @@ test "a row from a shared end is a duplicate in the middle" {
   expect sources_of([1, 2, 3, 4], [1, 4, 2, 4]) fails :in_new(4)
   expect sources_of([1, 2, 1], [1, 3, 1]) fails :in_old(1)
 }
+
+test "a list is mirrored only if every row is" {
+  ids = List.filled_by(each(0, 1, 255, 256, 257, 600), row => u64(row))
+  var mirror = ids.reversed()
+  expect is_mirrored(ids, mirror) and not is_mirrored(ids, mirror + [9])
+  for row in 0..ids.size {
+    mirror[row] ^= 1 << 63
+    expect not is_mirrored(ids, mirror)
+    mirror[row] ^= 1 << 63
+  }
+}
+
+test "an old list's smallest duplicate is found, whether there are few or many" {
+  ids = List.filled_by(1000, row => u64(row))
+  var scratch = List.filled(scratch_size(2000), u32(7))
+  check_old(ids, edit scratch)
+  expect check_old(ids + ids[9..each(10, 20, 1000)].reversed(), edit scratch) fails :in_old(9)
+}

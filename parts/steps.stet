@@ -15,6 +15,14 @@ pub fn scratch_size(rows: u32) -> Size {
   bits.size(rows) + max(patience.scratch_size(rows), moves.scratch_size(rows))
 }
 
+// Calls `visit` with the steps that reverse the rows between the shared ends. The last of those
+// rows in the new list stays, and each of the others comes from the far end.
+pub fn each_in_reversal<E>(new_ids: [u64], ends: matching.SharedEnds, visit: fn(Step) fails E)
+    fails E {
+  last = new_ids.size - ends.back - 1
+  for row in ends.front..last { visit(:move(new_ids[row], last, row)) }
+}
+
 // Calls `visit` with each step, given each new row's source, and the set of those, which it uses
 // up.
 pub fn each<E>(

@@ -1,0 +1,32 @@
+import random
+
+fn picked_rows(ids: [u64], others: [u64], room: Size) -> List<u32>? {
+  var picked = List.filled(room, u32(7)), memory = List.filled(filter_size(ids.size), u32(7))
+  wanted = List.filled_by(others.size, row => u32(row))
+  count = try pick(ids, others, wanted, edit picked, edit memory)
+  copy picked[..count]
+}
+
+test "no row that's repeated or wanted is missed" (seed: u16, size: u8, room: u8) {
+  var rng = random.new(seed)
+  shift = rng.between(48, 60)
+  ids = List.filled_by(size, _ => rng.next() >> shift)
+  others = List.filled_by(rng.below(9), _ => rng.next() >> shift)
+  picked = picked_rows(ids, others, ids.size) else panic("every row fits")
+  expect picked.is_sorted() and Set.of(picked).size == picked.size
+  for row, id in ids {
+    if others.has(id) or ids.count(other => other == id) > 1 { expect picked.has(u32(row)) }
+  }
+
+  expect (picked_rows(ids, others, room) else picked) == picked
+}
+
+test "few rows of a good list are picked" {
+  var rng = random.new(1)
+  step = each(u64(1), 10, 1 << 22, 1 << 40)
+  expect picked_rows(List.filled_by(20_000, _ => rng.next()), [], 400) is not none
+  expect picked_rows(List.filled_by(20_000, row => step * u64(row)), [], 400) is not none
+}
+
+expect picked_rows(List.filled(100, u64(5)), [], 99) is none
+expect picked_rows([], [5], 0) == []
