@@ -7,7 +7,6 @@
 
 pub module
 
-import ./parts/bits
 import ./parts/matching
 import ./parts/steps
 
@@ -37,9 +36,7 @@ NoRoom is Shown {
 }
 
 // Returns how many words are enough for any two lists, if neither has more rows than this.
-pub fn workspace_size(rows: RowCount) -> Size {
-  rows + bits.size(rows) + max(matching.scratch_size(rows), steps.scratch_size(u32(rows)))
-}
+pub fn workspace_size(rows: RowCount) -> Size { steps.workspace_size(rows) }
 
 // Calls `visit` with each step from the old list to the new: the removals from last to first, then
 // the moves, and then the insertions from first to last. It stops if `visit` fails. Lists that are
@@ -58,15 +55,10 @@ pub fn each_step<E>(old_ids: [u64], new_ids: [u64], edit workspace: [u32], visit
   if matching.is_mirrored(ends.middle(old_ids), ends.middle(new_ids)) {
     // That includes identical lists, whose middles are empty.
     matching.check_old(old_ids, edit workspace)
-    return steps.each_in_reversal(new_ids, ends, visit)
+    steps.each_in_reversal(new_ids, ends, visit)
+  } else if not steps.each_by_runs(old_ids, new_ids, ends, edit workspace, visit) {
+    steps.each_by_rows(old_ids, new_ids, ends, edit workspace, visit)
   }
-
-  workspace.edit_split(new_ids.size, (sources, rest) => {
-    rest.edit_split(bits.size(old_ids.size), (kept, scratch) => {
-      matching.find_sources(old_ids, new_ids, edit sources, edit kept, edit scratch)
-      steps.each(old_ids, new_ids, ends, sources, edit kept, edit scratch, visit)
-    })
-  })
 }
 
 // Returns the steps of `each_step` as a list.

@@ -20,6 +20,22 @@ pub inline fn set_block(edit set: [u32], number: Int, members: u64) {
 
 pub inline fn add(edit set: [u32], row: u32) { set[row / 32] |= u32(1) << (row % 32) }
 
+// Adds the rows from `start` up to `end`.
+pub fn add_range(edit set: [u32], start: Size, end: Size) {
+  if start >= end { return }
+
+  from_start = u32.max_value() <<% (start % 32)
+  through_end = u32.max_value() >> (31 - (end - 1) % 32)
+  edit words = set[start / 32..(end - 1) / 32 + 1]
+  if words.size == 1 {
+    words[0] |= from_start & through_end
+  } else {
+    words[0] |= from_start
+    words[1..words.size - 1].fill(u32.max_value())
+    words[words.size - 1] |= through_end
+  }
+}
+
 pub inline fn has(set: [u32], row: u32) -> Bool { (set[row / 32] >> (row % 32)) & 1 == 1 }
 
 // Returns how many members of a row's own word are less than it.

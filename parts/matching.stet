@@ -22,7 +22,8 @@ pub fn scratch_size(rows: Size) -> Size { max(radix.memory_size(rows), sieving_s
 // If the sieve picks more rows than this, the whole list is sorted.
 fn most_picked(rows: Size) -> Size { rows / 8 + 64 }
 
-fn sieving_size(rows: Size) -> Size {
+// Returns how many words `match_loose` needs.
+pub fn sieving_size(rows: Size) -> Size {
   most_picked(rows) + max(sieve.filter_size(rows), radix.memory_size(most_picked(rows)))
 }
 
@@ -54,14 +55,39 @@ pub simd fn is_mirrored(old_ids: [u64], new_ids: [u64]) -> Bool {
 
 // Refuses an old list that has a duplicate.
 pub fn check_old(old_ids: [u64], edit scratch: [u32]) fails Duplicate {
-  is_distinct = scratch.edit_split(most_picked(old_ids.size), (picked, memory) => {
-    count = sieve.pick(old_ids, [], [], edit picked, edit memory) else return false
-    not repeats_among(old_ids, picked[..count], edit memory)
-  })
-
+  var nothing = [u32(0); 0], no_set = [u32(0); 0]
+  is_distinct = match_loose(old_ids, [], edit nothing, edit no_set, edit scratch)
   if not is_distinct and smallest_repeat(old_ids, edit scratch) is some(id) {
     fail Duplicate.in_old(id)
   }
+}
+
+// Finishes matching two lists, when only the `loose` rows of the new one are left, and `kept` has
+// the other rows' sources. Replaces each loose row with its source or `absent`, and adds those to
+// `kept`. Returns false if a list has a duplicate, or if the sieve picks too many rows.
+pub simd fn match_loose(
+  old_ids: [u64],
+  new_ids: [u64],
+  edit loose: [u32],
+  edit kept: [u32],
+  edit scratch: [u32],
+) -> Bool {
+  if loose.size > 1 and repeats_among(new_ids, loose, edit scratch) { return false }
+
+  scratch.edit_split(most_picked(old_ids.size), (picked, memory) => {
+    count = sieve.pick(old_ids, new_ids, loose, edit picked, edit memory) else return false
+    if repeats_among(old_ids, picked[..count], edit memory) { return false }
+
+    sorted = Sorted(old_ids, count, memory)
+    for edit row in loose {
+      row = sorted.find(new_ids[row])
+      if row == absent { continue }
+      if bits.has(kept, row) { return false }
+      bits.add(edit kept, row)
+    }
+
+    true
+  })
 }
 
 // Whether two of the rows have the same identifier. It leaves them sorted in `memory`.

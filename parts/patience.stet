@@ -216,3 +216,48 @@ simd fn choose_by_bits(sources: [u32], old_rows: Size, edit staying: [u32], edit
 fn top_before(edit tops: [u32], blocks: Size, member: Size) -> u32 {
   u32.wrap((ordered.below(edit tops, blocks, member) else panic("63 is a member")) - block_bits)
 }
+
+// What `choose_staying_runs` leaves for a run that stays. No pile has this number.
+pub const stays = u32.max_value()
+
+// Makes the same choice as `choose_staying`, for runs of consecutive sources that start with these.
+// Sets each run's mark to `stays` if it's chosen. `tops` needs a word for each row with a source.
+//
+// A run's rows go on consecutive piles, and if any of them is chosen then they all are.
+pub inline fn choose_staying_runs(
+  sources: [u32],
+  length_of: fn(Size) -> u32,
+  edit marks: [u32],
+  edit tops: [u32],
+) {
+  var piles = 0, next = 0
+  for run, source in sources {
+    marks[run] = 0
+    if source == absent { continue }
+
+    // A run usually follows the one before it, or the one before a row that has moved.
+    pile = search_near(tops[..piles], next, source)
+    end = pile + Int(length_of(run))
+    for offset, edit top in tops[pile..end] { top = source + u32(offset) }
+    marks[run] = u32(end)
+    piles = max(piles, end)
+    if length_of(run) > 1 { next = end }
+  }
+
+  for run in reverse 0..sources.size {
+    if piles > 0 and marks[run] == piles {
+      marks[run] = stays
+      piles -= length_of(run)
+    }
+  }
+}
+
+// Counts the tops that are less than a source, starting with a guess.
+inline fn search_near(tops: [u32], guess: Size, source: u32) -> Size {
+  if guess > 0 and tops[guess - 1] > source {
+    return tops[..guess].partition_point(top => top < source)
+  }
+
+  if guess == tops.size or tops[guess] > source { return guess }
+  guess + tops[guess..].partition_point(top => top < source)
+}

@@ -1,8 +1,14 @@
-// Turns matched rows into steps, and works out where each row is at the time of its step.
+// Turns two lists into steps, in one of three ways. Where more than one applies, they give the same
+// steps.
+//
+// Removals go backward, which leaves each row at its position in the old list until it's removed.
+// Insertions go forward, which puts each row straight into its position in the new list.
 import ./bits
-import ./matching
+import ./matching { Duplicate, SharedEnds }
 import ./moves
 import ./patience
+import ./radix { absent }
+import ./runs { Runs }
 
 // One change to a list. Positions count from 0, in the list as the earlier steps have left it.
 pub type Step =
@@ -10,43 +16,119 @@ pub type Step =
   | move(id: u64, from: Size, to: Size)  // `to` is where the row is once it has moved.
   | insert(id: u64, at: Size)
 
-// Returns how many words of scratch space `each` needs, if neither list has more rows than this.
-pub fn scratch_size(rows: u32) -> Size {
-  bits.size(rows) + max(patience.scratch_size(rows), moves.scratch_size(rows))
-}
+// Returns how many words of workspace are enough, if neither list has more rows than this.
+pub fn workspace_size(rows: Size) -> Size { max(size_by_runs(rows), size_by_rows(rows)) }
 
-// Calls `visit` with the steps that reverse the rows between the shared ends. The last of those
-// rows in the new list stays, and each of the others comes from the far end.
-pub fn each_in_reversal<E>(new_ids: [u64], ends: matching.SharedEnds, visit: fn(Step) fails E)
-    fails E {
+// Gives the steps that reverse the rows between the shared ends. The last of those rows in the new
+// list stays, and each of the others comes from the far end.
+pub fn each_in_reversal<E>(new_ids: [u64], ends: SharedEnds, visit: fn(Step) fails E) fails E {
   last = new_ids.size - ends.back - 1
   for row in ends.front..last { visit(:move(new_ids[row], last, row)) }
 }
 
-// Calls `visit` with each step, given each new row's source, and the set of those, which it uses
-// up.
-pub fn each<E>(
+fn size_by_runs(rows: Size) -> Size {
+  most = runs.most_runs(rows)
+  moving = bits.size(rows) + 4 * most + max(most + rows, moves.scratch_size(rows))
+  bits.size(rows) + 2 * most + 1 + max(runs.scratch_size(rows), moving)
+}
+
+// Gives the steps if the lists are made of a few long runs, and otherwise gives none and returns
+// false. It also does that if a list has a duplicate.
+pub fn each_by_runs<E>(
   old_ids: [u64],
   new_ids: [u64],
-  ends: matching.SharedEnds,
-  sources: [u32],
+  ends: SharedEnds,
+  edit workspace: [u32],
+  visit: fn(Step) fails E,
+) -> Bool fails E {
+  most = runs.most_runs(max(old_ids.size, new_ids.size))
+  split_in_three(edit workspace, bits.size(old_ids.size), 2 * most + 1, (kept, pairs, scratch) => {
+    count = runs.find(
+      old_ids,
+      new_ids,
+      ends,
+      edit pairs[most..],
+      edit pairs[..most],
+      edit kept,
+      edit scratch,
+    ) else return false
+
+    found = Runs { starts: pairs[most..][..count + 1], sources: pairs[..count] }
+    bits.each_missing(kept, old_ids.size, row => visit(:remove(old_ids[row], row)))
+    each_move_in_runs(new_ids, found, edit kept, edit scratch, visit)
+    for run, source in found.sources {
+      row = found.starts[run]
+      if source == absent { visit(:insert(new_ids[row], row)) }
+    }
+
+    true
+  })
+}
+
+fn each_move_in_runs<E>(
+  new_ids: [u64],
+  found: Runs,
   edit kept: [u32],
   edit scratch: [u32],
   visit: fn(Step) fails E,
 ) fails E {
-  require sources.size == new_ids.size
-
-  // Going backward leaves each row at its position in the old list until it's removed.
-  bits.each_missing(kept, old_ids.size, row => visit(:remove(old_ids[row], row)))
-
-  middle = sources[ends.front..sources.size - ends.back]
-  scratch.edit_split(kept.size, (staying, rest) => {
-    patience.choose_staying(middle, old_ids.size, edit staying, edit rest)
-    moves.each(middle, ends.front, staying, edit kept, edit rest, (row, source, target) => {
-      visit(:move(new_ids[ends.front + row], source, target))
-    })
+  most = 2 * found.sources.size
+  split_in_three(edit scratch, kept.size, 2 * most, (staying, pairs, memory) => {
+    count = found.summarize(edit pairs[..most], edit pairs[most..], edit staying, edit memory)
+    sources = pairs[most..][..count]
+    moves.each(
+      sources,
+      found.starts[0],
+      staying,
+      edit kept,
+      edit memory,
+      (index, before, after) => { visit(:move(new_ids[pairs[index]], before, after)) },
+    )
   })
+}
 
-  // Going forward puts each row straight into its position in the new list.
-  matching.each_inserted(sources, row => visit(:insert(new_ids[row], row)))
+fn size_by_rows(rows: Size) -> Size {
+  moving = bits.size(rows) + max(patience.scratch_size(rows), moves.scratch_size(rows))
+  bits.size(rows) + rows + max(matching.scratch_size(rows), moving)
+}
+
+// Gives the steps between any two lists, or refuses them.
+pub simd fn each_by_rows<E>(
+  old_ids: [u64],
+  new_ids: [u64],
+  ends: SharedEnds,
+  edit workspace: [u32],
+  visit: fn(Step) fails E,
+) fails Duplicate | E {
+  split_in_three(
+    edit workspace,
+    bits.size(old_ids.size),
+    new_ids.size,
+    (kept, sources, scratch) => {
+      matching.find_sources(old_ids, new_ids, edit sources, edit kept, edit scratch)
+      bits.each_missing(kept, old_ids.size, row => visit(:remove(old_ids[row], row)))
+
+      middle = sources[ends.front..sources.size - ends.back]
+      scratch.edit_split(kept.size, (staying, memory) => {
+        patience.choose_staying(middle, old_ids.size, edit staying, edit memory)
+        moves.each(middle, ends.front, staying, edit kept, edit memory, (index, before, after) => {
+          visit(:move(new_ids[ends.front + index], before, after))
+        })
+      })
+
+      matching.each_inserted(sources, row => visit(:insert(new_ids[row], row)))
+    },
+  )
+}
+
+// Calls `f` with two parts of these sizes from the start of `memory`, and with the rest.
+inline fn split_in_three<R, E>(
+  edit memory: [u32],
+  first_size: Size,
+  second_size: Size,
+  f: fn(edit [u32], edit [u32], edit [u32]) -> R fails E,
+) -> R fails E {
+  memory.edit_split(first_size, (first, rest) => {
+    rest.edit_split(second_size, (second, third) => f(edit first, edit second, edit third))
+  })
 }

@@ -163,3 +163,25 @@ test "an app's list gets the plain version's steps, change after change" {
   lists = app_load.history(each(Ids.all), each(1, 2, 70, 1000, 3000), 1)
   for turn in 1..lists.size { expect_same_as_plain(lists[turn - 1], lists[turn]) }
 }
+
+// Short edits leave long runs between them, which are planned in a way of their own.
+test "a list with a few short edits, which may carry rows a long way" (
+  seed: u32,
+  edits: List<Edit>,
+) {
+  var rng = random.new(seed)
+  old_ids = List.filled_by(rng.below(1500), _ => rng.next())
+  var new_ids = copy old_ids
+  for change in edits.first_items(12) {
+    start = rng.between(0, new_ids.size)
+    end = min(start + rng.below(9), new_ids.size)
+    var piece = copy new_ids[start..end]
+    new_ids.remove_range(start, end)
+    apply_edit(edit piece, change, edit rng)
+    at = if rng.chance(0.5) { rng.between(0, new_ids.size) } else { max(start - rng.below(9), 0) }
+    new_ids = new_ids[..at] + piece.first_items(9) + new_ids[at..]
+  }
+
+  expect_same_as_plain(old_ids, new_ids)
+  expect_same_as_plain(new_ids, old_ids)
+}
