@@ -140,14 +140,28 @@ simd fn repeats_inserted(
   }
 
   scratch.edit_split(inserted, (rows, memory) => {
-    var count = 0
-    each_inserted(sources, row => {
-      rows[count] = u32(row)
-      count += 1
-    })
-
+    list_inserted(sources, edit rows)
     repeats_among(new_ids, rows, edit memory)
   })
+}
+
+// Fills `rows` with the rows that have no source.
+pub simd fn list_inserted(sources: [u32], edit rows: [u32]) {
+  var count = 0
+  each_inserted(sources, row => {
+    rows[count] = u32(row)
+    count += 1
+  })
+}
+
+// Replaces the sources that are absent with those in `found`, in order.
+pub simd fn fill_absent(edit sources: [u32], found: [u32]) {
+  var row = 0
+  for source in found {
+    row += sources[row..].find(absent) else panic("there's one for each that's absent")
+    sources[row] = source
+    row += 1
+  }
 }
 
 // Calls `visit` with each row that has no source, in order.

@@ -133,12 +133,12 @@ pub inline fn Sorted.find(self, id: u64) -> u32 {
 
 // Finds each of the identifiers, and calls `visit` with its index among them and its row.
 pub inline fn Sorted.find_each(self, wanted: [u64], visit: fn(Int, u32)) {
-  if @entries.size <= cached_rows {
-    for index, id in wanted { visit(index, @find(id)) }
+  if @entries.size == lanes {
+    for index in 0..wanted.size { visit(index, absent) }
     return
   }
 
-  // Each stage fetches what the next will read.
+  // Each stage fetches what the next will read, and only the last has a branch.
   var found = [u32(0); batch_size]
   for first in 0..wanted.size by batch_size {
     batch = wanted[first..].first_items(batch_size)

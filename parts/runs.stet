@@ -62,14 +62,7 @@ pub fn find(
       return none
     }
 
-    var next = 0
-    for edit source in sources[..count] {
-      if source == absent {
-        source = loose[next]
-        next += 1
-      }
-    }
-
+    matching.fill_absent(edit sources[..count], loose[..loose_count])
     count
   })
 }

@@ -6,6 +6,7 @@
 import ./bits
 import ./matching { Duplicate, SharedEnds }
 import ./moves
+import ./nearby
 import ./patience
 import ./radix { absent }
 import ./runs { Runs }
@@ -89,7 +90,7 @@ fn each_move_in_runs<E>(
 
 fn size_by_rows(rows: Size) -> Size {
   moving = bits.size(rows) + max(patience.scratch_size(rows), moves.scratch_size(rows))
-  bits.size(rows) + rows + max(matching.scratch_size(rows), moving)
+  bits.size(rows) + rows + max(max(matching.scratch_size(rows), nearby.scratch_size(rows)), moving)
 }
 
 // Gives the steps between any two lists, or refuses them.
@@ -105,7 +106,10 @@ pub simd fn each_by_rows<E>(
     bits.size(old_ids.size),
     new_ids.size,
     (kept, sources, scratch) => {
-      matching.find_sources(old_ids, new_ids, edit sources, edit kept, edit scratch)
+      if not nearby.find_sources(old_ids, new_ids, edit sources, edit kept, edit scratch) {
+        matching.find_sources(old_ids, new_ids, edit sources, edit kept, edit scratch)
+      }
+
       bits.each_missing(kept, old_ids.size, row => visit(:remove(old_ids[row], row)))
 
       middle = sources[ends.front..sources.size - ends.back]
