@@ -13,10 +13,10 @@ import hint
 pub const absent = u32.max_value()
 
 // How many entries are compared at once.
-const lanes = 8
+const lanes = 16
 
 // A bucket with more entries than this is sorted in full.
-const small_bucket = 16
+const small_bucket = 32
 
 // The entries of a longer list don't stay in the processor's own cache, so they're prefetched.
 const cached_rows = 150_000
@@ -35,8 +35,8 @@ fn Layout.new(entries: Size, rows: Size) -> Layout {
   Layout { shift: 32 - digit_bits(entries), row_mask: u32((1 << u64(rows).bit_width()) - 1) }
 }
 
-// There are two to four entries for each bucket.
-fn digit_bits(entries: Size) -> Int { max(u64(entries).bit_width() - 2, 0) }
+// There are four to eight entries for each bucket.
+fn digit_bits(entries: Size) -> Int { max(u64(entries).bit_width() - 3, 0) }
 
 inline fn Layout.digit(self, id: u64) -> u32 { u32((key_of(id) >> @shift) >> 32) }
 inline fn Layout.tag(self, id: u64) -> u32 { u32.wrap(key_of(id) >> @shift) & ~@row_mask }
@@ -145,6 +145,7 @@ pub inline fn Sorted.find_each(self, wanted: [u64], visit: fn(Int, u32)) {
     for lane, id in batch {
       found[lane] = @starts[@layout.digit(id)]
       @entries.prefetch(found[lane])
+      @entries.prefetch(Int(found[lane]) + lanes - 1)
     }
 
     for lane, id in batch {
