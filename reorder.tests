@@ -36,7 +36,7 @@ test "a workspace for more rows is never smaller" (rows: RowCount) {
   expect workspace_size(max(rows - 1, 0)) <= workspace_size(rows)
 }
 
-expect workspace_size(1_000_000) == 2_162_339
+expect workspace_size(1_000_000) == 2_162_340
 
 data Enough {}
 

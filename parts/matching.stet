@@ -55,11 +55,16 @@ pub simd fn is_mirrored(old_ids: [u64], new_ids: [u64]) -> Bool {
 
 // Refuses an old list that has a duplicate.
 pub fn check_old(old_ids: [u64], edit scratch: [u32]) fails Duplicate {
-  var nothing = [u32(0); 0], no_set = [u32(0); 0]
-  is_distinct = match_loose(old_ids, [], edit nothing, edit no_set, edit scratch)
-  if not is_distinct and smallest_repeat(old_ids, edit scratch) is some(id) {
-    fail Duplicate.in_old(id)
-  }
+  if has_repeat(old_ids, edit scratch) { fail first_duplicate(old_ids, [], edit scratch) }
+}
+
+fn has_repeat(ids: [u64], edit scratch: [u32]) -> Bool {
+  sieved = scratch.edit_split(most_picked(ids.size), (picked, memory) => {
+    count = sieve.pick(ids, [], [], edit picked, edit memory)
+    count.map(size => size > 1 and repeats_among(ids, picked[..size], edit memory))
+  })
+
+  sieved else (smallest_repeat(ids, edit scratch) is not none)
 }
 
 // Finishes matching two lists, when only the `loose` rows of the new one are left, and `kept` has
@@ -117,12 +122,18 @@ pub simd fn find_sources(
   })
 
   // An identifier is always found at the same row, so a second old row with it is never a source.
-  var is_sound = bits.count(kept) == new_ids.size - inserted
-  bits.each_missing(kept, old_ids.size, row => {
-    if sorted.find(old_ids[row]) != row { is_sound = false }
-  })
+  // If many rows weren't sources, it's quicker to sieve the list than to look each of them up.
+  kept_count = bits.count(kept)
+  var is_refused = kept_count != new_ids.size - inserted
+  if old_ids.size - kept_count <= most_picked(old_ids.size) {
+    bits.each_missing(kept, old_ids.size, row => {
+      if sorted.find(old_ids[row]) != row { is_refused = true }
+    })
+  } else if has_repeat(old_ids, edit scratch) {
+    is_refused = true
+  }
 
-  if not is_sound or repeats_inserted(new_ids, sources, inserted, edit scratch) {
+  if is_refused or repeats_inserted(new_ids, sources, inserted, edit scratch) {
     fail first_duplicate(old_ids, new_ids, edit scratch)
   }
 }
@@ -135,9 +146,7 @@ simd fn repeats_inserted(
   edit scratch: [u32],
 ) -> Bool {
   if inserted < 2 { return false }
-  if scratch.size < inserted + radix.memory_size(inserted) {
-    return smallest_repeat(new_ids, edit scratch) is not none
-  }
+  if inserted > new_ids.size / 8 { return has_repeat(new_ids, edit scratch) }
 
   scratch.edit_split(inserted, (rows, memory) => {
     list_inserted(sources, edit rows)

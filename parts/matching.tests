@@ -62,3 +62,13 @@ test "an old list's smallest duplicate is found, whether there are few or many" 
   check_old(ids, edit scratch)
   expect check_old(ids + ids[9..each(10, 20, 1000)].reversed(), edit scratch) fails :in_old(9)
 }
+
+test "a duplicate is found among removed or inserted rows, whether there are few or many" {
+  shared = List.filled_by(1000, row => u64(row))
+  extra = List.filled_by(each(3, 900), row => u64(5000 + row))
+  expect sources_of(shared + extra, shared).size == 1000
+  expect sources_of(shared, shared + extra).last() == absent
+  expect sources_of(shared + extra + [5001], shared) fails :in_old(5001)
+  expect sources_of(shared + extra + [7], shared) fails :in_old(7)
+  expect sources_of(shared, shared + extra + [5001]) fails :in_new(5001)
+}

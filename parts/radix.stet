@@ -8,6 +8,7 @@
 // An entry is one word. Its low bits are a row, and the others are its tag, which is as many of the
 // key's bits after the first digit as fit.
 import hint
+import masks
 
 // What a search gives for an identifier that isn't there. No list has such a row.
 pub const absent = u32.max_value()
@@ -25,34 +26,42 @@ const prefetch_distance = 24
 // How many identifiers go through each stage of `find_each` together.
 const batch_size = 128
 
-// Multiplying by an odd number can be undone, so each identifier has a key of its own.
-pub inline fn key_of(id: u64) -> u64 { id *% 0x9e37_79b9_7f4a_7c15 }
+// A key is an identifier times one of these. They're odd, so each identifier has a key of its own.
+// Any multiplier bunches up identifiers that are evenly spaced by certain amounts, as the first
+// does for 65,536, so the next is tried if a bucket is crowded.
+pub const multipliers: [u64; 3] = [
+  0x9e37_79b9_7f4a_7c15, 0xbf58_476d_1ce4_e5b9, 0x94d0_49bb_1331_11eb,
+]
 
-// Where the first digit and the tag are in a key, and the row in an entry.
-data Layout { shift: Int where 0 <= it <= 32, row_mask: u32 }
+// How a key is made, where the first digit and the tag are in it, and where an entry has its row.
+data Layout { multiplier: u64, shift: Int where 0 <= it <= 32, row_mask: u32 }
 
-fn Layout.new(entries: Size, rows: Size) -> Layout {
-  Layout { shift: 32 - digit_bits(entries), row_mask: u32((1 << u64(rows).bit_width()) - 1) }
+fn Layout.new(entries: Size, rows: Size, attempt: Size) -> Layout {
+  row_mask = u32((1 << u64(rows).bit_width()) - 1)
+  Layout { multiplier: multipliers[attempt], shift: 32 - digit_bits(entries), row_mask }
 }
 
 // There are four to eight entries for each bucket.
 fn digit_bits(entries: Size) -> Int { max(u64(entries).bit_width() - 3, 0) }
 
-inline fn Layout.digit(self, id: u64) -> u32 { u32((key_of(id) >> @shift) >> 32) }
-inline fn Layout.tag(self, id: u64) -> u32 { u32.wrap(key_of(id) >> @shift) & ~@row_mask }
+inline fn Layout.key(self, id: u64) -> u64 { id *% @multiplier }
+inline fn Layout.digit(self, id: u64) -> u32 { u32((@key(id) >> @shift) >> 32) }
+inline fn Layout.tag(self, id: u64) -> u32 { u32.wrap(@key(id) >> @shift) & ~@row_mask }
 
 // Some of a list's rows, sorted. The entries of bucket b run from `starts[b]` to `starts[b + 1]`.
 // After the last come `lanes` spare ones, so that a whole vector can be read at any bucket.
 pub type Sorted { ids: [u64], layout: Layout, starts: [u32], entries: [u32] }
 
-// Returns how many words of memory it takes to sort this many rows.
-pub fn memory_size(rows: Size) -> Size { (1 << digit_bits(rows)) + 1 + rows + lanes }
+// Returns how many words of memory it takes to sort this many rows. They hold the starts, the
+// entries, and last the number of the multiplier.
+pub fn memory_size(rows: Size) -> Size { (1 << digit_bits(rows)) + 1 + rows + lanes + 1 }
 
 // Reads the memory in which `size` of a list's rows have been sorted.
 pub fn Sorted.new(ids: [u64], size: Size, memory: [u32]) -> Sorted {
   split = (1 << digit_bits(size)) + 1
-  entries = memory[split..memory_size(size)]
-  Sorted { ids, layout: Layout(size, ids.size), starts: memory[..split], entries }
+  end = memory_size(size) - 1
+  layout = Layout(size, ids.size, memory[end])
+  Sorted { ids, layout, starts: memory[..split], entries: memory[split..end] }
 }
 
 // Sorts all of a list's rows.
@@ -66,13 +75,21 @@ pub simd fn sort_rows(ids: [u64], rows: [u32], edit memory: [u32]) {
 }
 
 inline fn sort_any(ids: [u64], size: Size, row_at: fn(Int) -> Int, edit memory: [u32]) {
-  layout = Layout(size, ids.size)
   split = (1 << digit_bits(size)) + 1
-  memory[..memory_size(size)].edit_split(split, (starts, entries) => {
-    starts.fill(0)
-    for index in 0..size { starts[layout.digit(ids[row_at(index)])] += 1 }
-    largest = starts.max() else 0
+  var attempt = 0, largest = u32(0)
+  for next in 0..multipliers.size {
+    attempt = next
+    trial = Layout(size, ids.size, attempt)
+    edit counts = memory[..split]
+    counts.fill(0)
+    for index in 0..size { counts[trial.digit(ids[row_at(index)])] += 1 }
+    largest = counts.max() else 0
+    if largest <= small_bucket { break }
+  }
 
+  layout = Layout(size, ids.size, attempt)
+  memory[memory_size(size) - 1] = u32(attempt)
+  memory[..memory_size(size) - 1].edit_split(split, (starts, entries) => {
     // Each count becomes its bucket's end, and comes down to its start as the bucket is filled.
     var end = u32(0)
     for edit place in starts {
@@ -115,7 +132,7 @@ fn sort_by_bits(ids: [u64], layout: Layout, edit entries: [u32], width: Int) {
 
   var zeros = 0
   for index in 0..entries.size {
-    bit = (key_of(ids[entries[index] & layout.row_mask]) >> (width - 1)) & 1
+    bit = (layout.key(ids[entries[index] & layout.row_mask]) >> (width - 1)) & 1
     entries.swap(zeros, index)
     zeros += Int(bit == 0)
   }
@@ -160,12 +177,12 @@ pub inline fn Sorted.find_each(self, wanted: [u64], visit: fn(Int, u32)) {
 // Returns the first row from `start` with this tag, if it's near, or else some other sorted row.
 inline fn Sorted.guess(self, start: u32, tag: u32) -> u32 {
   near = @entries[start..Int(start) + lanes]
-  var matches = u32(0)
-  for lane in 0..lanes {
-    matches |= if (near[lane] & ~@layout.row_mask) == tag { u32(1) << lane } else { 0 }
-  }
+  near[@layout.matches(near, tag).trailing_zeros() % lanes] & @layout.row_mask
+}
 
-  near[matches.trailing_zeros() % lanes] & @layout.row_mask
+// Returns a bit for each of the entries that has this tag.
+inline fn Layout.matches(self, near: [u32], tag: u32) -> u32 {
+  masks.bitmask_x16(lane => (near[lane] & ~@row_mask) == tag)
 }
 
 inline fn Sorted.confirm(self, id: u64, row: u32) -> u32 {
@@ -175,12 +192,19 @@ inline fn Sorted.confirm(self, id: u64, row: u32) -> u32 {
   @search_bucket(id)
 }
 
-fn Sorted.search_bucket(self, id: u64) -> u32 {
+simd fn Sorted.search_bucket(self, id: u64) -> u32 {
   hint.no_inline()
   digit = Int(@layout.digit(id))
-  var bucket = @entries[@starts[digit]..@starts[digit + 1]]
+  start = Int(@starts[digit])
+  var bucket = @entries[start..@starts[digit + 1]]
+  if bucket.size <= lanes
+      and @layout.matches(@entries[start..start + lanes], @layout.tag(id)) == 0 {
+    return absent
+  }
+
   if bucket.size > small_bucket {
-    first = bucket.partition_point(entry => key_of(@ids[entry & @layout.row_mask]) < key_of(id))
+    key = @layout.key(id)
+    first = bucket.partition_point(entry => @layout.key(@ids[entry & @layout.row_mask]) < key)
     bucket = bucket[first..].first_items(1)
   }
 

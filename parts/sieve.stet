@@ -24,7 +24,8 @@ pub fn filter_size(rows: Size) -> Size {
   max(min(2 * whole, roomy_words), max(min(whole / 2, cached_words), whole / 4))
 }
 
-inline fn print_of(id: u64) -> u32 { u32(radix.key_of(id) >> 32) }
+// A print is the high half of a sort key.
+inline fn print_of(id: u64, multiplier: u64) -> u32 { u32((id *% multiplier) >> 32) }
 
 inline fn bits_of(print: u32) -> u32 {
   (u32(1) << (print % 32)) | (u32(1) << ((print >> 5) % 32)) | (u32(1) << ((print >> 10) % 32))
@@ -45,22 +46,32 @@ pub fn pick(
   edit memory: [u32],
 ) -> Size? {
   most_words = filter_size(ids.size)
-  suspects = try find_suspects(ids, edit picked, edit memory[..most_words])
-  if suspects + wanted.size == 0 { return 0 }
+  for multiplier in radix.multipliers {
+    suspects = find_suspects(ids, multiplier, edit picked, edit memory[..most_words]) else continue
+    if suspects + wanted.size == 0 { return 0 }
 
-  edit filter = memory[..min(8 << u64(suspects + wanted.size).bit_width(), most_words)]
-  shift = shift_for(filter.size)
-  filter.fill(0)
-  for print in picked[..suspects] { filter[print >> shift] |= bits_of(print) }
-  for row in wanted {
-    filter[print_of(others[row]) >> shift] |= bits_of(print_of(others[row]))
+    edit filter = memory[..min(8 << u64(suspects + wanted.size).bit_width(), most_words)]
+    shift = shift_for(filter.size)
+    filter.fill(0)
+    for print in picked[..suspects] { filter[print >> shift] |= bits_of(print) }
+    for row in wanted {
+      print = print_of(others[row], multiplier)
+      filter[print >> shift] |= bits_of(print)
+    }
+
+    if collect(ids, multiplier, filter, edit picked) is some(count) { return count }
   }
 
-  collect(ids, filter, edit picked)
+  none
 }
 
 // Writes the prints of the rows whose bits were all set by earlier rows, and returns their number.
-simd fn find_suspects(ids: [u64], edit suspects: [u32], edit filter: [u32]) -> Size? {
+simd fn find_suspects(
+  ids: [u64],
+  multiplier: u64,
+  edit suspects: [u32],
+  edit filter: [u32],
+) -> Size? {
   simd512.enable()
   filter.fill(0)
   shift = shift_for(filter.size)
@@ -71,11 +82,11 @@ simd fn find_suspects(ids: [u64], edit suspects: [u32], edit filter: [u32]) -> S
 
     group = ids[first..first + lanes]
     var words = [u32(0); lanes], marks = [u32(0); lanes]
-    for lane in 0..lanes { words[lane] = print_of(group[lane]) >> shift }
-    for lane in 0..lanes { marks[lane] = bits_of(print_of(group[lane])) }
+    for lane in 0..lanes { words[lane] = print_of(group[lane], multiplier) >> shift }
+    for lane in 0..lanes { marks[lane] = bits_of(print_of(group[lane], multiplier)) }
     for lane in 0..lanes {
       if not add(edit filter[words[lane]], marks[lane]) {
-        suspects[count] = print_of(group[lane])
+        suspects[count] = print_of(group[lane], multiplier)
         count += 1
       }
     }
@@ -83,8 +94,9 @@ simd fn find_suspects(ids: [u64], edit suspects: [u32], edit filter: [u32]) -> S
 
   if count > suspects.size - ids.size % lanes { return none }
   for id in ids[whole..] {
-    suspects[count] = print_of(id)
-    count += Int(not add(edit filter[print_of(id) >> shift], bits_of(print_of(id))))
+    print = print_of(id, multiplier)
+    suspects[count] = print
+    count += Int(not add(edit filter[print >> shift], bits_of(print)))
   }
 
   count
@@ -98,7 +110,7 @@ inline fn add(edit word: u32, marks: u32) -> Bool {
 }
 
 // Writes the rows whose bits are all in the filter, and returns their number.
-simd fn collect(ids: [u64], filter: [u32], edit rows: [u32]) -> Size? {
+simd fn collect(ids: [u64], multiplier: u64, filter: [u32], edit rows: [u32]) -> Size? {
   simd512.enable()
   simd.enable_gathers()
   shift = shift_for(filter.size)
@@ -109,7 +121,7 @@ simd fn collect(ids: [u64], filter: [u32], edit rows: [u32]) -> Size? {
 
     group = ids[first..first + lanes]
     var prints = [u32(0); lanes], lacking = [u32(0); lanes]
-    for lane in 0..lanes { prints[lane] = print_of(group[lane]) }
+    for lane in 0..lanes { prints[lane] = print_of(group[lane], multiplier) }
     for lane in 0..lanes { lacking[lane] = filter[prints[lane] >> shift] }
     for lane in 0..lanes { lacking[lane] = ~lacking[lane] & bits_of(prints[lane]) }
     bits.each_in_block(masks.bitmask_x32(lane => lacking[lane] == 0), lane => {
@@ -120,7 +132,7 @@ simd fn collect(ids: [u64], filter: [u32], edit rows: [u32]) -> Size? {
 
   if count > rows.size - ids.size % lanes { return none }
   for row in whole..ids.size {
-    print = print_of(ids[row])
+    print = print_of(ids[row], multiplier)
     rows[count] = u32(row)
     count += Int(~filter[print >> shift] & bits_of(print) == 0)
   }

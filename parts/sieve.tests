@@ -23,7 +23,7 @@ test "no row that's repeated or wanted is missed" (seed: u16, size: u8, room: u8
 
 test "few rows of a good list are picked" {
   var rng = random.new(1)
-  step = each(u64(1), 10, 1 << 22, 1 << 40)
+  step = each(u64(1), 10, 1 << 16, 2_971_215_073, 1 << 22, 1 << 40)
   expect picked_rows(List.filled_by(20_000, _ => rng.next()), [], 400) is not none
   expect picked_rows(List.filled_by(20_000, row => step * u64(row)), [], 400) is not none
 }
