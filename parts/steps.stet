@@ -76,6 +76,8 @@ fn each_move_in_runs<E>(
   most = 2 * found.sources.size
   split_in_three(edit scratch, kept.size, 2 * most, (staying, pairs, memory) => {
     count = found.summarize(edit pairs[..most], edit pairs[most..], edit staying, edit memory)
+    if count == bits.count(staying) { return }  // Nothing moves.
+
     sources = pairs[most..][..count]
     moves.each(
       sources,
