@@ -167,12 +167,11 @@ inline fn pass_through<n>(
     }
   }
 
-  // No subtraction can wrap, since a count includes the rows that leave it. A guard on each would
-  // cost more than the rest of the work.
+  // In a list that's roughly in order, a group is often all under one child, or in one node.
   if masks.bitmask_x32(lane => rows[lane] >> shift != rows[0] >> shift) == 0 {
     count = u32(masks.bitmask_x32(lane => leaving[lane] != absent).count_ones())
     edit node = layer[starts[0]..Int(starts[0]) + n]
-    for word in 0..n { node[word] = node[word] -% count *% later[children[0]][word] }
+    for word in 0..n { node[word] -= count * later[children[0]][word] }
     return found
   }
 
@@ -183,17 +182,27 @@ inline fn pass_through<n>(
 
   if masks.bitmask_x32(lane => starts[lane] != starts[0]) == 0 {
     edit node = layer[starts[0]..Int(starts[0]) + n]
-    var counts = [u32(0); n]
-    for word in 0..n { counts[word] = node[word] }
+
+    // Each child gets a bit for each lane that leaves from an earlier child.
+    var before = [u32(0); node_size]
     for lane in 0..lanes {
-      for word in 0..n { counts[word] = counts[word] -% later[children[lane]][word] }
+      for child in 0..node_size {
+        before[child] = if children[lane] < u32(child) {
+          before[child] | (u32(1) << lane)
+        } else {
+          before[child]
+        }
+      }
     }
 
-    for word in 0..n { node[word] = counts[word] }
+    for word in 0..n {
+      high = if n < node_size { before[word + node_size - n].count_ones() << 16 } else { 0 }
+      node[word] -= u32(before[word].count_ones() | high)
+    }
   } else {
     for lane in 0..lanes {
       edit node = layer[starts[lane]..Int(starts[lane]) + n]
-      for word in 0..n { node[word] = node[word] -% later[children[lane]][word] }
+      for word in 0..n { node[word] -= later[children[lane]][word] }
     }
   }
 

@@ -4,7 +4,6 @@
 // it. The staying rows divide the list into gaps, and a row that arrives in a gap is ahead of all
 // those that are still waiting to leave it. So a row's position is the number of unmoved rows that
 // are ahead of it, plus the moves so far that have arrived in its gap or an earlier one.
-import hint
 import masks
 import cpu/simd
 import cpu/simd512
@@ -105,7 +104,6 @@ simd fn Batch.look_up(
   edit nodes: [u32],
   edit unmoved: [u32],
 ) {
-  hint.no_inline()
   simd512.enable()
   simd.enable_gathers()
   @moving = 0

@@ -8,7 +8,6 @@
 // There are two ways to keep the tops, and both choose the same rows. A shuffled list has few
 // piles, whose tops fit in a short array. A list that's roughly in order has many, whose tops are
 // close together, and are kept as bits.
-import hint
 import masks
 import cpu/simd512
 
@@ -113,7 +112,6 @@ inline fn deal_batch(
     // The batch's earlier sources may have lowered a top since the search, or the hint was far off.
     var pile = found[lane]
     if tops[pile] < source {
-      hint.cold_path()
       pile += 1
       if tops[pile] < source { pile += count_smaller(tops[pile..], source) }
     }
@@ -170,37 +168,23 @@ simd fn choose_by_bits(sources: [u32], old_rows: Size, edit staying: [u32], edit
     tops.fill(0)
     ordered.add(edit tops, blocks, block_bits - 1)
 
-    // No top is in a later block than this.
-    var last_block = 0
-    for source in sources {
-      if source == absent { continue }
+    // No top is in a later block than `last_block`.
+    var row = 0, last_block = 0
+    while row < sources.size {
+      decreases sources.size - row
 
-      number = Int(source / block_bits) + 1
-      offset = Int(source % block_bits)
-      bit = u64(1) << offset
-      edit near = tops[2 * number - 2..2 * number + 4]
-      lower = bits.block(near, 0)
-      own = bits.block(near, 1)
-      upper = bits.block(near, 2)
-
-      // Subtracting the bit borrows from the next top up, which is the one that it replaces.
-      bits.set_block(edit near, 1, (own & (own -% bit)) | bit)
-      bits.set_block(edit near, 2, upper & (upper -% u64(own < bit)))
-
-      earlier = (own <<% (63 - offset)) | ((lower >> 1) >> offset)
-      links[source] = source -% u32(earlier.leading_zeros())
-      last_block = max(last_block, number)
-      is_far = ((own >> offset) | upper | u64(last_block <= number + 1)) == 0
-      if own == 0 or earlier == 0 or is_far {
-        hint.cold_path()
-        member = Int(source) + block_bits
-        if own == 0 { ordered.add(edit tops, blocks, member) }
-        if earlier == 0 { links[source] = top_before(edit tops, blocks, member) }
-        if is_far {
-          replaced = ordered.above(edit tops, blocks, member)
-          if replaced is some(top) { ordered.remove(edit tops, top) } else { last_block = number }
-        }
+      dealt = deal_near(sources[row..], last_block, edit tops, edit links)
+      source = sources.get(row + dealt) else break
+      member = Int(source) + block_bits
+      links[source] = top_before(edit tops, blocks, member)
+      if ordered.above(edit tops, blocks, member) is some(replaced) {
+        ordered.remove(edit tops, replaced)
+      } else {
+        last_block = member / block_bits
       }
+
+      ordered.add(edit tops, blocks, member)
+      row += dealt + 1
     }
 
     var chosen = top_before(edit tops, blocks, block_bits * blocks - 1)
@@ -210,6 +194,33 @@ simd fn choose_by_bits(sources: [u32], old_rows: Size, edit staying: [u32], edit
       chosen = links[chosen]
     }
   })
+}
+
+// Deals sources for as long as the tops on either side of each are within a block of its own, and
+// links each to the top before it. Returns how many it dealt.
+inline fn deal_near(sources: [u32], last_block: Size, edit tops: [u32], edit links: [u32]) -> Size {
+  for row, source in sources {
+    if source == absent { continue }
+
+    number = Int(source / block_bits) + 1
+    offset = Int(source % block_bits)
+    edit near = tops[2 * number - 2..2 * number + 4]
+    own = bits.block(near, 1)
+    upper = bits.block(near, 2)
+    earlier = (own <<% (63 - offset)) | ((bits.block(near, 0) >> 1) >> offset)
+    is_far = ((own >> offset) | upper | u64(last_block <= number + 1)) == 0
+
+    // A block's first member has to be added to the set's summary too.
+    if own == 0 or earlier == 0 or is_far { return row }
+
+    // Subtracting the bit borrows from the next top up, which is the one that it replaces.
+    bit = u64(1) << offset
+    bits.set_block(edit near, 1, (own & (own -% bit)) | bit)
+    bits.set_block(edit near, 2, upper & (upper -% u64(own < bit)))
+    links[source] = source -% u32(earlier.leading_zeros())
+  }
+
+  sources.size
 }
 
 // Returns the largest top that comes before a member of the set, or `absent`.

@@ -7,7 +7,6 @@
 //
 // An entry is one word. Its low bits are a row, and the others are its tag, which is as many of the
 // key's bits after the first digit as fit.
-import hint
 import masks
 
 // What a search gives for an identifier that isn't there. No list has such a row.
@@ -188,12 +187,10 @@ inline fn Layout.matches(self, near: [u32], tag: u32) -> u32 {
 inline fn Sorted.confirm(self, id: u64, row: u32) -> u32 {
   if @ids[row] == id { return row }
 
-  hint.cold_path()
   @search_bucket(id)
 }
 
 simd fn Sorted.search_bucket(self, id: u64) -> u32 {
-  hint.no_inline()
   digit = Int(@layout.digit(id))
   start = Int(@starts[digit])
   var bucket = @entries[start..@starts[digit + 1]]
