@@ -36,6 +36,14 @@ test "a workspace for more rows is never smaller" (rows: RowCount) {
   expect workspace_size(max(rows - 1, 0)) <= workspace_size(rows)
 }
 
+test "the workspace is as small as README.md says, and grows at each power of two" {
+  for bit in 0..32 {
+    for rows in [(1 << bit) - 1, 1 << bit, (3 << bit) >> 1, (2 << bit) - 1] {
+      expect workspace_size(max(rows - 1, 0)) <= workspace_size(rows) <= 5 * rows / 2 + 2048
+    }
+  }
+}
+
 expect workspace_size(1_000_000) == 2_162_340
 
 data Enough {}

@@ -2,7 +2,7 @@
 import random
 
 // `numbered` is 0, 1, 2… in order, and `dense` is the same shuffled. `random` uses all 64 bits.
-// `skewed` has a few huge identifiers that make the radix sort go over the rest again and again.
+// `skewed` has a few huge identifiers far above the rest.
 pub type Ids = numbered | dense | random | skewed
 
 pub type Change =

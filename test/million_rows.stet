@@ -1,6 +1,7 @@
 // Plans a million rows in one workspace, replays the steps, and checks that they're the fewest.
 import reorder
 
+import ../bench/app_load
 import ../bench/loads { Change, Ids }
 
 const rows = 1_000_000
@@ -96,6 +97,12 @@ fn main() {
     old_ids = loads.old_list(kind, rows)
     count = check_steps(old_ids, loads.new_list(old_ids, change), edit workspace)
     Console.print("{kind.name} identifiers, {change.name}: {count} steps")
+  }
+
+  lists = app_load.history(:stamps, rows, 1)
+  for turn, change in app_load.Change.all {
+    count = check_steps(lists[turn], lists[turn + 1], edit workspace)
+    Console.print("an app's list, {change.name}: {count} steps")
   }
 
   check_duplicates(loads.old_list(:random, rows), edit workspace)

@@ -1,0 +1,43 @@
+fn by_rows(old_ids: [u64], new_ids: [u64]) -> List<Step> {
+  var workspace = List.filled(size_by_rows(max(old_ids.size, new_ids.size)), u32(7))
+  var found = List<Step>()
+  ends = matching.shared_ends(old_ids, new_ids)
+  each_by_rows(old_ids, new_ids, ends, edit workspace, step => found.push(step))
+  found
+}
+
+fn by_runs(old_ids: [u64], new_ids: [u64]) -> List<Step>? {
+  var workspace = List.filled(size_by_runs(max(old_ids.size, new_ids.size)), u32(7))
+  var found = List<Step>()
+  ends = matching.shared_ends(old_ids, new_ids)
+  if each_by_runs(old_ids, new_ids, ends, edit workspace, step => found.push(step)) { return found }
+
+  expect found == []
+  none
+}
+
+// Short lists are always planned by runs, so tests/rules.tests can't search them by rows.
+test "rows and runs give the same steps, for every list of up to six identifiers" {
+  all_ids: List<u64> = [3, 0, 5, 1, 4, 2]
+  old_ids = all_ids[..each(0..=6)]
+  var lists: List<List<u64>> = [[]]
+  for next in 0..1957 {
+    new_ids = copy lists[next]
+    expect by_runs(old_ids, new_ids) == by_rows(old_ids, new_ids)
+    for id in all_ids.filter(id => not new_ids.has(id)) { lists.push(new_ids + [id]) }
+  }
+}
+
+test "rows and runs agree on any lists that runs can plan" (old_ids: List<u8>, new_ids: List<u8>) {
+  olds = old_ids.map(id => u64(id))
+  news = new_ids.map(id => u64(id))
+  if by_runs(olds, news) is some(steps) { expect by_rows(olds, news) == steps }
+}
+
+test "a reversal has the same steps as it would by rows" (size: u8, front: u8, back: u8) {
+  old_ids = List.filled_by(Int(front) + size + back, row => u64(row))
+  var new_ids = copy old_ids, found = List<Step>()
+  new_ids[front..Int(front) + size].reverse()
+  each_in_reversal(new_ids, matching.shared_ends(old_ids, new_ids), step => found.push(step))
+  expect found == by_rows(old_ids, new_ids)
+}
