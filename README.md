@@ -1,5 +1,5 @@
 # reorder
-Turns one order of a list into another with the fewest single-item steps, so that an app can animate a re-sorted list and sync only what moved. It works in memory that you supply, and plans a million shuffled rows in about 60 ms.
+Turns one order of a list into another with the fewest single-item steps, so that an app can animate a re-sorted list and sync only what moved. It works in memory that you supply, and plans a million shuffled rows in about 35 ms.
 
 Add it to a program with `stet add PATH_TO_THIS_FOLDER local/reorder`.
 
@@ -30,7 +30,7 @@ Apply the steps in order. Positions count from 0, in the list as the earlier ste
 
 | Call | What it does |
 |-|-|
-| `workspace_size(rows)` | Returns how many `u32` words are enough, if neither list has more rows than this. That's 9 for each row and at most 2,048 more, or 36 MB for a million rows. |
+| `workspace_size(rows)` | Returns how many `u32` words are enough, if neither list has more rows than this. That's at most 2.5 for each row and 2,048 more, and 8.7 MB for a million rows. |
 | `each_step(old_ids, new_ids, edit workspace, visit)` | Calls `visit` with each step, and stops if `visit` fails. |
 | `list_steps(old_ids, new_ids, edit workspace)` | Returns the same steps in a new List. |
 
@@ -39,26 +39,39 @@ The last two refuse bad input before they give any step. They fail with `Duplica
 demo/main.stet is a program that applies the steps to a playlist. Build it with `stet build demo/main.stet -o tmp/demo`.
 
 ## Speed
-These are milliseconds for a million rows, on one core of an AMD EPYC server. bench/main.stet prints them, and more.
+These are milliseconds for a million rows in all, on one core of a shared Intel Xeon with AVX-512. It makes little difference whether the identifiers are counters, timestamps or hashes. With only AVX2, re-sorts and drifts take about a fifth longer. bench/app.stet prints these, and bench/main.stet times other changes.
 
-| The change | Identifiers 0, 1, 2… | Random 64-bit identifiers |
-|-|-:|-:|
-| None | 2 | 11 |
-| One row moved | 4 | 16 |
-| One row in a hundred moved | 22 | 33 |
-| Reversed | 31 | 44 |
-| Shuffled | 49 | 64 |
+| The change | One list | Lists of 50,000 | Lists of 1,000 |
+|-|-:|-:|-:|
+| Re-sorted, with 2% replaced | 32 | 20 | 17 |
+| Reversed | 6 | 3 | 3 |
+| Every row drifts by tens of places | 21 | 16 | 14 |
+| One row in a hundred moved, removed or inserted | 6 | 4 | 4 |
+| One row dragged | 4 | 2 | 3 |
+| None | 4 | 3 | 2 |
 
-No input takes more than O(n log n) time. parts/ has a module for each stage: the radix sort, matching, patience sorting, the counting tree and the steps.
+No input takes more than O(n log n) time. Some orders, such as a million rows that each drift by thousands of places, take twice as long as a re-sort. Identifiers that were chosen on purpose to crowd the radix sort take about a second for a million.
+
+## How it works
+parts/steps.stet has three ways to plan, which give the same steps.
+
+| When | What it does | In parts/ |
+|-|-|-|
+| The lists are identical, or one stretch is reversed | Only looks for duplicates. A sieve picks the few rows that could be one, and those are radix sorted. | sieve, radix |
+| Little has changed | Reads runs of rows off the two lists, radix sorts the rows that the sieve picks to match the rest, and goes on a run at a time. | runs |
+| Otherwise | Radix sorts the old list and finds each new row in it by its digit. A long list whose rows stay near is done in pieces. | matching, nearby |
+
+In the last two, patience sorting chooses the rows that stay (patience), and a counting tree gives the positions of the moves (moves, counting).
 
 ## What's proved
 These are proved in proved.stet, for a `visit` that only notes that it was called.
-- `each_step` doesn't allocate, and always comes to an end. That each level of the radix sort gets nearer the end is checked on every call.
+- `each_step` doesn't allocate, and always comes to an end. That its searches among the piles end in time is checked on every call.
 - Identical lists that are accepted give no steps.
 - Lists are refused for lack of room exactly when one is too long, or the workspace is smaller than `workspace_size` says. That this size is enough is only tested.
 
 ## What's only tested
 - The steps give exactly the new list, there's no shorter way, and no row is in two steps. The tests replay the steps, and compare their number with a search through every possible step for up to six identifiers, with a plain diff for hundreds of rows, and with a textbook version for a million.
+- The three ways to plan give the same steps as each other, and as the plain version in tests/plain.stet.
 - Lists are refused as duplicates exactly when they have one.
 - What the workspace held before a call doesn't matter.
 

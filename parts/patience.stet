@@ -48,7 +48,7 @@ fn is_roughly_in_order(sources: [u32]) -> Bool {
   falls <= 1
 }
 
-// A shuffled list has about 2 √rows piles, and the array has room for twice as many.
+// A shuffled list has about 2 √rows piles, and the array has room for at least twice as many.
 fn most_piles(rows: Size) -> Size { 4 << ((u64(rows).bit_width() + 1) / 2) }
 fn tops_size(rows: Size) -> Size { most_piles(rows) + batch_size + lanes }
 
@@ -187,6 +187,8 @@ simd fn choose_by_bits(sources: [u32], old_rows: Size, edit staying: [u32], edit
       row += dealt + 1
     }
 
+    // The links lead from the last pile's top back to `absent`, in no more steps than there are
+    // rows.
     var chosen = top_before(edit tops, blocks, block_bits * blocks - 1)
     for _ in sources {
       if chosen == absent { break }
