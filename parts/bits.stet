@@ -96,7 +96,7 @@ pub simd fn count(set: [u32]) -> Int {
 }
 
 // Calls `visit` with the position of each bit that's set, from the lowest.
-pub inline fn each_in_block<E>(members: u64, visit: fn(masks.Lane64) fails E) fails E {
+pub inline fn each_in_block<E>(members: u64, visit: fn(Int) fails E) fails E {
   var left = members
   while left != 0 {
     invariant every lane in 0..64 {

@@ -161,3 +161,18 @@ pub proof fn rank_with_row(set: [u32], next: [u32], row: Int, limit: Int) {
 
   if limit > 0 { rank_with_row(set, next, row, limit - 1) }
 }
+
+// How many bits it takes to write a size.
+pub spec fn width(rows: Int) -> Int {
+  claim 0 <= result <= 57
+  claim if rows <= 1 << 56 { rows < 1 << result }
+  claim if 0 < rows <= 1 << 56 { 1 << result <= 2 * rows }
+  claim if rows < 1 << 32 { result <= 32 }
+
+  if 0 <= rows <= 1 << 56 { u64(rows).bit_width() } else { 0 }
+}
+
+pub proof fn width_grows(fewer: Int, more: Int) {
+  require 0 <= fewer <= more <= 1 << 56
+  claim width(fewer) <= width(more), 1 << width(fewer) <= 1 << width(more)
+}
