@@ -111,15 +111,33 @@ pub inline fn each_in_block<E>(members: u64, visit: fn(Int) fails E) fails E {
 }
 
 // Calls `visit` with each row below `rows` that isn't in the set, from the last to the first.
-pub inline fn each_missing<E>(set: [u32], rows: Size, visit: fn(Size) fails E) fails E {
+// `latest` is the row of the latest call, for `visit`'s invariants to name.
+pub inline fn each_missing<E>(
+  set: [u32],
+  rows: Size,
+  edit latest: ProofOnly<Int>,
+  visit: fn(Size) fails E,
+) fails E {
+  proved require latest == rows
+  claim if succeeds {
+    0 <= latest <= rows and every row in 0..latest { holds(set, row) }
+  }
+
   for number in reverse 0..rows.ceil_div(block_bits) {
+    invariant min(block_bits * number, rows) <= latest <= rows
+    invariant every row in block_bits * number..latest { holds(set, row) }
+
     first = block_bits * number
     var missing = ~block(set, number) & (u64.max_value() >> max(first + block_bits - rows, 0))
+    proof block_lacks(set, rows, number, latest, missing)
     while missing != 0 {
+      invariant first <= latest <= rows, are_missing(set, first, latest, missing)
       decreases missing
 
       bit = missing.bit_width() - 1
+      proof last_is_missing(set, first, latest, missing)
       visit(first + bit)
+      latest = proof_only(first + bit)
       missing -= u64(1) << bit
     }
   }

@@ -2,7 +2,8 @@ test "a set knows which rows it has" (members: Set<u8>, spare: u8) {
   rows = (members.keys().max().map(row => Int(row) + 1) else 0) + spare
   var set = List.filled(size(rows), u32(0)), missing = List<Int>()
   for row in members { add(edit set, row) }
-  each_missing(set, rows, row => missing.push(row))
+  var latest: ProofOnly<Int> = proof_only(rows)
+  each_missing(set, rows, edit latest, row => missing.push(row))
 
   expected = List.filled_by(rows, row => row).filter(row => not members.any(other => other == row))
   expect missing == expected.reversed()

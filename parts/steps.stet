@@ -55,7 +55,7 @@ pub fn each_by_runs<E>(
     ) else return false
 
     found = Runs { starts: pairs[most..][..count + 1], sources: pairs[..count] }
-    bits.each_missing(kept, old_ids.size, row => visit(:remove(old_ids[row], row)))
+    each_removal(old_ids, kept, visit)
     each_move_in_runs(new_ids, found, edit kept, edit scratch, visit)
     for run, source in found.sources {
       row = found.starts[run]
@@ -112,7 +112,7 @@ pub simd fn each_by_rows<E>(
         matching.find_sources(old_ids, new_ids, edit sources, edit kept, edit scratch)
       }
 
-      bits.each_missing(kept, old_ids.size, row => visit(:remove(old_ids[row], row)))
+      each_removal(old_ids, kept, visit)
 
       middle = sources[ends.front..sources.size - ends.back]
       scratch.edit_split(kept.size, (staying, memory) => {
@@ -122,9 +122,19 @@ pub simd fn each_by_rows<E>(
         })
       })
 
-      matching.each_inserted(sources, row => visit(:insert(new_ids[row], row)))
+      each_insertion(new_ids, sources, visit)
     },
   )
+}
+
+inline fn each_removal<E>(old_ids: [u64], kept: [u32], visit: fn(Step) fails E) fails E {
+  var latest: ProofOnly<Int> = proof_only(old_ids.size)
+  bits.each_missing(kept, old_ids.size, edit latest, row => visit(:remove(old_ids[row], row)))
+}
+
+inline fn each_insertion<E>(new_ids: [u64], sources: [u32], visit: fn(Step) fails E) fails E {
+  var next: ProofOnly<Int> = proof_only(0)
+  matching.each_inserted(sources, edit next, row => visit(:insert(new_ids[row], row)))
 }
 
 // Calls `f` with two parts of these sizes from the start of `memory`, and with the rest.

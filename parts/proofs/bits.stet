@@ -1,6 +1,8 @@
 // Lemmas that tie a set's words to its members and to their number.
 part of bits
 
+pub spec fn words_for(rows: Int) -> Int { 2 * ((rows + 63) / 64) }
+
 pub spec fn block_of(set: [u32], number: Int) -> u64 {
   if 0 <= number and 2 * number + 2 <= set.size {
     u64(set[2 * number]) | (u64(set[2 * number + 1]) <<% 32)
@@ -175,4 +177,55 @@ pub spec fn width(rows: Int) -> Int {
 pub proof fn width_grows(fewer: Int, more: Int) {
   require 0 <= fewer <= more <= 1 << 56
   claim width(fewer) <= width(more), 1 << width(fewer) <= 1 << width(more)
+}
+
+// Whether a mask has just the rows from `first` up to `end` that aren't in the set.
+spec fn are_missing(set: [u32], first: Int, end: Int, mask: u64) -> Bool {
+  (every bit in 0..64 { first + bit < end or not has_bit(mask, bit) })
+    and every row in first..end { holds(set, row) != has_bit(mask, row - first) }
+}
+
+proof fn block_lacks(set: [u32], rows: Int, number: Int, end: Int, mask: u64) {
+  spec first = 64 * number
+
+  require 0 <= first < rows, 2 * number + 2 <= set.size, min(first + 64, rows) <= end <= rows
+  require every row in first + 64..end { holds(set, row) }
+  require mask == ~block_of(set, number) & (u64.max_value() >> max(first + 64 - rows, 0))
+
+  claim are_missing(set, first, end, mask)
+
+  prove every bit in 0..64 {
+    has_bit(mask, bit) == (first + bit < rows and not holds(set, first + bit))
+  } by {
+    block_holds(set, number, bit)
+    complement_is_cut(block_of(set, number), max(first + 64 - rows, 0), bit)
+  }
+}
+
+proof fn complement_is_cut(members: u64, spare: Int, bit: Int) {
+  require 0 <= spare < 64, 0 <= bit < 64
+  claim has_bit(~members & (u64.max_value() >> spare), bit)
+    == (bit + spare < 64 and not has_bit(members, bit))
+}
+
+pub proof fn highest_bit(mask: u64) {
+  require mask != 0
+
+  spec last = mask.bit_width() - 1
+  claim has_bit(mask, last), u64(1) << last <= mask
+  claim every bit in 0..64 { bit <= last or not has_bit(mask, bit) }
+  claim every bit in 0..64 {
+    has_bit(mask - (u64(1) << last), bit) == (bit < last and has_bit(mask, bit))
+  }
+}
+
+proof fn last_is_missing(set: [u32], first: Int, end: Int, mask: u64) {
+  require mask != 0, are_missing(set, first, end, mask)
+
+  spec last = mask.bit_width() - 1
+  claim first + last < end, not holds(set, first + last), u64(1) << last <= mask
+  claim every row in first + last + 1..end { holds(set, row) }
+  claim are_missing(set, first, first + last, mask - (u64(1) << last))
+
+  highest_bit(mask)
 }

@@ -2,10 +2,19 @@
 part of sieve
 
 pub spec fn filter_words(rows: Int) -> Int {
+  opaque
+
   claim if rows <= radix.absent { is_filter_size(result) }
 
   whole = 1 << bits.width(rows)
   max(min(2 * whole, roomy_words), max(min(whole / 2, cached_words), whole / 4))
+}
+
+pub proof fn filter_grows(fewer: Int, more: Int) {
+  require 0 <= fewer <= more <= radix.absent
+  claim filter_words(fewer) <= filter_words(more)
+
+  bits.width_grows(fewer, more)
 }
 
 pub spec fn is_filter_size(words: Int) -> Bool { 2 <= words <= 1 << 30 }
