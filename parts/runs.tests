@@ -6,7 +6,9 @@ fn runs_of(old_ids: [u64], new_ids: [u64]) -> List<(u32, u32)>? {
   var kept = List.filled(bits.size(old_ids.size), u32(7))
   var scratch = List.filled(scratch_size(rows), u32(7))
   ends = matching.shared_ends(old_ids, new_ids)
-  count = try find(old_ids, new_ids, ends, edit starts, edit sources, edit kept, edit scratch)
+  var all: ProofOnly<List<u32>> = proof_only([])
+  count =
+    try find(old_ids, new_ids, ends, edit starts, edit sources, edit kept, edit scratch, edit all)
   List.filled_by(count, run => (starts[run], sources[run]))
 }
 

@@ -43,6 +43,7 @@ pub fn each_by_runs<E>(
   visit: fn(Step) fails E,
 ) -> Bool fails E {
   most = runs.most_runs(max(old_ids.size, new_ids.size))
+  var all: ProofOnly<List<u32>> = proof_only([])
   split_in_three(edit workspace, bits.size(old_ids.size), 2 * most + 1, (kept, pairs, scratch) => {
     count = runs.find(
       old_ids,
@@ -52,6 +53,7 @@ pub fn each_by_runs<E>(
       edit pairs[..most],
       edit kept,
       edit scratch,
+      edit all,
     ) else return false
 
     found = Runs { starts: pairs[most..][..count + 1], sources: pairs[..count] }

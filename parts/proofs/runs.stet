@@ -1,0 +1,177 @@
+// How runs stand for the sources of their rows, which are called `all`.
+part of runs
+
+pub spec fn run_limit(rows: Int) -> Int { 12 + rows / 1024 + rows / 16 }
+
+// The rows from `start` to `end` have consecutive sources, from this one on.
+pub spec fn is_run(all: [u32], start: Int, end: Int, source: Int) -> Bool {
+  0 <= start <= end <= all.size
+    and source + end - start <= absent
+    and every row in start..end { all[row] == source + row - start }
+}
+
+spec fn is_run_or_loose(starts: [u32], sources: [u32], run: Int, all: [u32]) -> Bool {
+  require 0 <= run < sources.size and run + 1 < starts.size
+
+  if sources[run] == absent {
+    starts[run + 1] == starts[run] + 1 and all.get(starts[run]) == absent
+  } else {
+    starts[run] < starts[run + 1] and is_run(all, starts[run], starts[run + 1], sources[run])
+  }
+}
+
+pub spec fn are_runs(starts: [u32], sources: [u32], count: Int, all: [u32]) -> Bool {
+  0 <= count <= sources.size
+    and count < starts.size
+    and starts[count] <= all.size
+    and (every run in 0..count { is_run_or_loose(starts, sources, run, all) })
+    and every run in 0..count + 1 {
+      every earlier in 0..run { starts[earlier] < starts[run] }
+    }
+}
+
+// The runs that have several rows are in the same order in both lists.
+pub spec fn long_runs_rise(starts: [u32], sources: [u32], count: Int) -> Bool {
+  count <= sources.size and count < starts.size and every run in 0..count {
+    every earlier in 0..run {
+      if starts[earlier + 1] - starts[earlier] > 1 and starts[run + 1] - starts[run] > 1 {
+        sources[earlier] + starts[earlier + 1] - starts[earlier] <= sources[run]
+      }
+    }
+  }
+}
+
+// The sources so far are right, rise, and are less than `limit`.
+spec fn are_followed(old_ids: [u64], new_ids: [u64], all: [u32], limit: Int) -> Bool {
+  all.size <= new_ids.size and limit <= old_ids.size and every row in 0..all.size {
+    if all[row] != absent {
+      all[row] < limit
+        and old_ids[all[row]] == new_ids[row]
+        and every earlier in 0..row { all[earlier] == absent or all[earlier] < all[row] }
+    }
+  }
+}
+
+pub spec fn with_run(all: [u32], source: Int, length: Int) -> [u32] {
+  opaque
+
+  require 0 <= source, 0 <= length, source + length <= absent + 1
+  claim result.size == all.size + length
+  claim every row in 0..result.size {
+    if row < all.size { result[row] == all[row] } else { result[row] == source + row - all.size }
+  }
+
+  decreases length
+
+  if length == 0 {
+    all
+  } else {
+    with_run(all, source, length - 1) + [u32(source + length - 1)]
+  }
+}
+
+proof fn run_is_followed(
+  old_ids: [u64],
+  new_ids: [u64],
+  all: [u32],
+  limit: Int,
+  source: Int,
+  length: Int,
+) {
+  require are_followed(old_ids, new_ids, all, limit), 0 <= limit <= source, 0 <= length
+  require source + length <= old_ids.size <= absent, all.size + length <= new_ids.size
+  require every row in all.size..all.size + length {
+    new_ids[row] == old_ids[source + row - all.size]
+  }
+
+  claim are_followed(old_ids, new_ids, with_run(all, source, length), source + length)
+}
+
+// Whether these are the rows of the loose runs before `done`, in order.
+spec fn lists_loose(starts: [u32], sources: [u32], done: Int, all: [u32], loose: [u32]) -> Bool {
+  0 <= done <= sources.size
+    and done < starts.size
+    and starts[done] <= all.size
+    and loose.size == absent_before(sources, done)
+    and rises(loose)
+    and (every index in 0..loose.size {
+      loose[index] < starts[done] and all[loose[index]] == absent
+    })
+    and (every row in Int(starts[0])..Int(starts[done]) {
+      all[row] != absent or any index in 0..loose.size { loose[index] == row }
+    })
+    and every run in 0..done {
+      sources[run] != absent or loose.get(absent_before(sources, run)) == starts[run]
+    }
+}
+
+spec fn rises(rows: [u32]) -> Bool {
+  every index in 0..rows.size {
+    every earlier in 0..index { rows[earlier] < rows[index] }
+  }
+}
+
+proof fn run_is_listed(
+  starts: [u32],
+  sources: [u32],
+  run: Int,
+  all: [u32],
+  loose: [u32],
+  next: [u32],
+) {
+  require lists_loose(starts, sources, run, all, loose), run < sources.size, run + 1 < starts.size
+  require is_run_or_loose(starts, sources, run, all)
+  require next == if sources[run] == absent { loose + [starts[run]] } else { loose }
+  claim lists_loose(starts, sources, run + 1, all, next)
+}
+
+// Gives the first `done` loose rows the sources that were found for them.
+spec fn placed(all: [u32], loose: [u32], found: [u32], done: Int) -> [u32] {
+  opaque
+
+  require 0 <= done <= loose.size, found.size == loose.size, rises(loose)
+  require every index in 0..loose.size { all.get(loose[index]) == absent }
+  claim result.size == all.size
+  claim every index in 0..done { result[loose[index]] == found[index] }
+  claim every row in 0..all.size { all[row] == absent or result[row] == all[row] }
+  decreases done
+
+  if done == 0 { return all }
+  placed(all, loose, found, done - 1).with_item_at(loose[done - 1], found[done - 1])
+}
+
+proof fn loose_runs_are_filled(
+  starts: [u32],
+  sources: [u32],
+  next: [u32],
+  count: Int,
+  all: [u32],
+  loose: [u32],
+  found: [u32],
+) {
+  require are_runs(starts, sources, count, all), long_runs_rise(starts, sources, count)
+  require lists_loose(starts, sources, count, all, loose), found.size == loose.size
+  require next.size == sources.size
+  require every run in 0..count { next[run] == matching.filled(sources, found, run) }
+  claim are_runs(starts, next, count, placed(all, loose, found, loose.size))
+  claim long_runs_rise(starts, next, count)
+}
+
+proof fn followed_runs_rise(
+  old_ids: [u64],
+  new_ids: [u64],
+  starts: [u32],
+  sources: [u32],
+  count: Int,
+  all: [u32],
+) {
+  require are_runs(starts, sources, count, all), are_followed(old_ids, new_ids, all, old_ids.size)
+  claim long_runs_rise(starts, sources, count)
+
+  prove every run in 0..count {
+    if sources[run] != absent {
+      all[starts[run]] == sources[run]
+        and all[starts[run + 1] - 1] == sources[run] + starts[run + 1] - starts[run] - 1
+    }
+  }
+}
