@@ -8,7 +8,7 @@ test "it agrees with a plain list, as members come and go" (seed: u16) {
     for _ in 0..60 {
       number = rng.below(block_bits * blocks) >> rng.below(12)
       if rng.chance(0.45) and members.size > 0 {
-        remove(edit set, members.remove(rng.below(members.size)))
+        remove(edit set, blocks, members.remove(rng.below(members.size)))
       } else {
         add(edit set, blocks, number)
         members.push_unique(number)

@@ -178,7 +178,7 @@ simd fn choose_by_bits(sources: [u32], old_rows: Size, edit staying: [u32], edit
       member = Int(source) + block_bits
       links[source] = top_before(edit tops, blocks, member)
       if ordered.above(edit tops, blocks, member) is some(replaced) {
-        ordered.remove(edit tops, replaced)
+        ordered.remove(edit tops, blocks, replaced)
       } else {
         last_block = member / block_bits
       }

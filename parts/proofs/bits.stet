@@ -19,6 +19,32 @@ pub proof fn block_holds(set: [u32], number: Int, bit: Int) {
   halves_join(set[2 * number], set[2 * number + 1], bit)
 }
 
+pub proof fn block_has_rows(set: [u32], number: Int) {
+  require 0 <= number and 2 * number + 2 <= set.size
+
+  spec members = block_of(set, number)
+  spec first = 64 * number
+  claim every row in first..first + 64 { holds(set, row) == has_bit(members, row - first) } by {
+    block_holds(set, number, row - first)
+  }
+
+  claim every bit in 0..64 { has_bit(members, bit) == holds(set, first + bit) } by {
+    block_holds(set, number, bit)
+  }
+}
+
+// An edit of the blocks from `start` to `end` leaves the other rows alone.
+pub proof fn other_rows_stay(set: [u32], next: [u32], start: Int, end: Int) {
+  require next.size == set.size
+  require every word in 0..set.size { start <= word / 2 < end or next[word] == set[word] }
+  claim every row in 0..32 * set.size {
+    start <= row / 64 < end or holds(next, row) == holds(set, row)
+  } by {
+    unfold holds(set, row)
+    unfold holds(next, row)
+  }
+}
+
 proof fn halves_join(low: u32, high: u32, bit: Int) {
   require 0 <= bit < 64
   claim has_bit(u64(low) | (u64(high) <<% 32), bit)
