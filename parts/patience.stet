@@ -8,11 +8,15 @@
 // There are two ways to keep the tops, and both choose the same rows. A shuffled list has few
 // piles, whose tops fit in a short array. A list that's roughly in order has many, whose tops are
 // close together, and are kept as bits.
+part proofs/patience, proofs/patience_bits
+
 import masks
 import cpu/simd512
 
 import ./bits { block_bits }
+import ./matching { sources_differ }
 import ./ordered
+import ./proofs/piles as model { is_best, is_staying, is_traced, pile_count, pile_of, top_row }
 import ./radix { absent }
 
 // How many sources are searched for at once, and how many tops each is compared with.
@@ -24,15 +28,34 @@ const samples = 8
 
 // Returns how many words of scratch space are enough, if neither list has more rows than this.
 pub fn scratch_size(rows: Size) -> Size {
+  proved require rows <= absent
+  claim never panics except ["deep recursion"]
+  claim result == scratch_words(rows)
+
   rows + max(tops_size(rows) + hints_size(rows), ordered.size(top_blocks(rows)))
 }
 
+// Whether each row stays. Only the proofs keep this.
+pub type Stays = ProofOnly<List<Bool>>
+
 // Makes `staying` the set of the chosen rows' sources, which are all less than `old_rows`.
-pub fn choose_staying(sources: [u32], old_rows: Size, edit staying: [u32], edit scratch: [u32]) {
-  staying.fill(0)
+pub fn choose_staying(
+  sources: [u32],
+  old_rows: Size,
+  edit staying: [u32],
+  edit scratch: [u32],
+  edit stays: Stays,
+) {
+  proved require are_below(sources, old_rows, staying.size), sources_differ(sources, sources.size)
+  proved require scratch.size >= scratch_words(max(old_rows, sources.size))
+  claim never panics except ["deep recursion"]
+  claim is_best(sources, stays), is_staying(sources, stays, staying)
+
+  proof parts_fit(old_rows, max(old_rows, sources.size))
+  bits.clear(edit staying)
   if is_roughly_in_order(sources)
-      or not choose_by_array(sources, old_rows, edit staying, edit scratch) {
-    choose_by_bits(sources, old_rows, edit staying, edit scratch)
+      or not choose_by_array(sources, old_rows, edit staying, edit scratch, edit stays) {
+    choose_by_bits(sources, old_rows, edit staying, edit scratch, edit stays)
   }
 }
 
@@ -62,94 +85,216 @@ simd fn choose_by_array(
   old_rows: Size,
   edit staying: [u32],
   edit scratch: [u32],
+  edit stays: Stays,
 ) -> Bool {
+  proved require are_below(sources, old_rows, staying.size), bits.is_empty(staying)
+  proved require scratch.size >= array_words(old_rows) + sources.size
+  claim never panics
+  claim if result {
+    is_best(sources, stays) and is_staying(sources, stays, staying)
+  }
+
+  claim result or staying == old staying
+
   simd512.enable()
   scratch.edit_split(tops_size(old_rows), (tops, rest) => {
     rest.edit_split(hints_size(old_rows), (hints, unused) => {
       edit marks = unused[..sources.size]
-      tops.fill(absent)
-      hints.fill(0)
-
-      whole = sources.size - sources.size % batch_size
-      shift = hint_shift(old_rows)
-      for first in 0..whole by batch_size {
-        end = first + batch_size
-        deal_batch(sources[first..end], shift, edit marks[first..end], edit tops, edit hints)
-        if tops[tops.size - batch_size - lanes] != absent { return false }
+      if not deal_all(sources, hint_shift(old_rows), edit marks, edit tops, edit hints) {
+        return false
       }
 
-      for row in whole..sources.size {
-        deal_batch(sources[row..row + 1], shift, edit marks[row..row + 1], edit tops, edit hints)
-      }
-
-      trace_marks(sources, marks, tops.partition_point(top => top != absent), edit staying)
+      piles = tops.partition_point(top => top != absent)
+      proof boundary_is_found(sources, sources.size, tops, absent, piles)
+      trace_marks(sources, marks, piles, edit staying, edit stays)
       true
     })
   })
 }
 
-// Deals each source, and sets its mark to its pile. The tops are followed by `absent`s, and an
-// absent source lands on the first of those, which changes nothing.
+// Deals every source, or returns false if the tops run out of room.
+inline fn deal_all(
+  sources: [u32],
+  shift: Int,
+  edit marks: [u32],
+  edit tops: [u32],
+  edit hints: [u32],
+) -> Bool {
+  proved require marks.size == sources.size, batch_size + lanes <= tops.size <= absent
+  proved require 0 <= shift < 32, 2 <= hints.size <= absent
+  claim never panics
+  claim if result { is_dealt(sources, sources.size, shift, marks, tops, hints) }
+  claim if result { pile_count(sources, sources.size) < tops.size }
+
+  tops.fill(absent)
+  hints.fill(0)
+  batches = sources.size / batch_size
+  for number in 0..batches {
+    invariant is_dealt(sources, batch_size * number, shift, marks, tops, hints)
+    invariant pile_count(sources, batch_size * number) <= tops.size - batch_size - lanes
+
+    deal_batch(sources, batch_size * number, batch_size, shift, edit marks, edit tops, edit hints)
+    if tops[tops.size - batch_size - lanes] != absent { return false }
+    proof model.top_is_below(
+      sources,
+      batch_size * (number + 1),
+      absent,
+      tops.size - batch_size - lanes,
+    )
+  }
+
+  for row in batch_size * batches..sources.size {
+    invariant is_dealt(sources, row, shift, marks, tops, hints)
+    invariant pile_count(sources, row) <= tops.size - (sources.size - row) - lanes
+
+    deal_batch(sources, row, 1, shift, edit marks, edit tops, edit hints)
+  }
+
+  true
+}
+
+// Deals `size` sources from `first` on, and sets each one's mark to its pile. The tops are followed
+// by `absent`s, and an absent source lands on the first of those, which changes nothing.
 //
 // Tops only get smaller, so a source goes on no earlier pile than a smaller one did before. That's
 // what the hints are. The searches all come first, so that none has to wait for the one before.
 inline fn deal_batch(
-  batch: [u32],
+  sources: [u32],
+  first: Int,
+  size: Int,
   shift: Int,
   edit marks: [u32],
   edit tops: [u32],
   edit hints: [u32],
 ) {
+  proved require 0 <= size <= batch_size, first + size <= sources.size
+  proved require is_dealt(sources, first, shift, marks, tops, hints)
+  proved require pile_count(sources, first) + size + lanes <= tops.size
+  claim never panics
+  claim is_dealt(sources, first + size, shift, marks, tops, hints)
+  claim pile_count(sources, first + size) <= pile_count(sources, first) + size
+
+  batch = sources[first..first + size]
   last_range = u32(hints.size - 2)
   var found = [0; batch_size]
   for lane, source in batch {
+    invariant every k in 0..lane { is_start(sources, first, found[k], batch[k]) }
+
     start = Int(hints[min(source >> shift, last_range)])
-    near = tops[start..start + lanes]
-    found[lane] = start + masks.bitmask_x16(index => near[index] < source).count_ones()
+    proof range_has_source(source, shift, min(source >> shift, last_range))
+    proof model.top_is_below(sources, first, absent, start - 1)
+    proof tops_are_sorted(sources, first, tops, start)
+    found[lane] = start + count_near(tops[start..start + lanes], source)
   }
 
   for lane, source in batch {
+    invariant is_dealt(sources, first + lane, shift, marks, tops, hints)
+    invariant pile_count(sources, first + lane) <= pile_count(sources, first) + lane
+
+    spec row = first + lane
+    proof start_is_early(sources, first, row, found[lane], tops)
+
     // The batch's earlier sources may have lowered a top since the search, or the hint was far off.
     var pile = found[lane]
     if tops[pile] < source {
       pile += 1
+      proof tops_are_sorted(sources, row, tops, pile)
       if tops[pile] < source { pile += count_smaller(tops[pile..], source) }
     }
 
+    prove pile == pile_of(sources, row)
+    proof source_is_dealt(sources, row, shift, marks, tops, hints)
     tops[pile] = source
-    marks[lane] = u32(pile)
+    marks[first + lane] = u32(pile)
     hints[min(source >> shift, last_range) + 1] = u32(pile)
   }
 }
 
 inline fn count_smaller(tops: [u32], source: u32) -> Int {
-  if tops.size >= lanes and tops[lanes - 1] >= source {
-    return masks.bitmask_x16(index => tops[index] < source).count_ones()
-  }
+  proved require never_falls(tops)
+  claim never panics
+  claim is_boundary(tops, source, result)
+
+  if tops.size >= lanes and tops[lanes - 1] >= source { return count_near(tops[..lanes], source) }
 
   tops.partition_point(top => top < source)
 }
 
+inline fn count_near(near: [u32], source: u32) -> Int {
+  proved require near.size == lanes, never_falls(near)
+  claim never panics
+  claim is_boundary(near, source, result)
+
+  smaller = masks.bitmask_x16(index => near[index] < source)
+  proof low_bits_are_counted(smaller)
+  smaller.count_ones()
+}
+
 // The top of the pile before a row's own was the nearest earlier row on that pile.
-inline fn trace_marks(sources: [u32], marks: [u32], piles: Size, edit staying: [u32]) {
+inline fn trace_marks(
+  sources: [u32],
+  marks: [u32],
+  piles: Size,
+  edit staying: [u32],
+  edit stays: Stays,
+) {
+  proved require are_marks(sources, sources.size, marks), piles == pile_count(sources, sources.size)
+  proved require fit_in(sources, 32 * staying.size), bits.is_empty(staying)
+  claim never panics
+  claim is_best(sources, stays), is_staying(sources, stays, staying)
+
+  stays = proof_only(model.none_chosen(sources))
   var row = marks.size
-  for pile in reverse 0..u32(piles) {
+  for pile in reverse 0..piles {
+    invariant is_traced(sources, stays, row, pile), is_staying(sources, stays, staying)
+
+    spec chosen = top_row(sources, row, pile)
+    proof model.top_is_chosen(sources, stays, row, pile + 1)
     loop {
+      invariant chosen < row <= marks.size
+      invariant every later in chosen + 1..row { sources[later] == absent or marks[later] != pile }
       decreases row
 
-      row = last_marked(marks[..row], pile)
+      prove marks[..row][chosen] == pile
+      row = last_marked(marks[..row], u32(pile))
       if sources[row] != absent { break }
     }
 
-    bits.add(edit staying, sources[row])
+    choose(sources[row], edit staying, edit stays, proof_only((sources, row)))
   }
+
+  proof model.trace_ends(sources, stays, row)
+}
+
+// Adds a source to `staying`. For the proofs, `place` is the list of sources and its row there.
+inline fn choose(
+  source: u32,
+  edit staying: [u32],
+  edit stays: Stays,
+  place: ProofOnly<(List<u32>, Int)>,
+) {
+  proved require is_staying(place.0, stays, staying), place.0.get(place.1) == source
+  proved require source < 32 * staying.size
+  claim never panics
+  claim stays == (old stays).with_item_at(place.1, true), is_staying(place.0, stays, staying)
+
+  bits.add(edit staying, source)
+  stays = proof_only(stays.with_item_at(place.1, true))
 }
 
 inline fn last_marked(marks: [u32], pile: u32) -> Size {
+  proved require marks.has(pile)
+  claim never panics
+  claim marks.get(result) == pile, every row in result + 1..marks.size { marks[row] != pile }
+
   var end = marks.size
   while end >= 64 {
+    invariant 0 <= end <= marks.size and every row in end..marks.size { marks[row] != pile }
+
     near = marks[end - 64..end]
     found = masks.bitmask_x64(index => near[index] == pile)
+    prove every row in end - 64..end { has_bit(found, row - end + 64) == (marks[row] == pile) }
+    proof if found != 0 { bits.highest_bit(found) }
     if found != 0 { return end - 1 - found.leading_zeros() }
     end -= 64
   }
@@ -161,80 +306,212 @@ inline fn last_marked(marks: [u32], pile: u32) -> Size {
 // always there, and stands for the source -1, which is `absent`.
 fn top_blocks(rows: Size) -> Size { rows / block_bits + 3 }
 
-simd fn choose_by_bits(sources: [u32], old_rows: Size, edit staying: [u32], edit scratch: [u32]) {
+simd fn choose_by_bits(
+  sources: [u32],
+  old_rows: Size,
+  edit staying: [u32],
+  edit scratch: [u32],
+  edit stays: Stays,
+) {
+  proved require are_below(sources, old_rows, staying.size), sources_differ(sources, sources.size)
+  proved require scratch.size >= scratch_words(old_rows), bits.is_empty(staying)
+  claim never panics except ["deep recursion"]
+  claim is_best(sources, stays), is_staying(sources, stays, staying)
+
   blocks = top_blocks(old_rows)
   scratch.edit_split(ordered.size(blocks), (tops, rest) => {
     edit links = rest[..old_rows]
-    tops.fill(0)
-    ordered.add(edit tops, blocks, block_bits - 1)
-
-    // No top is in a later block than `last_block`.
-    var row = 0, last_block = 0
-    while row < sources.size {
-      decreases sources.size - row
-
-      dealt = deal_near(sources[row..], last_block, edit tops, edit links)
-      source = sources.get(row + dealt) else break
-      member = Int(source) + block_bits
-      links[source] = top_before(edit tops, blocks, member)
-      if ordered.above(edit tops, blocks, member) is some(replaced) {
-        ordered.remove(edit tops, blocks, replaced)
-      } else {
-        last_block = member / block_bits
-      }
-
-      ordered.add(edit tops, blocks, member)
-      row += dealt + 1
-    }
-
-    // The links lead from the last pile's top back to `absent`, in no more steps than there are
-    // rows.
-    var chosen = top_before(edit tops, blocks, block_bits * blocks - 1)
-    for _ in sources {
-      if chosen == absent { break }
-      bits.add(edit staying, chosen)
-      chosen = links[chosen]
-    }
+    link_all(sources, blocks, edit tops, edit links)
+    proof tops_around(sources, sources.size, absent, tops, blocks)
+    last = top_before(edit tops, blocks, block_bits * blocks - 1)
+    prove last == link_to(model.top(sources, sources.size, pile_count(sources, sources.size) - 1))
+    trace_links(sources, links, last, edit staying, edit stays)
   })
 }
 
-// Deals sources for as long as the tops on either side of each are within a block of its own, and
-// links each to the top before it. Returns how many it dealt.
-inline fn deal_near(sources: [u32], last_block: Size, edit tops: [u32], edit links: [u32]) -> Size {
-  for row, source in sources {
-    if source == absent { continue }
+// Deals every source, and links each to the top of the pile before its own.
+inline fn link_all(sources: [u32], blocks: Size, edit tops: [u32], edit links: [u32]) {
+  proved require fit_in(sources, links.size), sources_differ(sources, sources.size)
+  proved require links.size <= absent, blocks == links.size / 64 + 3
+  proved require tops.size == ordered.words_for(blocks)
+  claim never panics except ["deep recursion"]
+  claim is_linked(sources, sources.size, tops, links)
 
-    number = Int(source / block_bits) + 1
-    offset = Int(source % block_bits)
-    edit near = tops[2 * number - 2..2 * number + 4]
-    own = bits.block(near, 1)
-    upper = bits.block(near, 2)
-    earlier = (own <<% (63 - offset)) | ((bits.block(near, 0) >> 1) >> offset)
-    is_far = ((own >> offset) | upper | u64(last_block <= number + 1)) == 0
+  tops.fill(0)
+  proof ordered.zeros_are_valid(tops, blocks)
+  ordered.add(edit tops, blocks, block_bits - 1)
 
-    // A block's first member has to be added to the set's summary too.
-    if own == 0 or earlier == 0 or is_far { return row }
+  // No top is in a later block than `last_block`.
+  var row = 0, last_block = 0
+  while row < sources.size {
+    invariant is_linked(sources, row, tops, links), ends_in(tops, blocks, last_block)
+    decreases sources.size - row
 
-    // Subtracting the bit borrows from the next top up, which is the one that it replaces.
-    bit = u64(1) << offset
-    bits.set_block(edit near, 1, (own & (own -% bit)) | bit)
-    bits.set_block(edit near, 2, upper & (upper -% u64(own < bit)))
-    links[source] = source -% u32(earlier.leading_zeros())
+    row = deal_near(sources, row, last_block, edit tops, edit links)
+    if row == sources.size { break }
+
+    deal_far(sources, row, blocks, edit last_block, edit tops, edit links)
+    row += 1
+  }
+}
+
+// Deals one source, however far it is from the tops on either side.
+inline fn deal_far(
+  sources: [u32],
+  row: Size,
+  blocks: Size,
+  edit last_block: Int,
+  edit tops: [u32],
+  edit links: [u32],
+) {
+  proved require row < sources.size and sources[row] != absent, blocks == links.size / 64 + 3
+  proved require is_linked(sources, row, tops, links), ends_in(tops, blocks, last_block)
+  claim never panics except ["deep recursion"]
+  claim is_linked(sources, row + 1, tops, links), ends_in(tops, blocks, last_block)
+
+  proof tops_around(sources, row, sources[row], tops, blocks)
+  proof model.source_is_new(sources, row, pile_of(sources, row))
+  member = Int(sources[row]) + block_bits
+  links[sources[row]] = top_before(edit tops, blocks, member)
+  if ordered.above(edit tops, blocks, member) is some(replaced) {
+    prove replaced == upper_member(sources, row, sources[row], blocks)
+    ordered.remove(edit tops, blocks, replaced)
+  } else {
+    last_block = member / block_bits
+  }
+
+  ordered.add(edit tops, blocks, member)
+  proof source_is_linked(sources, row, old tops, tops, old links, links)
+}
+
+// The links lead from the last pile's top back to `absent`, in no more steps than there are rows.
+inline fn trace_links(
+  sources: [u32],
+  links: [u32],
+  last: u32,
+  edit staying: [u32],
+  edit stays: Stays,
+) {
+  spec piles = pile_count(sources, sources.size)
+  proved require are_below(sources, links.size, staying.size), bits.is_empty(staying)
+  proved require are_links(sources, sources.size, links)
+  proved require last == link_to(model.top(sources, sources.size, piles - 1))
+  claim never panics
+  claim is_best(sources, stays), is_staying(sources, stays, staying)
+
+  stays = proof_only(model.none_chosen(sources))
+  spec var row = sources.size
+  spec var pile = piles
+  var chosen = last
+  for turn in 0..sources.size {
+    invariant is_traced(sources, stays, row, pile), is_staying(sources, stays, staying)
+    invariant chosen == link_to(model.top(sources, row, pile - 1)), row <= sources.size - turn
+
+    if chosen == absent { break }
+
+    proof model.top_is_chosen(sources, stays, row, pile)
+    spec row = top_row(sources, row, pile - 1)
+    spec pile -= 1
+    choose(chosen, edit staying, edit stays, proof_only((sources, row)))
+    chosen = links[chosen]
+  }
+
+  proof model.trace_ends(sources, stays, row)
+}
+
+// Deals sources from `first` on, for as long as the tops on either side of each are within a block
+// of its own. Returns the row that it stopped at.
+inline fn deal_near(
+  sources: [u32],
+  first: Size,
+  last_block: Size,
+  edit tops: [u32],
+  edit links: [u32],
+) -> Size {
+  spec blocks = (old links).size / 64 + 3
+  proved require is_linked(sources, first, tops, links), ends_in(tops, blocks, last_block)
+  claim never panics
+  claim is_linked(sources, result, tops, links), ends_in(tops, blocks, last_block)
+  claim first <= result, sources.get(result) != absent
+
+  for row in first..sources.size {
+    invariant is_linked(sources, row, tops, links), ends_in(tops, blocks, last_block)
+
+    source = sources[row]
+    if source == absent {
+      proof absent_is_passed(sources, row, tops, links)
+      continue
+    }
+
+    spec (earlier_tops, earlier_links) = (tops, links)
+    proof tops_around(sources, row, source, tops, blocks)
+    proof model.source_is_new(sources, row, pile_of(sources, row))
+    link = replace_near(source, last_block, edit tops) else return row
+    links[source] = link
+    proof near_top_is_replaced(
+      earlier_tops,
+      tops,
+      blocks,
+      last_block,
+      source,
+      lower_member(sources, row, source),
+      upper_member(sources, row, source, blocks),
+      link,
+    )
+    proof source_is_linked(sources, row, earlier_tops, tops, earlier_links, links)
   }
 
   sources.size
 }
 
+// Puts a source in place of the next top up, and returns the top before it. If either may be far
+// off, it changes nothing and returns none.
+inline fn replace_near(source: u32, last_block: Size, edit tops: [u32]) -> u32? {
+  proved require 2 * (source / 64) + 6 <= tops.size
+  claim never panics
+  claim if result is some(link) {
+    is_replaced_near(old tops, tops, last_block, source, link)
+  } else {
+    tops == old tops
+  }
+
+  number = Int(source / block_bits) + 1
+  offset = Int(source % block_bits)
+  edit near = tops[2 * number - 2..2 * number + 4]
+  own = bits.block(near, 1)
+  upper = bits.block(near, 2)
+  earlier = (own <<% (63 - offset)) | ((bits.block(near, 0) >> 1) >> offset)
+  is_far = ((own >> offset) | upper | u64(last_block <= number + 1)) == 0
+
+  // A block's first member has to be added to the set's summary too.
+  if own == 0 or earlier == 0 or is_far { return none }
+
+  // Subtracting the bit borrows from the next top up, which is the one that it replaces.
+  bit = u64(1) << offset
+  bits.set_block(edit near, 1, (own & (own -% bit)) | bit)
+  bits.set_block(edit near, 2, upper & (upper -% u64(own < bit)))
+  source -% u32(earlier.leading_zeros())
+}
+
 // Returns the largest top that comes before a member of the set, or `absent`.
 fn top_before(edit tops: [u32], blocks: Size, member: Size) -> u32 {
+  proved require ordered.is_valid(tops, blocks), bits.holds(tops, 63), 63 < member < 64 * blocks
+  claim never panics except ["deep recursion"]
+  claim ordered.is_valid(tops, blocks), ordered.same_members(tops, old tops, blocks)
+  claim every lower in 63..member {
+    if bits.holds(old tops, lower) and is_gap(old tops, lower, member) {
+      result == link_to(lower - 64)
+    }
+  }
+
   u32.wrap((ordered.below(edit tops, blocks, member) else panic("63 is a member")) - block_bits)
 }
 
 // What `choose_staying_runs` leaves for a run that stays. No pile has this number.
-pub const stays = u32.max_value()
+pub const staying_mark = u32.max_value()
 
 // Makes the same choice as `choose_staying`, for runs of consecutive sources that start with these.
-// Sets each run's mark to `stays` if it's chosen. `tops` needs a word for each row with a source.
+// Sets each run's mark to `staying_mark` if it's chosen. `tops` needs a word for each row.
 //
 // A run's rows go on consecutive piles, and if any of them is chosen then they all are.
 pub inline fn choose_staying_runs(
@@ -259,7 +536,7 @@ pub inline fn choose_staying_runs(
 
   for run in reverse 0..sources.size {
     if piles > 0 and marks[run] == piles {
-      marks[run] = stays
+      marks[run] = staying_mark
       piles -= length_of(run)
     }
   }

@@ -5,11 +5,12 @@ fn staying(sources: [u32]) -> List<u32> {
   old_rows = Int(sources.filter(source => source != absent).max() else 0) + 1
   var scratch = List.filled(scratch_size(max(old_rows, sources.size)), u32(3))
   var chosen = List.filled(bits.size(old_rows), u32(3))
-  choose_staying(sources, old_rows, edit chosen, edit scratch)
+  var stays: Stays = proof_only([])
+  choose_staying(sources, old_rows, edit chosen, edit scratch, edit stays)
 
   var by_bits = List.filled(chosen.size, u32(0)), by_array = List.filled(chosen.size, u32(0))
-  choose_by_bits(sources, old_rows, edit by_bits, edit scratch)
-  fits = choose_by_array(sources, old_rows, edit by_array, edit scratch)
+  choose_by_bits(sources, old_rows, edit by_bits, edit scratch, edit stays)
+  fits = choose_by_array(sources, old_rows, edit by_array, edit scratch, edit stays)
   expect by_bits == chosen and if fits { by_array == chosen } else { bits.count(by_array) == 0 }
   sources.filter(source => source != absent and bits.has(chosen, source))
 }

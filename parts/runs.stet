@@ -236,7 +236,7 @@ pub simd fn Runs.summarize(
       if source == absent { continue }
 
       length = @length(run)
-      stays = marks[run] == patience.stays
+      stays = marks[run] == patience.staying_mark
       if stays { bits.add(edit staying, source + length - 1) }
       for offset in (if stays { length - 1 } else { 0 })..length {
         rows[count] = @starts[run] + offset

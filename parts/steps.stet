@@ -105,6 +105,7 @@ pub simd fn each_by_rows<E>(
   edit workspace: [u32],
   visit: fn(Step) fails E,
 ) fails Duplicate | E {
+  var stays: patience.Stays = proof_only([])
   split_in_three(
     edit workspace,
     bits.size(old_ids.size),
@@ -118,7 +119,7 @@ pub simd fn each_by_rows<E>(
 
       middle = sources[ends.front..sources.size - ends.back]
       scratch.edit_split(kept.size, (staying, memory) => {
-        patience.choose_staying(middle, old_ids.size, edit staying, edit memory)
+        patience.choose_staying(middle, old_ids.size, edit staying, edit memory, edit stays)
         moves.each(middle, ends.front, staying, edit kept, edit memory, (index, before, after) => {
           visit(:move(new_ids[ends.front + index], before, after))
         })
