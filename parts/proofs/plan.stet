@@ -1,0 +1,213 @@
+// Where each row is as the moves are made, as mathematics. moves.stet is proved to give these
+// positions, and replay.stet proves that they put the rows in order.
+import ../bits
+import ../matching { sources_differ }
+import ../radix { absent }
+import ./piles { staying_before }
+
+// Some rows of the new list, with their sources and whether they stay. `kept` has the old rows that
+// weren't removed. The first `front` of those stay, and so does any that's not a source here.
+pub spec data Plan { sources: List<u32>, stays: List<Bool>, front: Int, kept: List<u32> }
+
+pub spec fn Plan.is_sound(self) -> Bool {
+  @sources.size <= absent
+    and piles.are_in_order(@sources, @stays)
+    and sources_differ(@sources, @sources.size)
+    and 0 <= @front == bits.rank(@kept, @front)
+    and @front <= absent
+    and every row in 0..@sources.size {
+      @sources[row] == absent or @front <= @sources[row] and bits.holds(@kept, @sources[row])
+    }
+}
+
+pub spec fn Plan.source(self, row: Int) -> u32 { @sources.get(row) else absent }
+pub spec fn Plan.is_staying(self, row: Int) -> Bool { @stays.get(row) == true }
+
+pub spec fn Plan.is_moving(self, row: Int) -> Bool {
+  @source(row) != absent and not @is_staying(row)
+}
+
+pub spec fn Plan.none_move(self, start: Int, end: Int) -> Bool {
+  0 <= start <= end and every row in start..end { not @is_moving(row) }
+}
+
+// Each of the following is about the moment when the first `done` rows are in their places.
+
+pub spec fn Plan.moved(self, done: Int) -> Int {
+  claim 0 <= result <= max(min(done, @sources.size), 0)
+
+  if done <= 0 { 0 } else { @moved(done - 1) + Int(@is_moving(done - 1)) }
+}
+
+// How many of the rows that have moved came from before the old row `limit`.
+pub spec fn Plan.gone(self, done: Int, limit: Int) -> Int {
+  claim 0 <= result, limit > 0 or result == 0
+
+  if done <= 0 { return 0 }
+  @gone(done - 1, limit) + Int(@is_moving(done - 1) and @source(done - 1) < limit)
+}
+
+// How many unmoved rows are ahead of it.
+pub spec fn Plan.ahead(self, done: Int, limit: Int) -> Int {
+  bits.rank(@kept, limit) - @gone(done, limit)
+}
+
+// The old row after the latest one that stayed. The next row to move goes just ahead of it.
+pub spec fn Plan.anchor(self, done: Int) -> Int {
+  if done <= 0 { return @front }
+  if @is_staying(done - 1) { Int(@source(done - 1)) + 1 } else { @anchor(done - 1) }
+}
+
+// How many of the rows that have moved went ahead of the old row `limit`.
+pub spec fn Plan.arrived(self, done: Int, limit: Int) -> Int {
+  claim 0 <= result <= @moved(done)
+
+  if done <= 0 { return 0 }
+  @arrived(done - 1, limit) + Int(@is_moving(done - 1) and @anchor(done - 1) <= limit)
+}
+
+// Where an old row is, if it hasn't moved.
+pub spec fn Plan.position(self, done: Int, source: Int) -> Int {
+  @ahead(done, source) + @arrived(done, source)
+}
+
+// The position after the last row that's in its place.
+pub spec fn Plan.landing(self, done: Int) -> Int { @ahead(done, @anchor(done)) + @moved(done) }
+
+// A move's two positions.
+pub spec fn Plan.origin(self, row: Int) -> Int { @position(row, @source(row)) }
+pub spec fn Plan.target(self, row: Int) -> Int { @landing(row + 1) - 1 }
+
+pub spec fn Plan.is_unmoved(self, done: Int, source: Int) -> Bool {
+  bits.holds(@kept, source)
+    and every row in 0..done { not @is_moving(row) or @source(row) != source }
+}
+
+pub proof fn one_more_ahead(plan: Plan, done: Int, source: Int) {
+  require plan.is_sound(), 0 <= source
+  claim plan.ahead(done, source + 1)
+    == plan.ahead(done, source) + Int(plan.is_unmoved(done, source))
+  decreases max(done, 0)
+
+  if done > 0 { one_more_ahead(plan, done - 1, source) }
+}
+
+pub proof fn ahead_grows(plan: Plan, done: Int, low: Int, high: Int) {
+  require plan.is_sound(), 0 <= low
+  claim if low <= high { plan.ahead(done, low) <= plan.ahead(done, high) }
+  claim if low < high and plan.is_unmoved(done, low) {
+    plan.ahead(done, low) < plan.ahead(done, high)
+  }
+
+  decreases max(high - low, 0)
+
+  if low < high {
+    ahead_grows(plan, done, low, high - 1)
+    one_more_ahead(plan, done, high - 1)
+  }
+}
+
+// The anchor is after each row that has stayed, and not after any that will.
+pub proof fn anchor_divides(plan: Plan, done: Int) {
+  require plan.is_sound()
+  claim plan.front <= plan.anchor(done) <= absent
+  claim every row in 0..plan.stays.size {
+    if plan.stays[row] { (row < done) == (plan.sources[row] < plan.anchor(done)) }
+  }
+
+  decreases max(done, 0)
+
+  if done > 0 { anchor_divides(plan, done - 1) }
+}
+
+pub proof fn progress(plan: Plan, done: Int, later: Int) {
+  require plan.is_sound(), 0 <= done <= later
+  claim plan.anchor(done) <= plan.anchor(later), plan.landing(done) <= plan.landing(later)
+  claim plan.moved(done) + Int(done < later and plan.is_moving(done)) <= plan.moved(later)
+  claim staying_before(plan.stays, done) + Int(done < later and plan.is_staying(done))
+    <= staying_before(plan.stays, later)
+  decreases later
+
+  if done < later {
+    progress(plan, done, later - 1)
+    anchor_divides(plan, later - 1)
+    ahead_grows(plan, later - 1, plan.anchor(later - 1), plan.anchor(later))
+  }
+}
+
+// The staying rows before `split` come from before the old row `limit`, and the others don't.
+pub spec fn Plan.splits(self, split: Int, limit: Int) -> Bool {
+  0 <= split <= @stays.size and every row in 0..@stays.size {
+    if @stays[row] { (row < split) == (@source(row) < limit) }
+  }
+}
+
+// The first staying row from `start` on whose source is at least `limit`, or else the end.
+pub spec fn Plan.first_staying(self, start: Int, limit: Int) -> Int {
+  opaque
+
+  require @is_sound(), 0 <= start <= @stays.size
+  require every row in 0..start { not @stays[row] or @sources[row] < limit }
+  claim @splits(result, limit), result == @stays.size or @is_staying(result)
+  decreases @stays.size - start
+
+  if start == @stays.size or @stays[start] and @sources[start] >= limit { return start }
+  @first_staying(start + 1, limit)
+}
+
+pub proof fn staying_are_counted(plan: Plan, staying: [u32], split: Int, limit: Int) {
+  require plan.is_sound(), piles.is_staying(plan.sources, plan.stays, staying)
+  require 0 <= limit, plan.splits(split, limit)
+  claim bits.rank(staying, limit) == staying_before(plan.stays, split)
+  decreases split
+
+  if split == 0 {
+    bits.rank_over_gap(staying, 0, limit)
+    return
+  }
+
+  if plan.stays[split - 1] {
+    staying_are_counted(plan, staying, split - 1, plan.sources[split - 1])
+    bits.rank_over_gap(staying, plan.sources[split - 1] + 1, limit)
+  } else {
+    staying_are_counted(plan, staying, split - 1, limit)
+  }
+}
+
+// The moves that go ahead of an old row are those before the next staying row after it.
+pub proof fn arrivals_end(plan: Plan, done: Int, split: Int, limit: Int) {
+  require plan.is_sound(), plan.splits(split, limit), plan.front <= limit
+  require 0 <= done <= plan.stays.size, split == plan.stays.size or plan.is_staying(split)
+  claim plan.arrived(done, limit) == plan.moved(min(done, split))
+  claim (plan.anchor(done) <= limit) == (done <= split)
+  decreases done
+
+  if done > 0 { arrivals_end(plan, done - 1, split, limit) }
+}
+
+// A row is ahead of the landing just when it comes from before the anchor.
+pub proof fn landing_follows_move(plan: Plan, row: Int) {
+  require plan.is_sound(), plan.is_moving(row)
+  claim plan.landing(row + 1) == plan.landing(row) + Int(plan.origin(row) >= plan.landing(row))
+  claim 0 <= plan.origin(row) <= 2 * absent, 0 <= plan.target(row) <= 2 * absent
+
+  source = Int(plan.source(row))
+  anchor_divides(plan, row)
+  all_have_arrived(plan, row, source)
+  prove plan.is_unmoved(row, source)
+  ahead_grows(plan, row, source, plan.anchor(row))
+  ahead_grows(plan, row, plan.anchor(row), source)
+  ahead_grows(plan, row, 0, source)
+  ahead_grows(plan, row + 1, 0, plan.anchor(row))
+}
+
+pub proof fn all_have_arrived(plan: Plan, done: Int, limit: Int) {
+  require plan.is_sound(), 0 <= done
+  claim if plan.anchor(done) <= limit { plan.arrived(done, limit) == plan.moved(done) }
+  decreases done
+
+  if done > 0 {
+    all_have_arrived(plan, done - 1, limit)
+    progress(plan, done - 1, done)
+  }
+}
