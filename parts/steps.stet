@@ -8,6 +8,7 @@ import ./matching { Duplicate, SharedEnds }
 import ./moves
 import ./nearby
 import ./patience
+import ./proofs/plan as model { Plan }
 import ./radix { absent }
 import ./runs { Runs }
 
@@ -76,6 +77,8 @@ fn each_move_in_runs<E>(
   visit: fn(Step) fails E,
 ) fails E {
   most = 2 * found.sources.size
+  plan: ProofOnly<Plan> = proof_only(Plan { sources: [], stays: [], front: found.starts[0], kept })
+  var next: ProofOnly<Int> = proof_only(0)
   split_in_three(edit scratch, kept.size, 2 * most, (staying, pairs, memory) => {
     count = found.summarize(edit pairs[..most], edit pairs[most..], edit staying, edit memory)
     if count == bits.count(staying) { return }  // Nothing moves.
@@ -87,6 +90,8 @@ fn each_move_in_runs<E>(
       staying,
       edit kept,
       edit memory,
+      plan,
+      edit next,
       (index, before, after) => { visit(:move(new_ids[pairs[index]], before, after)) },
     )
   })
@@ -120,13 +125,44 @@ pub simd fn each_by_rows<E>(
       middle = sources[ends.front..sources.size - ends.back]
       scratch.edit_split(kept.size, (staying, memory) => {
         patience.choose_staying(middle, old_ids.size, edit staying, edit memory, edit stays)
-        moves.each(middle, ends.front, staying, edit kept, edit memory, (index, before, after) => {
-          visit(:move(new_ids[ends.front + index], before, after))
-        })
+        each_move_in_rows(
+          new_ids,
+          middle,
+          ends.front,
+          staying,
+          edit kept,
+          edit memory,
+          stays,
+          visit,
+        )
       })
 
       each_insertion(new_ids, sources, visit)
     },
+  )
+}
+
+inline fn each_move_in_rows<E>(
+  new_ids: [u64],
+  sources: [u32],
+  front: Size,
+  staying: [u32],
+  edit kept: [u32],
+  edit scratch: [u32],
+  stays: patience.Stays,
+  visit: fn(Step) fails E,
+) fails E {
+  plan: ProofOnly<Plan> = proof_only(Plan { sources, stays, front, kept })
+  var next: ProofOnly<Int> = proof_only(0)
+  moves.each(
+    sources,
+    front,
+    staying,
+    edit kept,
+    edit scratch,
+    plan,
+    edit next,
+    (index, before, after) => { visit(:move(new_ids[front + index], before, after)) },
   )
 }
 

@@ -90,7 +90,9 @@ proof fn shift_finds_child(row: u32, level: Int) {
 
 // What the nodes hold.
 
-spec fn is_countable(set: [u32]) -> Bool { set.size <= most_words and not bits.holds(set, absent) }
+pub spec fn is_countable(set: [u32]) -> Bool {
+  set.size <= most_words and not bits.holds(set, absent)
+}
 
 // How many members are under the children before this one.
 spec fn under(set: [u32], level: Int, child: Int) -> Int {

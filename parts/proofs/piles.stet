@@ -200,7 +200,7 @@ spec fn last_staying_on(sources: [u32], stays: [Bool], pile: Int, end: Int) -> I
 }
 
 pub spec fn staying_before(stays: [Bool], row: Int) -> Int {
-  claim 0 <= result <= max(row, 0)
+  claim 0 <= result <= max(min(row, stays.size), 0)
 
   if row <= 0 {
     0

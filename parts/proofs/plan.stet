@@ -135,6 +135,15 @@ pub proof fn progress(plan: Plan, done: Int, later: Int) {
   }
 }
 
+pub proof fn nothing_changes(plan: Plan, start: Int, end: Int, limit: Int) {
+  require plan.none_move(start, end)
+  claim plan.moved(end) == plan.moved(start), plan.gone(end, limit) == plan.gone(start, limit)
+  claim plan.arrived(end, limit) == plan.arrived(start, limit)
+  decreases end
+
+  if start < end { nothing_changes(plan, start, end - 1, limit) }
+}
+
 // The staying rows before `split` come from before the old row `limit`, and the others don't.
 pub spec fn Plan.splits(self, split: Int, limit: Int) -> Bool {
   0 <= split <= @stays.size and every row in 0..@stays.size {

@@ -1,0 +1,306 @@
+// How a batch's masks and counts stand for the positions in plan.stet.
+part of moves
+
+pub spec fn scratch_words(rows: Int) -> Int {
+  counting.tree_words(bits.words_for(rows), 0) + bits.words_for(rows) + rows + 1
+}
+
+spec fn Gaps.are_counted(self) -> Bool {
+  @before_word.size == @staying.size and every number in 0..@staying.size {
+    @before_word[number] == bits.rank(@staying, 32 * number)
+  }
+}
+
+spec fn Gaps.are_for(self, plan: Plan) -> Bool {
+  @are_counted()
+    and @staying.size == plan.kept.size
+    and piles.is_staying(plan.sources, plan.stays, @staying)
+}
+
+spec fn is_unmoved(plan: Plan, done: Int, unmoved: [u32]) -> Bool {
+  unmoved.size == plan.kept.size
+    and (every limit in 0..1 << 32 { bits.rank(unmoved, limit) == plan.ahead(done, limit) })
+    and every row in done..plan.sources.size {
+      not plan.is_moving(row) or bits.holds(unmoved, plan.source(row))
+    }
+}
+
+// The batch's first `done` lanes have their bits and their counts of unmoved rows.
+spec fn Batch.has_masks(self, plan: Plan, first: Int, done: Int) -> Bool {
+  every row in first..first + batch_size {
+    lane = row - first
+    has_bit(@moving, lane) == (lane < done and plan.is_moving(row))
+      and has_bit(@staying, lane) == (lane < done and plan.is_staying(row))
+      and (lane >= done
+        or plan.source(row) == absent
+        or @unmoved_ahead[lane] == plan.ahead(row, plan.source(row)))
+  }
+}
+
+spec fn Batch.has_gaps(self, plan: Plan, first: Int, done: Int, staying: [u32]) -> Bool {
+  every lane in 0..min(done, batch_size) {
+    plan.source(first + lane) == absent
+      or @gap[lane] == bits.rank(staying, plan.source(first + lane))
+  }
+}
+
+spec fn are_given(plan: Plan, start: Int, given: Group) -> Bool {
+  every lane in 0..lanes { given[lane] == plan.source(start + lane) }
+}
+
+spec fn are_leaving(plan: Plan, start: Int, leaving: Group) -> Bool {
+  every lane in 0..lanes {
+    leaving[lane] == if plan.is_moving(start + lane) { plan.source(start + lane) } else { absent }
+  }
+}
+
+proof fn bit_is_tested(set: [u32], row: u32) {
+  require row < 32 * set.size
+  claim bits.holds(set, row) == (set[row / 32] & (u32(1) << (row % 32)) != 0)
+
+  unfold bits.holds(set, row)
+}
+
+proof fn masks_are_joined(mask: u64, group: u32, flipped: u32, offset: Int) {
+  require offset == 0 or offset == 32
+  claim every lane in 0..64 {
+    has_bit(mask | (u64(group ^ flipped) <<% offset), lane)
+      == (has_bit(mask, lane) or has_bit(group, lane - offset) != has_bit(flipped, lane - offset))
+  }
+}
+
+proof fn leavers_move(plan: Plan, start: Int, given: Group, leaving: Group, staying: [u32]) {
+  require plan.is_sound(),
+    piles.is_staying(plan.sources, plan.stays, staying),
+    are_given(plan, start, given)
+  require every lane in 0..lanes {
+    leaving[lane] == if bits.holds(staying, given[lane]) { absent } else { given[lane] }
+  }
+
+  claim are_leaving(plan, start, leaving)
+}
+
+proof fn leavers_are_gone(plan: Plan, start: Int, leaving: Group, done: Int, limit: Int) {
+  require 0 <= start, 0 <= done <= lanes, are_leaving(plan, start, leaving)
+  claim plan.gone(start + done, limit)
+    == plan.gone(start, limit) + counting.left_below(leaving, done, limit)
+  decreases done
+
+  if done > 0 { leavers_are_gone(plan, start, leaving, done - 1, limit) }
+}
+
+proof fn group_has_left(plan: Plan, start: Int, leaving: Group, unmoved: [u32], next: [u32]) {
+  require plan.is_sound(),
+    0 <= start,
+    are_leaving(plan, start, leaving),
+    is_unmoved(plan, start, unmoved)
+  require counting.have_left(unmoved, next, leaving, lanes)
+  claim is_unmoved(plan, start + lanes, next)
+  claim every lane in 0..lanes {
+    source = plan.source(start + lane)
+    plan.ahead(start + lane, source)
+      == bits.rank(unmoved, source) - counting.left_below(leaving, lane, source)
+  } by {
+    leavers_are_gone(plan, start, leaving, lane, plan.source(start + lane))
+  }
+
+  prove every limit in 0..1 << 32 {
+    bits.rank(next, limit) == plan.ahead(start + lanes, limit)
+  } by {
+    leavers_are_gone(plan, start, leaving, lanes, limit)
+  }
+}
+
+proof fn group_is_inserted(
+  plan: Plan,
+  first: Int,
+  offset: Int,
+  given: Group,
+  batch: Batch,
+  staying: [u32],
+  unmoved: [u32],
+) {
+  spec start = first + offset
+
+  require plan.is_sound(),
+    0 <= start,
+    are_given(plan, start, given),
+    is_unmoved(plan, start, unmoved)
+  require every lane in 0..lanes { given[lane] == absent }
+  require batch.has_masks(plan, first, offset), batch.has_gaps(plan, first, offset, staying)
+
+  claim is_unmoved(plan, start + lanes, unmoved)
+  claim batch.has_masks(plan, first, offset + lanes),
+    batch.has_gaps(plan, first, offset + lanes, staying)
+
+  prove every row in start..start + lanes { plan.source(row) == absent } by {
+    prove given[row - start] == absent
+  }
+
+  prove every limit in 0..1 << 32 {
+    plan.gone(start + lanes, limit) == plan.gone(start, limit)
+  } by {
+    model.nothing_changes(plan, start, start + lanes, limit)
+  }
+}
+
+// Each staying row before `done` has the number of moves before it.
+spec fn are_arrivals(plan: Plan, done: Int, arrivals: [u32]) -> Bool {
+  arrivals.size > plan.stays.size and every row in 0..done {
+    if plan.is_staying(row) {
+      staying_before(plan.stays, row) < staying_before(plan.stays, done)
+        and arrivals[staying_before(plan.stays, row)] == plan.moved(row)
+    }
+  }
+}
+
+// The last row before this one that stays or moves, or -1.
+spec fn last_placed(plan: Plan, done: Int) -> Int {
+  opaque
+
+  require 0 <= done
+  claim -1 <= result < done
+    and plan.landing(done) == plan.landing(result + 1)
+    and (result == -1 or plan.is_staying(result) or plan.is_moving(result))
+    and every row in result + 1..done { not plan.is_staying(row) and not plan.is_moving(row) }
+  decreases done
+
+  if done == 0 or plan.is_staying(done - 1) or plan.is_moving(done - 1) { return done - 1 }
+  last_placed(plan, done - 1)
+}
+
+// No landing is too large, and one that follows a staying row before `done` is exact. The last is
+// for the next batch.
+spec fn are_landings(plan: Plan, first: Int, done: Int, landings: [Int; batch_size + 1]) -> Bool {
+  0 <= first and every lane in 0..batch_size + 1 {
+    latest = last_placed(plan, first + lane)
+    is_read = lane == batch_size or plan.is_moving(first + lane)
+    landings[lane] <= plan.landing(first + lane)
+      and if is_read and first <= latest < done and plan.is_staying(latest) {
+        landings[lane] == plan.landing(first + lane)
+      }
+  }
+}
+
+proof fn none_stay(plan: Plan, start: Int, end: Int) {
+  require 0 <= start <= end, every row in start..end { not plan.is_staying(row) }
+  claim staying_before(plan.stays, end) == staying_before(plan.stays, start)
+  decreases end
+
+  if start < end { none_stay(plan, start, end - 1) }
+}
+
+proof fn moves_are_counted(plan: Plan, first: Int, lane: Int, batch: Batch) {
+  require 0 <= first, 0 <= lane <= batch_size, batch.has_masks(plan, first, batch_size)
+  claim plan.moved(first + lane) == plan.moved(first) + bits.ones(batch.moving, lane)
+  decreases lane
+
+  if lane > 0 {
+    moves_are_counted(plan, first, lane - 1, batch)
+    prove has_bit(batch.moving, lane - 1) == plan.is_moving(first + lane - 1)
+  }
+}
+
+proof fn next_bit_is_found(mask: u64, lane: Int) {
+  require 0 <= lane < 64
+
+  spec next = (mask & ~((u64(1) << lane) - 1)).trailing_zeros()
+  claim lane <= next <= 64, next == 64 or has_bit(mask, next)
+  claim every bit in 0..64 {
+    if lane <= bit < next { not has_bit(mask, bit) }
+  }
+}
+
+proof fn staying_row_is_passed(
+  plan: Plan,
+  first: Int,
+  lane: Int,
+  batch: Batch,
+  landings: [Int; batch_size + 1],
+) {
+  spec row = first + lane
+
+  require plan.is_sound(), 0 <= lane < batch_size, batch.has_masks(plan, first, batch_size)
+  require has_bit(batch.staying, lane), are_landings(plan, first, row, landings)
+
+  spec earlier = (u64(1) << lane) - 1
+  spec next_moving = (batch.moving & ~earlier).trailing_zeros()
+  spec landing = batch.unmoved_ahead[lane] + plan.moved(row) + 1
+  claim plan.is_staying(row),
+    plan.moved(row) == plan.moved(first) + (batch.moving & earlier).count_ones()
+  claim lane < next_moving <= batch_size, landing == plan.landing(row + 1)
+  claim landing <= plan.landing(first + next_moving), last_placed(plan, first + next_moving) >= row
+  claim every other in 0..batch_size + 1 {
+    if (other == batch_size or plan.is_moving(first + other))
+        and last_placed(plan, first + other) == row {
+      other == next_moving
+    }
+  }
+
+  prove plan.is_staying(row), not has_bit(batch.moving, lane)
+  next_bit_is_found(batch.moving, lane)
+  prove next_moving == batch_size or plan.is_moving(first + next_moving)
+  bits.earlier_lanes_count(batch.moving, lane)
+  moves_are_counted(plan, first, lane, batch)
+  prove plan.is_unmoved(row, plan.source(row))
+  model.one_more_ahead(plan, row, plan.source(row))
+  model.progress(plan, row + 1, first + next_moving)
+}
+
+// `since` is the row after the latest move, or the batch's first.
+proof fn landing_catches_up(
+  plan: Plan,
+  first: Int,
+  since: Int,
+  lane: Int,
+  landings: [Int; batch_size + 1],
+) {
+  spec row = first + lane
+
+  require plan.is_sound(), are_landings(plan, first, first + batch_size, landings), first <= since
+  require plan.none_move(since, row),
+    lane == batch_size or lane < batch_size and plan.is_moving(row)
+
+  claim plan.landing(row) == max(plan.landing(since), landings[lane]),
+    plan.moved(row) == plan.moved(since)
+
+  model.nothing_changes(plan, since, row, 0)
+  model.progress(plan, since, row)
+  if last_placed(plan, row) < since { model.progress(plan, last_placed(plan, row) + 1, since) }
+}
+
+// The moves that have gone ahead of a row are those before the end of its gap, as far as they've
+// been made.
+spec fn Batch.has_origins(self, plan: Plan, first: Int, arrivals: [u32], passed: Int) -> Bool {
+  0 <= passed < arrivals.size and every lane in 0..batch_size {
+    row = first + lane
+    if plan.is_moving(row) {
+      plan.arrived(row, plan.source(row))
+        == min(plan.moved(row), Int(arrivals[min(Int(@gap[lane]), passed)]))
+    }
+  }
+}
+
+proof fn origins_are_known(plan: Plan, first: Int, batch: Batch, staying: [u32], arrivals: [u32]) {
+  spec end = first + batch_size
+  spec passed = staying_before(plan.stays, end)
+
+  require plan.is_sound(), piles.is_staying(plan.sources, plan.stays, staying)
+  require 0 <= first, batch.has_gaps(plan, first, batch_size, staying)
+  require are_arrivals(plan, end, arrivals), arrivals[passed] == absent
+
+  claim batch.has_origins(plan, first, arrivals, passed)
+
+  prove every row in first..end {
+    if plan.is_moving(row) {
+      plan.arrived(row, plan.source(row))
+        == min(plan.moved(row), Int(arrivals[min(bits.rank(staying, plan.source(row)), passed)]))
+    }
+  } by {
+    split = plan.first_staying(0, plan.source(row))
+    model.staying_are_counted(plan, staying, split, plan.source(row))
+    model.arrivals_end(plan, row, split, plan.source(row))
+    model.progress(plan, min(row, split), max(row, split))
+    model.progress(plan, min(end, split), max(end, split))
+  }
+}
