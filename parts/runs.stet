@@ -226,9 +226,11 @@ pub simd fn Runs.summarize(
   edit sources: [u32],
   edit staying: [u32],
   edit scratch: [u32],
+  middle: ProofOnly<List<u32>>,
 ) -> Size {
+  var stays: patience.Stays = proof_only([])
   scratch.edit_split(@sources.size, (marks, tops) => {
-    patience.choose_staying_runs(@sources, run => @length(run), edit marks, edit tops)
+    patience.choose_staying_runs(self, edit marks, edit tops, middle, edit stays)
     staying.fill(0)
 
     var count = 0
@@ -236,9 +238,9 @@ pub simd fn Runs.summarize(
       if source == absent { continue }
 
       length = @length(run)
-      stays = marks[run] == patience.staying_mark
-      if stays { bits.add(edit staying, source + length - 1) }
-      for offset in (if stays { length - 1 } else { 0 })..length {
+      is_staying = marks[run] == patience.staying_mark
+      if is_staying { bits.add(edit staying, source + length - 1) }
+      for offset in (if is_staying { length - 1 } else { 0 })..length {
         rows[count] = @starts[run] + offset
         sources[count] = source + offset
         count += 1

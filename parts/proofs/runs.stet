@@ -175,3 +175,44 @@ proof fn followed_runs_rise(
     }
   }
 }
+
+// Where a run starts, counting from the first one's start.
+pub spec fn Runs.offset(self, run: Int) -> Int {
+  opaque
+
+  Int(@starts.get(run) else 0) - Int(@starts.get(0) else 0)
+}
+
+pub spec fn Runs.rows_in(self, run: Int) -> Int { @offset(run + 1) - @offset(run) }
+
+// Whether these are the sources of the runs' rows.
+pub spec fn Runs.stand_for(self, middle: [u32]) -> Bool {
+  @starts.size == @sources.size + 1
+    and @offset(@sources.size) == middle.size
+    and (every run in 0..@starts.size {
+      0 <= @offset(run) <= middle.size and @offset(run) == @starts[run] - @starts[0]
+    })
+    and (every run in 0..@starts.size {
+      every earlier in 0..run { @offset(earlier) < @offset(run) }
+    })
+    and every run in 0..@sources.size {
+      if @sources[run] == absent {
+        @rows_in(run) == 1 and middle[@offset(run)] == absent
+      } else {
+        is_run(middle, @offset(run), @offset(run + 1), @sources[run])
+      }
+    }
+}
+
+pub spec fn Runs.long_ones_rise(self) -> Bool { long_runs_rise(@starts, @sources, @sources.size) }
+
+// How many rows the first `done` runs have, leaving out runs of one row.
+pub spec fn Runs.long_rows(self, done: Int) -> Int {
+  claim 0 <= result
+
+  if done <= 0 {
+    0
+  } else {
+    @long_rows(done - 1) + if @rows_in(done - 1) > 1 { @rows_in(done - 1) } else { 0 }
+  }
+}
