@@ -8,6 +8,8 @@ part proofs/runs
 import ./bits
 import ./matching { SharedEnds, absent_before, is_kept }
 import ./patience
+import ./proofs/piles
+import ./proofs/plan as model { Plan }
 import ./radix { absent }
 
 // How many old rows are searched, for the row that follows a run.
@@ -220,33 +222,145 @@ simd fn follow(
 // Lists the rows that matter for working out the moves: each row that moves, and the last of each
 // run that stays. Sets `rows` and `sources` for those, and `staying` to the second kind's sources.
 // Returns how many there are. No more rows move than were loose, so it's at most twice the runs.
+// For the proofs, `whole` has every row's source, and it and `stays` are given the choice.
 pub simd fn Runs.summarize(
   self,
   edit rows: [u32],
   edit sources: [u32],
   edit staying: [u32],
   edit scratch: [u32],
-  middle: ProofOnly<List<u32>>,
+  edit whole: ProofOnly<Plan>,
+  edit stays: patience.Stays,
 ) -> Size {
-  var stays: patience.Stays = proof_only([])
-  scratch.edit_split(@sources.size, (marks, tops) => {
-    patience.choose_staying_runs(self, edit marks, edit tops, middle, edit stays)
-    staying.fill(0)
+  spec all = (old whole).sources
+  proved require @are_of(all),
+    matching.sources_differ(all, all.size),
+    patience.fit_in(all, 32 * staying.size)
+  proved require rows.size == sources.size >= 2 * @sources.size,
+    scratch.size >= @sources.size + all.size
+  claim never panics
+  claim piles.is_best(all[@starts[0]..@starts[@sources.size]], stays)
+  claim whole == model.whole_plan(all, (old whole).kept, @starts[0], stays)
+  claim is_summary(whole, @starts[0], @starts[@sources.size], rows, sources, result)
+  claim has_staying(whole, rows, result, staying)
 
-    var count = 0
-    for run, source in @sources {
-      if source == absent { continue }
+  middle: ProofOnly<List<u32>> = proof_only(all[@starts[0]..@starts[@sources.size]])
+  proof runs_stand_for_middle(self, all)
+  count = @sources.size
+  patience.choose_staying_runs(
+    self,
+    edit scratch[..count],
+    edit scratch[count..],
+    middle,
+    edit stays,
+  )
+  whole = proof_only(model.whole_plan(all, whole.kept, @starts[0], stays))
 
-      length = @length(run)
-      is_staying = marks[run] == patience.staying_mark
-      if is_staying { bits.add(edit staying, source + length - 1) }
-      for offset in (if is_staying { length - 1 } else { 0 })..length {
-        rows[count] = @starts[run] + offset
-        sources[count] = source + offset
-        count += 1
+  marks = scratch[..count]
+  proof patience.long_runs_could_stay(self, middle)
+  proof few_are_listed(self, middle, marks, stays, count)
+  prove every run in 0..count {
+    every row in Int(@starts[run])..Int(@starts[run + 1]) {
+      whole.is_staying(row) == (marks[run] == patience.staying_mark)
+    }
+  } by {
+    prove stays.get(row - @starts[0]) == (marks[run] == patience.staying_mark)
+  }
+
+  @list_rows(marks, edit rows, edit sources, edit staying, whole)
+}
+
+inline fn Runs.list_rows(
+  self,
+  marks: [u32],
+  edit rows: [u32],
+  edit sources: [u32],
+  edit staying: [u32],
+  whole: ProofOnly<Plan>,
+) -> Size {
+  proved require @are_of(whole.sources), patience.fit_in(whole.sources, 32 * staying.size)
+  proved require marks.size == @sources.size,
+    rows.size == sources.size >= @listed(marks, marks.size)
+  proved require whole.anchor(@starts[0]) == @starts[0], whole.none_move(0, @starts[0])
+  proved require every run in 0..marks.size {
+    is_staying = marks[run] == patience.staying_mark
+    not (is_staying and @sources[run] == absent)
+      and every row in Int(@starts[run])..Int(@starts[run + 1]) {
+        whole.is_staying(row) == is_staying
       }
+  }
+
+  claim never panics
+  claim is_summary(whole, @starts[0], @starts[@sources.size], rows, sources, result)
+  claim has_staying(whole, rows, result, staying)
+
+  spec front = Int(@starts[0])
+  bits.clear(edit staying)
+  var count = 0
+  for run, source in @sources {
+    invariant count == @listed(marks, run),
+      is_summary(whole, front, @starts[run], rows, sources, count)
+    invariant has_staying(whole, rows, count, staying)
+
+    if source == absent { continue }
+
+    proof more_are_listed(self, marks, run + 1, marks.size)
+    length = @length(run)
+    if marks[run] == patience.staying_mark {
+      bits.add(edit staying, source + length - 1)
+      covered: ProofOnly<(Int, Int)> = proof_only((front, Int(@starts[run])))
+      list_row(
+        @starts[run] + length - 1,
+        source + length - 1,
+        edit count,
+        edit rows,
+        edit sources,
+        whole,
+        covered,
+      )
+      continue
     }
 
-    count
-  })
+    for offset in 0..length {
+      invariant count == @listed(marks, run) + offset, has_staying(whole, rows, count, staying)
+      invariant is_summary(whole, front, @starts[run] + offset, rows, sources, count)
+
+      covered: ProofOnly<(Int, Int)> = proof_only((front, Int(@starts[run] + offset)))
+      list_row(
+        @starts[run] + offset,
+        source + offset,
+        edit count,
+        edit rows,
+        edit sources,
+        whole,
+        covered,
+      )
+    }
+  }
+
+  count
+}
+
+// For the proofs, `covered` is the range of rows that the list already accounts for.
+inline fn list_row(
+  row: u32,
+  source: u32,
+  edit count: Int,
+  edit rows: [u32],
+  edit sources: [u32],
+  whole: ProofOnly<Plan>,
+  covered: ProofOnly<(Int, Int)>,
+) {
+  proved require is_summary(whole, covered.0, covered.1, rows, sources, count), count < rows.size
+  proved require covered.0 <= row, whole.sources.get(row) == source, whole.none_move(covered.1, row)
+  proved require row == covered.1 or whole.is_staying(row)
+  claim never panics
+  claim count == old count + 1, rows == (old rows).with_item_at(old count, row)
+  claim is_summary(whole, covered.0, row + 1, rows, sources, count)
+
+  proof model.row_is_listed(whole, rows[..count], covered.0, covered.1, row)
+  rows[count] = row
+  sources[count] = source
+  prove rows[..count + 1] == (old rows)[..count] + [row]
+  count += 1
 }

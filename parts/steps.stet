@@ -77,12 +77,19 @@ fn each_move_in_runs<E>(
   visit: fn(Step) fails E,
 ) fails E {
   most = 2 * found.sources.size
-  middle: ProofOnly<List<u32>> = proof_only([])
+  var stays: patience.Stays = proof_only([])
+  var whole: ProofOnly<Plan> = proof_only(Plan { sources: [], stays: [], front: 0, kept })
   plan: ProofOnly<Plan> = proof_only(Plan { sources: [], stays: [], front: found.starts[0], kept })
   var next: ProofOnly<Int> = proof_only(0)
   split_in_three(edit scratch, kept.size, 2 * most, (staying, pairs, memory) => {
-    count =
-      found.summarize(edit pairs[..most], edit pairs[most..], edit staying, edit memory, middle)
+    count = found.summarize(
+      edit pairs[..most],
+      edit pairs[most..],
+      edit staying,
+      edit memory,
+      edit whole,
+      edit stays,
+    )
     if count == bits.count(staying) { return }  // Nothing moves.
 
     sources = pairs[most..][..count]

@@ -220,3 +220,69 @@ pub proof fn all_have_arrived(plan: Plan, done: Int, limit: Int) {
     progress(plan, done - 1, done)
   }
 }
+
+// A plan of the whole new list, in which the rows outside `stays` are at the shared ends.
+pub spec fn whole_plan(sources: [u32], kept: [u32], front: Int, stays: [Bool]) -> Plan {
+  opaque
+
+  claim result.sources == sources,
+    result.kept == kept,
+    result.front == 0,
+    result.stays.size == sources.size
+  claim every row in 0..sources.size { result.stays[row] == (stays.get(row - front) else true) }
+
+  all_stays = range_list(0, sources.size).map(row => stays.get(row - front) else true)
+  Plan { sources, stays: all_stays, front: 0, kept }
+}
+
+// The row after the one that's listed before this index.
+pub spec fn row_after(rows: [u32], index: Int) -> Int {
+  if rows.get(index - 1) is some(row) { Int(row) + 1 } else { 0 }
+}
+
+pub spec fn Plan.anchor_after(self, rows: [u32], front: Int, index: Int) -> Int {
+  if index == 0 { front } else { @anchor(row_after(rows, index)) }
+}
+
+// These rows before `done` are enough to work out the moves. They have each row that moves, and
+// the latest staying row before it, unless that's one of the first `front`.
+pub spec fn Plan.is_listing(self, rows: [u32], front: Int, done: Int) -> Bool {
+  done <= @sources.size
+    and rows.size <= done
+    and @none_move(row_after(rows, rows.size), done)
+    and (every index in 0..rows.size {
+      every earlier in 0..index { rows[earlier] < rows[index] }
+    })
+    and every index in 0..rows.size {
+      front <= rows[index] < done
+        and @none_move(row_after(rows, index), rows[index])
+        and if @is_moving(rows[index]) { @anchor(rows[index]) == @anchor_after(rows, front, index) }
+    }
+}
+
+pub proof fn row_is_listed(plan: Plan, rows: [u32], front: Int, done: Int, row: u32) {
+  require plan.is_listing(rows, front, done),
+    plan.none_move(done, row),
+    front <= row < plan.sources.size
+  require plan.is_staying(row) or plan.anchor(row) == plan.anchor_after(rows, front, rows.size)
+  claim plan.is_listing(rows + [row], front, row + 1)
+}
+
+// The plan of just those rows.
+pub spec fn Plan.summary(self, rows: [u32], front: Int) -> Plan {
+  opaque
+
+  claim result.kept == @kept, result.front == front
+  claim result.sources.size == rows.size, result.stays.size == rows.size
+  claim every index in 0..rows.size {
+    result.sources[index] == @source(rows[index])
+      and result.stays[index] == @is_staying(rows[index])
+  }
+
+  Plan {
+    sources: rows.map(row => @source(row)),
+    stays: rows.map(row => @is_staying(row)),
+    front,
+    kept: @kept,
+  }
+}

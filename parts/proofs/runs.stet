@@ -216,3 +216,104 @@ pub spec fn Runs.long_rows(self, done: Int) -> Int {
     @long_rows(done - 1) + if @rows_in(done - 1) > 1 { @rows_in(done - 1) } else { 0 }
   }
 }
+
+// Whether these are the runs of a list with these sources, after the rows at its shared front.
+pub spec fn Runs.are_of(self, all: [u32]) -> Bool {
+  @starts.size == @sources.size + 1
+    and are_runs(@starts, @sources, @sources.size, all)
+    and @long_ones_rise()
+    and is_run(all, 0, @starts[0], 0)
+}
+
+proof fn runs_stand_for_middle(found: Runs, all: [u32]) {
+  require found.are_of(all)
+  claim found.stand_for(all[found.starts[0]..found.starts[found.sources.size]])
+
+  prove every run in 0..found.starts.size {
+    found.offset(run) == found.starts[run] - found.starts[0]
+  } by {
+    unfold found.offset(run)
+  }
+}
+
+// How many rows a summary lists for the first `done` runs.
+spec fn Runs.listed(self, marks: [u32], done: Int) -> Int {
+  require done <= min(marks.size, @sources.size), done < @starts.size
+
+  if done <= 0 { return 0 }
+
+  earlier = @listed(marks, done - 1)
+  if @sources[done - 1] == absent { return earlier }
+  if marks[done - 1] == patience.staying_mark {
+    earlier + 1
+  } else {
+    earlier + max(Int(@starts[done]) - @starts[done - 1], 0)
+  }
+}
+
+proof fn more_are_listed(found: Runs, marks: [u32], done: Int, later: Int) {
+  require 0 <= done <= later <= min(marks.size, found.sources.size), later < found.starts.size
+  claim found.listed(marks, done) <= found.listed(marks, later)
+  decreases later
+
+  if done < later { more_are_listed(found, marks, done, later - 1) }
+}
+
+// As many rows stay as the long runs have, so this leaves two listed rows for each run.
+proof fn few_are_listed(found: Runs, middle: [u32], marks: [u32], stays: [Bool], done: Int) {
+  require found.stand_for(middle), marks.size == found.sources.size, 0 <= done <= marks.size
+  require patience.are_chosen(found, marks, stays, 0)
+  claim found.listed(marks, done) + piles.staying_before(stays, found.offset(done))
+    <= 2 * done + found.long_rows(done)
+  decreases done
+
+  if done > 0 {
+    few_are_listed(found, middle, marks, stays, done - 1)
+    run_stays_whole(
+      stays,
+      found.offset(done - 1),
+      found.offset(done),
+      marks[done - 1] == patience.staying_mark,
+    )
+  }
+}
+
+proof fn run_stays_whole(stays: [Bool], start: Int, end: Int, is_staying: Bool) {
+  require 0 <= start <= end, every row in start..end { stays.get(row) == is_staying }
+  claim piles.staying_before(stays, end)
+    == piles.staying_before(stays, start) + if is_staying { end - start } else { 0 }
+  decreases end
+
+  if start < end { run_stays_whole(stays, start, end - 1, is_staying) }
+}
+
+// The first `count` rows and sources are enough to work out the moves before the row `done`.
+pub spec fn is_summary(
+  whole: Plan,
+  front: Int,
+  done: Int,
+  rows: [u32],
+  sources: [u32],
+  count: Int,
+) -> Bool {
+  0 <= count <= rows.size
+    and sources.size == rows.size
+    and whole.is_listing(rows[..count], front, done)
+    and whole.anchor(done) == whole.anchor_after(rows[..count], front, count)
+    and every index in 0..count { sources[index] == whole.source(rows[index]) }
+}
+
+// Whether a set has just the sources of those among them that stay.
+pub spec fn has_staying(whole: Plan, rows: [u32], count: Int, staying: [u32]) -> Bool {
+  count <= rows.size
+    and (every index in 0..count {
+      not whole.is_staying(rows[index]) or bits.holds(staying, whole.source(rows[index]))
+    })
+    and every source in 0..32 * staying.size {
+      if bits.holds(staying, source) {
+        any index in 0..count {
+          whole.is_staying(rows[index]) and whole.source(rows[index]) == source
+        }
+      }
+    }
+}
