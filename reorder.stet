@@ -8,12 +8,13 @@
 pub module
 
 import ./parts/matching
+import ./parts/meaning { id_of, leads_to }
 import ./parts/steps
 
 // One change to a list: `:remove(id, at)`, `:move(id, from, to)` or `:insert(id, at)`. Positions
 // count from 0, in the list as the earlier steps have left it. A move takes its row out at `from`,
 // and then puts it in at `to`.
-pub type Step = steps.Step
+pub type Step = meaning.Step
 
 // An identifier that a list has more than once: `:in_old(id)` or `:in_new(id)`.
 pub type Duplicate = matching.Duplicate
@@ -76,26 +77,3 @@ pub fn list_steps(old_ids: [u64], new_ids: [u64], edit workspace: [u32]) -> List
   each_step(old_ids, new_ids, edit workspace, step => found.push(step))
   found
 }
-
-// The claims above are written in terms of these definitions, which are never compiled.
-
-spec fn id_of(step: Step) -> u64 {
-  match step {
-    :remove(id, _) | :move(id, _, _) | :insert(id, _) => id
-  }
-}
-
-// Whether each step can be applied in turn, and they turn `ids` into `goal`.
-spec fn leads_to(ids: [u64], pending: [Step], goal: [u64]) -> Bool {
-  step = pending.first() else return ids == goal
-  match step {
-    :remove(id, at) => ids.get(at) == id and leads_to(without(ids, at), pending[1..], goal)
-    :insert(id, at) => at <= ids.size and leads_to(inserted(ids, at, id), pending[1..], goal)
-    :move(id, at, to) => ids.get(at) == id
-      and to < ids.size
-      and leads_to(inserted(without(ids, at), to, id), pending[1..], goal)
-  }
-}
-
-spec fn without(ids: [u64], at: Int) -> [u64] { ids[..at] + ids[at + 1..] }
-spec fn inserted(ids: [u64], at: Int, id: u64) -> [u64] { ids[..at] + [id] + ids[at..] }

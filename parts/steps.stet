@@ -5,18 +5,13 @@
 // Insertions go forward, which puts each row straight into its position in the new list.
 import ./bits
 import ./matching { Duplicate, SharedEnds }
+import ./meaning { Step }
 import ./moves
 import ./nearby
 import ./patience
 import ./proofs/plan as model { Plan }
 import ./radix { absent }
 import ./runs { Runs }
-
-// One change to a list. Positions count from 0, in the list as the earlier steps have left it.
-pub type Step =
-  | remove(id: u64, at: Size)
-  | move(id: u64, from: Size, to: Size)  // `to` is where the row is once it has moved.
-  | insert(id: u64, at: Size)
 
 // Returns how many words of workspace are enough, if neither list has more rows than this.
 pub fn workspace_size(rows: Size) -> Size { max(size_by_runs(rows), size_by_rows(rows)) }
