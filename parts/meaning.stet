@@ -44,6 +44,45 @@ pub spec fn leads_to(ids: [u64], pending: [Step], goal: [u64]) -> Bool {
   }
 }
 
+// Whether no list of fewer steps, of any kinds and in any order, would do.
+pub spec fn are_fewest(old_ids: [u64], steps: [Step], new_ids: [u64]) -> Bool {
+  every others: List<Step> {
+    if leads_to(old_ids, others, new_ids) { steps.size <= others.size }
+  }
+}
+
+// Whether no row is in two steps.
+pub spec fn touch_once(steps: [Step]) -> Bool {
+  every index in 0..steps.size {
+    every earlier in 0..index { id_of(steps[earlier]) != id_of(steps[index]) }
+  }
+}
+
+// Whether only rows that are in both lists move, and only the others are removed or inserted, each
+// at its row in the list that has it.
+pub spec fn are_at_their_rows(old_ids: [u64], steps: [Step], new_ids: [u64]) -> Bool {
+  every step in steps {
+    match step {
+      :remove(id, at) => old_ids.get(at) == id and not new_ids.has(id)
+      :move(id, _, _) => old_ids.has(id) and new_ids.has(id)
+      :insert(id, at) => new_ids.get(at) == id and not old_ids.has(id)
+    }
+  }
+}
+
+// Whether the removals come first and go backward, and the insertions come last and go forward.
+pub spec fn are_in_order(steps: [Step]) -> Bool {
+  every index in 0..steps.size {
+    every earlier in 0..index { may_follow(steps[earlier], steps[index]) }
+  }
+}
+
+pub spec fn may_follow(earlier: Step, later: Step) -> Bool {
+  if later is :remove(_, at) { return earlier is :remove(_, before) and before > at }
+  if earlier is :insert(_, before) { return later is :insert(_, at) and before < at }
+  true
+}
+
 pub spec fn without(ids: [u64], at: Int) -> [u64] {
   require 0 <= at < ids.size
 
