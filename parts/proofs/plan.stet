@@ -256,7 +256,9 @@ pub spec fn Plan.is_listing(self, rows: [u32], front: Int, done: Int) -> Bool {
     and every index in 0..rows.size {
       front <= rows[index] < done
         and @none_move(row_after(rows, index), rows[index])
-        and if @is_moving(rows[index]) { @anchor(rows[index]) == @anchor_after(rows, front, index) }
+        and if not @is_staying(rows[index]) {
+          @anchor(rows[index]) == @anchor_after(rows, front, index)
+        }
     }
 }
 

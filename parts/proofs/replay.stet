@@ -354,7 +354,7 @@ proof fn only_staying_are_left(plan: Plan, split: Int, limit: Int) {
   }
 }
 
-proof fn rows_add_up(plan: Plan, done: Int) {
+pub proof fn rows_add_up(plan: Plan, done: Int) {
   require plan.is_sound(), 0 <= done <= plan.sources.size
   claim staying_before(plan.stays, done) + plan.moved(done) + absent_before(plan.sources, done)
     == done

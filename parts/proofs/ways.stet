@@ -1,0 +1,356 @@
+// Ties each of the three ways of planning to a plan of the whole list, and so to the rules.
+import ../bits
+import ../matching { SharedEnds, is_matching }
+import ../meaning { Step }
+import ../radix { absent }
+import ../runs { is_run }
+import ./fewest
+import ./order
+import ./piles
+import ./plan as model { Plan, row_after }
+import ./replay { is_plan }
+
+// All that's promised of the steps.
+pub spec fn keep_rules(old_ids: [u64], steps: [Step], new_ids: [u64]) -> Bool {
+  opaque
+
+  meaning.leads_to(old_ids, steps, new_ids)
+    and meaning.are_fewest(old_ids, steps, new_ids)
+    and meaning.touch_once(steps)
+    and meaning.are_at_their_rows(old_ids, steps, new_ids)
+    and meaning.are_in_order(steps)
+}
+
+proof fn plan_keeps_rules(old_ids: [u64], new_ids: [u64], plan: Plan, rivals: [Int]) {
+  require is_plan(old_ids, new_ids, plan), fewest.are_rivals(plan, rivals)
+  claim keep_rules(old_ids, replay.steps(old_ids, new_ids, plan), new_ids)
+
+  replay.steps_lead_to_new(old_ids, new_ids, plan)
+  order.steps_are_orderly(old_ids, new_ids, plan)
+  fewest.steps_are_fewest(old_ids, new_ids, plan, rivals)
+  unfold keep_rules(old_ids, replay.steps(old_ids, new_ids, plan), new_ids)
+}
+
+// The shared ends.
+
+pub spec fn have_ends(sources: [u32], old_rows: Int, ends: SharedEnds) -> Bool {
+  is_run(sources, 0, ends.front, 0)
+    and is_run(sources, sources.size - ends.back, sources.size, old_rows - ends.back)
+    and every row in ends.front..sources.size - ends.back {
+      sources[row] == absent or ends.front <= sources[row] < old_rows - ends.back
+    }
+}
+
+pub proof fn ends_are_matched(
+  old_ids: [u64],
+  new_ids: [u64],
+  sources: [u32],
+  kept: [u32],
+  ends: SharedEnds,
+) {
+  require is_matching(old_ids, new_ids, sources, kept), ends.are_in(old_ids, new_ids)
+  claim have_ends(sources, old_ids.size, ends)
+
+  prove is_run(sources, 0, ends.front, 0)
+  prove is_run(sources, sources.size - ends.back, sources.size, old_ids.size - ends.back)
+  prove every row in ends.front..sources.size - ends.back {
+    sources[row] == absent or ends.front <= sources[row] < old_ids.size - ends.back
+  } by {
+    source = Int(sources[row])
+    prove sources[if source < ends.front { source } else { source + sources.size - old_ids.size }]
+      == source
+  }
+}
+
+// Choosing the best rows between the ends, and leaving the ends alone, is best for the whole list.
+pub proof fn middle_decides(
+  old_ids: [u64],
+  new_ids: [u64],
+  sources: [u32],
+  kept: [u32],
+  ends: SharedEnds,
+  stays: [Bool],
+) {
+  require is_matching(old_ids, new_ids, sources, kept), ends.are_in(old_ids, new_ids)
+
+  spec middle = sources[ends.front..sources.size - ends.back]
+
+  require piles.is_best(middle, stays)
+
+  spec whole = model.whole_plan(sources, kept, ends.front, stays)
+  claim is_plan(old_ids, new_ids, whole),
+    keep_rules(old_ids, replay.steps(old_ids, new_ids, whole), new_ids)
+
+  ends_are_matched(old_ids, new_ids, sources, kept, ends)
+  rivals =
+    range_list(0, sources.size).map(row => ends.front + rival(middle, stays, row - ends.front))
+  ends_stay_too(sources, kept, old_ids.size, ends, stays, rivals)
+  plan_keeps_rules(old_ids, new_ids, whole, rivals)
+}
+
+spec fn rival(middle: [u32], stays: [Bool], row: Int) -> Int {
+  opaque
+
+  require piles.is_best(middle, stays)
+
+  spec has_source = (middle.get(row) else absent) != absent
+  claim if has_source {
+    stays.get(result) == true and piles.pile_of(middle, result) == piles.pile_of(middle, row)
+  }
+
+  claim result == row or has_source and not stays[row]
+
+  if (middle.get(row) else absent) == absent or stays[row] {
+    row
+  } else {
+    piles.rival_of(middle, stays, row)
+  }
+}
+
+proof fn ends_stay_too(
+  sources: [u32],
+  kept: [u32],
+  old_rows: Int,
+  ends: SharedEnds,
+  stays: [Bool],
+  rivals: [Int],
+) {
+  require have_ends(sources, old_rows, ends), ends.front + ends.back <= min(old_rows, sources.size)
+
+  spec middle = sources[ends.front..sources.size - ends.back]
+
+  require piles.is_best(middle, stays), rivals.size == sources.size
+  require every row in 0..rivals.size {
+    rivals[row] == ends.front + rival(middle, stays, row - ends.front)
+  }
+
+  spec whole = model.whole_plan(sources, kept, ends.front, stays)
+  claim piles.are_in_order(sources, whole.stays), fewest.are_rivals(whole, rivals)
+
+  prove every row in 0..rivals.size {
+    every earlier in 0..row {
+      if sources[earlier] < sources[row] < absent { rivals[earlier] != rivals[row] }
+    }
+  } by {
+    if ends.front <= earlier and row < sources.size - ends.back {
+      piles.piles_rise(middle, earlier - ends.front, row - ends.front)
+    }
+  }
+}
+
+// A summary gives the same moves as the whole plan.
+
+pub proof fn summary_is_sound(whole: Plan, rows: [u32], front: Int) {
+  require whole.is_sound(),
+    whole.is_listing(rows, front, whole.sources.size),
+    is_run(whole.sources, 0, front, 0)
+  claim whole.summary(rows, front).is_sound()
+
+  prove every row in 0..front { bits.holds(whole.kept, row) } by { prove whole.sources[row] == row }
+
+  all_are_ahead(whole.kept, front)
+  prove every row in front..whole.sources.size { whole.sources[row] >= front } by {
+    prove whole.sources[whole.sources[row]] == whole.sources[row]
+  }
+}
+
+proof fn all_are_ahead(kept: [u32], limit: Int) {
+  require 0 <= limit, every row in 0..limit { bits.holds(kept, row) }
+  claim bits.rank(kept, limit) == limit
+  decreases limit
+
+  if limit > 0 { all_are_ahead(kept, limit - 1) }
+}
+
+proof fn summary_agrees(whole: Plan, rows: [u32], front: Int, index: Int, limit: Int) {
+  require whole.is_listing(rows, front, whole.sources.size), 0 <= index <= rows.size
+
+  spec plan = whole.summary(rows, front)
+  spec done = row_after(rows, index)
+  claim plan.moved(index) == whole.moved(done), plan.gone(index, limit) == whole.gone(done, limit)
+  claim plan.arrived(index, limit) == whole.arrived(done, limit)
+  claim plan.anchor(index) == whole.anchor_after(rows, front, index)
+
+  decreases index
+
+  if index > 0 {
+    summary_agrees(whole, rows, front, index - 1, limit)
+    model.nothing_changes(whole, row_after(rows, index - 1), rows[index - 1], limit)
+  }
+}
+
+proof fn summary_skips_no_move(whole: Plan, rows: [u32], front: Int, next: Int, index: Int) {
+  require whole.is_listing(rows, front, whole.sources.size), index <= rows.size
+  require whole.summary(rows, front).none_move(next, index)
+  claim whole.none_move(row_after(rows, next), row_after(rows, index))
+  decreases index
+
+  if next < index { summary_skips_no_move(whole, rows, front, next, index - 1) }
+}
+
+pub proof fn move_is_next(
+  new_ids: [u64],
+  whole: Plan,
+  rows: [u32],
+  front: Int,
+  next: Int,
+  index: Int,
+  step: Step,
+) {
+  spec plan = whole.summary(rows, front)
+
+  require whole.is_listing(rows, front, new_ids.size), whole.sources.size == new_ids.size
+  require plan.none_move(next, index), plan.is_moving(index)
+  require step is :move(id, before, after)
+    and id == new_ids[rows[index]]
+    and before == plan.origin(index)
+    and after == plan.target(index)
+
+  claim replay.moves(new_ids, whole, row_after(rows, index + 1))
+    == replay.moves(new_ids, whole, row_after(rows, next)) + [step]
+
+  summary_skips_no_move(whole, rows, front, next, index)
+  replay.no_moves(new_ids, whole, row_after(rows, next), rows[index])
+  summary_agrees(whole, rows, front, index, plan.source(index))
+  model.nothing_changes(whole, row_after(rows, index), rows[index], plan.source(index))
+  summary_agrees(whole, rows, front, index + 1, plan.anchor(index + 1))
+  prove plan.origin(index) == whole.origin(rows[index]),
+    plan.target(index) == whole.target(rows[index])
+}
+
+pub proof fn moves_are_over(new_ids: [u64], whole: Plan, rows: [u32], front: Int, next: Int) {
+  require whole.is_listing(rows, front, new_ids.size), whole.sources.size == new_ids.size
+  require whole.summary(rows, front).none_move(next, rows.size)
+  claim replay.moves(new_ids, whole, new_ids.size)
+    == replay.moves(new_ids, whole, row_after(rows, next))
+
+  summary_skips_no_move(whole, rows, front, next, rows.size)
+  replay.no_moves(new_ids, whole, row_after(rows, next), new_ids.size)
+}
+
+pub proof fn all_stay(plan: Plan, staying: [u32]) {
+  require plan.is_sound(), piles.is_staying(plan.sources, plan.stays, staying)
+  require bits.rank(staying, 32 * staying.size) == plan.sources.size
+  claim plan.none_move(0, plan.sources.size)
+
+  size = plan.sources.size
+  model.staying_are_counted(plan, staying, size, 32 * staying.size)
+  replay.rows_add_up(plan, size)
+  prove every row in 0..size { not plan.is_moving(row) } by { model.progress(plan, row, size) }
+}
+
+// A reversal.
+
+spec fn full_set(rows: Int) -> [u32] {
+  opaque
+
+  require 0 <= rows
+  claim result.size == bits.words_for(rows)
+  claim every row in 0..32 * result.size { bits.holds(result, row) == (row < rows) }
+
+  set = range_list(0, bits.words_for(rows)).map(word => low_bits(min(max(rows - 32 * word, 0), 32)))
+  prove every row in 0..32 * set.size { bits.holds(set, row) == (row < rows) } by {
+    unfold bits.holds(set, row)
+  }
+
+  set
+}
+
+spec fn low_bits(count: Int) -> u32 {
+  opaque
+
+  require 0 <= count <= 32
+  claim every bit in 0..32 { has_bit32(result, bit) == (bit < count) }
+
+  if count == 32 { u32.max_value() } else { ~(u32.max_value() <<% count) }
+}
+
+spec fn mirrored_row(size: Int, ends: SharedEnds, row: Int) -> Int {
+  if ends.front <= row < size - ends.back { ends.front + size - ends.back - 1 - row } else { row }
+}
+
+// Whether a plan reverses the rows between the ends, of which only the last stays.
+pub spec fn is_reversal(plan: Plan, ends: SharedEnds) -> Bool {
+  size = plan.sources.size
+  plan.front == 0 and ends.front + ends.back <= size and every row in 0..size {
+    plan.sources[row] == mirrored_row(size, ends, row)
+      and bits.holds(plan.kept, row)
+      and plan.is_staying(row) != (ends.front <= row < size - ends.back - 1)
+  }
+}
+
+pub spec fn reversal(old_ids: [u64], new_ids: [u64], ends: SharedEnds) -> Plan {
+  opaque
+
+  require old_ids.size <= absent,
+    meaning.all_different(old_ids),
+    is_reversed(old_ids, new_ids, ends)
+  claim is_plan(old_ids, new_ids, result), is_reversal(result, ends)
+  claim keep_rules(old_ids, replay.moves(new_ids, result, new_ids.size), new_ids)
+
+  size = new_ids.size
+  last = size - ends.back - 1
+  rows = range_list(0, size)
+  sources = rows.map(row => u32(mirrored_row(size, ends, row)))
+  plan = Plan {
+    sources,
+    stays: rows.map(row => not (ends.front <= row < last)),
+    front: 0,
+    kept: full_set(size),
+  }
+
+  proof {
+    prove every row in 0..size { new_ids[row] == old_ids[sources[row]] }
+    prove every row in 0..size { matching.is_taken(sources, size, row) } by {
+      prove sources[mirrored_row(size, ends, row)] == row
+    }
+
+    plan_keeps_rules(old_ids, new_ids, plan, rows.map(row => if ends.front <= row < last {
+      last
+    } else {
+      row
+    }))
+
+    replay.no_removals(old_ids, plan.kept, 0, size)
+    replay.no_insertions(new_ids, sources, 0, size)
+    prove replay.steps(old_ids, new_ids, plan) == replay.moves(new_ids, plan, size)
+  }
+
+  plan
+}
+
+pub spec fn is_reversed(old_ids: [u64], new_ids: [u64], ends: SharedEnds) -> Bool {
+  size = new_ids.size
+  old_ids.size == size
+    and ends.front + ends.back <= size
+    and every row in 0..size { new_ids[row] == old_ids[mirrored_row(size, ends, row)] }
+}
+
+proof fn reversal_progresses(plan: Plan, ends: SharedEnds, done: Int, limit: Int) {
+  spec moved = max(done - ends.front, 0)
+
+  require is_reversal(plan, ends),
+    plan.sources.size <= absent,
+    0 <= done < plan.sources.size - ends.back
+  require ends.front <= limit < plan.sources.size - ends.back - moved
+
+  claim plan.moved(done) == moved, plan.anchor(done) == min(done, ends.front)
+  claim plan.gone(done, limit) == 0, plan.arrived(done, limit) == moved
+
+  decreases done
+
+  if done > 0 { reversal_progresses(plan, ends, done - 1, limit) }
+}
+
+pub proof fn reversal_moves_last(plan: Plan, ends: SharedEnds, row: Int) {
+  spec last = plan.sources.size - ends.back - 1
+
+  require is_reversal(plan, ends), plan.sources.size <= absent, ends.front <= row < last
+
+  claim plan.is_moving(row), plan.origin(row) == last, plan.target(row) == row
+
+  reversal_progresses(plan, ends, row, plan.source(row))
+  reversal_progresses(plan, ends, row + 1, ends.front)
+  all_are_ahead(plan.kept, plan.source(row))
+  all_are_ahead(plan.kept, ends.front)
+}
