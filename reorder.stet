@@ -8,7 +8,9 @@
 pub module
 
 import ./parts/matching
-import ./parts/meaning { id_of, leads_to }
+import ./parts/meaning { all_different }
+import ./parts/proofs/ways
+import ./parts/step_log { StepLog }
 import ./parts/steps
 
 // One change to a list: `:remove(id, at)`, `:move(id, from, to)` or `:insert(id, at)`. Positions
@@ -37,7 +39,12 @@ NoRoom is Shown {
 }
 
 // Returns how many words are enough for any two lists, if neither has more rows than this.
-pub fn workspace_size(rows: RowCount) -> Size { steps.workspace_size(rows) }
+pub fn workspace_size(rows: RowCount) -> Size {
+  claim never panics except ["deep recursion"]
+  claim result == steps.workspace_words(rows)
+
+  steps.workspace_size(rows)
+}
 
 // Calls `visit` with each step from the old list to the new: the removals from last to first, then
 // the moves, and then the insertions from first to last. It stops if `visit` fails. Lists that are
@@ -46,6 +53,59 @@ pub fn workspace_size(rows: RowCount) -> Size { steps.workspace_size(rows) }
 // The workspace can hold anything at the start, and can be used again afterward.
 pub fn each_step<E>(old_ids: [u64], new_ids: [u64], edit workspace: [u32], visit: fn(Step) fails E)
     fails Duplicate | NoRoom | E {
+  claim (fails NoRoom) != has_room(old_ids, new_ids, workspace.size)
+  claim if not (fails NoRoom) {
+    (fails Duplicate) != (all_different(old_ids) and all_different(new_ids))
+  }
+
+  claim if fails Duplicate(duplicate) { duplicate.is_first_in(old_ids, new_ids) }
+
+  var log = step_log.Unkept {}
+  give_steps(old_ids, new_ids, edit workspace, edit log, visit)
+}
+
+// Returns the steps of `each_step` as a list.
+pub fn list_steps(old_ids: [u64], new_ids: [u64], edit workspace: [u32]) -> List<Step>
+    fails Duplicate | NoRoom {
+  claim never panics except ["deep recursion"]
+  claim if succeeds { meaning.leads_to(old_ids, result, new_ids) }
+  claim if succeeds { meaning.are_fewest(old_ids, result, new_ids) }
+  claim if succeeds { meaning.touch_once(result) }
+  claim if succeeds {
+    meaning.are_in_order(result) and meaning.are_at_their_rows(old_ids, result, new_ids)
+  }
+
+  claim (fails NoRoom) != has_room(old_ids, new_ids, workspace.size)
+  claim if not (fails NoRoom) {
+    (fails Duplicate) != (all_different(old_ids) and all_different(new_ids))
+  }
+
+  claim if fails Duplicate(duplicate) { duplicate.is_first_in(old_ids, new_ids) }
+
+  var log = step_log.Kept {}
+  give_steps(old_ids, new_ids, edit workspace, edit log, _ => {})
+  proof unfold ways.keep_rules(old_ids, log.given, new_ids)
+  log.given
+}
+
+// This is `each_step`, with a name for the steps that `visit` has been given.
+fn give_steps<L: StepLog, E>(
+  old_ids: [u64],
+  new_ids: [u64],
+  edit workspace: [u32],
+  edit log: L,
+  visit: fn(Step) fails E,
+) fails Duplicate | NoRoom | E {
+  proved require log.steps() == []
+  claim if succeeds { ways.keep_rules(old_ids, log.steps(), new_ids) }
+  claim if (fails NoRoom) or (fails Duplicate) { log.steps() == [] }
+  claim (fails NoRoom) != has_room(old_ids, new_ids, workspace.size)
+  claim if not (fails NoRoom) {
+    (fails Duplicate) != (all_different(old_ids) and all_different(new_ids))
+  }
+
+  claim if fails Duplicate(duplicate) { duplicate.is_first_in(old_ids, new_ids) }
+
   longer = max(old_ids.size, new_ids.size)
   rows = RowCount.of(longer) else fail NoRoom.too_many_rows(longer)
   needed = workspace_size(rows)
@@ -55,25 +115,17 @@ pub fn each_step<E>(old_ids: [u64], new_ids: [u64], edit workspace: [u32], visit
   ends = matching.shared_ends(old_ids, new_ids)
   if matching.is_mirrored(ends.middle(old_ids), ends.middle(new_ids)) {
     // That includes identical lists, whose middles are empty.
+    prove ways.is_reversed(old_ids, new_ids, ends)
     matching.check_old(old_ids, edit workspace)
-    steps.each_in_reversal(new_ids, ends, visit)
-  } else if not steps.each_by_runs(old_ids, new_ids, ends, edit workspace, visit) {
-    steps.each_by_rows(old_ids, new_ids, ends, edit workspace, visit)
+    prove all_different(new_ids)
+    steps.each_in_reversal(old_ids, new_ids, ends, edit log, visit)
+  } else if not steps.each_by_runs(old_ids, new_ids, ends, edit workspace, edit log, visit) {
+    steps.each_by_rows(old_ids, new_ids, ends, edit workspace, edit log, visit)
   }
 }
 
-// Returns the steps of `each_step` as a list.
-pub fn list_steps(old_ids: [u64], new_ids: [u64], edit workspace: [u32]) -> List<Step>
-    fails Duplicate | NoRoom {
-  // That the steps are the fewest is tested in tests/rules.tests.
-  tested claim if succeeds { leads_to(old_ids, result, new_ids) }
-  tested claim if succeeds { Set.of(result.map(step => id_of(step))).size == result.size }
-  tested claim if not (fails NoRoom) {
-    (fails Duplicate)
-      == (Set.of(old_ids).size < old_ids.size or Set.of(new_ids).size < new_ids.size)
-  }
-
-  var found = List<Step>()
-  each_step(old_ids, new_ids, edit workspace, step => found.push(step))
-  found
+// Whether a workspace is as large as `workspace_size` says, for the longer list.
+pub spec fn has_room(old_ids: [u64], new_ids: [u64], words: Int) -> Bool {
+  rows = max(old_ids.size, new_ids.size)
+  rows <= max_rows and words >= steps.workspace_words(rows)
 }

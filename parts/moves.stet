@@ -12,9 +12,12 @@ import cpu/simd512
 
 import ./bits
 import ./counting { Group, Tree, lanes }
+import ./meaning { Step }
 import ./proofs/piles { staying_before }
 import ./proofs/plan as model { Plan }
+import ./proofs/replay
 import ./radix { absent }
+import ./step_log { StepLog, give }
 
 // A batch has as many rows as a mask has bits.
 const batch_size = 64
@@ -39,66 +42,79 @@ type Batch {
   gap: [u32; batch_size] = [0; batch_size],
 }
 
-// Calls `visit` with the index of each source that moves, and its positions before and after.
-// `unmoved` starts as the set of old rows that weren't removed, and the first `front` of them stay.
-// `next` is the index after the latest call's, for `visit`'s invariants to name.
-pub simd fn each<E>(
-  sources: [u32],
-  front: Size,
+// There's a landing for each lane, and one for the next batch.
+type Landings = [Int; batch_size + 1]
+
+// Some rows of the new list, and their sources. They're the `listed` ones, or else those from
+// `front` on. Either way, both lists start with the same `front` rows.
+pub data Rows { new_ids: [u64], front: Size, listed: [u32]?, sources: [u32] }
+
+inline fn Rows.id(self, index: Size) -> u64 {
+  @new_ids[if @listed is some(listed) { Int(listed[index]) } else { @front + index }]
+}
+
+// Gives the move of each of these rows that doesn't stay. `unmoved` starts as the set of old rows
+// that weren't removed.
+pub simd fn each<L: StepLog, E>(
+  rows: Rows,
   staying: [u32],
   edit unmoved: [u32],
   edit scratch: [u32],
   plan: ProofOnly<Plan>,
-  edit next: ProofOnly<Int>,
-  visit: fn(Size, Size, Size) fails E,
+  edit log: L,
+  visit: fn(Step) fails E,
 ) fails E {
-  proved require plan.is_sound(), plan.sources == sources, plan.front == front, plan.kept == unmoved
-  proved require piles.is_staying(sources, plan.stays, staying), staying.size == unmoved.size
-  proved require counting.is_countable(unmoved), next == 0
-  proved require scratch.size > counting.tree_words(unmoved.size, 0) + unmoved.size + sources.size
-  claim if succeeds { plan.none_move(next, sources.size) }
+  proved require rows.have_plan(plan), plan.kept == unmoved, counting.is_countable(unmoved)
+  proved require piles.is_staying(plan.sources, plan.stays, staying), staying.size == unmoved.size
+  proved require scratch.size
+    > counting.tree_words(unmoved.size, 0) + unmoved.size + rows.sources.size
+  claim if succeeds {
+    log.steps() == (old log).steps() + replay.moves(rows.ids(), plan, rows.sources.size)
+  }
 
+  // The scratch space has the tree's nodes, then a count for each word of a set, and the rest.
   tree = Tree(unmoved.size)
-  scratch.edit_split(tree.size(), (nodes, rest) => {
-    // `arrivals` has the number of moves into each gap that has been passed, and those before it.
-    rest.edit_split(staying.size, (per_word, arrivals) => {
-      tree.fill(edit nodes, unmoved, edit per_word)
-      count_before_words(staying, edit per_word)
-      gaps = Gaps { staying, before_word: per_word }
-      each_by_batches(
-        sources,
-        front,
-        gaps,
-        tree,
-        edit nodes,
-        edit unmoved,
-        edit arrivals,
-        plan,
-        edit next,
-        visit,
-      )
-    })
-  })
+  per_word = tree.size()
+  rest = per_word + staying.size
+  tree.fill(edit scratch[..per_word], unmoved, edit scratch[per_word..rest])
+  count_before_words(staying, edit scratch[per_word..rest])
+  each_by_batches(
+    rows,
+    staying,
+    scratch[per_word..rest],
+    tree,
+    edit scratch[..per_word],
+    edit unmoved,
+    edit scratch[rest..],
+    plan,
+    edit log,
+    visit,
+  )
 }
 
-inline fn each_by_batches<E>(
-  sources: [u32],
-  front: Size,
-  gaps: Gaps,
+// `arrivals` has the number of moves into each gap that has been passed, and those before it.
+inline fn each_by_batches<L: StepLog, E>(
+  rows: Rows,
+  staying: [u32],
+  before_word: [u32],
   tree: Tree,
   edit nodes: [u32],
   edit unmoved: [u32],
   edit arrivals: [u32],
   plan: ProofOnly<Plan>,
-  edit next: ProofOnly<Int>,
-  visit: fn(Size, Size, Size) fails E,
+  edit log: L,
+  visit: fn(Step) fails E,
 ) fails E {
-  proved require plan.is_sound(), plan.sources == sources, plan.front == front, gaps.are_for(plan)
-  proved require tree.counts(nodes, unmoved),
-    plan.kept == unmoved,
-    arrivals.size > sources.size,
-    next == 0
-  claim if succeeds { plan.none_move(next, sources.size) }
+  proved require rows.have_plan(plan), Gaps { staying, before_word }.are_for(plan)
+  proved require arrivals.size > rows.sources.size
+  proved require tree.counts(nodes, unmoved), plan.kept == unmoved
+  claim if succeeds {
+    log.steps() == (old log).steps() + replay.moves(rows.ids(), plan, rows.sources.size)
+  }
+
+  (sources, front) = (rows.sources, rows.front)
+  gaps = Gaps { staying, before_word }
+  spec var next = 0  // This is the index after the latest move's.
 
   // A lane's landing is the position after the staying row just ahead of it. Those never get
   // smaller, so one that's left from an earlier batch does no harm.
@@ -108,84 +124,80 @@ inline fn each_by_batches<E>(
 
     invariant tree.counts(nodes, unmoved), is_unmoved(plan, done, unmoved)
     invariant are_arrivals(plan, done, arrivals), passed == staying_before(plan.stays, done)
-    invariant moved == plan.moved(done), landing == plan.landing(done)
-    invariant every lane in 0..batch_size + 1 { landings[lane] <= landing }
-    invariant plan.none_move(next, done), next <= sources.size
+    invariant is_between_batches(plan, done, next, moved, landing, landings)
+    invariant log.steps() == (old log).steps() + replay.moves(rows.ids(), plan, next)
 
     first = batch_size * number
     batch.look_up(sources, first, gaps, tree, edit nodes, edit unmoved, plan)
+    proof batch_starts(plan, first, next, moved, landing, landings, batch)
     batch.pass_staying(first, moved, edit passed, edit arrivals, edit landings, plan)
-    arrivals[passed] = u32.max_value()
-    proof origins_are_known(plan, first, batch, gaps.staying, arrivals)
-    batch.each_move(
-      first,
-      arrivals,
-      passed,
-      landings,
-      edit moved,
-      edit landing,
-      plan,
-      edit next,
-      visit,
-    )
-    prove every lane in 0..batch_size + 1 { landings[lane] <= landing } by {
-      model.progress(plan, first + lane, first + batch_size)
+    proof batch_is_ready(plan, first, batch, gaps.staying, arrivals, landings)
+
+    var left = batch.moving
+    while left != 0 {
+      invariant is_underway(plan, first, next, moved, landing, left)
+      invariant log.steps() == (old log).steps() + replay.moves(rows.ids(), plan, next)
+      decreases left
+
+      (index, before, after) = batch.next_move(
+        first,
+        arrivals,
+        passed,
+        landings,
+        edit left,
+        edit moved,
+        edit landing,
+        plan,
+        proof_only(next),
+      )
+      proof replay.no_moves(rows.ids(), plan, next, index)
+      give(:move(rows.id(index), before, after), edit log, visit)
+      spec next = index + 1
     }
+
+    proof batch_ends(plan, first, next, moved, landing, landings)
+    landing = max(landing, landings[batch_size])
   }
+
+  proof replay.no_moves(rows.ids(), plan, next, sources.size)
 }
 
-inline fn Batch.each_move<E>(
+// Takes the first lane out of `left`, and returns its index and its positions before and after.
+inline fn Batch.next_move(
   self,
   first: Size,
   arrivals: [u32],
   passed: Int,
-  landings: [Int; batch_size + 1],
+  landings: Landings,
+  edit left: u64,
   edit moved: Int,
   edit landing: Int,
   plan: ProofOnly<Plan>,
-  edit next: ProofOnly<Int>,
-  visit: fn(Size, Size, Size) fails E,
-) fails E {
-  spec end = first + batch_size
-  proved require plan.is_sound(), @has_masks(plan, first, batch_size)
-  proved require @has_origins(plan, first, arrivals, passed),
-    are_landings(plan, first, end, landings)
-  proved require moved == plan.moved(first), landing == plan.landing(first)
-  proved require plan.none_move(next, first), next <= plan.sources.size
-  claim if succeeds { moved == plan.moved(end) and landing == plan.landing(end) }
-  claim if succeeds { plan.none_move(next, end) and next <= plan.sources.size }
+  next: ProofOnly<Int>,
+) -> (Size, Size, Size) {
+  proved require @is_ready(plan, first, arrivals, passed, landings)
+  proved require left != 0, is_underway(plan, first, next, moved, landing, left)
+  claim never panics
+  claim plan.none_move(next, result.0), plan.is_moving(result.0)
+  claim result.1 == plan.origin(result.0), result.2 == plan.target(result.0)
+  claim left < old left, is_underway(plan, first, result.0 + 1, moved, landing, left)
 
-  bits.each_in_block(@moving, lane => {
-    invariant plan.none_move(next, first + lane), next <= plan.sources.size
-    invariant moved == plan.moved(max(next, first)), landing == plan.landing(max(next, first))
+  proof unfold @is_ready(plan, first, arrivals, passed, landings)
+  proof unfold is_underway(plan, first, next, moved, landing, left)
+  lane = masks.first_set_bit(left)
+  prove plan.is_moving(first + lane), plan.none_move(next, first + lane)
+  proof landing_catches_up(plan, first, max(next, first), lane, landings)
+  proof model.landing_follows_move(plan, first + lane)
+  arrived = min(moved, Int(arrivals[min(Int(@gap[lane]), passed)]))
+  position = Int(@unmoved_ahead[lane]) + arrived
 
-    prove plan.is_moving(first + lane)
-    proof landing_catches_up(plan, first, max(next, first), lane, landings)
-    proof model.landing_follows_move(plan, first + lane)
-    arrived = min(moved, Int(arrivals[min(Int(@gap[lane]), passed)]))
-    position = Int(@unmoved_ahead[lane]) + arrived
-
-    // A row that comes from ahead of its landing takes its own place with it.
-    landing = max(landing, landings[lane])
-    landing += Int(position >= landing)
-    prove position == plan.origin(first + lane), landing - 1 == plan.target(first + lane)
-    visit_next(first + lane, position, landing - 1, edit next, visit)
-    moved += 1
-  })
-
-  proof landing_catches_up(plan, first, max(next, first), batch_size, landings)
-  landing = max(landing, landings[batch_size])
-}
-
-inline fn visit_next<E>(
-  index: Size,
-  before: Size,
-  after: Size,
-  edit next: ProofOnly<Int>,
-  visit: fn(Size, Size, Size) fails E,
-) fails E {
-  visit(index, before, after)
-  next = proof_only(index + 1)
+  // A row that comes from ahead of its landing takes its own place with it.
+  landing = max(landing, landings[lane])
+  landing += Int(position >= landing)
+  moved += 1
+  left = masks.clear_first_set_bit(left)
+  proof unfold is_underway(plan, first, first + lane + 1, moved, landing, left)
+  (first + lane, position, landing - 1)
 }
 
 // Notes how many moves come before each row that stays, and the landing that follows it.
@@ -195,7 +207,7 @@ inline fn Batch.pass_staying(
   moved: Int,
   edit passed: Int,
   edit arrivals: [u32],
-  edit landings: [Int; batch_size + 1],
+  edit landings: Landings,
   plan: ProofOnly<Plan>,
 ) {
   spec end = _first + batch_size
@@ -204,7 +216,7 @@ inline fn Batch.pass_staying(
   proved require every lane in 0..batch_size + 1 { landings[lane] <= plan.landing(_first) }
   claim never panics
   claim are_arrivals(plan, end, arrivals), passed == staying_before(plan.stays, end)
-  claim are_landings(plan, _first, end, landings)
+  claim are_landings(plan, _first, end, landings), arrivals.get(passed) == absent
 
   prove every lane in 0..batch_size + 1 { landings[lane] <= plan.landing(_first + lane) } by {
     model.progress(plan, _first, _first + lane)
@@ -229,6 +241,7 @@ inline fn Batch.pass_staying(
   })
 
   proof none_stay(plan, seen, end)
+  arrivals[passed] = u32.max_value()
 }
 
 simd fn count_before_words(set: [u32], edit counts: [u32]) {

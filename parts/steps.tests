@@ -2,7 +2,8 @@ fn by_rows(old_ids: [u64], new_ids: [u64]) -> List<Step> {
   var workspace = List.filled(size_by_rows(max(old_ids.size, new_ids.size)), u32(7))
   var found = List<Step>()
   ends = matching.shared_ends(old_ids, new_ids)
-  each_by_rows(old_ids, new_ids, ends, edit workspace, step => found.push(step))
+  var log = step_log.Unkept {}
+  each_by_rows(old_ids, new_ids, ends, edit workspace, edit log, step => found.push(step))
   found
 }
 
@@ -10,7 +11,10 @@ fn by_runs(old_ids: [u64], new_ids: [u64]) -> List<Step>? {
   var workspace = List.filled(size_by_runs(max(old_ids.size, new_ids.size)), u32(7))
   var found = List<Step>()
   ends = matching.shared_ends(old_ids, new_ids)
-  if each_by_runs(old_ids, new_ids, ends, edit workspace, step => found.push(step)) { return found }
+  var log = step_log.Unkept {}
+  if each_by_runs(old_ids, new_ids, ends, edit workspace, edit log, step => found.push(step)) {
+    return found
+  }
 
   expect found == []
   none
@@ -38,6 +42,8 @@ test "a reversal has the same steps as it would by rows" (size: u8, front: u8, b
   old_ids = List.filled_by(Int(front) + size + back, row => u64(row))
   var new_ids = copy old_ids, found = List<Step>()
   new_ids[front..Int(front) + size].reverse()
-  each_in_reversal(new_ids, matching.shared_ends(old_ids, new_ids), step => found.push(step))
+  var log = step_log.Unkept {}
+  ends = matching.shared_ends(old_ids, new_ids)
+  each_in_reversal(old_ids, new_ids, ends, edit log, step => found.push(step))
   expect found == by_rows(old_ids, new_ids)
 }

@@ -5,6 +5,33 @@ pub spec fn scratch_words(rows: Int) -> Int {
   counting.tree_words(bits.words_for(rows), 0) + bits.words_for(rows) + rows + 1
 }
 
+pub proof fn scratch_grows(fewer: Int, more: Int) {
+  require 0 <= fewer <= more
+  claim scratch_words(fewer) - fewer <= scratch_words(more) - more
+
+  counting.tree_grows(bits.words_for(fewer), bits.words_for(more), 0)
+}
+
+pub spec fn Rows.row(self, index: Int) -> Int {
+  if @listed is some(listed) { Int(listed.get(index) else absent) } else { @front + index }
+}
+
+pub spec fn Rows.ids(self) -> [u64] {
+  opaque
+
+  claim result.size == @sources.size
+  claim every index in 0..result.size { result[index] == (@new_ids.get(@row(index)) else 0) }
+
+  range_list(0, @sources.size).map(index => @new_ids.get(@row(index)) else 0)
+}
+
+pub spec fn Rows.have_plan(self, plan: Plan) -> Bool {
+  plan.is_sound()
+    and plan.sources == @sources
+    and plan.front == @front
+    and every index in 0..@sources.size { @row(index) < min(@new_ids.size, Int(absent)) }
+}
+
 spec fn Gaps.are_counted(self) -> Bool {
   @before_word.size == @staying.size and every number in 0..@staying.size {
     @before_word[number] == bits.rank(@staying, 32 * number)
@@ -171,7 +198,7 @@ spec fn last_placed(plan: Plan, done: Int) -> Int {
 
 // No landing is too large, and one that follows a staying row before `done` is exact. The last is
 // for the next batch.
-spec fn are_landings(plan: Plan, first: Int, done: Int, landings: [Int; batch_size + 1]) -> Bool {
+spec fn are_landings(plan: Plan, first: Int, done: Int, landings: Landings) -> Bool {
   0 <= first and every lane in 0..batch_size + 1 {
     latest = last_placed(plan, first + lane)
     is_read = lane == batch_size or plan.is_moving(first + lane)
@@ -216,7 +243,7 @@ proof fn staying_row_is_passed(
   first: Int,
   lane: Int,
   batch: Batch,
-  landings: [Int; batch_size + 1],
+  landings: Landings,
 ) {
   spec row = first + lane
 
@@ -248,13 +275,7 @@ proof fn staying_row_is_passed(
 }
 
 // `since` is the row after the latest move, or the batch's first.
-proof fn landing_catches_up(
-  plan: Plan,
-  first: Int,
-  since: Int,
-  lane: Int,
-  landings: [Int; batch_size + 1],
-) {
+proof fn landing_catches_up(plan: Plan, first: Int, since: Int, lane: Int, landings: Landings) {
   spec row = first + lane
 
   require plan.is_sound(), are_landings(plan, first, first + batch_size, landings), first <= since
@@ -302,5 +323,128 @@ proof fn origins_are_known(plan: Plan, first: Int, batch: Batch, staying: [u32],
     model.arrivals_end(plan, row, split, plan.source(row))
     model.progress(plan, min(row, split), max(row, split))
     model.progress(plan, min(end, split), max(end, split))
+  }
+}
+
+// The loop that gives the moves is proved again for each `visit`. To keep that quick, its facts are
+// wrapped in these opaque functions, and each step of its proof is a lemma.
+
+spec fn Batch.is_ready(
+  self,
+  plan: Plan,
+  first: Int,
+  arrivals: [u32],
+  passed: Int,
+  landings: Landings,
+) -> Bool {
+  opaque
+
+  plan.is_sound()
+    and @has_masks(plan, first, batch_size)
+    and @has_origins(plan, first, arrivals, passed)
+    and are_landings(plan, first, first + batch_size, landings)
+}
+
+spec fn is_between_batches(
+  plan: Plan,
+  done: Int,
+  next: Int,
+  moved: Int,
+  landing: Int,
+  landings: Landings,
+) -> Bool {
+  opaque
+
+  claim if result { plan.none_move(next, done) and next <= plan.sources.size }
+
+  plan.none_move(next, done)
+    and next <= plan.sources.size
+    and moved == plan.moved(done)
+    and landing == plan.landing(done)
+    and every lane in 0..batch_size + 1 { landings[lane] <= landing }
+}
+
+// The rows before `next` have made their moves, and `left` has the batch's others.
+spec fn is_underway(
+  plan: Plan,
+  first: Int,
+  next: Int,
+  moved: Int,
+  landing: Int,
+  left: u64,
+) -> Bool {
+  opaque
+
+  plan.none_move(min(next, first), first)
+    and next <= min(plan.sources.size, first + batch_size)
+    and moved == plan.moved(max(next, first))
+    and landing == plan.landing(max(next, first))
+    and every row in first..first + batch_size {
+      has_bit(left, row - first) == (next <= row and plan.is_moving(row))
+    }
+}
+
+proof fn batch_starts(
+  plan: Plan,
+  first: Int,
+  next: Int,
+  moved: Int,
+  landing: Int,
+  landings: Landings,
+  batch: Batch,
+) {
+  require is_between_batches(plan, first, next, moved, landing, landings),
+    batch.has_masks(plan, first, batch_size)
+  claim is_underway(plan, first, next, moved, landing, batch.moving), moved == plan.moved(first)
+  claim every lane in 0..batch_size + 1 { landings[lane] <= plan.landing(first) }
+
+  unfold is_between_batches(plan, first, next, moved, landing, landings)
+  unfold is_underway(plan, first, next, moved, landing, batch.moving)
+}
+
+proof fn batch_is_ready(
+  plan: Plan,
+  first: Int,
+  batch: Batch,
+  staying: [u32],
+  arrivals: [u32],
+  landings: Landings,
+) {
+  spec end = first + batch_size
+  spec passed = staying_before(plan.stays, end)
+
+  require plan.is_sound(),
+    piles.is_staying(plan.sources, plan.stays, staying),
+    are_landings(plan, first, end, landings)
+  require batch.has_masks(plan, first, batch_size), batch.has_gaps(plan, first, batch_size, staying)
+  require are_arrivals(plan, end, arrivals), arrivals.get(passed) == absent
+
+  claim batch.is_ready(plan, first, arrivals, passed, landings)
+
+  origins_are_known(plan, first, batch, staying, arrivals)
+  unfold batch.is_ready(plan, first, arrivals, passed, landings)
+}
+
+proof fn batch_ends(
+  plan: Plan,
+  first: Int,
+  next: Int,
+  moved: Int,
+  landing: Int,
+  landings: Landings,
+) {
+  spec end = first + batch_size
+
+  require plan.is_sound(),
+    are_landings(plan, first, end, landings),
+    is_underway(plan, first, next, moved, landing, 0)
+
+  claim is_between_batches(plan, end, next, moved, max(landing, landings[batch_size]), landings)
+
+  unfold is_underway(plan, first, next, moved, landing, 0)
+  unfold is_between_batches(plan, end, next, moved, max(landing, landings[batch_size]), landings)
+  landing_catches_up(plan, first, max(next, first), batch_size, landings)
+  prove every lane in 0..batch_size + 1 { landings[lane] <= plan.landing(end) } by {
+    model.progress(plan, first + lane, end)
   }
 }

@@ -179,53 +179,36 @@ proof fn summary_agrees(whole: Plan, rows: [u32], front: Int, index: Int, limit:
   }
 }
 
-proof fn summary_skips_no_move(whole: Plan, rows: [u32], front: Int, next: Int, index: Int) {
-  require whole.is_listing(rows, front, whole.sources.size), index <= rows.size
-  require whole.summary(rows, front).none_move(next, index)
-  claim whole.none_move(row_after(rows, next), row_after(rows, index))
-  decreases index
-
-  if next < index { summary_skips_no_move(whole, rows, front, next, index - 1) }
-}
-
-pub proof fn move_is_next(
+// `ids` has the listed rows' identifiers.
+pub proof fn summary_has_same_moves(
   new_ids: [u64],
   whole: Plan,
   rows: [u32],
   front: Int,
-  next: Int,
-  index: Int,
-  step: Step,
+  ids: [u64],
+  done: Int,
 ) {
+  require whole.is_listing(rows, front, new_ids.size), whole.sources.size == new_ids.size
+  require 0 <= done <= rows.size == ids.size,
+    every index in 0..rows.size { ids[index] == new_ids[rows[index]] }
+
   spec plan = whole.summary(rows, front)
+  claim replay.moves(ids, plan, done) == replay.moves(new_ids, whole, row_after(rows, done))
 
-  require whole.is_listing(rows, front, new_ids.size), whole.sources.size == new_ids.size
-  require plan.none_move(next, index), plan.is_moving(index)
-  require step is :move(id, before, after)
-    and id == new_ids[rows[index]]
-    and before == plan.origin(index)
-    and after == plan.target(index)
+  decreases done
 
-  claim replay.moves(new_ids, whole, row_after(rows, index + 1))
-    == replay.moves(new_ids, whole, row_after(rows, next)) + [step]
+  if done == 0 { return }
 
-  summary_skips_no_move(whole, rows, front, next, index)
-  replay.no_moves(new_ids, whole, row_after(rows, next), rows[index])
-  summary_agrees(whole, rows, front, index, plan.source(index))
-  model.nothing_changes(whole, row_after(rows, index), rows[index], plan.source(index))
-  summary_agrees(whole, rows, front, index + 1, plan.anchor(index + 1))
-  prove plan.origin(index) == whole.origin(rows[index]),
-    plan.target(index) == whole.target(rows[index])
-}
-
-pub proof fn moves_are_over(new_ids: [u64], whole: Plan, rows: [u32], front: Int, next: Int) {
-  require whole.is_listing(rows, front, new_ids.size), whole.sources.size == new_ids.size
-  require whole.summary(rows, front).none_move(next, rows.size)
-  claim replay.moves(new_ids, whole, new_ids.size)
-    == replay.moves(new_ids, whole, row_after(rows, next))
-
-  summary_skips_no_move(whole, rows, front, next, rows.size)
-  replay.no_moves(new_ids, whole, row_after(rows, next), new_ids.size)
+  index = done - 1
+  summary_has_same_moves(new_ids, whole, rows, front, ids, index)
+  replay.no_moves(new_ids, whole, row_after(rows, index), rows[index])
+  if plan.is_moving(index) {
+    summary_agrees(whole, rows, front, index, plan.source(index))
+    model.nothing_changes(whole, row_after(rows, index), rows[index], plan.source(index))
+    summary_agrees(whole, rows, front, done, plan.anchor(done))
+    prove plan.origin(index) == whole.origin(rows[index]),
+      plan.target(index) == whole.target(rows[index])
+  }
 }
 
 pub proof fn all_stay(plan: Plan, staying: [u32]) {
