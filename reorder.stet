@@ -9,8 +9,7 @@ pub module
 
 import ./parts/matching
 import ./parts/meaning { all_different }
-import ./parts/proofs/ways
-import ./parts/step_log { StepLog }
+import ./parts/step_log
 import ./parts/steps
 
 // One change to a list: `:remove(id, at)`, `:move(id, from, to)` or `:insert(id, at)`. Positions
@@ -53,6 +52,7 @@ pub fn workspace_size(rows: RowCount) -> Size {
 // The workspace can hold anything at the start, and can be used again afterward.
 pub fn each_step<E>(old_ids: [u64], new_ids: [u64], edit workspace: [u32], visit: fn(Step) fails E)
     fails Duplicate | NoRoom | E {
+  // It refuses the same lists as `list_steps`, in the same way.
   claim (fails NoRoom) != has_room(old_ids, new_ids, workspace.size)
   claim if not (fails NoRoom) {
     (fails Duplicate) != (all_different(old_ids) and all_different(new_ids))
@@ -60,21 +60,29 @@ pub fn each_step<E>(old_ids: [u64], new_ids: [u64], edit workspace: [u32], visit
 
   claim if fails Duplicate(duplicate) { duplicate.is_first_in(old_ids, new_ids) }
 
+  check_room(old_ids, new_ids, workspace.size)
   var log = step_log.Unkept {}
-  give_steps(old_ids, new_ids, edit workspace, edit log, visit)
+  steps.each_between(old_ids, new_ids, edit workspace, edit log, visit)
+
+  // The steps that `visit` got keep the same rules as those of `list_steps`.
+  prove meaning.keep_rules(old_ids, log.given, new_ids)
 }
 
 // Returns the steps of `each_step` as a list.
 pub fn list_steps(old_ids: [u64], new_ids: [u64], edit workspace: [u32]) -> List<Step>
     fails Duplicate | NoRoom {
-  claim never panics except ["deep recursion"]
+  // The steps give exactly the new list, no fewer would, and no row is in two of them.
   claim if succeeds { meaning.leads_to(old_ids, result, new_ids) }
   claim if succeeds { meaning.are_fewest(old_ids, result, new_ids) }
   claim if succeeds { meaning.touch_once(result) }
-  claim if succeeds {
-    meaning.are_in_order(result) and meaning.are_at_their_rows(old_ids, result, new_ids)
-  }
 
+  // Removals come first and insertions last, each at its own row. No other row is removed or
+  // inserted.
+  claim if succeeds { meaning.are_in_order(result) }
+  claim if succeeds { meaning.are_at_their_rows(old_ids, result, new_ids) }
+
+  // Lists are refused just when they don't fit, or else when they have a duplicate. The one that's
+  // named is the smallest, and the old list's if it has any.
   claim (fails NoRoom) != has_room(old_ids, new_ids, workspace.size)
   claim if not (fails NoRoom) {
     (fails Duplicate) != (all_different(old_ids) and all_different(new_ids))
@@ -82,50 +90,25 @@ pub fn list_steps(old_ids: [u64], new_ids: [u64], edit workspace: [u32]) -> List
 
   claim if fails Duplicate(duplicate) { duplicate.is_first_in(old_ids, new_ids) }
 
+  // A workspace that's accepted is enough.
+  claim never panics except ["deep recursion"]
+
+  check_room(old_ids, new_ids, workspace.size)
   var log = step_log.Kept {}
-  give_steps(old_ids, new_ids, edit workspace, edit log, _ => {})
-  proof unfold ways.keep_rules(old_ids, log.given, new_ids)
+  steps.each_between(old_ids, new_ids, edit workspace, edit log, _ => {})
+  proof unfold meaning.keep_rules(old_ids, log.given, new_ids)
   log.given
-}
-
-// This is `each_step`, with a name for the steps that `visit` has been given.
-fn give_steps<L: StepLog, E>(
-  old_ids: [u64],
-  new_ids: [u64],
-  edit workspace: [u32],
-  edit log: L,
-  visit: fn(Step) fails E,
-) fails Duplicate | NoRoom | E {
-  proved require log.steps() == []
-  claim if succeeds { ways.keep_rules(old_ids, log.steps(), new_ids) }
-  claim if (fails NoRoom) or (fails Duplicate) { log.steps() == [] }
-  claim (fails NoRoom) != has_room(old_ids, new_ids, workspace.size)
-  claim if not (fails NoRoom) {
-    (fails Duplicate) != (all_different(old_ids) and all_different(new_ids))
-  }
-
-  claim if fails Duplicate(duplicate) { duplicate.is_first_in(old_ids, new_ids) }
-
-  longer = max(old_ids.size, new_ids.size)
-  rows = RowCount.of(longer) else fail NoRoom.too_many_rows(longer)
-  needed = workspace_size(rows)
-  if workspace.size < needed { fail NoRoom.small_workspace(workspace.size, needed) }
-
-  // Rows that both lists start or end with never need a step.
-  ends = matching.shared_ends(old_ids, new_ids)
-  if matching.is_mirrored(ends.middle(old_ids), ends.middle(new_ids)) {
-    // That includes identical lists, whose middles are empty.
-    prove ways.is_reversed(old_ids, new_ids, ends)
-    matching.check_old(old_ids, edit workspace)
-    prove all_different(new_ids)
-    steps.each_in_reversal(old_ids, new_ids, ends, edit log, visit)
-  } else if not steps.each_by_runs(old_ids, new_ids, ends, edit workspace, edit log, visit) {
-    steps.each_by_rows(old_ids, new_ids, ends, edit workspace, edit log, visit)
-  }
 }
 
 // Whether a workspace is as large as `workspace_size` says, for the longer list.
 pub spec fn has_room(old_ids: [u64], new_ids: [u64], words: Int) -> Bool {
   rows = max(old_ids.size, new_ids.size)
   rows <= max_rows and words >= steps.workspace_words(rows)
+}
+
+fn check_room(old_ids: [u64], new_ids: [u64], words: Size) fails NoRoom {
+  longer = max(old_ids.size, new_ids.size)
+  rows = RowCount.of(longer) else fail NoRoom.too_many_rows(longer)
+  needed = workspace_size(rows)
+  if words < needed { fail NoRoom.small_workspace(words, needed) }
 }

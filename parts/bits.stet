@@ -48,7 +48,7 @@ pub inline fn add(edit set: [u32], row: u32) {
 }
 
 // Adds the rows from `start` up to `end`.
-pub fn add_range(edit set: [u32], start: Size, end: Size) {
+internal fn add_range(edit set: [u32], start: Size, end: Size) {
   proved require end <= 32 * set.size
   claim never panics
   claim every row in 0..32 * set.size {
@@ -112,7 +112,7 @@ pub inline fn each_in_block<E>(members: u64, visit: fn(Int) fails E) fails E {
 
 // Calls `visit` with each row below `rows` that isn't in the set, from the last to the first.
 // `latest` is the row of the latest call, for `visit`'s invariants to name.
-pub inline fn each_missing<E>(
+internal inline fn each_missing<E>(
   set: [u32],
   rows: Size,
   edit latest: ProofOnly<Int>,

@@ -48,7 +48,7 @@ fn node_words(level: Int) -> Size {
 pub type Tree { levels: Int where 1 <= it <= max_levels, starts: [u32; max_levels + 1] }
 
 // Lays out a tree for a set of this many words.
-pub fn Tree.new(words: Size) -> Tree {
+internal fn Tree.new(words: Size) -> Tree {
   proved require words <= most_words
   claim never panics
   claim result.is_for(words), result.size() == tree_words(words, 0)
@@ -72,7 +72,7 @@ pub fn Tree.size(self) -> Size { @starts[@levels] }
 
 // Makes the nodes count the members of a set, and uses `totals`, which is as long, as scratch
 // space.
-pub simd fn Tree.fill(self, edit nodes: [u32], set: [u32], edit totals: [u32]) {
+internal simd fn Tree.fill(self, edit nodes: [u32], set: [u32], edit totals: [u32]) {
   require totals.size == set.size
   proved require @is_for(set.size), nodes.size == @size(), not bits.holds(set, absent)
   claim never panics
@@ -173,7 +173,7 @@ inline fn write_node(edit layer: [u32], level: Int, number: Size, counts: [u32; 
 
 // For each lane in turn, counts the members that are less than its row, and then removes the row if
 // it's in `leaving`. The other lanes of `leaving` are `absent`.
-pub inline fn Tree.count_and_remove(
+internal inline fn Tree.count_and_remove(
   self,
   edit nodes: [u32],
   edit set: [u32],

@@ -29,7 +29,7 @@ pub spec fn Duplicate.is_first_in(self, old_ids: [u64], new_ids: [u64]) -> Bool 
 }
 
 // Returns how many words of scratch space are enough, if neither list has more rows than this.
-pub fn scratch_size(rows: Size) -> Size {
+internal fn scratch_size(rows: Size) -> Size {
   proved require rows <= absent
   claim never panics
   claim result == scratch_words(rows)
@@ -41,7 +41,7 @@ pub fn scratch_size(rows: Size) -> Size {
 fn most_picked(rows: Size) -> Size { rows / 8 + 64 }
 
 // Returns how many words `match_loose` needs.
-pub fn sieving_size(rows: Size) -> Size {
+internal fn sieving_size(rows: Size) -> Size {
   proved require rows <= absent
   claim never panics
   claim result == sieving_words(rows)
@@ -91,7 +91,7 @@ pub simd fn is_mirrored(old_ids: [u64], new_ids: [u64]) -> Bool {
 }
 
 // Refuses an old list that has a duplicate.
-pub fn check_old(old_ids: [u64], edit scratch: [u32]) fails Duplicate {
+internal fn check_old(old_ids: [u64], edit scratch: [u32]) fails Duplicate {
   proved require old_ids.size <= absent, scratch.size >= scratch_words(old_ids.size)
   claim never panics except ["deep recursion"]
   claim succeeds == all_different(old_ids)
@@ -117,7 +117,7 @@ fn has_repeat(ids: [u64], edit scratch: [u32]) -> Bool {
 // Finishes matching two lists, when only the `loose` rows of the new one are left, and `kept` has
 // the other rows' sources. Replaces each loose row with its source or `absent`, and adds those to
 // `kept`. Returns false if a list has a duplicate, or if the sieve picks too many rows.
-pub simd fn match_loose(
+internal simd fn match_loose(
   old_ids: [u64],
   new_ids: [u64],
   edit loose: [u32],
@@ -195,7 +195,7 @@ simd fn repeats_among(ids: [u64], rows: [u32], edit memory: [u32]) -> Bool {
 }
 
 // Sets each new row's source, or `absent`, and makes `kept` the set of those sources.
-pub simd fn find_sources(
+internal simd fn find_sources(
   old_ids: [u64],
   new_ids: [u64],
   edit sources: [u32],
@@ -258,7 +258,7 @@ inline fn find_all(sorted: Sorted, new_ids: [u64], edit sources: [u32], edit kep
 }
 
 // Sets the next row's source, and adds it to `kept` or counts it as absent.
-pub inline fn note_source(
+internal inline fn note_source(
   edit sources: [u32],
   row: Int,
   source: u32,
@@ -330,7 +330,7 @@ simd fn repeats_inserted(
 }
 
 // Fills `rows` with the rows that have no source.
-pub simd fn list_inserted(sources: [u32], edit rows: [u32]) {
+internal simd fn list_inserted(sources: [u32], edit rows: [u32]) {
   proved require sources.size <= absent, rows.size == absent_before(sources, sources.size)
   claim never panics
   claim lists_absent(sources, rows, sources.size)
@@ -350,7 +350,7 @@ pub simd fn list_inserted(sources: [u32], edit rows: [u32]) {
 }
 
 // Replaces the sources that are absent with those in `found`, in order.
-pub simd fn fill_absent(edit sources: [u32], found: [u32]) {
+internal simd fn fill_absent(edit sources: [u32], found: [u32]) {
   proved require found.size == absent_before(sources, sources.size)
   claim never panics
   claim every row in 0..sources.size { sources[row] == filled(old sources, found, row) }
@@ -372,8 +372,11 @@ pub simd fn fill_absent(edit sources: [u32], found: [u32]) {
 
 // Calls `visit` with each row that has no source, in order. `next` is the row after the latest
 // call's, for `visit`'s invariants to name.
-pub inline fn each_inserted<E>(sources: [u32], edit next: ProofOnly<Int>, visit: fn(Size) fails E)
-    fails E {
+internal inline fn each_inserted<E>(
+  sources: [u32],
+  edit next: ProofOnly<Int>,
+  visit: fn(Size) fails E,
+) fails E {
   proved require next == 0
   claim if succeeds { are_present(sources, next, sources.size) }
 

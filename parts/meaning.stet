@@ -26,6 +26,17 @@ pub spec fn is_smallest_repeat(ids: [u64], id: u64) -> Bool {
   }
 }
 
+// All that's promised of the steps.
+pub spec fn keep_rules(old_ids: [u64], steps: [Step], new_ids: [u64]) -> Bool {
+  opaque
+
+  leads_to(old_ids, steps, new_ids)
+    and are_fewest(old_ids, steps, new_ids)
+    and touch_once(steps)
+    and are_at_their_rows(old_ids, steps, new_ids)
+    and are_in_order(steps)
+}
+
 pub spec fn id_of(step: Step) -> u64 {
   match step {
     :remove(id, _) | :move(id, _, _) | :insert(id, _) => id

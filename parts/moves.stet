@@ -23,7 +23,7 @@ import ./step_log { StepLog, give }
 const batch_size = 64
 
 // Returns how many words of scratch space are enough, if the old list has no more rows than this.
-pub fn scratch_size(rows: Size) -> Size {
+internal fn scratch_size(rows: Size) -> Size {
   proved require rows <= absent
   claim never panics
   claim result == scratch_words(rows)
@@ -55,7 +55,7 @@ inline fn Rows.id(self, index: Size) -> u64 {
 
 // Gives the move of each of these rows that doesn't stay. `unmoved` starts as the set of old rows
 // that weren't removed.
-pub simd fn each<L: StepLog, E>(
+internal simd fn each<L: StepLog, E>(
   rows: Rows,
   staying: [u32],
   edit unmoved: [u32],

@@ -18,7 +18,7 @@ const shortest_list = 100_000
 fn most_loose(rows: Size) -> Size { piece_size / 4 + rows / 16 }
 
 // Returns how many words of scratch space are enough, if neither list has more rows than this.
-pub fn scratch_size(rows: Size) -> Size {
+internal fn scratch_size(rows: Size) -> Size {
   proved require rows <= absent
   claim never panics
   claim result == scratch_words(rows)
@@ -32,7 +32,7 @@ pub spec fn scratch_words(rows: Int) -> Int {
 
 // Does the same as `matching.find_sources`. Returns false if the lists are short, too many rows
 // have gone far, or a list may have a duplicate.
-pub fn find_sources(
+internal fn find_sources(
   old_ids: [u64],
   new_ids: [u64],
   edit sources: [u32],

@@ -8,7 +8,7 @@ part proofs/ordered
 import ./bits { block_bits, holds }
 
 // Returns how many words a set with this many blocks needs. It's empty when they're all 0.
-pub fn size(blocks: Size) -> Size {
+internal fn size(blocks: Size) -> Size {
   proved require blocks <= most_blocks
   claim never panics except ["deep recursion"]
   claim result == words_for(blocks)
@@ -17,7 +17,7 @@ pub fn size(blocks: Size) -> Size {
   2 * blocks + if blocks <= 1 { 0 } else { size(blocks.ceil_div(block_bits)) }
 }
 
-pub fn add(edit set: [u32], blocks: Size, member: Size) {
+internal fn add(edit set: [u32], blocks: Size, member: Size) {
   proved require is_valid(set, blocks), member < block_bits * blocks
   claim never panics except ["deep recursion"]
   claim is_valid(set, blocks)
@@ -41,7 +41,7 @@ pub fn add(edit set: [u32], blocks: Size, member: Size) {
   proof unfold is_valid(set, blocks)
 }
 
-pub inline fn remove(edit set: [u32], blocks: Size, member: Size) {
+internal inline fn remove(edit set: [u32], blocks: Size, member: Size) {
   proved require is_valid(set, blocks), member < block_bits * blocks
   claim never panics
   claim is_valid(set, blocks)
@@ -72,7 +72,7 @@ inline fn forget_block(edit set: [u32], blocks: Size, number: Size) {
 }
 
 // Returns the smallest member that's larger than `limit`.
-pub fn above(edit set: [u32], blocks: Size, limit: Size) -> Size? {
+internal fn above(edit set: [u32], blocks: Size, limit: Size) -> Size? {
   proved require is_valid(set, blocks), limit < block_bits * blocks
   claim never panics except ["deep recursion"]
   claim is_valid(set, blocks), same_members(set, old set, blocks)
@@ -105,7 +105,7 @@ pub fn above(edit set: [u32], blocks: Size, limit: Size) -> Size? {
 }
 
 // Returns the largest member that's smaller than `limit`.
-pub fn below(edit set: [u32], blocks: Size, limit: Size) -> Size? {
+internal fn below(edit set: [u32], blocks: Size, limit: Size) -> Size? {
   proved require is_valid(set, blocks), limit < block_bits * blocks
   claim never panics except ["deep recursion"]
   claim is_valid(set, blocks), same_members(set, old set, blocks)

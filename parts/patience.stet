@@ -28,7 +28,7 @@ const lanes = 16
 const samples = 8
 
 // Returns how many words of scratch space are enough, if neither list has more rows than this.
-pub fn scratch_size(rows: Size) -> Size {
+internal fn scratch_size(rows: Size) -> Size {
   proved require rows <= absent
   claim never panics except ["deep recursion"]
   claim result == scratch_words(rows)
@@ -40,7 +40,7 @@ pub fn scratch_size(rows: Size) -> Size {
 pub type Stays = ProofOnly<List<Bool>>
 
 // Makes `staying` the set of the chosen rows' sources, which are all less than `old_rows`.
-pub fn choose_staying(
+internal fn choose_staying(
   sources: [u32],
   old_rows: Size,
   edit staying: [u32],
@@ -515,7 +515,7 @@ pub const staying_mark = u32.max_value()
 // Sets each run's mark to `staying_mark` if it's chosen. `tops` needs a word for each row.
 //
 // A run's rows go on consecutive piles, and if any of them is chosen then they all are.
-pub inline fn choose_staying_runs(
+internal inline fn choose_staying_runs(
   found: Runs,
   edit marks: [u32],
   edit tops: [u32],

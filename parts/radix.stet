@@ -75,7 +75,7 @@ pub type Sorted { pub readonly ids: [u64], layout: Layout, starts: [u32], entrie
 
 // Returns how many words of memory it takes to sort this many rows. They hold the starts, the
 // entries, and last the number of the multiplier.
-pub fn memory_size(rows: Size) -> Size {
+internal fn memory_size(rows: Size) -> Size {
   proved require rows <= absent
   claim never panics
   claim result == memory_words(rows)
@@ -84,7 +84,7 @@ pub fn memory_size(rows: Size) -> Size {
 }
 
 // Reads the memory in which `size` of a list's rows have been sorted.
-pub fn Sorted.new(ids: [u64], size: Size, memory: [u32]) -> Sorted {
+internal fn Sorted.new(ids: [u64], size: Size, memory: [u32]) -> Sorted {
   proved require is_sorted_in(ids, size, memory)
   claim never panics
   claim result.ids == ids
@@ -97,7 +97,7 @@ pub fn Sorted.new(ids: [u64], size: Size, memory: [u32]) -> Sorted {
 }
 
 // Sorts all of a list's rows.
-pub simd fn sort(ids: [u64], edit memory: [u32]) {
+internal simd fn sort(ids: [u64], edit memory: [u32]) {
   proved require ids.size <= absent, memory.size >= memory_words(ids.size)
   claim never panics except ["deep recursion"]
   claim is_sorted_in(ids, ids.size, memory)
@@ -107,7 +107,7 @@ pub simd fn sort(ids: [u64], edit memory: [u32]) {
 }
 
 // Sorts just the given rows.
-pub simd fn sort_rows(ids: [u64], rows: [u32], edit memory: [u32]) {
+internal simd fn sort_rows(ids: [u64], rows: [u32], edit memory: [u32]) {
   proved require ids.size <= absent, rows.size <= absent, memory.size >= memory_words(rows.size)
   proved require every index in 0..rows.size { rows[index] < ids.size }
   claim never panics except ["deep recursion"]

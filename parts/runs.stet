@@ -22,7 +22,7 @@ pub fn most_runs(rows: Size) -> Size { allowance(rows, rows) }
 fn allowance(rows: Size, matched: Size) -> Size { 12 + rows / 1024 + matched / 16 }
 
 // Returns how many words of scratch space are enough, if neither list has more rows than this.
-pub fn scratch_size(rows: Size) -> Size {
+internal fn scratch_size(rows: Size) -> Size {
   proved require rows <= absent
   claim never panics
   claim result == run_limit(rows) + matching.sieving_words(rows)
@@ -39,7 +39,7 @@ pub inline fn Runs.length(self, run: Size) -> u32 { @starts[run + 1] - @starts[r
 // Fills in the runs, and makes `kept` the set of old rows that are in the new list. Returns how
 // many runs there are, or none if there are too many or a list may have a duplicate.
 // For the proofs, `all` is set to every new row's source.
-pub fn find(
+internal fn find(
   old_ids: [u64],
   new_ids: [u64],
   ends: SharedEnds,
@@ -223,7 +223,7 @@ simd fn follow(
 // run that stays. Sets `rows` and `sources` for those, and `staying` to the second kind's sources.
 // Returns how many there are. No more rows move than were loose, so it's at most twice the runs.
 // For the proofs, `whole` has every row's source, and it and `stays` are given the choice.
-pub simd fn Runs.summarize(
+internal simd fn Runs.summarize(
   self,
   edit rows: [u32],
   edit sources: [u32],

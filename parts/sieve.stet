@@ -49,7 +49,7 @@ fn shift_for(words: Size) -> Shift { 33 - u64(words).bit_width() }
 
 // Writes to `picked` each row that may repeat another, or have the identifier of one of the
 // `wanted` rows of `others`. Returns how many there are, or none if they don't fit.
-pub fn pick(
+internal fn pick(
   ids: [u64],
   others: [u64],
   wanted: [u32],

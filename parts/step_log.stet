@@ -4,6 +4,9 @@ import ./meaning { Step }
 pub trait StepLog {
   steps(self) -> ProofOnly<List<Step>>
 
+  clear(edit self)
+    claim @steps() == []
+
   add(edit self, step: Step)
     claim @steps() == (old self).steps() + [step]
 }
@@ -19,6 +22,7 @@ pub data Unkept { given: ProofOnly<List<Step>> = proof_only([]) }
 
 pub Unkept is StepLog {
   fn steps(self) -> ProofOnly<List<Step>> { @given }
+  fn clear(edit self) { @given = proof_only([]) }
   fn add(edit self, step: Step) { @given = proof_only(@given + [step]) }
 }
 
@@ -26,5 +30,6 @@ pub data Kept { given: List<Step> = [] }
 
 pub Kept is StepLog {
   fn steps(self) -> ProofOnly<List<Step>> { proof_only(@given) }
+  fn clear(edit self) { @given.clear() }
   fn add(edit self, step: Step) { @given.push(step) }
 }

@@ -8,30 +8,61 @@ part proofs/steps
 import ./bits
 import ./counting
 import ./matching { Duplicate, SharedEnds, is_matching }
-import ./meaning { Step, all_different }
+import ./meaning { Step, all_different, keep_rules }
 import ./moves
 import ./nearby
 import ./patience
 import ./proofs/piles
 import ./proofs/plan as model { Plan }
 import ./proofs/replay
-import ./proofs/ways { keep_rules }
+import ./proofs/ways
 import ./radix { absent }
 import ./runs { Runs }
 import ./step_log { StepLog, give }
 
 // Returns how many words of workspace are enough, if neither list has more rows than this.
 pub fn workspace_size(rows: Size) -> Size {
-  proved require rows <= absent
+  require rows <= absent
   claim never panics except ["deep recursion"]
   claim result == workspace_words(rows)
 
   max(size_by_runs(rows), size_by_rows(rows))
 }
 
+// Gives the steps in whichever way suits the lists, or refuses them.
+pub fn each_between<L: StepLog, E>(
+  old_ids: [u64],
+  new_ids: [u64],
+  edit workspace: [u32],
+  edit log: L,
+  visit: fn(Step) fails E,
+) fails Duplicate | E {
+  require max(old_ids.size, new_ids.size) <= absent
+  require workspace.size >= workspace_size(max(old_ids.size, new_ids.size))
+  claim if succeeds { keep_rules(old_ids, log.steps(), new_ids) }
+  claim (fails Duplicate) != (all_different(old_ids) and all_different(new_ids))
+  claim if fails Duplicate(duplicate) {
+    duplicate.is_first_in(old_ids, new_ids) and log.steps() == []
+  }
+
+  log.clear()
+
+  // Rows that both lists start or end with never need a step.
+  ends = matching.shared_ends(old_ids, new_ids)
+  if matching.is_mirrored(ends.middle(old_ids), ends.middle(new_ids)) {
+    // That includes identical lists, whose middles are empty.
+    prove ways.is_reversed(old_ids, new_ids, ends)
+    matching.check_old(old_ids, edit workspace)
+    prove all_different(new_ids)
+    each_in_reversal(old_ids, new_ids, ends, edit log, visit)
+  } else if not each_by_runs(old_ids, new_ids, ends, edit workspace, edit log, visit) {
+    each_by_rows(old_ids, new_ids, ends, edit workspace, edit log, visit)
+  }
+}
+
 // Gives the steps that reverse the rows between the shared ends. The last of those rows in the new
 // list stays, and each of the others comes from the far end.
-pub fn each_in_reversal<L: StepLog, E>(
+internal fn each_in_reversal<L: StepLog, E>(
   _old_ids: [u64],
   new_ids: [u64],
   ends: SharedEnds,
@@ -67,7 +98,7 @@ fn size_by_runs(rows: Size) -> Size {
 
 // Gives the steps if the lists are made of a few long runs, and otherwise gives none and returns
 // false. It also does that if a list has a duplicate.
-pub fn each_by_runs<L: StepLog, E>(
+internal fn each_by_runs<L: StepLog, E>(
   old_ids: [u64],
   new_ids: [u64],
   ends: SharedEnds,
@@ -271,7 +302,7 @@ fn size_by_rows(rows: Size) -> Size {
 }
 
 // Gives the steps between any two lists, or refuses them.
-pub simd fn each_by_rows<L: StepLog, E>(
+internal simd fn each_by_rows<L: StepLog, E>(
   old_ids: [u64],
   new_ids: [u64],
   ends: SharedEnds,

@@ -1,7 +1,7 @@
 // Ties each of the three ways of planning to a plan of the whole list, and so to the rules.
 import ../bits
 import ../matching { SharedEnds, is_matching }
-import ../meaning { Step }
+import ../meaning { Step, keep_rules }
 import ../radix { absent }
 import ../runs { is_run }
 import ./fewest
@@ -9,17 +9,6 @@ import ./order
 import ./piles
 import ./plan as model { Plan, row_after }
 import ./replay { is_plan }
-
-// All that's promised of the steps.
-pub spec fn keep_rules(old_ids: [u64], steps: [Step], new_ids: [u64]) -> Bool {
-  opaque
-
-  meaning.leads_to(old_ids, steps, new_ids)
-    and meaning.are_fewest(old_ids, steps, new_ids)
-    and meaning.touch_once(steps)
-    and meaning.are_at_their_rows(old_ids, steps, new_ids)
-    and meaning.are_in_order(steps)
-}
 
 proof fn plan_keeps_rules(old_ids: [u64], new_ids: [u64], plan: Plan, rivals: [Int]) {
   require is_plan(old_ids, new_ids, plan), fewest.are_rivals(plan, rivals)
