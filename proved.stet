@@ -1,11 +1,13 @@
 // This file is only here for its proofs, and the package's users can't import it. The laws are
 // about a caller whose own closure does next to nothing, so that they say what the package itself
 // does.
-import ./reorder { NoRoom, max_rows }
+import ./parts/steps
+import ./reorder { NoRoom, RowCount, max_rows }
 
 pub fn has_steps(old_ids: [u64], new_ids: [u64], edit workspace: [u32]) -> Bool {
   claim never allocates
   claim terminates
+  claim never panics except ["deep recursion"]
 
   // Identical lists give no steps.
   claim if succeeds and old_ids == new_ids { not result }
@@ -17,4 +19,26 @@ pub fn has_steps(old_ids: [u64], new_ids: [u64], edit workspace: [u32]) -> Bool 
   var is_changed = false
   reorder.each_step(old_ids, new_ids, edit workspace, _ => is_changed = true)
   is_changed
+}
+
+pub fn note_any_step(old_ids: [u64], new_ids: [u64], edit workspace: [u32], edit is_changed: Bool) {
+  // A refusal comes before any step.
+  claim if fails { is_changed == old is_changed }
+
+  reorder.each_step(old_ids, new_ids, edit workspace, _ => is_changed = true)
+}
+
+// A workspace that was made for the longest lists will do for any shorter ones.
+pub proof fn workspace_suits_fewer_rows(fewer: RowCount, rows: RowCount) {
+  require fewer <= rows
+  claim reorder.workspace_size(fewer) <= reorder.workspace_size(rows)
+
+  steps.scratch_grows(fewer, rows)
+}
+
+// A workspace has at most 2.5 words for each row, and 2,048 more.
+pub proof fn workspace_is_small(rows: RowCount) {
+  claim reorder.workspace_size(rows) <= 5 * rows / 2 + 2048
+
+  steps.workspace_is_bounded(rows)
 }

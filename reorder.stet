@@ -65,7 +65,7 @@ pub fn each_step<E>(old_ids: [u64], new_ids: [u64], edit workspace: [u32], visit
   steps.each_between(old_ids, new_ids, edit workspace, edit log, visit)
 
   // The steps that `visit` got keep the same rules as those of `list_steps`.
-  prove meaning.keep_rules(old_ids, log.given, new_ids)
+  must_hold(proof_only(meaning.keep_rules(old_ids, log.given, new_ids)))
 }
 
 // Returns the steps of `each_step` as a list.
@@ -111,4 +111,9 @@ fn check_room(old_ids: [u64], new_ids: [u64], words: Size) fails NoRoom {
   rows = RowCount.of(longer) else fail NoRoom.too_many_rows(longer)
   needed = workspace_size(rows)
   if words < needed { fail NoRoom.small_workspace(words, needed) }
+}
+
+// Claims a fact partway through a function.
+inline fn must_hold(fact: ProofOnly<Bool>) {
+  proved require fact
 }

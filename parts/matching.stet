@@ -135,14 +135,41 @@ internal simd fn match_loose(
 
   if loose.size > 1 and repeats_among(new_ids, loose, edit scratch) { return false }
 
-  scratch.edit_split(most_picked(old_ids.size), (picked, memory) => {
-    count = sieve.pick(old_ids, new_ids, loose, edit picked, edit memory) else return false
-    proof radix.memory_grows(count, picked.size)
-    if repeats_among(old_ids, picked[..count], edit memory) { return false }
+  most = most_picked(old_ids.size)
+  count = sort_picked(old_ids, new_ids, loose, edit scratch[..most], edit scratch[most..])
+    else return false
+  find_loose(Sorted(old_ids, count, scratch[most..]), new_ids, edit loose, edit kept)
+}
 
-    prove all_different(old_ids)
-    find_loose(Sorted(old_ids, count, memory), new_ids, edit loose, edit kept)
-  })
+// Sorts the old rows that the sieve picks, which include each loose row's source. Returns their
+// number, or none if they're too many or the old list has a duplicate.
+inline fn sort_picked(
+  old_ids: [u64],
+  new_ids: [u64],
+  loose: [u32],
+  edit picked: [u32],
+  edit memory: [u32],
+) -> Size? {
+  proved require max(old_ids.size, picked.size) <= absent,
+    sieve.are_rows(loose, loose.size, new_ids.size)
+  proved require memory.size
+    >= max(sieve.filter_words(old_ids.size), radix.memory_words(picked.size))
+  claim never panics except ["deep recursion"]
+  claim if result is some(count) {
+    all_different(old_ids) and radix.is_sorted_in(old_ids, count, memory)
+  }
+
+  claim if result is some(count) {
+    every index in 0..loose.size {
+      every row in 0..old_ids.size {
+        old_ids[row] != new_ids[loose[index]] or radix.has_row(old_ids, count, memory, row)
+      }
+    }
+  }
+
+  count = try sieve.pick(old_ids, new_ids, loose, edit picked, edit memory)
+  proof radix.memory_grows(count, picked.size)
+  if repeats_among(old_ids, picked[..count], edit memory) { none } else { count }
 }
 
 // Looks up each loose row. Returns false if its source is already taken.

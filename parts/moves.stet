@@ -150,8 +150,9 @@ inline fn each_by_batches<L: StepLog, E>(
         plan,
         proof_only(next),
       )
-      proof replay.no_moves(rows.ids(), plan, next, index)
-      give(:move(rows.id(index), before, after), edit log, visit)
+      step = Step.move(rows.id(index), before, after)
+      proof replay.move_is_next((old log).steps(), rows.ids(), plan, next, index, step)
+      give(step, edit log, visit)
       spec next = index + 1
     }
 

@@ -204,7 +204,15 @@ proof fn own_block_borrows(own: u64, offset: Int, next: Int) {
     bit_is_swapped(own, offset, next, bit)
   }
 
-  prove own & (own -% added) == without_bit(own, next) by bits
+  prove (own & (u64.max_value() <<% offset)).trailing_zeros() == min(next, 64) by bits
+  borrow_clears_next(own, offset)
+}
+
+proof fn borrow_clears_next(own: u64, offset: Int) {
+  require 0 <= offset < 64
+
+  spec next = (own & (u64.max_value() <<% offset)).trailing_zeros()
+  claim own & (own -% (u64(1) <<% offset)) == without_bit(own, next) by bits
 }
 
 spec fn without_bit(members: u64, bit: Int) -> u64 {

@@ -70,6 +70,24 @@ pub proof fn no_moves(new_ids: [u64], plan: Plan, start: Int, end: Int) {
   if start < end { no_moves(new_ids, plan, start, end - 1) }
 }
 
+pub proof fn move_is_next(
+  earlier: [Step],
+  new_ids: [u64],
+  plan: Plan,
+  start: Int,
+  row: Int,
+  step: Step,
+) {
+  require plan.none_move(start, row), plan.is_moving(row)
+  require step is :move(id, before, after)
+    and new_ids.get(row) == id
+    and before == plan.origin(row)
+    and after == plan.target(row)
+  claim earlier + moves(new_ids, plan, start) + [step] == earlier + moves(new_ids, plan, row + 1)
+
+  no_moves(new_ids, plan, start, row)
+}
+
 pub proof fn no_insertions(new_ids: [u64], sources: [u32], start: Int, end: Int) {
   require matching.are_present(sources, start, end), end <= new_ids.size
   claim insertions(new_ids, sources, end) == insertions(new_ids, sources, start)

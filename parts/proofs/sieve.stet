@@ -5,6 +5,7 @@ pub spec fn filter_words(rows: Int) -> Int {
   opaque
 
   claim if rows <= radix.absent { is_filter_size(result) }
+  claim if 0 <= rows <= radix.absent { result <= rows + 1536 }
 
   whole = 1 << bits.width(rows)
   max(min(2 * whole, roomy_words), max(min(whole / 2, cached_words), whole / 4))

@@ -37,6 +37,14 @@ pub proof fn scratch_grows(fewer: Int, more: Int) {
   moves.scratch_grows(fewer, more)
 }
 
+pub proof fn workspace_is_bounded(rows: Int) {
+  require 0 <= rows <= absent
+  claim workspace_words(rows) <= 5 * rows / 2 + 2048
+
+  prove matching.sieving_words(rows) <= 5 * rows / 4 + 1600
+  prove patience.scratch_words(rows) <= 5 * rows / 4 + 1000
+}
+
 // Whether the steps so far will keep the rules, once the insertions have followed them.
 spec fn only_lack_insertions(
   old_ids: [u64],
