@@ -5,10 +5,13 @@ import reorder { Duplicate, Step }
 import ../bench/app_load { Ids }
 import ./plain
 
+// The proofs are about a log of the steps, so this also checks that `visit` gets the same ones.
 fn steps_between(old_ids: [u64], new_ids: [u64]) -> List<Step> {
   size = reorder.workspace_size(max(old_ids.size, new_ids.size))
-  var workspace = List.filled_by(size, i => u32.wrap(-1 - i % 3))
-  reorder.list_steps(old_ids, new_ids, edit workspace)
+  var workspace = List.filled_by(size, i => u32.wrap(-1 - i % 3)), visited = List<Step>()
+  reorder.each_step(old_ids, new_ids, edit workspace, step => visited.push(step))
+  expect reorder.list_steps(old_ids, new_ids, edit workspace) == visited
+  visited
 }
 
 // Applies the steps, and expects that each names the row at its position, and no row twice.
@@ -184,4 +187,36 @@ test "a list with a few short edits, which may carry rows a long way" (
 
   expect_same_as_plain(old_ids, new_ids)
   expect_same_as_plain(new_ids, old_ids)
+}
+
+// Any workspace is proved to give a shortest way, but not the same one.
+test "the steps don't depend on the workspace's size or what it held" (seed: u32, spare: u8) {
+  var rng = random.new(seed)
+  lists = app_load.history(:keys, 1 + rng.below(300), seed)
+  for turn in 1..lists.size {
+    (old_ids, new_ids) = (lists[turn - 1], lists[turn])
+    size = reorder.workspace_size(max(old_ids.size, new_ids.size)) + spare
+    var workspace = List.filled_by(size, _ => u32.wrap(rng.next() >> rng.below(64)))
+    expect reorder.list_steps(old_ids, new_ids, edit workspace) == steps_between(old_ids, new_ids)
+  }
+}
+
+data Enough {}
+
+// Between them, an app's changes are planned in all three ways.
+test "each way of planning stops at whichever step its caller fails on" {
+  lists = app_load.history(:keys, 200, 1)
+  var workspace = List.filled(reorder.workspace_size(300), u32(0))
+  for turn in 1..lists.size {
+    steps = steps_between(lists[turn - 1], lists[turn])
+    for limit in 1..=steps.size {
+      var visited = List<Step>()
+      expect reorder.each_step(lists[turn - 1], lists[turn], edit workspace, step => {
+        visited.push(step)
+        if visited.size == limit { fail Enough {} }
+      }) fails Enough {}
+
+      expect visited == steps[..limit]
+    }
+  }
 }
