@@ -39,6 +39,4 @@ pub proof fn workspace_suits_fewer_rows(fewer: RowCount, rows: RowCount) {
 // A workspace has at most 2.5 words for each row, and 2,048 more.
 pub proof fn workspace_is_small(rows: RowCount) {
   claim reorder.workspace_size(rows) <= 5 * rows / 2 + 2048
-
-  steps.workspace_is_bounded(rows)
 }

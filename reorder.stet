@@ -96,7 +96,6 @@ pub fn list_steps(old_ids: [u64], new_ids: [u64], edit workspace: [u32]) -> List
   check_room(old_ids, new_ids, workspace.size)
   var log = step_log.Kept {}
   steps.each_between(old_ids, new_ids, edit workspace, edit log, _ => {})
-  proof unfold meaning.keep_rules(old_ids, log.given, new_ids)
   log.given
 }
 

@@ -29,7 +29,6 @@ pub inline fn clear(edit set: [u32]) {
   claim is_empty(set)
 
   set.fill(0)
-  prove every row in 0..32 * set.size { not holds(set, row) } by { unfold holds(set, row) }
 }
 
 pub inline fn add(edit set: [u32], row: u32) {
@@ -43,7 +42,6 @@ pub inline fn add(edit set: [u32], row: u32) {
     holds(set, other) == (other == row or holds(old set, other))
   } by {
     unfold holds(set, other)
-    unfold holds(old set, other)
   }
 }
 
@@ -66,13 +64,6 @@ internal fn add_range(edit set: [u32], start: Size, end: Size) {
     words[0] |= from_start
     words[1..words.size - 1].fill(u32.max_value())
     words[words.size - 1] |= through_end
-  }
-
-  prove every word in 0..set.size { set[word] == with_range((old set)[word], word, start, end) }
-  prove every row in 0..32 * set.size {
-    holds(set, row) == (start <= row < end or holds(old set, row))
-  } by {
-    range_is_added(old set, set, start, end, row)
   }
 }
 

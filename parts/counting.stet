@@ -57,7 +57,6 @@ internal fn Tree.new(words: Size) -> Tree {
   for level in 0..max_levels {
     invariant level < max_levels, children <= most_words >> (node_bits * level)
     invariant children == width(words, level), are_starts(starts, words, level)
-    invariant starts[level] + tree_words(children, level) == tree_words(words, 0)
 
     children = max(children.ceil_div(node_size), 1)
     starts[level + 1] = starts[level] + u32(node_words(level) * children)
@@ -88,16 +87,13 @@ internal simd fn Tree.fill(self, edit nodes: [u32], set: [u32], edit totals: [u3
   var children = set.size
   for level in 0..@levels {
     invariant children == width(set.size, level), @are_layers(nodes, set, 0, level)
-    invariant every child in 0..children { totals[child] == total_under(set, level, child) }
 
-    spec before = nodes
     fill_layer(
       edit nodes[@starts[level]..@starts[level + 1]],
       level,
       edit totals[..children],
       proof_only(set),
     )
-    proof other_layers_stay(self, before, nodes, set.size, level)
     children = children.ceil_div(node_size)
   }
 }
@@ -114,8 +110,6 @@ inline fn fill_layer(edit layer: [u32], level: Int, edit totals: [u32], set: Pro
 
   for number in 0..totals.size.ceil_div(node_size) {
     invariant is_layer(layer, level, set, number)
-    invariant every done in 0..number { totals[done] == total_under(set, level + 1, done) }
-    invariant every child in number..totals.size { totals[child] == total_under(set, level, child) }
 
     spec first = node_size * number
     var counts = [u32(0); node_size], total = u32(0)
@@ -135,8 +129,6 @@ inline fn fill_layer(edit layer: [u32], level: Int, edit totals: [u32], set: Pro
       none_are_past_end(set, level, first + own.size, first + child)
     }
 
-    prove every child in 0..node_size { counts[child] == count_for(set, level, first + child) }
-    prove total == total_under(set, level + 1, number)
     totals[number] = total
     prove every child in 0..node_size { level >= narrow_levels or counts[child] < 1 << 16 } by {
       narrow_count_fits(set, level, first + child)
@@ -165,8 +157,6 @@ inline fn write_node(edit layer: [u32], level: Int, number: Size, counts: [u32; 
 
   edit node = layer.chunk(number, node_size / 2)
   for word in 0..node_size / 2 {
-    invariant every done in 0..word { node[done] == counts[done] + 65_536 * counts[done + 16] }
-
     node[word] = counts[word] | (counts[word + node_size / 2] << 16)
   }
 }
@@ -201,11 +191,7 @@ internal inline fn Tree.count_and_remove(
     spec earlier = layer
     prove earlier == @layer(before, level)
     proof layer_can_lose(earlier, level, members, set, leaving)
-    prove every lane in 0..lanes {
-      child_of(rows[lane], level + 1) < width(set.size, level + 1)
-    } by {
-      child_is_inside(rows[lane], set.size, level + 1)
-    }
+    prove every lane in 0..lanes { child_of(rows[lane], level + 1) < width(set.size, level + 1) }
 
     proof tables_are_right()
     found = if level < narrow_levels {
@@ -262,8 +248,6 @@ inline fn count_in_words(set: [u32], rows: Group) -> Group {
   var words = [u32(0); lanes], counts = [u32(0); lanes]
   for lane in 0..lanes { words[lane] = set[rows[lane] >> word_shift] }
   for lane in 0..lanes {
-    invariant every k in 0..lane { counts[k] == counted(set, 0, rows[k]) }
-
     proof bits.rank_of_row(set, rows[lane])
     counts[lane] = bits.count_below(words[lane], rows[lane])
   }
@@ -282,8 +266,6 @@ inline fn remove_from_words(edit set: [u32], rows: Group, leaving: Group) {
   }
 
   for lane in 0..lanes {
-    invariant have_left(old set, set, leaving, lane)
-
     spec before = set
     set[rows[lane] >> word_shift] ^= gone[lane]
     proof lane_leaves(old set, before, set, leaving, lane, rows[lane])
@@ -299,10 +281,6 @@ inline fn smaller_leaving(rows: Group, leaving: Group) -> Group {
 
   var smaller = [u32(0); lanes]
   for half in 0..2 {
-    invariant every k in 0..16 * half {
-      marks_smaller(smaller[k], leaving, k / 16 * 16 + 15, rows[k])
-    }
-
     invariant every k in 16 * half..lanes { marks_smaller(smaller[k], leaving, 0, rows[k]) }
 
     spec start = smaller
@@ -316,14 +294,6 @@ inline fn smaller_leaving(rows: Group, leaving: Group) -> Group {
       }
 
       for lane in 16 * half..16 * half + 16 {
-        invariant every k in 0..lanes {
-          if k / 16 == half {
-            marks_smaller(smaller[k], leaving, other + Int(k < lane), rows[k])
-          } else {
-            smaller[k] == start[k]
-          }
-        }
-
         smaller[lane] = mark_smaller(smaller[lane], leaving, other, rows[lane])
       }
     }
@@ -338,7 +308,6 @@ inline fn mark_smaller(mask: u32, numbers: Group, lane: Int, limit: u32) -> u32 
   claim never panics
   claim marks_smaller(result, numbers, lane + 1, limit)
 
-  proof lane_is_marked(mask, numbers, lane, limit)
   if numbers[lane] < limit { mask | (u32(1) << lane) } else { mask }
 }
 
@@ -366,15 +335,12 @@ inline fn pass_through<n>(
   var starts = [u32(0); lanes], children = [u32(0); lanes]
   for lane in 0..lanes { starts[lane] = (rows[lane] >> shift) / node_size * u32(n) }
   for lane in 0..lanes { children[lane] = (rows[lane] >> shift) % node_size }
-  prove are_places(starts, children, rows, level)
   found = read_counts<n>(layer, starts, children, proof_only((rows, level)))
 
   // In a list that's roughly in order, a group is often all under one child, or in one node.
   other_children = masks.bitmask_x32(lane => rows[lane] >> shift != rows[0] >> shift)
   if other_children == 0 {
-    prove every lane in 0..lanes { child_of(rows[lane], level) == child_of(rows[0], level) } by {
-      prove not has_bit(other_children, lane)
-    }
+    prove every lane in 0..lanes { child_of(rows[lane], level) == child_of(rows[0], level) }
 
     take_from_child(
       edit layer,
@@ -392,13 +358,8 @@ inline fn pass_through<n>(
     left[lane] = if leaving[lane] == absent { node_size - 1 } else { children[lane] }
   }
 
-  prove are_exits(starts, left, leaving, level, layer.size)
   other_nodes = masks.bitmask_x32(lane => starts[lane] != starts[0])
   if other_nodes == 0 {
-    prove every lane in 0..lanes { starts[lane] == starts[0] } by {
-      prove not has_bit(other_nodes, lane)
-    }
-
     take_from_node<n>(edit layer, starts, left, proof_only((leaving, level)))
   } else {
     take_each(edit layer, later, starts, left, proof_only((leaving, level)))
@@ -435,7 +396,6 @@ inline fn read_counts<n>(layer: [u32], starts: Group, children: Group, passing: 
       halves[k] == count_at(layer, level, child_of(rows[k], level))
     }
 
-    proof half_is_read(words[lane], children[lane])
     halves[lane] = (words[lane] >> (children[lane] & 16)) & 0xffff
   }
 
@@ -466,7 +426,6 @@ inline fn take_from_child<n>(
 
   mask = masks.bitmask_x32(lane => leaving[lane] != absent)
   count = u32(mask.count_ones())
-  proof bits.count_ones_counts(mask)
   prove every word in 0..layer.size {
     loss(leaving, level, lanes, word) == count * share(level, child, word)
   } by {
@@ -474,16 +433,7 @@ inline fn take_from_child<n>(
   }
 
   edit node = layer[start..start + n]
-  for word in 0..n {
-    invariant every k in 0..n {
-      node[k]
-        == (old layer)[start + k]
-          - if k < word { loss(leaving, level, lanes, start + k) } else { 0 }
-    }
-
-    prove share(level, child, start + word) == later[word]
-    node[word] -= count * later[word]
-  }
+  for word in 0..n { node[word] -= count * later[word] }
 }
 
 // Takes out rows that are all in one node, from these children of it.
@@ -502,10 +452,6 @@ inline fn take_from_node<n>(edit layer: [u32], starts: Group, children: Group, p
     invariant every k in 0..node_size { marks_smaller(before[k], children, lane, k) }
 
     for child in 0..node_size {
-      invariant every k in 0..node_size {
-        marks_smaller(before[k], children, lane + Int(k < child), k)
-      }
-
       before[child] = mark_smaller(before[child], children, lane, u32(child))
     }
   }
@@ -519,12 +465,6 @@ inline fn take_from_node<n>(edit layer: [u32], starts: Group, children: Group, p
 
   edit node = layer[start..start + n]
   for word in 0..n {
-    invariant every k in 0..n {
-      node[k]
-        == (old layer)[start + k]
-          - if k < word { loss(leaving, level, lanes, start + k) } else { 0 }
-    }
-
     proof bits.count_ones_counts(before[word])
     proof bits.count_ones_counts(before[word + node_size - n])
     high = if n < node_size { before[word + node_size - n].count_ones() << 16 } else { 0 }
@@ -553,19 +493,8 @@ inline fn take_each<n>(
 
     start = Int(starts[lane])
     child = children[lane] % node_size
-    prove every word in 0..layer.size {
-      loss(leaving, level, lane + 1, word)
-        == loss(leaving, level, lane, word) + later_word(n, child, word - start)
-    }
 
     edit node = layer[start..start + n]
-    for word in 0..n {
-      invariant every k in 0..n {
-        node[k] == (old layer)[start + k] - loss(leaving, level, lane + Int(k < word), start + k)
-      }
-
-      proof loss_grows(leaving, level, lane + 1, lanes, start + word)
-      node[word] -= later[child][word]
-    }
+    for word in 0..n { node[word] -= later[child][word] }
   }
 }

@@ -97,7 +97,6 @@ internal fn check_old(old_ids: [u64], edit scratch: [u32]) fails Duplicate {
   claim succeeds == all_different(old_ids)
   claim if fails duplicate { duplicate is :in_old(id) and is_smallest_repeat(old_ids, id) }
 
-  proof scratch_grows(0, old_ids.size)
   if has_repeat(old_ids, edit scratch) { fail first_duplicate(old_ids, [], edit scratch) }
 }
 
@@ -168,7 +167,6 @@ inline fn sort_picked(
   }
 
   count = try sieve.pick(old_ids, new_ids, loose, edit picked, edit memory)
-  proof radix.memory_grows(count, picked.size)
   if repeats_among(old_ids, picked[..count], edit memory) { none } else { count }
 }
 
@@ -187,9 +185,6 @@ inline fn find_loose(sorted: Sorted, new_ids: [u64], edit loose: [u32], edit kep
   }
 
   for index in 0..loose.size {
-    invariant are_found(sorted.ids, new_ids, old loose, loose, old kept, kept, index)
-    invariant every later in index..loose.size { loose[later] == (old loose)[later] }
-
     source = sorted.find(new_ids[loose[index]])
     loose[index] = source
     if source == absent { continue }
@@ -212,9 +207,7 @@ simd fn repeats_among(ids: [u64], rows: [u32], edit memory: [u32]) -> Bool {
 
   radix.sort_rows(ids, rows, edit memory)
   sorted = Sorted(ids, rows.size, memory)
-  for done, row in rows {
-    invariant every index in 0..done { sorted.row_with(ids[rows[index]]) == rows[index] }
-
+  for row in rows {
     if sorted.find(ids[row]) != row { return true }
   }
 
@@ -245,12 +238,6 @@ internal simd fn find_sources(
   // If many rows weren't sources, it's quicker to sieve the list than to look each of them up.
   kept_count = bits.count(kept)
   shares_source = kept_count != new_ids.size - inserted
-  prove if shares_source { not all_different(new_ids) }
-  prove shares_source or every row in 0..new_ids.size {
-    every earlier in 0..row {
-      new_ids[earlier] != new_ids[row] or (sources[earlier] == absent and sources[row] == absent)
-    }
-  }
 
   old_repeats = if old_ids.size - kept_count <= most_picked(old_ids.size) {
     repeats_removed(sorted, kept)
@@ -258,6 +245,8 @@ internal simd fn find_sources(
     has_repeat(old_ids, edit scratch)
   }
 
+  // Either way, that finds any duplicate in the old list. One in the new list shares a source, or
+  // else is inserted twice.
   prove old_repeats != all_different(old_ids)
   if shares_source or old_repeats or repeats_inserted(new_ids, sources, inserted, edit scratch) {
     fail first_duplicate(old_ids, new_ids, edit scratch)
@@ -272,7 +261,6 @@ inline fn find_all(sorted: Sorted, new_ids: [u64], edit sources: [u32], edit kep
   claim is_tally(sources, sources.size, kept, result)
 
   bits.clear(edit kept)
-  proof bits.rank_over_gap(kept, 0, 32 * kept.size)
   var inserted = 0
   sorted.find_each(new_ids, (row, source) => {
     invariant every earlier in 0..row { sources[earlier] == sorted.row_with(new_ids[earlier]) }
@@ -317,7 +305,6 @@ inline fn repeats_removed(sorted: Sorted, kept: [u32]) -> Bool {
   var is_found = false
   var latest: ProofOnly<Int> = proof_only(ids.size)
   bits.each_missing(kept, sorted.ids.size, edit latest, row => {
-    invariant if is_found { not all_different(ids) }
     invariant is_found
       or every later in max(latest, 0)..ids.size { sorted.row_with(ids[later]) == later }
 
@@ -345,13 +332,11 @@ simd fn repeats_inserted(
     }
   }
 
-  proof absent_rows_are_counted(sources)
   if inserted < 2 { return false }
   if inserted > new_ids.size / 8 { return has_repeat(new_ids, edit scratch) }
 
   scratch.edit_split(inserted, (rows, memory) => {
     list_inserted(sources, edit rows)
-    proof radix.memory_grows(inserted, most_picked(new_ids.size))
     repeats_among(new_ids, rows, edit memory)
   })
 }
@@ -372,8 +357,6 @@ internal simd fn list_inserted(sources: [u32], edit rows: [u32]) {
     rows[count] = u32(row)
     count += 1
   })
-
-  proof none_absent(sources, next, sources.size)
 }
 
 // Replaces the sources that are absent with those in `found`, in order.
@@ -383,7 +366,6 @@ internal simd fn fill_absent(edit sources: [u32], found: [u32]) {
   claim every row in 0..sources.size { sources[row] == filled(old sources, found, row) }
 
   spec given = sources
-  proof absent_rows_are_counted(given)
   var row = 0
   for index, source in found {
     invariant 0 <= row <= sources.size, absent_before(given, row) == index

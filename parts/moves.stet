@@ -183,10 +183,8 @@ inline fn Batch.next_move(
   claim result.1 == plan.origin(result.0), result.2 == plan.target(result.0)
   claim left < old left, is_underway(plan, first, result.0 + 1, moved, landing, left)
 
-  proof unfold @is_ready(plan, first, arrivals, passed, landings)
   proof unfold is_underway(plan, first, next, moved, landing, left)
   lane = masks.first_set_bit(left)
-  prove plan.is_moving(first + lane), plan.none_move(next, first + lane)
   proof landing_catches_up(plan, first, max(next, first), lane, landings)
   proof model.landing_follows_move(plan, first + lane)
   arrived = min(moved, Int(arrivals[min(Int(@gap[lane]), passed)]))
@@ -197,7 +195,6 @@ inline fn Batch.next_move(
   landing += Int(position >= landing)
   moved += 1
   left = masks.clear_first_set_bit(left)
-  proof unfold is_underway(plan, first, first + lane + 1, moved, landing, left)
   (first + lane, position, landing - 1)
 }
 
@@ -253,7 +250,6 @@ simd fn count_before_words(set: [u32], edit counts: [u32]) {
   var total = u32(0)
   for number, word in set {
     invariant total == bits.rank(set, 32 * number)
-    invariant every earlier in 0..number { counts[earlier] == bits.rank(set, 32 * earlier) }
 
     proof bits.rank_after_word(set, number)
     counts[number] = total
@@ -293,7 +289,6 @@ simd fn Batch.look_up(
     prove are_given(plan, first + offset, given)
     present = masks.bitmask_x32(lane => given[lane] != absent)
     if present == 0 {
-      prove every lane in 0..lanes { given[lane] == absent } by { prove not has_bit(present, lane) }
       proof group_is_inserted(plan, first, offset, given, self, gaps.staying, unmoved)
       continue
     }
@@ -321,8 +316,6 @@ simd fn Batch.look_up(
     @gap[offset..offset + lanes].copy_from(gap)
 
     proof group_has_left(plan, first + offset, leaving, members, unmoved)
-    proof masks_are_joined(earlier.moving, moving, 0, offset)
-    proof masks_are_joined(earlier.staying, present, moving, offset)
     prove every lane in offset..offset + lanes {
       if plan.source(first + lane) != absent {
         @unmoved_ahead[lane] == plan.ahead(first + lane, plan.source(first + lane))
@@ -358,7 +351,6 @@ inline fn Gaps.look_up(self, rows: Group, given: Group) -> (Group, Group) {
       leaving[k] == if bits.holds(@staying, rows[k]) { absent } else { given[k] }
     }
 
-    proof bit_is_tested(@staying, rows[lane])
     leaving[lane] = if words[lane] & (u32(1) << (rows[lane] % 32)) == 0 {
       given[lane]
     } else {

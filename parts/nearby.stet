@@ -51,9 +51,7 @@ internal fn find_sources(
   if bits.count(kept) != new_ids.size - loose_count { return false }
 
   spec (near, kept_near) = (sources, kept)
-  prove matching.is_partial_matching(old_ids, new_ids, near, kept_near)
   proof matching.scratch_grows(old_ids.size, rows)
-  proof radix.memory_grows(loose_count, rows / 8 + 64)
   scratch.edit_split(loose_count, (loose, memory) => {
     matching.list_inserted(sources, edit loose)
     spec loose_rows = loose

@@ -27,7 +27,6 @@ internal fn add(edit set: [u32], blocks: Size, member: Size) {
 
   decreases blocks
 
-  proof unfold is_valid(set, blocks)
   number = member / block_bits
   bits.set_block(edit set, number, bits.block(set, number) | (u64(1) << (member % block_bits)))
   proof bit_is_set(old set, set, member, true)
@@ -37,8 +36,6 @@ internal fn add(edit set: [u32], blocks: Size, member: Size) {
     add(edit set[2 * blocks..], blocks.ceil_div(block_bits), number)
     proof bits.other_rows_stay(before, set, blocks, set.size)
   }
-
-  proof unfold is_valid(set, blocks)
 }
 
 internal inline fn remove(edit set: [u32], blocks: Size, member: Size) {
@@ -52,7 +49,6 @@ internal inline fn remove(edit set: [u32], blocks: Size, member: Size) {
   number = member / block_bits
   bits.set_block(edit set, number, bits.block(set, number) & ~(u64(1) << (member % block_bits)))
   proof bit_is_set(old set, set, member, false)
-  proof summary_still_covers(old set, set, blocks, -1)
 }
 
 // Takes an empty block's number out of the summary.
@@ -64,11 +60,7 @@ inline fn forget_block(edit set: [u32], blocks: Size, number: Size) {
     is_listed(set, blocks, other) == (other != number and is_listed(old set, blocks, other))
   }
 
-  proof unfold is_valid(set, blocks)
-  proof bits.block_has_rows(set, number)
   remove(edit set[2 * blocks..], blocks.ceil_div(block_bits), number)
-  proof bits.other_rows_stay(old set, set, blocks, set.size)
-  proof unfold is_valid(set, blocks)
 }
 
 // Returns the smallest member that's larger than `limit`.
@@ -91,7 +83,6 @@ internal fn above(edit set: [u32], blocks: Size, limit: Size) -> Size? {
     invariant every other in number + 1..passed + 1 { not is_listed(set, blocks, other) }
 
     spec before = set
-    proof unfold is_valid(set, blocks)
     found = above(edit set[2 * blocks..], blocks.ceil_div(block_bits), number)
     proof summary_is_searched(before, set, blocks)
     next = try found
@@ -127,7 +118,6 @@ internal fn below(edit set: [u32], blocks: Size, limit: Size) -> Size? {
     invariant every other in passed - 1..number { not is_listed(set, blocks, other) }
 
     spec before = set
-    proof unfold is_valid(set, blocks)
     found = below(edit set[2 * blocks..], blocks.ceil_div(block_bits), number)
     proof summary_is_searched(before, set, blocks)
     next = try found

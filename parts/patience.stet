@@ -131,9 +131,6 @@ inline fn deal_all(
   hints.fill(0)
   batches = sources.size / batch_size
   for number in 0..batches {
-    invariant is_dealt(sources, batch_size * number, shift, marks, tops, hints)
-    invariant pile_count(sources, batch_size * number) <= tops.size - batch_size - lanes
-
     deal_batch(sources, batch_size * number, batch_size, shift, edit marks, edit tops, edit hints)
     if tops[tops.size - batch_size - lanes] != absent { return false }
     proof model.top_is_below(
@@ -145,7 +142,6 @@ inline fn deal_all(
   }
 
   for row in batch_size * batches..sources.size {
-    invariant is_dealt(sources, row, shift, marks, tops, hints)
     invariant pile_count(sources, row) <= tops.size - (sources.size - row) - lanes
 
     deal_batch(sources, row, 1, shift, edit marks, edit tops, edit hints)
@@ -184,12 +180,10 @@ inline fn deal_batch(
     start = Int(hints[min(source >> shift, last_range)])
     proof range_has_source(source, shift, min(source >> shift, last_range))
     proof model.top_is_below(sources, first, absent, start - 1)
-    proof tops_are_sorted(sources, first, tops, start)
     found[lane] = start + count_near(tops[start..start + lanes], source)
   }
 
   for lane, source in batch {
-    invariant is_dealt(sources, first + lane, shift, marks, tops, hints)
     invariant pile_count(sources, first + lane) <= pile_count(sources, first) + lane
 
     spec row = first + lane
@@ -203,7 +197,6 @@ inline fn deal_batch(
       if tops[pile] < source { pile += count_smaller(tops[pile..], source) }
     }
 
-    prove pile == pile_of(sources, row)
     proof source_is_dealt(sources, row, shift, marks, tops, hints)
     tops[pile] = source
     marks[first + lane] = u32(pile)
@@ -227,7 +220,6 @@ inline fn count_near(near: [u32], source: u32) -> Int {
   claim is_boundary(near, source, result)
 
   smaller = masks.bitmask_x16(index => near[index] < source)
-  proof low_bits_are_counted(smaller)
   smaller.count_ones()
 }
 
@@ -247,8 +239,6 @@ inline fn trace_marks(
   stays = proof_only(model.none_chosen(sources))
   var row = marks.size
   for pile in reverse 0..piles {
-    invariant is_traced(sources, stays, row, pile), is_staying(sources, stays, staying)
-
     spec chosen = top_row(sources, row, pile)
     proof model.top_is_chosen(sources, stays, row, pile + 1)
     loop {
@@ -256,15 +246,12 @@ inline fn trace_marks(
       invariant every later in chosen + 1..row { sources[later] == absent or marks[later] != pile }
       decreases row
 
-      prove marks[..row][chosen] == pile
       row = last_marked(marks[..row], u32(pile))
       if sources[row] != absent { break }
     }
 
     choose(sources[row], edit staying, edit stays, proof_only((sources, row)))
   }
-
-  proof model.trace_ends(sources, stays, row)
 }
 
 // Adds a source to `staying`. For the proofs, `place` is the list of sources and its row there.
@@ -294,7 +281,6 @@ inline fn last_marked(marks: [u32], pile: u32) -> Size {
 
     near = marks[end - 64..end]
     found = masks.bitmask_x64(index => near[index] == pile)
-    prove every row in end - 64..end { has_bit(found, row - end + 64) == (marks[row] == pile) }
     proof if found != 0 { bits.highest_bit(found) }
     if found != 0 { return end - 1 - found.leading_zeros() }
     end -= 64
@@ -325,7 +311,6 @@ simd fn choose_by_bits(
     link_all(sources, blocks, edit tops, edit links)
     proof tops_around(sources, sources.size, absent, tops, blocks)
     last = top_before(edit tops, blocks, block_bits * blocks - 1)
-    prove last == link_to(model.top(sources, sources.size, pile_count(sources, sources.size) - 1))
     trace_links(sources, links, last, edit staying, edit stays)
   })
 }
@@ -345,7 +330,6 @@ inline fn link_all(sources: [u32], blocks: Size, edit tops: [u32], edit links: [
   // No top is in a later block than `last_block`.
   var row = 0, last_block = 0
   while row < sources.size {
-    invariant is_linked(sources, row, tops, links), ends_in(tops, blocks, last_block)
     decreases sources.size - row
 
     row = deal_near(sources, row, last_block, edit tops, edit links)
@@ -375,7 +359,6 @@ inline fn deal_far(
   member = Int(sources[row]) + block_bits
   links[sources[row]] = top_before(edit tops, blocks, member)
   if ordered.above(edit tops, blocks, member) is some(replaced) {
-    prove replaced == upper_member(sources, row, sources[row], blocks)
     ordered.remove(edit tops, blocks, replaced)
   } else {
     last_block = member / block_bits
@@ -405,7 +388,6 @@ inline fn trace_links(
   spec var pile = piles
   var chosen = last
   for turn in 0..sources.size {
-    invariant is_traced(sources, stays, row, pile), is_staying(sources, stays, staying)
     invariant chosen == link_to(model.top(sources, row, pile - 1)), row <= sources.size - turn
 
     if chosen == absent { break }
@@ -416,8 +398,6 @@ inline fn trace_links(
     choose(chosen, edit staying, edit stays, proof_only((sources, row)))
     chosen = links[chosen]
   }
-
-  proof model.trace_ends(sources, stays, row)
 }
 
 // Deals sources from `first` on, for as long as the tops on either side of each are within a block
@@ -436,8 +416,6 @@ inline fn deal_near(
   claim first <= result, sources.get(result) != absent
 
   for row in first..sources.size {
-    invariant is_linked(sources, row, tops, links), ends_in(tops, blocks, last_block)
-
     source = sources[row]
     if source == absent {
       proof absent_is_passed(sources, row, tops, links)
@@ -533,7 +511,6 @@ internal inline fn choose_staying_runs(
   for run in reverse 0..marks.size {
     invariant is_traced_by_runs(sources, stays, found.offset(run), piles)
     invariant are_run_marks(found, sources, marks, run), are_chosen(found, marks, stays, run)
-    invariant run < marks.size or piles == pile_count(sources, sources.size)
 
     spec (start, end) = (found.offset(run), found.offset(run + 1))
     if piles > 0 and marks[run] == piles {
@@ -543,11 +520,8 @@ internal inline fn choose_staying_runs(
       piles -= found.length(run)
     } else {
       proof run_is_passed(sources, stays, start, end, piles)
-      prove marks[run] != staying_mark
     }
   }
-
-  proof model.trace_ends(sources, stays, 0)
 }
 
 // Deals each run, and sets its mark to the pile after its last. Returns the number of piles.
@@ -565,9 +539,7 @@ inline fn deal_runs(
 
   var piles = 0, next = 0
   for run, source in found.sources {
-    invariant 0 <= next <= piles, piles == pile_count(sources, found.offset(run))
     invariant piles <= tops.size, are_tops(sources, found.offset(run), tops[..piles])
-    invariant are_run_marks(found, sources, marks, run)
 
     spec (start, finish) = (found.offset(run), found.offset(run + 1))
     marks[run] = 0

@@ -131,7 +131,6 @@ inline fn sort_any(ids: [u64], size: Size, rows: [u32]?, edit memory: [u32]) {
   claim every index in 0..size { has_row(ids, size, memory, nth(rows, index)) }
 
   split = (1 << digit_bits(size)) + 1
-  prove split == buckets_for(size) + 1
   (attempt, largest) = choose_multiplier(ids, size, rows, edit memory[..split])
   layout = Layout(size, ids.size, attempt)
   end = memory_size(size) - 1
@@ -141,11 +140,7 @@ inline fn sort_any(ids: [u64], size: Size, rows: [u32]?, edit memory: [u32]) {
     sort_crowded(ids, layout, memory[..split], edit memory[split..end])
   }
 
-  prove layout.is_table(ids, memory[..split], memory[split..end])
-  proof unfold is_sorted_in(ids, size, memory)
-  prove every index in 0..size { has_row(ids, size, memory, nth(rows, index)) } by {
-    unfold has_row(ids, size, memory, nth(rows, index))
-  }
+  prove every index in 0..size { has_row(ids, size, memory, nth(rows, index)) }
 }
 
 // Counts each bucket's rows, and returns the number of the multiplier and the largest count.
@@ -163,7 +158,6 @@ inline fn choose_multiplier(
 
   var attempt = 0
   loop {
-    invariant 0 <= attempt < multipliers.size
     decreases multipliers.size - attempt
 
     count_digits(ids, size, rows, Layout(size, ids.size, attempt), edit counts)
@@ -209,11 +203,9 @@ inline fn fill_buckets(
   // Each count becomes its bucket's end, and comes down to its start as the bucket is filled.
   spec digits = layout.digits(ids, size, rows)
   var end = u32(0)
-  proof none_below(digits, size, 0)
   for digit in 0..starts.size {
     invariant end == below(digits, size, digit)
     invariant every other in 0..digit { starts[other] == below(digits, size, other + 1) }
-    invariant every other in digit..starts.size { starts[other] == tally(digits, size, other) }
 
     proof bucket_follows(digits, size, digit, digit + 1)
     end += starts[digit]
@@ -222,22 +214,16 @@ inline fn fill_buckets(
 
   prefetched = if size > cached_rows { size - prefetch_distance } else { 0 }
   for index in 0..prefetched {
-    invariant layout.is_dealing(ids, size, rows, starts, entries, index)
-
     entries.prefetch(Int(starts[layout.digit(ids[row_at(rows, index + prefetch_distance)])]) - 1)
     deal(ids, size, rows, index, layout, edit starts, edit entries)
   }
 
   for index in prefetched..size {
-    invariant layout.is_dealing(ids, size, rows, starts, entries, index)
-
     deal(ids, size, rows, index, layout, edit starts, edit entries)
   }
 
   proof all_are_dealt(layout, ids, size, rows, starts, entries)
-  spec dealt = entries
   entries[size..].fill(if size == 0 { 0 } else { entries[0] })
-  prove every place in 0..size { entries[place] == dealt[place] }
 }
 
 inline fn deal(
@@ -262,7 +248,6 @@ inline fn deal(
   row = row_at(rows, index)
   edit place = starts[layout.digit(ids[row])]
   place -= 1
-  prove place == place_of(digits, index)
   entries[place] = layout.tag(ids[row]) | u32(row)
 }
 
@@ -273,7 +258,6 @@ fn sort_crowded(ids: [u64], layout: Layout, starts: [u32], edit entries: [u32]) 
 
   for digit in 0..starts.size - 1 {
     invariant layout.is_dealt(ids, starts, entries), layout.has_all(entries, old entries, ids.size)
-    invariant layout.are_searchable(ids, starts, entries, digit)
 
     spec before = entries
     (start, end) = (Int(starts[digit]), Int(starts[digit + 1]))
@@ -326,7 +310,6 @@ inline fn partition_by_bit(
     and layout.share_prefix(ids, entries[..result], width - 1, 2 * prefix)
     and layout.share_prefix(ids, entries[result..], width - 1, 2 * prefix + 1)
 
-  proof next_bit(layout.key_at(ids, entries[0]), width)
   var zeros = 0
   for index in 0..entries.size {
     invariant 0 <= zeros <= index, is_permutation(entries, old entries)
@@ -371,7 +354,7 @@ pub spec fn Sorted.is_answer(self, id: u64, found: u32) -> Bool {
 pub inline fn Sorted.find_each(self, wanted: [u64], visit: fn(Int, u32)) {
   if @entries.size == lanes {
     for index in 0..wanted.size {
-      prove absent == @row_with(wanted[index]) by { guess_is_confirmed(self, wanted[index]) }
+      prove absent == @row_with(wanted[index])
       visit(index, absent)
     }
 
@@ -443,7 +426,6 @@ simd fn Sorted.search_bucket(self, id: u64) -> u32 {
 
   digit = Int(@layout.digit(id))
   var start = Int(@starts[digit]), end = Int(@starts[digit + 1])
-  prove @is_within(id, start, end)
   if end - start <= lanes
       and @layout.matches(@entries[start..start + lanes], @layout.tag(id)) == 0 {
     prove every place in start..end {

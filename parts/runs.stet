@@ -77,9 +77,7 @@ internal fn find(
   )
 
   spec (followed, run_sources, kept_runs, loose) = (all, sources, kept, scratch[..loose_count])
-  prove matching.is_partial_matching(old_ids, new_ids, followed, kept)
   proof matching.scratch_grows(old_ids.size, rows)
-  proof radix.memory_grows(loose_count, rows / 8 + 64)
   if not matching.match_loose(
     old_ids,
     new_ids,
@@ -91,12 +89,8 @@ internal fn find(
   }
 
   found = scratch[..loose_count]
-  proof matching.same_absent(sources, sources[..count], count)
   matching.fill_absent(edit sources[..count], found)
   all = proof_only(placed(followed, loose, found, loose_count))
-  prove every run in 0..count { sources[run] == matching.filled(run_sources, found, run) } by {
-    matching.same_absent(run_sources, run_sources[..count], run)
-  }
 
   proof matching.loose_rows_complete(old_ids, new_ids, followed, all, loose, found, kept_runs, kept)
   proof loose_runs_are_filled(starts, run_sources, sources, count, followed, loose, found)
@@ -189,7 +183,6 @@ simd fn follow(
   while row < news.size {
     invariant ends.front <= row <= news.size, 0 <= old_row <= olds.size, all.size == row
     invariant 0 <= misses <= count <= limit, starts[0] == ends.front, starts[count] == row
-    invariant are_runs(starts, sources, count, all), is_run(all, 0, ends.front, 0)
     invariant are_followed(old_ids, new_ids, all, old_row)
     decreases news.size - row
 
@@ -201,7 +194,6 @@ simd fn follow(
       source = old_row + skipped
       length = 1 + olds[source + 1..].common_prefix(news[row + 1..]).size
       sources[count] = u32(source)
-      proof run_is_followed(old_ids, new_ids, all, old_row, source, length)
       all = proof_only(with_run(all, source, length))
       (old_row, row, misses) = (source + length, row + length, 0)
     } else {
@@ -214,7 +206,6 @@ simd fn follow(
     starts[count] = u32(row)
   }
 
-  proof run_is_followed(old_ids, new_ids, all, old_row, olds.size, ends.back)
   all = proof_only(with_run(all, olds.size, ends.back))
   count
 }
@@ -245,7 +236,6 @@ internal simd fn Runs.summarize(
   claim has_staying(whole, rows, result, staying)
 
   middle: ProofOnly<List<u32>> = proof_only(all[@starts[0]..@starts[@sources.size]])
-  proof runs_stand_for_middle(self, all)
   count = @sources.size
   patience.choose_staying_runs(
     self,
@@ -259,13 +249,6 @@ internal simd fn Runs.summarize(
   marks = scratch[..count]
   proof patience.long_runs_could_stay(self, middle)
   proof few_are_listed(self, middle, marks, stays, count)
-  prove every run in 0..count {
-    every row in Int(@starts[run])..Int(@starts[run + 1]) {
-      whole.is_staying(row) == (marks[run] == patience.staying_mark)
-    }
-  } by {
-    prove stays.get(row - @starts[0]) == (marks[run] == patience.staying_mark)
-  }
 
   @list_rows(marks, edit rows, edit sources, edit staying, whole)
 }
@@ -323,7 +306,6 @@ inline fn Runs.list_rows(
 
     for offset in 0..length {
       invariant count == @listed(marks, run) + offset, has_staying(whole, rows, count, staying)
-      invariant is_summary(whole, front, @starts[run] + offset, rows, sources, count)
 
       covered: ProofOnly<(Int, Int)> = proof_only((front, Int(@starts[run] + offset)))
       list_row(
@@ -358,9 +340,7 @@ inline fn list_row(
   claim count == old count + 1, rows == (old rows).with_item_at(old count, row)
   claim is_summary(whole, covered.0, row + 1, rows, sources, count)
 
-  proof model.row_is_listed(whole, rows[..count], covered.0, covered.1, row)
   rows[count] = row
   sources[count] = source
-  prove rows[..count + 1] == (old rows)[..count] + [row]
   count += 1
 }

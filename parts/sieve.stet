@@ -85,11 +85,6 @@ internal fn pick(
 
     edit filter = memory[..min(8 << u64(suspects + wanted.size).bit_width(), most_words)]
     make_filter(picked[..suspects], others, wanted, multiplier, edit filter)
-    prove every row in 0..ids.size {
-      every other in 0..row {
-        if ids[other] == ids[row] { covers(filter, print_for(ids[row], multiplier)) }
-      }
-    }
 
     if collect(ids, multiplier, filter, edit picked) is some(count) { return count }
   }
@@ -120,11 +115,8 @@ inline fn make_filter(
     _ = add(edit filter, print >> shift, bits_of(print), proof_only(print))
   }
 
-  for done, row in wanted {
+  for row in wanted {
     invariant every index in 0..suspects.size { covers(filter, suspects[index]) }
-    invariant every index in 0..done {
-      covers(filter, print_for(others[wanted[index]], multiplier))
-    }
 
     print = print_of(others[row], multiplier)
     _ = add(edit filter, print >> shift, bits_of(print), proof_only(print))
@@ -157,46 +149,29 @@ simd fn find_suspects(
 
     group = ids[first..first + lanes]
     var words = [u32(0); lanes], marks = [u32(0); lanes]
-    for lane in 0..lanes {
-      invariant every k in 0..lane { words[k] == print_for(group[k], multiplier) >> shift }
+    for lane in 0..lanes { words[lane] = print_of(group[lane], multiplier) >> shift }
 
-      words[lane] = print_of(group[lane], multiplier) >> shift
-    }
+    for lane in 0..lanes { marks[lane] = bits_of(print_of(group[lane], multiplier)) }
 
     for lane in 0..lanes {
-      invariant every k in 0..lane { marks[k] == bits_for(print_for(group[k], multiplier)) }
-
-      marks[lane] = bits_of(print_of(group[lane], multiplier))
-    }
-
-    for lane in 0..lanes {
-      invariant done == first + lane and count <= suspects.size - lanes + lane
-      invariant covers_rows(filter, ids, done, multiplier)
-      invariant has_suspects(suspects, count, ids, done, multiplier)
-
       spec print = print_for(ids[done], multiplier)
-      spec (earlier, earlier_count, before) = (suspects, count, filter)
       if not add(edit filter, words[lane], marks[lane], proof_only(print)) {
         suspects[count] = print_of(group[lane], multiplier)
         count += 1
       }
 
-      proof row_is_sieved(earlier, earlier_count, suspects, count, before, ids, done, multiplier)
       spec done += 1
     }
   }
 
   if count > suspects.size - ids.size % lanes { return none }
   for row in whole..ids.size {
-    invariant count <= suspects.size - (ids.size - row)
     invariant covers_rows(filter, ids, row, multiplier)
     invariant has_suspects(suspects, count, ids, row, multiplier)
 
     print = print_of(ids[row], multiplier)
-    spec (earlier, earlier_count, before) = (suspects, count, filter)
     suspects[count] = print
     count += Int(not add(edit filter, print >> shift, bits_of(print), proof_only(print)))
-    proof row_is_sieved(earlier, earlier_count, suspects, count, before, ids, row, multiplier)
   }
 
   count
@@ -215,11 +190,6 @@ inline fn add(edit filter: [u32], word: u32, marks: u32, print: ProofOnly<u32>) 
   before = filter[word]
   filter[word] |= marks
   proof print_is_added(old filter, filter, print, print)
-  prove every other: u32 {
-    if covers(old filter, other) { covers(filter, other) }
-  } by {
-    print_is_added(old filter, filter, print, other)
-  }
 
   filter[word] != before
 }
@@ -277,26 +247,11 @@ inline fn covered_lanes(group: [u64], multiplier: u64, filter: [u32], shift: Shi
   }
 
   var prints = [u32(0); lanes], lacking = [u32(0); lanes]
-  for lane in 0..lanes {
-    invariant every k in 0..lane { prints[k] == print_for(group[k], multiplier) }
+  for lane in 0..lanes { prints[lane] = print_of(group[lane], multiplier) }
 
-    prints[lane] = print_of(group[lane], multiplier)
-  }
+  for lane in 0..lanes { lacking[lane] = filter[prints[lane] >> shift] }
 
-  for lane in 0..lanes {
-    invariant every k in 0..lane { lacking[k] == filter[word_for(prints[k], filter.size)] }
-
-    prove prints[lane] >> shift == word_for(prints[lane], filter.size)
-    lacking[lane] = filter[prints[lane] >> shift]
-  }
-
-  for lane in 0..lanes {
-    invariant every k in 0..lane { (lacking[k] == 0) == covers(filter, prints[k]) }
-    invariant every k in lane..lanes { lacking[k] == filter[word_for(prints[k], filter.size)] }
-
-    proof unfold covers(filter, prints[lane])
-    lacking[lane] = ~lacking[lane] & bits_of(prints[lane])
-  }
+  for lane in 0..lanes { lacking[lane] = ~lacking[lane] & bits_of(prints[lane]) }
 
   masks.bitmask_x32(lane => lacking[lane] == 0)
 }

@@ -53,7 +53,6 @@ pub fn each_between<L: StepLog, E>(
     // That includes identical lists, whose middles are empty.
     prove ways.is_reversed(old_ids, new_ids, ends)
     matching.check_old(old_ids, edit workspace)
-    prove all_different(new_ids)
     each_in_reversal(old_ids, new_ids, ends, edit log, visit)
   } else if not each_by_runs(old_ids, new_ids, ends, edit workspace, edit log, visit) {
     each_by_rows(old_ids, new_ids, ends, edit workspace, edit log, visit)
@@ -132,8 +131,6 @@ internal fn each_by_runs<L: StepLog, E>(
     edit all,
   ) else return false
 
-  proof ways.ends_are_matched(old_ids, new_ids, all, workspace[..sources], ends)
-  proof runs_are_cut(workspace[starts..rest], workspace[sources..starts], count, all)
   each_in_runs(
     old_ids,
     new_ids,
@@ -167,7 +164,6 @@ inline fn each_in_runs<L: StepLog, E>(
   claim if succeeds { keep_rules(old_ids, log.steps(), new_ids) }
 
   found = Runs { starts, sources }
-  proof ways.ends_are_matched(old_ids, new_ids, all, kept, ends)
   each_removal(old_ids, kept, edit log, visit)
   each_move_in_runs(old_ids, new_ids, ends, found, edit kept, edit scratch, all, edit log, visit)
   each_insertion_in_runs(new_ids, found, all, edit log, visit)
@@ -190,7 +186,6 @@ fn each_move_in_runs<L: StepLog, E>(
   proved require log.steps() == replay.removals(_old_ids, kept, 0)
   claim if succeeds { only_lack_insertions(_old_ids, log.steps(), new_ids, all) }
 
-  proof moves.scratch_grows(_old_ids.size, max(_old_ids.size, new_ids.size))
   var stays: patience.Stays = proof_only([])
   var whole: ProofOnly<Plan> = proof_only(Plan { sources: all, stays: [], front: 0, kept })
 
@@ -277,7 +272,6 @@ inline fn each_insertion_in_runs<L: StepLog, E>(
     log.steps() == (old log).steps() + replay.insertions(new_ids, all, new_ids.size)
   }
 
-  proof replay.no_insertions(new_ids, all, 0, found.starts[0])
   for run, source in found.sources {
     invariant log.steps() == (old log).steps() + replay.insertions(new_ids, all, found.starts[run])
 

@@ -85,7 +85,6 @@ proof fn shift_finds_child(row: u32, level: Int) {
   decreases level
 
   if level > 0 { shift_finds_child(row, level - 1) }
-  cases level
 }
 
 // What the nodes hold.
@@ -164,22 +163,9 @@ proof fn other_layers_stay(tree: Tree, nodes: [u32], next: [u32], words: Int, le
   }
 }
 
-proof fn last_child_ends_set(words: Int, level: Int, child: Int) {
-  require 0 <= words <= most_words, child >= width(words, level)
-  claim first_row(child, level) >= 32 * words
-  decreases max(level, 0)
-
-  if level > 0 { last_child_ends_set(words, level - 1, 32 * child) }
-}
-
 proof fn none_are_past_end(set: [u32], level: Int, child: Int, later: Int) {
   require set.size <= most_words, width(set.size, level) <= child <= later
   claim under(set, level, later) == under(set, level, child)
-
-  last_child_ends_set(set.size, level, child)
-  last_child_ends_set(set.size, level, later)
-  bits.rank_over_gap(set, 32 * set.size, first_row(child, level))
-  bits.rank_over_gap(set, 32 * set.size, first_row(later, level))
 }
 
 proof fn narrow_count_fits(set: [u32], level: Int, child: Int) {
@@ -187,9 +173,6 @@ proof fn narrow_count_fits(set: [u32], level: Int, child: Int) {
   claim 0 <= count_for(set, level, child) < 1 << 16
 
   (start, end) = (first_row(32 * (child / 32), level), first_row(child, level))
-  unfold first_row(child, level) 2
-  unfold first_row(32 * (child / 32), level) 2
-  prove start <= end < start + (1 << 16)
   bits.rank_grows(set, start, end)
 }
 
@@ -222,11 +205,6 @@ spec fn are_places(starts: Group, children: Group, rows: Group, level: Int) -> B
 proof fn start_is_aligned(start: u32, child: u32) {
   claim if start % 16 == 0 { start | (child % 16) == start + child % 16 }
   claim if start % 32 == 0 { start | (child % 32) == start + child % 32 }
-}
-
-proof fn half_is_read(word: u32, child: u32) {
-  require child < 32
-  claim (word >> (child & 16)) & 0xffff == if child < 16 { word % 65_536 } else { word / 65_536 }
 }
 
 // Rows that leave.
@@ -293,19 +271,10 @@ proof fn lane_leaves(first: [u32], set: [u32], next: [u32], leaving: Group, lane
   if leaving[lane] == absent {
     prove next == set
   } else {
-    prove bits.holds(set, row)
     prove every other in 0..32 * set.size {
       bits.holds(next, other) == (bits.holds(set, other) != (other == row))
     } by {
-      unfold bits.holds(set, other)
-      unfold bits.holds(next, other)
       bit_is_flipped(set[row / 32], row % 32, other % 32)
-    }
-
-    prove every limit in 0..most_rows + 1 {
-      bits.rank(set, limit) == bits.rank(next, limit) + Int(row < limit)
-    } by {
-      bits.rank_with_row(next, set, row, limit)
     }
   }
 }
@@ -321,25 +290,9 @@ spec fn marks_smaller(mask: u32, numbers: Group, done: Int, limit: Int) -> Bool 
   }
 }
 
-proof fn lane_is_marked(mask: u32, numbers: Group, lane: Int, limit: Int) {
-  require 0 <= lane < lanes, marks_smaller(mask, numbers, lane, limit)
-
-  spec next = if numbers[lane] < limit { mask | (u32(1) <<% lane) } else { mask }
-  claim marks_smaller(next, numbers, lane + 1, limit)
-
-  unfold marks_smaller(mask, numbers, lane, limit)
-  unfold marks_smaller(next, numbers, lane + 1, limit)
-  prove every bit in 0..32 {
-    has_bit(mask | (u32(1) <<% lane), bit) == (bit == lane or has_bit(mask, bit))
-  } by bits
-}
-
 proof fn smaller_are_counted(mask: u32, leaving: Group, lane: Int, row: u32) {
   require 0 <= lane < lanes, marks_smaller(mask, leaving, lane / 16 * 16 + 15, row)
   claim bits.ones(mask, lane) == left_below(leaving, lane, row)
-
-  unfold marks_smaller(mask, leaving, lane / 16 * 16 + 15, row)
-  prove every done in 0..lane + 1 { bits.ones(mask, done) == left_below(leaving, done, row) }
 }
 
 // What each word of a level loses.
@@ -405,14 +358,6 @@ spec fn are_exits(starts: Group, children: Group, leaving: Group, level: Int, si
   }
 }
 
-proof fn loss_grows(leaving: [u32], level: Int, done: Int, later: Int, word: Int) {
-  require done <= later
-  claim loss(leaving, level, done, word) <= loss(leaving, level, later, word)
-  decreases later - done
-
-  if done < later { loss_grows(leaving, level, done, later - 1, word) }
-}
-
 proof fn loss_under_child(leaving: Group, level: Int, done: Int, word: Int, child: Int, mask: u32) {
   require 0 <= done <= lanes,
     every lane in 0..lanes { has_bit(mask, lane) == (leaving[lane] != absent) }
@@ -455,14 +400,6 @@ proof fn loss_in_node(
 
   if done > 0 {
     loss_in_node(starts, children, leaving, level, size, before, done - 1, word)
-    if 0 <= own < 32 { unfold marks_smaller(before[own], children, lanes, own) }
-    if 0 <= own < 16 {
-      unfold marks_smaller(before[own + 16], children, lanes, own + 16)
-    }
-
-    prove loss(leaving, level, done, word)
-      == loss(leaving, level, done - 1, word)
-        + later_word(node_start(level, 1), children[done - 1], own)
   }
 }
 
@@ -517,15 +454,8 @@ proof fn word_loses(layer: [u32], level: Int, set: [u32], next: [u32], leaving: 
 
   child = child_in(level, word)
   loss_is_of_counts(leaving, level, lanes, word)
-  prove count_at(layer, level, child) == count_for(set, level, child)
   first_rows_rise(32 * (child / 32), child, level)
-  bits.rank_grows(next, first_row(32 * (child / 32), level), first_row(child, level))
-  if level < narrow_levels {
-    prove count_at(layer, level, child + 16) == count_for(set, level, child + 16)
-    narrow_count_fits(next, level, child + 16)
-  }
-
-  prove layer[word] == word_for(set, level, word)
+  if level < narrow_levels { narrow_count_fits(next, level, child + 16) }
 }
 
 proof fn first_rows_rise(child: Int, later: Int, level: Int) {
@@ -566,24 +496,5 @@ proof fn layer_has_lost(
 
   prove every word in 0..layer.size { next_layer[word] == word_for(next, level, word) } by {
     word_loses(layer, level, set, next, leaving, word)
-  }
-
-  prove every child in 0..32 * nodes {
-    count_at(next_layer, level, child) == count_for(next, level, child)
-  } by {
-    word_is_unpacked(next_layer, level, next, child)
-  }
-}
-
-proof fn word_is_unpacked(layer: [u32], level: Int, set: [u32], child: Int) {
-  spec word = if level < narrow_levels { 16 * (child / 32) + child % 16 } else { child }
-
-  require 0 <= level, 0 <= child, word < layer.size, layer[word] == word_for(set, level, word)
-
-  claim count_at(layer, level, child) == count_for(set, level, child)
-
-  if level < narrow_levels {
-    prove child == child_in(level, word) + if child % 32 < 16 { 0 } else { 16 }
-    narrow_count_fits(set, level, child_in(level, word))
   }
 }

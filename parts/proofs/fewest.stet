@@ -54,11 +54,6 @@ spec fn shifted(step: Step, position: Int) -> Int {
   }
 }
 
-proof fn row_is_shifted(ids: [u64], step: Step, position: Int) {
-  require replay.can_apply(ids, step), 0 <= position < ids.size, ids[position] != id_of(step)
-  claim applied(ids, step).get(shifted(step, position)) == ids[position]
-}
-
 spec fn final_row(steps: [Step], position: Int) -> Int {
   if steps.size == 0 { position } else { final_row(steps[1..], shifted(steps[0], position)) }
 }
@@ -72,9 +67,6 @@ proof fn untouched_keep_order(ids: [u64], steps: [Step], goal: [u64], row: Int, 
 
   if steps.size > 0 {
     step = steps[0]
-    replay.first_step(ids, steps, goal)
-    row_is_shifted(ids, step, row)
-    row_is_shifted(ids, step, later)
     untouched_keep_order(
       applied(ids, step),
       steps[1..],
@@ -91,7 +83,6 @@ proof fn untouched_was_there(ids: [u64], steps: [Step], goal: [u64], id: u64) {
   decreases steps.size
 
   if steps.size > 0 {
-    replay.first_step(ids, steps, goal)
     untouched_was_there(applied(ids, steps[0]), steps[1..], goal, id)
   }
 }
@@ -163,7 +154,6 @@ proof fn others_are_no_fewer(
     id = id_of(step)
     if not old_ids.has(id) { untouched_was_there(old_ids, others, new_ids, id) }
     untouched_keep_order(old_ids, others, new_ids, row_of(old_ids, id), row_of(old_ids, id))
-    prove new_ids.has(id)
     own = row_of(new_ids, id)
     untouched_have_own_rivals(old_ids, new_ids, plan, rivals, others, own, rivals[own])
   }

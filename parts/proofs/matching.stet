@@ -11,8 +11,6 @@ pub proof fn scratch_grows(fewer: Int, more: Int) {
   require 0 <= fewer <= more <= absent
   claim sieving_words(fewer) <= sieving_words(more), scratch_words(fewer) <= scratch_words(more)
 
-  sieve.filter_grows(fewer, more)
-  radix.memory_grows(fewer, more)
   radix.memory_grows(fewer / 8 + 64, more / 8 + 64)
 }
 
@@ -113,31 +111,12 @@ pub proof fn none_absent(sources: [u32], start: Int, end: Int) {
   if start < end { none_absent(sources, start, end - 1) }
 }
 
-pub proof fn absent_grows(sources: [u32], row: Int, end: Int) {
-  require 0 <= row < end <= sources.size
-  claim absent_before(sources, row) + Int(sources[row] == absent) <= absent_before(sources, end)
-  decreases end
-
-  if row + 1 < end { absent_grows(sources, row, end - 1) }
-}
-
 pub proof fn absent_rows_are_counted(sources: [u32]) {
   claim every end in 0..sources.size + 1 {
     every row in 0..end {
       sources[row] != absent or absent_before(sources, row) < absent_before(sources, end)
     }
-  } by {
-    absent_grows(sources, row, end)
   }
-}
-
-pub proof fn same_absent(sources: [u32], others: [u32], done: Int) {
-  require 0 <= done <= min(sources.size, others.size)
-  require every row in 0..done { sources[row] == others[row] }
-  claim absent_before(sources, done) == absent_before(others, done)
-  decreases done
-
-  if done > 0 { same_absent(sources, others, done - 1) }
 }
 
 // `kept` and `absent_count` account for the first `done` rows. Each of those adds to one of the
@@ -162,8 +141,6 @@ proof fn source_is_noted(sources: [u32], next: [u32], row: Int, kept: [u32], nex
 
   claim is_tally(next, row + 1, next_kept, absent_before(sources, row) + Int(next[row] == absent))
 
-  same_absent(sources, next, row)
-  prove is_kept(next, row, kept), sources_differ(next, row) == sources_differ(sources, row)
   if next[row] != absent {
     bits.rank_with_row(kept, next_kept, next[row], 32 * kept.size)
   }
@@ -254,17 +231,4 @@ pub proof fn loose_rows_complete(
   }
 
   claim is_matching(old_ids, new_ids, next, next_kept)
-
-  prove every row in 0..next.size { is_source(old_ids, new_ids[row], next[row]) }
-  prove every row in 0..next.size {
-    next[row] == absent or bits.holds(kept, next[row]) == (sources[row] != absent)
-  }
-
-  prove every row in 0..next.size {
-    every earlier in 0..row { new_ids[earlier] != new_ids[row] }
-  } by {
-    prove next[earlier] == next[row]
-  }
-
-  prove is_kept(next, next.size, next_kept)
 }

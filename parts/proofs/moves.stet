@@ -81,21 +81,6 @@ spec fn are_leaving(plan: Plan, start: Int, leaving: Group) -> Bool {
   }
 }
 
-proof fn bit_is_tested(set: [u32], row: u32) {
-  require row < 32 * set.size
-  claim bits.holds(set, row) == (set[row / 32] & (u32(1) << (row % 32)) != 0)
-
-  unfold bits.holds(set, row)
-}
-
-proof fn masks_are_joined(mask: u64, group: u32, flipped: u32, offset: Int) {
-  require offset == 0 or offset == 32
-  claim every lane in 0..64 {
-    has_bit(mask | (u64(group ^ flipped) <<% offset), lane)
-      == (has_bit(mask, lane) or has_bit(group, lane - offset) != has_bit(flipped, lane - offset))
-  }
-}
-
 proof fn leavers_move(plan: Plan, start: Int, given: Group, leaving: Group, staying: [u32]) {
   require plan.is_sound(),
     piles.is_staying(plan.sources, plan.stays, staying),
@@ -130,12 +115,6 @@ proof fn group_has_left(plan: Plan, start: Int, leaving: Group, unmoved: [u32], 
   } by {
     leavers_are_gone(plan, start, leaving, lane, plan.source(start + lane))
   }
-
-  prove every limit in 0..1 << 32 {
-    bits.rank(next, limit) == plan.ahead(start + lanes, limit)
-  } by {
-    leavers_are_gone(plan, start, leaving, lanes, limit)
-  }
 }
 
 proof fn group_is_inserted(
@@ -160,15 +139,9 @@ proof fn group_is_inserted(
   claim batch.has_masks(plan, first, offset + lanes),
     batch.has_gaps(plan, first, offset + lanes, staying)
 
-  prove every row in start..start + lanes { plan.source(row) == absent } by {
-    prove given[row - start] == absent
-  }
+  prove every row in start..start + lanes { plan.source(row) == absent }
 
-  prove every limit in 0..1 << 32 {
-    plan.gone(start + lanes, limit) == plan.gone(start, limit)
-  } by {
-    model.nothing_changes(plan, start, start + lanes, limit)
-  }
+  prove every limit in 0..1 << 32 { plan.gone(start + lanes, limit) == plan.gone(start, limit) }
 }
 
 // Each staying row before `done` has the number of moves before it.
@@ -222,10 +195,7 @@ proof fn moves_are_counted(plan: Plan, first: Int, lane: Int, batch: Batch) {
   claim plan.moved(first + lane) == plan.moved(first) + bits.ones(batch.moving, lane)
   decreases lane
 
-  if lane > 0 {
-    moves_are_counted(plan, first, lane - 1, batch)
-    prove has_bit(batch.moving, lane - 1) == plan.is_moving(first + lane - 1)
-  }
+  if lane > 0 { moves_are_counted(plan, first, lane - 1, batch) }
 }
 
 proof fn next_bit_is_found(mask: u64, lane: Int) {
@@ -264,12 +234,10 @@ proof fn staying_row_is_passed(
     }
   }
 
-  prove plan.is_staying(row), not has_bit(batch.moving, lane)
   next_bit_is_found(batch.moving, lane)
   prove next_moving == batch_size or plan.is_moving(first + next_moving)
   bits.earlier_lanes_count(batch.moving, lane)
   moves_are_counted(plan, first, lane, batch)
-  prove plan.is_unmoved(row, plan.source(row))
   model.one_more_ahead(plan, row, plan.source(row))
   model.progress(plan, row + 1, first + next_moving)
 }
@@ -287,7 +255,6 @@ proof fn landing_catches_up(plan: Plan, first: Int, since: Int, lane: Int, landi
 
   model.nothing_changes(plan, since, row, 0)
   model.progress(plan, since, row)
-  if last_placed(plan, row) < since { model.progress(plan, last_placed(plan, row) + 1, since) }
 }
 
 // The moves that have gone ahead of a row are those before the end of its gap, as far as they've
@@ -322,7 +289,6 @@ proof fn origins_are_known(plan: Plan, first: Int, batch: Batch, staying: [u32],
     model.staying_are_counted(plan, staying, split, plan.source(row))
     model.arrivals_end(plan, row, split, plan.source(row))
     model.progress(plan, min(row, split), max(row, split))
-    model.progress(plan, min(end, split), max(end, split))
   }
 }
 
@@ -397,9 +363,6 @@ proof fn batch_starts(
     batch.has_masks(plan, first, batch_size)
   claim is_underway(plan, first, next, moved, landing, batch.moving), moved == plan.moved(first)
   claim every lane in 0..batch_size + 1 { landings[lane] <= plan.landing(first) }
-
-  unfold is_between_batches(plan, first, next, moved, landing, landings)
-  unfold is_underway(plan, first, next, moved, landing, batch.moving)
 }
 
 proof fn batch_is_ready(
@@ -422,7 +385,6 @@ proof fn batch_is_ready(
   claim batch.is_ready(plan, first, arrivals, passed, landings)
 
   origins_are_known(plan, first, batch, staying, arrivals)
-  unfold batch.is_ready(plan, first, arrivals, passed, landings)
 }
 
 proof fn batch_ends(
@@ -441,8 +403,6 @@ proof fn batch_ends(
 
   claim is_between_batches(plan, end, next, moved, max(landing, landings[batch_size]), landings)
 
-  unfold is_underway(plan, first, next, moved, landing, 0)
-  unfold is_between_batches(plan, end, next, moved, max(landing, landings[batch_size]), landings)
   landing_catches_up(plan, first, max(next, first), batch_size, landings)
   prove every lane in 0..batch_size + 1 { landings[lane] <= plan.landing(end) } by {
     model.progress(plan, first + lane, end)

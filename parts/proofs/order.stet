@@ -18,19 +18,9 @@ pub proof fn steps_are_orderly(old_ids: [u64], new_ids: [u64], plan: Plan) {
   spec steps = replay.steps(old_ids, new_ids, plan)
   claim are_orderly(old_ids, new_ids, plan, steps)
 
-  (first, second) = (removals(old_ids, plan.kept, 0), moves(new_ids, plan, new_ids.size))
   removals_are_orderly(old_ids, new_ids, plan, 0)
   moves_are_orderly(old_ids, new_ids, plan, new_ids.size)
   insertions_are_orderly(old_ids, new_ids, plan, new_ids.size)
-  phases_join(old_ids, new_ids, plan, first, second, 1)
-  phases_join(
-    old_ids,
-    new_ids,
-    plan,
-    first + second,
-    insertions(new_ids, plan.sources, new_ids.size),
-    2,
-  )
 }
 
 pub spec fn are_orderly(old_ids: [u64], new_ids: [u64], plan: Plan, steps: [Step]) -> Bool {
@@ -38,33 +28,6 @@ pub spec fn are_orderly(old_ids: [u64], new_ids: [u64], plan: Plan, steps: [Step
     and are_in_order(steps)
     and touch_once(steps)
     and spare_staying(new_ids, plan, steps)
-}
-
-spec fn phase(step: Step) -> Int {
-  match step {
-    :remove(..) => 0
-    :move(..) => 1
-    :insert(..) => 2
-  }
-}
-
-proof fn phases_join(
-  old_ids: [u64],
-  new_ids: [u64],
-  plan: Plan,
-  first: [Step],
-  second: [Step],
-  next: Int,
-) {
-  require are_orderly(old_ids, new_ids, plan, first), every step in first { phase(step) < next }
-  require are_orderly(old_ids, new_ids, plan, second), every step in second { phase(step) == next }
-  claim are_orderly(old_ids, new_ids, plan, first + second)
-
-  prove every earlier in first {
-    every later in second {
-      meaning.may_follow(earlier, later) and id_of(earlier) != id_of(later)
-    }
-  }
 }
 
 proof fn removals_are_orderly(old_ids: [u64], new_ids: [u64], plan: Plan, row: Int) {
@@ -76,10 +39,7 @@ proof fn removals_are_orderly(old_ids: [u64], new_ids: [u64], plan: Plan, row: I
 
   decreases old_ids.size - row
 
-  if row < old_ids.size {
-    removals_are_orderly(old_ids, new_ids, plan, row + 1)
-    prove bits.holds(plan.kept, row) or not new_ids.has(old_ids[row])
-  }
+  if row < old_ids.size { removals_are_orderly(old_ids, new_ids, plan, row + 1) }
 }
 
 proof fn moves_are_orderly(old_ids: [u64], new_ids: [u64], plan: Plan, done: Int) {
@@ -94,10 +54,7 @@ proof fn moves_are_orderly(old_ids: [u64], new_ids: [u64], plan: Plan, done: Int
 
   decreases done
 
-  if done > 0 {
-    moves_are_orderly(old_ids, new_ids, plan, done - 1)
-    prove plan.sources[done - 1] == absent or old_ids.has(new_ids[done - 1])
-  }
+  if done > 0 { moves_are_orderly(old_ids, new_ids, plan, done - 1) }
 }
 
 proof fn insertions_are_orderly(old_ids: [u64], new_ids: [u64], plan: Plan, done: Int) {
@@ -109,8 +66,5 @@ proof fn insertions_are_orderly(old_ids: [u64], new_ids: [u64], plan: Plan, done
 
   decreases done
 
-  if done > 0 {
-    insertions_are_orderly(old_ids, new_ids, plan, done - 1)
-    prove plan.sources[done - 1] != absent or not old_ids.has(new_ids[done - 1])
-  }
+  if done > 0 { insertions_are_orderly(old_ids, new_ids, plan, done - 1) }
 }

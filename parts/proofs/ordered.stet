@@ -52,9 +52,6 @@ pub proof fn zeros_are_valid(set: [u32], blocks: Int) {
   claim is_valid(set, blocks), bits.is_empty(set)
   decreases blocks
 
-  prove every row in 0..32 * set.size { not holds(set, row) } by { unfold holds(set, row) }
-
-  unfold is_valid(set, blocks)
   if blocks > 1 { zeros_are_valid(set[2 * blocks..], (blocks + 63) / 64) }
 }
 
@@ -69,10 +66,6 @@ pub proof fn summary_still_covers(set: [u32], next: [u32], blocks: Int, neighbor
   }
 
   claim is_valid(next, blocks)
-
-  unfold is_valid(set, blocks)
-  unfold is_valid(next, blocks)
-  prove next[2 * blocks..] == set[2 * blocks..]
 }
 
 proof fn summary_is_searched(set: [u32], next: [u32], blocks: Int) {
@@ -81,10 +74,6 @@ proof fn summary_is_searched(set: [u32], next: [u32], blocks: Int) {
   require is_valid(next[2 * blocks..], (blocks + 63) / 64)
   require same_members(next[2 * blocks..], set[2 * blocks..], (blocks + 63) / 64)
   claim is_valid(next, blocks), is_summarized(next, blocks), same_members(next, set, blocks)
-
-  unfold is_valid(set, blocks)
-  unfold is_valid(next, blocks)
-  bits.other_rows_stay(set, next, blocks, set.size)
 }
 
 spec fn with_bit(members: u64, bit: Int, is_set: Bool) -> u64 {
@@ -109,7 +98,6 @@ proof fn bit_is_set(set: [u32], next: [u32], member: Int, is_set: Bool) {
 
   bits.other_rows_stay(set, next, number, number + 1)
   bits.block_has_rows(set, number)
-  bits.block_has_rows(next, number)
 }
 
 proof fn nearest_bits(members: u64, offset: Int) {

@@ -14,7 +14,6 @@ pub proof fn parts_fit(fewer: Int, rows: Int) {
   require 0 <= fewer <= rows <= absent
   claim scratch_words(fewer) - fewer <= scratch_words(rows) - rows
 
-  bits.width_grows(fewer, rows)
   ordered.words_grow(fewer / 64 + 3, rows / 64 + 3)
 }
 
@@ -51,10 +50,6 @@ proof fn range_has_source(source: u32, shift: Int, range: u32) {
   require 0 <= shift < 32, range <= source >> shift
   claim range_start(range, shift) <= source
   claim source < range_start(Int(source >> shift) + 1, shift)
-
-  unfold range_start(range, shift)
-  unfold range_start(Int(source >> shift) + 1, shift)
-  cases shift
 }
 
 // Whether the search for a source's pile may start at this one.
@@ -92,12 +87,6 @@ spec fn is_boundary(tops: [u32], source: u32, index: Int) -> Bool {
     and (index == tops.size or tops[index] >= source)
 }
 
-proof fn low_bits_are_counted(mask: u16) {
-  require every bit in 1..16 { has_bit(mask, bit - 1) or not has_bit(mask, bit) }
-  claim mask.count_ones() <= 16, not has_bit(mask, mask.count_ones())
-  claim mask.count_ones() == 0 or has_bit(mask, mask.count_ones() - 1)
-}
-
 proof fn tops_are_sorted(sources: [u32], done: Int, tops: [u32], start: Int) {
   require are_tops(sources, done, tops), 0 <= start <= tops.size
   claim never_falls(tops), never_falls(tops[start..])
@@ -112,7 +101,6 @@ proof fn boundary_is_found(sources: [u32], done: Int, tops: [u32], source: u32, 
   require is_boundary(tops, source, index)
   claim index == model.piles_below(sources, done, source)
 
-  model.top_is_below(sources, done, source, index - 1)
   model.top_is_below(sources, done, source, index)
   model.top_is_below(sources, done, absent, index)
 }
@@ -128,7 +116,6 @@ proof fn start_is_early(sources: [u32], first: Int, row: Int, start: Int, tops: 
   }
 
   model.tops_fall(sources, first, row, start - 1)
-  model.row_is_dealt(sources, row, start - 1)
   model.piles_grow(sources, row)
 }
 
@@ -150,14 +137,7 @@ proof fn source_is_dealt(
   claim pile_count(sources, row + 1) <= pile_count(sources, row) + 1
 
   model.piles_grow(sources, row)
-  range_has_source(sources[row], shift, 0)
   prove every other in 0..tops.size { next_tops[other] == model.top(sources, row + 1, other) } by {
     model.row_is_dealt(sources, row, other)
-  }
-
-  prove every range in 0..hints.size - 1 {
-    is_start(sources, row + 1, next_hints[range], range_start(range, shift))
-  } by {
-    model.row_is_dealt(sources, row, next_hints[range] - 1)
   }
 }

@@ -73,7 +73,6 @@ proof fn pile_has_top(sources: [u32], done: Int, pile: Int) {
   if 0 <= top < absent {
     model.top_is_below(sources, done, top, pile)
     model.top_is_below(sources, done, top, pile - 1)
-    model.tops_rise(sources, done, pile - 1, pile)
   }
 }
 
@@ -114,11 +113,8 @@ proof fn top_is_replaced(sources: [u32], row: Int, other: Int) {
 
   before = model.piles_below(sources, row, other)
   later = model.piles_below(sources, row + 1, other)
-  model.row_is_dealt(sources, row, pile_of(sources, row))
   model.row_is_dealt(sources, row, before)
-  model.row_is_dealt(sources, row, later)
   pile_has_top(sources, row, pile_of(sources, row))
-  pile_has_top(sources, row + 1, pile_of(sources, row))
   pile_has_top(sources, row + 1, before)
   pile_has_top(sources, row, later)
 }
@@ -200,8 +196,6 @@ proof fn own_block_borrows(own: u64, offset: Int, next: Int) {
   claim every bit in 0..64 {
     has_bit((own & (own -% added)) | added, bit)
       == (bit == offset or bit != next and has_bit(own, bit))
-  } by {
-    bit_is_swapped(own, offset, next, bit)
   }
 
   prove (own & (u64.max_value() <<% offset)).trailing_zeros() == min(next, 64) by bits
@@ -219,12 +213,6 @@ spec fn without_bit(members: u64, bit: Int) -> u64 {
   if 0 <= bit < 64 { members & ~(u64(1) <<% bit) } else { members }
 }
 
-proof fn bit_is_swapped(own: u64, offset: Int, next: Int, bit: Int) {
-  require 0 <= offset < 64, 0 <= next <= 128, 0 <= bit < 64
-  claim has_bit(without_bit(own, next) | (u64(1) <<% offset), bit)
-    == (bit == offset or bit != next and has_bit(own, bit))
-}
-
 proof fn upper_block_borrows(upper: u64, next: Int) {
   require 0 <= next <= 64, next == 64 or has_bit(upper, next)
   require every bit in 0..64 {
@@ -235,12 +223,6 @@ proof fn upper_block_borrows(upper: u64, next: Int) {
   claim every bit in 0..64 {
     has_bit(upper & (upper -% 1), bit) == (bit != next and has_bit(upper, bit))
   }
-}
-
-proof fn window_has_bit(lower: u64, own: u64, offset: Int, bit: Int) {
-  require 0 <= offset < 64, 0 <= bit < 64
-  claim has_bit((own <<% (63 - offset)) | ((lower >> 1) >> offset), bit)
-    == (has_bit(own, bit + offset - 63) or has_bit(lower, bit + offset + 1))
 }
 
 proof fn window_finds_lower(tops: [u32], source: u32, lower: Int) {
@@ -254,15 +236,9 @@ proof fn window_finds_lower(tops: [u32], source: u32, lower: Int) {
 
   claim lower == source + 64 - earlier.leading_zeros()
 
-  bits.block_has_rows(tops, number - 1)
-  bits.block_has_rows(tops, number)
-  prove every bit in 0..64 { has_bit(earlier, bit) == bits.holds(tops, source + 1 + bit) } by {
-    window_has_bit(bits.block_of(tops, number - 1), own, offset, bit)
-  }
+  prove every bit in 0..64 { has_bit(earlier, bit) == bits.holds(tops, source + 1 + bit) }
 
   bits.highest_bit(earlier)
-  prove lower >= source + earlier.bit_width()
-  prove has_bit(earlier, lower - source - 1)
 }
 
 proof fn near_top_is_replaced(

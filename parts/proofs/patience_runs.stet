@@ -34,7 +34,6 @@ proof fn run_takes_next_piles(sources: [u32], start: Int, end: Int) {
     pile = pile_of(sources, end - 2)
     run_takes_next_piles(sources, start, end - 1)
     model.piles_rise(sources, end - 2, end - 1)
-    model.row_is_dealt(sources, end - 2, pile)
     model.tops_rise(sources, end - 1, pile, pile + 1)
     model.row_is_dealt(sources, end - 1, pile + 1)
   }
@@ -75,9 +74,6 @@ proof fn absent_is_dealt(sources: [u32], row: Int, tops: [u32]) {
   claim are_tops(sources, row + 1, tops), pile_count(sources, row + 1) == pile_count(sources, row)
 
   model.piles_grow(sources, row)
-  prove every pile in 0..tops.size { tops[pile] == model.top(sources, row + 1, pile) } by {
-    model.row_is_dealt(sources, row, pile)
-  }
 }
 
 proof fn run_tops_are_set(sources: [u32], start: Int, end: Int, tops: [u32], next: [u32]) {
@@ -135,7 +131,6 @@ proof fn run_is_chosen(sources: [u32], stays: [Bool], start: Int, end: Int, pile
   decreases end
 
   run_takes_next_piles(sources, start, end)
-  prove top_row(sources, end, pile - 1) == end - 1
   model.top_is_chosen(sources, stays, end, pile)
   model.source_is_new(sources, start, pile_of(sources, start))
   if start + 1 < end {
@@ -157,16 +152,10 @@ proof fn run_is_passed(sources: [u32], stays: [Bool], start: Int, end: Int, pile
   claim is_traced_by_runs(sources, stays, start, pile)
   claim sources[start] == absent or mark <= pile_count(sources, end)
 
-  if sources[start] == absent {
-    model.row_is_dealt(sources, start, pile - 1)
-  } else {
-    run_is_dealt(sources, start, end, pile - 1)
+  if sources[start] == absent {} else {
     run_is_dealt(sources, start, end, pile)
     run_adds_piles(sources, start, end)
   }
-
-  model.tops_fall(sources, start, end, pile)
-  model.rows_are_passed(sources, stays, start, end, pile)
 }
 
 // The runs that have several rows are in order, so each of those rows has a pile of its own.
@@ -187,7 +176,6 @@ proof fn long_runs_fill_piles(found: Runs, sources: [u32], done: Int, limit: Int
   (start, end) = (found.offset(done - 1), found.offset(done))
   if end - start == 1 {
     long_runs_fill_piles(found, sources, done - 1, limit)
-    model.tops_fall(sources, start, end, found.long_rows(done) - 1)
   } else {
     last_pile = pile_of(sources, start) + end - start - 1
     long_runs_fill_piles(found, sources, done - 1, found.sources[done - 1])

@@ -55,8 +55,6 @@ proof fn next_top_is_larger(sources: [u32], done: Int, pile: Int) {
     or top(sources, done, pile) == absent
   decreases max(done, 0)
 
-  unfold top(sources, done, pile)
-  unfold top(sources, done, pile - 1)
   if done > 0 { next_top_is_larger(sources, done - 1, pile) }
 }
 
@@ -78,7 +76,6 @@ pub proof fn tops_fall(sources: [u32], done: Int, later: Int, pile: Int) {
   claim top(sources, later, pile) <= top(sources, done, pile)
   decreases later
 
-  unfold top(sources, later, pile)
   if done < later { tops_fall(sources, done, later - 1, pile) }
 }
 
@@ -87,7 +84,6 @@ pub proof fn top_is_below(sources: [u32], done: Int, limit: Int, pile: Int) {
   claim (top(sources, done, pile) < limit) == (pile < piles_below(sources, done, limit))
 
   tops_rise(sources, done, pile, piles_below(sources, done, limit) - 1)
-  tops_rise(sources, done, piles_below(sources, done, limit), pile)
 }
 
 pub proof fn row_is_dealt(sources: [u32], row: Int, pile: Int) {
@@ -96,9 +92,7 @@ pub proof fn row_is_dealt(sources: [u32], row: Int, pile: Int) {
   claim top(sources, row + 1, pile)
     == if pile == pile_of(sources, row) { Int(sources[row]) } else { top(sources, row, pile) }
 
-  unfold top(sources, row + 1, pile)
   top_is_below(sources, row, sources[row], pile)
-  top_is_below(sources, row, sources[row], pile - 1)
 }
 
 pub proof fn piles_grow(sources: [u32], row: Int) {
@@ -109,9 +103,6 @@ pub proof fn piles_grow(sources: [u32], row: Int) {
 
   count = max(pile_count(sources, row), pile_of(sources, row) + Int(sources[row] != absent))
   row_is_dealt(sources, row, pile_count(sources, row))
-  row_is_dealt(sources, row, count - 1)
-  row_is_dealt(sources, row, count)
-  top_is_below(sources, row, absent, count)
   top_is_below(sources, row + 1, absent, count - 1)
   top_is_below(sources, row + 1, absent, count)
 }
@@ -121,7 +112,6 @@ pub proof fn piles_rise(sources: [u32], earlier: Int, row: Int) {
   require 0 <= earlier < row < sources.size, sources[earlier] < sources[row]
   claim pile_of(sources, earlier) < pile_of(sources, row)
 
-  row_is_dealt(sources, earlier, pile_of(sources, earlier))
   tops_fall(sources, earlier + 1, row, pile_of(sources, earlier))
   row_is_dealt(sources, row, pile_of(sources, earlier))
 }
@@ -260,28 +250,7 @@ pub proof fn top_is_chosen(sources: [u32], stays: [Bool], row: Int, pile: Int) {
   spec chosen = top_row(sources, row, pile - 1)
   claim is_traced(sources, stays.with_item_at(chosen, true), chosen, pile - 1)
 
-  next = stays.with_item_at(chosen, true)
-  unfold is_traced(sources, stays, row, pile)
-  unfold is_traced(sources, next, chosen, pile - 1)
   one_more_stays(stays, chosen, stays.size)
-  prove next[chosen]
-}
-
-pub proof fn rows_are_passed(sources: [u32], stays: [Bool], earlier: Int, row: Int, pile: Int) {
-  require is_traced(sources, stays, row, pile), 0 <= earlier <= row
-  require top(sources, earlier, pile - 1) == top(sources, row, pile - 1)
-  claim is_traced(sources, stays, earlier, pile)
-
-  unfold is_traced(sources, stays, row, pile)
-  unfold is_traced(sources, stays, earlier, pile)
-}
-
-pub proof fn trace_ends(sources: [u32], stays: [Bool], row: Int) {
-  require is_traced(sources, stays, row, 0)
-  claim is_best(sources, stays),
-    staying_before(stays, stays.size) == pile_count(sources, sources.size)
-
-  unfold is_traced(sources, stays, row, 0)
 }
 
 // Whether a set has just the sources of the rows that stay.

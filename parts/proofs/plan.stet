@@ -170,10 +170,7 @@ pub proof fn staying_are_counted(plan: Plan, staying: [u32], split: Int, limit: 
   claim bits.rank(staying, limit) == staying_before(plan.stays, split)
   decreases split
 
-  if split == 0 {
-    bits.rank_over_gap(staying, 0, limit)
-    return
-  }
+  if split == 0 { return }
 
   if plan.stays[split - 1] {
     staying_are_counted(plan, staying, split - 1, plan.sources[split - 1])
@@ -203,11 +200,9 @@ pub proof fn landing_follows_move(plan: Plan, row: Int) {
   source = Int(plan.source(row))
   anchor_divides(plan, row)
   all_have_arrived(plan, row, source)
-  prove plan.is_unmoved(row, source)
   ahead_grows(plan, row, source, plan.anchor(row))
   ahead_grows(plan, row, plan.anchor(row), source)
   ahead_grows(plan, row, 0, source)
-  ahead_grows(plan, row + 1, 0, plan.anchor(row))
 }
 
 pub proof fn all_have_arrived(plan: Plan, done: Int, limit: Int) {
@@ -215,10 +210,7 @@ pub proof fn all_have_arrived(plan: Plan, done: Int, limit: Int) {
   claim if plan.anchor(done) <= limit { plan.arrived(done, limit) == plan.moved(done) }
   decreases done
 
-  if done > 0 {
-    all_have_arrived(plan, done - 1, limit)
-    progress(plan, done - 1, done)
-  }
+  if done > 0 { all_have_arrived(plan, done - 1, limit) }
 }
 
 // A plan of the whole new list, in which the rows outside `stays` are at the shared ends.
@@ -260,14 +252,6 @@ pub spec fn Plan.is_listing(self, rows: [u32], front: Int, done: Int) -> Bool {
           @anchor(rows[index]) == @anchor_after(rows, front, index)
         }
     }
-}
-
-pub proof fn row_is_listed(plan: Plan, rows: [u32], front: Int, done: Int, row: u32) {
-  require plan.is_listing(rows, front, done),
-    plan.none_move(done, row),
-    front <= row < plan.sources.size
-  require plan.is_staying(row) or plan.anchor(row) == plan.anchor_after(rows, front, rows.size)
-  claim plan.is_listing(rows + [row], front, row + 1)
 }
 
 // The plan of just those rows.

@@ -19,8 +19,6 @@ pub spec fn memory_words(rows: Int) -> Int { buckets_for(rows) + 1 + rows + lane
 pub proof fn memory_grows(fewer: Int, more: Int) {
   require 0 <= fewer <= more <= absent
   claim memory_words(fewer) <= memory_words(more)
-
-  bits.width_grows(fewer, more)
 }
 
 // Keys and entries.
@@ -100,7 +98,6 @@ proof fn entry_is_read(layout: Layout, ids: [u64], row: Int) {
   claim layout.is_entry(ids, layout.entry_for(ids, row))
   claim layout.row_of(layout.entry_for(ids, row)) == row
 
-  unfold layout.tag_of(ids[row])
   entry_joins(u32.wrap(layout.key_of(ids[row]) >> layout.shift), u32(row), layout.row_mask)
 }
 
@@ -110,10 +107,8 @@ proof fn keys_differ(layout: Layout, id: u64, other: u64) {
   require multipliers.has(layout.multiplier)
   claim if layout.key_of(id) == layout.key_of(other) { id == other }
 
-  unfold layout.key_of(id)
   unfold layout.key_of(other)
   odd = Int(layout.multiplier)
-  prove odd % 2 == 1
   if layout.key_of(id) == layout.key_of(other) {
     times = Int(id) * odd / (1 << 64) - Int(other) * odd / (1 << 64)
     odd_multiple(Int(id) - Int(other), odd / 2, times, 64)
@@ -128,8 +123,6 @@ proof fn odd_multiple(number: Int, half: Int, times: Int, width: Int) {
 
   if width > 0 {
     halved = times * (1 << (width - 1)) - number * half
-    prove 1 << width == 2 * (1 << (width - 1))
-    prove number == 2 * halved
     odd_multiple(halved, half, times, width - 1)
   }
 }
@@ -290,11 +283,6 @@ spec fn Layout.is_dealing(
     }
 }
 
-proof fn none_below(digits: [Int], done: Int, limit: Int) {
-  require 0 <= done <= digits.size, every index in 0..done { digits[index] >= limit }
-  claim below(digits, done, limit) == 0
-}
-
 proof fn bucket_follows(digits: [Int], done: Int, digit: Int, later: Int) {
   require 0 <= done <= digits.size, digit < later
   claim below(digits, done, digit + 1) == below(digits, done, digit) + tally(digits, done, digit)
@@ -304,24 +292,12 @@ proof fn bucket_follows(digits: [Int], done: Int, digit: Int, later: Int) {
   if done > 0 { bucket_follows(digits, done - 1, digit, later) }
 }
 
-proof fn tally_grows(digits: [Int], index: Int, later: Int) {
-  require 0 <= index < later <= digits.size
-  claim tally(digits, index, digits[index]) < tally(digits, later, digits[index])
-  decreases later
-
-  if later > index + 1 { tally_grows(digits, index, later - 1) }
-}
-
 proof fn place_is_in_bucket(digits: [Int], index: Int) {
   require 0 <= index < digits.size
 
   spec end = below(digits, digits.size, digits[index] + 1)
   claim below(digits, digits.size, digits[index]) <= place_of(digits, index) < end
   claim place_of(digits, index) == end - tally(digits, index, digits[index]) - 1
-
-  unfold place_of(digits, index)
-  bucket_follows(digits, digits.size, digits[index], digits[index] + 1)
-  tally_grows(digits, index, digits.size)
 }
 
 proof fn places_differ(digits: [Int], earlier: Int, index: Int) {
@@ -330,9 +306,6 @@ proof fn places_differ(digits: [Int], earlier: Int, index: Int) {
 
   place_is_in_bucket(digits, earlier)
   place_is_in_bucket(digits, index)
-  tally_grows(digits, earlier, index)
-  (low, high) = (min(digits[earlier], digits[index]), max(digits[earlier], digits[index]))
-  if low < high { bucket_follows(digits, digits.size, low, high) }
 }
 
 // No two rows have the same place, so every place has a row.
@@ -341,14 +314,8 @@ proof fn places_are_filled(digits: [Int]) {
     any index in 0..digits.size { place_of(digits, index) == place }
   }
 
-  prove every index in 0..digits.size { 0 <= place_of(digits, index) < digits.size } by {
-    place_is_in_bucket(digits, index)
-  }
-
   prove every index in 0..digits.size {
     every earlier in 0..index { place_of(digits, earlier) != place_of(digits, index) }
-  } by {
-    places_differ(digits, earlier, index)
   }
 
   pigeonhole_in_range(range_list(0, digits.size), index => place_of(digits, index), 0, digits.size)
@@ -375,18 +342,7 @@ proof fn all_are_dealt(
     starts[digit + 1] - starts[digit] == tally(digits, size, digit)
   }
 
-  prove every digit in 0..starts.size { starts[digit] == below(digits, size, digit) } by {
-    bucket_follows(digits, size, digit, digit + 1)
-  }
-
-  prove every digit in 0..starts.size {
-    every lower in 0..digit { starts[lower] <= starts[digit] }
-  } by {
-    bucket_follows(digits, size, lower, digit)
-  }
-
   prove every index in 0..size { layout.has_entry(entries, nth(rows, index)) } by {
-    place_is_in_bucket(digits, index)
     entry_is_read(layout, ids, nth(rows, index))
   }
 
@@ -424,16 +380,6 @@ proof fn next_bit(key: u64, width: Int) {
   require 0 < width <= 64
   claim high_bits(key, width - 1) == 2 * high_bits(key, width) + ((key >> (width - 1)) & 1)
   claim high_bits(key, width) < 1 << 63
-
-  unfold high_bits(key, width)
-  unfold high_bits(key, width - 1)
-}
-
-proof fn high_bits_decide(key: u64, other: u64, width: Int) {
-  claim if high_bits(key, width) < high_bits(other, width) { key < other }
-
-  unfold high_bits(key, width)
-  unfold high_bits(other, width)
 }
 
 spec fn Layout.share_prefix(self, ids: [u64], entries: [u32], width: Int, prefix: u64) -> Bool {
@@ -460,20 +406,7 @@ proof fn halves_are_sorted(
   require layout.is_in_order(ids, entries[zeros..], 0, entries.size - zeros)
   claim is_permutation(entries, parted), layout.is_in_order(ids, entries, 0, entries.size)
 
-  prove layout.share_prefix(ids, entries[..zeros], width, prefix)
   prove layout.share_prefix(ids, entries[zeros..], width, prefix + 1)
-  prove is_permutation(entries[..zeros] + entries[zeros..], parted[..zeros] + parted[zeros..])
-  prove every place in 0..entries.size {
-    every earlier in 0..place {
-      layout.key_at(ids, entries[earlier]) <= layout.key_at(ids, entries[place])
-    }
-  } by {
-    high_bits_decide(
-      layout.key_at(ids, entries[earlier]),
-      layout.key_at(ids, entries[place]),
-      width,
-    )
-  }
 }
 
 proof fn bucket_has_one_digit(
@@ -496,13 +429,8 @@ proof fn bucket_has_one_digit(
   )
 
   prove every place in Int(starts[digit])..Int(starts[digit + 1]) {
-    layout.digit_of(layout.id_at(ids, entries[place])) == digit
-  }
-
-  prove every place in Int(starts[digit])..Int(starts[digit + 1]) {
     high_bits(layout.key_at(ids, entries[place]), 32 + layout.shift) == digit
   } by {
-    unfold layout.digit_of(layout.id_at(ids, entries[place]))
     digit_fits(layout.key_at(ids, entries[place]), layout.shift)
   }
 }
@@ -527,23 +455,6 @@ proof fn bucket_is_sorted(
 
   claim layout.is_dealt(ids, starts, next), layout.has_all(next, entries, ids.size)
   claim layout.are_searchable(ids, starts, next, digit + 1)
-
-  bucket_has_one_digit(layout, ids, starts, entries, digit)
-  same_members(next, entries, start, end)
-  same_members(entries, next, start, end)
-  prove layout.is_in_order(ids, next, start, end)
-}
-
-proof fn same_members(entries: [u32], others: [u32], start: Int, end: Int) {
-  require 0 <= start <= end <= entries.size, others.size == entries.size
-  require is_permutation(entries[start..end], others[start..end])
-  claim every place in start..end {
-    any other in start..end { others[other] == entries[place] }
-  }
-
-  prove every place in start..end { others[start..end].has(entries[place]) } by {
-    prove entries[start..end][place - start] == entries[place]
-  }
 }
 
 // Searches.

@@ -107,6 +107,8 @@ pub proof fn steps_lead_to_new(old_ids: [u64], new_ids: [u64], plan: Plan) {
 
   (first, second) = (removals(old_ids, plan.kept, 0), moves(new_ids, plan, new_ids.size))
   steps_join(old_ids, first, kept_ids, second, moved_ids)
+
+  // The insertions take it the rest of the way.
   steps_join(
     old_ids,
     first + second,
@@ -137,22 +139,13 @@ pub spec fn can_apply(ids: [u64], step: Step) -> Bool {
   }
 }
 
-pub proof fn first_step(ids: [u64], pending: [Step], goal: [u64]) {
-  require pending.size > 0
-  claim leads_to(ids, pending, goal)
-    == (can_apply(ids, pending[0]) and leads_to(applied(ids, pending[0]), pending[1..], goal))
-}
-
 proof fn steps_join(ids: [u64], first: [Step], between: [u64], second: [Step], goal: [u64]) {
   require leads_to(ids, first, between), leads_to(between, second, goal)
   claim leads_to(ids, first + second, goal)
   decreases first.size
 
   if first.size > 0 {
-    first_step(ids, first, between)
-    first_step(ids, first + second, goal)
     steps_join(applied(ids, first[0]), first[1..], between, second, goal)
-    prove (first + second)[1..] == first[1..] + second
   }
 }
 
@@ -160,7 +153,6 @@ proof fn one_more_step(start: [u64], done: [Step], ids: [u64], step: Step) {
   require leads_to(start, done, ids), can_apply(ids, step)
   claim leads_to(start, done + [step], applied(ids, step))
 
-  first_step(ids, [step], applied(ids, step))
   steps_join(start, done, ids, [step], applied(ids, step))
 }
 
@@ -250,10 +242,6 @@ proof fn move_keeps_layout(
   model.landing_follows_move(plan, row)
   landing_is_inside(old_ids, new_ids, plan, row + 1)
   prove plan.is_unmoved(row, plan.source(row)), can_apply(ids, step)
-  prove next.size == ids.size, next.get(plan.target(row)) == new_ids[row]
-  prove every position in 0..ids.size {
-    position == plan.origin(row) or next.get(shifted(plan, row, position)) == ids[position]
-  }
 
   prove every source in 0..old_ids.size {
     if plan.is_unmoved(row + 1, source) {
@@ -289,7 +277,6 @@ proof fn unmoved_row_shifts(plan: Plan, row: Int, source: Int) {
   model.ahead_grows(plan, row, low, high)
   arrived_grows(plan, row, low, high)
   model.ahead_grows(plan, row, source, plan.anchor(row))
-  model.anchor_divides(plan, row)
   model.ahead_grows(plan, row, plan.anchor(row), source)
   model.all_have_arrived(plan, row, source)
 }
@@ -300,7 +287,6 @@ proof fn arrives_ahead(plan: Plan, row: Int, done: Int, limit: Int) {
   decreases done
 
   model.all_have_arrived(plan, row, limit)
-  model.progress(plan, row, done - 1)
   if row + 1 < done { arrives_ahead(plan, row, done - 1, limit) }
 }
 
@@ -311,7 +297,6 @@ proof fn moved_row_shifts(plan: Plan, row: Int, earlier: Int) {
     == shifted(plan, row, moved_position(plan, row, earlier))
 
   source = Int(plan.source(row))
-  prove plan.is_unmoved(row, source)
   arrives_ahead(plan, earlier, row, source)
   model.progress(plan, earlier, row)
   model.anchor_divides(plan, earlier)
@@ -364,7 +349,6 @@ proof fn only_staying_are_left(plan: Plan, split: Int, limit: Int) {
   if plan.stays[split - 1] {
     source = Int(plan.sources[split - 1])
     only_staying_are_left(plan, split - 1, source)
-    prove plan.is_unmoved(size, source)
     model.one_more_ahead(plan, size, source)
     all_have_left(plan, size, source + 1, limit)
   } else {
@@ -408,9 +392,7 @@ proof fn moves_end_in_order(old_ids: [u64], new_ids: [u64], plan: Plan, ids: [u6
       ids.get(row - absent_before(plan.sources, row)) == new_ids[row]
     }
   } by {
-    rows_add_up(plan, row)
     if plan.stays[row] {
-      prove plan.is_unmoved(size, plan.sources[row])
       only_staying_are_left(plan, row, plan.sources[row])
       model.arrivals_end(plan, size, row, plan.sources[row])
     } else {

@@ -70,23 +70,6 @@ pub spec fn with_run(all: [u32], source: Int, length: Int) -> [u32] {
   }
 }
 
-proof fn run_is_followed(
-  old_ids: [u64],
-  new_ids: [u64],
-  all: [u32],
-  limit: Int,
-  source: Int,
-  length: Int,
-) {
-  require are_followed(old_ids, new_ids, all, limit), 0 <= limit <= source, 0 <= length
-  require source + length <= old_ids.size <= absent, all.size + length <= new_ids.size
-  require every row in all.size..all.size + length {
-    new_ids[row] == old_ids[source + row - all.size]
-  }
-
-  claim are_followed(old_ids, new_ids, with_run(all, source, length), source + length)
-}
-
 // Whether these are the rows of the loose runs before `done`, in order.
 spec fn lists_loose(starts: [u32], sources: [u32], done: Int, all: [u32], loose: [u32]) -> Bool {
   0 <= done <= sources.size
@@ -167,13 +150,6 @@ proof fn followed_runs_rise(
 ) {
   require are_runs(starts, sources, count, all), are_followed(old_ids, new_ids, all, old_ids.size)
   claim long_runs_rise(starts, sources, count)
-
-  prove every run in 0..count {
-    if sources[run] != absent {
-      all[starts[run]] == sources[run]
-        and all[starts[run + 1] - 1] == sources[run] + starts[run + 1] - starts[run] - 1
-    }
-  }
 }
 
 // Where a run starts, counting from the first one's start.
@@ -223,17 +199,6 @@ pub spec fn Runs.are_of(self, all: [u32]) -> Bool {
     and are_runs(@starts, @sources, @sources.size, all)
     and @long_ones_rise()
     and is_run(all, 0, @starts[0], 0)
-}
-
-proof fn runs_stand_for_middle(found: Runs, all: [u32]) {
-  require found.are_of(all)
-  claim found.stand_for(all[found.starts[0]..found.starts[found.sources.size]])
-
-  prove every run in 0..found.starts.size {
-    found.offset(run) == found.starts[run] - found.starts[0]
-  } by {
-    unfold found.offset(run)
-  }
 }
 
 // How many rows a summary lists for the first `done` runs.

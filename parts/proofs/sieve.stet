@@ -11,13 +11,6 @@ pub spec fn filter_words(rows: Int) -> Int {
   max(min(2 * whole, roomy_words), max(min(whole / 2, cached_words), whole / 4))
 }
 
-pub proof fn filter_grows(fewer: Int, more: Int) {
-  require 0 <= fewer <= more <= radix.absent
-  claim filter_words(fewer) <= filter_words(more)
-
-  bits.width_grows(fewer, more)
-}
-
 pub spec fn is_filter_size(words: Int) -> Bool { 2 <= words <= 1 << 30 }
 
 spec fn print_for(id: u64, multiplier: u64) -> u32 {
@@ -69,16 +62,6 @@ proof fn print_is_added(filter: [u32], next: [u32], print: u32, other: u32) {
   claim if covers(filter, other) { covers(next, other) }
 
   unfold covers(filter, print)
-  unfold covers(next, print)
-  unfold covers(filter, other)
-  unfold covers(next, other)
-  marks_are_added(filter[word], bits_for(print), bits_for(other))
-}
-
-proof fn marks_are_added(word: u32, marks: u32, other: u32) {
-  claim ~(word | marks) & marks == 0
-  claim if ~word & marks == 0 { word | marks == word }
-  claim if ~word & other == 0 { ~(word | marks) & other == 0 }
 }
 
 // Whether a number is among the first `count` of a list.
@@ -108,30 +91,6 @@ spec fn has_suspects(suspects: [u32], count: Int, ids: [u64], done: Int, multipl
       if ids[other] == ids[row] { is_among(suspects, count, print_for(ids[row], multiplier)) }
     }
   }
-}
-
-proof fn row_is_sieved(
-  suspects: [u32],
-  count: Int,
-  next: [u32],
-  next_count: Int,
-  filter: [u32],
-  ids: [u64],
-  row: Int,
-  multiplier: u64,
-) {
-  require 0 <= row < ids.size, count <= next_count <= next.size, next.size == suspects.size
-  require has_suspects(suspects, count, ids, row, multiplier)
-  require covers_rows(filter, ids, row, multiplier)
-  require every index in 0..count { next[index] == suspects[index] }
-
-  spec print = print_for(ids[row], multiplier)
-
-  require if covers(filter, print) { count < next_count and next[count] == print }
-
-  claim has_suspects(next, next_count, ids, row + 1, multiplier)
-
-  list_grows(suspects, count, next, next_count)
 }
 
 // The list has each row before `done` that the filter covers.

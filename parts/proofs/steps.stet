@@ -37,14 +37,6 @@ pub proof fn scratch_grows(fewer: Int, more: Int) {
   moves.scratch_grows(fewer, more)
 }
 
-pub proof fn workspace_is_bounded(rows: Int) {
-  require 0 <= rows <= absent
-  claim workspace_words(rows) <= 5 * rows / 2 + 2048
-
-  prove matching.sieving_words(rows) <= 5 * rows / 4 + 1600
-  prove patience.scratch_words(rows) <= 5 * rows / 4 + 1000
-}
-
 // Whether the steps so far will keep the rules, once the insertions have followed them.
 spec fn only_lack_insertions(
   old_ids: [u64],
@@ -66,7 +58,6 @@ proof fn same_moves(rows: moves.Rows, whole: Plan, listed: [u32]) {
     == replay.moves(rows.new_ids, whole, size)
 
   ways.summary_has_same_moves(rows.new_ids, whole, listed, rows.front, rows.ids(), listed.size)
-  replay.no_moves(rows.new_ids, whole, model.row_after(listed, listed.size), size)
 }
 
 // Whether these rows and their sources are all that the whole plan's moves depend on.
@@ -95,12 +86,6 @@ spec fn are_found(
     and found.sources.size <= runs.run_limit(max(old_ids.size, new_ids.size))
 }
 
-proof fn runs_are_cut(starts: [u32], sources: [u32], count: Int, all: [u32]) {
-  require runs.are_runs(starts, sources, count, all), runs.long_runs_rise(starts, sources, count)
-  require runs.is_run(all, 0, starts[0], 0), count < absent
-  claim Runs { starts: starts[..count + 1], sources: sources[..count] }.are_of(all)
-}
-
 proof fn runs_are_summarized(
   old_ids: [u64],
   new_ids: [u64],
@@ -122,8 +107,6 @@ proof fn runs_are_summarized(
 
   claim is_summary(whole, ends.front, rows[..count], sources[..count], staying)
 
-  ways.ends_are_matched(old_ids, new_ids, whole.sources, whole.kept, ends)
-  ways.middle_decides(old_ids, new_ids, whole.sources, whole.kept, ends, stays)
   ways.summary_is_sound(whole, rows[..count], ends.front)
 }
 
@@ -147,7 +130,5 @@ proof fn middle_is_summary(
   claim is_summary(whole, ends.front, rows, middle, staying)
 
   ways.ends_are_matched(old_ids, new_ids, sources, kept, ends)
-  ways.middle_decides(old_ids, new_ids, sources, kept, ends, stays)
   ways.summary_is_sound(whole, rows, ends.front)
-  prove whole.summary(rows, ends.front).stays == stays
 }

@@ -17,7 +17,6 @@ proof fn plan_keeps_rules(old_ids: [u64], new_ids: [u64], plan: Plan, rivals: [I
   replay.steps_lead_to_new(old_ids, new_ids, plan)
   order.steps_are_orderly(old_ids, new_ids, plan)
   fewest.steps_are_fewest(old_ids, new_ids, plan, rivals)
-  unfold keep_rules(old_ids, replay.steps(old_ids, new_ids, plan), new_ids)
 }
 
 // The shared ends.
@@ -39,16 +38,6 @@ pub proof fn ends_are_matched(
 ) {
   require is_matching(old_ids, new_ids, sources, kept), ends.are_in(old_ids, new_ids)
   claim have_ends(sources, old_ids.size, ends)
-
-  prove is_run(sources, 0, ends.front, 0)
-  prove is_run(sources, sources.size - ends.back, sources.size, old_ids.size - ends.back)
-  prove every row in ends.front..sources.size - ends.back {
-    sources[row] == absent or ends.front <= sources[row] < old_ids.size - ends.back
-  } by {
-    source = Int(sources[row])
-    prove sources[if source < ends.front { source } else { source + sources.size - old_ids.size }]
-      == source
-  }
 }
 
 // Choosing the best rows between the ends, and leaving the ends alone, is best for the whole list.
@@ -70,7 +59,6 @@ pub proof fn middle_decides(
   claim is_plan(old_ids, new_ids, whole),
     keep_rules(old_ids, replay.steps(old_ids, new_ids, whole), new_ids)
 
-  ends_are_matched(old_ids, new_ids, sources, kept, ends)
   rivals =
     range_list(0, sources.size).map(row => ends.front + rival(middle, stays, row - ends.front))
   ends_stay_too(sources, kept, old_ids.size, ends, stays, rivals)
@@ -137,18 +125,9 @@ pub proof fn summary_is_sound(whole: Plan, rows: [u32], front: Int) {
 
   prove every row in 0..front { bits.holds(whole.kept, row) } by { prove whole.sources[row] == row }
 
-  all_are_ahead(whole.kept, front)
   prove every row in front..whole.sources.size { whole.sources[row] >= front } by {
     prove whole.sources[whole.sources[row]] == whole.sources[row]
   }
-}
-
-proof fn all_are_ahead(kept: [u32], limit: Int) {
-  require 0 <= limit, every row in 0..limit { bits.holds(kept, row) }
-  claim bits.rank(kept, limit) == limit
-  decreases limit
-
-  if limit > 0 { all_are_ahead(kept, limit - 1) }
 }
 
 proof fn summary_agrees(whole: Plan, rows: [u32], front: Int, index: Int, limit: Int) {
@@ -195,8 +174,6 @@ pub proof fn summary_has_same_moves(
     summary_agrees(whole, rows, front, index, plan.source(index))
     model.nothing_changes(whole, row_after(rows, index), rows[index], plan.source(index))
     summary_agrees(whole, rows, front, done, plan.anchor(done))
-    prove plan.origin(index) == whole.origin(rows[index]),
-      plan.target(index) == whole.target(rows[index])
   }
 }
 
@@ -323,6 +300,4 @@ pub proof fn reversal_moves_last(plan: Plan, ends: SharedEnds, row: Int) {
 
   reversal_progresses(plan, ends, row, plan.source(row))
   reversal_progresses(plan, ends, row + 1, ends.front)
-  all_are_ahead(plan.kept, plan.source(row))
-  all_are_ahead(plan.kept, ends.front)
 }
