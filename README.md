@@ -64,15 +64,39 @@ parts/steps.stet has three ways to plan, which give the same steps.
 In the last two, patience sorting chooses the rows that stay (patience), and a counting tree gives the positions of the moves (moves, counting).
 
 ## What's proved
-These are proved in proved.stet, for a `visit` that only notes that it was called.
-- `each_step` doesn't allocate, and always comes to an end. That its searches among the piles end in time is checked on every call.
+These are proved of the tuned code itself, for any two lists, in all three ways of planning, and whatever the workspace held. The claims are in reorder.stet, and parts/meaning.stet defines their words.
+- The steps give exactly the new list, and each removal or move names the row that's at its position.
+- No shorter list of removals, moves and insertions would do, in any order.
+- No row is in two steps. A row that's in both lists is never removed or inserted.
+- Removals come first, from last to first, each at its row in the old list. Insertions come last, from first to last, each at its row in the new list.
+- Lists are refused for lack of room exactly when one is too long, or the workspace is smaller than `workspace_size` says.
+- Lists that fit are refused exactly when one has a duplicate. The one that's named is the smallest in the old list, or if that has none, in the new list.
+- No call panics, so `workspace_size` is enough. This leaves out running out of stack: a few functions recurse, at most 65 calls deep.
+
+proved.stet has the rest.
 - Identical lists that are accepted give no steps.
-- Lists are refused for lack of room exactly when one is too long, or the workspace is smaller than `workspace_size` says. That this size is enough is only tested.
+- A refusal comes before any step.
+- `each_step` doesn't allocate, and always comes to an end.
+- `workspace_size` is never smaller for more rows, and is at most 2.5 words for each row and 2,048 more.
+
+**Where the proofs stop.** The rules about steps are proved of the List that `list_steps` returns. For `each_step` they're proved of a log that only the proofs keep, in calls where `visit` doesn't fail. One short function, `give` in parts/step_log.stet, logs a step and passes it to `visit`, and it's only tested that `visit` gets just what's logged. Nothing is proved about what your own `visit` does: the claims that `each_step` doesn't panic, allocate or run forever are for one that only notes that it was called.
+
+The lemmas are in parts/proofs/. Most of those files go with the module of the same name, and these hold the mathematics.
+
+| File | What it shows |
+|-|-|
+| piles | Rows that are in order never share a pile, and a row from each pile can stay |
+| plan | Where each row is as the moves are made |
+| replay, order, fewest | A plan's steps reach the new list, are in order, and are the fewest |
+| ways | Each way of planning gives the steps of such a plan |
+
+`stet prove` takes about three minutes from scratch. A program that imports the package doesn't repeat that, unless its own proofs need these.
 
 ## What's only tested
-- The steps give exactly the new list, there's no shorter way, and no row is in two steps. The tests replay the steps, and compare their number with a search through every possible step for up to six identifiers, with a plain diff for hundreds of rows, and with a textbook version for a million.
-- The three ways to plan give the same steps as each other, and as the plain version in tests/plain.stet.
-- Lists are refused as duplicates exactly when they have one.
-- What the workspace held before a call doesn't matter.
+- `each_step` gives `visit` the steps that `list_steps` returns, and stops at the one that `visit` fails on.
+- Where several ways are equally short, the same one is always chosen. It doesn't depend on the workspace or on the way of planning, and it's the one that the plain version in tests/plain.stet chooses.
+- The sizes that a `small_workspace` refusal reports.
 
-Indexes and arithmetic that the compiler couldn't prove safe are checked at run time.
+The tests also check the proved rules by other means. They replay the steps, and compare their number with a search through every possible step for up to six identifiers, with a plain diff for hundreds of rows, and with a textbook version for a million.
+
+The times above, and the O(n log n) limit, are neither proved nor tested. Some indexes and sums are still checked at run time, though the proofs show that those checks never fail.

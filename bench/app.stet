@@ -1,4 +1,4 @@
-// Times the load in TICKET.md. The argument is the number of rounds, and the best one counts.
+// Times an app's changes. The argument is the number of rounds, and the best one counts.
 import reorder
 
 import ./app_load { Change, Ids }
