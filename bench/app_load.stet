@@ -1,4 +1,4 @@
-// An app's list, and the changes that it goes through one after another, as TICKET.md describes.
+// An app's list, and the changes that it goes through one after another.
 import random
 
 // `keys` count up with gaps, `stamps` have a time in their high bits, and `hashes` are random.
