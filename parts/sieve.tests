@@ -7,18 +7,39 @@ fn picked_rows(ids: [u64], others: [u64], room: Size) -> List<u32>? {
   copy picked[..count]
 }
 
-test "no row that's repeated or wanted is missed" (seed: u16, size: u8, room: u8) {
-  var rng = random.new(seed)
-  shift = rng.between(48, 60)
-  ids = List.filled_by(size, _ => rng.next() >> shift)
-  others = List.filled_by(rng.below(9), _ => rng.next() >> shift)
-  picked = picked_rows(ids, others, ids.size) else panic("every row fits")
+fn expect_none_missed(ids: [u64], others: [u64], picked: [u32]) {
   expect picked.is_sorted() and Set.of(picked).size == picked.size
   for row, id in ids {
     if others.has(id) or ids.count(other => other == id) > 1 { expect picked.has(u32(row)) }
   }
+}
 
-  expect (picked_rows(ids, others, room) else picked) == picked
+// Returns some identifiers and a few others, from a range that's small enough for repeats.
+fn drawn_ids(seed: Int, size: Size) -> (List<u64>, List<u64>) {
+  var rng = random.new(seed)
+  shift = rng.between(48, 60)
+  ids = List.filled_by(size, _ => rng.next() >> shift)
+  (ids, List.filled_by(rng.below(9), _ => rng.next() >> shift))
+}
+
+test "no row that's repeated or wanted is missed" (seed: u16, size: u8, room: u8) {
+  (ids, others) = drawn_ids(seed, size)
+  picked = picked_rows(ids, others, ids.size) else panic("every row fits")
+  expect_none_missed(ids, others, picked)
+
+  // If it's short of room it tries other multipliers, which pick other rows needlessly.
+  if room >= min(ids.size, picked.size + lanes) {
+    expect picked_rows(ids, others, room) == picked
+  } else if picked_rows(ids, others, room) is some(retried) {
+    expect_none_missed(ids, others, retried)
+  }
+}
+
+test "another multiplier is tried if the first picks too many rows" {
+  (ids, others) = drawn_ids(4, 153)
+  expect picked_rows(ids, others, ids.size) == [48, 91, 131]
+  expect picked_rows(ids, others, lanes + 1) == [91, 131]
+  expect_none_missed(ids, others, [91, 131])
 }
 
 test "few rows of a good list are picked" {
