@@ -69,7 +69,7 @@ These are proved of the tuned code itself, for any two lists, in all three ways 
 - No shorter list of removals, moves and insertions would do, in any order.
 - No row is in two steps. A row that's in both lists is never removed or inserted.
 - Removals come first, from last to first, each at its row in the old list. Insertions come last, from first to last, each at its row in the new list.
-- Lists are refused for lack of room exactly when one is too long, or the workspace is smaller than `workspace_size` says.
+- Lists are refused for lack of room exactly when one is too long, or the workspace is smaller than `workspace_size` says. The refusal says which, and gives the right sizes.
 - Lists that fit are refused exactly when one has a duplicate. The one that's named is the smallest in the old list, or if that has none, in the new list.
 - No call panics, so `workspace_size` is enough. This leaves out running out of stack: a few functions recurse, at most 65 calls deep.
 
@@ -95,7 +95,6 @@ The lemmas are in parts/proofs/. Most of those files go with the module of the s
 ## What's only tested
 - `each_step` gives `visit` the steps that `list_steps` returns, and stops at the one that `visit` fails on.
 - Where several ways are equally short, the same one is always chosen. It doesn't depend on the workspace or on the way of planning, and it's the one that the plain version in tests/plain.stet chooses.
-- The sizes that a `small_workspace` refusal reports.
 
 The tests also check the proved rules by other means. They replay the steps, and compare their number with a search through every possible step for up to six identifiers, with a plain diff for hundreds of rows, and with a textbook version for a million.
 

@@ -54,6 +54,7 @@ pub fn each_step<E>(old_ids: [u64], new_ids: [u64], edit workspace: [u32], visit
     fails Duplicate | NoRoom | E {
   // It refuses the same lists as `list_steps`, in the same way.
   claim (fails NoRoom) != has_room(old_ids, new_ids, workspace.size)
+  claim if fails NoRoom(refusal) { refusal.is_true_of(old_ids, new_ids, workspace.size) }
   claim if not (fails NoRoom) {
     (fails Duplicate) != (all_different(old_ids) and all_different(new_ids))
   }
@@ -84,6 +85,7 @@ pub fn list_steps(old_ids: [u64], new_ids: [u64], edit workspace: [u32]) -> List
   // Lists are refused just when they don't fit, or else when they have a duplicate. The one that's
   // named is the smallest, and the old list's if it has any.
   claim (fails NoRoom) != has_room(old_ids, new_ids, workspace.size)
+  claim if fails NoRoom(refusal) { refusal.is_true_of(old_ids, new_ids, workspace.size) }
   claim if not (fails NoRoom) {
     (fails Duplicate) != (all_different(old_ids) and all_different(new_ids))
   }
@@ -103,6 +105,18 @@ pub fn list_steps(old_ids: [u64], new_ids: [u64], edit workspace: [u32]) -> List
 pub spec fn has_room(old_ids: [u64], new_ids: [u64], words: Int) -> Bool {
   rows = max(old_ids.size, new_ids.size)
   rows <= max_rows and words >= steps.workspace_words(rows)
+}
+
+// Whether a refusal has the right reason and sizes. It never asks for a larger workspace if none
+// would do, and a caller that makes one of the size that it asks for has room.
+pub spec fn NoRoom.is_true_of(self, old_ids: [u64], new_ids: [u64], words: Int) -> Bool {
+  longer = max(old_ids.size, new_ids.size)
+  match self {
+    :too_many_rows(rows) => rows == longer and rows > max_rows
+    :small_workspace(size, needed) => size == words
+      and has_room(old_ids, new_ids, needed)
+      and not has_room(old_ids, new_ids, needed - 1)
+  }
 }
 
 fn check_room(old_ids: [u64], new_ids: [u64], words: Size) fails NoRoom {

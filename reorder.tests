@@ -32,6 +32,8 @@ test "a workspace that's one word short is refused" {
   expect "{NoRoom.small_workspace(5, 9)}" == "the workspace has 5 words, and needs 9"
 }
 
+expect "{NoRoom.too_many_rows(1 << 32)}" == "a list has 4294967296 rows, and the most is 4294967295"
+
 test "a workspace for more rows is never smaller" (rows: RowCount) {
   expect workspace_size(max(rows - 1, 0)) <= workspace_size(rows)
 }
