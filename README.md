@@ -36,6 +36,8 @@ Apply the steps in order. Positions count from 0, in the list as the earlier ste
 
 The last two refuse bad input before they give any step. They fail with `Duplicate` (`:in_old(id)` or `:in_new(id)`) if a list has an identifier twice, and with `NoRoom` if the workspace is too small or a list has 2^32 rows or more.
 
+A failure of `visit` is passed on as it is. So if `visit` plans another list, such as a section's rows, catch that call's refusal inside `visit`. Otherwise it looks like a refusal of the outer lists, though some of their steps have been given.
+
 demo/main.stet is a program that applies the steps to a playlist. Build it with `stet build demo/main.stet -o tmp/demo`.
 
 ## Speed
@@ -79,7 +81,7 @@ proved.stet has the rest.
 - `each_step` doesn't allocate, and always comes to an end.
 - `workspace_size` is never smaller for more rows, and is at most 2.5 words for each row and 2,048 more.
 
-**Where the proofs stop.** The rules about steps are proved of the List that `list_steps` returns. For `each_step` they're proved of a log that only the proofs keep, in calls where `visit` doesn't fail. One short function, `give` in parts/step_log.stet, logs a step and passes it to `visit`, and it's only tested that `visit` gets just what's logged. Nothing is proved about what your own `visit` does: the claims that `each_step` doesn't panic, allocate or run forever are for one that only notes that it was called.
+**Where the proofs stop.** The rules about steps are proved of the List that `list_steps` returns. For `each_step` they're proved of a log that only the proofs keep, in calls where `visit` doesn't fail. One short function, `give` in parts/step_log.stet, logs a step and passes it to `visit`, and it's only tested that `visit` gets just what's logged. Nothing is proved about what your own `visit` does: the claims that `each_step` doesn't panic, allocate or run forever are for one that only notes that it was called, and one that fails at a given step.
 
 The lemmas are in parts/proofs/. Most of those files go with the module of the same name, and these hold the mathematics.
 

@@ -2,7 +2,7 @@
 // about a caller whose own closure does next to nothing, so that they say what the package itself
 // does.
 import ./parts/steps
-import ./reorder { NoRoom, RowCount, max_rows }
+import ./reorder { NoRoom, RowCount, Step, max_rows }
 
 pub fn has_steps(old_ids: [u64], new_ids: [u64], edit workspace: [u32]) -> Bool {
   claim never allocates
@@ -26,6 +26,19 @@ pub fn note_any_step(old_ids: [u64], new_ids: [u64], edit workspace: [u32], edit
   claim if fails { is_changed == old is_changed }
 
   reorder.each_step(old_ids, new_ids, edit workspace, _ => is_changed = true)
+}
+
+pub data Unwanted {}
+
+// A closure that can fail opens paths out of the planner that the ones above never take.
+pub fn stop_at_step(old_ids: [u64], new_ids: [u64], edit workspace: [u32], unwanted: Step) {
+  claim never allocates
+  claim terminates
+  claim never panics except ["deep recursion"]
+
+  reorder.each_step(old_ids, new_ids, edit workspace, step => {
+    if step == unwanted { fail Unwanted {} }
+  })
 }
 
 // A workspace that was made for the longest lists will do for any shorter ones.

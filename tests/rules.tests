@@ -220,3 +220,15 @@ test "each way of planning stops at whichever step its caller fails on" {
     }
   }
 }
+
+// An app that has sections plans each one's rows from inside `visit`.
+test "a refusal from inside visit is passed on as it is, after the steps so far" {
+  var outer = List.filled(reorder.workspace_size(3), u32(0)), inner = copy outer
+  var visited = List<Step>()
+  expect reorder.each_step([1, 2, 3], [3, 2, 1], edit outer, step => {
+    visited.push(step)
+    reorder.each_step([8, 8], [8], edit inner, _ => {})
+  }) fails :in_old(8)
+
+  expect visited == [:move(3, 2, 0)]
+}
