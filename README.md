@@ -97,7 +97,8 @@ The lemmas are in parts/proofs/. Most of those files go with the module of the s
 ## What's only tested
 - `each_step` gives `visit` the steps that `list_steps` returns, and stops at the one that `visit` fails on.
 - Where several ways are equally short, the same one is always chosen. It doesn't depend on the workspace or on the way of planning, and it's the one that the plain version in tests/plain.stet chooses.
+- A million identifiers that were chosen to crowd the radix sort don't take quadratic time.
 
 The tests also check the proved rules by other means. They replay the steps, and compare their number with a search through every possible step for up to six identifiers, with a plain diff for hundreds of rows, and with a textbook version for a million.
 
-The times above, and the O(n log n) limit, are neither proved nor tested. Some indexes and sums are still checked at run time, though the proofs show that those checks never fail.
+Beyond that, the times above and the O(n log n) limit are neither proved nor tested. Some indexes and sums are still checked at run time, though the proofs show that those checks never fail.

@@ -3,6 +3,7 @@ import reorder
 
 import ../bench/app_load
 import ../bench/loads { Change, Ids }
+import ../parts/radix { multipliers }
 
 const rows = 1_000_000
 const block_size = 4096
@@ -88,6 +89,34 @@ fn check_duplicates(ids: [u64], edit workspace: [u32]) {
   check_that(duplicate_in(ids, repeated, edit workspace) == :in_new(ids[0]), "a new duplicate")
 }
 
+// Newton's method, which doubles the correct bits each time.
+fn inverse_of(odd: u64) -> u64 {
+  var inverse = odd
+  for _ in 0..5 { inverse = inverse *% (2 -% odd *% inverse) }
+  inverse
+}
+
+// Identifiers that crowd the first bucket under each multiplier, and nearly all share it under the
+// last, which is the one that the sort is left with.
+fn crowded_ids() -> List<u64> {
+  inverses = multipliers.map(multiplier => inverse_of(multiplier))
+  List.filled_by(rows, row => u64(row + 1) *% inverses[min(row % 1000, inverses.size - 1)])
+}
+
+// This takes seconds. If a crowded bucket took quadratic time, it would take many minutes.
+fn check_crowded(edit workspace: [u32]) {
+  old_ids = crowded_ids()
+  new_ids = loads.new_list(old_ids, :shuffled)
+  start = Clock.monotonic()
+  reorder.each_step(old_ids, new_ids, edit workspace, _ => {})
+  all_same = List.filled(rows, u64(7))
+  check_that(duplicate_in(old_ids, all_same, edit workspace) == :in_new(7), "one id throughout")
+  check_that(Clock.monotonic() - start < 60s, "crowded identifiers don't take quadratic time")
+
+  count = check_steps(old_ids, new_ids, edit workspace)
+  Console.print("crowded identifiers, shuffled: {count} steps")
+}
+
 fn main() {
   var workspace = List.filled(reorder.workspace_size(rows), u32(0))
 
@@ -106,4 +135,5 @@ fn main() {
   }
 
   check_duplicates(loads.old_list(:random, rows), edit workspace)
+  check_crowded(edit workspace)
 }
