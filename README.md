@@ -30,7 +30,7 @@ Apply the steps in order. Positions count from 0, in the list as the earlier ste
 
 | Call | What it does |
 |-|-|
-| `workspace_size(rows)` | Returns how many `u32` words are enough, if neither list has more rows than this. That's at most 2.5 for each row and 2,048 more, and 8.7 MB for a million rows. |
+| `workspace_size(rows)` | Returns how many `u32` words are enough, if neither list has more rows than this. That's at most 2.5 for each row and 2,048 more, and 8.7 MB for a million rows. `rows` has to be from 0 to `max_rows`, which is 2^32 - 1, or your call panics. |
 | `each_step(old_ids, new_ids, edit workspace, visit)` | Calls `visit` with each step, and stops if `visit` fails. |
 | `list_steps(old_ids, new_ids, edit workspace)` | Returns the same steps in a new List. |
 
@@ -73,7 +73,7 @@ These are proved of the tuned code itself, for any two lists, in all three ways 
 - Removals come first, from last to first, each at its row in the old list. Insertions come last, from first to last, each at its row in the new list.
 - Lists are refused for lack of room exactly when one is too long, or the workspace is smaller than `workspace_size` says. The refusal says which, and gives the right sizes.
 - Lists that fit are refused exactly when one has a duplicate. The one that's named is the smallest in the old list, or if that has none, in the new list.
-- No call panics, so `workspace_size` is enough. This leaves out running out of stack: a few functions recurse, at most 65 calls deep.
+- No call panics, so `workspace_size` is enough. This leaves out running out of stack: a few functions recurse, at most 65 calls deep. It isn't yet enough for a program that says `must not panic`, whose release is refused if it calls this package.
 
 proved.stet has the rest.
 - Identical lists that are accepted give no steps.
@@ -81,7 +81,7 @@ proved.stet has the rest.
 - `each_step` doesn't allocate, and always comes to an end.
 - `workspace_size` is never smaller for more rows, and is at most 2.5 words for each row and 2,048 more.
 
-**Where the proofs stop.** The rules about steps are proved of the List that `list_steps` returns. For `each_step` they're proved of a log that only the proofs keep, in calls where `visit` doesn't fail. One short function, `give` in parts/step_log.stet, logs a step and passes it to `visit`, and it's only tested that `visit` gets just what's logged. Nothing is proved about what your own `visit` does: the claims that `each_step` doesn't panic, allocate or run forever are for one that only notes that it was called, and one that fails at a given step.
+**Where the proofs stop.** The rules about steps are proved of the List that `list_steps` returns. For `each_step` they're proved of a log that only the proofs keep, in calls where `visit` doesn't fail. One short function, `give` in parts/step_log.stet, logs a step and passes it to `visit`, and it's only tested that `visit` gets just what's logged. Nothing is proved about what your own `visit` does. That identical lists give no steps, that a refusal comes before any step, and that `each_step` doesn't panic, allocate or run forever are proved with simple stand-ins for it, in proved.stet. The last three also cover one that fails.
 
 The lemmas are in parts/proofs/. Most of those files go with the module of the same name, and these hold the mathematics.
 
