@@ -1,22 +1,27 @@
 # Notes
 
 ## Open questions
-- **What is an identifier?** SPEC.md doesn't say. It's any `u64` here, 0 and the largest included. An app whose keys are texts or UUIDs has to number them first.
-- **What about two identical lists that hold a duplicate?** SPEC.md says both that duplicates are refused and that identical lists give no steps. They're refused, so that a bad list is found the first time it's seen.
-- **How much sorting does "matches them by radix sorting" ask for?** It's taken to mean the method, and not that both lists end up in order. The old rows are radix sorted by a scrambled identifier, only until a bucket has a few rows, and each new row is found by its digit. Rows that plainly follow one another in both lists are matched without sorting.
-- **Can the identifiers come from someone hostile?** It's assumed that they don't. The scrambling is fixed, so someone who chooses them can make a million rows take about 20 times as long, though the steps are still right. A seed from the caller would stop that, at the cost of another parameter.
-- **Does a program that says `must not panic` have to be able to use it?** It's assumed not, and such a program's release is refused. Allowing it would take proofs of about 30 more run-time checks for any `visit`, and a depth for each recursion that's small enough for the stack.
+None.
 
 ## Rules that must always hold
 1. If I apply the steps to my old list, in order, I get exactly my new list.
 2. No shorter list of single-item steps would do it.
 3. No item is in more than one step, so it moves at most once, and an item that's in both lists is never removed and inserted again.
-4. A list that has an identifier twice is refused, and good lists are never refused if the workspace is as large as I was told.
+4. A list that has an identifier twice is refused, and good lists are never refused if the workspace is as large as I was told, unless they have more blocks than a limit that I gave.
 5. Identical lists give no steps.
-6. A million rows need no memory but the workspace that I supply, and what was in it before doesn't matter.
+6. A million rows need no memory but the workspace that I supply, and what was in it before doesn't matter. That goes for blocks too, if I take them one at a time.
+7. The blocks turn my old list into exactly my new list, whether I apply them by position, by identifier or all at once.
+8. The blocks cover just the rows of the steps, each once and in the steps' order. No block is empty, and no two could be joined.
+9. If there would be more blocks than my limit, I'm told exactly how many. Every refusal comes before the first step or block.
 
 ## Other rules
+- An identifier is any `u64`, 0 and the largest included. An app whose keys are texts or UUIDs has to number them first.
+- Identifiers don't come from someone hostile, so their scrambling is fixed. Chosen ones can be slower, but get the right answer.
+- Two identical lists that hold a duplicate are refused.
+- The radix sorting only goes as far as matching needs. Neither list ends up in order, and rows that plainly follow one another in both are matched without it.
+- A program that says `must not panic` needn't be able to use the package.
 - A removal, a move and an insertion each count as one step.
-- Where several sets of moves are equally short, the same two lists always get the same one.
+- Where several sets of moves are equally short, the same two lists always get the same one, as steps or as blocks.
 - If there are several duplicates, the old list's is reported ahead of the new list's, and the smallest identifier ahead of the others.
-- The workspace that's needed depends only on the longer list's length, however little has changed. Lack of room is reported ahead of a duplicate.
+- The workspace that's needed depends only on the longer list's length, however little has changed. Lack of room is reported ahead of a duplicate, and a duplicate ahead of too many blocks.
+- Blocks take at most about three times as long as the same lists' steps, with a limit or without.
