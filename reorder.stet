@@ -66,7 +66,7 @@ pub fn each_step<E>(old_ids: [u64], new_ids: [u64], edit workspace: [u32], visit
   steps.each_between(old_ids, new_ids, edit workspace, edit log, visit)
 
   // The steps that `visit` got keep the same rules as those of `list_steps`.
-  must_hold(proof_only(meaning.keep_rules(old_ids, log.given, new_ids)))
+  must_hold(proof_only(meaning.keep_rules(old_ids, step_log.shortened(log.given), new_ids)))
 }
 
 // Returns the steps of `each_step` as a list.
@@ -96,7 +96,7 @@ pub fn list_steps(old_ids: [u64], new_ids: [u64], edit workspace: [u32]) -> List
   claim never panics except ["deep recursion"]
 
   check_room(old_ids, new_ids, workspace.size)
-  var log = step_log.Kept {}
+  var log = step_log.Kept()
   steps.each_between(old_ids, new_ids, edit workspace, edit log, _ => {})
   log.given
 }

@@ -12,12 +12,12 @@ import cpu/simd512
 
 import ./bits
 import ./counting { Group, Tree, lanes }
-import ./meaning { Step }
+import ./matching { last_present }
 import ./proofs/piles { staying_before }
 import ./proofs/plan as model { Plan }
 import ./proofs/replay
 import ./radix { absent }
-import ./step_log { StepLog, give }
+import ./step_log { FullStep, StepLog, give }
 
 // A batch has as many rows as a mask has bits.
 const batch_size = 64
@@ -49,8 +49,18 @@ type Landings = [Int; batch_size + 1]
 // `front` on. Either way, both lists start with the same `front` rows.
 pub data Rows { new_ids: [u64], front: Size, listed: [u32]?, sources: [u32] }
 
-inline fn Rows.id(self, index: Size) -> u64 {
-  @new_ids[if @listed is some(listed) { Int(listed[index]) } else { @front + index }]
+inline fn Rows.new_row(self, index: Int) -> Int {
+  if @listed is some(listed) { Int(listed[index]) } else { @front + index }
+}
+
+// A row lands just behind `earlier`, which is the last index before its own that isn't inserted, or
+// -1. This has no loop, so that it costs nothing if the log only wants a short step.
+inline fn Rows.move(self, index: Size, earlier: Int, from: Size, to: Size) -> FullStep {
+  claim if earlier == last_present(@sources, index) { @is_move(index, from, to, result) }
+
+  row = @new_row(index)
+  row_ahead = if earlier >= 0 { @new_row(earlier) } else { @front - 1 }
+  :move(@new_ids[row], @sources[index], row, from, to, @new_ids.get(row_ahead))
 }
 
 // Gives the move of each of these rows that doesn't stay. `unmoved` starts as the set of old rows
@@ -62,14 +72,14 @@ internal simd fn each<L: StepLog, E>(
   edit scratch: [u32],
   plan: ProofOnly<Plan>,
   edit log: L,
-  visit: fn(Step) fails E,
+  visit: fn(L.Item) fails E,
 ) fails E {
   proved require rows.have_plan(plan), plan.kept == unmoved, counting.is_countable(unmoved)
   proved require piles.is_staying(plan.sources, plan.stays, staying), staying.size == unmoved.size
   proved require scratch.size
     > counting.tree_words(unmoved.size, 0) + unmoved.size + rows.sources.size
   claim if succeeds {
-    log.steps() == (old log).steps() + replay.moves(rows.ids(), plan, rows.sources.size)
+    log.steps() == (old log).steps() + rows.moves(plan, rows.sources.size)
   }
 
   // The scratch space has the tree's nodes, then a count for each word of a set, and the rest.
@@ -103,18 +113,19 @@ inline fn each_by_batches<L: StepLog, E>(
   edit arrivals: [u32],
   plan: ProofOnly<Plan>,
   edit log: L,
-  visit: fn(Step) fails E,
+  visit: fn(L.Item) fails E,
 ) fails E {
   proved require rows.have_plan(plan), Gaps { staying, before_word }.are_for(plan)
   proved require arrivals.size > rows.sources.size
   proved require tree.counts(nodes, unmoved), plan.kept == unmoved
   claim if succeeds {
-    log.steps() == (old log).steps() + replay.moves(rows.ids(), plan, rows.sources.size)
+    log.steps() == (old log).steps() + rows.moves(plan, rows.sources.size)
   }
 
   (sources, front) = (rows.sources, rows.front)
   gaps = Gaps { staying, before_word }
   spec var next = 0  // This is the index after the latest move's.
+  var latest = -1    // This is the last index of an earlier batch that isn't inserted.
 
   // A lane's landing is the position after the staying row just ahead of it. Those never get
   // smaller, so one that's left from an earlier batch does no harm.
@@ -125,7 +136,7 @@ inline fn each_by_batches<L: StepLog, E>(
     invariant tree.counts(nodes, unmoved), is_unmoved(plan, done, unmoved)
     invariant are_arrivals(plan, done, arrivals), passed == staying_before(plan.stays, done)
     invariant is_between_batches(plan, done, next, moved, landing, landings)
-    invariant log.steps() == (old log).steps() + replay.moves(rows.ids(), plan, next)
+    invariant log.steps() == (old log).steps() + rows.moves(plan, next)
 
     first = batch_size * number
     batch.look_up(sources, first, gaps, tree, edit nodes, edit unmoved, plan)
@@ -136,7 +147,7 @@ inline fn each_by_batches<L: StepLog, E>(
     var left = batch.moving
     while left != 0 {
       invariant is_underway(plan, first, next, moved, landing, left)
-      invariant log.steps() == (old log).steps() + replay.moves(rows.ids(), plan, next)
+      invariant log.steps() == (old log).steps() + rows.moves(plan, next)
       decreases left
 
       (index, before, after) = batch.next_move(
@@ -150,17 +161,25 @@ inline fn each_by_batches<L: StepLog, E>(
         plan,
         proof_only(next),
       )
-      step = Step.move(rows.id(index), before, after)
-      proof replay.move_is_next((old log).steps(), rows.ids(), plan, next, index, step)
+      step = rows.move(index, batch.last_present(first, index - first, latest), before, after)
+      proof move_is_next((old log).steps(), rows, plan, next, index, step)
       give(step, edit log, visit)
       spec next = index + 1
     }
 
     proof batch_ends(plan, first, next, moved, landing, landings)
     landing = max(landing, landings[batch_size])
+    latest = batch.last_present(first, batch_size, latest)
   }
 
-  proof replay.no_moves(rows.ids(), plan, next, sources.size)
+  proof no_moves(rows, plan, next, sources.size)
+}
+
+// Returns the index of the last lane before `end` that isn't inserted, or `latest` if there's none.
+inline fn Batch.last_present(self, first: Size, end: Int, latest: Int) -> Int {
+  earlier = if end < batch_size { (u64(1) << end) - 1 } else { u64.max_value() }
+  present = (@moving | @staying) & earlier
+  if present == 0 { latest } else { first + present.bit_width() - 1 }
 }
 
 // Takes the first lane out of `left`, and returns its index and its positions before and after.

@@ -1,35 +1,83 @@
-// A claim can't name a closure's calls, so the planner's claims are about a log of them.
+// A claim can't name a closure's calls, so the planner's claims are about a log of its steps. The
+// log also decides what `visit` gets for each one.
 import ./meaning { Step }
 
+// A step, with all that a block has to say about its row. `after` is the identifier just ahead of
+// the row once the step is applied.
+pub type FullStep =
+  | remove(id: u64, old_row: Size)
+  | move(id: u64, old_row: Size, new_row: Size, from: Size, to: Size, after: u64?)
+  | insert(id: u64, new_row: Size, after: u64?)
+
+inline fn FullStep.short(self) -> Step {
+  claim result == short_step(self)
+
+  match self {
+    :remove(id, old_row) => :remove(id, old_row)
+    :move(id, _, _, from, to, _) => :move(id, from, to)
+    :insert(id, new_row, _) => :insert(id, new_row)
+  }
+}
+
+pub spec fn short_step(step: FullStep) -> Step {
+  match step {
+    :remove(id, old_row) => :remove(id, old_row)
+    :move(id, _, _, from, to, _) => :move(id, from, to)
+    :insert(id, new_row, _) => :insert(id, new_row)
+  }
+}
+
+pub spec fn shortened(steps: [FullStep]) -> [Step] { steps.map(step => short_step(step)) }
+
 pub trait StepLog {
-  steps(self) -> ProofOnly<List<Step>>
+  type Item
+
+  steps(self) -> ProofOnly<List<FullStep>>
 
   clear(edit self)
     claim @steps() == []
 
-  add(edit self, step: Step)
+  // Returns what `visit` should get now, if anything.
+  add(edit self, step: FullStep) -> Self.Item?
     claim @steps() == (old self).steps() + [step]
 }
 
-// Every step has to reach `visit` through here, or the claims won't cover it.
-pub inline fn give<L: StepLog, E>(step: Step, edit log: L, visit: fn(Step) fails E) fails E {
-  log.add(step)
-  visit(step)
+// Every step has to go through here, or the claims won't cover it.
+pub inline fn give<L: StepLog, E>(step: FullStep, edit log: L, visit: fn(L.Item) fails E) fails E {
+  if log.add(step) is some(item) { visit(item) }
 }
 
 // A log that only the proofs keep, so it takes no time or memory.
-pub data Unkept { given: ProofOnly<List<Step>> = proof_only([]) }
+pub data Unkept { given: ProofOnly<List<FullStep>> = proof_only([]) }
 
 pub Unkept is StepLog {
-  fn steps(self) -> ProofOnly<List<Step>> { @given }
+  Item = Step
+
+  fn steps(self) -> ProofOnly<List<FullStep>> { @given }
   fn clear(edit self) { @given = proof_only([]) }
-  fn add(edit self, step: Step) { @given = proof_only(@given + [step]) }
+
+  fn add(edit self, step: FullStep) -> Step? {
+    claim result == short_step(step)
+
+    @given = proof_only(@given + [step])
+    step.short()
+  }
 }
 
-pub data Kept { given: List<Step> = [] }
+pub type Kept { pub readonly given: List<Step>, full: ProofOnly<List<FullStep>> }
+  claim @given == shortened(@full)
+
+pub fn Kept.new() -> Kept { Kept { given: [], full: proof_only([]) } }
 
 pub Kept is StepLog {
-  fn steps(self) -> ProofOnly<List<Step>> { proof_only(@given) }
-  fn clear(edit self) { @given.clear() }
-  fn add(edit self, step: Step) { @given.push(step) }
+  Item = Step
+
+  fn steps(self) -> ProofOnly<List<FullStep>> { @full }
+  fn clear(edit self) { self = Kept() }
+
+  fn add(edit self, step: FullStep) -> Step? {
+    @given.push(step.short())
+    @full = proof_only(@full + [step])
+    none
+  }
 }

@@ -8,17 +8,17 @@ part proofs/steps
 import ./bits
 import ./counting
 import ./matching { Duplicate, SharedEnds, is_matching }
-import ./meaning { Step, all_different, keep_rules }
+import ./meaning { all_different }
 import ./moves
 import ./nearby
 import ./patience
 import ./proofs/piles
 import ./proofs/plan as model { Plan }
 import ./proofs/replay
-import ./proofs/ways
+import ./proofs/ways { are_planned }
 import ./radix { absent }
 import ./runs { Runs }
-import ./step_log { StepLog, give }
+import ./step_log { FullStep, StepLog, give }
 
 // Returns how many words of workspace are enough, if neither list has more rows than this.
 pub fn workspace_size(rows: Size) -> Size {
@@ -35,11 +35,11 @@ pub fn each_between<L: StepLog, E>(
   new_ids: [u64],
   edit workspace: [u32],
   edit log: L,
-  visit: fn(Step) fails E,
+  visit: fn(L.Item) fails E,
 ) fails Duplicate | E {
   require max(old_ids.size, new_ids.size) <= absent
   require workspace.size >= workspace_size(max(old_ids.size, new_ids.size))
-  claim if succeeds { keep_rules(old_ids, log.steps(), new_ids) }
+  claim if succeeds { are_planned(old_ids, log.steps(), new_ids) }
   claim (fails Duplicate) != (all_different(old_ids) and all_different(new_ids))
   claim if fails Duplicate(duplicate) {
     duplicate.is_first_in(old_ids, new_ids) and log.steps() == []
@@ -66,11 +66,11 @@ internal fn each_in_reversal<L: StepLog, E>(
   new_ids: [u64],
   ends: SharedEnds,
   edit log: L,
-  visit: fn(Step) fails E,
+  visit: fn(L.Item) fails E,
 ) fails E {
   proved require ways.is_reversed(_old_ids, new_ids, ends), all_different(_old_ids)
   proved require new_ids.size <= absent, log.steps() == []
-  claim if succeeds { keep_rules(_old_ids, log.steps(), new_ids) }
+  claim if succeeds { are_planned(_old_ids, log.steps(), new_ids) }
 
   spec plan = ways.reversal(_old_ids, new_ids, ends)
   proof replay.no_moves(new_ids, plan, 0, ends.front)
@@ -79,7 +79,8 @@ internal fn each_in_reversal<L: StepLog, E>(
     invariant log.steps() == replay.moves(new_ids, plan, row)
 
     proof ways.reversal_moves_last(plan, ends, row)
-    give(:move(new_ids[row], last, row), edit log, visit)
+    source = ends.front + last - row
+    give(:move(new_ids[row], source, row, last, row, new_ids.get(row - 1)), edit log, visit)
   }
 
   proof replay.no_moves(new_ids, plan, max(ends.front, last), new_ids.size)
@@ -103,13 +104,13 @@ internal fn each_by_runs<L: StepLog, E>(
   ends: SharedEnds,
   edit workspace: [u32],
   edit log: L,
-  visit: fn(Step) fails E,
+  visit: fn(L.Item) fails E,
 ) -> Bool fails E {
   spec rows = max(old_ids.size, new_ids.size)
   proved require rows <= absent, workspace.size >= words_by_runs(rows)
   proved require ends.are_in(old_ids, new_ids), log.steps() == []
   claim if succeeds {
-    if result { keep_rules(old_ids, log.steps(), new_ids) } else { log.steps() == [] }
+    if result { are_planned(old_ids, log.steps(), new_ids) } else { log.steps() == [] }
   }
 
   claim if fails or result { all_different(old_ids) and all_different(new_ids) }
@@ -156,12 +157,12 @@ inline fn each_in_runs<L: StepLog, E>(
   edit scratch: [u32],
   all: ProofOnly<List<u32>>,
   edit log: L,
-  visit: fn(Step) fails E,
+  visit: fn(L.Item) fails E,
 ) fails E {
   proved require are_found(old_ids, new_ids, ends, Runs { starts, sources }, all, kept),
     log.steps() == []
   proved require scratch.size >= moving_words_by_runs(max(old_ids.size, new_ids.size))
-  claim if succeeds { keep_rules(old_ids, log.steps(), new_ids) }
+  claim if succeeds { are_planned(old_ids, log.steps(), new_ids) }
 
   found = Runs { starts, sources }
   each_removal(old_ids, kept, edit log, visit)
@@ -178,7 +179,7 @@ fn each_move_in_runs<L: StepLog, E>(
   edit scratch: [u32],
   all: ProofOnly<List<u32>>,
   edit log: L,
-  visit: fn(Step) fails E,
+  visit: fn(L.Item) fails E,
 ) fails E {
   spec longer = max(_old_ids.size, new_ids.size)
   proved require are_found(_old_ids, new_ids, ends, found, all, kept)
@@ -237,7 +238,7 @@ inline fn each_listed_move<L: StepLog, E>(
   edit scratch: [u32],
   whole: ProofOnly<Plan>,
   edit log: L,
-  visit: fn(Step) fails E,
+  visit: fn(L.Item) fails E,
 ) fails E {
   proved require is_summary(whole, front, listed, sources, staying),
     whole.sources.size == new_ids.size <= absent
@@ -252,7 +253,7 @@ inline fn each_listed_move<L: StepLog, E>(
   proof same_moves(rows, whole, listed)
   if sources.size == bits.count(staying) {  // Nothing moves.
     proof ways.all_stay(plan, staying)
-    proof replay.no_moves(rows.ids(), plan, 0, sources.size)
+    proof moves.no_moves(rows, plan, 0, sources.size)
     return
   }
 
@@ -264,7 +265,7 @@ inline fn each_insertion_in_runs<L: StepLog, E>(
   found: Runs,
   all: ProofOnly<List<u32>>,
   edit log: L,
-  visit: fn(Step) fails E,
+  visit: fn(L.Item) fails E,
 ) fails E {
   proved require found.are_of(all), all.size == new_ids.size
   proved require matching.are_present(all, found.starts[found.sources.size], all.size)
@@ -280,7 +281,7 @@ inline fn each_insertion_in_runs<L: StepLog, E>(
       replay.no_insertions(new_ids, all, row, found.starts[run + 1])
     }
 
-    if source == absent { give(:insert(new_ids[row], row), edit log, visit) }
+    if source == absent { give(insertion(new_ids, row), edit log, visit) }
   }
 
   proof replay.no_insertions(new_ids, all, found.starts[found.sources.size], all.size)
@@ -302,12 +303,12 @@ internal simd fn each_by_rows<L: StepLog, E>(
   ends: SharedEnds,
   edit workspace: [u32],
   edit log: L,
-  visit: fn(Step) fails E,
+  visit: fn(L.Item) fails E,
 ) fails Duplicate | E {
   spec rows = max(old_ids.size, new_ids.size)
   proved require rows <= absent, workspace.size >= words_by_rows(rows)
   proved require ends.are_in(old_ids, new_ids), log.steps() == []
-  claim if succeeds { keep_rules(old_ids, log.steps(), new_ids) }
+  claim if succeeds { are_planned(old_ids, log.steps(), new_ids) }
   claim (fails Duplicate) or all_different(old_ids) and all_different(new_ids)
   claim if fails Duplicate(duplicate) {
     duplicate.is_first_in(old_ids, new_ids) and log.steps() == []
@@ -355,12 +356,12 @@ inline fn each_in_rows<L: StepLog, E>(
   edit kept: [u32],
   edit scratch: [u32],
   edit log: L,
-  visit: fn(Step) fails E,
+  visit: fn(L.Item) fails E,
 ) fails E {
   proved require is_matching(old_ids, new_ids, sources, kept), ends.are_in(old_ids, new_ids)
   proved require scratch.size >= moving_words_by_rows(max(old_ids.size, new_ids.size))
   proved require log.steps() == []
-  claim if succeeds { keep_rules(old_ids, log.steps(), new_ids) }
+  claim if succeeds { are_planned(old_ids, log.steps(), new_ids) }
 
   each_removal(old_ids, kept, edit log, visit)
 
@@ -393,7 +394,7 @@ inline fn each_removal<L: StepLog, E>(
   old_ids: [u64],
   kept: [u32],
   edit log: L,
-  visit: fn(Step) fails E,
+  visit: fn(L.Item) fails E,
 ) fails E {
   proved require log.steps() == [], kept.size == bits.words_for(old_ids.size)
   claim if succeeds { log.steps() == replay.removals(old_ids, kept, 0) }
@@ -413,7 +414,7 @@ inline fn each_insertion<L: StepLog, E>(
   new_ids: [u64],
   sources: [u32],
   edit log: L,
-  visit: fn(Step) fails E,
+  visit: fn(L.Item) fails E,
 ) fails E {
   proved require sources.size == new_ids.size
   claim if succeeds {
@@ -426,8 +427,12 @@ inline fn each_insertion<L: StepLog, E>(
     invariant log.steps() == earlier + replay.insertions(new_ids, sources, next)
 
     proof replay.no_insertions(new_ids, sources, next, row)
-    give(:insert(new_ids[row], row), edit log, visit)
+    give(insertion(new_ids, row), edit log, visit)
   })
 
   proof replay.no_insertions(new_ids, sources, next, sources.size)
+}
+
+inline fn insertion(new_ids: [u64], row: Size) -> FullStep {
+  :insert(new_ids[row], row, new_ids.get(row - 1))
 }

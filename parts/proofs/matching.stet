@@ -103,6 +103,22 @@ pub spec fn are_present(sources: [u32], start: Int, end: Int) -> Bool {
   0 <= start <= end <= sources.size and every row in start..end { sources[row] != absent }
 }
 
+// The last row before this one that has a source, or -1.
+pub spec fn last_present(sources: [u32], row: Int) -> Int {
+  opaque
+
+  claim -1 <= result < max(row, 0), result == -1 or (sources.get(result) else absent) != absent
+  claim every later in result + 1..min(row, sources.size) { sources[later] == absent }
+  decreases max(row, 0)
+
+  if row <= 0 { return -1 }
+  if (sources.get(row - 1) else absent) != absent {
+    row - 1
+  } else {
+    last_present(sources, row - 1)
+  }
+}
+
 pub proof fn none_absent(sources: [u32], start: Int, end: Int) {
   require are_present(sources, start, end)
   claim absent_before(sources, end) == absent_before(sources, start)

@@ -16,13 +16,56 @@ pub spec fn Rows.row(self, index: Int) -> Int {
   if @listed is some(listed) { Int(listed.get(index) else absent) } else { @front + index }
 }
 
-pub spec fn Rows.ids(self) -> [u64] {
+// The nearest row before this index's that isn't inserted, or -1.
+pub spec fn Rows.row_ahead(self, index: Int) -> Int {
+  earlier = last_present(@sources, index)
+  if earlier >= 0 { @row(earlier) } else { @front - 1 }
+}
+
+// The moves of the first `done` of these rows.
+pub spec fn Rows.moves(self, plan: Plan, done: Int) -> [FullStep] {
+  decreases max(done, 0)
+
+  if done <= 0 { return [] }
+
+  index = done - 1
+  if not plan.is_moving(index) { return @moves(plan, index) }
+  @moves(plan, index) + [replay.move(@new_ids, plan, index, @row(index), @row_ahead(index))]
+}
+
+pub proof fn no_moves(rows: Rows, plan: Plan, start: Int, end: Int) {
+  require plan.none_move(start, end)
+  claim rows.moves(plan, end) == rows.moves(plan, start)
+  decreases end
+
+  if start < end { no_moves(rows, plan, start, end - 1) }
+}
+
+spec fn Rows.is_move(self, index: Int, before: Int, after: Int, step: FullStep) -> Bool {
   opaque
 
-  claim result.size == @sources.size
-  claim every index in 0..result.size { result[index] == (@new_ids.get(@row(index)) else 0) }
+  step is :move(id, old_row, new_row, from, to, ahead)
+    and @new_ids.get(new_row) == id
+    and (@sources.get(index) is some(source) and source == old_row)
+    and new_row == @row(index)
+    and from == before
+    and to == after
+    and ahead == @new_ids.get(@row_ahead(index))
+}
 
-  range_list(0, @sources.size).map(index => @new_ids.get(@row(index)) else 0)
+proof fn move_is_next(
+  earlier: [FullStep],
+  rows: Rows,
+  plan: Plan,
+  start: Int,
+  index: Int,
+  step: FullStep,
+) {
+  require plan.none_move(start, index), plan.is_moving(index), plan.sources == rows.sources
+  require rows.is_move(index, plan.origin(index), plan.target(index), step)
+  claim earlier + rows.moves(plan, start) + [step] == earlier + rows.moves(plan, index + 1)
+
+  no_moves(rows, plan, start, index)
 }
 
 pub spec fn Rows.have_plan(self, plan: Plan) -> Bool {
@@ -30,6 +73,14 @@ pub spec fn Rows.have_plan(self, plan: Plan) -> Bool {
     and plan.sources == @sources
     and plan.front == @front
     and every index in 0..@sources.size { @row(index) < min(@new_ids.size, Int(absent)) }
+}
+
+// Whether these are the listed rows of a plan of the whole new list.
+pub spec fn Rows.are_listed(self, whole: Plan, listed: [u32]) -> Bool {
+  whole.sources.size == @new_ids.size
+    and whole.is_listing(listed, @front, @new_ids.size)
+    and whole.summary(listed, @front).sources == @sources
+    and every index in 0..listed.size { @row(index) == listed[index] }
 }
 
 spec fn Gaps.are_counted(self) -> Bool {

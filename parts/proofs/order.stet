@@ -2,6 +2,7 @@
 import ../bits
 import ../meaning { Step, are_at_their_rows, are_in_order, id_of, touch_once }
 import ../radix { absent }
+import ../step_log { shortened }
 import ./plan { Plan }
 import ./replay { insertions, is_plan, moves, removals }
 
@@ -33,7 +34,7 @@ pub spec fn are_orderly(old_ids: [u64], new_ids: [u64], plan: Plan, steps: [Step
 proof fn removals_are_orderly(old_ids: [u64], new_ids: [u64], plan: Plan, row: Int) {
   require is_plan(old_ids, new_ids, plan), 0 <= row <= old_ids.size
 
-  spec steps = removals(old_ids, plan.kept, row)
+  spec steps = shortened(removals(old_ids, plan.kept, row))
   claim every step in steps { step is :remove(_, at) and at >= row }
   claim are_orderly(old_ids, new_ids, plan, steps)
 
@@ -45,7 +46,7 @@ proof fn removals_are_orderly(old_ids: [u64], new_ids: [u64], plan: Plan, row: I
 proof fn moves_are_orderly(old_ids: [u64], new_ids: [u64], plan: Plan, done: Int) {
   require is_plan(old_ids, new_ids, plan), 0 <= done <= new_ids.size
 
-  spec steps = moves(new_ids, plan, done)
+  spec steps = shortened(moves(new_ids, plan, done))
   claim every step in steps {
     step is :move(id, _, _) and every later in done..new_ids.size { new_ids[later] != id }
   }
@@ -60,7 +61,7 @@ proof fn moves_are_orderly(old_ids: [u64], new_ids: [u64], plan: Plan, done: Int
 proof fn insertions_are_orderly(old_ids: [u64], new_ids: [u64], plan: Plan, done: Int) {
   require is_plan(old_ids, new_ids, plan), 0 <= done <= new_ids.size
 
-  spec steps = insertions(new_ids, plan.sources, done)
+  spec steps = shortened(insertions(new_ids, plan.sources, done))
   claim every step in steps { step is :insert(_, at) and at < done }
   claim are_orderly(old_ids, new_ids, plan, steps)
 

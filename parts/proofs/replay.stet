@@ -1,8 +1,9 @@
 // The steps of a plan, and the proof that they turn the old list into the new one.
 import ../bits
-import ../matching { absent_before }
+import ../matching { absent_before, last_present }
 import ../meaning { Step, inserted, leads_to, without }
 import ../radix { absent }
+import ../step_log { FullStep, shortened }
 import ./piles { staying_before }
 import ./plan as model { Plan }
 
@@ -14,6 +15,10 @@ pub spec fn is_plan(old_ids: [u64], new_ids: [u64], plan: Plan) -> Bool {
 }
 
 pub spec fn steps(old_ids: [u64], new_ids: [u64], plan: Plan) -> [Step] {
+  shortened(full_steps(old_ids, new_ids, plan))
+}
+
+pub spec fn full_steps(old_ids: [u64], new_ids: [u64], plan: Plan) -> [FullStep] {
   removals(old_ids, plan.kept, 0)
     + moves(new_ids, plan, new_ids.size)
     + insertions(new_ids, plan.sources, new_ids.size)
@@ -25,7 +30,7 @@ spec fn as_size(number: Int) -> Size {
 }
 
 // The removals of the rows from this one on.
-pub spec fn removals(old_ids: [u64], kept: [u32], row: Int) -> [Step] {
+pub spec fn removals(old_ids: [u64], kept: [u32], row: Int) -> [FullStep] {
   decreases max(old_ids.size - row, 0)
 
   id = old_ids.get(row) else return []
@@ -34,22 +39,35 @@ pub spec fn removals(old_ids: [u64], kept: [u32], row: Int) -> [Step] {
 }
 
 // The moves of the first `done` rows.
-pub spec fn moves(new_ids: [u64], plan: Plan, done: Int) -> [Step] {
+pub spec fn moves(new_ids: [u64], plan: Plan, done: Int) -> [FullStep] {
   decreases max(done, 0)
 
   row = done - 1
-  id = new_ids.get(row) else return []
+  if not (0 <= row < new_ids.size) { return [] }
   if not plan.is_moving(row) { return moves(new_ids, plan, row) }
-  moves(new_ids, plan, row) + [:move(id, as_size(plan.origin(row)), as_size(plan.target(row)))]
+  moves(new_ids, plan, row) + [move(new_ids, plan, row, row, last_present(plan.sources, row))]
 }
 
-pub spec fn insertions(new_ids: [u64], sources: [u32], done: Int) -> [Step] {
+// The move of the row that a plan has at this index.
+pub spec fn move(new_ids: [u64], plan: Plan, index: Int, row: Int, row_ahead: Int) -> FullStep {
+  :move(
+    new_ids.get(row) else 0,
+    plan.source(index),
+    as_size(row),
+    as_size(plan.origin(index)),
+    as_size(plan.target(index)),
+    new_ids.get(row_ahead),
+  )
+}
+
+pub spec fn insertions(new_ids: [u64], sources: [u32], done: Int) -> [FullStep] {
   decreases max(done, 0)
 
   row = done - 1
   id = new_ids.get(row) else return []
   earlier = insertions(new_ids, sources, row)
-  if sources.get(row) == absent { earlier + [:insert(id, as_size(row))] } else { earlier }
+  if sources.get(row) != absent { return earlier }
+  earlier + [:insert(id, as_size(row), new_ids.get(row - 1))]
 }
 
 // The code skips the rows that have no step.
@@ -70,24 +88,6 @@ pub proof fn no_moves(new_ids: [u64], plan: Plan, start: Int, end: Int) {
   if start < end { no_moves(new_ids, plan, start, end - 1) }
 }
 
-pub proof fn move_is_next(
-  earlier: [Step],
-  new_ids: [u64],
-  plan: Plan,
-  start: Int,
-  row: Int,
-  step: Step,
-) {
-  require plan.none_move(start, row), plan.is_moving(row)
-  require step is :move(id, before, after)
-    and new_ids.get(row) == id
-    and before == plan.origin(row)
-    and after == plan.target(row)
-  claim earlier + moves(new_ids, plan, start) + [step] == earlier + moves(new_ids, plan, row + 1)
-
-  no_moves(new_ids, plan, start, row)
-}
-
 pub proof fn no_insertions(new_ids: [u64], sources: [u32], start: Int, end: Int) {
   require matching.are_present(sources, start, end), end <= new_ids.size
   claim insertions(new_ids, sources, end) == insertions(new_ids, sources, start)
@@ -105,7 +105,8 @@ pub proof fn steps_lead_to_new(old_ids: [u64], new_ids: [u64], plan: Plan) {
   moves_end_in_order(old_ids, new_ids, plan, moved_ids)
   prove after_insertions(new_ids, plan.sources, moved_ids, new_ids.size) == new_ids
 
-  (first, second) = (removals(old_ids, plan.kept, 0), moves(new_ids, plan, new_ids.size))
+  first = shortened(removals(old_ids, plan.kept, 0))
+  second = shortened(moves(new_ids, plan, new_ids.size))
   steps_join(old_ids, first, kept_ids, second, moved_ids)
 
   // The insertions take it the rest of the way.
@@ -113,7 +114,7 @@ pub proof fn steps_lead_to_new(old_ids: [u64], new_ids: [u64], plan: Plan) {
     old_ids,
     first + second,
     moved_ids,
-    insertions(new_ids, plan.sources, new_ids.size),
+    shortened(insertions(new_ids, plan.sources, new_ids.size)),
     new_ids,
   )
 }
@@ -162,7 +163,7 @@ spec fn after_removals(old_ids: [u64], kept: [u32], row: Int) -> [u64] {
   require 0 <= row <= old_ids.size <= absent
 
   spec ahead = bits.rank(kept, row)
-  claim leads_to(old_ids, removals(old_ids, kept, row), result)
+  claim leads_to(old_ids, shortened(removals(old_ids, kept, row)), result)
   claim row <= result.size == row + bits.rank(kept, old_ids.size) - ahead
   claim every earlier in 0..row { result[earlier] == old_ids[earlier] }
   claim every later in row..old_ids.size {
@@ -177,7 +178,12 @@ spec fn after_removals(old_ids: [u64], kept: [u32], row: Int) -> [u64] {
   ids = after_removals(old_ids, kept, row + 1)
   if bits.holds(kept, row) { return ids }
 
-  proof one_more_step(old_ids, removals(old_ids, kept, row + 1), ids, :remove(old_ids[row], row))
+  proof one_more_step(
+    old_ids,
+    shortened(removals(old_ids, kept, row + 1)),
+    ids,
+    :remove(old_ids[row], row),
+  )
   without(ids, row)
 }
 
@@ -203,7 +209,7 @@ spec fn after_moves(old_ids: [u64], new_ids: [u64], plan: Plan, start: [u64], do
 
   require is_plan(old_ids, new_ids, plan), is_laid_out(old_ids, new_ids, plan, start, 0)
   require 0 <= done <= new_ids.size
-  claim leads_to(start, moves(new_ids, plan, done), result)
+  claim leads_to(start, shortened(moves(new_ids, plan, done)), result)
   claim is_laid_out(old_ids, new_ids, plan, result, done)
   decreases done
 
@@ -215,7 +221,7 @@ spec fn after_moves(old_ids: [u64], new_ids: [u64], plan: Plan, start: [u64], do
 
   step: Step = :move(new_ids[row], as_size(plan.origin(row)), as_size(plan.target(row)))
   proof move_keeps_layout(old_ids, new_ids, plan, ids, row, step)
-  proof one_more_step(start, moves(new_ids, plan, row), ids, step)
+  proof one_more_step(start, shortened(moves(new_ids, plan, row)), ids, step)
   applied(ids, step)
 }
 
@@ -414,7 +420,7 @@ spec fn after_insertions(new_ids: [u64], sources: [u32], start: [u64], done: Int
   opaque
 
   require lacks_insertions(new_ids, sources, start, 0), 0 <= done <= new_ids.size <= absent
-  claim leads_to(start, insertions(new_ids, sources, done), result)
+  claim leads_to(start, shortened(insertions(new_ids, sources, done)), result)
   claim lacks_insertions(new_ids, sources, result, done)
   decreases done
 
@@ -430,6 +436,11 @@ spec fn after_insertions(new_ids: [u64], sources: [u32], start: [u64], done: Int
     few_are_absent(sources, row, later)
   }
 
-  proof one_more_step(start, insertions(new_ids, sources, row), ids, :insert(new_ids[row], row))
+  proof one_more_step(
+    start,
+    shortened(insertions(new_ids, sources, row)),
+    ids,
+    :insert(new_ids[row], row),
+  )
   inserted(ids, row, new_ids[row])
 }

@@ -40,24 +40,19 @@ pub proof fn scratch_grows(fewer: Int, more: Int) {
 // Whether the steps so far will keep the rules, once the insertions have followed them.
 spec fn only_lack_insertions(
   old_ids: [u64],
-  given: [Step],
+  given: [FullStep],
   new_ids: [u64],
   sources: [u32],
 ) -> Bool {
-  keep_rules(old_ids, given + replay.insertions(new_ids, sources, new_ids.size), new_ids)
+  are_planned(old_ids, given + replay.insertions(new_ids, sources, new_ids.size), new_ids)
 }
 
 proof fn same_moves(rows: moves.Rows, whole: Plan, listed: [u32]) {
-  spec size = rows.new_ids.size
+  require rows.are_listed(whole, listed)
+  claim rows.moves(whole.summary(listed, rows.front), listed.size)
+    == replay.moves(rows.new_ids, whole, rows.new_ids.size)
 
-  require whole.is_listing(listed, rows.front, size), whole.sources.size == size
-  require listed.size == rows.sources.size,
-    every index in 0..listed.size { rows.row(index) == listed[index] }
-
-  claim replay.moves(rows.ids(), whole.summary(listed, rows.front), listed.size)
-    == replay.moves(rows.new_ids, whole, size)
-
-  ways.summary_has_same_moves(rows.new_ids, whole, listed, rows.front, rows.ids(), listed.size)
+  ways.summary_has_same_moves(rows, whole, listed, listed.size)
 }
 
 // Whether these rows and their sources are all that the whole plan's moves depend on.

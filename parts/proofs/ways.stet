@@ -2,13 +2,20 @@
 import ../bits
 import ../matching { SharedEnds, is_matching }
 import ../meaning { Step, keep_rules }
+import ../moves
 import ../radix { absent }
 import ../runs { is_run }
+import ../step_log { FullStep, shortened }
 import ./fewest
 import ./order
 import ./piles
 import ./plan as model { Plan, row_after }
 import ./replay { is_plan }
+
+// What the planner promises of its log.
+pub spec fn are_planned(old_ids: [u64], steps: [FullStep], new_ids: [u64]) -> Bool {
+  keep_rules(old_ids, shortened(steps), new_ids)
+}
 
 proof fn plan_keeps_rules(old_ids: [u64], new_ids: [u64], plan: Plan, rivals: [Int]) {
   require is_plan(old_ids, new_ids, plan), fewest.are_rivals(plan, rivals)
@@ -147,33 +154,24 @@ proof fn summary_agrees(whole: Plan, rows: [u32], front: Int, index: Int, limit:
   }
 }
 
-// `ids` has the listed rows' identifiers.
-pub proof fn summary_has_same_moves(
-  new_ids: [u64],
-  whole: Plan,
-  rows: [u32],
-  front: Int,
-  ids: [u64],
-  done: Int,
-) {
-  require whole.is_listing(rows, front, new_ids.size), whole.sources.size == new_ids.size
-  require 0 <= done <= rows.size == ids.size,
-    every index in 0..rows.size { ids[index] == new_ids[rows[index]] }
+pub proof fn summary_has_same_moves(rows: moves.Rows, whole: Plan, listed: [u32], done: Int) {
+  spec plan = whole.summary(listed, rows.front)
 
-  spec plan = whole.summary(rows, front)
-  claim replay.moves(ids, plan, done) == replay.moves(new_ids, whole, row_after(rows, done))
+  require rows.are_listed(whole, listed), 0 <= done <= listed.size
+
+  claim rows.moves(plan, done) == replay.moves(rows.new_ids, whole, row_after(listed, done))
 
   decreases done
 
   if done == 0 { return }
 
   index = done - 1
-  summary_has_same_moves(new_ids, whole, rows, front, ids, index)
-  replay.no_moves(new_ids, whole, row_after(rows, index), rows[index])
+  summary_has_same_moves(rows, whole, listed, index)
+  replay.no_moves(rows.new_ids, whole, row_after(listed, index), listed[index])
   if plan.is_moving(index) {
-    summary_agrees(whole, rows, front, index, plan.source(index))
-    model.nothing_changes(whole, row_after(rows, index), rows[index], plan.source(index))
-    summary_agrees(whole, rows, front, done, plan.anchor(done))
+    summary_agrees(whole, listed, rows.front, index, plan.source(index))
+    model.nothing_changes(whole, row_after(listed, index), listed[index], plan.source(index))
+    summary_agrees(whole, listed, rows.front, done, plan.anchor(done))
   }
 }
 
@@ -235,7 +233,7 @@ pub spec fn reversal(old_ids: [u64], new_ids: [u64], ends: SharedEnds) -> Plan {
     meaning.all_different(old_ids),
     is_reversed(old_ids, new_ids, ends)
   claim is_plan(old_ids, new_ids, result), is_reversal(result, ends)
-  claim keep_rules(old_ids, replay.moves(new_ids, result, new_ids.size), new_ids)
+  claim are_planned(old_ids, replay.moves(new_ids, result, new_ids.size), new_ids)
 
   size = new_ids.size
   last = size - ends.back - 1
@@ -262,7 +260,7 @@ pub spec fn reversal(old_ids: [u64], new_ids: [u64], ends: SharedEnds) -> Plan {
 
     replay.no_removals(old_ids, plan.kept, 0, size)
     replay.no_insertions(new_ids, sources, 0, size)
-    prove replay.steps(old_ids, new_ids, plan) == replay.moves(new_ids, plan, size)
+    prove replay.full_steps(old_ids, new_ids, plan) == replay.moves(new_ids, plan, size)
   }
 
   plan
