@@ -7,6 +7,7 @@
 
 pub module
 
+import ./parts/blocks { Grouper }
 import ./parts/matching
 import ./parts/meaning { all_different }
 import ./parts/step_log
@@ -16,6 +17,16 @@ import ./parts/steps
 // count from 0, in the list as the earlier steps have left it. A move takes its row out at `from`,
 // and then puts it in at `to`.
 pub type Step = meaning.Step
+
+// Some neighboring rows that change together, whose identifiers are in the caller's own lists:
+// - `:remove(count, old_row)`
+// - `:move(count, old_row, new_row, from, to, after)`
+// - `:insert(count, new_row, after)`
+//
+// Rows count from 0, and are those of the block's first row. A move starts at `from` in the list as
+// the earlier blocks have left it, and at `to` once it has all moved. `after` is the identifier
+// just ahead of the block once it's applied, or none at the front.
+pub type Block = blocks.Block
 
 // An identifier that a list has more than once: `:in_old(id)` or `:in_new(id)`.
 pub type Duplicate = matching.Duplicate
@@ -99,6 +110,29 @@ pub fn list_steps(old_ids: [u64], new_ids: [u64], edit workspace: [u32]) -> List
   var log = step_log.Kept()
   steps.each_between(old_ids, new_ids, edit workspace, edit log, _ => {})
   log.given
+}
+
+// Calls `visit` with the steps of `each_step` in the same order, grouped into blocks that are as
+// long as they can be. It stops if `visit` fails. Lists that are refused are refused before the
+// first block.
+pub fn each_block<E>(
+  old_ids: [u64],
+  new_ids: [u64],
+  edit workspace: [u32],
+  visit: fn(Block) fails E,
+) fails Duplicate | NoRoom | E {
+  check_room(old_ids, new_ids, workspace.size)
+  var grouper = Grouper()
+  steps.each_between(old_ids, new_ids, edit workspace, edit grouper, visit)
+  if grouper.open is some(last) { visit(last) }
+}
+
+// Returns the blocks of `each_block` as a list.
+pub fn list_blocks(old_ids: [u64], new_ids: [u64], edit workspace: [u32]) -> List<Block>
+    fails Duplicate | NoRoom {
+  var found = List<Block>()
+  each_block(old_ids, new_ids, edit workspace, block => found.push(block))
+  found
 }
 
 // Whether a workspace is as large as `workspace_size` says, for the longer list.

@@ -60,3 +60,38 @@ test "it stops at the first step that its caller fails on" {
 
   expect seen == limit
 }
+
+fn blocks_between(old_ids: [u64], new_ids: [u64]) -> List<Block> {
+  size = workspace_size(max(old_ids.size, new_ids.size))
+  var workspace = List.filled_by(size, i => u32.wrap(-1 - i % 3))
+  list_blocks(old_ids, new_ids, edit workspace)
+}
+
+test blocks_between {
+  [], []                                 => []
+  [1, 2], [1, 2]                         => []
+  [7, 8], []                             => [:remove(2, 0)]
+  [], [7, 8]                             => [:insert(2, 0, none)]
+  [1, 2, 3, 4, 5, 6, 7, 8], [3, 4, 5, 6, 1, 2, 7, 8] => [:move(2, 0, 4, 0, 4, 6)]
+  [0, 1, 2, 3, 4, 5], [0, 4, 5, 1, 2, 3] => [:move(2, 4, 1, 4, 1, 0)]
+}
+
+test "removed rows join in the old list, and inserted ones in the new" {
+  expect blocks_between([1, 2, 3, 4, 5, 6], [8, 9, 1, 4, 5, 10, 11, 12])
+    == [:remove(1, 5), :remove(2, 1), :insert(2, 0, none), :insert(3, 5, 5)]
+}
+
+test "a removed row parts two that move" {
+  expect blocks_between([1, 2, 3, 4, 5, 6, 7], [4, 5, 6, 7, 1, 3])
+    == [:remove(1, 1), :move(1, 0, 4, 0, 5, 7), :move(1, 2, 5, 0, 5, 1)]
+}
+
+test "an inserted row parts two that move" {
+  expect blocks_between([1, 2, 3, 4, 5, 6], [9, 5, 8, 6, 1, 2, 3, 4])
+    == [:move(1, 4, 1, 4, 0, none), :move(1, 5, 3, 5, 1, 5), :insert(1, 0, none), :insert(1, 2, 5)]
+}
+
+test "reversed rows don't join" {
+  expect blocks_between([0, 1, 2, 3], [3, 2, 1, 0])
+    == [:move(1, 3, 0, 3, 0, none), :move(1, 2, 1, 3, 1, 3), :move(1, 1, 2, 3, 2, 2)]
+}

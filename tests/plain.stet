@@ -1,6 +1,6 @@
 // The plain way to plan the steps, which the package has to agree with, step for step. It shares no
 // code with the package, and finds each position by searching a copy of the list.
-import reorder { Duplicate, Step }
+import reorder { Block, Duplicate, Step }
 
 pub fn steps_between(old_ids: [u64], new_ids: [u64]) -> List<Step> fails Duplicate {
   if smallest_repeat(old_ids) is some(id) { fail Duplicate.in_old(id) }
@@ -34,7 +34,52 @@ pub fn steps_between(old_ids: [u64], new_ids: [u64]) -> List<Step> fails Duplica
   steps
 }
 
-fn position(ids: [u64], id: u64) -> Size { ids.find(id) else panic("the row is in both lists") }
+// Groups the steps' rows, and then reads each block's positions off a copy of the list.
+pub fn blocks_between(old_ids: [u64], new_ids: [u64]) -> List<Block> fails Duplicate {
+  var groups = List<List<u64>>()
+  for step in steps_between(old_ids, new_ids) {
+    :remove(id, _) | :move(id, _, _) | :insert(id, _) = step
+    if edit groups.last() is some(rows) and can_join(old_ids, new_ids, rows + [id]) {
+      rows.push(id)
+    } else if edit groups.last() is some(rows) and can_join(old_ids, new_ids, [id] + rows) {
+      rows.insert(0, id)
+    } else {
+      groups.push([id])
+    }
+  }
+
+  var ids = copy old_ids, blocks = List<Block>()
+  for rows in groups {
+    (old_row, new_row) = (old_ids.find(rows[0]), new_ids.find(rows[0]))
+    from = ids.find(rows[0])
+    ids.retain(id => not rows.has(id))
+    row = new_row else {
+      blocks.push(:remove(rows.size, position(old_ids, rows[0])))
+      continue
+    }
+
+    after = new_ids[..row].last_where(id => ids.has(id)).map(id => u64(id))
+    to = if after is some(id) { position(ids, id) + 1 } else { 0 }
+    ids = ids[..to] + rows + ids[to..]
+    blocks.push(match (old_row, from) {
+      (some(source), some(start)) => :move(rows.size, source, row, start, to, after)
+      else => :insert(rows.size, row, after)
+    })
+  }
+
+  blocks
+}
+
+// Whether each list has these rows as neighbors in this order, or else has neither end of them.
+pub fn can_join(old_ids: [u64], new_ids: [u64], rows: [u64]) -> Bool {
+  [old_ids, new_ids].all(ids => if ids.find(rows[0]) is some(first) {
+    ids[first..].first_items(rows.size) == rows
+  } else {
+    not ids.has(rows[rows.size - 1])
+  })
+}
+
+fn position(ids: [u64], id: u64) -> Size { ids.find(id) else panic("the row is in this list") }
 
 fn smallest_repeat(ids: [u64]) -> u64? {
   in_order = ids.sorted()
