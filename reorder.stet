@@ -48,6 +48,18 @@ NoRoom is Shown {
   }
 }
 
+// The most blocks that a caller will take.
+pub type BlockLimit = Int where it >= 0
+
+// There would be `count` blocks, which is more than the caller's limit.
+pub data TooManyBlocks { count: Int, limit: BlockLimit }
+
+TooManyBlocks is Shown {
+  fn text(self) -> Text {
+    "the change has {@count.with_noun("block", "blocks")}, and the limit is {@limit}"
+  }
+}
+
 // Returns how many words are enough for any two lists, if neither has more rows than this.
 pub fn workspace_size(rows: RowCount) -> Size {
   claim never panics except ["deep recursion"]
@@ -113,25 +125,32 @@ pub fn list_steps(old_ids: [u64], new_ids: [u64], edit workspace: [u32]) -> List
 }
 
 // Calls `visit` with the steps of `each_step` in the same order, grouped into blocks that are as
-// long as they can be. It stops if `visit` fails. Lists that are refused are refused before the
-// first block.
+// long as they can be. It stops if `visit` fails. Lists are refused as they are for steps, and then
+// if they have more blocks than `limit`. That all happens before the first block.
 pub fn each_block<E>(
   old_ids: [u64],
   new_ids: [u64],
   edit workspace: [u32],
   visit: fn(Block) fails E,
-) fails Duplicate | NoRoom | E {
+  limit: BlockLimit? = none,
+) fails Duplicate | NoRoom | TooManyBlocks | E {
   check_room(old_ids, new_ids, workspace.size)
+  if limit is some(most) { check_limit(old_ids, new_ids, edit workspace, most) }
+
   var grouper = Grouper()
   steps.each_between(old_ids, new_ids, edit workspace, edit grouper, visit)
   if grouper.open is some(last) { visit(last) }
 }
 
 // Returns the blocks of `each_block` as a list.
-pub fn list_blocks(old_ids: [u64], new_ids: [u64], edit workspace: [u32]) -> List<Block>
-    fails Duplicate | NoRoom {
+pub fn list_blocks(
+  old_ids: [u64],
+  new_ids: [u64],
+  edit workspace: [u32],
+  limit: BlockLimit? = none,
+) -> List<Block> fails Duplicate | NoRoom | TooManyBlocks {
   var found = List<Block>()
-  each_block(old_ids, new_ids, edit workspace, block => found.push(block))
+  each_block(old_ids, new_ids, edit workspace, block => found.push(block), limit)
   found
 }
 
@@ -158,6 +177,14 @@ fn check_room(old_ids: [u64], new_ids: [u64], words: Size) fails NoRoom {
   rows = RowCount.of(longer) else fail NoRoom.too_many_rows(longer)
   needed = workspace_size(rows)
   if words < needed { fail NoRoom.small_workspace(words, needed) }
+}
+
+// The workspace has no room to hold blocks back, so this plans the lists once just to count them.
+fn check_limit(old_ids: [u64], new_ids: [u64], edit workspace: [u32], limit: BlockLimit)
+    fails Duplicate | TooManyBlocks {
+  var grouper = Grouper()
+  steps.each_between(old_ids, new_ids, edit workspace, edit grouper, _ => {})
+  if grouper.count > limit { fail TooManyBlocks { count: grouper.count, limit } }
 }
 
 // Claims a fact partway through a function.

@@ -61,10 +61,10 @@ test "it stops at the first step that its caller fails on" {
   expect seen == limit
 }
 
-fn blocks_between(old_ids: [u64], new_ids: [u64]) -> List<Block> {
+fn blocks_between(old_ids: [u64], new_ids: [u64], limit: BlockLimit? = none) -> List<Block> {
   size = workspace_size(max(old_ids.size, new_ids.size))
   var workspace = List.filled_by(size, i => u32.wrap(-1 - i % 3))
-  list_blocks(old_ids, new_ids, edit workspace)
+  list_blocks(old_ids, new_ids, edit workspace, limit)
 }
 
 test blocks_between {
@@ -94,4 +94,35 @@ test "an inserted row parts two that move" {
 test "reversed rows don't join" {
   expect blocks_between([0, 1, 2, 3], [3, 2, 1, 0])
     == [:move(1, 3, 0, 3, 0, none), :move(1, 2, 1, 3, 1, 3), :move(1, 1, 2, 3, 2, 2)]
+}
+
+test "exactly the limit is accepted, and a refusal says how many blocks there would be" {
+  old_ids: List<u64> = [1, 2, 3, 4, 5, 6]
+  new_ids: List<u64> = [8, 9, 1, 4, 5, 10, 11, 12]
+  expect blocks_between(old_ids, new_ids, each(4, 5, Int.max_value()))
+    == [:remove(1, 5), :remove(2, 1), :insert(2, 0, none), :insert(3, 5, 5)]
+  expect blocks_between(old_ids, new_ids, 3) fails TooManyBlocks { count: 4, limit: 3 }
+  expect blocks_between(old_ids, new_ids, 0) fails TooManyBlocks { count: 4, limit: 0 }
+}
+
+expect "{TooManyBlocks { count: 4, limit: 3 }}" == "the change has 4 blocks, and the limit is 3"
+
+test "a limit of 0 accepts lists that haven't changed" {
+  expect blocks_between([1, 2], [1, 2], 0) == []
+  expect blocks_between([], [], 0) == []
+}
+
+test "lack of room is reported first, then a duplicate, and then the limit" {
+  expect blocks_between([1, 2], [3, 3], 0) fails :in_new(3)
+
+  var workspace = List.filled(workspace_size(2) - 1, u32(0))
+  expect list_blocks([1, 2], [3, 3], edit workspace, 0) fails :small_workspace(..)
+}
+
+test "a million rows with one drag and one addition are two blocks" {
+  set_time_limit(120s)
+  ids = List.filled_by(1_001_000, row => u64(row))
+  new_ids = ids[..1000] + ids[1500..900_500] + ids[1000..1500] + ids[900_500..]
+  expect blocks_between(ids[..1_000_000], new_ids, 2)
+    == [:move(500, 1000, 900_000, 1000, 900_000, 900_499), :insert(1000, 1_000_000, 999_999)]
 }

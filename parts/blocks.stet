@@ -11,9 +11,13 @@ pub type Block =
 
 // A log that hands each block on once a step has come that doesn't join it. The last one is left
 // `open`.
-pub type Grouper { pub readonly open: Block?, pub readonly given: ProofOnly<List<FullStep>> }
+pub type Grouper {
+  pub readonly open: Block?,
+  pub readonly count: Int,  // This includes the open one.
+  pub readonly given: ProofOnly<List<FullStep>>,
+}
 
-pub fn Grouper.new() -> Grouper { Grouper { open: none, given: proof_only([]) } }
+pub fn Grouper.new() -> Grouper { Grouper { open: none, count: 0, given: proof_only([]) } }
 
 pub Grouper is StepLog {
   Item = Block
@@ -30,6 +34,7 @@ inline fn Grouper.group(edit self, step: FullStep) -> Block? {
     return none
   }
 
+  @count += 1
   replace(edit @open, block_of(step))
 }
 

@@ -1,6 +1,6 @@
 // Holds the blocks to the rules in NOTES.md, using plain versions that share no code with them.
 import random
-import reorder { Block, Duplicate }
+import reorder { Block, Duplicate, TooManyBlocks }
 
 import ../bench/app_load { Ids }
 import ./plain
@@ -11,7 +11,26 @@ fn blocks_between(old_ids: [u64], new_ids: [u64]) -> List<Block> {
   var workspace = List.filled_by(size, i => u32.wrap(-1 - i % 3)), visited = List<Block>()
   reorder.each_block(old_ids, new_ids, edit workspace, block => visited.push(block))
   expect reorder.list_blocks(old_ids, new_ids, edit workspace) == visited
+  expect_limits(old_ids, new_ids, edit workspace, visited)
   visited
+}
+
+fn expect_limits(old_ids: [u64], new_ids: [u64], edit workspace: [u32], blocks: [Block]) {
+  var visited = List<Block>()
+  if blocks.size > 0 {
+    expect reorder.each_block(
+      old_ids,
+      new_ids,
+      edit workspace,
+      block => visited.push(block),
+      limit: blocks.size - 1,
+    ) fails TooManyBlocks(refusal) and refusal.count == blocks.size
+
+    expect visited == []
+  }
+
+  reorder.each_block(old_ids, new_ids, edit workspace, block => visited.push(block), blocks.size)
+  expect visited == blocks
 }
 
 fn rows_of(old_ids: [u64], new_ids: [u64], block: Block) -> List<u64> {
