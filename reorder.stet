@@ -7,7 +7,8 @@
 
 pub module
 
-import ./parts/blocks { Grouper }
+import ./parts/block_log
+import ./parts/blocks
 import ./parts/matching
 import ./parts/meaning { all_different }
 import ./parts/step_log
@@ -26,7 +27,7 @@ pub type Step = meaning.Step
 // Rows count from 0, and are those of the block's first row. A move starts at `from` in the list as
 // the earlier blocks have left it, and at `to` once it has all moved. `after` is the identifier
 // just ahead of the block once it's applied, or none at the front.
-pub type Block = blocks.Block
+pub type Block = block_log.Block
 
 // An identifier that a list has more than once: `:in_old(id)` or `:in_new(id)`.
 pub type Duplicate = matching.Duplicate
@@ -49,16 +50,10 @@ NoRoom is Shown {
 }
 
 // The most blocks that a caller will take.
-pub type BlockLimit = Int where it >= 0
+pub type BlockLimit = blocks.BlockLimit
 
-// There would be `count` blocks, which is more than the caller's limit.
-pub data TooManyBlocks { count: Int, limit: BlockLimit }
-
-TooManyBlocks is Shown {
-  fn text(self) -> Text {
-    "the change has {@count.with_noun("block", "blocks")}, and the limit is {@limit}"
-  }
-}
+// There would be `count` blocks, which is more than the caller's `limit`.
+pub type TooManyBlocks = blocks.TooManyBlocks
 
 // Returns how many words are enough for any two lists, if neither has more rows than this.
 pub fn workspace_size(rows: RowCount) -> Size {
@@ -135,11 +130,7 @@ pub fn each_block<E>(
   limit: BlockLimit? = none,
 ) fails Duplicate | NoRoom | TooManyBlocks | E {
   check_room(old_ids, new_ids, workspace.size)
-  if limit is some(most) { check_limit(old_ids, new_ids, edit workspace, most) }
-
-  var grouper = Grouper()
-  steps.each_between(old_ids, new_ids, edit workspace, edit grouper, visit)
-  if grouper.open is some(last) { visit(last) }
+  _ = blocks.each_between(old_ids, new_ids, edit workspace, limit, block_log.Unkept {}, visit)
 }
 
 // Returns the blocks of `each_block` as a list.
@@ -149,9 +140,8 @@ pub fn list_blocks(
   edit workspace: [u32],
   limit: BlockLimit? = none,
 ) -> List<Block> fails Duplicate | NoRoom | TooManyBlocks {
-  var found = List<Block>()
-  each_block(old_ids, new_ids, edit workspace, block => found.push(block), limit)
-  found
+  check_room(old_ids, new_ids, workspace.size)
+  blocks.each_between(old_ids, new_ids, edit workspace, limit, block_log.Kept {}, _ => {}).given
 }
 
 // Whether a workspace is as large as `workspace_size` says, for the longer list.
@@ -177,14 +167,6 @@ fn check_room(old_ids: [u64], new_ids: [u64], words: Size) fails NoRoom {
   rows = RowCount.of(longer) else fail NoRoom.too_many_rows(longer)
   needed = workspace_size(rows)
   if words < needed { fail NoRoom.small_workspace(words, needed) }
-}
-
-// The workspace has no room to hold blocks back, so this plans the lists once just to count them.
-fn check_limit(old_ids: [u64], new_ids: [u64], edit workspace: [u32], limit: BlockLimit)
-    fails Duplicate | TooManyBlocks {
-  var grouper = Grouper()
-  steps.each_between(old_ids, new_ids, edit workspace, edit grouper, _ => {})
-  if grouper.count > limit { fail TooManyBlocks { count: grouper.count, limit } }
 }
 
 // Claims a fact partway through a function.

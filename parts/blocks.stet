@@ -1,65 +1,81 @@
-// Groups the planner's steps into blocks as they go by.
-//
-// Each kind of step comes in the order of its rows, so a step can only join the block before it.
-import ./step_log { FullStep, StepLog }
+// Turns two lists into blocks, or refuses them.
+import ./block_log { Block, BlockLog }
+import ./grouping { Grouper }
+import ./matching { Duplicate, SharedEnds }
+import ./radix { absent }
+import ./steps
 
-// Some neighboring rows that change together. A row or a position is that of the first of them.
-pub type Block =
-  | remove(count: Int, old_row: Int)
-  | move(count: Int, old_row: Int, new_row: Int, from: Int, to: Int, after: u64?)
-  | insert(count: Int, new_row: Int, after: u64?)
+pub type BlockLimit = Int where it >= 0
 
-// A log that hands each block on once a step has come that doesn't join it. The last one is left
-// `open`.
-pub type Grouper {
-  pub readonly open: Block?,
-  pub readonly count: Int,  // This includes the open one.
-  pub readonly given: ProofOnly<List<FullStep>>,
-}
+pub data TooManyBlocks { count: Int, limit: BlockLimit }
 
-pub fn Grouper.new() -> Grouper { Grouper { open: none, count: 0, given: proof_only([]) } }
-
-pub Grouper is StepLog {
-  Item = Block
-
-  fn steps(self) -> ProofOnly<List<FullStep>> { @given }
-  fn clear(edit self) { self = Grouper() }
-  inline fn add(edit self, step: FullStep) -> Block? { @group(step) }
-}
-
-inline fn Grouper.group(edit self, step: FullStep) -> Block? {
-  @given = proof_only(@given + [step])
-  if @open is some(block) and joined(block, step) is some(longer) {
-    @open = longer
-    return none
-  }
-
-  @count += 1
-  replace(edit @open, block_of(step))
-}
-
-inline fn block_of(step: FullStep) -> Block {
-  match step {
-    :remove(_, old_row) => :remove(1, old_row)
-    :move(_, old_row, new_row, from, to, after) => :move(1, old_row, new_row, from, to, after)
-    :insert(_, new_row, after) => :insert(1, new_row, after)
+TooManyBlocks is Shown {
+  fn text(self) -> Text {
+    "the change has {@count.with_noun("block", "blocks")}, and the limit is {@limit}"
   }
 }
 
-// Returns the block with the step's row added, if they're neighbors.
-inline fn joined(block: Block, step: FullStep) -> Block? {
-  match (block, step) {
-    // Removals go backward.
-    (:remove(count, old_row), :remove(_, row)) if row + 1 == old_row => :remove(count + 1, row)
+// Gives the blocks, and returns the log with them added.
+pub fn each_between<B: BlockLog, E>(
+  old_ids: [u64],
+  new_ids: [u64],
+  edit workspace: [u32],
+  limit: BlockLimit?,
+  take log: B,
+  visit: fn(Block) fails E,
+) -> B fails Duplicate | TooManyBlocks | E {
+  require max(old_ids.size, new_ids.size) <= absent
+  require workspace.size >= steps.workspace_size(max(old_ids.size, new_ids.size))
 
-    // The step leaves its row at the block's end, wherever the others were until then.
-    (:move(count, old_row, new_row, from, _, after), :move(_, source, row, _, to, _))
-      if source == old_row + count and row == new_row + count =>
-        :move(count + 1, old_row, new_row, from, to - count, after)
-
-    (:insert(count, new_row, after), :insert(_, row, _)) if row == new_row + count =>
-      :insert(count + 1, new_row, after)
-
-    else => none
+  log.clear()
+  ends = matching.shared_ends(old_ids, new_ids)
+  if matching.is_mirrored(ends.middle(old_ids), ends.middle(new_ids)) {
+    matching.check_old(old_ids, edit workspace)
+    if limit is some(most) { check_count(max(ends.middle(new_ids).size - 1, 0), most) }
+    return each_in_reversal(new_ids, ends, log, visit)
   }
+
+  // The workspace has no room to hold blocks back, so the lists are planned once just to count
+  // them.
+  if limit is some(most) {
+    counted = each_grouped(old_ids, new_ids, ends, edit workspace, block_log.Counted(), _ => {})
+    check_count(counted.count, most)
+  }
+
+  each_grouped(old_ids, new_ids, ends, edit workspace, log, visit)
+}
+
+fn check_count(count: Int, limit: BlockLimit) fails TooManyBlocks {
+  if count > limit { fail TooManyBlocks { count, limit } }
+}
+
+// Each of a reversal's steps is a block of its own. They're so quick to plan that trying to group
+// them would take several times as long.
+fn each_in_reversal<B: BlockLog, E>(
+  new_ids: [u64],
+  ends: SharedEnds,
+  take log: B,
+  visit: fn(Block) fails E,
+) -> B fails E {
+  last = new_ids.size - ends.back - 1
+  for row in ends.front..last {
+    block = Block.move(1, ends.front + last - row, row, last, row, new_ids.get(row - 1))
+    log.add(block)
+    visit(block)
+  }
+
+  log
+}
+
+fn each_grouped<B: BlockLog, E>(
+  old_ids: [u64],
+  new_ids: [u64],
+  ends: SharedEnds,
+  edit workspace: [u32],
+  take log: B,
+  visit: fn(Block) fails E,
+) -> B fails Duplicate | E {
+  var grouper = Grouper(log)
+  steps.each_by_sorting(old_ids, new_ids, ends, edit workspace, edit grouper, visit)
+  grouper.finish(visit)
 }

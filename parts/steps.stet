@@ -54,7 +54,30 @@ pub fn each_between<L: StepLog, E>(
     prove ways.is_reversed(old_ids, new_ids, ends)
     matching.check_old(old_ids, edit workspace)
     each_in_reversal(old_ids, new_ids, ends, edit log, visit)
-  } else if not each_by_runs(old_ids, new_ids, ends, edit workspace, edit log, visit) {
+  } else {
+    each_by_sorting(old_ids, new_ids, ends, edit workspace, edit log, visit)
+  }
+}
+
+// Gives the steps in either of the ways that use patience sorting, or refuses the lists.
+internal fn each_by_sorting<L: StepLog, E>(
+  old_ids: [u64],
+  new_ids: [u64],
+  ends: SharedEnds,
+  edit workspace: [u32],
+  edit log: L,
+  visit: fn(L.Item) fails E,
+) fails Duplicate | E {
+  spec rows = max(old_ids.size, new_ids.size)
+  proved require rows <= absent, workspace.size >= workspace_words(rows)
+  proved require ends.are_in(old_ids, new_ids), log.steps() == []
+  claim if succeeds { are_planned(old_ids, log.steps(), new_ids) }
+  claim (fails Duplicate) != (all_different(old_ids) and all_different(new_ids))
+  claim if fails Duplicate(duplicate) {
+    duplicate.is_first_in(old_ids, new_ids) and log.steps() == []
+  }
+
+  if not each_by_runs(old_ids, new_ids, ends, edit workspace, edit log, visit) {
     each_by_rows(old_ids, new_ids, ends, edit workspace, edit log, visit)
   }
 }

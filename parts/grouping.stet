@@ -1,0 +1,103 @@
+// Groups the planner's steps into blocks as they go by.
+//
+// Each kind of step comes in the order of its rows, so a step can only join the block before it.
+import ./block_log { Block, BlockLog }
+import ./step_log { FullStep, StepLog }
+
+type Kind = nothing | remove | move | insert
+
+// A block that may still grow. Unlike a Block, this stays in registers, which makes a reversal's
+// blocks several times as fast.
+data Open {
+  kind: Kind,
+  count: Int = 1,
+  old_row: Int = 0,
+  new_row: Int = 0,
+  from: Int = 0,
+  to: Int = 0,
+  after: u64? = none,
+}
+
+inline fn Open.new(step: FullStep) -> Open {
+  match step {
+    :remove(_, old_row) => Open { kind: :remove, old_row }
+    :move(_, old_row, new_row, from, to, after) => Open {
+      kind: :move,
+      old_row,
+      new_row,
+      from,
+      to,
+      after,
+    }
+    :insert(_, new_row, after) => Open { kind: :insert, new_row, after }
+  }
+}
+
+inline fn Open.block(self) -> Block? {
+  match @kind {
+    :nothing => none
+    :remove => :remove(@count, @old_row)
+    :move => :move(@count, @old_row, @new_row, @from, @to, @after)
+    :insert => :insert(@count, @new_row, @after)
+  }
+}
+
+// Adds the step's row, or returns false if it isn't a neighbor.
+inline fn Open.join(edit self, step: FullStep) -> Bool {
+  match step {
+    :remove(_, old_row) => {
+      if @kind != :remove or old_row + 1 != @old_row { return false }
+      @old_row = old_row  // Removals go backward.
+    }
+    :move(_, old_row, new_row, _, to, _) => {
+      if @kind != :move or old_row != @old_row + @count or new_row != @new_row + @count {
+        return false
+      }
+
+      @to = to - @count  // The step leaves its row at the block's end.
+    }
+    :insert(_, new_row, _) => if @kind != :insert or new_row != @new_row + @count { return false }
+  }
+
+  @count += 1
+  true
+}
+
+// Hands each block on, and adds it to `log`, once a step has come that doesn't join it.
+pub type Grouper<B: BlockLog> { open: Open, log: B, given: ProofOnly<List<FullStep>> }
+
+pub fn Grouper.new(take log: B) -> Grouper<B> {
+  Grouper { open: Open { kind: :nothing }, log, given: proof_only([]) }
+}
+
+// Hands on the last block, and returns the log.
+pub fn Grouper.finish<B: BlockLog, E>(take self, visit: fn(Block) fails E) -> B fails E {
+  var log = take @log
+  if @open.block() is some(block) {
+    log.add(block)
+    visit(block)
+  }
+
+  log
+}
+
+pub Grouper<B: BlockLog> is StepLog {
+  Item = Block
+
+  fn steps(self) -> ProofOnly<List<FullStep>> { @given }
+
+  fn clear(edit self) {
+    @open = Open { kind: :nothing }
+    @log.clear()
+    @given = proof_only([])
+  }
+
+  inline fn add(edit self, step: FullStep) -> Block? {
+    @given = proof_only(@given + [step])
+    if @open.join(step) { return none }
+
+    block = try replace(edit @open, Open(step)).block()
+    @log.add(block)
+    block
+  }
+}
