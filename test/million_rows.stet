@@ -1,12 +1,13 @@
-// Plans a million rows in one workspace, replays the steps, and checks that they're the fewest.
-import reorder
+// Plans a million rows in one workspace, replays the steps and the blocks, and checks that the
+// steps are the fewest.
+import reorder { TooManyBlocks }
 
 import ../bench/app_load
 import ../bench/loads { Change, Ids }
 import ../parts/radix { multipliers }
 
 const rows = 1_000_000
-const block_size = 4096
+const piece_size = 4096
 
 data Broken { rule: Text }
 
@@ -15,29 +16,33 @@ fn check_that(holds: Bool, rule: Str) {
 }
 
 // A list that's kept in pieces, since a million insertions into a plain one would take minutes.
-type Blocks { blocks: List<List<u64>> }
+type Pieces { pieces: List<List<u64>> }
 
-fn Blocks.remove(edit self, position: Int) -> u64 {
-  var at = position, number = 0
-  while at >= @blocks[number].size {
-    at -= @blocks[number].size
-    number += 1
-  }
-
-  @blocks[number].remove(at)
+fn Pieces.new(ids: [u64]) -> Pieces {
+  Pieces { pieces: ids.chunks(piece_size).map(piece => copy piece) }
 }
 
-fn Blocks.insert(edit self, position: Int, id: u64) {
+fn Pieces.remove(edit self, position: Int) -> u64 {
   var at = position, number = 0
-  while at > @blocks[number].size {
-    at -= @blocks[number].size
+  while at >= @pieces[number].size {
+    at -= @pieces[number].size
     number += 1
   }
 
-  @blocks[number].insert(at, id)
-  if @blocks[number].size > 2 * block_size {
-    back = @blocks[number].split_off(block_size)
-    @blocks.insert(number + 1, back)
+  @pieces[number].remove(at)
+}
+
+fn Pieces.insert(edit self, position: Int, id: u64) {
+  var at = position, number = 0
+  while at > @pieces[number].size {
+    at -= @pieces[number].size
+    number += 1
+  }
+
+  @pieces[number].insert(at, id)
+  if @pieces[number].size > 2 * piece_size {
+    back = @pieces[number].split_off(piece_size)
+    @pieces.insert(number + 1, back)
   }
 }
 
@@ -58,8 +63,7 @@ fn fewest_steps(old_ids: [u64], new_ids: [u64]) -> Int {
 }
 
 fn check_steps(old_ids: [u64], new_ids: [u64], edit workspace: [u32]) -> Int {
-  var list = Blocks { blocks: old_ids.chunks(block_size).map(block => copy block) }
-  var touched = Set<u64>()
+  var list = Pieces(old_ids), touched = Set<u64>()
   reorder.each_step(old_ids, new_ids, edit workspace, step => {
     :remove(id, _) | :move(id, _, _) | :insert(id, _) = step
     check_that(not touched.has(id), "no row is in two steps")
@@ -72,9 +76,64 @@ fn check_steps(old_ids: [u64], new_ids: [u64], edit workspace: [u32]) -> Int {
     if step is :insert(_, at) | :move(_, _, at) { list.insert(at, id) }
   })
 
-  check_that(list.blocks.flatten() == new_ids, "the steps give the new list")
+  check_that(list.pieces.flatten() == new_ids, "the steps give the new list")
   check_that(touched.size == fewest_steps(old_ids, new_ids), "the steps are the fewest")
   touched.size
+}
+
+// Applies the blocks by position, and returns how many there are.
+fn check_blocks(old_ids: [u64], new_ids: [u64], edit workspace: [u32], step_count: Int) -> Int {
+  in_old = Set.of(old_ids)
+  var list = Pieces(old_ids), count = 0, covered = 0
+  reorder.each_block(old_ids, new_ids, edit workspace, block => {
+    ids = match block {
+      :remove(size, row) | :move(size, row, _, _, _, _) => old_ids[row..row + size]
+      :insert(size, row, _) => new_ids[row..row + size]
+    }
+
+    if block is :remove(_, at) | :move(_, _, _, at, _, _) {
+      for id in ids {
+        check_that(list.remove(at) == id, "a block's rows are at its position")
+      }
+    }
+
+    if block is :insert(_, at, _) | :move(_, _, _, _, at, _) {
+      for offset, id in ids { list.insert(at + offset, id) }
+    }
+
+    if block is :insert(_, row, after) | :move(_, _, row, _, _, after) {
+      ahead = new_ids[..row].find_last_where(id => block is :insert(..) or in_old.has(id))
+      check_that(after == new_ids.get(ahead else -1), "a block is after the row ahead of it")
+      check_that(new_ids[row..row + ids.size] == ids, "a block's rows are at its new row")
+    }
+
+    count += 1
+    covered += ids.size
+  })
+
+  check_that(list.pieces.flatten() == new_ids, "the blocks give the new list")
+  check_that(covered == step_count, "the blocks have as many rows as there are steps")
+  count
+}
+
+// Returns how many blocks there are by the refusal of a limit of 0.
+fn count_blocks(old_ids: [u64], new_ids: [u64], edit workspace: [u32]) -> Int {
+  blocks = reorder.list_blocks(old_ids, new_ids, edit workspace, 0) catch TooManyBlocks(e) {
+    return e.count
+  }
+
+  check_that(blocks.is_empty(), "a limit of 0 gives no block")
+  0
+}
+
+fn check_change(name: Str, old_ids: [u64], new_ids: [u64], edit workspace: [u32]) {
+  steps = check_steps(old_ids, new_ids, edit workspace)
+  blocks = check_blocks(old_ids, new_ids, edit workspace, steps)
+  check_that(
+    count_blocks(old_ids, new_ids, edit workspace) == blocks,
+    "a refusal counts the blocks",
+  )
+  Console.print("{name}: {steps} steps in {blocks} blocks")
 }
 
 fn duplicate_in(old_ids: [u64], new_ids: [u64], edit workspace: [u32]) -> reorder.Duplicate? {
@@ -113,8 +172,7 @@ fn check_crowded(edit workspace: [u32]) {
   check_that(duplicate_in(old_ids, all_same, edit workspace) == :in_new(7), "one id throughout")
   check_that(Clock.monotonic() - start < 60s, "crowded identifiers don't take quadratic time")
 
-  count = check_steps(old_ids, new_ids, edit workspace)
-  Console.print("crowded identifiers, shuffled: {count} steps")
+  check_change("crowded identifiers, shuffled", old_ids, new_ids, edit workspace)
 }
 
 fn main() {
@@ -124,14 +182,13 @@ fn main() {
   for turn, change in Change.all {
     kind = Ids.all[turn % Ids.all.size]
     old_ids = loads.old_list(kind, rows)
-    count = check_steps(old_ids, loads.new_list(old_ids, change), edit workspace)
-    Console.print("{kind.name} identifiers, {change.name}: {count} steps")
+    new_ids = loads.new_list(old_ids, change)
+    check_change("{kind.name} identifiers, {change.name}", old_ids, new_ids, edit workspace)
   }
 
   lists = app_load.history(:stamps, rows, 1)
   for turn, change in app_load.Change.all {
-    count = check_steps(lists[turn], lists[turn + 1], edit workspace)
-    Console.print("an app's list, {change.name}: {count} steps")
+    check_change("an app's list, {change.name}", lists[turn], lists[turn + 1], edit workspace)
   }
 
   check_duplicates(loads.old_list(:random, rows), edit workspace)
