@@ -17,6 +17,7 @@ import ./proofs/piles { staying_before }
 import ./proofs/plan as model { Plan }
 import ./proofs/replay
 import ./radix { absent }
+import ./runs
 import ./step_log { FullStep, StepLog, give }
 
 // A batch has as many rows as a mask has bits.
@@ -56,7 +57,9 @@ inline fn Rows.new_row(self, index: Int) -> Int {
 // A row lands just behind `earlier`, which is the last index before its own that isn't inserted, or
 // -1. This has no loop, so that it costs nothing if the log only wants a short step.
 inline fn Rows.move(self, index: Size, earlier: Int, from: Size, to: Size) -> FullStep {
-  claim if earlier == last_present(@sources, index) { @is_move(index, from, to, result) }
+  proved require @are_inside(), index < @sources.size, earlier == last_present(@sources, index)
+  claim never panics
+  claim @is_move(index, from, to, result)
 
   row = @new_row(index)
   row_ahead = if earlier >= 0 { @new_row(earlier) } else { @front - 1 }
@@ -136,6 +139,7 @@ inline fn each_by_batches<L: StepLog, E>(
     invariant tree.counts(nodes, unmoved), is_unmoved(plan, done, unmoved)
     invariant are_arrivals(plan, done, arrivals), passed == staying_before(plan.stays, done)
     invariant is_between_batches(plan, done, next, moved, landing, landings)
+    invariant latest == last_present(plan.sources, done)
     invariant log.steps() == (old log).steps() + rows.moves(plan, next)
 
     first = batch_size * number
@@ -161,7 +165,7 @@ inline fn each_by_batches<L: StepLog, E>(
         plan,
         proof_only(next),
       )
-      step = rows.move(index, batch.last_present(first, index - first, latest), before, after)
+      step = rows.move(index, batch.last_present(first, index - first, latest, plan), before, after)
       proof move_is_next((old log).steps(), rows, plan, next, index, step)
       give(step, edit log, visit)
       spec next = index + 1
@@ -169,14 +173,26 @@ inline fn each_by_batches<L: StepLog, E>(
 
     proof batch_ends(plan, first, next, moved, landing, landings)
     landing = max(landing, landings[batch_size])
-    latest = batch.last_present(first, batch_size, latest)
+    latest = batch.last_present(first, batch_size, latest, plan)
   }
 
   proof no_moves(rows, plan, next, sources.size)
 }
 
 // Returns the index of the last lane before `end` that isn't inserted, or `latest` if there's none.
-inline fn Batch.last_present(self, first: Size, end: Int, latest: Int) -> Int {
+inline fn Batch.last_present(
+  self,
+  first: Size,
+  end: Int,
+  latest: Int,
+  plan: ProofOnly<Plan>,
+) -> Int {
+  proved require @has_present(plan, first), 0 <= end <= batch_size
+  proved require latest == last_present(plan.sources, first)
+  claim never panics
+  claim result == last_present(plan.sources, first + end)
+
+  proof last_lane_is_found(plan, first, end, self)
   earlier = if end < batch_size { (u64(1) << end) - 1 } else { u64.max_value() }
   present = (@moving | @staying) & earlier
   if present == 0 { latest } else { first + present.bit_width() - 1 }
@@ -199,6 +215,7 @@ inline fn Batch.next_move(
   proved require left != 0, is_underway(plan, first, next, moved, landing, left)
   claim never panics
   claim plan.none_move(next, result.0), plan.is_moving(result.0)
+  claim first <= result.0 < first + batch_size
   claim result.1 == plan.origin(result.0), result.2 == plan.target(result.0)
   claim left < old left, is_underway(plan, first, result.0 + 1, moved, landing, left)
 

@@ -69,15 +69,18 @@ proof fn move_is_next(
 }
 
 pub spec fn Rows.have_plan(self, plan: Plan) -> Bool {
-  plan.is_sound()
-    and plan.sources == @sources
-    and plan.front == @front
-    and every index in 0..@sources.size { @row(index) < min(@new_ids.size, Int(absent)) }
+  plan.is_sound() and plan.sources == @sources and plan.front == @front and @are_inside()
+}
+
+pub spec fn Rows.are_inside(self) -> Bool {
+  every index in 0..@sources.size { @row(index) < min(@new_ids.size, Int(absent)) }
 }
 
 // Whether these are the listed rows of a plan of the whole new list.
 pub spec fn Rows.are_listed(self, whole: Plan, listed: [u32]) -> Bool {
-  whole.sources.size == @new_ids.size
+  whole.is_sound()
+    and whole.sources.size == @new_ids.size
+    and runs.is_run(whole.sources, 0, @front, 0)
     and whole.is_listing(listed, @front, @new_ids.size)
     and whole.summary(listed, @front).sources == @sources
     and every index in 0..listed.size { @row(index) == listed[index] }
@@ -362,6 +365,34 @@ spec fn Batch.is_ready(
     and are_landings(plan, first, first + batch_size, landings)
 }
 
+// The rows that aren't inserted are those in either mask.
+spec fn Batch.has_present(self, plan: Plan, first: Int) -> Bool {
+  opaque
+
+  every lane in 0..batch_size {
+    has_bit(@moving | @staying, lane) == (plan.source(first + lane) != absent)
+  }
+}
+
+proof fn last_lane_is_found(plan: Plan, first: Int, end: Int, batch: Batch) {
+  require batch.has_present(plan, first), 0 <= first, 0 <= end <= batch_size
+
+  spec earlier = if end < batch_size { (u64(1) << end) - 1 } else { u64.max_value() }
+  spec present = (batch.moving | batch.staying) & earlier
+  claim last_present(plan.sources, first + end)
+    == if present == 0 {
+      last_present(plan.sources, first)
+    } else {
+      first + present.bit_width() - 1
+    }
+
+  prove every row in first..first + batch_size {
+    has_bit(present, row - first) == (row < first + end and plan.source(row) != absent)
+  }
+
+  if present != 0 { bits.highest_bit(present) }
+}
+
 spec fn is_between_batches(
   plan: Plan,
   done: Int,
@@ -433,7 +464,7 @@ proof fn batch_is_ready(
   require batch.has_masks(plan, first, batch_size), batch.has_gaps(plan, first, batch_size, staying)
   require are_arrivals(plan, end, arrivals), arrivals.get(passed) == absent
 
-  claim batch.is_ready(plan, first, arrivals, passed, landings)
+  claim batch.is_ready(plan, first, arrivals, passed, landings), batch.has_present(plan, first)
 
   origins_are_known(plan, first, batch, staying, arrivals)
 }

@@ -58,7 +58,9 @@ proof fn same_moves(rows: moves.Rows, whole: Plan, listed: [u32]) {
 // Whether these rows and their sources are all that the whole plan's moves depend on.
 spec fn is_summary(whole: Plan, front: Int, rows: [u32], sources: [u32], staying: [u32]) -> Bool {
   plan = whole.summary(rows, front)
-  whole.is_listing(rows, front, whole.sources.size)
+  whole.is_sound()
+    and runs.is_run(whole.sources, 0, front, 0)
+    and whole.is_listing(rows, front, whole.sources.size)
     and plan.is_sound()
     and plan.sources == sources
     and piles.is_staying(sources, plan.stays, staying)

@@ -1,6 +1,6 @@
 // Ties each of the three ways of planning to a plan of the whole list, and so to the rules.
 import ../bits
-import ../matching { SharedEnds, is_matching }
+import ../matching { SharedEnds, is_matching, last_present }
 import ../meaning { Step, keep_rules }
 import ../moves
 import ../radix { absent }
@@ -154,6 +154,29 @@ proof fn summary_agrees(whole: Plan, rows: [u32], front: Int, index: Int, limit:
   }
 }
 
+// A listed row that doesn't stay has only inserted rows between it and the one listed before.
+proof fn same_row_ahead(rows: moves.Rows, whole: Plan, listed: [u32], index: Int) {
+  require rows.are_listed(whole, listed), 0 <= index < listed.size
+  require not whole.is_staying(listed[index])
+  claim rows.row_ahead(index) == last_present(whole.sources, listed[index])
+  decreases index
+
+  row = Int(listed[index])
+  start = if index == 0 { rows.front } else { row_after(listed, index) }
+  model.anchor_divides(whole, row)
+  model.anchor_divides(whole, start)
+  prove every other in start..row { whole.sources[other] == absent } by {
+    if whole.sources[other] < rows.front {
+      prove whole.sources[whole.sources[other]] == whole.sources[other]
+    }
+  }
+
+  prove last_present(whole.sources, row) == last_present(whole.sources, start)
+  if index > 0 and whole.source(listed[index - 1]) == absent {
+    same_row_ahead(rows, whole, listed, index - 1)
+  }
+}
+
 pub proof fn summary_has_same_moves(rows: moves.Rows, whole: Plan, listed: [u32], done: Int) {
   spec plan = whole.summary(listed, rows.front)
 
@@ -169,6 +192,7 @@ pub proof fn summary_has_same_moves(rows: moves.Rows, whole: Plan, listed: [u32]
   summary_has_same_moves(rows, whole, listed, index)
   replay.no_moves(rows.new_ids, whole, row_after(listed, index), listed[index])
   if plan.is_moving(index) {
+    same_row_ahead(rows, whole, listed, index)
     summary_agrees(whole, listed, rows.front, index, plan.source(index))
     model.nothing_changes(whole, row_after(listed, index), listed[index], plan.source(index))
     summary_agrees(whole, listed, rows.front, done, plan.anchor(done))
