@@ -11,6 +11,7 @@ import ./parts/block_log
 import ./parts/blocks
 import ./parts/matching
 import ./parts/meaning { all_different }
+import ./parts/proofs/ways
 import ./parts/step_log
 import ./parts/steps
 
@@ -83,7 +84,8 @@ pub fn each_step<E>(old_ids: [u64], new_ids: [u64], edit workspace: [u32], visit
   var log = step_log.Unkept {}
   steps.each_between(old_ids, new_ids, edit workspace, edit log, visit)
 
-  // The steps that `visit` got keep the same rules as those of `list_steps`.
+  // The steps that `visit` got are those of `list_steps`, and keep the same rules.
+  must_hold(proof_only(step_log.shortened(log.given) == steps_for(old_ids, new_ids)))
   must_hold(proof_only(meaning.keep_rules(old_ids, step_log.shortened(log.given), new_ids)))
 }
 
@@ -94,6 +96,9 @@ pub fn list_steps(old_ids: [u64], new_ids: [u64], edit workspace: [u32]) -> List
   claim if succeeds { meaning.leads_to(old_ids, result, new_ids) }
   claim if succeeds { meaning.are_fewest(old_ids, result, new_ids) }
   claim if succeeds { meaning.touch_once(result) }
+
+  // They depend on nothing but the lists.
+  claim if succeeds { result == steps_for(old_ids, new_ids) }
 
   // Removals come first and insertions last, each at its own row. No other row is removed or
   // inserted.
@@ -142,6 +147,11 @@ pub fn list_blocks(
 ) -> List<Block> fails Duplicate | NoRoom | TooManyBlocks {
   check_room(old_ids, new_ids, workspace.size)
   blocks.each_between(old_ids, new_ids, edit workspace, limit, block_log.Kept {}, _ => {}).given
+}
+
+// The steps that two lists get, if they're accepted.
+pub spec fn steps_for(old_ids: [u64], new_ids: [u64]) -> [Step] {
+  step_log.shortened(ways.steps_between(old_ids, new_ids))
 }
 
 // Whether a workspace is as large as `workspace_size` says, for the longer list.

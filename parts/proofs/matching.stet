@@ -19,8 +19,48 @@ pub spec fn are_sizes(old_ids: [u64], new_ids: [u64], words: Int) -> Bool {
   old_ids.size <= absent and new_ids.size <= absent and words == bits.words_for(old_ids.size)
 }
 
+// How many rows the lists share at their starts, given that they share the first `known`.
+pub spec fn shared_front(old_ids: [u64], new_ids: [u64], known: Int) -> Int {
+  opaque
+
+  spec most = min(old_ids.size, new_ids.size)
+
+  require 0 <= known <= most
+
+  claim known <= result <= most, result == most or old_ids[result] != new_ids[result]
+  claim every row in known..result { old_ids[row] == new_ids[row] }
+
+  decreases most - known
+
+  if known == min(old_ids.size, new_ids.size) or old_ids[known] != new_ids[known] { return known }
+  shared_front(old_ids, new_ids, known + 1)
+}
+
+// The same for their ends, leaving out the first `front` rows.
+pub spec fn shared_back(old_ids: [u64], new_ids: [u64], front: Int, known: Int) -> Int {
+  opaque
+
+  spec most = min(old_ids.size, new_ids.size) - front
+
+  require 0 <= front, 0 <= known <= most
+
+  claim known <= result <= most
+  claim result == most or old_ids[old_ids.size - 1 - result] != new_ids[new_ids.size - 1 - result]
+  claim every row in new_ids.size - result..new_ids.size - known {
+    new_ids[row] == old_ids[row + old_ids.size - new_ids.size]
+  }
+
+  decreases most - known
+
+  if front + known == min(old_ids.size, new_ids.size) { return known }
+  if old_ids[old_ids.size - 1 - known] != new_ids[new_ids.size - 1 - known] { return known }
+  shared_back(old_ids, new_ids, front, known + 1)
+}
+
 pub spec fn SharedEnds.are_in(self, old_ids: [u64], new_ids: [u64]) -> Bool {
   @front + @back <= min(old_ids.size, new_ids.size)
+    and @front == shared_front(old_ids, new_ids, 0)
+    and @back == shared_back(old_ids, new_ids, @front, 0)
     and (every row in 0..@front { new_ids[row] == old_ids[row] })
     and every row in new_ids.size - @back..new_ids.size {
       new_ids[row] == old_ids[row + old_ids.size - new_ids.size]

@@ -140,6 +140,7 @@ proof fn run_is_chosen(sources: [u32], stays: [Bool], start: Int, end: Int, pile
 
 proof fn run_is_passed(sources: [u32], stays: [Bool], start: Int, end: Int, pile: Int) {
   require 0 <= start < end, is_traced_by_runs(sources, stays, end, pile)
+  require sources_differ(sources, sources.size)
 
   spec mark = pile_of(sources, start) + end - start
 
@@ -154,8 +155,11 @@ proof fn run_is_passed(sources: [u32], stays: [Bool], start: Int, end: Int, pile
 
   if sources[start] == absent {} else {
     run_is_dealt(sources, start, end, pile)
+    run_is_dealt(sources, start, end, pile - 1)
     run_adds_piles(sources, start, end)
   }
+
+  model.same_top_is_traced(sources, stays, start, end, pile)
 }
 
 // The runs that have several rows are in order, so each of those rows has a pile of its own.

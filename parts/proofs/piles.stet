@@ -156,9 +156,29 @@ spec fn cover_piles(sources: [u32], stays: [Bool], first: Int) -> Bool {
   }
 }
 
-// The rows that stay are in order, and there's one from each pile.
+// Chooses a row from each pile before this one, going backward from `row`.
+spec fn traced(sources: [u32], stays: [Bool], row: Int, pile: Int) -> [Bool] {
+  opaque
+
+  require 0 <= row <= sources.size, stays.size == sources.size
+  decreases row
+
+  if pile <= 0 or top(sources, row, pile - 1) == absent { return stays }
+
+  chosen = top_row(sources, row, pile - 1)
+  traced(sources, stays.with_item_at(chosen, true), chosen, pile - 1)
+}
+
+// Which rows stay. Of the choices that are equally good, it's always this one.
+pub spec fn choice(sources: [u32]) -> [Bool] {
+  opaque
+
+  traced(sources, sources.map(_ => false), sources.size, pile_count(sources, sources.size))
+}
+
+// The rows that stay are that choice. They're in order, and there's one from each pile.
 pub spec fn is_best(sources: [u32], stays: [Bool]) -> Bool {
-  are_in_order(sources, stays) and cover_piles(sources, stays, 0)
+  are_in_order(sources, stays) and cover_piles(sources, stays, 0) and stays == choice(sources)
 }
 
 // The staying row that's on the same pile as this one.
@@ -209,12 +229,14 @@ pub spec fn is_traced(sources: [u32], stays: [Bool], row: Int, pile: Int) -> Boo
   }
 
   claim if result { top(sources, row, pile - 1) != absent }
+  claim if result and pile == 0 { stays == choice(sources) }
 
   0 <= row <= sources.size
     and 0 <= pile
     and top(sources, row, pile - 1) != absent
     and are_in_order(sources, stays)
     and cover_piles(sources, stays, pile)
+    and traced(sources, stays, row, pile) == choice(sources)
     and pile + staying_before(stays, stays.size) == pile_count(sources, sources.size)
     and every other in 0..stays.size {
       if stays[other] {
@@ -251,6 +273,54 @@ pub proof fn top_is_chosen(sources: [u32], stays: [Bool], row: Int, pile: Int) {
   claim is_traced(sources, stays.with_item_at(chosen, true), chosen, pile - 1)
 
   one_more_stays(stays, chosen, stays.size)
+}
+
+// Rows that leave the same top on the next pile to choose from don't affect the choice.
+pub proof fn same_top_is_traced(sources: [u32], stays: [Bool], start: Int, end: Int, pile: Int) {
+  require is_traced(sources, stays, end, pile), sources_differ(sources, sources.size)
+  require 0 <= start <= end, top(sources, start, pile - 1) == top(sources, end, pile - 1)
+  claim is_traced(sources, stays, start, pile)
+
+  if pile > 0 {
+    prove top_row(sources, start, pile - 1) == top_row(sources, end, pile - 1)
+  }
+
+  prove traced(sources, stays, start, pile) == traced(sources, stays, end, pile)
+}
+
+pub spec fn are_falling(sources: [u32]) -> Bool {
+  every row in 0..sources.size {
+    sources[row] != absent and (row == 0 or sources[row] < sources[row - 1])
+  }
+}
+
+proof fn falling_make_one_pile(sources: [u32], done: Int, pile: Int) {
+  require are_falling(sources), 0 <= done <= sources.size, 0 <= pile
+  claim top(sources, done, pile) == if pile == 0 and done > 0 { sources[done - 1] } else { absent }
+  decreases done
+
+  if done > 0 {
+    falling_make_one_pile(sources, done - 1, pile)
+    falling_make_one_pile(sources, done - 1, max(pile - 1, 0))
+  }
+}
+
+// Of sources that only fall, the last one stays.
+pub proof fn last_is_chosen(sources: [u32]) {
+  require are_falling(sources)
+  claim is_best(sources, choice(sources))
+  claim every row in 0..sources.size { choice(sources)[row] == (row == sources.size - 1) }
+
+  size = sources.size
+  piles = pile_count(sources, size)
+  falling_make_one_pile(sources, size, piles)
+  falling_make_one_pile(sources, size, max(piles - 1, 0))
+  prove piles == min(size, 1)
+  stays = none_chosen(sources)
+  if size > 0 {
+    top_is_chosen(sources, stays, size, 1)
+    prove top_row(sources, size, 0) == size - 1 by { row_is_dealt(sources, size - 1, 0) }
+  }
 }
 
 // Whether a set has just the sources of the rows that stay.

@@ -6,15 +6,31 @@ import ../moves
 import ../radix { absent }
 import ../runs { is_run }
 import ../step_log { FullStep, shortened }
+import ./choice { plan_between }
 import ./fewest
 import ./order
 import ./piles
 import ./plan as model { Plan, row_after }
 import ./replay { is_plan }
 
+// The steps that two lists get, if they're accepted.
+pub spec fn steps_between(old_ids: [u64], new_ids: [u64]) -> [FullStep] {
+  opaque
+
+  replay.full_steps(old_ids, new_ids, plan_between(old_ids, new_ids))
+}
+
 // What the planner promises of its log.
 pub spec fn are_planned(old_ids: [u64], steps: [FullStep], new_ids: [u64]) -> Bool {
-  keep_rules(old_ids, shortened(steps), new_ids)
+  opaque
+
+  claim if result {
+    steps == steps_between(old_ids, new_ids) and keep_rules(old_ids, shortened(steps), new_ids)
+  }
+
+  is_plan(old_ids, new_ids, plan_between(old_ids, new_ids))
+    and steps == steps_between(old_ids, new_ids)
+    and keep_rules(old_ids, shortened(steps), new_ids)
 }
 
 proof fn plan_keeps_rules(old_ids: [u64], new_ids: [u64], plan: Plan, rivals: [Int]) {
@@ -64,12 +80,13 @@ pub proof fn middle_decides(
 
   spec whole = model.whole_plan(sources, kept, ends.front, stays)
   claim is_plan(old_ids, new_ids, whole),
-    keep_rules(old_ids, replay.steps(old_ids, new_ids, whole), new_ids)
+    are_planned(old_ids, replay.full_steps(old_ids, new_ids, whole), new_ids)
 
   rivals =
     range_list(0, sources.size).map(row => ends.front + rival(middle, stays, row - ends.front))
   ends_stay_too(sources, kept, old_ids.size, ends, stays, rivals)
   plan_keeps_rules(old_ids, new_ids, whole, rivals)
+  choice.plan_is_chosen(old_ids, new_ids, sources, kept, ends)
 }
 
 spec fn rival(middle: [u32], stays: [Bool], row: Int) -> Int {
@@ -260,15 +277,9 @@ pub spec fn reversal(old_ids: [u64], new_ids: [u64], ends: SharedEnds) -> Plan {
   claim are_planned(old_ids, replay.moves(new_ids, result, new_ids.size), new_ids)
 
   size = new_ids.size
-  last = size - ends.back - 1
-  rows = range_list(0, size)
-  sources = rows.map(row => u32(mirrored_row(size, ends, row)))
-  plan = Plan {
-    sources,
-    stays: rows.map(row => not (ends.front <= row < last)),
-    front: 0,
-    kept: full_set(size),
-  }
+  sources = range_list(0, size).map(row => u32(mirrored_row(size, ends, row)))
+  middle = sources[ends.front..size - ends.back]
+  plan = model.whole_plan(sources, full_set(size), ends.front, piles.choice(middle))
 
   proof {
     prove every row in 0..size { new_ids[row] == old_ids[sources[row]] }
@@ -276,12 +287,8 @@ pub spec fn reversal(old_ids: [u64], new_ids: [u64], ends: SharedEnds) -> Plan {
       prove sources[mirrored_row(size, ends, row)] == row
     }
 
-    plan_keeps_rules(old_ids, new_ids, plan, rows.map(row => if ends.front <= row < last {
-      last
-    } else {
-      row
-    }))
-
+    piles.last_is_chosen(middle)
+    middle_decides(old_ids, new_ids, sources, plan.kept, ends, piles.choice(middle))
     replay.no_removals(old_ids, plan.kept, 0, size)
     replay.no_insertions(new_ids, sources, 0, size)
     prove replay.full_steps(old_ids, new_ids, plan) == replay.moves(new_ids, plan, size)
@@ -293,7 +300,7 @@ pub spec fn reversal(old_ids: [u64], new_ids: [u64], ends: SharedEnds) -> Plan {
 pub spec fn is_reversed(old_ids: [u64], new_ids: [u64], ends: SharedEnds) -> Bool {
   size = new_ids.size
   old_ids.size == size
-    and ends.front + ends.back <= size
+    and ends.are_in(old_ids, new_ids)
     and every row in 0..size { new_ids[row] == old_ids[mirrored_row(size, ends, row)] }
 }
 
