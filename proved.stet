@@ -2,7 +2,7 @@
 // about a caller whose own closure does next to nothing, so that they say what the package itself
 // does.
 import ./parts/steps
-import ./reorder { NoRoom, RowCount, Step, max_rows }
+import ./reorder { Block, BlockLimit, NoRoom, RowCount, Step, max_rows }
 
 pub fn has_steps(old_ids: [u64], new_ids: [u64], edit workspace: [u32]) -> Bool {
   claim never allocates
@@ -39,6 +39,39 @@ pub fn stop_at_step(old_ids: [u64], new_ids: [u64], edit workspace: [u32], unwan
   reorder.each_step(old_ids, new_ids, edit workspace, step => {
     if step == unwanted { fail Unwanted {} }
   })
+}
+
+pub fn note_any_block(
+  old_ids: [u64],
+  new_ids: [u64],
+  edit workspace: [u32],
+  limit: BlockLimit?,
+  edit is_changed: Bool,
+) {
+  claim never allocates
+  claim terminates
+  claim never panics except ["deep recursion"]
+
+  // A refusal comes before any block.
+  claim if fails { is_changed == old is_changed }
+
+  reorder.each_block(old_ids, new_ids, edit workspace, _ => is_changed = true, limit)
+}
+
+pub fn stop_at_block(
+  old_ids: [u64],
+  new_ids: [u64],
+  edit workspace: [u32],
+  limit: BlockLimit?,
+  unwanted: Block,
+) {
+  claim never allocates
+  claim terminates
+  claim never panics except ["deep recursion"]
+
+  reorder.each_block(old_ids, new_ids, edit workspace, block => {
+    if block == unwanted { fail Unwanted {} }
+  }, limit)
 }
 
 // A workspace that was made for the longest lists will do for any shorter ones.

@@ -134,6 +134,22 @@ pub fn each_block<E>(
   visit: fn(Block) fails E,
   limit: BlockLimit? = none,
 ) fails Duplicate | NoRoom | TooManyBlocks | E {
+  // It refuses the same lists as `list_blocks`, in the same way.
+  claim (fails NoRoom) != has_room(old_ids, new_ids, workspace.size)
+  claim if fails NoRoom(refusal) { refusal.is_true_of(old_ids, new_ids, workspace.size) }
+  claim if not (fails NoRoom) {
+    (fails Duplicate) != (all_different(old_ids) and all_different(new_ids))
+  }
+
+  claim if fails Duplicate(duplicate) { duplicate.is_first_in(old_ids, new_ids) }
+  claim if not (fails NoRoom) and not (fails Duplicate) {
+    (fails TooManyBlocks) == (limit is some(most) and block_count(old_ids, new_ids) > most)
+  }
+
+  claim if fails TooManyBlocks(refusal) {
+    refusal.count == block_count(old_ids, new_ids) and refusal.limit == limit
+  }
+
   check_room(old_ids, new_ids, workspace.size)
   _ = blocks.each_between(old_ids, new_ids, edit workspace, limit, block_log.Unkept {}, visit)
 }
@@ -145,6 +161,26 @@ pub fn list_blocks(
   edit workspace: [u32],
   limit: BlockLimit? = none,
 ) -> List<Block> fails Duplicate | NoRoom | TooManyBlocks {
+  // Lists are refused as they are for steps, and otherwise just when the blocks that this would
+  // return are more than the limit.
+  claim if succeeds { result.size == block_count(old_ids, new_ids) }
+  claim (fails NoRoom) != has_room(old_ids, new_ids, workspace.size)
+  claim if fails NoRoom(refusal) { refusal.is_true_of(old_ids, new_ids, workspace.size) }
+  claim if not (fails NoRoom) {
+    (fails Duplicate) != (all_different(old_ids) and all_different(new_ids))
+  }
+
+  claim if fails Duplicate(duplicate) { duplicate.is_first_in(old_ids, new_ids) }
+  claim if not (fails NoRoom) and not (fails Duplicate) {
+    (fails TooManyBlocks) == (limit is some(most) and block_count(old_ids, new_ids) > most)
+  }
+
+  claim if fails TooManyBlocks(refusal) {
+    refusal.count == block_count(old_ids, new_ids) and refusal.limit == limit
+  }
+
+  claim never panics except ["deep recursion"]
+
   check_room(old_ids, new_ids, workspace.size)
   blocks.each_between(old_ids, new_ids, edit workspace, limit, block_log.Kept {}, _ => {}).given
 }
@@ -152,6 +188,11 @@ pub fn list_blocks(
 // The steps that two lists get, if they're accepted.
 pub spec fn steps_for(old_ids: [u64], new_ids: [u64]) -> [Step] {
   step_log.shortened(ways.steps_between(old_ids, new_ids))
+}
+
+// How many blocks they get.
+pub spec fn block_count(old_ids: [u64], new_ids: [u64]) -> Int {
+  blocks.count_between(old_ids, new_ids)
 }
 
 // Whether a workspace is as large as `workspace_size` says, for the longer list.

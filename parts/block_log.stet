@@ -6,6 +6,12 @@ pub type Block =
   | move(count: Int, old_row: Int, new_row: Int, from: Int, to: Int, after: u64?)
   | insert(count: Int, new_row: Int, after: u64?)
 
+pub spec fn Block.count(self) -> Int {
+  match self {
+    :remove(count, _) | :move(count, _, _, _, _, _) | :insert(count, _, _) => count
+  }
+}
+
 pub trait BlockLog: Owned {
   blocks(self) -> ProofOnly<List<Block>>
 
@@ -42,7 +48,7 @@ pub Counted is BlockLog {
   fn blocks(self) -> ProofOnly<List<Block>> { @given }
   fn clear(edit self) { self = Counted() }
 
-  fn add(edit self, block: Block) {
+  inline fn add(edit self, block: Block) {
     @count += 1
     @given = proof_only(@given + [block])
   }

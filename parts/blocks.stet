@@ -1,8 +1,16 @@
 // Turns two lists into blocks, or refuses them.
+part proofs/blocks
+
 import ./block_log { Block, BlockLog }
 import ./grouping { Grouper }
 import ./matching { Duplicate, SharedEnds }
+import ./meaning { all_different }
+import ./proofs/groups
+import ./proofs/plan { Plan }
+import ./proofs/replay
+import ./proofs/ways
 import ./radix { absent }
+import ./step_log { FullStep }
 import ./steps
 
 pub type BlockLimit = Int where it >= 0
@@ -15,7 +23,13 @@ TooManyBlocks is Shown {
   }
 }
 
-// Gives the blocks, and returns the log with them added.
+// How many blocks two lists have, if they're accepted.
+pub spec fn count_between(old_ids: [u64], new_ids: [u64]) -> Int {
+  all = ways.steps_between(old_ids, new_ids)
+  groups.count_blocks(all, all.size)
+}
+
+// Gives the blocks, and returns the log of them.
 pub fn each_between<B: BlockLog, E>(
   old_ids: [u64],
   new_ids: [u64],
@@ -26,13 +40,24 @@ pub fn each_between<B: BlockLog, E>(
 ) -> B fails Duplicate | TooManyBlocks | E {
   require max(old_ids.size, new_ids.size) <= absent
   require workspace.size >= steps.workspace_size(max(old_ids.size, new_ids.size))
+  claim if succeeds { are_planned(old_ids, result.blocks(), new_ids) }
+  claim (fails Duplicate) != (all_different(old_ids) and all_different(new_ids))
+  claim if fails Duplicate(duplicate) { duplicate.is_first_in(old_ids, new_ids) }
+  claim if not (fails Duplicate) {
+    (fails TooManyBlocks) == (limit is some(most) and count_between(old_ids, new_ids) > most)
+  }
 
-  log.clear()
+  claim if fails TooManyBlocks(refusal) {
+    refusal.count == count_between(old_ids, new_ids) and refusal.limit == limit
+  }
+
   ends = matching.shared_ends(old_ids, new_ids)
   if matching.is_mirrored(ends.middle(old_ids), ends.middle(new_ids)) {
+    prove ways.is_reversed(old_ids, new_ids, ends)
     matching.check_old(old_ids, edit workspace)
+    proof reversal_is_ungrouped(old_ids, new_ids, ends)
     if limit is some(most) { check_count(max(ends.middle(new_ids).size - 1, 0), most) }
-    return each_in_reversal(new_ids, ends, log, visit)
+    return each_in_reversal(old_ids, new_ids, ends, log, visit)
   }
 
   // The workspace has no room to hold blocks back, so the lists are planned once just to count
@@ -52,14 +77,23 @@ fn check_count(count: Int, limit: BlockLimit) fails TooManyBlocks {
 // Each of a reversal's steps is a block of its own. They're so quick to plan that trying to group
 // them would take several times as long.
 fn each_in_reversal<B: BlockLog, E>(
+  _old_ids: [u64],
   new_ids: [u64],
   ends: SharedEnds,
   take log: B,
   visit: fn(Block) fails E,
 ) -> B fails E {
+  spec all = ways.steps_between(_old_ids, new_ids)
+  proved require ways.are_planned(_old_ids, all, new_ids), are_reversal(all, new_ids, ends)
+  claim if succeeds { are_planned(_old_ids, result.blocks(), new_ids) }
+
+  log.clear()
   last = new_ids.size - ends.back - 1
   for row in ends.front..last {
+    invariant groups.are_grouped(all, row - ends.front, log.blocks())
+
     block = Block.move(1, ends.front + last - row, row, last, row, new_ids.get(row - 1))
+    proof groups.one_more_block(all, row + 1 - ends.front, log.blocks(), block)
     log.add(block)
     visit(block)
   }
@@ -75,6 +109,13 @@ fn each_grouped<B: BlockLog, E>(
   take log: B,
   visit: fn(Block) fails E,
 ) -> B fails Duplicate | E {
+  spec rows = max(old_ids.size, new_ids.size)
+  proved require rows <= absent, workspace.size >= steps.workspace_words(rows)
+  proved require ends.are_in(old_ids, new_ids)
+  claim if succeeds { are_planned(old_ids, result.blocks(), new_ids) }
+  claim (fails Duplicate) != (all_different(old_ids) and all_different(new_ids))
+  claim if fails Duplicate(duplicate) { duplicate.is_first_in(old_ids, new_ids) }
+
   var grouper = Grouper(log)
   steps.each_by_sorting(old_ids, new_ids, ends, edit workspace, edit grouper, visit)
   grouper.finish(visit)

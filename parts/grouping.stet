@@ -2,6 +2,7 @@
 //
 // Each kind of step comes in the order of its rows, so a step can only join the block before it.
 import ./block_log { Block, BlockLog }
+import ./proofs/groups { are_grouped, is_block_of }
 import ./step_log { FullStep, StepLog }
 
 type Kind = nothing | remove | move | insert
@@ -44,6 +45,9 @@ inline fn Open.block(self) -> Block? {
 
 // Adds the step's row, or returns false if it isn't a neighbor.
 inline fn Open.join(edit self, step: FullStep) -> Bool {
+  proved require @is_small()
+  claim never panics
+
   match step {
     :remove(_, old_row) => {
       if @kind != :remove or old_row + 1 != @old_row { return false }
@@ -65,15 +69,23 @@ inline fn Open.join(edit self, step: FullStep) -> Bool {
 
 // Hands each block on, and adds it to `log`, once a step has come that doesn't join it.
 pub type Grouper<B: BlockLog> { open: Open, log: B, given: ProofOnly<List<FullStep>> }
+  claim @open.follows(@log.blocks(), @given)
 
 pub fn Grouper.new(take log: B) -> Grouper<B> {
+  claim result.steps() == []
+
+  log.clear()
   Grouper { open: Open { kind: :nothing }, log, given: proof_only([]) }
 }
 
 // Hands on the last block, and returns the log.
 pub fn Grouper.finish<B: BlockLog, E>(take self, visit: fn(Block) fails E) -> B fails E {
+  spec all = (old self).steps()
+  claim if succeeds { are_grouped(all, all.size, result.blocks()) }
+
   var log = take @log
   if @open.block() is some(block) {
+    proof groups.one_more_block(all, all.size, log.blocks(), block)
     log.add(block)
     visit(block)
   }
@@ -93,11 +105,42 @@ pub Grouper<B: BlockLog> is StepLog {
   }
 
   inline fn add(edit self, step: FullStep) -> Block? {
+    proof open_is_small(@open, @log.blocks(), @given)
+    proof groups.later_steps_are_ignored(@given, @given.size - @open.steps(), @log.blocks(), step)
     @given = proof_only(@given + [step])
     if @open.join(step) { return none }
 
     block = try replace(edit @open, Open(step)).block()
+    proof groups.one_more_block(@given, @given.size - 1, @log.blocks(), block)
     @log.add(block)
     block
+  }
+}
+
+spec fn Open.steps(self) -> Int {
+  if @kind == :nothing { 0 } else { @count }
+}
+
+// Whether these blocks, and then the open one, are made of these steps.
+spec fn Open.follows(self, blocks: [Block], steps: [FullStep]) -> Bool {
+  are_grouped(steps, steps.size - @steps(), blocks)
+    and if @block() is some(block) { is_block_of(block, steps, steps.size) } else { steps == [] }
+}
+
+spec fn Open.is_small(self) -> Bool {
+  limit = 1 << 57
+  @kind == :nothing
+    or 0 <= @count <= limit
+      and (@kind == :insert or 0 <= @old_row <= limit)
+      and (@kind == :remove or 0 <= @new_row <= limit)
+}
+
+proof fn open_is_small(open: Open, blocks: [Block], steps: [FullStep]) {
+  require open.follows(blocks, steps)
+  claim open.is_small()
+
+  if open.block() is some(block) {
+    prove groups.is_step_of(block, 0, steps[steps.size - open.count])
+    prove groups.is_step_of(block, open.count - 1, steps[steps.size - 1])
   }
 }

@@ -81,6 +81,7 @@ internal simd fn each<L: StepLog, E>(
   proved require piles.is_staying(plan.sources, plan.stays, staying), staying.size == unmoved.size
   proved require scratch.size
     > counting.tree_words(unmoved.size, 0) + unmoved.size + rows.sources.size
+  proved require log.steps().size < step_log.most_steps
   claim if succeeds {
     log.steps() == (old log).steps() + rows.moves(plan, rows.sources.size)
   }
@@ -121,6 +122,7 @@ inline fn each_by_batches<L: StepLog, E>(
   proved require rows.have_plan(plan), Gaps { staying, before_word }.are_for(plan)
   proved require arrivals.size > rows.sources.size
   proved require tree.counts(nodes, unmoved), plan.kept == unmoved
+  proved require log.steps().size < step_log.most_steps
   claim if succeeds {
     log.steps() == (old log).steps() + rows.moves(plan, rows.sources.size)
   }

@@ -29,6 +29,9 @@ pub spec fn short_step(step: FullStep) -> Step {
 
 pub spec fn shortened(steps: [FullStep]) -> [Step] { steps.map(step => short_step(step)) }
 
+// No log is this long when a stage starts, so counting its steps can't overflow.
+pub const most_steps = 1 << 34
+
 pub trait StepLog {
   type Item
 

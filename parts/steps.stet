@@ -209,6 +209,7 @@ fn each_move_in_runs<L: StepLog, E>(
   proved require scratch.size >= moving_words_by_runs(longer)
   proved require log.steps() == replay.removals(_old_ids, kept, 0)
   claim if succeeds { only_lack_insertions(_old_ids, log.steps(), new_ids, all) }
+  claim if succeeds { log.steps().size < step_log.most_steps }
 
   var stays: patience.Stays = proof_only([])
   var whole: ProofOnly<Plan> = proof_only(Plan { sources: all, stays: [], front: 0, kept })
@@ -267,6 +268,7 @@ inline fn each_listed_move<L: StepLog, E>(
     whole.sources.size == new_ids.size <= absent
   proved require whole.kept == kept, staying.size == kept.size, counting.is_countable(kept)
   proved require scratch.size > counting.tree_words(kept.size, 0) + kept.size + sources.size
+  proved require log.steps().size < step_log.most_steps
   claim if succeeds {
     log.steps() == (old log).steps() + replay.moves(new_ids, whole, new_ids.size)
   }
@@ -292,6 +294,7 @@ inline fn each_insertion_in_runs<L: StepLog, E>(
 ) fails E {
   proved require found.are_of(all), all.size == new_ids.size
   proved require matching.are_present(all, found.starts[found.sources.size], all.size)
+  proved require log.steps().size < step_log.most_steps
   claim if succeeds {
     log.steps() == (old log).steps() + replay.insertions(new_ids, all, new_ids.size)
   }
@@ -419,7 +422,9 @@ inline fn each_removal<L: StepLog, E>(
   edit log: L,
   visit: fn(L.Item) fails E,
 ) fails E {
-  proved require log.steps() == [], kept.size == bits.words_for(old_ids.size)
+  proved require log.steps() == [],
+    kept.size == bits.words_for(old_ids.size),
+    old_ids.size <= absent
   claim if succeeds { log.steps() == replay.removals(old_ids, kept, 0) }
 
   var latest: ProofOnly<Int> = proof_only(old_ids.size)
@@ -440,6 +445,7 @@ inline fn each_insertion<L: StepLog, E>(
   visit: fn(L.Item) fails E,
 ) fails E {
   proved require sources.size == new_ids.size
+  proved require log.steps().size < step_log.most_steps
   claim if succeeds {
     log.steps() == (old log).steps() + replay.insertions(new_ids, sources, new_ids.size)
   }

@@ -24,6 +24,7 @@ pub spec fn Rows.row_ahead(self, index: Int) -> Int {
 
 // The moves of the first `done` of these rows.
 pub spec fn Rows.moves(self, plan: Plan, done: Int) -> [FullStep] {
+  claim result.size <= max(done, 0)
   decreases max(done, 0)
 
   if done <= 0 { return [] }

@@ -31,6 +31,7 @@ spec fn as_size(number: Int) -> Size {
 
 // The removals of the rows from this one on.
 pub spec fn removals(old_ids: [u64], kept: [u32], row: Int) -> [FullStep] {
+  claim result.size <= max(old_ids.size - row, 0)
   decreases max(old_ids.size - row, 0)
 
   id = old_ids.get(row) else return []
@@ -40,6 +41,7 @@ pub spec fn removals(old_ids: [u64], kept: [u32], row: Int) -> [FullStep] {
 
 // The moves of the first `done` rows.
 pub spec fn moves(new_ids: [u64], plan: Plan, done: Int) -> [FullStep] {
+  claim result.size <= max(done, 0)
   decreases max(done, 0)
 
   row = done - 1
@@ -61,6 +63,7 @@ pub spec fn move(new_ids: [u64], plan: Plan, index: Int, row: Int, row_ahead: In
 }
 
 pub spec fn insertions(new_ids: [u64], sources: [u32], done: Int) -> [FullStep] {
+  claim result.size <= max(done, 0)
   decreases max(done, 0)
 
   row = done - 1
