@@ -8,6 +8,7 @@
 pub module
 
 import ./parts/block_log
+import ./parts/block_meaning
 import ./parts/blocks
 import ./parts/matching
 import ./parts/meaning { all_different }
@@ -151,7 +152,14 @@ pub fn each_block<E>(
   }
 
   check_room(old_ids, new_ids, workspace.size)
-  _ = blocks.each_between(old_ids, new_ids, edit workspace, limit, block_log.Unkept {}, visit)
+  log = blocks.each_between(old_ids, new_ids, edit workspace, limit, block_log.Unkept {}, visit)
+
+  // The blocks that `visit` got keep the same rules as those of `list_blocks`.
+  proof blocks.planned_keep_rules(old_ids, log.given, new_ids)
+  must_hold(proof_only(log.given.size == block_count(old_ids, new_ids)))
+  must_hold(
+    proof_only(block_meaning.keep_rules(old_ids, log.given, steps_for(old_ids, new_ids), new_ids))
+  )
 }
 
 // Returns the blocks of `each_block` as a list.
@@ -161,6 +169,15 @@ pub fn list_blocks(
   edit workspace: [u32],
   limit: BlockLimit? = none,
 ) -> List<Block> fails Duplicate | NoRoom | TooManyBlocks {
+  // The blocks have just the rows of `list_steps`, in its order. None is empty, and no two could be
+  // joined.
+  claim if succeeds { block_meaning.are_inside(old_ids, result, new_ids) }
+  claim if succeeds {
+    block_meaning.cover(old_ids, result, steps_for(old_ids, new_ids), new_ids)
+  }
+
+  claim if succeeds { block_meaning.none_join(result) }
+
   // Lists are refused as they are for steps, and otherwise just when the blocks that this would
   // return are more than the limit.
   claim if succeeds { result.size == block_count(old_ids, new_ids) }
@@ -182,7 +199,9 @@ pub fn list_blocks(
   claim never panics except ["deep recursion"]
 
   check_room(old_ids, new_ids, workspace.size)
-  blocks.each_between(old_ids, new_ids, edit workspace, limit, block_log.Kept {}, _ => {}).given
+  log = blocks.each_between(old_ids, new_ids, edit workspace, limit, block_log.Kept {}, _ => {})
+  proof blocks.planned_keep_rules(old_ids, log.given, new_ids)
+  log.given
 }
 
 // The steps that two lists get, if they're accepted.

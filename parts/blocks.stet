@@ -2,9 +2,12 @@
 part proofs/blocks
 
 import ./block_log { Block, BlockLog }
+import ./block_meaning
 import ./grouping { Grouper }
 import ./matching { Duplicate, SharedEnds }
 import ./meaning { all_different }
+import ./proofs/choice
+import ./proofs/cover
 import ./proofs/groups
 import ./proofs/plan { Plan }
 import ./proofs/replay

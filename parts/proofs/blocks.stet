@@ -13,6 +13,21 @@ pub spec fn are_planned(old_ids: [u64], blocks: [Block], new_ids: [u64]) -> Bool
   is_grouped and ways.are_planned(old_ids, all, new_ids)
 }
 
+pub proof fn planned_keep_rules(old_ids: [u64], blocks: [Block], new_ids: [u64]) {
+  require are_planned(old_ids, blocks, new_ids)
+
+  spec all = ways.steps_between(old_ids, new_ids)
+  claim block_meaning.keep_rules(old_ids, blocks, step_log.shortened(all), new_ids)
+
+  plan = choice.plan_between(old_ids, new_ids)
+  prove ways.are_planned(old_ids, all, new_ids)
+  prove replay.is_plan(old_ids, new_ids, plan), all == replay.full_steps(old_ids, new_ids, plan)
+  cover.steps_are_in_plan(old_ids, new_ids, plan)
+  cover.blocks_cover(old_ids, new_ids, plan, all, all.size, blocks)
+  cover.blocks_are_apart(old_ids, new_ids, plan, all, all.size, blocks)
+  prove step_log.shortened(all)[..all.size] == step_log.shortened(all)
+}
+
 // Whether these are the first of the steps that reverse the rows between the ends.
 spec fn start_reversal(all: [FullStep], new_ids: [u64], ends: SharedEnds) -> Bool {
   last = new_ids.size - ends.back - 1

@@ -1,0 +1,74 @@
+// The words that the claims about blocks are written in. They're never compiled, and use none of
+// the code that they describe.
+import ./block_log { Block }
+import ./meaning { Step }
+
+// All that's promised of the blocks that group these steps.
+pub spec fn keep_rules(old_ids: [u64], blocks: [Block], steps: [Step], new_ids: [u64]) -> Bool {
+  opaque
+
+  are_inside(old_ids, blocks, new_ids)
+    and cover(old_ids, blocks, steps, new_ids)
+    and none_join(blocks)
+}
+
+// Whether a block has at least one row, and each is in the lists that it says. A move's rows have
+// to be the same in both.
+pub spec fn is_inside(old_ids: [u64], block: Block, new_ids: [u64]) -> Bool {
+  block.count() > 0 and match block {
+    :remove(count, old_row) => 0 <= old_row <= old_ids.size - count
+    :insert(count, new_row, _) => 0 <= new_row <= new_ids.size - count
+    :move(count, old_row, new_row, _, _, _) => 0 <= old_row <= old_ids.size - count
+      and 0 <= new_row <= new_ids.size - count
+      and old_ids[old_row..old_row + count] == new_ids[new_row..new_row + count]
+  }
+}
+
+pub spec fn are_inside(old_ids: [u64], blocks: [Block], new_ids: [u64]) -> Bool {
+  every block in blocks { is_inside(old_ids, block, new_ids) }
+}
+
+// A block's identifiers, as its caller reads them.
+pub spec fn rows_of(old_ids: [u64], block: Block, new_ids: [u64]) -> [u64] {
+  if not is_inside(old_ids, block, new_ids) { return [] }
+  match block {
+    :remove(count, row) | :move(count, row, _, _, _, _) => old_ids[row..row + count]
+    :insert(count, row, _) => new_ids[row..row + count]
+  }
+}
+
+// Whether the blocks' rows, one after another, are just those of the steps, and change in the same
+// way. A removal's rows are taken backward, as its steps are.
+pub spec fn cover(old_ids: [u64], blocks: [Block], steps: [Step], new_ids: [u64]) -> Bool {
+  decreases blocks.size
+
+  block = blocks.last() else return steps.size == 0
+  rows = rows_of(old_ids, block, new_ids)
+  start = steps.size - rows.size
+  0 <= start
+    and cover(old_ids, blocks[..blocks.size - 1], steps[..start], new_ids)
+    and every index in start..steps.size {
+      match steps[index] {
+        :remove(id, _) => block is :remove(..) and id == rows[steps.size - 1 - index]
+        :move(id, _, _) => block is :move(..) and id == rows[index - start]
+        :insert(id, _) => block is :insert(..) and id == rows[index - start]
+      }
+    }
+}
+
+// Whether no block's rows come just after those of another of its kind, in each list that has them.
+pub spec fn none_join(blocks: [Block]) -> Bool {
+  every first in blocks {
+    every second in blocks { not are_neighbors(first, second) }
+  }
+}
+
+pub spec fn are_neighbors(first: Block, second: Block) -> Bool {
+  match first {
+    :remove(count, old_row) => second is :remove(_, row) and row == old_row + count
+    :insert(count, new_row, _) => second is :insert(_, row, _) and row == new_row + count
+    :move(count, old_row, new_row, _, _, _) => second is :move(_, source, row, _, _, _)
+      and source == old_row + count
+      and row == new_row + count
+  }
+}
