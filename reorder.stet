@@ -169,7 +169,16 @@ pub fn list_blocks(
   edit workspace: [u32],
   limit: BlockLimit? = none,
 ) -> List<Block> fails Duplicate | NoRoom | TooManyBlocks {
-  // The blocks have just the rows of `list_steps`, in its order. None is empty, and no two could be
+  // The blocks give exactly the new list, whichever way they're applied.
+  claim if succeeds {
+    block_meaning.by_position(old_ids, result, new_ids) == new_ids
+  }
+
+  claim if succeeds {
+    block_meaning.by_identifier(old_ids, result, new_ids) == new_ids
+  }
+
+  // They have just the rows of `list_steps`, in its order. None is empty, and no two could be
   // joined.
   claim if succeeds { block_meaning.are_inside(old_ids, result, new_ids) }
   claim if succeeds {

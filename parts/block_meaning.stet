@@ -10,6 +10,8 @@ pub spec fn keep_rules(old_ids: [u64], blocks: [Block], steps: [Step], new_ids: 
   are_inside(old_ids, blocks, new_ids)
     and cover(old_ids, blocks, steps, new_ids)
     and none_join(blocks)
+    and by_position(old_ids, blocks, new_ids) == new_ids
+    and by_identifier(old_ids, blocks, new_ids) == new_ids
 }
 
 // Whether a block has at least one row, and each is in the lists that it says. A move's rows have
@@ -71,4 +73,56 @@ pub spec fn are_neighbors(first: Block, second: Block) -> Bool {
       and source == old_row + count
       and row == new_row + count
   }
+}
+
+// The list once the blocks have been applied in order by position, or none if one doesn't fit.
+pub spec fn by_position(old_ids: [u64], blocks: [Block], new_ids: [u64]) -> [u64]? {
+  decreases blocks.size
+
+  block = blocks.last() else return old_ids
+  ids = try by_position(old_ids, blocks[..blocks.size - 1], new_ids)
+  at_position(ids, block, rows_of(old_ids, block, new_ids))
+}
+
+pub spec fn at_position(ids: [u64], block: Block, rows: [u64]) -> [u64]? {
+  match block {
+    :remove(_, old_row) => taken_out(ids, old_row, rows)
+    :move(_, _, _, from, to, after) => put_in(try taken_out(ids, from, rows), to, rows, after)
+    :insert(_, new_row, after) => put_in(ids, new_row, rows, after)
+  }
+}
+
+// These have to be the rows at that position.
+pub spec fn taken_out(ids: [u64], at: Int, rows: [u64]) -> [u64]? {
+  end = at + rows.size
+  if 0 <= at and end <= ids.size and ids[at..end] == rows { ids[..at] + ids[end..] } else { none }
+}
+
+// `after` has to be what's just ahead of that position.
+pub spec fn put_in(ids: [u64], at: Int, rows: [u64], after: u64?) -> [u64]? {
+  if 0 <= at <= ids.size and ids.get(at - 1) == after { ids[..at] + rows + ids[at..] } else { none }
+}
+
+// The same by identifier, with no use of any position.
+pub spec fn by_identifier(old_ids: [u64], blocks: [Block], new_ids: [u64]) -> [u64]? {
+  decreases blocks.size
+
+  block = blocks.last() else return old_ids
+  ids = try by_identifier(old_ids, blocks[..blocks.size - 1], new_ids)
+  at_identifier(ids, block, rows_of(old_ids, block, new_ids))
+}
+
+pub spec fn at_identifier(ids: [u64], block: Block, rows: [u64]) -> [u64]? {
+  match block {
+    :remove(..) => dropped(ids, rows)
+    :move(_, _, _, _, _, after) => put_behind(dropped(ids, rows), rows, after)
+    :insert(_, _, after) => put_behind(ids, rows, after)
+  }
+}
+
+pub spec fn dropped(ids: [u64], rows: [u64]) -> [u64] { ids.filter(id => not rows.has(id)) }
+
+pub spec fn put_behind(ids: [u64], rows: [u64], after: u64?) -> [u64]? {
+  at = if after is some(id) { 1 + try ids.find(id) } else { 0 }
+  ids[..at] + rows + ids[at..]
 }

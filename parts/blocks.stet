@@ -6,6 +6,7 @@ import ./block_meaning
 import ./grouping { Grouper }
 import ./matching { Duplicate, SharedEnds }
 import ./meaning { all_different }
+import ./proofs/applying
 import ./proofs/choice
 import ./proofs/cover
 import ./proofs/groups

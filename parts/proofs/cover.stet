@@ -3,6 +3,7 @@
 import ../bits
 import ../block_log { Block }
 import ../block_meaning { are_inside, is_inside, none_join }
+import ../matching { last_present }
 import ../radix { absent }
 import ../step_log { FullStep, shortened }
 import ./groups { are_grouped, is_block_of, is_step_of, starts_block }
@@ -14,12 +15,13 @@ pub spec fn is_in_plan(old_ids: [u64], new_ids: [u64], plan: Plan, step: FullSte
   match step {
     :remove(id, row) => old_ids.get(row) == id and not bits.holds(plan.kept, row)
     :insert(id, row, _) => new_ids.get(row) == id and plan.source(row) == absent
-    :move(id, source, row, from, to, _) => old_ids.get(source) == id
+    :move(id, source, row, from, to, after) => old_ids.get(source) == id
       and new_ids.get(row) == id
       and plan.is_moving(row)
       and plan.source(row) == source
       and from == plan.origin(row)
       and to == plan.target(row)
+      and after == new_ids.get(last_present(plan.sources, row))
   }
 }
 

@@ -3,7 +3,7 @@ import ../bits
 import ../matching { absent_before, last_present }
 import ../meaning { Step, inserted, leads_to, without }
 import ../radix { absent }
-import ../step_log { FullStep, shortened }
+import ../step_log { FullStep, short_step, shortened }
 import ./piles { staying_before }
 import ./plan as model { Plan }
 
@@ -101,6 +101,7 @@ pub proof fn no_insertions(new_ids: [u64], sources: [u32], start: Int, end: Int)
 
 pub proof fn steps_lead_to_new(old_ids: [u64], new_ids: [u64], plan: Plan) {
   require is_plan(old_ids, new_ids, plan)
+  claim replays(old_ids, full_steps(old_ids, new_ids, plan), new_ids)
   claim leads_to(old_ids, steps(old_ids, new_ids, plan), new_ids)
 
   kept_ids = after_removals(old_ids, plan.kept, 0)
@@ -108,8 +109,8 @@ pub proof fn steps_lead_to_new(old_ids: [u64], new_ids: [u64], plan: Plan) {
   moves_end_in_order(old_ids, new_ids, plan, moved_ids)
   prove after_insertions(new_ids, plan.sources, moved_ids, new_ids.size) == new_ids
 
-  first = shortened(removals(old_ids, plan.kept, 0))
-  second = shortened(moves(new_ids, plan, new_ids.size))
+  first = removals(old_ids, plan.kept, 0)
+  second = moves(new_ids, plan, new_ids.size)
   steps_join(old_ids, first, kept_ids, second, moved_ids)
 
   // The insertions take it the rest of the way.
@@ -117,9 +118,11 @@ pub proof fn steps_lead_to_new(old_ids: [u64], new_ids: [u64], plan: Plan) {
     old_ids,
     first + second,
     moved_ids,
-    shortened(insertions(new_ids, plan.sources, new_ids.size)),
+    insertions(new_ids, plan.sources, new_ids.size),
     new_ids,
   )
+
+  short_steps_lead(old_ids, full_steps(old_ids, new_ids, plan), new_ids)
 }
 
 // The list after a step that can be applied to it.
@@ -143,21 +146,53 @@ pub spec fn can_apply(ids: [u64], step: Step) -> Bool {
   }
 }
 
-proof fn steps_join(ids: [u64], first: [Step], between: [u64], second: [Step], goal: [u64]) {
-  require leads_to(ids, first, between), leads_to(between, second, goal)
-  claim leads_to(ids, first + second, goal)
-  decreases first.size
-
-  if first.size > 0 {
-    steps_join(applied(ids, first[0]), first[1..], between, second, goal)
+// Whether a step can be applied, and leaves its row just behind the one that it says.
+pub spec fn can_replay(ids: [u64], step: FullStep) -> Bool {
+  next = applied(ids, short_step(step))
+  can_apply(ids, short_step(step)) and match step {
+    :remove(..) => true
+    :move(_, _, _, _, at, after) | :insert(_, at, after) => next.get(at - 1) == after
   }
 }
 
-proof fn one_more_step(start: [u64], done: [Step], ids: [u64], step: Step) {
-  require leads_to(start, done, ids), can_apply(ids, step)
-  claim leads_to(start, done + [step], applied(ids, step))
+// Whether each step can be replayed in turn, and they turn `ids` into `goal`.
+pub spec fn replays(ids: [u64], pending: [FullStep], goal: [u64]) -> Bool {
+  step = pending.first() else return ids == goal
+  can_replay(ids, step) and replays(applied(ids, short_step(step)), pending[1..], goal)
+}
 
-  steps_join(start, done, ids, [step], applied(ids, step))
+proof fn short_steps_lead(ids: [u64], pending: [FullStep], goal: [u64]) {
+  require replays(ids, pending, goal)
+  claim leads_to(ids, shortened(pending), goal)
+  decreases pending.size
+
+  if pending.size > 0 {
+    short_steps_lead(applied(ids, short_step(pending[0])), pending[1..], goal)
+    prove shortened(pending)[1..] == shortened(pending[1..])
+  }
+}
+
+proof fn steps_join(
+  ids: [u64],
+  first: [FullStep],
+  between: [u64],
+  second: [FullStep],
+  goal: [u64],
+) {
+  require replays(ids, first, between), replays(between, second, goal)
+  claim replays(ids, first + second, goal)
+  decreases first.size
+
+  if first.size > 0 {
+    steps_join(applied(ids, short_step(first[0])), first[1..], between, second, goal)
+  }
+}
+
+proof fn one_more_step(start: [u64], done: [FullStep], ids: [u64], step: FullStep) {
+  require replays(start, done, ids), can_replay(ids, step)
+  claim replays(start, done + [step], applied(ids, short_step(step)))
+
+  steps_join(start, done, ids, [step], applied(ids, short_step(step)))
 }
 
 spec fn after_removals(old_ids: [u64], kept: [u32], row: Int) -> [u64] {
@@ -166,7 +201,7 @@ spec fn after_removals(old_ids: [u64], kept: [u32], row: Int) -> [u64] {
   require 0 <= row <= old_ids.size <= absent
 
   spec ahead = bits.rank(kept, row)
-  claim leads_to(old_ids, shortened(removals(old_ids, kept, row)), result)
+  claim replays(old_ids, removals(old_ids, kept, row), result)
   claim row <= result.size == row + bits.rank(kept, old_ids.size) - ahead
   claim every earlier in 0..row { result[earlier] == old_ids[earlier] }
   claim every later in row..old_ids.size {
@@ -181,12 +216,7 @@ spec fn after_removals(old_ids: [u64], kept: [u32], row: Int) -> [u64] {
   ids = after_removals(old_ids, kept, row + 1)
   if bits.holds(kept, row) { return ids }
 
-  proof one_more_step(
-    old_ids,
-    shortened(removals(old_ids, kept, row + 1)),
-    ids,
-    :remove(old_ids[row], row),
-  )
+  proof one_more_step(old_ids, removals(old_ids, kept, row + 1), ids, :remove(old_ids[row], row))
   without(ids, row)
 }
 
@@ -212,7 +242,7 @@ spec fn after_moves(old_ids: [u64], new_ids: [u64], plan: Plan, start: [u64], do
 
   require is_plan(old_ids, new_ids, plan), is_laid_out(old_ids, new_ids, plan, start, 0)
   require 0 <= done <= new_ids.size
-  claim leads_to(start, shortened(moves(new_ids, plan, done)), result)
+  claim replays(start, moves(new_ids, plan, done), result)
   claim is_laid_out(old_ids, new_ids, plan, result, done)
   decreases done
 
@@ -222,10 +252,43 @@ spec fn after_moves(old_ids: [u64], new_ids: [u64], plan: Plan, start: [u64], do
   ids = after_moves(old_ids, new_ids, plan, start, row)
   if not plan.is_moving(row) { return ids }
 
-  step: Step = :move(new_ids[row], as_size(plan.origin(row)), as_size(plan.target(row)))
-  proof move_keeps_layout(old_ids, new_ids, plan, ids, row, step)
-  proof one_more_step(start, shortened(moves(new_ids, plan, row)), ids, step)
-  applied(ids, step)
+  step = move(new_ids, plan, row, row, last_present(plan.sources, row))
+  next = applied(ids, short_step(step))
+  proof move_keeps_layout(old_ids, new_ids, plan, ids, row, short_step(step))
+  proof move_lands_behind(old_ids, new_ids, plan, next, row)
+  proof one_more_step(start, moves(new_ids, plan, row), ids, step)
+  next
+}
+
+proof fn inserted_are_skipped(plan: Plan, start: Int, end: Int) {
+  require plan.is_sound(), 0 <= start <= end, every row in start..end { plan.source(row) == absent }
+  claim plan.anchor(end) == plan.anchor(start), plan.moved(end) == plan.moved(start)
+  decreases end
+
+  if start < end { inserted_are_skipped(plan, start, end - 1) }
+}
+
+// A row that has just moved is behind the last one before it that isn't inserted.
+proof fn move_lands_behind(old_ids: [u64], new_ids: [u64], plan: Plan, ids: [u64], row: Int) {
+  require is_plan(old_ids, new_ids, plan), plan.is_moving(row)
+  require is_laid_out(old_ids, new_ids, plan, ids, row + 1)
+  claim 0 <= plan.target(row) <= 2 * absent
+  claim ids.get(plan.target(row) - 1) == new_ids.get(last_present(plan.sources, row))
+
+  earlier = last_present(plan.sources, row)
+  model.landing_follows_move(plan, row)
+  inserted_are_skipped(plan, earlier + 1, row)
+  if earlier == -1 {
+    prove plan.target(row) == 0
+  } else if plan.is_staying(earlier) {
+    source = Int(plan.source(earlier))
+    model.anchor_divides(plan, earlier)
+    model.arrivals_end(plan, row + 1, earlier, source)
+    model.one_more_ahead(plan, row + 1, source)
+    prove plan.is_unmoved(row + 1, source), plan.position(row + 1, source) == plan.target(row) - 1
+  } else {
+    prove moved_position(plan, row + 1, earlier) == plan.target(row) - 1
+  }
 }
 
 // Where a move leaves the row that was at another position.
@@ -423,7 +486,7 @@ spec fn after_insertions(new_ids: [u64], sources: [u32], start: [u64], done: Int
   opaque
 
   require lacks_insertions(new_ids, sources, start, 0), 0 <= done <= new_ids.size <= absent
-  claim leads_to(start, shortened(insertions(new_ids, sources, done)), result)
+  claim replays(start, insertions(new_ids, sources, done), result)
   claim lacks_insertions(new_ids, sources, result, done)
   decreases done
 
@@ -441,9 +504,9 @@ spec fn after_insertions(new_ids: [u64], sources: [u32], start: [u64], done: Int
 
   proof one_more_step(
     start,
-    shortened(insertions(new_ids, sources, row)),
+    insertions(new_ids, sources, row),
     ids,
-    :insert(new_ids[row], row),
+    :insert(new_ids[row], row, new_ids.get(row - 1)),
   )
   inserted(ids, row, new_ids[row])
 }
