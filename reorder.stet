@@ -178,6 +178,8 @@ pub fn list_blocks(
     block_meaning.by_identifier(old_ids, result, new_ids) == new_ids
   }
 
+  claim if succeeds { block_meaning.others_fill_in(old_ids, result, new_ids) }
+
   // They have just the rows of `list_steps`, in its order. None is empty, and no two could be
   // joined.
   claim if succeeds { block_meaning.are_inside(old_ids, result, new_ids) }

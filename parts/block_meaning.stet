@@ -12,6 +12,7 @@ pub spec fn keep_rules(old_ids: [u64], blocks: [Block], steps: [Step], new_ids: 
     and none_join(blocks)
     and by_position(old_ids, blocks, new_ids) == new_ids
     and by_identifier(old_ids, blocks, new_ids) == new_ids
+    and others_fill_in(old_ids, blocks, new_ids)
 }
 
 // Whether a block has at least one row, and each is in the lists that it says. A move's rows have
@@ -125,4 +126,35 @@ pub spec fn dropped(ids: [u64], rows: [u64]) -> [u64] { ids.filter(id => not row
 pub spec fn put_behind(ids: [u64], rows: [u64], after: u64?) -> [u64]? {
   at = if after is some(id) { 1 + try ids.find(id) } else { 0 }
   ids[..at] + rows + ids[at..]
+}
+
+// Whether the old rows that are in no block, in their old order, are just what the new list has in
+// the places that no block takes. With `are_inside`, that makes applying them all at once right.
+pub spec fn others_fill_in(old_ids: [u64], blocks: [Block], new_ids: [u64]) -> Bool {
+  other_rows(old_ids, blocks, :old_list, old_ids.size)
+    == other_rows(new_ids, blocks, :new_list, new_ids.size)
+}
+
+pub type Side = old_list | new_list
+
+// Those of a list's first `done` rows that are in no block.
+pub spec fn other_rows(ids: [u64], blocks: [Block], side: Side, done: Int) -> [u64] {
+  decreases max(done, 0)
+
+  id = ids.get(done - 1) else return []
+  earlier = other_rows(ids, blocks, side, done - 1)
+  if is_in_block(blocks, side, done - 1) { earlier } else { earlier + [id] }
+}
+
+pub spec fn is_in_block(blocks: [Block], side: Side, row: Int) -> Bool {
+  any block in blocks { has_row(block, side, row) }
+}
+
+pub spec fn has_row(block: Block, side: Side, row: Int) -> Bool {
+  match side {
+    :old_list => block is :remove(count, first) | :move(count, first, _, _, _, _)
+      and first <= row < first + count
+    :new_list => block is :insert(count, first, _) | :move(count, _, first, _, _, _)
+      and first <= row < first + count
+  }
 }

@@ -7,6 +7,7 @@ import ./grouping { Grouper }
 import ./matching { Duplicate, SharedEnds }
 import ./meaning { all_different }
 import ./proofs/applying
+import ./proofs/at_once
 import ./proofs/choice
 import ./proofs/cover
 import ./proofs/groups

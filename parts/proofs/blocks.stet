@@ -26,6 +26,7 @@ pub proof fn planned_keep_rules(old_ids: [u64], blocks: [Block], new_ids: [u64])
   cover.blocks_cover(old_ids, new_ids, plan, all, all.size, blocks)
   cover.blocks_are_apart(old_ids, new_ids, plan, all, all.size, blocks)
   applying.blocks_lead_to_new(old_ids, new_ids, plan, blocks)
+  at_once.others_fill_in(old_ids, new_ids, plan, blocks)
   prove step_log.shortened(all)[..all.size] == step_log.shortened(all)
 }
 
