@@ -1,14 +1,16 @@
 // Groups the planner's steps into blocks as they go by.
 //
 // Each kind of step comes in the order of its rows, so a step can only join the block before it.
+part proofs/grouping
+
 import ./block_log { Block, BlockLog }
 import ./proofs/groups { are_grouped, is_block_of }
 import ./step_log { FullStep, StepLog }
 
 type Kind = nothing | remove | move | insert
 
-// A block that may still grow. Unlike a Block, this stays in registers, which makes a reversal's
-// blocks several times as fast.
+// A block that may still grow. It's a flat record, since that's about twice as quick to update as a
+// Block.
 data Open {
   kind: Kind,
   count: Int = 1,
@@ -105,6 +107,10 @@ pub Grouper<B: BlockLog> is StepLog {
   }
 
   inline fn add(edit self, step: FullStep) -> Block? {
+    // What's handed on is just what's logged.
+    spec earlier = (old @log).blocks()
+    claim @log.blocks() == if result is some(block) { earlier + [block] } else { earlier }
+
     proof open_is_small(@open, @log.blocks(), @given)
     proof groups.later_steps_are_ignored(@given, @given.size - @open.steps(), @log.blocks(), step)
     @given = proof_only(@given + [step])
@@ -114,33 +120,5 @@ pub Grouper<B: BlockLog> is StepLog {
     proof groups.one_more_block(@given, @given.size - 1, @log.blocks(), block)
     @log.add(block)
     block
-  }
-}
-
-spec fn Open.steps(self) -> Int {
-  if @kind == :nothing { 0 } else { @count }
-}
-
-// Whether these blocks, and then the open one, are made of these steps.
-spec fn Open.follows(self, blocks: [Block], steps: [FullStep]) -> Bool {
-  are_grouped(steps, steps.size - @steps(), blocks)
-    and if @block() is some(block) { is_block_of(block, steps, steps.size) } else { steps == [] }
-}
-
-spec fn Open.is_small(self) -> Bool {
-  limit = 1 << 57
-  @kind == :nothing
-    or 0 <= @count <= limit
-      and (@kind == :insert or 0 <= @old_row <= limit)
-      and (@kind == :remove or 0 <= @new_row <= limit)
-}
-
-proof fn open_is_small(open: Open, blocks: [Block], steps: [FullStep]) {
-  require open.follows(blocks, steps)
-  claim open.is_small()
-
-  if open.block() is some(block) {
-    prove groups.is_step_of(block, 0, steps[steps.size - open.count])
-    prove groups.is_step_of(block, open.count - 1, steps[steps.size - 1])
   }
 }
