@@ -58,7 +58,6 @@ pub fn each_between<B: BlockLog, E>(
 
   ends = matching.shared_ends(old_ids, new_ids)
   if matching.is_mirrored(ends.middle(old_ids), ends.middle(new_ids)) {
-    prove ways.is_reversed(old_ids, new_ids, ends)
     matching.check_old(old_ids, edit workspace)
     proof reversal_is_ungrouped(old_ids, new_ids, ends)
     if limit is some(most) { check_count(max(ends.middle(new_ids).size - 1, 0), most) }
@@ -98,7 +97,6 @@ fn each_in_reversal<B: BlockLog, E>(
     invariant groups.are_grouped(all, row - ends.front, log.blocks())
 
     block = Block.move(1, ends.front + last - row, row, last, row, new_ids.get(row - 1))
-    proof groups.one_more_block(all, row + 1 - ends.front, log.blocks(), block)
     log.add(block)
     visit(block)
   }

@@ -87,7 +87,6 @@ pub fn Grouper.finish<B: BlockLog, E>(take self, visit: fn(Block) fails E) -> B 
 
   var log = take @log
   if @open.block() is some(block) {
-    proof groups.one_more_block(all, all.size, log.blocks(), block)
     log.add(block)
     visit(block)
   }

@@ -56,8 +56,6 @@ proof fn step_fits(old_ids: [u64], new_ids: [u64], steps: [FullStep], done: Int)
 
   if done > 0 {
     step_fits(old_ids, new_ids, steps, done - 1)
-    prove steps[done - 1..][1..] == steps[done..]
-    prove shortened(steps)[done - 1] == short_step(steps[done - 1])
     step_adds_no_duplicate(after_steps(old_ids, steps, done - 1), short_step(steps[done - 1]))
   }
 }
@@ -98,7 +96,6 @@ proof fn neighbors_move_alike(plan: Plan, row: Int) {
   no_arrivals_between(plan, row + 1, row)
   model.one_more_ahead(plan, row, source)
   model.landing_follows_move(plan, row)
-  model.landing_follows_move(plan, row + 1)
 }
 
 // Each of the next three is about a block's first `done` steps, which start at `start`.
@@ -130,7 +127,6 @@ proof fn removals_add_up(
 
   index = start + done - 1
   prove fits(old_ids, steps, index), cover.is_in_plan(old_ids, new_ids, plan, steps[index])
-  prove is_step_of(block, done - 1, steps[index])
 }
 
 proof fn insertions_add_up(
@@ -160,10 +156,6 @@ proof fn insertions_add_up(
   if done > 1 {
     insertions_add_up(old_ids, new_ids, plan, steps, start, block, done - 1)
   }
-
-  index = start + done - 1
-  prove fits(old_ids, steps, index), cover.is_in_plan(old_ids, new_ids, plan, steps[index])
-  prove is_step_of(block, done - 1, steps[index])
 }
 
 spec fn moved(ids: [u64], from: Int, to: Int, rows: [u64], after: u64?) -> [u64]? {
@@ -192,12 +184,6 @@ proof fn row_follows(
   claim target < between.size
     and moved(ids, from, target - rows.size, rows + [id], after)
       == meaning.inserted(meaning.without(between, source), target, id)
-
-  rest = ids[..from] + ids[from + rows.size..]
-  prove between == rest[..to] + rows + rest[to..]
-  prove is_backward or from < to
-  prove rest[from] == id, ids[from..from + rows.size + 1] == rows + [id]
-  prove taken_out(ids, from, rows + [id]) == meaning.without(rest, from)
 }
 
 proof fn moves_add_up(
@@ -231,12 +217,7 @@ proof fn moves_add_up(
   (index, row) = (start + done - 1, new_row + done - 1)
   prove fits(old_ids, steps, index), cover.is_in_plan(old_ids, new_ids, plan, steps[index])
   prove is_step_of(block, done - 1, steps[index]), is_plan(old_ids, new_ids, plan)
-  model.landing_follows_move(plan, row)
-  if done == 1 {
-    prove taken_out(after_steps(old_ids, steps, start), from, new_ids[row..row + 1])
-      == meaning.without(after_steps(old_ids, steps, start), from)
-    return
-  }
+  if done == 1 { return }
 
   moves_add_up(old_ids, new_ids, plan, steps, start, block, done - 1)
   prove is_step_of(block, 0, steps[start]), cover.is_in_plan(old_ids, new_ids, plan, steps[start])
@@ -253,7 +234,6 @@ proof fn moves_add_up(
     new_ids[row],
     plan.origin(row) >= plan.landing(row),
   )
-  prove new_ids[new_row..row] + [new_ids[row]] == new_ids[new_row..row + 1]
 }
 
 proof fn block_does_its_steps(
@@ -276,9 +256,6 @@ proof fn block_does_its_steps(
   removals_add_up(old_ids, new_ids, plan, steps, end - count, block, count)
   moves_add_up(old_ids, new_ids, plan, steps, end - count, block, count)
   insertions_add_up(old_ids, new_ids, plan, steps, end - count, block, count)
-  prove is_step_of(block, count - 1, steps[end - 1]),
-    cover.is_in_plan(old_ids, new_ids, plan, steps[end - 1])
-  prove fits(old_ids, steps, end - count)
 }
 
 proof fn rows_are_dropped(ids: [u64], at: Int, rows: [u64]) {
@@ -286,13 +263,6 @@ proof fn rows_are_dropped(ids: [u64], at: Int, rows: [u64]) {
   claim if taken_out(ids, at, rows) is some(rest) {
     dropped(ids, rows) == rest and all_different(rest)
   }
-
-  if taken_out(ids, at, rows) is none { return }
-
-  (ahead, behind) = (ids[..at], ids[at + rows.size..])
-  prove ids == ahead + rows + behind
-  prove dropped(ahead, rows) == ahead, dropped(behind, rows) == behind, dropped(rows, rows) == []
-  prove dropped(ahead + rows + behind, rows) == ahead + behind
 }
 
 proof fn after_is_found(ids: [u64], at: Int, rows: [u64], after: u64?) {

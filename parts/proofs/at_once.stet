@@ -51,7 +51,6 @@ proof fn blocks_have_their_steps(
   if blocks.last() is some(block) {
     blocks_have_their_steps(steps, done - block.count(), blocks[..blocks.size - 1], side, row)
     block_has_its_steps(steps, done, block, side, row)
-    prove blocks == blocks[..blocks.size - 1] + [block]
   }
 }
 
@@ -72,14 +71,6 @@ proof fn moved_have_steps(new_ids: [u64], plan: Plan, done: Int, row: Int) {
   if row + 1 < done { moved_have_steps(new_ids, plan, done - 1, row) }
 }
 
-proof fn inserted_have_steps(new_ids: [u64], sources: [u32], done: Int, row: Int) {
-  require row < done <= new_ids.size <= absent, sources.get(row) == absent
-  claim has_step(replay.insertions(new_ids, sources, done), :new_list, row)
-  decreases done
-
-  if row + 1 < done { inserted_have_steps(new_ids, sources, done - 1, row) }
-}
-
 spec fn is_staying_source(plan: Plan, source: Int) -> Bool {
   any row in 0..plan.sources.size { plan.is_staying(row) and plan.sources[row] == source }
 }
@@ -90,9 +81,6 @@ proof fn new_row_has_step(old_ids: [u64], new_ids: [u64], plan: Plan, row: Int) 
 
   cover.steps_are_in_plan(old_ids, new_ids, plan)
   if plan.is_moving(row) { moved_have_steps(new_ids, plan, new_ids.size, row) }
-  if plan.source(row) == absent {
-    inserted_have_steps(new_ids, plan.sources, new_ids.size, row)
-  }
 }
 
 proof fn old_row_has_step(old_ids: [u64], new_ids: [u64], plan: Plan, source: Int) {
@@ -168,6 +156,7 @@ pub proof fn others_fill_in(old_ids: [u64], new_ids: [u64], plan: Plan, blocks: 
   prove every source in 0..old_ids.size {
     is_in_block(blocks, :old_list, source) != is_staying_source(plan, source)
   } by {
+    // The same goes for the old list.
     blocks_have_their_steps(steps, steps.size, blocks, :old_list, source)
     old_row_has_step(old_ids, new_ids, plan, source)
   }

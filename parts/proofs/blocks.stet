@@ -20,14 +20,11 @@ pub proof fn planned_keep_rules(old_ids: [u64], blocks: [Block], new_ids: [u64])
   claim block_meaning.keep_rules(old_ids, blocks, step_log.shortened(all), new_ids)
 
   plan = choice.plan_between(old_ids, new_ids)
-  prove ways.are_planned(old_ids, all, new_ids)
-  prove replay.is_plan(old_ids, new_ids, plan), all == replay.full_steps(old_ids, new_ids, plan)
   cover.steps_are_in_plan(old_ids, new_ids, plan)
   cover.blocks_cover(old_ids, new_ids, plan, all, all.size, blocks)
   cover.blocks_are_apart(old_ids, new_ids, plan, all, all.size, blocks)
   applying.blocks_lead_to_new(old_ids, new_ids, plan, blocks)
   at_once.others_fill_in(old_ids, new_ids, plan, blocks)
-  prove step_log.shortened(all)[..all.size] == step_log.shortened(all)
 }
 
 // Whether these are the first of the steps that reverse the rows between the ends.

@@ -45,11 +45,6 @@ spec fn kept_bits(sources: [u32], word: Int, count: Int) -> u32 {
   }
 }
 
-proof fn same_bits(word: u32, other: u32) {
-  require every bit in 0..32 { has_bit32(word, bit) == has_bit32(other, bit) }
-  claim word == other by bits
-}
-
 proof fn word_is_kept(sources: [u32], kept: [u32], word: Int) {
   require matching.is_kept(sources, sources.size, kept), 0 <= word < kept.size
   claim kept[word] == kept_bits(sources, word, 32)
@@ -59,8 +54,6 @@ proof fn word_is_kept(sources: [u32], kept: [u32], word: Int) {
   } by {
     prove bits.holds(kept, 32 * word + bit) == has_bit32(kept[word], bit)
   }
-
-  same_bits(kept[word], kept_bits(sources, word, 32))
 }
 
 pub proof fn plan_is_chosen(
@@ -79,6 +72,4 @@ pub proof fn plan_is_chosen(
   prove every word in 0..kept.size { kept[word] == kept_bits(sources, word, 32) } by {
     word_is_kept(sources, kept, word)
   }
-
-  prove kept == range_list(0, kept.size).map(word => kept_bits(sources, word, 32))
 }

@@ -141,7 +141,6 @@ pub proof fn blocks_cover(
     start = done - block.count()
     blocks_cover(old_ids, new_ids, plan, steps, start, blocks[..blocks.size - 1])
     block_is_inside(old_ids, new_ids, plan, steps, done, block)
-    prove shortened(steps)[..done][..start] == shortened(steps)[..start]
   }
 }
 
@@ -179,6 +178,5 @@ pub proof fn blocks_are_apart(
   if blocks.last() is some(block) {
     start = done - block.count()
     blocks_are_apart(old_ids, new_ids, plan, steps, start, blocks[..blocks.size - 1])
-    prove is_step_of(block, 0, steps[start]), is_step_of(block, block.count() - 1, steps[done - 1])
   }
 }

@@ -22,9 +22,4 @@ spec fn Open.is_small(self) -> Bool {
 proof fn open_is_small(open: Open, blocks: [Block], steps: [FullStep]) {
   require open.follows(blocks, steps)
   claim open.is_small()
-
-  if open.block() is some(block) {
-    prove groups.is_step_of(block, 0, steps[steps.size - open.count])
-    prove groups.is_step_of(block, open.count - 1, steps[steps.size - 1])
-  }
 }

@@ -80,16 +80,6 @@ pub proof fn later_steps_are_ignored(
 pub proof fn one_more_block(steps: [FullStep], done: Int, blocks: [Block], block: Block) {
   require are_grouped(steps, done - block.count(), blocks), is_block_of(block, steps, done)
   claim are_grouped(steps, done, blocks + [block])
-
-  prove (blocks + [block])[..blocks.size] == blocks
-}
-
-proof fn none_start(steps: [FullStep], start: Int, end: Int) {
-  require 0 <= start <= end, every index in start..end { not starts_block(steps, index) }
-  claim count_blocks(steps, end) == count_blocks(steps, start)
-  decreases end
-
-  if start < end { none_start(steps, start, end - 1) }
 }
 
 pub proof fn blocks_are_counted(steps: [FullStep], done: Int, blocks: [Block]) {
@@ -100,6 +90,5 @@ pub proof fn blocks_are_counted(steps: [FullStep], done: Int, blocks: [Block]) {
   if blocks.last() is some(block) {
     start = done - block.count()
     blocks_are_counted(steps, start, blocks[..blocks.size - 1])
-    none_start(steps, start + 1, done)
   }
 }

@@ -155,11 +155,8 @@ proof fn run_is_passed(sources: [u32], stays: [Bool], start: Int, end: Int, pile
 
   if sources[start] == absent {} else {
     run_is_dealt(sources, start, end, pile)
-    run_is_dealt(sources, start, end, pile - 1)
     run_adds_piles(sources, start, end)
   }
-
-  model.same_top_is_traced(sources, stays, start, end, pile)
 }
 
 // The runs that have several rows are in order, so each of those rows has a pile of its own.

@@ -275,19 +275,6 @@ pub proof fn top_is_chosen(sources: [u32], stays: [Bool], row: Int, pile: Int) {
   one_more_stays(stays, chosen, stays.size)
 }
 
-// Rows that leave the same top on the next pile to choose from don't affect the choice.
-pub proof fn same_top_is_traced(sources: [u32], stays: [Bool], start: Int, end: Int, pile: Int) {
-  require is_traced(sources, stays, end, pile), sources_differ(sources, sources.size)
-  require 0 <= start <= end, top(sources, start, pile - 1) == top(sources, end, pile - 1)
-  claim is_traced(sources, stays, start, pile)
-
-  if pile > 0 {
-    prove top_row(sources, start, pile - 1) == top_row(sources, end, pile - 1)
-  }
-
-  prove traced(sources, stays, start, pile) == traced(sources, stays, end, pile)
-}
-
 pub spec fn are_falling(sources: [u32]) -> Bool {
   every row in 0..sources.size {
     sources[row] != absent and (row == 0 or sources[row] < sources[row - 1])
@@ -314,13 +301,6 @@ pub proof fn last_is_chosen(sources: [u32]) {
   size = sources.size
   piles = pile_count(sources, size)
   falling_make_one_pile(sources, size, piles)
-  falling_make_one_pile(sources, size, max(piles - 1, 0))
-  prove piles == min(size, 1)
-  stays = none_chosen(sources)
-  if size > 0 {
-    top_is_chosen(sources, stays, size, 1)
-    prove top_row(sources, size, 0) == size - 1 by { row_is_dealt(sources, size - 1, 0) }
-  }
 }
 
 // Whether a set has just the sources of the rows that stay.

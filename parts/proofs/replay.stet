@@ -168,7 +168,6 @@ proof fn short_steps_lead(ids: [u64], pending: [FullStep], goal: [u64]) {
 
   if pending.size > 0 {
     short_steps_lead(applied(ids, short_step(pending[0])), pending[1..], goal)
-    prove shortened(pending)[1..] == shortened(pending[1..])
   }
 }
 
@@ -191,8 +190,6 @@ proof fn steps_join(
 proof fn one_more_step(start: [u64], done: [FullStep], ids: [u64], step: FullStep) {
   require replays(start, done, ids), can_replay(ids, step)
   claim replays(start, done + [step], applied(ids, short_step(step)))
-
-  steps_join(start, done, ids, [step], applied(ids, short_step(step)))
 }
 
 spec fn after_removals(old_ids: [u64], kept: [u32], row: Int) -> [u64] {
@@ -276,18 +273,11 @@ proof fn move_lands_behind(old_ids: [u64], new_ids: [u64], plan: Plan, ids: [u64
   claim ids.get(plan.target(row) - 1) == new_ids.get(last_present(plan.sources, row))
 
   earlier = last_present(plan.sources, row)
-  model.landing_follows_move(plan, row)
   inserted_are_skipped(plan, earlier + 1, row)
-  if earlier == -1 {
-    prove plan.target(row) == 0
-  } else if plan.is_staying(earlier) {
+  if plan.is_staying(earlier) {
     source = Int(plan.source(earlier))
-    model.anchor_divides(plan, earlier)
     model.arrivals_end(plan, row + 1, earlier, source)
     model.one_more_ahead(plan, row + 1, source)
-    prove plan.is_unmoved(row + 1, source), plan.position(row + 1, source) == plan.target(row) - 1
-  } else {
-    prove moved_position(plan, row + 1, earlier) == plan.target(row) - 1
   }
 }
 
@@ -345,7 +335,6 @@ proof fn unmoved_row_shifts(plan: Plan, row: Int, source: Int) {
   claim plan.position(row + 1, source) == shifted(plan, row, plan.position(row, source))
 
   (low, high) = (min(source, Int(plan.source(row))), max(source, Int(plan.source(row))))
-  prove plan.is_unmoved(row, source), plan.is_unmoved(row, plan.source(row))
   model.ahead_grows(plan, row, low, high)
   arrived_grows(plan, row, low, high)
   model.ahead_grows(plan, row, source, plan.anchor(row))

@@ -182,13 +182,8 @@ proof fn same_row_ahead(rows: moves.Rows, whole: Plan, listed: [u32], index: Int
   start = if index == 0 { rows.front } else { row_after(listed, index) }
   model.anchor_divides(whole, row)
   model.anchor_divides(whole, start)
-  prove every other in start..row { whole.sources[other] == absent } by {
-    if whole.sources[other] < rows.front {
-      prove whole.sources[whole.sources[other]] == whole.sources[other]
-    }
-  }
+  prove every other in start..row { whole.sources[other] == absent }
 
-  prove last_present(whole.sources, row) == last_present(whole.sources, start)
   if index > 0 and whole.source(listed[index - 1]) == absent {
     same_row_ahead(rows, whole, listed, index - 1)
   }
