@@ -33,12 +33,69 @@ Apply the steps in order. Positions count from 0, in the list as the earlier ste
 | `workspace_size(rows)` | Returns how many `u32` words are enough, if neither list has more rows than this. That's at most 2.5 for each row and 2,048 more, and 8.7 MB for a million rows. `rows` has to be from 0 to `max_rows`, which is 2^32 - 1, or your call panics. |
 | `each_step(old_ids, new_ids, edit workspace, visit)` | Calls `visit` with each step, and stops if `visit` fails. |
 | `list_steps(old_ids, new_ids, edit workspace)` | Returns the same steps in a new List. |
+| `each_block(old_ids, new_ids, edit workspace, visit, limit)` | Calls `visit` with each block of those steps, and stops if `visit` fails. `limit` may be left out. |
+| `list_blocks(old_ids, new_ids, edit workspace, limit)` | Returns the same blocks in a new List. |
 
-The last two refuse bad input before they give any step. They fail with `Duplicate` (`:in_old(id)` or `:in_new(id)`) if a list has an identifier twice, and with `NoRoom` if the workspace is too small or a list has 2^32 rows or more.
+The last four refuse bad input before they give any step or block. They fail with `Duplicate` (`:in_old(id)` or `:in_new(id)`) if a list has an identifier twice, and with `NoRoom` if the workspace is too small or a list has 2^32 rows or more.
 
-A failure of `visit` is passed on as it is. So if `visit` plans another list, such as a section's rows, catch that call's refusal inside `visit`. Otherwise it looks like a refusal of the outer lists, though some of their steps have been given.
+A failure of `visit` is passed on as it is. So if `visit` plans another list, such as a section's rows, catch that call's refusal inside `visit`. Otherwise it looks like a refusal of the outer lists, though some of their steps or blocks have been given.
 
 demo/main.stet is a program that applies the steps to a playlist. Build it with `stet build demo/main.stet -o tmp/demo`.
+
+## Blocks
+For a batch animation or a sync, ask for blocks. They're the same steps in the same order, with neighboring rows joined, so dragging 500 rows is one block.
+
+```stet
+import local/reorder
+
+fn main() {
+  old_ids: List<u64> = [1, 2, 3, 4, 5, 6, 7]
+  new_ids: List<u64> = [5, 6, 1, 2, 3, 4, 8, 9]
+  var workspace = List.filled(reorder.workspace_size(1000), u32(0))
+
+  reorder.each_block(
+    old_ids,
+    new_ids,
+    edit workspace,
+    block => match block {
+      :remove(count, old_row) => Console.print("remove {old_ids[old_row..old_row + count]}")
+      :move(count, old_row, new_row, _from, _to, after) => {
+        ids = old_ids[old_row..old_row + count]
+        Console.print("move {ids} from row {old_row} to row {new_row}, {place(after)}")
+      }
+      :insert(count, new_row, after) =>
+        Console.print("insert {new_ids[new_row..new_row + count]}, {place(after)}")
+    },
+    limit: 100,
+  ) catch reorder.TooManyBlocks(refusal) {
+    Console.print("reload, since that's cheaper than {refusal.count} blocks")
+  }
+}
+
+fn place(after: u64?) -> Text {
+  if after is some(id) { "after {id}" } else { "at the front" }
+}
+```
+```text
+remove [7]
+move [5, 6] from row 4 to row 0, at the front
+insert [8, 9], after 4
+```
+
+| Block | Its rows are neighbors in |
+|-|-|
+| `:remove(count, old_row)` | The old list |
+| `:move(count, old_row, new_row, from, to, after)` | Both lists, in the same order |
+| `:insert(count, new_row, after)` | The new list |
+
+Each block is as long as that allows, though a different choice of rows to move might have made fewer. Rows count from 0, and a block's row is its first row's. A move starts at `from` in the list as the earlier blocks have left it, and at `to` once all of it has moved. `after` is the identifier just ahead of the block once it's applied, or none at the front. Insertions come last, so a move's `after` is never an inserted row.
+
+There are three ways to apply them.
+- **By position, in order.** A removal is at its old row, and an insertion at its new row.
+- **By identifier, in order.** Drop a removal's rows, and put any other block's rows just behind its `after`.
+- **All at once.** Moved and inserted blocks go to their new rows, and the old rows that are in no block fill the other places, in their old order.
+
+`limit` is the most blocks that you'll take, and has to be 0 or more, or your call panics. If there would be more, you get none, and the call fails with `TooManyBlocks`, whose `count` is how many there would be. `NoRoom` is reported first, then `Duplicate`, and then that.
 
 ## Speed
 These are milliseconds for a million rows in all, on one core of a shared Intel Xeon with AVX-512. It makes little difference whether the identifiers are counters, timestamps or hashes. With only AVX2, re-sorts and drifts take about a fifth longer. bench/app.stet prints these, and bench/main.stet times other changes.
@@ -51,6 +108,8 @@ These are milliseconds for a million rows in all, on one core of a shared Intel 
 | One row in a hundred moved, removed or inserted | 6 | 4 | 4 |
 | One row dragged | 4 | 2 | 3 |
 | None | 4 | 3 | 2 |
+
+Blocks take 1 to 1.5 times as long as the same lists' steps, and up to 1.8 times as a List. With a limit most lists are planned twice, first to count the blocks, and take 2 to 2.9 times as long. bench/blocks.stet prints those.
 
 No input takes more than O(n log n) time. Some orders, such as a million rows that each drift by thousands of places, take twice as long as a re-sort. Identifiers that were chosen on purpose to crowd the radix sort take about a second for a million.
 
@@ -65,23 +124,34 @@ parts/steps.stet has three ways to plan, which give the same steps.
 
 In the last two, patience sorting chooses the rows that stay (patience), and a counting tree gives the positions of the moves (moves, counting).
 
+Blocks are made as the steps go by, keeping only the one that may still grow (grouping). A reversal's steps never join, so its blocks are counted and given directly (blocks).
+
 ## What's proved
 These are proved of the tuned code itself, for any two lists, in all three ways of planning, and whatever the workspace held. The claims are in reorder.stet, and parts/meaning.stet defines their words.
 - The steps give exactly the new list, and each removal or move names the row that's at its position.
 - No shorter list of removals, moves and insertions would do, in any order.
 - No row is in two steps. A row that's in both lists is never removed or inserted.
 - Removals come first, from last to first, each at its row in the old list. Insertions come last, from first to last, each at its row in the new list.
+- The same two lists always get the same steps, even where several ways are equally short.
 - Lists are refused for lack of room exactly when one is too long, or the workspace is smaller than `workspace_size` says. The refusal says which, and gives the right sizes.
 - Lists that fit are refused exactly when one has a duplicate. The one that's named is the smallest in the old list, or if that has none, in the new list.
 - No call panics, so `workspace_size` is enough. This leaves out running out of stack: a few functions recurse, at most 65 calls deep. It isn't yet enough for a program that says `must not panic`, whose release is refused if it calls this package.
 
+The claims about blocks are there too, and parts/block_meaning.stet defines their words.
+- Each of the three ways to apply the blocks gives exactly the new list. By position, each block's rows are where it says, and its `after` is what's just ahead of it.
+- The blocks have just the rows of the steps, each once and in the steps' order. None is empty, and no two could be joined.
+- Lists are refused for lack of room or a duplicate just as they are for steps. Others are refused exactly when they have more blocks than the limit, and the refusal gives the exact number.
+- No call with a limit of 0 or more, or with none, panics. The same exceptions apply.
+
 proved.stet has the rest.
 - Identical lists that are accepted give no steps.
-- A refusal comes before any step.
-- `each_step` doesn't allocate, and always comes to an end.
+- A refusal comes before any step or block.
+- `each_step` and `each_block` don't allocate, and always come to an end.
 - `workspace_size` is never smaller for more rows, and is at most 2.5 words for each row and 2,048 more.
 
 **Where the proofs stop.** The rules about steps are proved of the List that `list_steps` returns. For `each_step` they're proved of a log that only the proofs keep, in calls where `visit` doesn't fail. One short function, `give` in parts/step_log.stet, logs a step and passes it to `visit`, and it's only tested that `visit` gets just what's logged. Nothing is proved about what your own `visit` does. That identical lists give no steps, that a refusal comes before any step, and that `each_step` doesn't panic, allocate or run forever are proved with simple stand-ins for it, in proved.stet. The last three also cover one that fails.
+
+It's the same for blocks. Their rules are proved of the List that `list_blocks` returns, and of a log for `each_block`. Three places in parts/blocks.stet and parts/grouping.stet log a block and hand it on, and it's only tested that `visit` gets just what's logged.
 
 The lemmas are in parts/proofs/. Most of those files go with the module of the same name, and these hold the mathematics.
 
@@ -90,15 +160,17 @@ The lemmas are in parts/proofs/. Most of those files go with the module of the s
 | piles | Rows that are in order never share a pile, and a row from each pile can stay |
 | plan | Where each row is as the moves are made |
 | replay, order, fewest | A plan's steps reach the new list, are in order, and are the fewest |
-| ways | Each way of planning gives the steps of such a plan |
+| ways, choice | Each way of planning gives the steps of such a plan, and it's the same plan |
+| groups, cover | Blocks that group a plan's steps have just their rows, and can't be joined |
+| applying, at_once | Those blocks reach the new list in each of the three ways |
 
 `stet prove` takes about three minutes from scratch. A program that imports the package doesn't repeat that, unless its own proofs need these.
 
 ## What's only tested
-- `each_step` gives `visit` the steps that `list_steps` returns, and stops at the one that `visit` fails on.
-- Where several ways are equally short, the same one is always chosen. It doesn't depend on the workspace or on the way of planning, and it's the one that the plain version in tests/plain.stet chooses.
+- `each_step` gives `visit` the steps that `list_steps` returns, and stops at the one that `visit` fails on. The same goes for `each_block` and `list_blocks`.
+- Where several ways are equally short, the one that's chosen is the one that the plain version in tests/plain.stet chooses.
 - A million identifiers that were chosen to crowd the radix sort don't take quadratic time.
 
-The tests also check the proved rules by other means. They replay the steps, and compare their number with a search through every possible step for up to six identifiers, with a plain diff for hundreds of rows, and with a textbook version for a million.
+The tests also check the proved rules by other means. They replay the steps, and compare their number with a search through every possible step for up to six identifiers, with a plain diff for hundreds of rows, and with a textbook version for a million. They apply the blocks in all three ways and compare them with a plain version's, and replay a million rows' blocks by position.
 
 Beyond that, the times above and the O(n log n) limit are neither proved nor tested. Some indexes and sums are still checked at run time, though the proofs show that those checks never fail.
