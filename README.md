@@ -109,7 +109,7 @@ These are milliseconds for a million rows in all, on one core of a shared Intel 
 | One row dragged | 4 | 2 | 3 |
 | None | 4 | 3 | 2 |
 
-Blocks take 1 to 1.5 times as long as the same lists' steps, and up to 1.8 times as a List. With a limit most lists are planned twice, first to count the blocks, and take 2 to 2.9 times as long. bench/blocks.stet prints those.
+Blocks take 1 to 1.5 times as long as the same lists' steps, and up to about twice as long in a List. With a limit, most lists are planned twice, first to count the blocks, and take 2 to 3 times as long. bench/blocks.stet prints those.
 
 No input takes more than O(n log n) time. Some orders, such as a million rows that each drift by thousands of places, take twice as long as a re-sort. Identifiers that were chosen on purpose to crowd the radix sort take about a second for a million.
 

@@ -59,7 +59,7 @@ pub Unkept is StepLog {
   fn steps(self) -> ProofOnly<List<FullStep>> { @given }
   fn clear(edit self) { @given = proof_only([]) }
 
-  fn add(edit self, step: FullStep) -> Step? {
+  inline fn add(edit self, step: FullStep) -> Step? {
     claim result == short_step(step)
 
     @given = proof_only(@given + [step])
@@ -78,7 +78,7 @@ pub Kept is StepLog {
   fn steps(self) -> ProofOnly<List<FullStep>> { @full }
   fn clear(edit self) { self = Kept() }
 
-  fn add(edit self, step: FullStep) -> Step? {
+  inline fn add(edit self, step: FullStep) -> Step? {
     @given.push(step.short())
     @full = proof_only(@full + [step])
     none
