@@ -1,7 +1,7 @@
 # Notes
 
 ## Open questions
-None.
+Should the dragged row get a move even when that takes one step more than the fewest? The ticket says that it moves if it passed another row, but doesn't mention rule 2, and on some lists the two clash. [1, 2, 3] to [2, 3, 1] takes one move, of 1. Naming 2, which passed 1, would take two, of 2 and 3. For now rule 2 wins, and on just those lists the name changes nothing. None of the ticket's cases is one, and nor is a drag with no other change, but a sync during the drag can make one.
 
 ## Rules that must always hold
 1. If I apply the steps to my old list, in order, I get exactly my new list.
@@ -13,6 +13,7 @@ None.
 7. The blocks turn my old list into exactly my new list, whether I apply them by position, by identifier or all at once.
 8. The blocks cover just the rows of the steps, each once and in the steps' order. No block is empty, and no two could be joined.
 9. If there would be more blocks than my limit, I'm told exactly how many. Every refusal comes before the first step or block.
+10. All of these hold whichever row I name as dragged, and the same lists and the same name always get the same answer.
 
 ## Other rules
 - An identifier is any `u64`, 0 and the largest included. An app whose keys are texts or UUIDs has to number them first.
@@ -21,7 +22,11 @@ None.
 - The radix sorting only goes as far as matching needs. Neither list ends up in order, and rows that plainly follow one another in both are matched without it.
 - A program that says `must not panic` needn't be able to use the package.
 - A removal, a move and an insertion each count as one step.
-- Where several sets of moves are equally short, the same two lists always get the same one, as steps or as blocks.
+- Where several sets of moves are equally short, the same two lists and name always get the same one, as steps or as blocks.
+- The dragged row gets a move if it passed another row, unless that would break rule 2. Two rows passed each other if both are in both lists, in opposite orders. The other rows that move are then those that would with no name, if the dragged row were in neither list.
+- Otherwise the name changes nothing. Any identifier may be named, and one that's missing from either list is no error.
+- Moves go in the new list's order. Each lands just behind the nearest row ahead of it in the new list that isn't inserted, or at the front.
 - If there are several duplicates, the old list's is reported ahead of the new list's, and the smallest identifier ahead of the others.
 - The workspace that's needed depends only on the longer list's length, however little has changed. Lack of room is reported ahead of a duplicate, and a duplicate ahead of too many blocks.
 - Blocks take at most about three times as long as the same lists' steps, with a limit or without.
+- With a name, a million rows' steps take at most about three times as long as a full re-sort's do with none, in the same workspace.
