@@ -70,8 +70,16 @@ pub fn workspace_size(rows: RowCount) -> Size {
 // refused are refused before the first step.
 //
 // The workspace can hold anything at the start, and can be used again afterward.
-pub fn each_step<E>(old_ids: [u64], new_ids: [u64], edit workspace: [u32], visit: fn(Step) fails E)
-    fails Duplicate | NoRoom | E {
+//
+// The `dragged` row gets a move if it passed another, unless that would take more steps than the
+// fewest. Otherwise naming it changes nothing, even if a list doesn't have it.
+pub fn each_step<E>(
+  old_ids: [u64],
+  new_ids: [u64],
+  edit workspace: [u32],
+  visit: fn(Step) fails E,
+  dragged: u64? = none,
+) fails Duplicate | NoRoom | E {
   // It refuses the same lists as `list_steps`, in the same way.
   claim (fails NoRoom) != has_room(old_ids, new_ids, workspace.size)
   claim if fails NoRoom(refusal) { refusal.is_true_of(old_ids, new_ids, workspace.size) }
@@ -83,7 +91,7 @@ pub fn each_step<E>(old_ids: [u64], new_ids: [u64], edit workspace: [u32], visit
 
   check_room(old_ids, new_ids, workspace.size)
   var log = step_log.Unkept {}
-  steps.each_between(old_ids, new_ids, edit workspace, edit log, visit)
+  steps.each_between(old_ids, new_ids, dragged, edit workspace, edit log, visit)
 
   // The steps that `visit` got are those of `list_steps`, and keep the same rules.
   must_hold(proof_only(step_log.shortened(log.given) == steps_for(old_ids, new_ids)))
@@ -91,8 +99,12 @@ pub fn each_step<E>(old_ids: [u64], new_ids: [u64], edit workspace: [u32], visit
 }
 
 // Returns the steps of `each_step` as a list.
-pub fn list_steps(old_ids: [u64], new_ids: [u64], edit workspace: [u32]) -> List<Step>
-    fails Duplicate | NoRoom {
+pub fn list_steps(
+  old_ids: [u64],
+  new_ids: [u64],
+  edit workspace: [u32],
+  dragged: u64? = none,
+) -> List<Step> fails Duplicate | NoRoom {
   // The steps give exactly the new list, no fewer would, and no row is in two of them.
   claim if succeeds { meaning.leads_to(old_ids, result, new_ids) }
   claim if succeeds { meaning.are_fewest(old_ids, result, new_ids) }
@@ -121,7 +133,7 @@ pub fn list_steps(old_ids: [u64], new_ids: [u64], edit workspace: [u32]) -> List
 
   check_room(old_ids, new_ids, workspace.size)
   var log = step_log.Kept()
-  steps.each_between(old_ids, new_ids, edit workspace, edit log, _ => {})
+  steps.each_between(old_ids, new_ids, dragged, edit workspace, edit log, _ => {})
   log.given
 }
 

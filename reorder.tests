@@ -1,8 +1,8 @@
 // The workspace is as small as is allowed, and starts out full of rubbish.
-fn steps_between(old_ids: [u64], new_ids: [u64]) -> List<Step> {
+fn steps_between(old_ids: [u64], new_ids: [u64], dragged: u64? = none) -> List<Step> {
   size = workspace_size(max(old_ids.size, new_ids.size))
   var workspace = List.filled_by(size, i => u32.wrap(-1 - i % 3))
-  list_steps(old_ids, new_ids, edit workspace)
+  list_steps(old_ids, new_ids, edit workspace, dragged)
 }
 
 test steps_between {
@@ -59,6 +59,55 @@ test "it stops at the first step that its caller fails on" {
   }) fails Enough {}
 
   expect seen == limit
+}
+
+test "a row that's dragged down one place is the one that moves" {
+  expect steps_between([1, 2, 3, 4], [1, 3, 2, 4], dragged: 2) == [:move(2, 1, 2)]
+  expect steps_between([1, 2, 3, 4], [1, 3, 2, 4], dragged: 3) == [:move(3, 2, 1)]
+  expect steps_between([1, 2, 3, 4], [1, 3, 2, 4]) == [:move(3, 2, 1)]
+}
+
+test "0 can be named" {
+  expect steps_between([0, 1], [1, 0], dragged: 0) == [:move(0, 0, 1)]
+  expect steps_between([0, 1], [1, 0]) == [:move(1, 1, 0)]
+}
+
+test "a name changes nothing if its row was removed, inserted, never there or passed no row" {
+  expect steps_between([1, 2, 3, 4, 5], [9, 1, 4, 2, 5], dragged: 2)
+    == [:remove(3, 2), :move(2, 1, 2), :insert(9, 0)]
+  expect steps_between([1, 2, 3, 4, 5], [9, 1, 4, 2, 5], dragged: u64(each(3, 9, 7, 5)))
+    == [:remove(3, 2), :move(4, 2, 1), :insert(9, 0)]
+}
+
+test "the other rows move as if the dragged one were in neither list" {
+  expect steps_between([1, 2, 3, 4, 5, 6], [2, 1, 3, 4, 6, 5], dragged: 5)
+    == [:move(2, 1, 0), :move(5, 4, 5)]
+  expect steps_between([1, 2, 3], [3, 2, 1], dragged: 1) == [:move(3, 2, 0), :move(1, 1, 2)]
+  expect steps_between([1, 2, 3, 4], [3, 4, 1, 2], dragged: 1) == [:move(1, 0, 3), :move(2, 0, 3)]
+}
+
+// See the open question in NOTES.md.
+test "a dragged row stays if moving it would take a step more than the fewest" {
+  expect steps_between([1, 2, 3], [2, 3, 1], dragged: 2) == [:move(1, 0, 2)]
+  expect steps_between([1, 2, 3, 4, 5], [2, 3, 1, 5, 4], dragged: 3)
+    == [:move(1, 0, 2), :move(5, 4, 3)]
+}
+
+test "lists are refused in the same way with a name" {
+  expect steps_between([1, 2, 1], [2, 1], dragged: 1) fails :in_old(1)
+  expect steps_between([1, 2], [1, 2, 1], dragged: 1) fails :in_new(1)
+  expect steps_between([3, 3], [3, 3], dragged: 3) fails :in_old(3)
+
+  var workspace = List.filled(workspace_size(2) - 1, u32(0))
+  expect list_steps([1, 2], [3, 3], edit workspace, dragged: 3) fails :small_workspace(..)
+}
+
+test "a row that's dragged down one place in a million is the only step" {
+  set_time_limit(120s)
+  old_ids = List.filled_by(1_000_000, row => u64(row))
+  var new_ids = copy old_ids
+  new_ids.swap(500_000, 500_001)
+  expect steps_between(old_ids, new_ids, dragged: 500_000) == [:move(500_000, 500_000, 500_001)]
 }
 
 fn blocks_between(old_ids: [u64], new_ids: [u64], limit: BlockLimit? = none) -> List<Block> {

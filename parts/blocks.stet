@@ -120,6 +120,6 @@ fn each_grouped<B: BlockLog, E>(
   claim if fails Duplicate(duplicate) { duplicate.is_first_in(old_ids, new_ids) }
 
   var grouper = Grouper(log)
-  steps.each_by_sorting(old_ids, new_ids, ends, edit workspace, edit grouper, visit)
+  steps.each_by_sorting(old_ids, new_ids, ends, none, edit workspace, edit grouper, visit)
   grouper.finish(visit)
 }

@@ -1,5 +1,5 @@
 // Turns two lists into steps, in one of three ways. Where more than one applies, they give the same
-// steps.
+// steps. Only the way by rows takes a dragged row.
 //
 // Removals go backward, which leaves each row at its position in the old list until it's removed.
 // Insertions go forward, which puts each row straight into its position in the new list.
@@ -7,6 +7,7 @@ part proofs/steps
 
 import ./bits
 import ./counting
+import ./dragging
 import ./matching { Duplicate, SharedEnds, is_matching }
 import ./meaning { all_different }
 import ./moves
@@ -33,6 +34,7 @@ pub fn workspace_size(rows: Size) -> Size {
 pub fn each_between<L: StepLog, E>(
   old_ids: [u64],
   new_ids: [u64],
+  dragged: u64?,
   edit workspace: [u32],
   edit log: L,
   visit: fn(L.Item) fails E,
@@ -49,13 +51,13 @@ pub fn each_between<L: StepLog, E>(
 
   // Rows that both lists start or end with never need a step.
   ends = matching.shared_ends(old_ids, new_ids)
-  if matching.is_mirrored(ends.middle(old_ids), ends.middle(new_ids)) {
+  if dragged is none and matching.is_mirrored(ends.middle(old_ids), ends.middle(new_ids)) {
     // That includes identical lists, whose middles are empty.
     prove ways.is_reversed(old_ids, new_ids, ends)
     matching.check_old(old_ids, edit workspace)
     each_in_reversal(old_ids, new_ids, ends, edit log, visit)
   } else {
-    each_by_sorting(old_ids, new_ids, ends, edit workspace, edit log, visit)
+    each_by_sorting(old_ids, new_ids, ends, dragged, edit workspace, edit log, visit)
   }
 }
 
@@ -64,6 +66,7 @@ internal fn each_by_sorting<L: StepLog, E>(
   old_ids: [u64],
   new_ids: [u64],
   ends: SharedEnds,
+  dragged: u64?,
   edit workspace: [u32],
   edit log: L,
   visit: fn(L.Item) fails E,
@@ -77,9 +80,11 @@ internal fn each_by_sorting<L: StepLog, E>(
     duplicate.is_first_in(old_ids, new_ids) and log.steps() == []
   }
 
-  if not each_by_runs(old_ids, new_ids, ends, edit workspace, edit log, visit) {
-    each_by_rows(old_ids, new_ids, ends, edit workspace, edit log, visit)
+  if dragged is none and each_by_runs(old_ids, new_ids, ends, edit workspace, edit log, visit) {
+    return
   }
+
+  each_by_rows(old_ids, new_ids, ends, dragged, edit workspace, edit log, visit)
 }
 
 // Gives the steps that reverse the rows between the shared ends. The last of those rows in the new
@@ -327,6 +332,7 @@ internal simd fn each_by_rows<L: StepLog, E>(
   old_ids: [u64],
   new_ids: [u64],
   ends: SharedEnds,
+  dragged: u64?,
   edit workspace: [u32],
   edit log: L,
   visit: fn(L.Item) fails E,
@@ -366,7 +372,8 @@ internal simd fn each_by_rows<L: StepLog, E>(
     old_ids,
     new_ids,
     ends,
-    workspace[sources..rest],
+    dragged,
+    edit workspace[sources..rest],
     edit workspace[..sources],
     edit workspace[rest..],
     edit log,
@@ -378,7 +385,8 @@ inline fn each_in_rows<L: StepLog, E>(
   old_ids: [u64],
   new_ids: [u64],
   ends: SharedEnds,
-  sources: [u32],
+  dragged: u64?,
+  edit sources: [u32],
   edit kept: [u32],
   edit scratch: [u32],
   edit log: L,
@@ -391,19 +399,21 @@ inline fn each_in_rows<L: StepLog, E>(
 
   each_removal(old_ids, kept, edit log, visit)
 
-  middle = sources[ends.front..sources.size - ends.back]
+  end = sources.size - ends.back
   proof scratch_grows(old_ids.size, max(old_ids.size, new_ids.size))
-  proof scratch_grows(max(old_ids.size, middle.size), max(old_ids.size, new_ids.size))
+  proof scratch_grows(max(old_ids.size, end - ends.front), max(old_ids.size, new_ids.size))
   words = kept.size
   var stays: patience.Stays = proof_only([])
-  patience.choose_staying(
-    middle,
+  dragging.choose_staying(
+    edit sources[ends.front..end],
+    if dragged is some(id) { ends.middle(new_ids).find(id) } else { none },
     old_ids.size,
     edit scratch[..words],
     edit scratch[words..],
     edit stays,
   )
 
+  middle = sources[ends.front..end]
   spec whole = model.whole_plan(sources, kept, ends.front, stays)
   proof ways.middle_decides(old_ids, new_ids, sources, kept, ends, stays)
   proof middle_is_summary(old_ids, new_ids, sources, kept, ends, stays, scratch[..words])

@@ -18,7 +18,7 @@ fn by_rows(old_ids: [u64], new_ids: [u64]) -> List<FullStep> {
   var found = List<FullStep>()
   ends = matching.shared_ends(old_ids, new_ids)
   var log = Whole {}
-  each_by_rows(old_ids, new_ids, ends, edit workspace, edit log, step => found.push(step))
+  each_by_rows(old_ids, new_ids, ends, none, edit workspace, edit log, step => found.push(step))
   found
 }
 

@@ -2,7 +2,8 @@
 // code with the package, and finds each position by searching a copy of the list.
 import reorder { Block, Duplicate, Step }
 
-pub fn steps_between(old_ids: [u64], new_ids: [u64]) -> List<Step> fails Duplicate {
+pub fn steps_between(old_ids: [u64], new_ids: [u64], dragged: u64? = none) -> List<Step>
+    fails Duplicate {
   if smallest_repeat(old_ids) is some(id) { fail Duplicate.in_old(id) }
   if smallest_repeat(new_ids) is some(id) { fail Duplicate.in_new(id) }
 
@@ -16,7 +17,7 @@ pub fn steps_between(old_ids: [u64], new_ids: [u64]) -> List<Step> fails Duplica
   // Each row that doesn't stay goes just after the one that it follows in the new list.
   var ids = old_ids.filter(id => in_new.has(id))
   goal = new_ids.filter(id => in_old.has(id))
-  stays = staying(ids, goal)
+  stays = staying_if_dragged(ids, goal, dragged)
   for row, id in goal {
     if stays.has(id) { continue }
 
@@ -88,6 +89,22 @@ fn smallest_repeat(ids: [u64]) -> u64? {
   }
 
   none
+}
+
+// A dragged row that passed another moves, and the rest are chosen as if it were in neither list.
+// The fewest steps come first, so that isn't done if fewer rows would stay.
+fn staying_if_dragged(ids: [u64], goal: [u64], dragged: u64?) -> Set<u64> {
+  usual = staying(ids, goal)
+  named = dragged else return usual
+  if not has_passed(ids, goal, named) { return usual }
+
+  others = staying(ids.filter(id => id != named), goal.filter(id => id != named))
+  if others.size < usual.size { usual } else { others }
+}
+
+// Whether some row is ahead of this one in just one of two lists that have the same rows.
+fn has_passed(ids: [u64], goal: [u64], id: u64) -> Bool {
+  ids.has(id) and Set.of(ids[..position(ids, id)]) != Set.of(goal[..position(goal, id)])
 }
 
 // Chooses the rows that don't move, by patience sorting. A tie goes to the later row in the goal.

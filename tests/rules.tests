@@ -6,11 +6,11 @@ import ../bench/app_load { Ids }
 import ./plain
 
 // The proofs are about a log of the steps, so this also checks that `visit` gets the same ones.
-fn steps_between(old_ids: [u64], new_ids: [u64]) -> List<Step> {
+fn steps_between(old_ids: [u64], new_ids: [u64], dragged: u64? = none) -> List<Step> {
   size = reorder.workspace_size(max(old_ids.size, new_ids.size))
   var workspace = List.filled_by(size, i => u32.wrap(-1 - i % 3)), visited = List<Step>()
-  reorder.each_step(old_ids, new_ids, edit workspace, step => visited.push(step))
-  expect reorder.list_steps(old_ids, new_ids, edit workspace) == visited
+  reorder.each_step(old_ids, new_ids, edit workspace, step => visited.push(step), dragged)
+  expect reorder.list_steps(old_ids, new_ids, edit workspace, dragged) == visited
   visited
 }
 
@@ -46,23 +46,25 @@ fn fewest_steps(old_ids: [u64], new_ids: [u64]) -> Int {
   Set.of(old_ids + new_ids).size - longest[new_ids.size]
 }
 
-fn expect_same_as_plain(old_ids: [u64], new_ids: [u64]) {
-  expected = plain.steps_between(old_ids, new_ids) catch refusal {
-    expect steps_between(old_ids, new_ids) fails Duplicate(e) and e == refusal
+fn expect_same_as_plain(old_ids: [u64], new_ids: [u64], dragged: u64? = none) {
+  expected = plain.steps_between(old_ids, new_ids, dragged) catch refusal {
+    expect steps_between(old_ids, new_ids, dragged) fails Duplicate(e) and e == refusal
     return
   }
 
-  expect steps_between(old_ids, new_ids) == expected
+  expect steps_between(old_ids, new_ids, dragged) == expected
 }
 
-fn expect_rules(old_ids: [u64], new_ids: [u64]) {
-  expect_same_as_plain(old_ids, new_ids)
+fn expect_rules(old_ids: [u64], new_ids: [u64], dragged: u64? = none) {
+  expect_same_as_plain(old_ids, new_ids, dragged)
   if Set.of(old_ids).size < old_ids.size {
-    expect steps_between(old_ids, new_ids) fails :in_old(id) and old_ids.count(x => x == id) > 1
+    expect steps_between(old_ids, new_ids, dragged) fails :in_old(id)
+      and old_ids.count(x => x == id) > 1
   } else if Set.of(new_ids).size < new_ids.size {
-    expect steps_between(old_ids, new_ids) fails :in_new(id) and new_ids.count(x => x == id) > 1
+    expect steps_between(old_ids, new_ids, dragged) fails :in_new(id)
+      and new_ids.count(x => x == id) > 1
   } else {
-    steps = steps_between(old_ids, new_ids)
+    steps = steps_between(old_ids, new_ids, dragged)
     expect replay(old_ids, steps) == new_ids
     expect steps.size == fewest_steps(old_ids, new_ids)
     expect steps.is_sorted_by(step => match step {
@@ -106,6 +108,41 @@ test "no search finds a shorter way, between lists of up to six identifiers" {
   }
 }
 
+// This relies on the search alone, and not on which rows passed each other or are in order.
+test "a dragged row moves just when some shortest way starts by moving it" {
+  set_time_limit(120s)
+  all_ids: List<u64> = [3, 0, 4, 1, 2]
+  old_ids = all_ids[..each(0..=5)]
+  dragged = u64(each(0..5))
+  others = old_ids.filter(id => id != dragged)
+  after_move = List.filled_by(if old_ids.has(dragged) { old_ids.size } else { 0 }, at => {
+    distances(others[..at] + [dragged] + others[at..], 5)
+  })
+
+  for new_ids, distance in distances(old_ids, 5) {
+    expect_rules(old_ids, new_ids, dragged)
+    steps = steps_between(old_ids, new_ids, dragged)
+    expect steps.size == distance
+    if after_move.any(rest => rest[new_ids] == distance - 1) {
+      expect steps.any(step => step is :move(id, _, _) and id == dragged)
+    } else {
+      expect steps == steps_between(old_ids, new_ids)
+    }
+  }
+}
+
+test "a drag with no other change is one move, of the dragged row" {
+  old_ids = List.filled_by(each(2, 3, 9), row => u64(row))
+  for from, id in old_ids {
+    for to in 0..old_ids.size {
+      var new_ids = old_ids.filter(other => other != id)
+      new_ids.insert(to, id)
+      expected: List<Step> = if to == from { [] } else { [:move(id, from, to)] }
+      expect steps_between(old_ids, new_ids, id) == expected
+    }
+  }
+}
+
 test "every pair of short lists of three identifiers, with duplicates or without" {
   var lists: List<List<u64>> = [[]]
   for shorter in 0..40 {
@@ -113,11 +150,18 @@ test "every pair of short lists of three identifiers, with duplicates or without
   }
 
   for old_ids in lists {
-    for new_ids in lists { expect_rules(old_ids, new_ids) }
+    for new_ids in lists {
+      expect_rules(old_ids, new_ids)
+      expect_rules(old_ids, new_ids, u64.max_value())
+    }
   }
 }
 
 test "any two lists" (old_ids: List<u64>, new_ids: List<u64>) { expect_rules(old_ids, new_ids) }
+
+test "any two lists and any name" (old_ids: List<u64>, new_ids: List<u64>, dragged: u64) {
+  expect_rules(old_ids, new_ids, dragged)
+}
 
 test "identical lists give no steps" (ids: Set<u64>) {
   expect steps_between(ids.keys(), ids.keys()) == []
@@ -150,6 +194,24 @@ test "a longer list and an edited copy of it" (seed: u32, edits: List<Edit>) {
 
   expect_rules(old_ids, new_ids)
   expect_rules(new_ids, old_ids)
+}
+
+// In a shuffled list few rows stay, and naming one of those is what may change the answer.
+test "an edited list in which a row that would have stayed is named" (
+  seed: u32,
+  edits: List<Edit>,
+) {
+  var rng = random.new(seed)
+  old_ids = List.filled_by(1 + rng.below(400), row => u64(row))
+  var new_ids = copy old_ids
+  for change in edits { apply_edit(edit new_ids, change, edit rng) }
+
+  usual = plain.steps_between(old_ids, new_ids) catch _ { List<Step>() }
+  moved = Set.of(usual.filter_map(step => if step is :move(id, _, _) { id } else { none }))
+  staying = new_ids.filter(id => id < old_ids.size and not moved.has(id))
+  for dragged in rng.sample(staying, min(staying.size, 3)) + [old_ids[rng.below(old_ids.size)]] {
+    expect_same_as_plain(old_ids, new_ids, dragged)
+  }
 }
 
 test "a workspace can be used again, after a larger job or a refusal" (seed: u32) {
