@@ -146,6 +146,7 @@ pub fn each_block<E>(
   edit workspace: [u32],
   visit: fn(Block) fails E,
   limit: BlockLimit? = none,
+  dragged: u64? = none,
 ) fails Duplicate | NoRoom | TooManyBlocks | E {
   // It refuses the same lists as `list_blocks`, in the same way.
   claim (fails NoRoom) != has_room(old_ids, new_ids, workspace.size)
@@ -164,7 +165,15 @@ pub fn each_block<E>(
   }
 
   check_room(old_ids, new_ids, workspace.size)
-  log = blocks.each_between(old_ids, new_ids, edit workspace, limit, block_log.Unkept {}, visit)
+  log = blocks.each_between(
+    old_ids,
+    new_ids,
+    dragged,
+    edit workspace,
+    limit,
+    block_log.Unkept {},
+    visit,
+  )
 
   // The blocks that `visit` got keep the same rules as those of `list_blocks`.
   proof blocks.planned_keep_rules(old_ids, log.given, new_ids)
@@ -180,6 +189,7 @@ pub fn list_blocks(
   new_ids: [u64],
   edit workspace: [u32],
   limit: BlockLimit? = none,
+  dragged: u64? = none,
 ) -> List<Block> fails Duplicate | NoRoom | TooManyBlocks {
   // The blocks give exactly the new list, whichever way they're applied.
   claim if succeeds {
@@ -222,7 +232,15 @@ pub fn list_blocks(
   claim never panics except ["deep recursion"]
 
   check_room(old_ids, new_ids, workspace.size)
-  log = blocks.each_between(old_ids, new_ids, edit workspace, limit, block_log.Kept {}, _ => {})
+  log = blocks.each_between(
+    old_ids,
+    new_ids,
+    dragged,
+    edit workspace,
+    limit,
+    block_log.Kept {},
+    _ => {},
+  )
   proof blocks.planned_keep_rules(old_ids, log.given, new_ids)
   log.given
 }

@@ -110,10 +110,15 @@ test "a row that's dragged down one place in a million is the only step" {
   expect steps_between(old_ids, new_ids, dragged: 500_000) == [:move(500_000, 500_000, 500_001)]
 }
 
-fn blocks_between(old_ids: [u64], new_ids: [u64], limit: BlockLimit? = none) -> List<Block> {
+fn blocks_between(
+  old_ids: [u64],
+  new_ids: [u64],
+  limit: BlockLimit? = none,
+  dragged: u64? = none,
+) -> List<Block> {
   size = workspace_size(max(old_ids.size, new_ids.size))
   var workspace = List.filled_by(size, i => u32.wrap(-1 - i % 3))
-  list_blocks(old_ids, new_ids, edit workspace, limit)
+  list_blocks(old_ids, new_ids, edit workspace, limit, dragged)
 }
 
 test blocks_between {
@@ -166,6 +171,20 @@ test "lack of room is reported first, then a duplicate, and then the limit" {
 
   var workspace = List.filled(workspace_size(2) - 1, u32(0))
   expect list_blocks([1, 2], [3, 3], edit workspace, 0) fails :small_workspace(..)
+}
+
+test "the dragged row's move is a block, which it may share" {
+  expect blocks_between([1, 2, 3, 4], [1, 3, 2, 4], dragged: 2) == [:move(1, 1, 2, 1, 2, 3)]
+  expect blocks_between([1, 2, 3, 4], [3, 4, 1, 2], dragged: 1) == [:move(2, 0, 2, 0, 2, 4)]
+}
+
+test "the limit counts the blocks that the name gives" {
+  expect blocks_between([1, 2, 3, 4], [3, 4, 1, 9, 2], limit: 2)
+    == [:move(2, 2, 0, 2, 0, none), :insert(1, 3, 1)]
+  expect blocks_between([1, 2, 3, 4], [3, 4, 1, 9, 2], limit: 2, dragged: 1) fails TooManyBlocks {
+    count: 3,
+    limit: 2,
+  }
 }
 
 test "a million rows with one drag and one addition are two blocks" {

@@ -38,6 +38,7 @@ pub spec fn count_between(old_ids: [u64], new_ids: [u64]) -> Int {
 pub fn each_between<B: BlockLog, E>(
   old_ids: [u64],
   new_ids: [u64],
+  dragged: u64?,
   edit workspace: [u32],
   limit: BlockLimit?,
   take log: B,
@@ -57,7 +58,7 @@ pub fn each_between<B: BlockLog, E>(
   }
 
   ends = matching.shared_ends(old_ids, new_ids)
-  if matching.is_mirrored(ends.middle(old_ids), ends.middle(new_ids)) {
+  if dragged is none and matching.is_mirrored(ends.middle(old_ids), ends.middle(new_ids)) {
     matching.check_old(old_ids, edit workspace)
     proof reversal_is_ungrouped(old_ids, new_ids, ends)
     if limit is some(most) { check_count(max(ends.middle(new_ids).size - 1, 0), most) }
@@ -67,11 +68,12 @@ pub fn each_between<B: BlockLog, E>(
   // The workspace has no room to hold blocks back, so the lists are planned once just to count
   // them.
   if limit is some(most) {
-    counted = each_grouped(old_ids, new_ids, ends, edit workspace, block_log.Counted(), _ => {})
+    counted =
+      each_grouped(old_ids, new_ids, ends, dragged, edit workspace, block_log.Counted(), _ => {})
     check_count(counted.count, most)
   }
 
-  each_grouped(old_ids, new_ids, ends, edit workspace, log, visit)
+  each_grouped(old_ids, new_ids, ends, dragged, edit workspace, log, visit)
 }
 
 fn check_count(count: Int, limit: BlockLimit) fails TooManyBlocks {
@@ -108,6 +110,7 @@ fn each_grouped<B: BlockLog, E>(
   old_ids: [u64],
   new_ids: [u64],
   ends: SharedEnds,
+  dragged: u64?,
   edit workspace: [u32],
   take log: B,
   visit: fn(Block) fails E,
@@ -120,6 +123,6 @@ fn each_grouped<B: BlockLog, E>(
   claim if fails Duplicate(duplicate) { duplicate.is_first_in(old_ids, new_ids) }
 
   var grouper = Grouper(log)
-  steps.each_by_sorting(old_ids, new_ids, ends, none, edit workspace, edit grouper, visit)
+  steps.each_by_sorting(old_ids, new_ids, ends, dragged, edit workspace, edit grouper, visit)
   grouper.finish(visit)
 }

@@ -6,16 +6,28 @@ import ../bench/app_load { Ids }
 import ./plain
 
 // The proofs are about a log of the blocks, so this also checks that `visit` gets the same ones.
-fn blocks_between(old_ids: [u64], new_ids: [u64]) -> List<Block> {
+fn blocks_between(old_ids: [u64], new_ids: [u64], dragged: u64? = none) -> List<Block> {
   size = reorder.workspace_size(max(old_ids.size, new_ids.size))
   var workspace = List.filled_by(size, i => u32.wrap(-1 - i % 3)), visited = List<Block>()
-  reorder.each_block(old_ids, new_ids, edit workspace, block => visited.push(block))
-  expect reorder.list_blocks(old_ids, new_ids, edit workspace) == visited
-  expect_limits(old_ids, new_ids, edit workspace, visited)
+  reorder.each_block(
+    old_ids,
+    new_ids,
+    edit workspace,
+    block => visited.push(block),
+    dragged: dragged,
+  )
+  expect reorder.list_blocks(old_ids, new_ids, edit workspace, dragged: dragged) == visited
+  expect_limits(old_ids, new_ids, dragged, edit workspace, visited)
   visited
 }
 
-fn expect_limits(old_ids: [u64], new_ids: [u64], edit workspace: [u32], blocks: [Block]) {
+fn expect_limits(
+  old_ids: [u64],
+  new_ids: [u64],
+  dragged: u64?,
+  edit workspace: [u32],
+  blocks: [Block],
+) {
   var visited = List<Block>()
   if blocks.size > 0 {
     expect reorder.each_block(
@@ -24,12 +36,20 @@ fn expect_limits(old_ids: [u64], new_ids: [u64], edit workspace: [u32], blocks: 
       edit workspace,
       block => visited.push(block),
       limit: blocks.size - 1,
+      dragged: dragged,
     ) fails TooManyBlocks(refusal) and refusal.count == blocks.size
 
     expect visited == []
   }
 
-  reorder.each_block(old_ids, new_ids, edit workspace, block => visited.push(block), blocks.size)
+  reorder.each_block(
+    old_ids,
+    new_ids,
+    edit workspace,
+    block => visited.push(block),
+    blocks.size,
+    dragged,
+  )
   expect visited == blocks
 }
 
@@ -88,13 +108,13 @@ fn all_at_once(old_ids: [u64], new_ids: [u64], blocks: [Block]) -> List<u64> {
   })
 }
 
-fn expect_rules(old_ids: [u64], new_ids: [u64]) {
-  expected = plain.blocks_between(old_ids, new_ids) catch refusal {
-    expect blocks_between(old_ids, new_ids) fails Duplicate(e) and e == refusal
+fn expect_rules(old_ids: [u64], new_ids: [u64], dragged: u64? = none) {
+  expected = plain.blocks_between(old_ids, new_ids, dragged) catch refusal {
+    expect blocks_between(old_ids, new_ids, dragged) fails Duplicate(e) and e == refusal
     return
   }
 
-  blocks = blocks_between(old_ids, new_ids)
+  blocks = blocks_between(old_ids, new_ids, dragged)
   expect blocks == expected
   expect by_position(old_ids, new_ids, blocks) == new_ids
   expect by_identifier(old_ids, new_ids, blocks) == new_ids
@@ -102,13 +122,13 @@ fn expect_rules(old_ids: [u64], new_ids: [u64]) {
 }
 
 // Trying every pair of blocks is only quick enough for short lists.
-fn expect_grouping(old_ids: [u64], new_ids: [u64]) {
+fn expect_grouping(old_ids: [u64], new_ids: [u64], dragged: u64? = none) {
   var workspace = List.filled(reorder.workspace_size(max(old_ids.size, new_ids.size)), u32(0))
-  stepped = reorder.list_steps(old_ids, new_ids, edit workspace).map(step => match step {
+  stepped = reorder.list_steps(old_ids, new_ids, edit workspace, dragged).map(step => match step {
     :remove(id, _) | :move(id, _, _) | :insert(id, _) => id
   })
 
-  groups = blocks_between(old_ids, new_ids).map(block => rows_of(old_ids, new_ids, block))
+  groups = blocks_between(old_ids, new_ids, dragged).map(block => rows_of(old_ids, new_ids, block))
   expect groups.flatten().sorted() == stepped.sorted()
   for rows in groups {
     expect not rows.is_empty()
@@ -124,6 +144,19 @@ test "every list of up to six identifiers" {
     new_ids = copy lists[next]
     expect_rules(old_ids, new_ids)
     expect_grouping(old_ids, new_ids)
+    for id in all_ids.filter(id => not new_ids.has(id)) { lists.push(new_ids + [id]) }
+  }
+}
+
+test "every list of up to five identifiers, whichever is named" {
+  all_ids: List<u64> = [3, 0, 4, 1, 2]
+  old_ids = all_ids[..each(0..=5)]
+  dragged = u64(each(0..5))
+  var lists: List<List<u64>> = [[]]
+  for next in 0..326 {
+    new_ids = copy lists[next]
+    expect_rules(old_ids, new_ids, dragged)
+    expect_grouping(old_ids, new_ids, dragged)
     for id in all_ids.filter(id => not new_ids.has(id)) { lists.push(new_ids + [id]) }
   }
 }
@@ -157,6 +190,11 @@ test "a list whose stretches are dragged, cut, added and reversed" (seed: u32, e
 
   expect_rules(old_ids, new_ids)
   expect_rules(new_ids, old_ids)
+
+  // The first row that's out of place has often passed others.
+  dragged = new_ids.get(old_ids.common_prefix(new_ids).size)
+  expect_rules(old_ids, new_ids, dragged)
+  expect_rules(new_ids, old_ids, dragged)
 }
 
 // The moves are worked out 64 rows at a time.

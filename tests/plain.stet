@@ -36,9 +36,10 @@ pub fn steps_between(old_ids: [u64], new_ids: [u64], dragged: u64? = none) -> Li
 }
 
 // Groups the steps' rows, and then reads each block's positions off a copy of the list.
-pub fn blocks_between(old_ids: [u64], new_ids: [u64]) -> List<Block> fails Duplicate {
+pub fn blocks_between(old_ids: [u64], new_ids: [u64], dragged: u64? = none) -> List<Block>
+    fails Duplicate {
   var groups = List<List<u64>>()
-  for step in steps_between(old_ids, new_ids) {
+  for step in steps_between(old_ids, new_ids, dragged) {
     :remove(id, _) | :move(id, _, _) | :insert(id, _) = step
     if edit groups.last() is some(rows) and can_join(old_ids, new_ids, rows + [id]) {
       rows.push(id)
