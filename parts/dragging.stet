@@ -1,41 +1,118 @@
 // Chooses the rows that stay, so that the one that the user dragged moves if it can.
 //
-// It can if as many rows are in order without it as with it. Otherwise moving it would take a step
-// more than the fewest. That's always so of a row that passed no other.
-import ./bits
-import ./matching { sources_differ }
-import ./patience
-import ./proofs/piles
-import ./radix { absent }
+// It can if there would be as many piles without it. Otherwise moving it would take a step more
+// than the fewest, as it would for any row that passed no other. Choosing with it and without would
+// be too slow, so the piles are first just counted, both ways at once.
+part of patience
 
-// Does the same as `patience.choose_staying`, but leaves the `dragged` row out if it can.
-internal fn choose_staying(
+// Does the same as `choose_staying`, but leaves the `dragged` row out if it can.
+internal fn choose_around(
   edit sources: [u32],
   dragged: Size?,
   old_rows: Size,
   edit staying: [u32],
   edit scratch: [u32],
-  edit stays: patience.Stays,
+  edit stays: Stays,
 ) {
-  proved require patience.are_below(sources, old_rows, staying.size)
-  proved require sources_differ(sources, sources.size)
-  proved require scratch.size >= patience.scratch_words(max(old_rows, sources.size))
+  proved require are_below(sources, old_rows, staying.size), sources_differ(sources, sources.size)
+  proved require scratch.size >= scratch_words(max(old_rows, sources.size))
   proved require if dragged is some(row) { row < sources.size }
   claim never panics except ["deep recursion"]
   claim sources == old sources
 
-  patience.choose_staying(sources, old_rows, edit staying, edit scratch, edit stays)
-  row = dragged else return
-  source = sources[row]
-
-  // Leaving out a row that wasn't chosen would give the same choice.
-  if source == absent or not bits.has(staying, source) { return }
-
-  most = bits.count(staying)
-  sources[row] = absent
-  patience.choose_staying(sources, old_rows, edit staying, edit scratch, edit stays)
-  sources[row] = source
-  if bits.count(staying) < most {
-    patience.choose_staying(sources, old_rows, edit staying, edit scratch, edit stays)
+  row = dragged else {
+    choose_staying(sources, old_rows, edit staying, edit scratch, edit stays)
+    return
   }
+
+  hints = hints_size(old_rows)
+  (piles, can_move) = count_piles(
+    sources,
+    row,
+    hint_shift(old_rows),
+    edit scratch[..hints],
+    edit scratch[hints..][..sources.size + lanes],
+  )
+
+  source = sources[row]
+  if can_move { sources[row] = absent }
+  choose_counted(sources, old_rows, piles, edit staying, edit scratch, edit stays)
+  sources[row] = source
+}
+
+// Tops that are known to be few are far apart, and are much quicker in an array than as bits.
+fn choose_counted(
+  sources: [u32],
+  old_rows: Size,
+  piles: Size,
+  edit staying: [u32],
+  edit scratch: [u32],
+  edit stays: Stays,
+) {
+  proved require are_below(sources, old_rows, staying.size), sources_differ(sources, sources.size)
+  proved require scratch.size >= scratch_words(max(old_rows, sources.size))
+  claim never panics except ["deep recursion"]
+  claim is_best(sources, stays), is_staying(sources, stays, staying)
+
+  bits.clear(edit staying)
+  top_words = piles + batch_size + lanes
+  if piles > sources.size / 8
+      or top_words + hints_size(old_rows) + sources.size > scratch.size
+      or not choose_by_array(sources, old_rows, top_words, edit staying, edit scratch, edit stays) {
+    choose_staying(sources, old_rows, edit staying, edit scratch, edit stays)
+  }
+}
+
+// How the tops would differ without the dragged row. Each pile from `first` up to `end` would have
+// the next one's top, except that the last of them would have `spare`.
+data Shifted { first: Int = 0, end: Int = 0, spare: u32 = absent }
+
+// Follows another row's source onto a pile that had this top.
+inline fn Shifted.follow(edit self, source: u32, pile: Int, top: u32) {
+  if @first >= @end { return }
+
+  if pile == @first {
+    @first += 1
+  } else if pile == @end and source <= @spare {
+    @end += 1
+    @spare = top
+  }
+}
+
+// Returns the number of piles, and whether there would be as many without the `dragged` row.
+simd fn count_piles(
+  sources: [u32],
+  dragged: Size,
+  shift: Int,
+  edit hints: [u32],
+  edit tops: [u32],
+) -> (Size, Bool) {
+  simd512.enable()
+  tops.fill(absent)
+  hints.fill(0)
+  var shifted = Shifted {}, piles = 0, pile = 0
+  for row, source in sources {
+    if source == absent { continue }
+
+    // A row often goes on the pile after the last one's. The hints are as in `deal_batch`.
+    range = min(source >> shift, u32(hints.size - 2))
+    if tops[pile] < source <= tops[pile + 1] {
+      pile += 1
+    } else {
+      start = Int(hints[range])
+      pile = start + count_smaller(tops[start..piles + lanes], source)
+    }
+
+    if row == dragged {
+      shifted = Shifted { first: pile, end: pile + 1, spare: tops[pile] }
+    } else {
+      shifted.follow(source, pile, tops[pile])
+    }
+
+    tops[pile] = source
+    hints[range + 1] = u32(pile)
+    piles = max(piles, pile + 1)
+  }
+
+  (piles, shifted.first >= shifted.end or shifted.spare != absent)
 }

@@ -8,7 +8,7 @@
 // There are two ways to keep the tops, and both choose the same rows. A shuffled list has few
 // piles, whose tops fit in a short array. A list that's roughly in order has many, whose tops are
 // close together, and are kept as bits.
-part proofs/patience, proofs/patience_bits, proofs/patience_runs
+part dragging, proofs/patience, proofs/patience_bits, proofs/patience_runs
 
 import masks
 import cpu/simd512
@@ -55,7 +55,14 @@ internal fn choose_staying(
   proof parts_fit(old_rows, max(old_rows, sources.size))
   bits.clear(edit staying)
   if is_roughly_in_order(sources)
-      or not choose_by_array(sources, old_rows, edit staying, edit scratch, edit stays) {
+      or not choose_by_array(
+        sources,
+        old_rows,
+        tops_size(old_rows),
+        edit staying,
+        edit scratch,
+        edit stays,
+      ) {
     choose_by_bits(sources, old_rows, edit staying, edit scratch, edit stays)
   }
 }
@@ -84,12 +91,14 @@ fn hints_size(rows: Size) -> Size { (1 << (u64(rows).bit_width() - hint_shift(ro
 simd fn choose_by_array(
   sources: [u32],
   old_rows: Size,
+  top_words: Size,
   edit staying: [u32],
   edit scratch: [u32],
   edit stays: Stays,
 ) -> Bool {
   proved require are_below(sources, old_rows, staying.size), bits.is_empty(staying)
-  proved require scratch.size >= array_words(old_rows) + sources.size
+  proved require batch_size + lanes <= top_words <= absent
+  proved require scratch.size >= top_words + hints_size(old_rows) + sources.size
   claim never panics
   claim if result {
     is_best(sources, stays) and is_staying(sources, stays, staying)
@@ -98,7 +107,7 @@ simd fn choose_by_array(
   claim result or staying == old staying
 
   simd512.enable()
-  scratch.edit_split(tops_size(old_rows), (tops, rest) => {
+  scratch.edit_split(top_words, (tops, rest) => {
     rest.edit_split(hints_size(old_rows), (hints, unused) => {
       edit marks = unused[..sources.size]
       if not deal_all(sources, hint_shift(old_rows), edit marks, edit tops, edit hints) {

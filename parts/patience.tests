@@ -10,7 +10,8 @@ fn staying(sources: [u32]) -> List<u32> {
 
   var by_bits = List.filled(chosen.size, u32(0)), by_array = List.filled(chosen.size, u32(0))
   choose_by_bits(sources, old_rows, edit by_bits, edit scratch, edit stays)
-  fits = choose_by_array(sources, old_rows, edit by_array, edit scratch, edit stays)
+  fits =
+    choose_by_array(sources, old_rows, tops_size(old_rows), edit by_array, edit scratch, edit stays)
   expect by_bits == chosen and if fits { by_array == chosen } else { bits.count(by_array) == 0 }
   sources.filter(source => source != absent and bits.has(chosen, source))
 }
@@ -64,4 +65,22 @@ test "a list with just as many piles as the array holds, or a few more" {
   falling = List.filled_by(rows - piles - each(0..batch_size), row => u32(rows - 1 - row))
   rising = List.filled_by(piles, row => u32(row))
   expect staying(falling + rising + [absent]) == rising
+}
+
+test "one count tells whether there would be as many piles without a row" (seed: u16, size: u8) {
+  var rng = random.new(seed)
+  var sources = List.filled_by(size / 6, row => if rng.chance(0.1) { absent } else { u32(row) })
+  for _ in 0..rng.below(sources.size + 1) {
+    start = rng.below(sources.size)
+    rng.shuffle(edit sources[start..rng.between(start, min(start + 12, sources.size))])
+  }
+
+  var hints = List.filled(hints_size(sources.size), u32(3))
+  var tops = List.filled(sources.size + lanes, u32(3))
+  longest = longest_run(sources)
+  for row in 0..sources.size {
+    can_move = longest_run(sources[..row] + sources[row + 1..]) == longest
+    expect count_piles(sources, row, hint_shift(sources.size), edit hints, edit tops)
+      == (longest, can_move)
+  }
 }

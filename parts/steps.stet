@@ -7,7 +7,6 @@ part proofs/steps
 
 import ./bits
 import ./counting
-import ./dragging
 import ./matching { Duplicate, SharedEnds, is_matching }
 import ./meaning { all_different }
 import ./moves
@@ -404,7 +403,7 @@ inline fn each_in_rows<L: StepLog, E>(
   proof scratch_grows(max(old_ids.size, end - ends.front), max(old_ids.size, new_ids.size))
   words = kept.size
   var stays: patience.Stays = proof_only([])
-  dragging.choose_staying(
+  patience.choose_around(
     edit sources[ends.front..end],
     if dragged is some(id) { ends.middle(new_ids).find(id) } else { none },
     old_ids.size,
