@@ -62,7 +62,8 @@ fn fewest_steps(old_ids: [u64], new_ids: [u64]) -> Int {
   old_ids.size + inserted - tops.size
 }
 
-fn check_steps(old_ids: [u64], new_ids: [u64], edit workspace: [u32]) -> Int {
+// Returns the rows that have a step.
+fn check_steps(old_ids: [u64], new_ids: [u64], dragged: u64?, edit workspace: [u32]) -> Set<u64> {
   var list = Pieces(old_ids), touched = Set<u64>()
   reorder.each_step(old_ids, new_ids, edit workspace, step => {
     :remove(id, _) | :move(id, _, _) | :insert(id, _) = step
@@ -74,15 +75,21 @@ fn check_steps(old_ids: [u64], new_ids: [u64], edit workspace: [u32]) -> Int {
     }
 
     if step is :insert(_, at) | :move(_, _, at) { list.insert(at, id) }
-  })
+  }, dragged)
 
   check_that(list.pieces.flatten() == new_ids, "the steps give the new list")
   check_that(touched.size == fewest_steps(old_ids, new_ids), "the steps are the fewest")
-  touched.size
+  touched
 }
 
 // Applies the blocks by position, and returns how many there are.
-fn check_blocks(old_ids: [u64], new_ids: [u64], edit workspace: [u32], step_count: Int) -> Int {
+fn check_blocks(
+  old_ids: [u64],
+  new_ids: [u64],
+  dragged: u64?,
+  edit workspace: [u32],
+  step_count: Int,
+) -> Int {
   in_old = Set.of(old_ids)
   var list = Pieces(old_ids), count = 0, covered = 0
   reorder.each_block(old_ids, new_ids, edit workspace, block => {
@@ -109,7 +116,7 @@ fn check_blocks(old_ids: [u64], new_ids: [u64], edit workspace: [u32], step_coun
 
     count += 1
     covered += ids.size
-  })
+  }, dragged: dragged)
 
   check_that(list.pieces.flatten() == new_ids, "the blocks give the new list")
   check_that(covered == step_count, "the blocks have as many rows as there are steps")
@@ -117,8 +124,14 @@ fn check_blocks(old_ids: [u64], new_ids: [u64], edit workspace: [u32], step_coun
 }
 
 // Returns how many blocks there are by the refusal of a limit of 0.
-fn count_blocks(old_ids: [u64], new_ids: [u64], edit workspace: [u32]) -> Int {
-  blocks = reorder.list_blocks(old_ids, new_ids, edit workspace, 0) catch TooManyBlocks(e) {
+fn count_blocks(old_ids: [u64], new_ids: [u64], dragged: u64?, edit workspace: [u32]) -> Int {
+  blocks = reorder.list_blocks(
+    old_ids,
+    new_ids,
+    edit workspace,
+    0,
+    dragged,
+  ) catch TooManyBlocks(e) {
     return e.count
   }
 
@@ -126,14 +139,69 @@ fn count_blocks(old_ids: [u64], new_ids: [u64], edit workspace: [u32]) -> Int {
   0
 }
 
-fn check_change(name: Str, old_ids: [u64], new_ids: [u64], edit workspace: [u32]) {
-  steps = check_steps(old_ids, new_ids, edit workspace)
-  blocks = check_blocks(old_ids, new_ids, edit workspace, steps)
+fn check_change(
+  name: Str,
+  old_ids: [u64],
+  new_ids: [u64],
+  edit workspace: [u32],
+  dragged: u64? = none,
+) {
+  touched = check_steps(old_ids, new_ids, dragged, edit workspace)
+  steps = touched.size
+  blocks = check_blocks(old_ids, new_ids, dragged, edit workspace, steps)
   check_that(
-    count_blocks(old_ids, new_ids, edit workspace) == blocks,
+    count_blocks(old_ids, new_ids, dragged, edit workspace) == blocks,
     "a refusal counts the blocks",
   )
+  if dragged is some(id) { check_moved(old_ids, new_ids, id, touched, edit workspace) }
   Console.print("{name}: {steps} steps in {blocks} blocks")
+}
+
+// The dragged row has passed another, and moving it takes no extra step.
+fn check_moved(
+  old_ids: [u64],
+  new_ids: [u64],
+  dragged: u64,
+  touched: Set<u64>,
+  edit workspace: [u32],
+) {
+  others = reorder.list_steps(
+    old_ids.filter(id => id != dragged),
+    new_ids.filter(id => id != dragged),
+    edit workspace,
+  )
+
+  check_that(touched.has(dragged), "the dragged row moves")
+  check_that(
+    others.size == touched.size - 1 and others.all(step => touched.has(id_of(step))),
+    "the other rows move as if it were in neither list",
+  )
+}
+
+fn id_of(step: reorder.Step) -> u64 {
+  :remove(id, _) | :move(id, _, _) | :insert(id, _) = step
+  id
+}
+
+// Adds a row to both lists, just ahead of one that stays in the old list and just behind it in the
+// new.
+fn check_drag(name: Str, old_ids: [u64], new_ids: [u64], edit workspace: [u32]) {
+  touched = Set.of(reorder.list_steps(old_ids, new_ids, edit workspace).map(id_of))
+  staying = new_ids.filter(id => not touched.has(id))
+  passed = staying[staying.size / 2]
+  dragged = u64.max_value()
+  var olds = copy old_ids, news = copy new_ids
+  olds.insert(old_ids.find(passed) else panic("it stays"), dragged)
+  news.insert(1 + (new_ids.find(passed) else panic("it stays")), dragged)
+  check_change("{name}, with a drag", olds, news, edit workspace, dragged)
+}
+
+// The longer part of a rotated list has to stay, though each of its rows has passed others.
+fn check_needed_row(old_ids: [u64], edit workspace: [u32]) {
+  new_ids = loads.new_list(old_ids, :rotated)
+  usual = reorder.list_steps(old_ids, new_ids, edit workspace)
+  named = reorder.list_steps(old_ids, new_ids, edit workspace, dragged: old_ids[rows / 2])
+  check_that(named == usual, "a name never adds a step")
 }
 
 fn duplicate_in(old_ids: [u64], new_ids: [u64], edit workspace: [u32]) -> reorder.Duplicate? {
@@ -190,6 +258,14 @@ fn main() {
   for turn, change in app_load.Change.all {
     check_change("an app's list, {change.name}", lists[turn], lists[turn + 1], edit workspace)
   }
+
+  shorter = app_load.history(:keys, rows - 1, 1)
+  for change in [app_load.Change.resorted, :drifted, :refreshed] {
+    turn = Int(change)
+    check_drag("an app's list, {change.name}", shorter[turn], shorter[turn + 1], edit workspace)
+  }
+
+  check_needed_row(loads.old_list(:random, rows), edit workspace)
 
   check_duplicates(loads.old_list(:random, rows), edit workspace)
   check_crowded(edit workspace)
