@@ -4,7 +4,7 @@
 import ./parts/steps
 import ./reorder { Block, BlockLimit, NoRoom, RowCount, Step, max_rows }
 
-pub fn has_steps(old_ids: [u64], new_ids: [u64], edit workspace: [u32]) -> Bool {
+pub fn has_steps(old_ids: [u64], new_ids: [u64], dragged: u64?, edit workspace: [u32]) -> Bool {
   claim never allocates
   claim terminates
   claim never panics except ["deep recursion"]
@@ -17,33 +17,46 @@ pub fn has_steps(old_ids: [u64], new_ids: [u64], edit workspace: [u32]) -> Bool 
   claim (fails NoRoom) == (rows > max_rows or workspace.size < reorder.workspace_size(rows))
 
   var is_changed = false
-  reorder.each_step(old_ids, new_ids, edit workspace, _ => is_changed = true)
+  reorder.each_step(old_ids, new_ids, edit workspace, _ => is_changed = true, dragged)
   is_changed
 }
 
-pub fn note_any_step(old_ids: [u64], new_ids: [u64], edit workspace: [u32], edit is_changed: Bool) {
+pub fn note_any_step(
+  old_ids: [u64],
+  new_ids: [u64],
+  dragged: u64?,
+  edit workspace: [u32],
+  edit is_changed: Bool,
+) {
   // A refusal comes before any step.
   claim if fails { is_changed == old is_changed }
 
-  reorder.each_step(old_ids, new_ids, edit workspace, _ => is_changed = true)
+  reorder.each_step(old_ids, new_ids, edit workspace, _ => is_changed = true, dragged)
 }
 
 pub data Unwanted {}
 
 // A closure that can fail opens paths out of the planner that the ones above never take.
-pub fn stop_at_step(old_ids: [u64], new_ids: [u64], edit workspace: [u32], unwanted: Step) {
+pub fn stop_at_step(
+  old_ids: [u64],
+  new_ids: [u64],
+  dragged: u64?,
+  edit workspace: [u32],
+  unwanted: Step,
+) {
   claim never allocates
   claim terminates
   claim never panics except ["deep recursion"]
 
   reorder.each_step(old_ids, new_ids, edit workspace, step => {
     if step == unwanted { fail Unwanted {} }
-  })
+  }, dragged)
 }
 
 pub fn note_any_block(
   old_ids: [u64],
   new_ids: [u64],
+  dragged: u64?,
   edit workspace: [u32],
   limit: BlockLimit?,
   edit is_changed: Bool,
@@ -55,12 +68,13 @@ pub fn note_any_block(
   // A refusal comes before any block.
   claim if fails { is_changed == old is_changed }
 
-  reorder.each_block(old_ids, new_ids, edit workspace, _ => is_changed = true, limit)
+  reorder.each_block(old_ids, new_ids, edit workspace, _ => is_changed = true, limit, dragged)
 }
 
 pub fn stop_at_block(
   old_ids: [u64],
   new_ids: [u64],
+  dragged: u64?,
   edit workspace: [u32],
   limit: BlockLimit?,
   unwanted: Block,
@@ -71,7 +85,7 @@ pub fn stop_at_block(
 
   reorder.each_block(old_ids, new_ids, edit workspace, block => {
     if block == unwanted { fail Unwanted {} }
-  }, limit)
+  }, limit, dragged)
 }
 
 // A workspace that was made for the longest lists will do for any shorter ones.

@@ -94,7 +94,9 @@ pub fn each_step<E>(
   steps.each_between(old_ids, new_ids, dragged, edit workspace, edit log, visit)
 
   // The steps that `visit` got are those of `list_steps`, and keep the same rules.
-  must_hold(proof_only(step_log.shortened(log.given) == steps_for(old_ids, new_ids)))
+  must_hold(
+    proof_only(step_log.shortened(log.given) == steps_if_dragged(old_ids, new_ids, dragged))
+  )
   must_hold(proof_only(meaning.keep_rules(old_ids, step_log.shortened(log.given), new_ids)))
 }
 
@@ -110,8 +112,8 @@ pub fn list_steps(
   claim if succeeds { meaning.are_fewest(old_ids, result, new_ids) }
   claim if succeeds { meaning.touch_once(result) }
 
-  // They depend on nothing but the lists.
-  claim if succeeds { result == steps_for(old_ids, new_ids) }
+  // They depend on nothing but the lists and the name.
+  claim if succeeds { result == steps_if_dragged(old_ids, new_ids, dragged) }
 
   // Removals come first and insertions last, each at its own row. No other row is removed or
   // inserted.
@@ -157,11 +159,12 @@ pub fn each_block<E>(
 
   claim if fails Duplicate(duplicate) { duplicate.is_first_in(old_ids, new_ids) }
   claim if not (fails NoRoom) and not (fails Duplicate) {
-    (fails TooManyBlocks) == (limit is some(most) and block_count(old_ids, new_ids) > most)
+    (fails TooManyBlocks)
+      == (limit is some(most) and block_count_if_dragged(old_ids, new_ids, dragged) > most)
   }
 
   claim if fails TooManyBlocks(refusal) {
-    refusal.count == block_count(old_ids, new_ids) and refusal.limit == limit
+    refusal.count == block_count_if_dragged(old_ids, new_ids, dragged) and refusal.limit == limit
   }
 
   check_room(old_ids, new_ids, workspace.size)
@@ -176,10 +179,17 @@ pub fn each_block<E>(
   )
 
   // The blocks that `visit` got keep the same rules as those of `list_blocks`.
-  proof blocks.planned_keep_rules(old_ids, log.given, new_ids)
-  must_hold(proof_only(log.given.size == block_count(old_ids, new_ids)))
+  proof blocks.planned_keep_rules(old_ids, log.given, new_ids, dragged)
+  must_hold(proof_only(log.given.size == block_count_if_dragged(old_ids, new_ids, dragged)))
   must_hold(
-    proof_only(block_meaning.keep_rules(old_ids, log.given, steps_for(old_ids, new_ids), new_ids))
+    proof_only(
+      block_meaning.keep_rules(
+        old_ids,
+        log.given,
+        steps_if_dragged(old_ids, new_ids, dragged),
+        new_ids,
+      )
+    )
   )
 }
 
@@ -206,14 +216,17 @@ pub fn list_blocks(
   // joined.
   claim if succeeds { block_meaning.are_inside(old_ids, result, new_ids) }
   claim if succeeds {
-    block_meaning.cover(old_ids, result, steps_for(old_ids, new_ids), new_ids)
+    block_meaning.cover(old_ids, result, steps_if_dragged(old_ids, new_ids, dragged), new_ids)
   }
 
   claim if succeeds { block_meaning.none_join(result) }
 
   // Lists are refused as they are for steps, and otherwise just when the blocks that this would
   // return are more than the limit.
-  claim if succeeds { result.size == block_count(old_ids, new_ids) }
+  claim if succeeds {
+    result.size == block_count_if_dragged(old_ids, new_ids, dragged)
+  }
+
   claim (fails NoRoom) != has_room(old_ids, new_ids, workspace.size)
   claim if fails NoRoom(refusal) { refusal.is_true_of(old_ids, new_ids, workspace.size) }
   claim if not (fails NoRoom) {
@@ -222,11 +235,12 @@ pub fn list_blocks(
 
   claim if fails Duplicate(duplicate) { duplicate.is_first_in(old_ids, new_ids) }
   claim if not (fails NoRoom) and not (fails Duplicate) {
-    (fails TooManyBlocks) == (limit is some(most) and block_count(old_ids, new_ids) > most)
+    (fails TooManyBlocks)
+      == (limit is some(most) and block_count_if_dragged(old_ids, new_ids, dragged) > most)
   }
 
   claim if fails TooManyBlocks(refusal) {
-    refusal.count == block_count(old_ids, new_ids) and refusal.limit == limit
+    refusal.count == block_count_if_dragged(old_ids, new_ids, dragged) and refusal.limit == limit
   }
 
   claim never panics except ["deep recursion"]
@@ -241,18 +255,26 @@ pub fn list_blocks(
     block_log.Kept {},
     _ => {},
   )
-  proof blocks.planned_keep_rules(old_ids, log.given, new_ids)
+  proof blocks.planned_keep_rules(old_ids, log.given, new_ids, dragged)
   log.given
 }
 
-// The steps that two lists get, if they're accepted.
+// The steps that two lists get, if they're accepted and no row is named.
 pub spec fn steps_for(old_ids: [u64], new_ids: [u64]) -> [Step] {
-  step_log.shortened(ways.steps_between(old_ids, new_ids))
+  steps_if_dragged(old_ids, new_ids, none)
+}
+
+pub spec fn steps_if_dragged(old_ids: [u64], new_ids: [u64], dragged: u64?) -> [Step] {
+  step_log.shortened(ways.steps_between(old_ids, new_ids, dragged))
 }
 
 // How many blocks they get.
 pub spec fn block_count(old_ids: [u64], new_ids: [u64]) -> Int {
-  blocks.count_between(old_ids, new_ids)
+  block_count_if_dragged(old_ids, new_ids, none)
+}
+
+pub spec fn block_count_if_dragged(old_ids: [u64], new_ids: [u64], dragged: u64?) -> Int {
+  blocks.count_between(old_ids, new_ids, dragged)
 }
 
 // Whether a workspace is as large as `workspace_size` says, for the longer list.

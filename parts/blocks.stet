@@ -29,8 +29,8 @@ TooManyBlocks is Shown {
 }
 
 // How many blocks two lists have, if they're accepted.
-pub spec fn count_between(old_ids: [u64], new_ids: [u64]) -> Int {
-  all = ways.steps_between(old_ids, new_ids)
+pub spec fn count_between(old_ids: [u64], new_ids: [u64], dragged: u64?) -> Int {
+  all = ways.steps_between(old_ids, new_ids, dragged)
   groups.count_blocks(all, all.size)
 }
 
@@ -46,19 +46,22 @@ pub fn each_between<B: BlockLog, E>(
 ) -> B fails Duplicate | TooManyBlocks | E {
   require max(old_ids.size, new_ids.size) <= absent
   require workspace.size >= steps.workspace_size(max(old_ids.size, new_ids.size))
-  claim if succeeds { are_planned(old_ids, result.blocks(), new_ids) }
+  claim if succeeds { are_planned(old_ids, result.blocks(), new_ids, dragged) }
   claim (fails Duplicate) != (all_different(old_ids) and all_different(new_ids))
   claim if fails Duplicate(duplicate) { duplicate.is_first_in(old_ids, new_ids) }
   claim if not (fails Duplicate) {
-    (fails TooManyBlocks) == (limit is some(most) and count_between(old_ids, new_ids) > most)
+    (fails TooManyBlocks)
+      == (limit is some(most) and count_between(old_ids, new_ids, dragged) > most)
   }
 
   claim if fails TooManyBlocks(refusal) {
-    refusal.count == count_between(old_ids, new_ids) and refusal.limit == limit
+    refusal.count == count_between(old_ids, new_ids, dragged) and refusal.limit == limit
   }
 
   ends = matching.shared_ends(old_ids, new_ids)
-  if dragged is none and matching.is_mirrored(ends.middle(old_ids), ends.middle(new_ids)) {
+  named = steps.name_in_middle(old_ids, new_ids, ends, dragged)
+  proof same_plan_has_same_blocks(old_ids, new_ids, named, dragged)
+  if named is none and matching.is_mirrored(ends.middle(old_ids), ends.middle(new_ids)) {
     matching.check_old(old_ids, edit workspace)
     proof reversal_is_ungrouped(old_ids, new_ids, ends)
     if limit is some(most) { check_count(max(ends.middle(new_ids).size - 1, 0), most) }
@@ -69,11 +72,11 @@ pub fn each_between<B: BlockLog, E>(
   // them.
   if limit is some(most) {
     counted =
-      each_grouped(old_ids, new_ids, ends, dragged, edit workspace, block_log.Counted(), _ => {})
+      each_grouped(old_ids, new_ids, ends, named, edit workspace, block_log.Counted(), _ => {})
     check_count(counted.count, most)
   }
 
-  each_grouped(old_ids, new_ids, ends, dragged, edit workspace, log, visit)
+  each_grouped(old_ids, new_ids, ends, named, edit workspace, log, visit)
 }
 
 fn check_count(count: Int, limit: BlockLimit) fails TooManyBlocks {
@@ -89,9 +92,9 @@ fn each_in_reversal<B: BlockLog, E>(
   take log: B,
   visit: fn(Block) fails E,
 ) -> B fails E {
-  spec all = ways.steps_between(_old_ids, new_ids)
-  proved require ways.are_planned(_old_ids, all, new_ids), are_reversal(all, new_ids, ends)
-  claim if succeeds { are_planned(_old_ids, result.blocks(), new_ids) }
+  spec all = ways.steps_between(_old_ids, new_ids, none)
+  proved require ways.are_planned(_old_ids, all, new_ids, none), are_reversal(all, new_ids, ends)
+  claim if succeeds { are_planned(_old_ids, result.blocks(), new_ids, none) }
 
   log.clear()
   last = new_ids.size - ends.back - 1
@@ -118,7 +121,7 @@ fn each_grouped<B: BlockLog, E>(
   spec rows = max(old_ids.size, new_ids.size)
   proved require rows <= absent, workspace.size >= steps.workspace_words(rows)
   proved require ends.are_in(old_ids, new_ids)
-  claim if succeeds { are_planned(old_ids, result.blocks(), new_ids) }
+  claim if succeeds { are_planned(old_ids, result.blocks(), new_ids, dragged) }
   claim (fails Duplicate) != (all_different(old_ids) and all_different(new_ids))
   claim if fails Duplicate(duplicate) { duplicate.is_first_in(old_ids, new_ids) }
 

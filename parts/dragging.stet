@@ -18,13 +18,17 @@ internal fn choose_around(
   proved require scratch.size >= scratch_words(max(old_rows, sources.size))
   proved require if dragged is some(row) { row < sources.size }
   claim never panics except ["deep recursion"]
-  claim sources == old sources
+  claim sources == old sources, is_staying(sources, stays, staying)
+  claim stays == model.choice(
+    if dragged is some(row) { model.without_if_spare(sources, row) } else { sources }
+  )
 
   row = dragged else {
     choose_staying(sources, old_rows, edit staying, edit scratch, edit stays)
     return
   }
 
+  proof parts_fit(old_rows, max(old_rows, sources.size))
   hints = hints_size(old_rows)
   (piles, can_move) = count_piles(
     sources,
@@ -87,11 +91,25 @@ simd fn count_piles(
   edit hints: [u32],
   edit tops: [u32],
 ) -> (Size, Bool) {
+  spec others = sources.with_item_at(dragged, absent)
+  proved require dragged < sources.size <= absent, tops.size == sources.size + lanes
+  proved require 0 <= shift < 32, 2 <= hints.size <= absent
+  claim never panics
+  claim result.1 == (pile_count(others, sources.size) == pile_count(sources, sources.size))
+
   simd512.enable()
   tops.fill(absent)
   hints.fill(0)
   var shifted = Shifted {}, piles = 0, pile = 0
   for row, source in sources {
+    invariant are_tops(sources, row, tops), are_hints(sources, row, shift, hints)
+    invariant piles == pile_count(sources, row), 0 <= pile <= piles
+    invariant shifted.is_after(sources, dragged, row)
+
+    proof model.piles_grow(sources, row)
+    proof top_is_set(sources, row, tops)
+    proof hint_is_set(sources, row, shift, hints)
+    proof unfold shift_after(sources, dragged, row + 1)
     if source == absent { continue }
 
     // A row often goes on the pile after the last one's. The hints are as in `deal_batch`.
@@ -100,9 +118,13 @@ simd fn count_piles(
       pile += 1
     } else {
       start = Int(hints[range])
+      proof range_has_source(source, shift, range)
+      proof start_is_early(sources, row, row, start, tops)
+      proof tops_are_sorted(sources, row, tops, start)
       pile = start + count_smaller(tops[start..piles + lanes], source)
     }
 
+    proof boundary_is_found(sources, row, tops, source, pile)
     if row == dragged {
       shifted = Shifted { first: pile, end: pile + 1, spare: tops[pile] }
     } else {
@@ -114,5 +136,6 @@ simd fn count_piles(
     piles = max(piles, pile + 1)
   }
 
+  proof shift_ends(sources, dragged)
   (piles, shifted.first >= shifted.end or shifted.spare != absent)
 }

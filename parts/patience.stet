@@ -8,7 +8,7 @@
 // There are two ways to keep the tops, and both choose the same rows. A shuffled list has few
 // piles, whose tops fit in a short array. A list that's roughly in order has many, whose tops are
 // close together, and are kept as bits.
-part dragging, proofs/patience, proofs/patience_bits, proofs/patience_runs
+part dragging, proofs/patience, proofs/patience_bits, proofs/patience_runs, proofs/dragging
 
 import masks
 import cpu/simd512

@@ -12,6 +12,7 @@ import ./meaning { all_different }
 import ./moves
 import ./nearby
 import ./patience
+import ./proofs/choice
 import ./proofs/piles
 import ./proofs/plan as model { Plan }
 import ./proofs/replay
@@ -40,7 +41,7 @@ pub fn each_between<L: StepLog, E>(
 ) fails Duplicate | E {
   require max(old_ids.size, new_ids.size) <= absent
   require workspace.size >= workspace_size(max(old_ids.size, new_ids.size))
-  claim if succeeds { are_planned(old_ids, log.steps(), new_ids) }
+  claim if succeeds { are_planned(old_ids, log.steps(), new_ids, dragged) }
   claim (fails Duplicate) != (all_different(old_ids) and all_different(new_ids))
   claim if fails Duplicate(duplicate) {
     duplicate.is_first_in(old_ids, new_ids) and log.steps() == []
@@ -50,14 +51,34 @@ pub fn each_between<L: StepLog, E>(
 
   // Rows that both lists start or end with never need a step.
   ends = matching.shared_ends(old_ids, new_ids)
-  if dragged is none and matching.is_mirrored(ends.middle(old_ids), ends.middle(new_ids)) {
+  named = name_in_middle(old_ids, new_ids, ends, dragged)
+  if named is none and matching.is_mirrored(ends.middle(old_ids), ends.middle(new_ids)) {
     // That includes identical lists, whose middles are empty.
     prove ways.is_reversed(old_ids, new_ids, ends)
     matching.check_old(old_ids, edit workspace)
     each_in_reversal(old_ids, new_ids, ends, edit log, visit)
   } else {
-    each_by_sorting(old_ids, new_ids, ends, dragged, edit workspace, edit log, visit)
+    each_by_sorting(old_ids, new_ids, ends, named, edit workspace, edit log, visit)
   }
+
+  proof ways.same_plan_has_same_steps(old_ids, log.steps(), new_ids, named, dragged)
+}
+
+// A name only matters if its row is between the shared ends. Dropping any other lets the lists be
+// planned in the quicker ways.
+internal fn name_in_middle(
+  _old_ids: [u64],
+  new_ids: [u64],
+  ends: SharedEnds,
+  dragged: u64?,
+) -> u64? {
+  proved require ends.are_in(_old_ids, new_ids)
+  claim never panics
+  claim result is none or ends.front + ends.back < new_ids.size
+  claim choice.plan_between(_old_ids, new_ids, result)
+    == choice.plan_between(_old_ids, new_ids, dragged)
+
+  if dragged is some(id) and ends.middle(new_ids).has(id) { id } else { none }
 }
 
 // Gives the steps in either of the ways that use patience sorting, or refuses the lists.
@@ -73,7 +94,7 @@ internal fn each_by_sorting<L: StepLog, E>(
   spec rows = max(old_ids.size, new_ids.size)
   proved require rows <= absent, workspace.size >= workspace_words(rows)
   proved require ends.are_in(old_ids, new_ids), log.steps() == []
-  claim if succeeds { are_planned(old_ids, log.steps(), new_ids) }
+  claim if succeeds { are_planned(old_ids, log.steps(), new_ids, dragged) }
   claim (fails Duplicate) != (all_different(old_ids) and all_different(new_ids))
   claim if fails Duplicate(duplicate) {
     duplicate.is_first_in(old_ids, new_ids) and log.steps() == []
@@ -97,7 +118,7 @@ internal fn each_in_reversal<L: StepLog, E>(
 ) fails E {
   proved require ways.is_reversed(_old_ids, new_ids, ends), all_different(_old_ids)
   proved require new_ids.size <= absent, log.steps() == []
-  claim if succeeds { are_planned(_old_ids, log.steps(), new_ids) }
+  claim if succeeds { are_planned(_old_ids, log.steps(), new_ids, none) }
 
   spec plan = ways.reversal(_old_ids, new_ids, ends)
   proof replay.no_moves(new_ids, plan, 0, ends.front)
@@ -137,7 +158,7 @@ internal fn each_by_runs<L: StepLog, E>(
   proved require rows <= absent, workspace.size >= words_by_runs(rows)
   proved require ends.are_in(old_ids, new_ids), log.steps() == []
   claim if succeeds {
-    if result { are_planned(old_ids, log.steps(), new_ids) } else { log.steps() == [] }
+    if result { are_planned(old_ids, log.steps(), new_ids, none) } else { log.steps() == [] }
   }
 
   claim if fails or result { all_different(old_ids) and all_different(new_ids) }
@@ -189,7 +210,7 @@ inline fn each_in_runs<L: StepLog, E>(
   proved require are_found(old_ids, new_ids, ends, Runs { starts, sources }, all, kept),
     log.steps() == []
   proved require scratch.size >= moving_words_by_runs(max(old_ids.size, new_ids.size))
-  claim if succeeds { are_planned(old_ids, log.steps(), new_ids) }
+  claim if succeeds { are_planned(old_ids, log.steps(), new_ids, none) }
 
   found = Runs { starts, sources }
   each_removal(old_ids, kept, edit log, visit)
@@ -339,7 +360,7 @@ internal simd fn each_by_rows<L: StepLog, E>(
   spec rows = max(old_ids.size, new_ids.size)
   proved require rows <= absent, workspace.size >= words_by_rows(rows)
   proved require ends.are_in(old_ids, new_ids), log.steps() == []
-  claim if succeeds { are_planned(old_ids, log.steps(), new_ids) }
+  claim if succeeds { are_planned(old_ids, log.steps(), new_ids, dragged) }
   claim (fails Duplicate) or all_different(old_ids) and all_different(new_ids)
   claim if fails Duplicate(duplicate) {
     duplicate.is_first_in(old_ids, new_ids) and log.steps() == []
@@ -394,7 +415,7 @@ inline fn each_in_rows<L: StepLog, E>(
   proved require is_matching(old_ids, new_ids, sources, kept), ends.are_in(old_ids, new_ids)
   proved require scratch.size >= moving_words_by_rows(max(old_ids.size, new_ids.size))
   proved require log.steps() == []
-  claim if succeeds { are_planned(old_ids, log.steps(), new_ids) }
+  claim if succeeds { are_planned(old_ids, log.steps(), new_ids, dragged) }
 
   each_removal(old_ids, kept, edit log, visit)
 
@@ -414,7 +435,7 @@ inline fn each_in_rows<L: StepLog, E>(
 
   middle = sources[ends.front..end]
   spec whole = model.whole_plan(sources, kept, ends.front, stays)
-  proof ways.middle_decides(old_ids, new_ids, sources, kept, ends, stays)
+  proof ways.candidates_decide(old_ids, new_ids, sources, kept, ends, dragged, stays)
   proof middle_is_summary(old_ids, new_ids, sources, kept, ends, stays, scratch[..words])
   spec listed = runs.with_run([], ends.front, middle.size)
   rows = moves.Rows { new_ids, front: ends.front, listed: none, sources: middle }

@@ -2,24 +2,36 @@
 part of blocks
 
 // Whether these blocks group the lists' steps.
-pub spec fn are_planned(old_ids: [u64], blocks: [Block], new_ids: [u64]) -> Bool {
+pub spec fn are_planned(old_ids: [u64], blocks: [Block], new_ids: [u64], dragged: u64?) -> Bool {
   opaque
 
-  claim if result { blocks.size == count_between(old_ids, new_ids) }
+  claim if result { blocks.size == count_between(old_ids, new_ids, dragged) }
 
-  all = ways.steps_between(old_ids, new_ids)
+  all = ways.steps_between(old_ids, new_ids, dragged)
   is_grouped = groups.are_grouped(all, all.size, blocks)
   proof if is_grouped { groups.blocks_are_counted(all, all.size, blocks) }
-  is_grouped and ways.are_planned(old_ids, all, new_ids)
+  is_grouped and ways.are_planned(old_ids, all, new_ids, dragged)
 }
 
-pub proof fn planned_keep_rules(old_ids: [u64], blocks: [Block], new_ids: [u64]) {
-  require are_planned(old_ids, blocks, new_ids)
+proof fn same_plan_has_same_blocks(old_ids: [u64], new_ids: [u64], dragged: u64?, other: u64?) {
+  require choice.plan_between(old_ids, new_ids, dragged)
+    == choice.plan_between(old_ids, new_ids, other)
+  claim count_between(old_ids, new_ids, dragged) == count_between(old_ids, new_ids, other)
+  claim every blocks: List<Block> {
+    are_planned(old_ids, blocks, new_ids, dragged) == are_planned(old_ids, blocks, new_ids, other)
+  }
 
-  spec all = ways.steps_between(old_ids, new_ids)
+  all = ways.steps_between(old_ids, new_ids, dragged)
+  ways.same_plan_has_same_steps(old_ids, all, new_ids, dragged, other)
+}
+
+pub proof fn planned_keep_rules(old_ids: [u64], blocks: [Block], new_ids: [u64], dragged: u64?) {
+  require are_planned(old_ids, blocks, new_ids, dragged)
+
+  spec all = ways.steps_between(old_ids, new_ids, dragged)
   claim block_meaning.keep_rules(old_ids, blocks, step_log.shortened(all), new_ids)
 
-  plan = choice.plan_between(old_ids, new_ids)
+  plan = choice.plan_between(old_ids, new_ids, dragged)
   cover.steps_are_in_plan(old_ids, new_ids, plan)
   cover.blocks_cover(old_ids, new_ids, plan, all, all.size, blocks)
   cover.blocks_are_apart(old_ids, new_ids, plan, all, all.size, blocks)
@@ -65,9 +77,9 @@ proof fn reversal_starts(new_ids: [u64], plan: Plan, ends: SharedEnds, done: Int
 proof fn reversal_is_ungrouped(old_ids: [u64], new_ids: [u64], ends: SharedEnds) {
   require old_ids.size <= absent, all_different(old_ids), ways.is_reversed(old_ids, new_ids, ends)
 
-  spec all = ways.steps_between(old_ids, new_ids)
-  claim ways.are_planned(old_ids, all, new_ids), are_reversal(all, new_ids, ends)
-  claim count_between(old_ids, new_ids) == all.size, all_different(new_ids)
+  spec all = ways.steps_between(old_ids, new_ids, none)
+  claim ways.are_planned(old_ids, all, new_ids, none), are_reversal(all, new_ids, ends)
+  claim count_between(old_ids, new_ids, none) == all.size, all_different(new_ids)
 
   plan = ways.reversal(old_ids, new_ids, ends)
   end = max(ends.front, new_ids.size - ends.back - 1)

@@ -1,19 +1,36 @@
-// The one plan that two lists get, however they're planned and whatever the workspace held. A limit
-// relies on this, since the blocks are counted in one planning and given in another.
+// The one plan that two lists and a name get, however they're planned and whatever the workspace
+// held. A limit relies on this, since the blocks are counted in one planning and given in another.
 import ../bits
 import ../matching { SharedEnds, is_matching, is_taken }
 import ../radix { absent }
 import ./piles
 import ./plan as model { Plan }
 
-pub spec fn plan_between(old_ids: [u64], new_ids: [u64]) -> Plan {
+pub spec fn plan_between(old_ids: [u64], new_ids: [u64], dragged: u64?) -> Plan {
   opaque
 
   sources = new_ids.map(id => source_of(old_ids, id))
   kept = range_list(0, bits.words_for(old_ids.size)).map(word => kept_bits(sources, word, 32))
   front = matching.shared_front(old_ids, new_ids, 0)
   back = matching.shared_back(old_ids, new_ids, front, 0)
-  model.whole_plan(sources, kept, front, piles.choice(sources[front..sources.size - back]))
+  stays = piles.choice(candidates(new_ids, sources, front, back, dragged))
+  model.whole_plan(sources, kept, front, stays)
+}
+
+// The sources between the shared ends, from which the rows that stay are chosen.
+pub spec fn candidates(
+  new_ids: [u64],
+  sources: [u32],
+  front: Int,
+  back: Int,
+  dragged: u64?,
+) -> [u32] {
+  require 0 <= front, 0 <= back, front + back <= sources.size, new_ids.size == sources.size
+
+  middle = sources[front..sources.size - back]
+  id = dragged else return middle
+  row = new_ids[front..new_ids.size - back].find(id) else return middle
+  piles.without_if_spare(middle, row)
 }
 
 spec fn source_of(old_ids: [u64], id: u64) -> u32 {
@@ -62,11 +79,13 @@ pub proof fn plan_is_chosen(
   sources: [u32],
   kept: [u32],
   ends: SharedEnds,
+  dragged: u64?,
 ) {
   require is_matching(old_ids, new_ids, sources, kept), ends.are_in(old_ids, new_ids)
 
-  spec stays = piles.choice(sources[ends.front..sources.size - ends.back])
-  claim plan_between(old_ids, new_ids) == model.whole_plan(sources, kept, ends.front, stays)
+  spec stays = piles.choice(candidates(new_ids, sources, ends.front, ends.back, dragged))
+  claim plan_between(old_ids, new_ids, dragged)
+    == model.whole_plan(sources, kept, ends.front, stays)
 
   prove sources == new_ids.map(id => source_of(old_ids, id))
   prove every word in 0..kept.size { kept[word] == kept_bits(sources, word, 32) } by {

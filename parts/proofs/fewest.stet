@@ -5,6 +5,7 @@
 import ../meaning { Step, id_of, leads_to }
 import ../radix { absent }
 import ./order
+import ./piles { staying_before }
 import ./plan { Plan }
 import ./replay { applied, is_plan }
 
@@ -34,6 +35,27 @@ pub proof fn steps_are_fewest(old_ids: [u64], new_ids: [u64], plan: Plan, rivals
   } by {
     others_are_no_fewer(old_ids, new_ids, plan, rivals, steps, others)
   }
+}
+
+// Of two plans for the same lists, the one in which more rows stay has that many fewer steps.
+pub proof fn staying_rows_save_steps(old_ids: [u64], new_ids: [u64], plan: Plan, other: Plan) {
+  require is_plan(old_ids, new_ids, plan), is_plan(old_ids, new_ids, other)
+  require other.sources == plan.sources, other.kept == plan.kept
+  claim replay.steps(old_ids, new_ids, plan).size + staying_before(plan.stays, new_ids.size)
+    == replay.steps(old_ids, new_ids, other).size + staying_before(other.stays, new_ids.size)
+
+  moves_are_counted(new_ids, plan, new_ids.size)
+  moves_are_counted(new_ids, other, new_ids.size)
+  replay.rows_add_up(plan, new_ids.size)
+  replay.rows_add_up(other, new_ids.size)
+}
+
+proof fn moves_are_counted(new_ids: [u64], plan: Plan, done: Int) {
+  require 0 <= done <= new_ids.size
+  claim replay.moves(new_ids, plan, done).size == plan.moved(done)
+  decreases done
+
+  if done > 0 { moves_are_counted(new_ids, plan, done - 1) }
 }
 
 spec fn touches(steps: [Step], id: u64) -> Bool {

@@ -275,6 +275,42 @@ pub proof fn top_is_chosen(sources: [u32], stays: [Bool], row: Int, pile: Int) {
   one_more_stays(stays, chosen, stays.size)
 }
 
+proof fn tracing_ends(sources: [u32], stays: [Bool], row: Int, pile: Int) {
+  require is_traced(sources, stays, row, pile)
+  claim is_best(sources, choice(sources))
+  claim staying_before(choice(sources), sources.size) == pile_count(sources, sources.size)
+  decreases pile
+
+  if pile > 0 {
+    chosen = top_row(sources, row, pile - 1)
+    top_is_chosen(sources, stays, row, pile)
+    tracing_ends(sources, stays.with_item_at(chosen, true), chosen, pile - 1)
+  }
+}
+
+pub proof fn choice_is_best(sources: [u32]) {
+  claim is_best(sources, choice(sources))
+  claim staying_before(choice(sources), sources.size) == pile_count(sources, sources.size)
+
+  tracing_ends(sources, none_chosen(sources), sources.size, pile_count(sources, sources.size))
+}
+
+// The sources with a row left out, unless that would make fewer piles.
+pub spec fn without_if_spare(sources: [u32], row: Int) -> [u32] {
+  opaque
+
+  require 0 <= row < sources.size
+  claim result == sources or result == sources.with_item_at(row, absent)
+  claim pile_count(result, sources.size) == pile_count(sources, sources.size)
+
+  others = sources.with_item_at(row, absent)
+  if pile_count(others, sources.size) == pile_count(sources, sources.size) {
+    others
+  } else {
+    sources
+  }
+}
+
 pub spec fn are_falling(sources: [u32]) -> Bool {
   every row in 0..sources.size {
     sources[row] != absent and (row == 0 or sources[row] < sources[row - 1])

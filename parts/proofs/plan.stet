@@ -227,6 +227,18 @@ pub spec fn whole_plan(sources: [u32], kept: [u32], front: Int, stays: [Bool]) -
   Plan { sources, stays: all_stays, front: 0, kept }
 }
 
+pub proof fn ends_are_counted(sources: [u32], kept: [u32], front: Int, stays: [Bool], done: Int) {
+  require 0 <= front, front + stays.size <= sources.size, 0 <= done <= sources.size
+
+  spec between = min(max(done - front, 0), stays.size)
+  claim staying_before(whole_plan(sources, kept, front, stays).stays, done)
+    == done - between + staying_before(stays, between)
+
+  decreases done
+
+  if done > 0 { ends_are_counted(sources, kept, front, stays, done - 1) }
+}
+
 // The row after the one that's listed before this index.
 pub spec fn row_after(rows: [u32], index: Int) -> Int {
   if rows.get(index - 1) is some(row) { Int(row) + 1 } else { 0 }

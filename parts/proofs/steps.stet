@@ -44,7 +44,7 @@ spec fn only_lack_insertions(
   new_ids: [u64],
   sources: [u32],
 ) -> Bool {
-  are_planned(old_ids, given + replay.insertions(new_ids, sources, new_ids.size), new_ids)
+  are_planned(old_ids, given + replay.insertions(new_ids, sources, new_ids.size), new_ids, none)
 }
 
 proof fn same_moves(rows: moves.Rows, whole: Plan, listed: [u32]) {
@@ -120,12 +120,13 @@ proof fn middle_is_summary(
 
   spec middle = sources[ends.front..sources.size - ends.back]
 
-  require piles.is_best(middle, stays), piles.is_staying(middle, stays, staying)
+  require piles.are_in_order(middle, stays), piles.is_staying(middle, stays, staying)
 
   spec whole = model.whole_plan(sources, kept, ends.front, stays)
   spec rows = runs.with_run([], ends.front, middle.size)
   claim is_summary(whole, ends.front, rows, middle, staying)
 
   ways.ends_are_matched(old_ids, new_ids, sources, kept, ends)
+  ways.ends_stay_in_order(old_ids, new_ids, sources, kept, ends, stays)
   ways.summary_is_sound(whole, rows, ends.front)
 }

@@ -14,23 +14,36 @@ import ./plan as model { Plan, row_after }
 import ./replay { is_plan }
 
 // The steps that two lists get, if they're accepted.
-pub spec fn steps_between(old_ids: [u64], new_ids: [u64]) -> [FullStep] {
+pub spec fn steps_between(old_ids: [u64], new_ids: [u64], dragged: u64?) -> [FullStep] {
   opaque
 
-  replay.full_steps(old_ids, new_ids, plan_between(old_ids, new_ids))
+  replay.full_steps(old_ids, new_ids, plan_between(old_ids, new_ids, dragged))
 }
 
 // What the planner promises of its log.
-pub spec fn are_planned(old_ids: [u64], steps: [FullStep], new_ids: [u64]) -> Bool {
+pub spec fn are_planned(old_ids: [u64], steps: [FullStep], new_ids: [u64], dragged: u64?) -> Bool {
   opaque
 
   claim if result {
-    steps == steps_between(old_ids, new_ids) and keep_rules(old_ids, shortened(steps), new_ids)
+    steps == steps_between(old_ids, new_ids, dragged)
+      and keep_rules(old_ids, shortened(steps), new_ids)
   }
 
-  is_plan(old_ids, new_ids, plan_between(old_ids, new_ids))
-    and steps == steps_between(old_ids, new_ids)
+  is_plan(old_ids, new_ids, plan_between(old_ids, new_ids, dragged))
+    and steps == steps_between(old_ids, new_ids, dragged)
     and keep_rules(old_ids, shortened(steps), new_ids)
+}
+
+pub proof fn same_plan_has_same_steps(
+  old_ids: [u64],
+  steps: [FullStep],
+  new_ids: [u64],
+  dragged: u64?,
+  other: u64?,
+) {
+  require plan_between(old_ids, new_ids, dragged) == plan_between(old_ids, new_ids, other)
+  claim steps_between(old_ids, new_ids, dragged) == steps_between(old_ids, new_ids, other)
+  claim are_planned(old_ids, steps, new_ids, dragged) == are_planned(old_ids, steps, new_ids, other)
 }
 
 proof fn plan_keeps_rules(old_ids: [u64], new_ids: [u64], plan: Plan, rivals: [Int]) {
@@ -80,13 +93,64 @@ pub proof fn middle_decides(
 
   spec whole = model.whole_plan(sources, kept, ends.front, stays)
   claim is_plan(old_ids, new_ids, whole),
-    are_planned(old_ids, replay.full_steps(old_ids, new_ids, whole), new_ids)
+    are_planned(old_ids, replay.full_steps(old_ids, new_ids, whole), new_ids, none)
 
   rivals =
     range_list(0, sources.size).map(row => ends.front + rival(middle, stays, row - ends.front))
   ends_stay_too(sources, kept, old_ids.size, ends, stays, rivals)
   plan_keeps_rules(old_ids, new_ids, whole, rivals)
-  choice.plan_is_chosen(old_ids, new_ids, sources, kept, ends)
+  choice.plan_is_chosen(old_ids, new_ids, sources, kept, ends, none)
+}
+
+// With a dragged row left out, as many rows stay, so the steps are as few.
+pub proof fn candidates_decide(
+  old_ids: [u64],
+  new_ids: [u64],
+  sources: [u32],
+  kept: [u32],
+  ends: SharedEnds,
+  dragged: u64?,
+  stays: [Bool],
+) {
+  require is_matching(old_ids, new_ids, sources, kept), ends.are_in(old_ids, new_ids)
+
+  spec middle = sources[ends.front..sources.size - ends.back]
+  spec candidates = choice.candidates(new_ids, sources, ends.front, ends.back, dragged)
+
+  require stays == piles.choice(candidates)
+
+  spec whole = model.whole_plan(sources, kept, ends.front, stays)
+  claim piles.are_in_order(middle, stays), is_plan(old_ids, new_ids, whole)
+  claim are_planned(old_ids, replay.full_steps(old_ids, new_ids, whole), new_ids, dragged)
+
+  usual = model.whole_plan(sources, kept, ends.front, piles.choice(middle))
+  piles.choice_is_best(middle)
+  piles.choice_is_best(candidates)
+  middle_decides(old_ids, new_ids, sources, kept, ends, piles.choice(middle))
+  ends_stay_in_order(old_ids, new_ids, sources, kept, ends, stays)
+  model.ends_are_counted(sources, kept, ends.front, stays, sources.size)
+  model.ends_are_counted(sources, kept, ends.front, piles.choice(middle), sources.size)
+  fewest.staying_rows_save_steps(old_ids, new_ids, whole, usual)
+  replay.steps_lead_to_new(old_ids, new_ids, whole)
+  order.steps_are_orderly(old_ids, new_ids, whole)
+  prove keep_rules(old_ids, replay.steps(old_ids, new_ids, usual), new_ids)
+  prove keep_rules(old_ids, replay.steps(old_ids, new_ids, whole), new_ids)
+  choice.plan_is_chosen(old_ids, new_ids, sources, kept, ends, dragged)
+}
+
+pub proof fn ends_stay_in_order(
+  old_ids: [u64],
+  new_ids: [u64],
+  sources: [u32],
+  kept: [u32],
+  ends: SharedEnds,
+  stays: [Bool],
+) {
+  require is_matching(old_ids, new_ids, sources, kept), ends.are_in(old_ids, new_ids)
+  require piles.are_in_order(sources[ends.front..sources.size - ends.back], stays)
+  claim is_plan(old_ids, new_ids, model.whole_plan(sources, kept, ends.front, stays))
+
+  ends_are_matched(old_ids, new_ids, sources, kept, ends)
 }
 
 spec fn rival(middle: [u32], stays: [Bool], row: Int) -> Int {
@@ -269,7 +333,7 @@ pub spec fn reversal(old_ids: [u64], new_ids: [u64], ends: SharedEnds) -> Plan {
     meaning.all_different(old_ids),
     is_reversed(old_ids, new_ids, ends)
   claim is_plan(old_ids, new_ids, result), is_reversal(result, ends)
-  claim are_planned(old_ids, replay.moves(new_ids, result, new_ids.size), new_ids)
+  claim are_planned(old_ids, replay.moves(new_ids, result, new_ids.size), new_ids, none)
 
   size = new_ids.size
   sources = range_list(0, size).map(row => u32(mirrored_row(size, ends, row)))
