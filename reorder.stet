@@ -12,6 +12,7 @@ import ./parts/block_meaning
 import ./parts/blocks
 import ./parts/matching
 import ./parts/meaning { all_different }
+import ./parts/proofs/naming
 import ./parts/proofs/ways
 import ./parts/step_log
 import ./parts/steps
@@ -115,6 +116,17 @@ pub fn list_steps(
   // They depend on nothing but the lists and the name.
   claim if succeeds { result == steps_if_dragged(old_ids, new_ids, dragged) }
 
+  // The dragged row moves if any way that's as short would move it, and never if it passed no other
+  // row. If it doesn't move, its name changes nothing.
+  claim if succeeds and dragged is some(id) {
+    if meaning.is_moved(result, id) {
+      meaning.has_passed(old_ids, new_ids, id)
+    } else {
+      not meaning.could_move(old_ids, result.size, new_ids, id)
+        and result == steps_for(old_ids, new_ids)
+    }
+  }
+
   // Removals come first and insertions last, each at its own row. No other row is removed or
   // inserted.
   claim if succeeds { meaning.are_in_order(result) }
@@ -136,6 +148,7 @@ pub fn list_steps(
   check_room(old_ids, new_ids, workspace.size)
   var log = step_log.Kept()
   steps.each_between(old_ids, new_ids, dragged, edit workspace, edit log, _ => {})
+  proof if dragged is some(id) { naming.name_is_honored(old_ids, log.steps(), new_ids, id) }
   log.given
 }
 

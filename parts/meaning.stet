@@ -94,6 +94,35 @@ pub spec fn may_follow(earlier: Step, later: Step) -> Bool {
   true
 }
 
+pub spec fn is_moved(steps: [Step], id: u64) -> Bool {
+  any step in steps { step is :move(moved, _, _) and moved == id }
+}
+
+// Whether a row is in both lists, and some way from one to the other moves it, in no more steps
+// than `most`.
+pub spec fn could_move(old_ids: [u64], most: Int, new_ids: [u64], id: u64) -> Bool {
+  old_ids.has(id) and new_ids.has(id) and any others: List<Step> {
+    leads_to(old_ids, others, new_ids) and others.size <= most and is_moved(others, id)
+  }
+}
+
+// Whether this row and some other are in both lists, in opposite orders.
+pub spec fn has_passed(old_ids: [u64], new_ids: [u64], id: u64) -> Bool {
+  any other in new_ids {
+    are_swapped(old_ids, new_ids, id, other) or are_swapped(old_ids, new_ids, other, id)
+  }
+}
+
+pub spec fn are_swapped(old_ids: [u64], new_ids: [u64], first: u64, second: u64) -> Bool {
+  is_ahead(old_ids, first, second) and is_ahead(new_ids, second, first)
+}
+
+pub spec fn is_ahead(ids: [u64], first: u64, second: u64) -> Bool {
+  any row in 0..ids.size {
+    any earlier in 0..row { ids[earlier] == first and ids[row] == second }
+  }
+}
+
 pub spec fn without(ids: [u64], at: Int) -> [u64] {
   require 0 <= at < ids.size
 

@@ -50,7 +50,7 @@ pub proof fn staying_rows_save_steps(old_ids: [u64], new_ids: [u64], plan: Plan,
   replay.rows_add_up(other, new_ids.size)
 }
 
-proof fn moves_are_counted(new_ids: [u64], plan: Plan, done: Int) {
+pub proof fn moves_are_counted(new_ids: [u64], plan: Plan, done: Int) {
   require 0 <= done <= new_ids.size
   claim replay.moves(new_ids, plan, done).size == plan.moved(done)
   decreases done
@@ -107,6 +107,49 @@ proof fn untouched_was_there(ids: [u64], steps: [Step], goal: [u64], id: u64) {
   if steps.size > 0 {
     untouched_was_there(applied(ids, steps[0]), steps[1..], goal, id)
   }
+}
+
+// The plan in which just the rows that other steps leave alone stay. It takes no more steps.
+pub spec fn left_alone(old_ids: [u64], new_ids: [u64], plan: Plan, others: [Step]) -> Plan {
+  opaque
+
+  require is_plan(old_ids, new_ids, plan), leads_to(old_ids, others, new_ids)
+  claim is_plan(old_ids, new_ids, result), result.sources == plan.sources, result.kept == plan.kept
+  claim every row in 0..new_ids.size {
+    not (result.stays[row] and meaning.is_moved(others, new_ids[row]))
+  }
+
+  claim replay.steps(old_ids, new_ids, result).size <= others.size
+
+  stays = range_list(0, new_ids.size)
+    .map(row => plan.source(row) != absent and not touches(others, new_ids.get(row) else 0))
+  theirs = Plan { ..plan, stays }
+
+  proof {
+    prove every row in 0..stays.size {
+      every earlier in 0..row {
+        if stays[row] and stays[earlier] { plan.sources[earlier] < plan.sources[row] }
+      }
+    } by {
+      (source, other) = (plan.sources[row], plan.sources[earlier])
+      untouched_keep_order(old_ids, others, new_ids, min(source, other), max(source, other))
+    }
+
+    steps = replay.steps(old_ids, new_ids, theirs)
+    order.steps_are_orderly(old_ids, new_ids, theirs)
+    prove every step in steps { touches(others, id_of(step)) } by {
+      id = id_of(step)
+      if not touches(others, id) {
+        if not old_ids.has(id) { untouched_was_there(old_ids, others, new_ids, id) }
+        untouched_keep_order(old_ids, others, new_ids, row_of(old_ids, id), row_of(old_ids, id))
+        prove stays[row_of(new_ids, id)]
+      }
+    }
+
+    pigeonhole(steps, step => id_of(step), others.map(step => id_of(step)))
+  }
+
+  theirs
 }
 
 proof fn untouched_have_own_rivals(

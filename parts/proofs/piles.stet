@@ -257,7 +257,7 @@ pub spec fn none_chosen(sources: [u32]) -> [Bool] {
   stays
 }
 
-proof fn one_more_stays(stays: [Bool], chosen: Int, row: Int) {
+pub proof fn one_more_stays(stays: [Bool], chosen: Int, row: Int) {
   require 0 <= chosen < stays.size, not stays[chosen]
   claim staying_before(stays.with_item_at(chosen, true), row)
     == staying_before(stays, row) + Int(chosen < row)
@@ -293,6 +293,28 @@ pub proof fn choice_is_best(sources: [u32]) {
   claim staying_before(choice(sources), sources.size) == pile_count(sources, sources.size)
 
   tracing_ends(sources, none_chosen(sources), sources.size, pile_count(sources, sources.size))
+}
+
+// No more rows are in order than there are piles.
+pub proof fn no_more_are_in_order(sources: [u32], stays: [Bool]) {
+  require are_in_order(sources, stays)
+  claim staying_before(stays, stays.size) <= pile_count(sources, sources.size)
+
+  staying_fill_piles(sources, stays, sources.size, absent)
+  top_is_below(sources, sources.size, absent, staying_before(stays, stays.size) - 1)
+}
+
+proof fn staying_fill_piles(sources: [u32], stays: [Bool], done: Int, limit: Int) {
+  require are_in_order(sources, stays), 0 <= done <= sources.size, 0 <= limit
+  require every row in 0..done { not stays[row] or sources[row] < limit }
+  claim top(sources, done, staying_before(stays, done) - 1) < limit
+  decreases done
+
+  if done > 0 {
+    row = done - 1
+    staying_fill_piles(sources, stays, row, if stays[row] { Int(sources[row]) } else { limit })
+    unfold top(sources, done, staying_before(stays, done) - 1)
+  }
 }
 
 // The sources with a row left out, unless that would make fewer piles.
