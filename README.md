@@ -31,10 +31,10 @@ Apply the steps in order. Positions count from 0, in the list as the earlier ste
 | Call | What it does |
 |-|-|
 | `workspace_size(rows)` | Returns how many `u32` words are enough, if neither list has more rows than this. That's at most 2.5 for each row and 2,048 more, and 8.7 MB for a million rows. `rows` has to be from 0 to `max_rows`, which is 2^32 - 1, or your call panics. |
-| `each_step(old_ids, new_ids, edit workspace, visit)` | Calls `visit` with each step, and stops if `visit` fails. |
-| `list_steps(old_ids, new_ids, edit workspace)` | Returns the same steps in a new List. |
-| `each_block(old_ids, new_ids, edit workspace, visit, limit)` | Calls `visit` with each block of those steps, and stops if `visit` fails. `limit` may be left out. |
-| `list_blocks(old_ids, new_ids, edit workspace, limit)` | Returns the same blocks in a new List. |
+| `each_step(old_ids, new_ids, edit workspace, visit, dragged)` | Calls `visit` with each step, and stops if `visit` fails. `dragged` may be left out, here and below. |
+| `list_steps(old_ids, new_ids, edit workspace, dragged)` | Returns the same steps in a new List. |
+| `each_block(old_ids, new_ids, edit workspace, visit, limit, dragged)` | Calls `visit` with each block of those steps, and stops if `visit` fails. `limit` may be left out. |
+| `list_blocks(old_ids, new_ids, edit workspace, limit, dragged)` | Returns the same blocks in a new List. |
 
 The last four refuse bad input before they give any step or block. They fail with `Duplicate` (`:in_old(id)` or `:in_new(id)`) if a list has an identifier twice, and with `NoRoom` if the workspace is too small or a list has 2^32 rows or more.
 
@@ -97,6 +97,27 @@ There are three ways to apply them.
 
 `limit` is the most blocks that you'll take, and has to be 0 or more, or your call panics. If there would be more, you get none, and the call fails with `TooManyBlocks`, whose `count` is how many there would be. `NoRoom` is reported first, then `Duplicate`, and then that.
 
+## A dragged row
+When two neighbors swap, either could be the one that moves. Name the row that the user dragged, in any of the four calls, and it gets the move.
+
+```stet
+import local/reorder
+
+fn main() {
+  var workspace = List.filled(reorder.workspace_size(1000), u32(0))
+  Console.print("{reorder.list_steps([1, 2, 3, 4], [1, 3, 2, 4], edit workspace)}")
+  Console.print("{reorder.list_steps([1, 2, 3, 4], [1, 3, 2, 4], edit workspace, dragged: 2)}")
+}
+```
+```text
+[move(3, 2, 1)]
+[move(2, 1, 2)]
+```
+
+The new list may have other changes too. The other rows that move are those that would if the dragged row were in neither list. The name changes nothing if its row passed no other, or is missing from either list.
+
+**A name never adds a step.** So a row that passed another still stays if every shortest way leaves it alone, and then too the name changes nothing. That can only happen if other rows have changed order as well. [1, 2, 3] to [2, 3, 1] is one move, of 1, even if you name 2.
+
 ## Speed
 These are milliseconds for a million rows in all, on one core of a shared Intel Xeon with AVX-512. It makes little difference whether the identifiers are counters, timestamps or hashes. With only AVX2, re-sorts and drifts take about a fifth longer. bench/app.stet prints these, and bench/main.stet times other changes.
 
@@ -111,6 +132,8 @@ These are milliseconds for a million rows in all, on one core of a shared Intel 
 
 Blocks take 1 to 1.5 times as long as the same lists' steps, and up to about twice as long in a List. With a limit, most lists are planned twice, first to count the blocks, and take 2 to 3 times as long. bench/blocks.stet prints those.
 
+With a name, most changes take up to about 1.5 times as long as a re-sort does with none, and one row dragged takes less. The slowest that was found, a list that's a fifth in order and otherwise shuffled, takes 2.5 to 3 times as long. bench/dragged.stet prints those.
+
 No input takes more than O(n log n) time. Some orders, such as a million rows that each drift by thousands of places, take twice as long as a re-sort. Identifiers that were chosen on purpose to crowd the radix sort take about a second for a million.
 
 ## How it works
@@ -124,15 +147,18 @@ parts/steps.stet has three ways to plan, which give the same steps.
 
 In the last two, patience sorting chooses the rows that stay (patience), and a counting tree gives the positions of the moves (moves, counting).
 
+Lists with a dragged row are planned in the last way, unless it's outside the stretch that changed. The piles are first counted with that row and without it, in one pass, and it's left out of the choice if they're as many (dragging).
+
 Blocks are made as the steps go by, keeping only the one that may still grow (grouping). A reversal's steps never join, so its blocks are counted and given directly (blocks).
 
 ## What's proved
-These are proved of the tuned code itself, for any two lists, in all three ways of planning, and whatever the workspace held. The claims are in reorder.stet, and parts/meaning.stet defines their words.
+These are proved of the tuned code itself, for any two lists, with any name or none, in all three ways of planning, and whatever the workspace held. The claims are in reorder.stet, and parts/meaning.stet defines their words.
 - The steps give exactly the new list, and each removal or move names the row that's at its position.
 - No shorter list of removals, moves and insertions would do, in any order.
 - No row is in two steps. A row that's in both lists is never removed or inserted.
 - Removals come first, from last to first, each at its row in the old list. Insertions come last, from first to last, each at its row in the new list.
-- The same two lists always get the same steps, even where several ways are equally short.
+- The same two lists and name always get the same steps, even where several ways are equally short.
+- A dragged row that's in both lists moves exactly when some shortest list of steps would move it. It never moves if it passed no other row. If it doesn't move, the steps are those that no name gives.
 - Lists are refused for lack of room exactly when one is too long, or the workspace is smaller than `workspace_size` says. The refusal says which, and gives the right sizes.
 - Lists that fit are refused exactly when one has a duplicate. The one that's named is the smallest in the old list, or if that has none, in the new list.
 - No call panics, so `workspace_size` is enough. This leaves out running out of stack: a few functions recurse, at most 65 calls deep. It isn't yet enough for a program that says `must not panic`, whose release is refused if it calls this package.
@@ -161,14 +187,17 @@ The lemmas are in parts/proofs/. Most of those files go with the module of the s
 | plan | Where each row is as the moves are made |
 | replay, order, fewest | A plan's steps reach the new list, are in order, and are the fewest |
 | ways, choice | Each way of planning gives the steps of such a plan, and it's the same plan |
+| dragging, naming | One count follows the piles with a row and without it, and a dragged row moves whenever it could |
 | groups, cover | Blocks that group a plan's steps have just their rows, and can't be joined |
 | applying, at_once | Those blocks reach the new list in each of the three ways |
 
-`stet prove` takes about three minutes from scratch. A program that imports the package doesn't repeat that, unless its own proofs need these.
+`stet prove` takes about five minutes from scratch. A program that imports the package doesn't repeat that, unless its own proofs need these.
 
 ## What's only tested
 - `each_step` gives `visit` the steps that `list_steps` returns, and stops at the one that `visit` fails on. The same goes for `each_block` and `list_blocks`.
 - Where several ways are equally short, the one that's chosen is the one that the plain version in tests/plain.stet chooses.
+- When the dragged row moves, the other rows that move are those that would if it were in neither list. Only their number is proved.
+- A drag with no other change is one move, of the dragged row.
 - A million identifiers that were chosen to crowd the radix sort don't take quadratic time.
 
 The tests also check the proved rules by other means. They replay the steps, and compare their number with a search through every possible step for up to six identifiers, with a plain diff for hundreds of rows, and with a textbook version for a million. They apply the blocks in all three ways and compare them with a plain version's, and replay a million rows' blocks by position.

@@ -17,6 +17,7 @@ fn main() {
   var workspace = List.filled(reorder.workspace_size(2), u32(0))
   reorder.each_step([1, 2], [2, 1], edit workspace, step => Console.print("{step}"))
   reorder.each_block([1, 2], [2, 1], edit workspace, block => Console.print("{block}"), limit: 1)
+  Console.print("{reorder.list_steps([1, 2], [2, 1], edit workspace, dragged: 1)}")
 }
 END
 
