@@ -28,7 +28,6 @@ internal fn choose_around(
     return
   }
 
-  proof parts_fit(old_rows, max(old_rows, sources.size))
   hints = hints_size(old_rows)
   (piles, can_move) = count_piles(
     sources,
@@ -102,6 +101,7 @@ simd fn count_piles(
   hints.fill(0)
   var shifted = Shifted {}, piles = 0, pile = 0
   for row, source in sources {
+    // The tops and the hints are those of all the rows, the dragged one included.
     invariant are_tops(sources, row, tops), are_hints(sources, row, shift, hints)
     invariant piles == pile_count(sources, row), 0 <= pile <= piles
     invariant shifted.is_after(sources, dragged, row)
@@ -109,7 +109,6 @@ simd fn count_piles(
     proof model.piles_grow(sources, row)
     proof top_is_set(sources, row, tops)
     proof hint_is_set(sources, row, shift, hints)
-    proof unfold shift_after(sources, dragged, row + 1)
     if source == absent { continue }
 
     // A row often goes on the pile after the last one's. The hints are as in `deal_batch`.
@@ -120,7 +119,6 @@ simd fn count_piles(
       start = Int(hints[range])
       proof range_has_source(source, shift, range)
       proof start_is_early(sources, row, row, start, tops)
-      proof tops_are_sorted(sources, row, tops, start)
       pile = start + count_smaller(tops[start..piles + lanes], source)
     }
 

@@ -20,9 +20,6 @@ proof fn same_plan_has_same_blocks(old_ids: [u64], new_ids: [u64], dragged: u64?
   claim every blocks: List<Block> {
     are_planned(old_ids, blocks, new_ids, dragged) == are_planned(old_ids, blocks, new_ids, other)
   }
-
-  all = ways.steps_between(old_ids, new_ids, dragged)
-  ways.same_plan_has_same_steps(old_ids, all, new_ids, dragged, other)
 }
 
 pub proof fn planned_keep_rules(old_ids: [u64], blocks: [Block], new_ids: [u64], dragged: u64?) {

@@ -48,11 +48,9 @@ proof fn spare_is_in_order(sources: [u32], dragged: Int, done: Int) {
   claim shift_after(sources, dragged, done).has_spare_in_order(sources, done)
   decreases done
 
-  unfold shift_after(sources, dragged, done)
   if done > 0 {
     spare_is_in_order(sources, dragged, done - 1)
     end = shift_after(sources, dragged, done).end
-    model.row_is_dealt(sources, done - 1, end - 1)
     model.row_is_dealt(sources, done - 1, end)
     model.tops_rise(sources, done - 1, end - 1, end)
   }
@@ -68,13 +66,10 @@ proof fn shifted_top_is_dealt(sources: [u32], dragged: Int, row: Int, pile: Int)
   claim shift_after(sources, dragged, row + 1).top(sources, row + 1, pile)
     == if shift.top(sources, row, pile - 1) < source <= top { source } else { top }
 
-  unfold shift_after(sources, dragged, row + 1)
   spare_is_in_order(sources, dragged, row)
-  model.row_is_dealt(sources, row, shift.end - 1)
   model.row_is_dealt(sources, row, shift.end)
   model.row_is_dealt(sources, row, pile - 1)
   model.row_is_dealt(sources, row, pile)
-  model.row_is_dealt(sources, row, pile + 1)
 }
 
 proof fn tops_are_shifted(sources: [u32], dragged: Int, done: Int, pile: Int) {
@@ -90,7 +85,6 @@ proof fn tops_are_shifted(sources: [u32], dragged: Int, done: Int, pile: Int) {
     tops_are_shifted(sources, dragged, done - 1, pile - 1)
     tops_are_shifted(sources, dragged, done - 1, pile)
     shifted_top_is_dealt(sources, dragged, done - 1, pile)
-    unfold model.top(others, done, pile)
   }
 }
 

@@ -44,6 +44,7 @@ pub proof fn staying_rows_save_steps(old_ids: [u64], new_ids: [u64], plan: Plan,
   claim replay.steps(old_ids, new_ids, plan).size + staying_before(plan.stays, new_ids.size)
     == replay.steps(old_ids, new_ids, other).size + staying_before(other.stays, new_ids.size)
 
+  // In each plan, a new row either stays, moves or is inserted.
   moves_are_counted(new_ids, plan, new_ids.size)
   moves_are_counted(new_ids, other, new_ids.size)
   replay.rows_add_up(plan, new_ids.size)

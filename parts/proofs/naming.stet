@@ -22,13 +22,9 @@ pub proof fn name_is_honored(old_ids: [u64], given: [FullStep], new_ids: [u64], 
 
   plan = plan_between(old_ids, new_ids, id)
   prove is_plan(old_ids, new_ids, plan), steps == replay.steps(old_ids, new_ids, plan)
-  prove meaning.are_fewest(old_ids, steps, new_ids)
-  order.steps_are_orderly(old_ids, new_ids, plan)
 
   front = matching.shared_front(old_ids, new_ids, 0)
   ends = SharedEnds { front, back: matching.shared_back(old_ids, new_ids, front, 0) }
-  choice.plan_is_chosen(old_ids, new_ids, plan.sources, plan.kept, ends, id)
-  choice.plan_is_chosen(old_ids, new_ids, plan.sources, plan.kept, ends, none)
   if new_ids.find(id) is some(row) {
     moving_row_has_move(old_ids, new_ids, plan, row)
     if plan.is_moving(row) {
@@ -44,10 +40,6 @@ pub proof fn name_is_honored(old_ids: [u64], given: [FullStep], new_ids: [u64], 
       }
     }
   }
-
-  if not is_moved(steps, id) {
-    ways.same_plan_has_same_steps(old_ids, given, new_ids, id, none)
-  }
 }
 
 proof fn moving_row_has_move(old_ids: [u64], new_ids: [u64], plan: Plan, row: Int) {
@@ -55,14 +47,7 @@ proof fn moving_row_has_move(old_ids: [u64], new_ids: [u64], plan: Plan, row: In
   claim is_moved(replay.steps(old_ids, new_ids, plan), new_ids[row]) == plan.is_moving(row)
 
   order.steps_are_orderly(old_ids, new_ids, plan)
-  if plan.is_moving(row) {
-    index = plan.moved(row)
-    move_is_among(new_ids, plan, row, new_ids.size)
-    at = replay.removals(old_ids, plan.kept, 0).size + index
-    prove replay.full_steps(old_ids, new_ids, plan)[at]
-      == replay.moves(new_ids, plan, new_ids.size)[index]
-    prove replay.steps(old_ids, new_ids, plan)[at] is :move(id, _, _) and id == new_ids[row]
-  }
+  if plan.is_moving(row) { move_is_among(new_ids, plan, row, new_ids.size) }
 }
 
 proof fn move_is_among(new_ids: [u64], plan: Plan, row: Int, done: Int) {
@@ -85,15 +70,6 @@ proof fn moving_row_has_passed(old_ids: [u64], new_ids: [u64], plan: Plan, row: 
   claim meaning.has_passed(old_ids, new_ids, new_ids[row])
 
   if meaning.has_passed(old_ids, new_ids, new_ids[row]) { return }
-
-  prove every other in 0..new_ids.size {
-    if plan.stays[other] { (other < row) == (plan.sources[other] < plan.sources[row]) }
-  } by {
-    (id, other_id) = (new_ids[row], new_ids[other])
-    prove old_ids[plan.sources[row]] == id, old_ids[plan.sources[other]] == other_id
-    prove not meaning.are_swapped(old_ids, new_ids, id, other_id),
-      not meaning.are_swapped(old_ids, new_ids, other_id, id)
-  }
 
   better = Plan { ..plan, stays: plan.stays.with_item_at(row, true) }
   piles.one_more_stays(plan.stays, row, new_ids.size)
@@ -133,12 +109,9 @@ proof fn no_row_is_left_out(
   }
 
   if 0 <= index < middle.size {
-    ids = new_ids[ends.front..new_ids.size - ends.back]
-    prove ids[index] == new_ids[row], ids.find(new_ids[row]) == index
     others = middle.with_item_at(index, absent)
     piles.choice_is_best(others)
     piles.no_more_are_in_order(middle, piles.choice(others))
-    unfold piles.without_if_spare(middle, index)
   }
 }
 

@@ -283,7 +283,7 @@ proof fn tracing_ends(sources: [u32], stays: [Bool], row: Int, pile: Int) {
 
   if pile > 0 {
     chosen = top_row(sources, row, pile - 1)
-    top_is_chosen(sources, stays, row, pile)
+    top_is_chosen(sources, stays, row, pile)  // Each choice keeps the trace going.
     tracing_ends(sources, stays.with_item_at(chosen, true), chosen, pile - 1)
   }
 }
@@ -301,7 +301,6 @@ pub proof fn no_more_are_in_order(sources: [u32], stays: [Bool]) {
   claim staying_before(stays, stays.size) <= pile_count(sources, sources.size)
 
   staying_fill_piles(sources, stays, sources.size, absent)
-  top_is_below(sources, sources.size, absent, staying_before(stays, stays.size) - 1)
 }
 
 proof fn staying_fill_piles(sources: [u32], stays: [Bool], done: Int, limit: Int) {
@@ -313,7 +312,6 @@ proof fn staying_fill_piles(sources: [u32], stays: [Bool], done: Int, limit: Int
   if done > 0 {
     row = done - 1
     staying_fill_piles(sources, stays, row, if stays[row] { Int(sources[row]) } else { limit })
-    unfold top(sources, done, staying_before(stays, done) - 1)
   }
 }
 

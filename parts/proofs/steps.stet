@@ -127,6 +127,5 @@ proof fn middle_is_summary(
   claim is_summary(whole, ends.front, rows, middle, staying)
 
   ways.ends_are_matched(old_ids, new_ids, sources, kept, ends)
-  ways.ends_stay_in_order(old_ids, new_ids, sources, kept, ends, stays)
   ways.summary_is_sound(whole, rows, ends.front)
 }

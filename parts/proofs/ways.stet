@@ -133,7 +133,6 @@ pub proof fn candidates_decide(
   fewest.staying_rows_save_steps(old_ids, new_ids, whole, usual)
   replay.steps_lead_to_new(old_ids, new_ids, whole)
   order.steps_are_orderly(old_ids, new_ids, whole)
-  prove keep_rules(old_ids, replay.steps(old_ids, new_ids, usual), new_ids)
   prove keep_rules(old_ids, replay.steps(old_ids, new_ids, whole), new_ids)
   choice.plan_is_chosen(old_ids, new_ids, sources, kept, ends, dragged)
 }
