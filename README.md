@@ -152,32 +152,37 @@ Lists with a dragged row are planned in the last way, unless it's outside the st
 Blocks are made as the steps go by, keeping only the one that may still grow (grouping). A reversal's steps never join, so its blocks are counted and given directly (blocks).
 
 ## What's proved
-These are proved of the tuned code itself, for any two lists, with any name or none, in all three ways of planning, and whatever the workspace held. The claims are in reorder.stet, and parts/meaning.stet defines their words.
+These are proved of the code that runs, for any two lists, whether or not you name a dragged row, and whatever the workspace held. The claims are in reorder.stet and proved.stet, and parts/meaning.stet and parts/block_meaning.stet define their words.
+
+**Steps**
 - The steps give exactly the new list, and each removal or move names the row that's at its position.
 - No shorter list of removals, moves and insertions would do, in any order.
 - No row is in two steps. A row that's in both lists is never removed or inserted.
 - Removals come first, from last to first, each at its row in the old list. Insertions come last, from first to last, each at its row in the new list.
+- Identical lists give no steps, unless they're refused for a reason below.
 - The same two lists and name always get the same steps, even where several ways are equally short.
-- A dragged row that's in both lists moves exactly when some shortest list of steps would move it. It never moves if it passed no other row. If it doesn't move, the steps are those that no name gives.
-- Lists are refused for lack of room exactly when one is too long, or the workspace is smaller than `workspace_size` says. The refusal says which, and gives the right sizes.
-- Lists that fit are refused exactly when one has a duplicate. The one that's named is the smallest in the old list, or if that has none, in the new list.
-- No call panics, so `workspace_size` is enough. This leaves out running out of stack: a few functions recurse, at most 65 calls deep. It isn't yet enough for a program that says `must not panic`, whose release is refused if it calls this package.
+- A dragged row that's in both lists moves exactly when that can be done in the fewest steps. So it never moves if it passed no other row, and it may stay even if it did pass one. If it doesn't move, naming it changes nothing.
 
-The claims about blocks are there too, and parts/block_meaning.stet defines their words.
+**Blocks**
 - Each of the three ways to apply the blocks gives exactly the new list. By position, each block's rows are where it says, and its `after` is what's just ahead of it.
 - The blocks have just the rows of the steps, each once and in the steps' order. None is empty, and no two could be joined.
-- Lists are refused for lack of room or a duplicate just as they are for steps. Others are refused exactly when they have more blocks than the limit, and the refusal gives the exact number.
-- No call with a limit of 0 or more, or with none, panics. The same exceptions apply.
 
-proved.stet has the rest.
-- Identical lists that are accepted give no steps.
+**Refusals**
+- Lists are refused for lack of room exactly when one is too long, or the workspace is smaller than `workspace_size` says. The refusal says which, and gives the right sizes.
+- Lists that fit are refused as `Duplicate` exactly when one has an identifier twice. You're told the smallest such identifier in the old list, or if that has none, in the new list.
+- Any other lists are refused exactly when they have more blocks than your limit, and you're told the exact number.
 - A refusal comes before any step or block.
-- `each_step` and `each_block` don't allocate, and always come to an end.
+
+**Memory and panics**
 - `workspace_size` is never smaller for more rows, and is at most 2.5 words for each row and 2,048 more.
+- `each_step` and `each_block` don't allocate, and always come to an end.
+- No call panics, unless you give a negative limit, or give `workspace_size` a number that isn't from 0 to `max_rows`.
 
-**Where the proofs stop.** The rules about steps are proved of the List that `list_steps` returns. For `each_step` they're proved of a log that only the proofs keep, in calls where `visit` doesn't fail. One short function, `give` in parts/step_log.stet, logs a step and passes it to `visit`, and it's only tested that `visit` gets just what's logged. Nothing is proved about what your own `visit` does. That identical lists give no steps, that a refusal comes before any step, and that `each_step` doesn't panic, allocate or run forever are proved with simple stand-ins for it, in proved.stet. The last three also cover one that fails.
-
-It's the same for blocks. Their rules are proved of the List that `list_blocks` returns, and of a log for `each_block`. Three places in parts/blocks.stet and parts/grouping.stet log a block and hand it on, and it's only tested that `visit` gets just what's logged.
+**Where the proofs stop**
+- The rules for steps and blocks are proved of what `list_steps` and `list_blocks` return. For `each_step` and `each_block`, they're proved of a record of what the call is about to give `visit`. That `visit` gets just that is only tested. The hand-over is a few lines, in parts/step_log.stet, parts/blocks.stet and parts/grouping.stet.
+- Those two calls are proved with simple stand-ins for `visit`, so nothing is proved about what yours does. If it fails, what's proved is that the call still doesn't panic, allocate or run forever. That it stops there is only tested.
+- Running out of stack isn't covered, though only a few functions recurse, at most 65 calls deep. Nor is running out of memory for the List that `list_steps` or `list_blocks` returns.
+- A program that says `must not panic` can't use these proofs, and its release is refused if it calls this package.
 
 The lemmas are in parts/proofs/. Most of those files go with the module of the same name, and these hold the mathematics.
 
