@@ -1,7 +1,7 @@
 # Notes
 
 ## Open questions
-Should the dragged row get a move even when that takes one step more than the fewest? The ticket says that it moves if it passed another row, but doesn't mention rule 2, and on some lists the two clash. [1, 2, 3] to [2, 3, 1] takes one move, of 1. Naming 2, which passed 1, would take two, of 2 and 3. For now rule 2 wins, and on just those lists the name changes nothing. None of the ticket's cases is one, and nor is a drag with no other change, but a sync during the drag can make one.
+None.
 
 ## Rules that must always hold
 1. If I apply the steps to my old list, in order, I get exactly my new list.
@@ -23,7 +23,7 @@ Should the dragged row get a move even when that takes one step more than the fe
 - A program that says `must not panic` needn't be able to use the package.
 - A removal, a move and an insertion each count as one step.
 - Where several sets of moves are equally short, the same two lists and name always get the same one, as steps or as blocks.
-- The dragged row gets a move if it passed another row, unless that would break rule 2. Two rows passed each other if both are in both lists, in opposite orders. The other rows that move are then those that would with no name, if the dragged row were in neither list.
+- The dragged row gets a move if it passed another row, unless that would break rule 2. The fewest steps win, so a name never adds one, even if its row then gets no move. Two rows passed each other if both are in both lists, in opposite orders. The other rows that move are then those that would with no name, if the dragged row were in neither list.
 - Otherwise the name changes nothing. Any identifier may be named, and one that's missing from either list is no error.
 - Moves go in the new list's order. Each lands just behind the nearest row ahead of it in the new list that isn't inserted, or at the front.
 - If there are several duplicates, the old list's is reported ahead of the new list's, and the smallest identifier ahead of the others.

@@ -86,11 +86,15 @@ test "the other rows move as if the dragged one were in neither list" {
   expect steps_between([1, 2, 3, 4], [3, 4, 1, 2], dragged: 1) == [:move(1, 0, 3), :move(2, 0, 3)]
 }
 
-// See the open question in NOTES.md.
 test "a dragged row stays if moving it would take a step more than the fewest" {
   expect steps_between([1, 2, 3], [2, 3, 1], dragged: 2) == [:move(1, 0, 2)]
   expect steps_between([1, 2, 3, 4, 5], [2, 3, 1, 5, 4], dragged: 3)
     == [:move(1, 0, 2), :move(5, 4, 3)]
+}
+
+test "a dragged row moves if that takes no extra step, though another has to move too" {
+  expect steps_between([1, 2, 3, 4, 5], [4, 1, 3, 2, 5], dragged: 2)
+    == [:move(4, 3, 0), :move(2, 2, 3)]
 }
 
 test "lists are refused in the same way with a name" {
