@@ -24,7 +24,7 @@ internal fn choose_around(
   )
 
   row = dragged else {
-    choose_staying(sources, old_rows, edit staying, edit scratch, edit stays)
+    choose_staying(edit sources, old_rows, edit staying, edit scratch, edit stays)
     return
   }
 
@@ -39,13 +39,13 @@ internal fn choose_around(
 
   source = sources[row]
   if can_move { sources[row] = absent }
-  choose_counted(sources, old_rows, piles, edit staying, edit scratch, edit stays)
+  choose_counted(edit sources, old_rows, piles, edit staying, edit scratch, edit stays)
   sources[row] = source
 }
 
 // Tops that are known to be few are far apart, and are much quicker in an array than as bits.
 fn choose_counted(
-  sources: [u32],
+  edit sources: [u32],
   old_rows: Size,
   piles: Size,
   edit staying: [u32],
@@ -55,14 +55,14 @@ fn choose_counted(
   proved require are_below(sources, old_rows, staying.size), sources_differ(sources, sources.size)
   proved require scratch.size >= scratch_words(max(old_rows, sources.size))
   claim never panics except ["deep recursion"]
-  claim is_best(sources, stays), is_staying(sources, stays, staying)
+  claim sources == old sources, is_best(sources, stays), is_staying(sources, stays, staying)
 
   bits.clear(edit staying)
   top_words = piles + batch_size + lanes
   if piles > sources.size / 8
       or top_words + hints_size(old_rows) + sources.size > scratch.size
       or not choose_by_array(sources, old_rows, top_words, edit staying, edit scratch, edit stays) {
-    choose_staying(sources, old_rows, edit staying, edit scratch, edit stays)
+    choose_staying(edit sources, old_rows, edit staying, edit scratch, edit stays)
   }
 }
 

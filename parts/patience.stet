@@ -5,12 +5,19 @@
 // The chosen run ends with the last pile's top, and each row in it follows the one that was on top
 // of the pile before its own when it was dealt.
 //
-// There are two ways to keep the tops, and both choose the same rows. A shuffled list has few
+// There are three ways to keep the tops, and all choose the same rows. A shuffled list has few
 // piles, whose tops fit in a short array. A list that's roughly in order has many, whose tops are
-// close together, and are kept as bits.
-part dragging, proofs/patience, proofs/patience_bits, proofs/patience_runs, proofs/dragging
+// close together, and are kept as bits. Each of those ways gives up on a list that doesn't suit it,
+// and that's then dealt in place, which is a little slower but suits any list.
+part dragging
+part in_place
+part proofs/patience
+part proofs/patience_bits
+part proofs/patience_runs
+part proofs/dragging
 
 import masks
+import cpu/simd
 import cpu/simd512
 
 import ./bits { block_bits }
@@ -27,6 +34,11 @@ const lanes = 16
 // How many sources are sampled, to guess whether a list is roughly in order.
 const samples = 8
 
+// As bits, a source that's far from the tops takes several times as long as it would in place. So
+// only one row in this many may be far, apart from the first few.
+const rows_per_far = 4
+const first_far = 1024
+
 // Returns how many words of scratch space are enough, if neither list has more rows than this.
 internal fn scratch_size(rows: Size) -> Size {
   proved require rows <= absent
@@ -41,7 +53,7 @@ pub type Stays = ProofOnly<List<Bool>>
 
 // Makes `staying` the set of the chosen rows' sources, which are all less than `old_rows`.
 internal fn choose_staying(
-  sources: [u32],
+  edit sources: [u32],
   old_rows: Size,
   edit staying: [u32],
   edit scratch: [u32],
@@ -50,21 +62,18 @@ internal fn choose_staying(
   proved require are_below(sources, old_rows, staying.size), sources_differ(sources, sources.size)
   proved require scratch.size >= scratch_words(max(old_rows, sources.size))
   claim never panics except ["deep recursion"]
-  claim is_best(sources, stays), is_staying(sources, stays, staying)
+  claim sources == old sources, is_best(sources, stays), is_staying(sources, stays, staying)
 
   proof parts_fit(old_rows, max(old_rows, sources.size))
   bits.clear(edit staying)
-  if is_roughly_in_order(sources)
-      or not choose_by_array(
-        sources,
-        old_rows,
-        tops_size(old_rows),
-        edit staying,
-        edit scratch,
-        edit stays,
-      ) {
-    choose_by_bits(sources, old_rows, edit staying, edit scratch, edit stays)
+  top_words = tops_size(old_rows)
+  is_chosen = not is_roughly_in_order(sources)
+    and choose_by_array(sources, old_rows, top_words, edit staying, edit scratch, edit stays)
+  if is_chosen or choose_by_bits(sources, old_rows, edit staying, edit scratch, edit stays) {
+    return
   }
+
+  choose_in_place(edit sources, edit staying, edit scratch[..sources.size], edit stays)
 }
 
 fn is_roughly_in_order(sources: [u32]) -> Bool {
@@ -284,6 +293,9 @@ inline fn last_marked(marks: [u32], pile: u32) -> Size {
   claim never panics
   claim marks.get(result) == pile, every row in result + 1..marks.size { marks[row] != pile }
 
+  // Where most rows stay, it's usually the very last.
+  if marks.last() == pile { return marks.size - 1 }
+
   var end = marks.size
   while end >= 64 {
     invariant 0 <= end <= marks.size and every row in end..marks.size { marks[row] != pile }
@@ -302,51 +314,63 @@ inline fn last_marked(marks: [u32], pile: u32) -> Size {
 // always there, and stands for the source -1, which is `absent`.
 fn top_blocks(rows: Size) -> Size { rows / block_bits + 3 }
 
+// Returns false, having chosen nothing, if too many sources are far from the tops.
 simd fn choose_by_bits(
   sources: [u32],
   old_rows: Size,
   edit staying: [u32],
   edit scratch: [u32],
   edit stays: Stays,
-) {
+) -> Bool {
   proved require are_below(sources, old_rows, staying.size), sources_differ(sources, sources.size)
   proved require scratch.size >= scratch_words(old_rows), bits.is_empty(staying)
   claim never panics except ["deep recursion"]
-  claim is_best(sources, stays), is_staying(sources, stays, staying)
+  claim if result {
+    is_best(sources, stays) and is_staying(sources, stays, staying)
+  }
+
+  claim result or staying == old staying
 
   blocks = top_blocks(old_rows)
   scratch.edit_split(ordered.size(blocks), (tops, rest) => {
     edit links = rest[..old_rows]
-    link_all(sources, blocks, edit tops, edit links)
+    if not link_all(sources, blocks, edit tops, edit links) { return false }
+
     proof tops_around(sources, sources.size, absent, tops, blocks)
     last = top_before(edit tops, blocks, block_bits * blocks - 1)
     trace_links(sources, links, last, edit staying, edit stays)
+    true
   })
 }
 
-// Deals every source, and links each to the top of the pile before its own.
-inline fn link_all(sources: [u32], blocks: Size, edit tops: [u32], edit links: [u32]) {
+// Deals every source, and links each to the top of the pile before its own. Returns false if too
+// many are far.
+inline fn link_all(sources: [u32], blocks: Size, edit tops: [u32], edit links: [u32]) -> Bool {
   proved require fit_in(sources, links.size), sources_differ(sources, sources.size)
   proved require links.size <= absent, blocks == links.size / 64 + 3
   proved require tops.size == ordered.words_for(blocks)
   claim never panics except ["deep recursion"]
-  claim is_linked(sources, sources.size, tops, links)
+  claim if result { is_linked(sources, sources.size, tops, links) }
 
   tops.fill(0)
   proof ordered.zeros_are_valid(tops, blocks)
   ordered.add(edit tops, blocks, block_bits - 1)
 
   // No top is in a later block than `last_block`.
-  var row = 0, last_block = 0
+  var row = 0, last_block = 0, far = 0
   while row < sources.size {
     decreases sources.size - row
 
     row = deal_near(sources, row, last_block, edit tops, edit links)
     if row == sources.size { break }
+    if far > first_far + row / rows_per_far { return false }
 
     deal_far(sources, row, blocks, edit last_block, edit tops, edit links)
+    far += 1
     row += 1
   }
+
+  true
 }
 
 // Deals one source, however far it is from the tops on either side.

@@ -1,18 +1,25 @@
 import random
 
-// Both ways of keeping the tops have to choose the same rows, unless the array overflows.
+// Every way of keeping the tops has to choose the same rows, unless it gives up and chooses none.
 fn staying(sources: [u32]) -> List<u32> {
   old_rows = Int(sources.filter(source => source != absent).max() else 0) + 1
   var scratch = List.filled(scratch_size(max(old_rows, sources.size)), u32(3))
-  var chosen = List.filled(bits.size(old_rows), u32(3))
+  var chosen = List.filled(bits.size(old_rows), u32(3)), dealt = copy sources
   var stays: Stays = proof_only([])
-  choose_staying(sources, old_rows, edit chosen, edit scratch, edit stays)
+  choose_staying(edit dealt, old_rows, edit chosen, edit scratch, edit stays)
+  expect dealt == sources
 
-  var by_bits = List.filled(chosen.size, u32(0)), by_array = List.filled(chosen.size, u32(0))
-  choose_by_bits(sources, old_rows, edit by_bits, edit scratch, edit stays)
+  empty = List.filled(chosen.size, u32(0))
+  var by_bits = copy empty, by_array = copy empty, in_place = copy empty
+  is_near = choose_by_bits(sources, old_rows, edit by_bits, edit scratch, edit stays)
+  expect by_bits == if is_near or sources.size <= first_far { chosen } else { empty }
+
   fits =
     choose_by_array(sources, old_rows, tops_size(old_rows), edit by_array, edit scratch, edit stays)
-  expect by_bits == chosen and if fits { by_array == chosen } else { bits.count(by_array) == 0 }
+  expect by_array == if fits { chosen } else { empty }
+
+  choose_in_place(edit dealt, edit in_place, edit scratch[..sources.size], edit stays)
+  expect in_place == chosen and dealt == sources
   sources.filter(source => source != absent and bits.has(chosen, source))
 }
 
@@ -65,6 +72,22 @@ test "a list with just as many piles as the array holds, or a few more" {
   falling = List.filled_by(rows - piles - each(0..batch_size), row => u32(rows - 1 - row))
   rising = List.filled_by(piles, row => u32(row))
   expect staying(falling + rising + [absent]) == rising
+}
+
+test "bits give up on tops that are far apart, and the same rows stay" {
+  var rng = random.new(1)
+  var close = List.filled_by(3000, row => if rng.chance(0.1) { absent } else { u32(row) })
+  for start in 0..close.size by 10 { rng.shuffle(edit close[start..start + 10]) }
+  apart = close.map(source => if source == absent { absent } else { 200 * source })
+  expect staying(apart) == staying(close).map(source => 200 * source)
+
+  old_rows = 200 * close.size
+  var scratch = List.filled(scratch_size(old_rows), u32(3))
+  var chosen = List.filled(bits.size(old_rows), u32(0))
+  var stays: Stays = proof_only([])
+  expect choose_by_bits(close, old_rows, edit chosen, edit scratch, edit stays)
+  bits.clear(edit chosen)
+  expect not choose_by_bits(apart, old_rows, edit chosen, edit scratch, edit stays)
 }
 
 test "one count tells whether there would be as many piles without a row" (seed: u16, size: u8) {

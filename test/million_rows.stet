@@ -4,6 +4,7 @@ import reorder { TooManyBlocks }
 
 import ../bench/app_load
 import ../bench/loads { Change, Ids }
+import ../bench/resorts
 import ../parts/radix { multipliers }
 
 const rows = 1_000_000
@@ -258,6 +259,8 @@ fn main() {
   for turn, change in app_load.Change.all {
     check_change("an app's list, {change.name}", lists[turn], lists[turn + 1], edit workspace)
   }
+
+  check_change("a fifth in place", resorts.swapped(0), resorts.swapped(800_000), edit workspace)
 
   shorter = app_load.history(:keys, rows - 1, 1)
   for change in [app_load.Change.resorted, :drifted, :refreshed] {

@@ -1,5 +1,5 @@
 // Patience sorting as mathematics: what's on top of each pile as the sources are dealt, and which
-// rows are chosen. Each of patience.stet's three ways is proved to follow it.
+// rows are chosen. Each of patience.stet's ways is proved to follow it.
 import ../bits
 import ../matching { sources_differ }
 import ../radix { absent }
