@@ -28,22 +28,15 @@ internal fn choose_around(
     return
   }
 
-  hints = hints_size(old_rows)
-  (piles, can_move) = count_piles(
-    sources,
-    row,
-    hint_shift(old_rows),
-    edit scratch[..hints],
-    edit scratch[hints..][..sources.size + lanes],
-  )
-
+  (piles, can_move) = count_piles(sources, row, edit scratch[..sources.size])
   source = sources[row]
   if can_move { sources[row] = absent }
   choose_counted(edit sources, old_rows, piles, edit staying, edit scratch, edit stays)
   sources[row] = source
 }
 
-// Tops that are known to be few are far apart, and are much quicker in an array than as bits.
+// Tops that are known to be few are far apart, and are quickest in an array. They have to be few
+// enough that a search seldom goes more than `lanes` past its hint.
 fn choose_counted(
   edit sources: [u32],
   old_rows: Size,
@@ -59,7 +52,7 @@ fn choose_counted(
 
   bits.clear(edit staying)
   top_words = piles + batch_size + lanes
-  if piles > sources.size / 8
+  if piles > min(sources.size / 8, lanes * hints_size(old_rows))
       or top_words + hints_size(old_rows) + sources.size > scratch.size
       or not choose_by_array(sources, old_rows, top_words, edit staying, edit scratch, edit stays) {
     choose_staying(edit sources, old_rows, edit staying, edit scratch, edit stays)
@@ -83,56 +76,25 @@ inline fn Shifted.follow(edit self, source: u32, pile: Int, top: u32) {
 }
 
 // Returns the number of piles, and whether there would be as many without the `dragged` row.
-simd fn count_piles(
-  sources: [u32],
-  dragged: Size,
-  shift: Int,
-  edit hints: [u32],
-  edit tops: [u32],
-) -> (Size, Bool) {
+simd fn count_piles(sources: [u32], dragged: Size, edit cards: [u32]) -> (Size, Bool) {
   spec others = sources.with_item_at(dragged, absent)
-  proved require dragged < sources.size <= absent, tops.size == sources.size + lanes
-  proved require 0 <= shift < 32, 2 <= hints.size <= absent
+  proved require dragged < sources.size <= absent, cards.size == sources.size
   claim never panics
   claim result.1 == (pile_count(others, sources.size) == pile_count(sources, sources.size))
 
   simd512.enable()
-  tops.fill(absent)
-  hints.fill(0)
-  var shifted = Shifted {}, piles = 0, pile = 0
-  for row, source in sources {
-    // The tops and the hints are those of all the rows, the dragged one included.
-    invariant are_tops(sources, row, tops), are_hints(sources, row, shift, hints)
-    invariant piles == pile_count(sources, row), 0 <= pile <= piles
-    invariant shifted.is_after(sources, dragged, row)
+  simd.enable_gathers()
+  cards.copy_from(sources)
+  var shifted = Shifted {}
+  piles = deal_in_place(edit cards, (row, source, pile, top) => {
+    if source == absent { return }
 
-    proof model.piles_grow(sources, row)
-    proof top_is_set(sources, row, tops)
-    proof hint_is_set(sources, row, shift, hints)
-    if source == absent { continue }
-
-    // A row often goes on the pile after the last one's. The hints are as in `deal_batch`.
-    range = min(source >> shift, u32(hints.size - 2))
-    if tops[pile] < source <= tops[pile + 1] {
-      pile += 1
-    } else {
-      start = Int(hints[range])
-      proof range_has_source(source, shift, range)
-      proof start_is_early(sources, row, row, start, tops)
-      pile = start + count_smaller(tops[start..piles + lanes], source)
-    }
-
-    proof boundary_is_found(sources, row, tops, source, pile)
     if row == dragged {
-      shifted = Shifted { first: pile, end: pile + 1, spare: tops[pile] }
+      shifted = Shifted { first: pile, end: pile + 1, spare: top }
     } else {
-      shifted.follow(source, pile, tops[pile])
+      shifted.follow(source, pile, top)
     }
-
-    tops[pile] = source
-    hints[range + 1] = u32(pile)
-    piles = max(piles, pile + 1)
-  }
+  })
 
   proof shift_ends(sources, dragged)
   (piles, shifted.first >= shifted.end or shifted.spare != absent)

@@ -98,12 +98,10 @@ test "one count tells whether there would be as many piles without a row" (seed:
     rng.shuffle(edit sources[start..rng.between(start, min(start + 12, sources.size))])
   }
 
-  var hints = List.filled(hints_size(sources.size), u32(3))
-  var tops = List.filled(sources.size + lanes, u32(3))
+  var cards = List.filled(sources.size, u32(3))
   longest = longest_run(sources)
   for row in 0..sources.size {
     can_move = longest_run(sources[..row] + sources[row + 1..]) == longest
-    expect count_piles(sources, row, hint_shift(sources.size), edit hints, edit tops)
-      == (longest, can_move)
+    expect count_piles(sources, row, edit cards) == (longest, can_move)
   }
 }

@@ -107,34 +107,3 @@ proof fn shift_ends(sources: [u32], dragged: Int) {
   model.top_is_below(others, sources.size, absent, piles - 1)
   model.top_is_below(others, sources.size, absent, piles)
 }
-
-spec fn are_hints(sources: [u32], done: Int, shift: Int, hints: [u32]) -> Bool {
-  every range in 0..hints.size - 1 {
-    is_start(sources, done, hints[range], range_start(range, shift))
-  }
-}
-
-proof fn top_is_set(sources: [u32], row: Int, tops: [u32]) {
-  require 0 <= row < sources.size < tops.size, are_tops(sources, row, tops)
-
-  spec next = tops.with_item_at(pile_of(sources, row), sources[row])
-  claim are_tops(sources, row + 1, next), sources[row] != absent or next == tops
-
-  prove every pile in 0..tops.size { next[pile] == model.top(sources, row + 1, pile) } by {
-    model.row_is_dealt(sources, row, pile)
-  }
-}
-
-proof fn hint_is_set(sources: [u32], row: Int, shift: Int, hints: [u32]) {
-  require 0 <= row < sources.size <= absent, 0 <= shift < 32, 2 <= hints.size <= absent
-  require are_hints(sources, row, shift, hints)
-
-  spec range = min(Int(sources[row] >> shift), hints.size - 2)
-  claim are_hints(sources, row + 1, shift, hints)
-  claim are_hints(
-    sources,
-    row + 1,
-    shift,
-    hints.with_item_at(range + 1, u32(pile_of(sources, row))),
-  )
-}
