@@ -36,8 +36,11 @@ const samples = 8
 
 // As bits, a source that's far from the tops takes several times as long as it would in place. So
 // only one row in this many may be far, apart from the first few.
-const rows_per_far = 4
+const rows_per_far = 3
 const first_far = 1024
+
+// After a far source, the link of the one that's this many rows later is prefetched.
+const prefetch_distance = 16
 
 // Returns how many words of scratch space are enough, if neither list has more rows than this.
 internal fn scratch_size(rows: Size) -> Size {
@@ -365,6 +368,7 @@ inline fn link_all(sources: [u32], blocks: Size, edit tops: [u32], edit links: [
     if row == sources.size { break }
     if far > first_far + row / rows_per_far { return false }
 
+    if sources.get(row + prefetch_distance) is some(later) { links.prefetch(later) }
     deal_far(sources, row, blocks, edit last_block, edit tops, edit links)
     far += 1
     row += 1
