@@ -85,8 +85,10 @@ simd fn count_piles(sources: [u32], dragged: Size, edit cards: [u32]) -> (Size, 
   simd512.enable()
   simd.enable_gathers()
   cards.copy_from(sources)
-  var shifted = Shifted {}
-  piles = deal_in_place(edit cards, (row, source, pile, top) => {
+  var shifted = Shifted {}, done: ProofOnly<Int> = proof_only(0)
+  piles = deal_in_place(edit cards, edit done, (row, source, pile, top) => {
+    invariant shifted.is_after(sources, dragged, done)
+
     if source == absent { return }
 
     if row == dragged {

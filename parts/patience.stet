@@ -15,6 +15,7 @@ part proofs/patience
 part proofs/patience_bits
 part proofs/patience_runs
 part proofs/dragging
+part proofs/in_place
 
 import masks
 import cpu/simd
