@@ -100,7 +100,6 @@ inline fn deal_card(
   proof model.piles_grow(sources, row)
   source = cards[row]
   top = if pile < piles { cards[pile] } else { absent }
-  prove source == sources[row] and top == model.top(sources, row, pile)
   visit(row, source, pile, top)
   done = proof_only(row + 1)
   cards.swap(pile, row)
@@ -149,12 +148,7 @@ inline fn find_piles(
 
     source = hand[earlier]
     next = piles[earlier] + u32(source != absent)
-    prove next == pile_of(sources, first + earlier) + Int(source != absent)
     for lane in 0..hand_size {
-      invariant every k in 0..hand_size {
-        piles[k] == model.piles_below(sources, first + min(k, earlier + Int(k < lane)), hand[k])
-      }
-
       proof row_is_passed(sources, first + earlier, hand[lane])
       is_passing = (earlier < lane) & (source < hand[lane])
       piles[lane] = if is_passing { max(piles[lane], next) } else { piles[lane] }
@@ -179,9 +173,7 @@ inline fn search_all(
 
   // Each answer is at most `reach` more than its count so far.
   var reach = u32(tops.size)
-  prove every k in 0..hand_size { model.piles_below(sources, done, hand[k]) <= tops.size } by {
-    model.top_is_below(sources, done, hand[k], tops.size)
-  }
+  prove every k in 0..hand_size { model.piles_below(sources, done, hand[k]) <= tops.size }
 
   while reach > 0 {
     invariant every k in 0..hand_size {
@@ -191,15 +183,9 @@ inline fn search_all(
     decreases reach
 
     step = reach - reach / 2
-    spec before = counts
-    for lane in 0..hand_size {
-      invariant every k in 0..lane { probes[k] == tops[counts[k] + step - 1] }
-
-      probes[lane] = tops[counts[lane] + (step - 1)]
-    }
+    for lane in 0..hand_size { probes[lane] = tops[counts[lane] + (step - 1)] }
 
     for lane in 0..hand_size {
-      invariant every k in lane..hand_size { counts[k] == before[k] }
       invariant every k in 0..lane {
         counts[k] <= model.piles_below(sources, done, hand[k]) <= counts[k] + reach / 2 <= tops.size
       }

@@ -35,7 +35,6 @@ proof fn card_is_known(sources: [u32], done: Int, index: Int) {
     card_is_known(sources, done - 1, done - 1)
     model.row_is_dealt(sources, done - 1, index)
     model.piles_grow(sources, done - 1)
-    model.top_is_below(sources, done - 1, absent, pile_of(sources, done - 1))
   }
 }
 
@@ -72,7 +71,6 @@ proof fn row_is_passed(sources: [u32], row: Int, later: u32) {
   pile = pile_of(sources, row)
   next = if source < later { max(before, pile + 1) } else { before }
   model.top_is_below(sources, row, source, next - 1)
-  model.top_is_below(sources, row, source, next)
   model.top_is_below(sources, row, later, next)
   model.top_is_below(sources, row + 1, later, next - 1)
   model.top_is_below(sources, row + 1, later, next)
