@@ -35,9 +35,7 @@ const lanes = 16
 // How many sources are sampled, to guess whether a list is roughly in order.
 const samples = 8
 
-// As bits, a source that's far from the tops takes several times as long as it would in place. So
-// only one row in this many may be far, apart from the first few.
-const rows_per_far = 3
+// Any list may have this many sources that are far from the tops, and still be dealt as bits.
 const first_far = 1024
 
 // After a far source, the link of the one that's this many rows later is prefetched.
@@ -367,7 +365,7 @@ inline fn link_all(sources: [u32], blocks: Size, edit tops: [u32], edit links: [
 
     row = deal_near(sources, row, last_block, edit tops, edit links)
     if row == sources.size { break }
-    if far > first_far + row / rows_per_far { return false }
+    if is_too_far(far, row, sources.size) { return false }
 
     if sources.get(row + prefetch_distance) is some(later) { links.prefetch(later) }
     deal_far(sources, row, blocks, edit last_block, edit tops, edit links)
@@ -376,6 +374,12 @@ inline fn link_all(sources: [u32], blocks: Size, edit tops: [u32], edit links: [
   }
 
   true
+}
+
+// A far source takes two to four times as long as it would in place. So it pays to start again if
+// most of the rows so far have been far, unless only the last third is left.
+inline fn is_too_far(far: Size, done: Size, rows: Size) -> Bool {
+  far > first_far + done / 2 and rows - done > rows / 3
 }
 
 // Deals one source, however far it is from the tops on either side.

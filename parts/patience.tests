@@ -76,7 +76,7 @@ test "a list with just as many piles as the array holds, or a few more" {
 
 test "bits give up on tops that are far apart, and the same rows stay" {
   var rng = random.new(1)
-  var close = List.filled_by(3000, row => if rng.chance(0.1) { absent } else { u32(row) })
+  var close = List.filled_by(6000, row => if rng.chance(0.1) { absent } else { u32(row) })
   for start in 0..close.size by 10 { rng.shuffle(edit close[start..start + 10]) }
   apart = close.map(source => if source == absent { absent } else { 200 * source })
   expect staying(apart) == staying(close).map(source => 200 * source)
