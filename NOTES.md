@@ -29,4 +29,5 @@ None.
 - If there are several duplicates, the old list's is reported ahead of the new list's, and the smallest identifier ahead of the others.
 - The workspace that's needed depends only on the longer list's length, however little has changed. Lack of room is reported ahead of a duplicate, and a duplicate ahead of too many blocks.
 - Blocks take at most about three times as long as the same lists' steps, with a limit or without.
-- With a name, a million rows' steps take at most about three times as long as a full re-sort's do with none, in the same workspace.
+- With a name, a million rows' steps take at most about three times as long as a full re-sort's do with none, in the same workspace, whatever share of the rows stays in place and whichever row is named.
+- With no name, they take at most about twice as long as that re-sort's.

@@ -132,9 +132,21 @@ These are milliseconds for a million rows in all, on one core of a shared Intel 
 
 Blocks take 1 to 1.5 times as long as the same lists' steps, and up to about twice as long in a List. With a limit, most lists are planned twice, first to count the blocks, and take 2 to 3 times as long. bench/blocks.stet prints those.
 
-With a name, most changes take up to about 1.5 times as long as a re-sort does with none, and one row dragged takes less. The slowest that was found, a list that's a fifth in order and otherwise shuffled, takes 2.5 to 3 times as long. bench/dragged.stet prints those.
+With a name, most changes take up to about 1.5 times as long as a re-sort does with none, and one row dragged takes less. bench/dragged.stet prints those.
 
-No input takes more than O(n log n) time. Some orders, such as a million rows that each drift by thousands of places, take twice as long as a re-sort. Identifiers that were chosen on purpose to crowd the radix sort take about a second for a million.
+Some orders take longer than a re-sort. These are how many times as long, for a million rows, as medians of calls that took turns. The first three are the slowest that are known, from orders that were built to be slow and over a hundred drawn at random. bench/slowest.stet prints them.
+
+| The new order | No name | With a name |
+|-|-:|-:|
+| In the first quarter one row in 25 is shuffled, and in the rest four in five are | 1.8 | 2.1 |
+| The first quarter drifts by a place or two, and in the rest four rows in five are shuffled | 1.7 | 2.0 |
+| One row in four is shuffled, and the others stay in place | 1.4 | 2.1 |
+| Shuffled, with a fifth of the rows left in place | 1.3 | 1.7 |
+| Shuffled, with one row in 150 left in place | 1.2 | 1.3 |
+
+From run to run, the slowest have reached 2.1 with no name and 2.5 with one.
+
+No input takes more than O(n log n) time. Identifiers that were chosen on purpose to crowd the radix sort take about a second for a million.
 
 ## How it works
 parts/steps.stet has three ways to plan, which give the same steps.
@@ -145,7 +157,7 @@ parts/steps.stet has three ways to plan, which give the same steps.
 | Little has changed | Reads runs of rows off the two lists, radix sorts the rows that the sieve picks to match the rest, and goes on a run at a time. | runs |
 | Otherwise | Radix sorts the old list and finds each new row in it by its digit. A long list whose rows stay near is done in pieces. | matching, nearby |
 
-In the last two, patience sorting chooses the rows that stay (patience), and a counting tree gives the positions of the moves (moves, counting).
+In the last two, patience sorting chooses the rows that stay (patience), and a counting tree gives the positions of the moves (moves, counting). Row by row, the piles' tops are kept in a short array if they're few, or as bits if they're close together. Any other list is dealt in place, with 32 binary searches side by side (in_place).
 
 Lists with a dragged row are planned in the last way, unless it's outside the stretch that changed. The piles are first counted with that row and without it, in one pass, and it's left out of the choice if they're as many (dragging).
 
@@ -196,15 +208,16 @@ The lemmas are in parts/proofs/. Most of those files go with the module of the s
 | groups, cover | Blocks that group a plan's steps have just their rows, and can't be joined |
 | applying, at_once | Those blocks reach the new list in each of the three ways |
 
-`stet prove` takes about five minutes from scratch. A program that imports the package doesn't repeat that, unless its own proofs need these.
+`stet prove` takes about six minutes from scratch. A program that imports the package doesn't repeat that, unless its own proofs need these.
 
 ## What's only tested
 - `each_step` gives `visit` the steps that `list_steps` returns, and stops at the one that `visit` fails on. The same goes for `each_block` and `list_blocks`.
 - Where several ways are equally short, the one that's chosen is the one that the plain version in tests/plain.stet chooses.
 - When the dragged row moves, the other rows that move are those that would if it were in neither list. Only their number is proved.
 - A drag with no other change is one move, of the dragged row.
+- A million rows' steps take at most two re-sorts, or three with a name. test/timed.sh times that for a few partial shuffles, and for ten drawn orders.
 - A million identifiers that were chosen to crowd the radix sort don't take quadratic time.
 
 The tests also check the proved rules by other means. They replay the steps, and compare their number with a search through every possible step for up to six identifiers, with a plain diff for hundreds of rows, and with a textbook version for a million. They apply the blocks in all three ways and compare them with a plain version's, and replay a million rows' blocks by position.
 
-Beyond that, the times above and the O(n log n) limit are neither proved nor tested. Some indexes and sums are still checked at run time, though the proofs show that those checks never fail.
+Beyond that, the other times above and the O(n log n) limit are neither proved nor tested. Some indexes and sums are still checked at run time, though the proofs show that those checks never fail.
