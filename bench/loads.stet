@@ -1,4 +1,4 @@
-// Pairs of long lists, for the benchmark and for test/million_rows.stet.
+// Pairs of long lists, for the benchmark and for test/million_rows.sh.
 import random
 
 // `numbered` is 0, 1, 2… in order, and `dense` is the same shuffled. `random` uses all 64 bits.

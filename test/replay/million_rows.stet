@@ -2,10 +2,10 @@
 // steps are the fewest.
 import reorder { TooManyBlocks }
 
-import ../bench/app_load
-import ../bench/loads { Change, Ids }
-import ../bench/resorts
-import ../parts/radix { multipliers }
+import ../../bench/app_load
+import ../../bench/loads { Change, Ids }
+import ../../bench/resorts
+import ../../parts/radix { multipliers }
 
 const rows = 1_000_000
 const piece_size = 4096
