@@ -46,7 +46,13 @@ test "the workspace is as small as README.md says, and grows at each power of tw
   }
 }
 
-expect workspace_size(1_000_000) == 2_162_340
+test workspace_size {
+  0         => 199
+  1000      => 3269
+  100_000   => 219_528
+  1_000_000 => 2_162_340
+  max_rows  => 9_261_023_248
+}
 
 data Enough {}
 
@@ -95,6 +101,20 @@ test "a dragged row stays if moving it would take a step more than the fewest" {
 test "a dragged row moves if that takes no extra step, though another has to move too" {
   expect steps_between([1, 2, 3, 4, 5], [4, 1, 3, 2, 5], dragged: 2)
     == [:move(4, 3, 0), :move(2, 2, 3)]
+}
+
+test "a name can change many of the rows that stay" {
+  old_ids = List.filled_by(37, row => u64(row))
+  new_ids = old_ids.map(id => 10 * id % 37)
+  dragged: u64? = each(none, 0, 15)
+  steps = steps_between(old_ids, new_ids, dragged)
+  staying = old_ids.filter(id => not steps.any(step => step is :move(moved, _, _) and moved == id))
+  expect steps.size == 27
+  if dragged == 15 {
+    expect staying == [0, 3, 6, 9, 12, 22, 25, 28, 31, 34]
+  } else {
+    expect staying == [0, 3, 6, 9, 12, 15, 18, 21, 24, 27]
+  }
 }
 
 test "lists are refused in the same way with a name" {
@@ -189,6 +209,36 @@ test "the limit counts the blocks that the name gives" {
     count: 3,
     limit: 2,
   }
+}
+
+test "a reversal's blocks are counted for the limit, and a name outside it changes nothing" {
+  old_ids: List<u64> = [1, 2, 3, 4, 5, 6]
+  new_ids: List<u64> = [1, 5, 4, 3, 2, 6]
+  dragged: u64? = each(none, 6)
+  expect blocks_between(old_ids, new_ids, 3, dragged)
+    == [:move(1, 4, 1, 4, 1, 1), :move(1, 3, 2, 4, 2, 5), :move(1, 2, 3, 4, 3, 4)]
+  expect blocks_between(old_ids, new_ids, 2, dragged) fails TooManyBlocks { count: 3, limit: 2 }
+}
+
+test "the row that would stay in a reversal moves if it's named" {
+  old_ids: List<u64> = [1, 2, 3, 4, 5, 6]
+  new_ids: List<u64> = [1, 5, 4, 3, 2, 6]
+  expect steps_between(old_ids, new_ids, dragged: 2)
+    == [:move(5, 4, 1), :move(4, 4, 2), :move(2, 3, 4)]
+  expect blocks_between(old_ids, new_ids, dragged: 2)
+    == [:move(1, 4, 1, 4, 1, 1), :move(1, 3, 2, 4, 2, 5), :move(1, 1, 4, 3, 4, 3)]
+}
+
+test "a duplicate outside a reversal is reported ahead of the limit" {
+  expect blocks_between([7, 1, 2, 3, 7], [7, 3, 2, 1, 7], 0) fails :in_old(7)
+}
+
+test "the largest identifier can be named, and can be what a block is after" {
+  largest = u64.max_value()
+  expect steps_between([largest, 0, 1], [0, largest, 9, 1], dragged: largest)
+    == [:move(largest, 0, 1), :insert(9, 2)]
+  expect blocks_between([largest, 0, 1], [0, largest, 9, 1], dragged: largest)
+    == [:move(1, 0, 1, 0, 1, 0), :insert(1, 2, largest)]
 }
 
 test "a million rows with one drag and one addition are two blocks" {

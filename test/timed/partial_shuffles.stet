@@ -52,17 +52,27 @@ fn check_swapped_neighbors() {
   )
 }
 
-fn check_limit() {
+fn check_replaced_rows() {
+  new_ids = swapped(800_000).map(id => if id % 1000 == 999 { id + 1_000_000 } else { id })
+  steps = steps_to(new_ids)
+  check_that(steps.count(step => step is :remove(..)) == 1000, "the replaced rows are removed")
+  check_that(steps.count(step => step is :move(..)) == 797_395, "the moves among replaced rows")
+  check_that(steps.count(step => step is :insert(..)) == 1000, "their replacements are inserted")
+  check_that(steps_to(new_ids, 500_000) == steps, "a name among replaced rows")
+  check_refusal(new_ids, limit: 0, blocks: 799_385)
+}
+
+fn check_refusal(new_ids: [u64], limit: Size, blocks: Size) {
   var workspace = List.filled(reorder.workspace_size(rows), u32(0)), given = 0
   reorder.each_block(
     swapped(0),
-    swapped(800_000),
+    new_ids,
     edit workspace,
     _ => given += 1,
-    limit: 1000,
+    limit,
     dragged: 500_000,
   ) catch TooManyBlocks(refusal) {
-    check_that(given == 0 and refusal.count == 798_179, "the refusal counts the blocks")
+    check_that(given == 0 and refusal.count == blocks, "the refusal counts the blocks")
     return
   }
 
@@ -79,7 +89,8 @@ fn is_quick(edit timer: Timer, swaps: Size, dragged: u64?, limit: F64) -> Bool {
 fn main() {
   check_moves()
   check_swapped_neighbors()
-  check_limit()
+  check_replaced_rows()
+  check_refusal(swapped(800_000), limit: 1000, blocks: 798_179)
 
   var timer = Timer()
   verdicts = [
