@@ -5,7 +5,8 @@
 // be too slow, so the piles are first just counted, both ways at once.
 part of patience
 
-// Does the same as `choose_staying`, but leaves the `dragged` row out if it can.
+// Does the same as `choose_staying`, but leaves the `dragged` row out if it can. To do that it
+// makes the row's source `absent`, and puts it back afterward.
 internal fn choose_around(
   edit sources: [u32],
   dragged: Size?,
@@ -24,39 +25,15 @@ internal fn choose_around(
   )
 
   row = dragged else {
-    choose_staying(edit sources, old_rows, edit staying, edit scratch, edit stays)
+    choose_staying(edit sources, old_rows, none, edit staying, edit scratch, edit stays)
     return
   }
 
   (piles, can_move) = count_piles(sources, row, edit scratch[..sources.size])
   source = sources[row]
   if can_move { sources[row] = absent }
-  choose_counted(edit sources, old_rows, piles, edit staying, edit scratch, edit stays)
+  choose_staying(edit sources, old_rows, piles, edit staying, edit scratch, edit stays)
   sources[row] = source
-}
-
-// Tops that are known to be few are far apart, and are quickest in an array. They have to be few
-// enough that a search seldom goes more than `lanes` past its hint.
-fn choose_counted(
-  edit sources: [u32],
-  old_rows: Size,
-  piles: Size,
-  edit staying: [u32],
-  edit scratch: [u32],
-  edit stays: Stays,
-) {
-  proved require are_below(sources, old_rows, staying.size), sources_differ(sources, sources.size)
-  proved require scratch.size >= scratch_words(max(old_rows, sources.size))
-  claim never panics except ["deep recursion"]
-  claim sources == old sources, is_best(sources, stays), is_staying(sources, stays, staying)
-
-  bits.clear(edit staying)
-  top_words = piles + batch_size + lanes
-  if piles > min(sources.size / 8, lanes * hints_size(old_rows))
-      or top_words + hints_size(old_rows) + sources.size > scratch.size
-      or not choose_by_array(sources, old_rows, top_words, edit staying, edit scratch, edit stays) {
-    choose_staying(edit sources, old_rows, edit staying, edit scratch, edit stays)
-  }
 }
 
 // How the tops would differ without the dragged row. Each pile from `first` up to `end` would have

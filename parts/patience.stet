@@ -5,10 +5,9 @@
 // The chosen run ends with the last pile's top, and each row in it follows the one that was on top
 // of the pile before its own when it was dealt.
 //
-// There are three ways to keep the tops, and all choose the same rows. A shuffled list has few
-// piles, whose tops fit in a short array. A list that's roughly in order has many, whose tops are
-// close together, and are kept as bits. Each of those ways gives up on a list that doesn't suit it,
-// and that's then dealt in place, which is a little slower but suits any list.
+// Row by row, there are three ways to keep the tops: in an array, as bits and in place. Each has a
+// file, and `choose_staying` picks among them. A list that's planned by runs is dealt by runs
+// instead. All four choose the same rows.
 part dragging
 part patience_array
 part patience_bits
@@ -35,22 +34,30 @@ import ./runs { Runs }
 // How many sources are sampled, to guess whether a list is roughly in order.
 const samples = 8
 
+// With this many rows for each pile, the tops are too far apart for bits to be quicker than an
+// array.
+const sparse_rows_per_pile = 8
+
 // Returns how many words of scratch space are enough, if neither list has more rows than this.
 internal fn scratch_size(rows: Size) -> Size {
   proved require rows <= absent
   claim never panics except ["deep recursion"]
   claim result == scratch_words(rows)
 
-  rows + max(tops_size(rows) + hints_size(rows), ordered.size(top_blocks(rows)))
+  rows + max(tops_size(most_piles(rows)) + hints_size(rows), ordered.size(top_blocks(rows)))
 }
 
 // Whether each row stays. Only the proofs keep this.
 pub type Stays = ProofOnly<List<Bool>>
 
 // Makes `staying` the set of the chosen rows' sources, which are all less than `old_rows`.
-internal fn choose_staying(
+// `counted` is the number of piles, if that's already known, and only affects the speed.
+//
+// `sources` is `edit` because dealing in place borrows it for the tops. It's put back as it was.
+fn choose_staying(
   edit sources: [u32],
   old_rows: Size,
+  counted: Size?,
   edit staying: [u32],
   edit scratch: [u32],
   edit stays: Stays,
@@ -62,14 +69,39 @@ internal fn choose_staying(
 
   proof parts_fit(old_rows, max(old_rows, sources.size))
   bits.clear(edit staying)
-  top_words = tops_size(old_rows)
-  is_chosen = not is_roughly_in_order(sources)
-    and choose_by_array(sources, old_rows, top_words, edit staying, edit scratch, edit stays)
-  if is_chosen or choose_by_bits(sources, old_rows, edit staying, edit scratch, edit stays) {
-    return
+
+  // A shuffled list has few piles, and an array is quickest for those. It gives up if it fills.
+  if piles_for_array(sources, old_rows, counted, scratch.size) is some(piles) {
+    top_words = tops_size(piles)
+    if choose_by_array(sources, old_rows, top_words, edit staying, edit scratch, edit stays) {
+      return
+    }
   }
 
+  // A list that's roughly in order has many piles, whose tops are close together and suit bits.
+  // Those give up if most sources are far from the tops.
+  if choose_by_bits(sources, old_rows, edit staying, edit scratch, edit stays) { return }
+
+  // This is a little slower than either at its best, but suits any list.
   choose_in_place(edit sources, edit staying, edit scratch[..sources.size], edit stays)
+}
+
+// Returns how many piles the array should have room for, in this many `words` of scratch space, or
+// none if it isn't worth trying.
+fn piles_for_array(sources: [u32], old_rows: Size, counted: Size?, words: Size) -> Size? {
+  if counted is some(piles) {
+    // A count can justify a longer array than usual, so long as a search seldom goes more than
+    // `lanes` past its hint.
+    are_sparse = piles <= sources.size / sparse_rows_per_pile
+    are_near_hints = piles <= lanes * hints_size(old_rows)
+    spare_words = words - sources.size - hints_size(old_rows)
+    if are_sparse and are_near_hints and tops_size(piles) <= spare_words { return piles }
+    if piles > most_piles(old_rows) { return none }
+  }
+
+  // Any other list gets the usual array if it looks shuffled. That includes a short one whose count
+  // is small, but not small enough for its tops to be sparse.
+  if is_roughly_in_order(sources) { none } else { most_piles(old_rows) }
 }
 
 fn is_roughly_in_order(sources: [u32]) -> Bool {

@@ -6,16 +6,20 @@ fn staying(sources: [u32]) -> List<u32> {
   var scratch = List.filled(scratch_size(max(old_rows, sources.size)), u32(3))
   var chosen = List.filled(bits.size(old_rows), u32(3)), dealt = copy sources
   var stays: Stays = proof_only([])
-  choose_staying(edit dealt, old_rows, edit chosen, edit scratch, edit stays)
+  choose_staying(edit dealt, old_rows, none, edit chosen, edit scratch, edit stays)
   expect dealt == sources
+
+  var counted = List.filled(chosen.size, u32(3))
+  choose_staying(edit dealt, old_rows, bits.count(chosen), edit counted, edit scratch, edit stays)
+  expect counted == chosen and dealt == sources
 
   empty = List.filled(chosen.size, u32(0))
   var by_bits = copy empty, by_array = copy empty, in_place = copy empty
   is_near = choose_by_bits(sources, old_rows, edit by_bits, edit scratch, edit stays)
   expect by_bits == if is_near or sources.size <= first_far { chosen } else { empty }
 
-  fits =
-    choose_by_array(sources, old_rows, tops_size(old_rows), edit by_array, edit scratch, edit stays)
+  top_words = tops_size(most_piles(old_rows))
+  fits = choose_by_array(sources, old_rows, top_words, edit by_array, edit scratch, edit stays)
   expect by_array == if fits { chosen } else { empty }
 
   choose_in_place(edit dealt, edit in_place, edit scratch[..sources.size], edit stays)
@@ -72,6 +76,25 @@ test "a list with just as many piles as the array holds, or a few more" {
   falling = List.filled_by(rows - piles - each(0..batch_size), row => u32(rows - 1 - row))
   rising = List.filled_by(piles, row => u32(row))
   expect staying(falling + rising + [absent]) == rising
+}
+
+test "the array is tried if the piles are known to be few, or the list looks shuffled" {
+  rows = 10_000
+  words = scratch_size(rows)
+  rising = List.filled_by(rows, row => u32(row))
+  falling = rising.reversed()
+  expect piles_for_array(rising, rows, none, words) is none
+  expect piles_for_array(falling, rows, none, words) == most_piles(rows)
+  expect piles_for_array(rising, rows, 200, words) == 200
+  expect piles_for_array(falling, rows, 5000, words) is none
+
+  // A longer array than usual is only used if there's room for it.
+  expect piles_for_array(falling, rows, 1000, 2 * words) == 1000
+  expect piles_for_array(falling, rows, 1000, words) is none
+
+  // These tops aren't sparse, but they fit the usual array.
+  expect piles_for_array(falling[..100], rows, 20, words) == most_piles(rows)
+  expect piles_for_array(rising[..100], rows, 20, words) is none
 }
 
 test "bits give up on tops that are far apart, and the same rows stay" {

@@ -5,9 +5,11 @@ part of patience
 const batch_size = 8
 const lanes = 16
 
-// A shuffled list has about 2 √rows piles, and the array has room for at least twice as many.
+// A shuffled list has about 2 √rows piles, and the usual array has room for at least twice as many.
 fn most_piles(rows: Size) -> Size { 4 << ((u64(rows).bit_width() + 1) / 2) }
-fn tops_size(rows: Size) -> Size { most_piles(rows) + batch_size + lanes }
+
+// After the tops there's room for a batch to start new piles, and for a search to read past those.
+fn tops_size(piles: Size) -> Size { piles + batch_size + lanes }
 
 // There's a hint for each range of sources, of which there are about √rows.
 fn hint_shift(rows: Size) -> Int { u64(rows).bit_width() / 2 }
