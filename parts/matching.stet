@@ -419,6 +419,25 @@ inline fn visit_next<E>(row: Size, edit next: ProofOnly<Int>, visit: fn(Size) fa
   next = proof_only(row + 1)
 }
 
+// Returns the first `n` sources as a vector, with `absent` in any lanes that are left over.
+internal inline fn first_sources<n>(sources: [u32]) -> [u32; n] {
+  claim never panics
+  claim every lane in 0..n { result[lane] == (sources.get(lane) else absent) }
+
+  var group = [absent; n]
+  if sources.size >= n {
+    for lane in 0..n { group[lane] = sources[lane] }
+  } else {
+    // An array has to be in memory if a loop of unknown length indexes it. Filling a second one
+    // here lets `group` stay in registers in the usual case.
+    var padded = [absent; n]
+    for lane, source in sources { padded[lane] = source }
+    group = padded
+  }
+
+  group
+}
+
 // Chooses the duplicate to report, once there's known to be one.
 fn first_duplicate(old_ids: [u64], new_ids: [u64], edit scratch: [u32]) -> Duplicate {
   proved require old_ids.size <= absent, scratch.size >= radix.memory_words(old_ids.size)

@@ -31,6 +31,13 @@ test "the smallest duplicate is named, and the old list's comes first" {
   expect "{Duplicate.in_new(8)}" == "identifier 8 is in the new list more than once"
 }
 
+test "the first sources are padded, if there are too few" {
+  sources: List<u32> = [5, 6, 7]
+  padded: [u32; 4] = first_sources(sources)
+  front: [u32; 2] = first_sources(sources)
+  expect padded == [5, 6, 7, absent] and front == [5, 6]
+}
+
 test shared_ends {
   [1, 2, 3, 4], [1, 3, 2, 4] => SharedEnds { front: 1, back: 1 }
   [1, 2], [1, 2]             => SharedEnds { front: 2, back: 0 }

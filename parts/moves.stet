@@ -323,7 +323,7 @@ simd fn Batch.look_up(
 
     offset = lanes * half
     rest = sources[min(first + offset, sources.size)..]
-    given = first_group(rest)
+    given: Group = matching.first_sources(rest)
     prove are_given(plan, first + offset, given)
     present = masks.bitmask_x32(lane => given[lane] != absent)
     if present == 0 {
@@ -397,21 +397,4 @@ inline fn Gaps.look_up(self, rows: Group, given: Group) -> (Group, Group) {
   }
 
   (gap, leaving)
-}
-
-// Returns the first sources, with `absent` in any lanes that are left over.
-inline fn first_group(sources: [u32]) -> Group {
-  claim never panics
-  claim every lane in 0..lanes { result[lane] == (sources.get(lane) else absent) }
-
-  var group = [absent; lanes]
-  if sources.size >= lanes {
-    for lane in 0..lanes { group[lane] = sources[lane] }
-  } else {
-    var padded = [absent; lanes]
-    for lane, source in sources { padded[lane] = source }
-    group = padded
-  }
-
-  group
 }

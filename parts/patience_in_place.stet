@@ -68,7 +68,8 @@ inline fn deal_in_place(
       continue
     }
 
-    found = find_piles(cards[..piles], first_hand(cards[row..]), sources, done)
+    hand: Hand = matching.first_sources(cards[row..])
+    found = find_piles(cards[..piles], hand, sources, done)
     size = min(hand_size, cards.size - row)
     for lane in 0..size {
       invariant done == row + lane, is_swapped(sources, done, cards, piles), 0 <= next <= piles
@@ -106,23 +107,6 @@ inline fn deal_card(
   next = pile + Int(source != absent)
   piles = max(piles, next)
   next
-}
-
-// Returns the first sources, with `absent` in any lanes that are left over.
-inline fn first_hand(sources: [u32]) -> Hand {
-  claim never panics
-  claim is_hand(sources, 0, result)
-
-  var hand = [absent; hand_size]
-  if sources.size >= hand_size {
-    for lane in 0..hand_size { hand[lane] = sources[lane] }
-  } else {
-    var padded = [absent; hand_size]
-    for lane, source in sources { padded[lane] = source }
-    hand = padded
-  }
-
-  hand
 }
 
 // Returns the piles that these sources go on, if they're dealt in turn. No branch depends on a
