@@ -94,7 +94,7 @@ pub fn each_step<E>(
   var log = step_log.Unkept {}
   steps.each_between(old_ids, new_ids, dragged, edit workspace, edit log, visit)
 
-  // The steps that `visit` got are those of `list_steps`, and keep the same rules.
+  // The steps that were logged for `visit` are those of `list_steps`, and keep the same rules.
   must_hold(
     proof_only(step_log.shortened(log.given) == steps_if_dragged(old_ids, new_ids, dragged))
   )
@@ -191,7 +191,7 @@ pub fn each_block<E>(
     visit,
   )
 
-  // The blocks that `visit` got keep the same rules as those of `list_blocks`.
+  // The blocks that were logged for `visit` keep the same rules as those of `list_blocks`.
   proof blocks.planned_keep_rules(old_ids, log.given, new_ids, dragged)
   must_hold(proof_only(log.given.size == block_count_if_dragged(old_ids, new_ids, dragged)))
   must_hold(

@@ -3,7 +3,7 @@
 import ./block_log { Block }
 import ./meaning { Step }
 
-// All that's promised of the blocks that group these steps.
+// What's promised of the blocks that group these steps. The limit is claimed in reorder.stet.
 pub spec fn keep_rules(old_ids: [u64], blocks: [Block], steps: [Step], new_ids: [u64]) -> Bool {
   opaque
 

@@ -26,7 +26,8 @@ pub spec fn is_smallest_repeat(ids: [u64], id: u64) -> Bool {
   }
 }
 
-// All that's promised of the steps.
+// What's promised of the steps whichever row is named. What a name does is claimed separately, in
+// reorder.stet, as is that the same lists and name always get the same steps.
 pub spec fn keep_rules(old_ids: [u64], steps: [Step], new_ids: [u64]) -> Bool {
   opaque
 

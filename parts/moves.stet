@@ -88,18 +88,18 @@ internal simd fn each<L: StepLog, E>(
 
   // The scratch space has the tree's nodes, then a count for each word of a set, and the rest.
   tree = Tree(unmoved.size)
-  per_word = tree.size()
-  rest = per_word + staying.size
-  tree.fill(edit scratch[..per_word], unmoved, edit scratch[per_word..rest])
-  count_before_words(staying, edit scratch[per_word..rest])
+  counts_at = tree.size()
+  rest_at = counts_at + staying.size
+  tree.fill(edit scratch[..counts_at], unmoved, edit scratch[counts_at..rest_at])
+  count_before_words(staying, edit scratch[counts_at..rest_at])
   each_by_batches(
     rows,
     staying,
-    scratch[per_word..rest],
+    scratch[counts_at..rest_at],
     tree,
-    edit scratch[..per_word],
+    edit scratch[..counts_at],
     edit unmoved,
-    edit scratch[rest..],
+    edit scratch[rest_at..],
     plan,
     edit log,
     visit,

@@ -1,4 +1,5 @@
-// Plans a list in which little has changed, a run of rows at a time.
+// Finds the runs of a list in which little has changed, and lists the rows that its moves depend
+// on.
 //
 // A run is a stretch of the new list that's also a stretch of the old one. Most are found by
 // reading the two lists side by side. The rows between them are loose, and each is a run of its

@@ -42,7 +42,7 @@ test "a step has its rows, and a move is never after an inserted row" {
   expect by_rows([1, 2], [9, 2, 1]) == [:move(2, 1, 1, 1, 0, none), :insert(9, 0, none)]
 }
 
-// Short lists are always planned by runs, so tests/rules.tests can't search them by rows.
+// With no name, short lists are never planned by rows, so tests/rules.tests can't search that way.
 test "rows and runs give the same steps, for every list of up to six identifiers" {
   all_ids: List<u64> = [3, 0, 5, 1, 4, 2]
   old_ids = all_ids[..each(0..=6)]

@@ -33,21 +33,21 @@ internal simd fn each_by_rows<L: StepLog, E>(
   proof scratch_grows(new_ids.size, max(old_ids.size, new_ids.size))
 
   // The workspace has the kept set, then the sources and the rest.
-  sources = bits.size(old_ids.size)
-  rest = sources + new_ids.size
+  sources_at = bits.size(old_ids.size)
+  rest_at = sources_at + new_ids.size
   if not nearby.find_sources(
     old_ids,
     new_ids,
-    edit workspace[sources..rest],
-    edit workspace[..sources],
-    edit workspace[rest..],
+    edit workspace[sources_at..rest_at],
+    edit workspace[..sources_at],
+    edit workspace[rest_at..],
   ) {
     matching.find_sources(
       old_ids,
       new_ids,
-      edit workspace[sources..rest],
-      edit workspace[..sources],
-      edit workspace[rest..],
+      edit workspace[sources_at..rest_at],
+      edit workspace[..sources_at],
+      edit workspace[rest_at..],
     )
   }
 
@@ -56,9 +56,9 @@ internal simd fn each_by_rows<L: StepLog, E>(
     new_ids,
     ends,
     dragged,
-    edit workspace[sources..rest],
-    edit workspace[..sources],
-    edit workspace[rest..],
+    edit workspace[sources_at..rest_at],
+    edit workspace[..sources_at],
+    edit workspace[rest_at..],
     edit log,
     visit,
   )
@@ -85,26 +85,28 @@ inline fn each_in_rows<L: StepLog, E>(
   end = sources.size - ends.back
   proof scratch_grows(old_ids.size, max(old_ids.size, new_ids.size))
   proof scratch_grows(max(old_ids.size, end - ends.front), max(old_ids.size, new_ids.size))
-  words = kept.size
+
+  // The scratch space has the staying set, and then the rest.
+  rest_at = kept.size
   var stays: patience.Stays = proof_only([])
   patience.choose_around(
     edit sources[ends.front..end],
     if dragged is some(id) { ends.middle(new_ids).find(id) } else { none },
     old_ids.size,
-    edit scratch[..words],
-    edit scratch[words..],
+    edit scratch[..rest_at],
+    edit scratch[rest_at..],
     edit stays,
   )
 
   middle = sources[ends.front..end]
   spec whole = model.whole_plan(sources, kept, ends.front, stays)
   proof ways.candidates_decide(old_ids, new_ids, sources, kept, ends, dragged, stays)
-  proof middle_is_summary(old_ids, new_ids, sources, kept, ends, stays, scratch[..words])
+  proof middle_is_summary(old_ids, new_ids, sources, kept, ends, stays, scratch[..rest_at])
   spec listed = runs.with_run([], ends.front, middle.size)
   rows = moves.Rows { new_ids, front: ends.front, listed: none, sources: middle }
   proof same_moves(rows, whole, listed)
   plan: ProofOnly<Plan> = proof_only(whole.summary(listed, ends.front))
-  moves.each(rows, scratch[..words], edit kept, edit scratch[words..], plan, edit log, visit)
+  moves.each(rows, scratch[..rest_at], edit kept, edit scratch[rest_at..], plan, edit log, visit)
 
   each_insertion(new_ids, sources, edit log, visit)
 }

@@ -32,18 +32,18 @@ internal fn each_by_runs<L: StepLog, E>(
 
   // The workspace has the kept set, then the runs' sources, their starts and the rest.
   most = runs.most_runs(max(old_ids.size, new_ids.size))
-  sources = bits.size(old_ids.size)
-  starts = sources + most
-  rest = starts + most + 1
+  sources_at = bits.size(old_ids.size)
+  starts_at = sources_at + most
+  rest_at = starts_at + most + 1
   var all: ProofOnly<List<u32>> = proof_only([])
   count = runs.find(
     old_ids,
     new_ids,
     ends,
-    edit workspace[starts..rest],
-    edit workspace[sources..starts],
-    edit workspace[..sources],
-    edit workspace[rest..],
+    edit workspace[starts_at..rest_at],
+    edit workspace[sources_at..starts_at],
+    edit workspace[..sources_at],
+    edit workspace[rest_at..],
     edit all,
   ) else return false
 
@@ -51,10 +51,10 @@ internal fn each_by_runs<L: StepLog, E>(
     old_ids,
     new_ids,
     ends,
-    workspace[starts..rest][..count + 1],
-    workspace[sources..starts][..count],
-    edit workspace[..sources],
-    edit workspace[rest..],
+    workspace[starts_at..rest_at][..count + 1],
+    workspace[sources_at..starts_at][..count],
+    edit workspace[..sources_at],
+    edit workspace[rest_at..],
     all,
     edit log,
     visit,
@@ -107,14 +107,14 @@ fn each_move_in_runs<L: StepLog, E>(
   var whole: ProofOnly<Plan> = proof_only(Plan { sources: all, stays: [], front: 0, kept })
 
   // The scratch space has the staying set, then the listed rows, their sources and the rest.
-  listed = kept.size
-  sources = listed + 2 * found.sources.size
-  rest = sources + 2 * found.sources.size
+  listed_at = kept.size
+  sources_at = listed_at + 2 * found.sources.size
+  rest_at = sources_at + 2 * found.sources.size
   count = found.summarize(
-    edit scratch[listed..sources],
-    edit scratch[sources..rest],
-    edit scratch[..listed],
-    edit scratch[rest..],
+    edit scratch[listed_at..sources_at],
+    edit scratch[sources_at..rest_at],
+    edit scratch[..listed_at],
+    edit scratch[rest_at..],
     edit whole,
     edit stays,
   )
@@ -125,19 +125,19 @@ fn each_move_in_runs<L: StepLog, E>(
     ends,
     whole,
     stays,
-    scratch[listed..sources],
-    scratch[sources..rest],
+    scratch[listed_at..sources_at],
+    scratch[sources_at..rest_at],
     count,
-    scratch[..listed],
+    scratch[..listed_at],
   )
   each_listed_move(
     new_ids,
     ends.front,
-    scratch[listed..sources][..count],
-    scratch[sources..rest][..count],
-    scratch[..listed],
+    scratch[listed_at..sources_at][..count],
+    scratch[sources_at..rest_at][..count],
+    scratch[..listed_at],
     edit kept,
-    edit scratch[rest..],
+    edit scratch[rest_at..],
     whole,
     edit log,
     visit,

@@ -251,7 +251,6 @@ test "a list with a few short edits, which may carry rows a long way" (
   expect_same_as_plain(new_ids, old_ids)
 }
 
-// Any workspace is proved to give a shortest way, but not the same one.
 test "the steps don't depend on the workspace's size or what it held" (seed: u32, spare: u8) {
   var rng = random.new(seed)
   lists = app_load.history(:keys, 1 + rng.below(300), seed)
