@@ -3,7 +3,7 @@ part proofs/blocks
 
 import ./block_log { Block, BlockLog }
 import ./block_meaning
-import ./grouping { Grouper }
+import ./grouping { Grouper, Singles }
 import ./matching { Duplicate, SharedEnds }
 import ./meaning { all_different }
 import ./proofs/applying
@@ -59,13 +59,13 @@ pub fn each_between<B: BlockLog, E>(
   }
 
   ends = matching.shared_ends(old_ids, new_ids)
-  named = steps.name_in_middle(old_ids, new_ids, ends, dragged)
-  proof same_plan_has_same_blocks(old_ids, new_ids, named, dragged)
-  if named is none and matching.is_mirrored(ends.middle(old_ids), ends.middle(new_ids)) {
+  way = steps.choose_way(old_ids, new_ids, ends, dragged)
+  proof same_plan_has_same_blocks(old_ids, new_ids, way.named(), dragged)
+  :sorting(named) = way else {
     matching.check_old(old_ids, edit workspace)
     proof reversal_is_ungrouped(old_ids, new_ids, ends)
-    if limit is some(most) { check_count(max(ends.middle(new_ids).size - 1, 0), most) }
-    return each_in_reversal(old_ids, new_ids, ends, log, visit)
+    if limit is some(most) { check_count(steps.reversal_size(new_ids, ends), most) }
+    return each_ungrouped(old_ids, new_ids, ends, log, visit)
   }
 
   // The workspace has no room to hold blocks back, so the lists are planned once just to count
@@ -85,28 +85,21 @@ fn check_count(count: Int, limit: BlockLimit) fails TooManyBlocks {
 
 // Each of a reversal's steps is a block of its own. They're so quick to plan that trying to group
 // them would take several times as long.
-fn each_in_reversal<B: BlockLog, E>(
-  _old_ids: [u64],
+fn each_ungrouped<B: BlockLog, E>(
+  old_ids: [u64],
   new_ids: [u64],
   ends: SharedEnds,
   take log: B,
   visit: fn(Block) fails E,
 ) -> B fails E {
-  spec all = ways.steps_between(_old_ids, new_ids, none)
-  proved require ways.are_planned(_old_ids, all, new_ids, none), are_reversal(all, new_ids, ends)
-  claim if succeeds { are_planned(_old_ids, result.blocks(), new_ids, none) }
+  proved require ways.is_reversed(old_ids, new_ids, ends), all_different(old_ids)
+  proved require new_ids.size <= absent
+  claim if succeeds { are_planned(old_ids, result.blocks(), new_ids, none) }
 
-  log.clear()
-  last = new_ids.size - ends.back - 1
-  for row in ends.front..last {
-    invariant groups.are_grouped(all, row - ends.front, log.blocks())
-
-    block = Block.move(1, ends.front + last - row, row, last, row, new_ids.get(row - 1))
-    log.add(block)
-    visit(block)
-  }
-
-  log
+  proof reversal_is_ungrouped(old_ids, new_ids, ends)
+  var singles = Singles(log)
+  steps.each_in_reversal(old_ids, new_ids, ends, edit singles, visit)
+  singles.finish()
 }
 
 fn each_grouped<B: BlockLog, E>(

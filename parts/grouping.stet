@@ -121,3 +121,45 @@ pub Grouper<B: BlockLog> is StepLog {
     block
   }
 }
+
+// Makes each step a block of its own, which is only right for steps that never join.
+pub type Singles<B: BlockLog> { log: B, given: ProofOnly<List<FullStep>> }
+  claim if groups.are_apart(@given) { are_grouped(@given, @given.size, @log.blocks()) }
+
+pub fn Singles.new(take log: B) -> Singles<B> {
+  claim result.steps() == []
+
+  log.clear()
+  Singles { log, given: proof_only([]) }
+}
+
+// Returns the log.
+pub fn Singles.finish<B: BlockLog>(take self) -> B {
+  spec all = (old self).steps()
+  claim if groups.are_apart(all) { are_grouped(all, all.size, result.blocks()) }
+
+  take @log
+}
+
+pub Singles<B: BlockLog> is StepLog {
+  Item = Block
+
+  fn steps(self) -> ProofOnly<List<FullStep>> { @given }
+
+  fn clear(edit self) {
+    @log.clear()
+    @given = proof_only([])
+  }
+
+  inline fn add(edit self, step: FullStep) -> Block? {
+    // What's handed on is just what's logged.
+    spec earlier = (old @log).blocks()
+    claim @log.blocks() == if result is some(block) { earlier + [block] } else { earlier }
+
+    block = try Open(step).block()
+    proof groups.one_more_single(@given, @log.blocks(), step, block)
+    @given = proof_only(@given + [step])
+    @log.add(block)
+    block
+  }
+}

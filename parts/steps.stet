@@ -55,34 +55,40 @@ pub fn each_between<L: StepLog, E>(
 
   // Rows that both lists start or end with never need a step.
   ends = matching.shared_ends(old_ids, new_ids)
-  named = name_in_middle(old_ids, new_ids, ends, dragged)
-  if named is none and matching.is_mirrored(ends.middle(old_ids), ends.middle(new_ids)) {
-    // That includes identical lists, whose middles are empty.
-    prove ways.is_reversed(old_ids, new_ids, ends)
-    matching.check_old(old_ids, edit workspace)
-    each_in_reversal(old_ids, new_ids, ends, edit log, visit)
-  } else {
-    each_by_sorting(old_ids, new_ids, ends, named, edit workspace, edit log, visit)
+  way = choose_way(old_ids, new_ids, ends, dragged)
+  match way {
+    :reversal => {
+      matching.check_old(old_ids, edit workspace)
+      each_in_reversal(old_ids, new_ids, ends, edit log, visit)
+    }
+    :sorting(named) =>
+      each_by_sorting(old_ids, new_ids, ends, named, edit workspace, edit log, visit)
   }
 
-  proof ways.same_plan_has_same_steps(old_ids, log.steps(), new_ids, named, dragged)
+  proof ways.same_plan_has_same_steps(old_ids, log.steps(), new_ids, way.named(), dragged)
 }
 
-// A name only matters if its row is between the shared ends. Dropping any other lets the lists be
-// planned in the quicker ways.
-internal fn name_in_middle(
-  _old_ids: [u64],
-  new_ids: [u64],
-  ends: SharedEnds,
-  dragged: u64?,
-) -> u64? {
-  proved require ends.are_in(_old_ids, new_ids)
-  claim never panics
-  claim result is none or ends.front + ends.back < new_ids.size
-  claim choice.plan_between(_old_ids, new_ids, result)
-    == choice.plan_between(_old_ids, new_ids, dragged)
+// A reversal still has to be checked for duplicates. Sorting finds those as it goes, and is given
+// the dragged row if that matters.
+pub type Way = reversal | sorting(named: u64?)
 
-  if dragged is some(id) and ends.middle(new_ids).has(id) { id } else { none }
+// Chooses the way for steps and for blocks alike.
+internal fn choose_way(old_ids: [u64], new_ids: [u64], ends: SharedEnds, dragged: u64?) -> Way {
+  proved require ends.are_in(old_ids, new_ids)
+  claim never panics
+  claim if result is :reversal { ways.is_reversed(old_ids, new_ids, ends) }
+  claim result.named() is none or ends.front + ends.back < new_ids.size
+  claim choice.plan_between(old_ids, new_ids, result.named())
+    == choice.plan_between(old_ids, new_ids, dragged)
+
+  // A name only matters if its row is between the shared ends. Dropping any other lets the lists be
+  // planned in the quicker ways.
+  if dragged is some(id) and ends.middle(new_ids).has(id) { return :sorting(id) }
+
+  // This includes identical lists, whose middles are empty.
+  if matching.is_mirrored(ends.middle(old_ids), ends.middle(new_ids)) { return :reversal }
+
+  :sorting(none)
 }
 
 // Gives the steps in either of the ways that use patience sorting, or refuses the lists.
@@ -104,6 +110,7 @@ internal fn each_by_sorting<L: StepLog, E>(
     duplicate.is_first_in(old_ids, new_ids) and log.steps() == []
   }
 
+  // The way by runs is quicker, but soon gives up if much has changed.
   if dragged is none and each_by_runs(old_ids, new_ids, ends, edit workspace, edit log, visit) {
     return
   }

@@ -1,6 +1,11 @@
 // Plans lists that are identical, or differ by one reversed stretch. Their steps need no sorting.
 part of steps
 
+// Returns how many steps `each_in_reversal` gives.
+pub fn reversal_size(new_ids: [u64], ends: SharedEnds) -> Int {
+  max(ends.middle(new_ids).size - 1, 0)
+}
+
 // Gives the steps that reverse the rows between the shared ends. The last of those rows in the new
 // list stays, and each of the others comes from the far end.
 internal fn each_in_reversal<L: StepLog, E>(

@@ -77,6 +77,7 @@ proof fn reversal_is_ungrouped(old_ids: [u64], new_ids: [u64], ends: SharedEnds)
   spec all = ways.steps_between(old_ids, new_ids, none)
   claim ways.are_planned(old_ids, all, new_ids, none), are_reversal(all, new_ids, ends)
   claim count_between(old_ids, new_ids, none) == all.size, all_different(new_ids)
+  claim groups.are_apart(all)
 
   plan = ways.reversal(old_ids, new_ids, ends)
   end = max(ends.front, new_ids.size - ends.back - 1)

@@ -16,6 +16,11 @@ pub spec fn starts_block(steps: [FullStep], index: Int) -> Bool {
   not (0 < index < steps.size and joins(steps[index - 1], steps[index]))
 }
 
+// Whether no step joins the one before it.
+pub spec fn are_apart(steps: [FullStep]) -> Bool {
+  every index in 0..steps.size { starts_block(steps, index) }
+}
+
 // How many blocks the first `done` steps make.
 pub spec fn count_blocks(steps: [FullStep], done: Int) -> Int {
   claim 0 <= result <= max(done, 0)
@@ -80,6 +85,23 @@ pub proof fn later_steps_are_ignored(
 pub proof fn one_more_block(steps: [FullStep], done: Int, blocks: [Block], block: Block) {
   require are_grouped(steps, done - block.count(), blocks), is_block_of(block, steps, done)
   claim are_grouped(steps, done, blocks + [block])
+}
+
+pub proof fn one_more_single(steps: [FullStep], blocks: [Block], step: FullStep, block: Block) {
+  require if are_apart(steps) { are_grouped(steps, steps.size, blocks) }
+  require block.count() == 1, is_step_of(block, 0, step)
+
+  spec more = steps + [step]
+  claim if are_apart(more) { are_grouped(more, more.size, blocks + [block]) }
+
+  if are_apart(more) {
+    prove every index in 0..steps.size { starts_block(steps, index) } by {
+      prove starts_block(more, index)
+    }
+
+    later_steps_are_ignored(steps, steps.size, blocks, step)
+    one_more_block(more, more.size, blocks, block)
+  }
 }
 
 pub proof fn blocks_are_counted(steps: [FullStep], done: Int, blocks: [Block]) {

@@ -37,6 +37,11 @@ pub proof fn scratch_grows(fewer: Int, more: Int) {
   moves.scratch_grows(fewer, more)
 }
 
+// The name that a way plans with.
+pub spec fn Way.named(self) -> u64? {
+  if self is :sorting(named) { named } else { none }
+}
+
 // Whether the steps so far will keep the rules, once the insertions have followed them.
 spec fn only_lack_insertions(
   old_ids: [u64],
