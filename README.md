@@ -191,7 +191,7 @@ These are proved of the code that runs, for any two lists, whether or not you na
 - No call panics, unless you give a negative limit, or give `workspace_size` a number that isn't from 0 to `max_rows`.
 
 **Where the proofs stop**
-- The rules for steps and blocks are proved of what `list_steps` and `list_blocks` return. For `each_step` and `each_block`, they're proved of a record of what the call is about to give `visit`. That `visit` gets just that is only tested. The hand-over is a few lines, in parts/step_log.stet, parts/blocks.stet and parts/grouping.stet.
+- The rules for steps and blocks are proved of what `list_steps` and `list_blocks` return. For `each_step` and `each_block`, they're proved of a record of what the call is about to give `visit`. That `visit` gets just that is only tested. The hand-over is a few lines, in parts/step_log.stet and parts/grouping.stet.
 - Those two calls are proved with simple stand-ins for `visit`, so nothing is proved about what yours does. If it fails, what's proved is that the call still doesn't panic, allocate or run forever. That it stops there is only tested.
 - Running out of stack isn't covered, though only a few functions recurse, at most 65 calls deep. Nor is running out of memory for the List that `list_steps` or `list_blocks` returns.
 - A program that says `must not panic` can't use these proofs, and its release is refused if it calls this package.

@@ -22,6 +22,14 @@ pub trait BlockLog: Owned {
     claim @blocks() == (old self).blocks() + [block]
 }
 
+// Logs a block, and returns it for `visit`. No block is logged anywhere else.
+pub inline fn logged<B: BlockLog>(block: Block, edit log: B) -> Block {
+  claim result == block, log.blocks() == (old log).blocks() + [result]
+
+  log.add(block)
+  block
+}
+
 // A log that only the proofs keep, so it takes no time or memory.
 pub data Unkept { given: ProofOnly<List<Block>> = proof_only([]) }
 

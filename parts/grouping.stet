@@ -3,7 +3,7 @@
 // Each kind of step comes in the order of its rows, so a step can only join the block before it.
 part proofs/grouping
 
-import ./block_log { Block, BlockLog }
+import ./block_log { Block, BlockLog, logged }
 import ./proofs/groups { are_grouped, is_block_of }
 import ./step_log { FullStep, StepLog }
 
@@ -69,7 +69,7 @@ inline fn Open.join(edit self, step: FullStep) -> Bool {
   true
 }
 
-// Hands each block on, and adds it to `log`, once a step has come that doesn't join it.
+// Adds each block to `log`, and returns it for `visit`, once a step has come that doesn't join it.
 pub type Grouper<B: BlockLog> { open: Open, log: B, given: ProofOnly<List<FullStep>> }
   claim @open.follows(@log.blocks(), @given)
 
@@ -86,11 +86,7 @@ pub fn Grouper.finish<B: BlockLog, E>(take self, visit: fn(Block) fails E) -> B 
   claim if succeeds { are_grouped(all, all.size, result.blocks()) }
 
   var log = take @log
-  if @open.block() is some(block) {
-    log.add(block)
-    visit(block)
-  }
-
+  if @open.block() is some(block) { step_log.hand_on(logged(block, edit log), visit) }
   log
 }
 
@@ -117,8 +113,7 @@ pub Grouper<B: BlockLog> is StepLog {
 
     block = try replace(edit @open, Open(step)).block()
     proof groups.one_more_block(@given, @given.size - 1, @log.blocks(), block)
-    @log.add(block)
-    block
+    logged(block, edit @log)
   }
 }
 
@@ -159,7 +154,6 @@ pub Singles<B: BlockLog> is StepLog {
     block = try Open(step).block()
     proof groups.one_more_single(@given, @log.blocks(), step, block)
     @given = proof_only(@given + [step])
-    @log.add(block)
-    block
+    logged(block, edit @log)
   }
 }

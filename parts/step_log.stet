@@ -47,7 +47,12 @@ pub trait StepLog {
 
 // Every step has to go through here, or the claims won't cover it.
 pub inline fn give<L: StepLog, E>(step: FullStep, edit log: L, visit: fn(L.Item) fails E) fails E {
-  if log.add(step) is some(item) { visit(item) }
+  hand_on(log.add(step), visit)
+}
+
+// This is the only call of the user's `visit`, for steps and blocks alike. The proofs stop here.
+pub inline fn hand_on<T, E>(next: T?, visit: fn(T) fails E) fails E {
+  if next is some(item) { visit(item) }
 }
 
 // A log that only the proofs keep, so it takes no time or memory.

@@ -78,6 +78,7 @@ internal fn choose_way(old_ids: [u64], new_ids: [u64], ends: SharedEnds, dragged
   claim never panics
   claim if result is :reversal { ways.is_reversed(old_ids, new_ids, ends) }
   claim result.named() is none or ends.front + ends.back < new_ids.size
+  claim if old_ids.size == new_ids.size == ends.front + ends.back { result is :reversal }
   claim choice.plan_between(old_ids, new_ids, result.named())
     == choice.plan_between(old_ids, new_ids, dragged)
 
