@@ -1,7 +1,7 @@
 // Times an app's changes. The argument is the number of rounds, and the best one counts.
 import reorder
 
-import ./app_load { Change, Ids }
+import ./lists/app_history { AppChange, IdScheme }
 
 const total_rows = 1_000_000
 
@@ -11,7 +11,7 @@ fn plan_all(
   edit workspace: [u32],
   edit checksum: u64,
 ) -> List<Duration> {
-  var times = List.filled(Change.all.size, 0s)
+  var times = List.filled(AppChange.all.size, 0s)
   for lists in histories {
     for turn in 0..times.size {
       start = Clock.monotonic()
@@ -39,11 +39,11 @@ fn main() {
   var workspace = List.filled(reorder.workspace_size(total_rows), u32(0))
   var checksum = u64(0), total = 0s
   Console.print("Milliseconds for {total_rows} rows in all, in {4 * workspace.size} bytes")
-  Console.print(" ".repeat(15) + Change.all.map(change => change.name.pad_start(10)).join(""))
+  Console.print(" ".repeat(15) + AppChange.all.map(change => change.name.pad_start(10)).join(""))
 
   for rows in [total_rows, 50_000, 1000] {
-    for kind in Ids.all {
-      histories = List.filled_by(total_rows / rows, seed => app_load.history(kind, rows, seed))
+    for kind in IdScheme.all {
+      histories = List.filled_by(total_rows / rows, seed => app_history.history(kind, rows, seed))
       var best = plan_all(histories, edit workspace, edit checksum)
       for _ in 1..rounds {
         for turn, time in plan_all(histories, edit workspace, edit checksum) {

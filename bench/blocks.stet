@@ -1,8 +1,8 @@
 // Times blocks against the same lists' steps. The argument is the number of rows.
 import reorder { Block, BlockLimit, Step }
 
-import ./app_load
-import ./loads
+import ./lists/app_history
+import ./lists/patterns
 
 const rounds = 7
 
@@ -93,13 +93,16 @@ fn main() -> u8 {
   titles = ["", "each_step", "each_block", "limited", "list_steps", "list_blocks", "limited"]
   Console.print(titles.map(title => title.pad_start(12)).join(""))
 
-  ids = loads.old_list(:random, rows)
-  for change in loads.Change.all { bench.compare(change.name, ids, loads.new_list(ids, change)) }
+  ids = patterns.old_list(:random, rows)
+  for change in patterns.Pattern.all {
+    bench.compare(change.name, ids, patterns.new_list(ids, change))
+  }
+
   bench.compare("emptied", ids, [])
   bench.compare("filled", [], ids)
 
-  lists = app_load.history(:keys, rows, 1)
-  for turn, change in app_load.Change.all {
+  lists = app_history.history(:keys, rows, 1)
+  for turn, change in app_history.AppChange.all {
     bench.compare(change.name, lists[turn], lists[turn + 1])
   }
 

@@ -2,8 +2,9 @@
 import random
 import reorder
 
-import ./app_load
-import ./loads
+import ./lists/app_history
+import ./lists/drift
+import ./lists/patterns
 
 const rows = 1_000_000
 const rounds = 7
@@ -49,35 +50,36 @@ fn Bench.compare(edit self, name: Str, old_ids: [u64], new_ids: [u64]) {
 
 fn cell(number: F64) -> Text { number.to_fixed(2).pad_start(12) }
 
-fn drifted(ids: [u64], reach: Int) -> List<u64> {
+// The same identifiers and reach always give the same list.
+fn fixed_drift(ids: [u64], reach: Int) -> List<u64> {
   var rng = random.new(3)
-  var placed = List.filled_by(ids.size, row => (row + rng.between(-reach, reach), ids[row]))
-  placed.sort_by_int(((place, _)) => place)
-  placed.map(((_, id)) => id)
+  drift.drifted(ids, reach, edit rng)
 }
 
 fn main() {
-  lists = app_load.history(:keys, rows, 1)
+  lists = app_history.history(:keys, rows, 1)
   workspace = List.filled(reorder.workspace_size(rows), u32(0))
   var bench = Bench { workspace, sorted: lists[0], resorted: lists[1] }
   Console.print("Milliseconds, and how many times as long as a re-sort a name takes")
   Console.print(
     " ".repeat(16) + ["no name", "named", "re-sorts"].map(t => t.pad_start(12)).join("")
   )
-  for turn, change in app_load.Change.all {
+  for turn, change in app_history.AppChange.all {
     bench.compare(change.name, lists[turn], lists[turn + 1])
   }
 
-  ids = loads.old_list(:random, rows)
-  for change in loads.Change.all { bench.compare(change.name, ids, loads.new_list(ids, change)) }
+  ids = patterns.old_list(:random, rows)
+  for change in patterns.Pattern.all {
+    bench.compare(change.name, ids, patterns.new_list(ids, change))
+  }
 
   for reach in [300, 1000, 3000, 10_000, 30_000, 100_000, 300_000] {
-    bench.compare("drift of {reach}", ids, drifted(ids, reach))
+    bench.compare("drift of {reach}", ids, fixed_drift(ids, reach))
   }
 
   // These have too many piles for an array, and tops that are too far apart for bits.
   for reach in [10_000, 1_000_000] {
-    mixed = drifted(ids[..rows / 5], 1) + drifted(ids[rows / 5..], reach)
+    mixed = fixed_drift(ids[..rows / 5], 1) + fixed_drift(ids[rows / 5..], reach)
     bench.compare("mixed, {reach}", ids, mixed)
   }
 

@@ -1,7 +1,7 @@
-// Times each kind of change to each kind of list. The argument is the number of rows.
+// Times each pattern of change, for each spread of identifiers. The argument is the number of rows.
 import reorder
 
-import ./loads { Change, Ids }
+import ./lists/patterns { Pattern, IdSpread }
 
 const rounds = 7
 
@@ -32,13 +32,13 @@ fn main() -> u8 {
 
   var workspace = List.filled(reorder.workspace_size(rows), u32(0)), checksum = u64(0)
   Console.print("{rows} rows, in {4 * workspace.size} bytes, in milliseconds")
-  Console.print(" ".repeat(10) + Ids.all.map(kind => kind.name.pad_start(10)).join(""))
+  Console.print(" ".repeat(10) + IdSpread.all.map(kind => kind.name.pad_start(10)).join(""))
 
-  for change in Change.all {
-    var line = change.name.pad_end(10)
-    for kind in Ids.all {
-      old_ids = loads.old_list(kind, rows)
-      (time, sum) = best_time(old_ids, loads.new_list(old_ids, change), edit workspace)
+  for pattern in Pattern.all {
+    var line = pattern.name.pad_end(10)
+    for kind in IdSpread.all {
+      old_ids = patterns.old_list(kind, rows)
+      (time, sum) = best_time(old_ids, patterns.new_list(old_ids, pattern), edit workspace)
       checksum = checksum +% sum
       line.add((time.float_seconds() * 1000.0).to_fixed(2).pad_start(10))
     }

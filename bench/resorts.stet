@@ -1,22 +1,9 @@
 // Measures a million rows' steps in re-sorts, which is how README.md gives its limits.
 import reorder
 
-pub const rows = 1_000_000
+import ./lists/swaps { rows, swapped }
 
 const rounds = 9
-
-// Returns 0, 1, 2… after this many swaps of two rows, which are always drawn the same way.
-pub fn swapped(swaps: Size) -> List<u64> {
-  var ids = List.filled_by(rows, row => u64(row)), x = 1
-  for _ in 0..swaps {
-    x = 48_271 * x % 2_147_483_647
-    first = x % rows
-    x = 48_271 * x % 2_147_483_647
-    ids.swap(first, x % rows)
-  }
-
-  ids
-}
 
 // The old list is always 0, 1, 2…
 pub type Timer {

@@ -1,8 +1,9 @@
 // Times the slowest orders that are known for a million rows, and some partial shuffles.
 import random
 
-import ./orders { Order }
-import ./resorts { Timer, rows, swapped }
+import ./lists/orders { Order }
+import ./lists/swaps { rows, swapped }
+import ./resorts { Timer }
 
 fn print_times(edit timer: Timer, name: Str, new_ids: [u64]) {
   times = [timer.resorts(new_ids, none), timer.resorts(new_ids, 500_000)]

@@ -2,7 +2,7 @@
 import random
 import reorder { Block, Duplicate, TooManyBlocks }
 
-import ../bench/app_load { Ids }
+import ../bench/lists/app_history { IdScheme }
 import ./plain
 
 // The proofs are about a log of the blocks, so this also checks that `visit` gets the same ones.
@@ -208,7 +208,7 @@ test "a move's after is found past any number of inserted rows" {
 }
 
 test "an app's list gets the plain version's blocks, change after change" {
-  lists = app_load.history(each(Ids.all), each(1, 2, 70, 400), 1)
+  lists = app_history.history(each(IdScheme.all), each(1, 2, 70, 400), 1)
   for turn in 1..lists.size { expect_rules(lists[turn - 1], lists[turn]) }
 }
 
@@ -216,7 +216,7 @@ data Enough {}
 
 // Between them, an app's changes are planned in all three ways.
 test "each way of planning stops at whichever block its caller fails on" {
-  lists = app_load.history(:keys, 200, 1)
+  lists = app_history.history(:keys, 200, 1)
   var workspace = List.filled(reorder.workspace_size(300), u32(0))
   for turn in 1..lists.size {
     blocks = blocks_between(lists[turn - 1], lists[turn])

@@ -2,7 +2,7 @@
 import random
 import reorder { Duplicate, Step }
 
-import ../bench/app_load { Ids }
+import ../bench/lists/app_history { IdScheme }
 import ./plain
 
 // The proofs are about a log of the steps, so this also checks that `visit` gets the same ones.
@@ -225,7 +225,7 @@ test "a workspace can be used again, after a larger job or a refusal" (seed: u32
 }
 
 test "an app's list gets the plain version's steps, change after change" {
-  lists = app_load.history(each(Ids.all), each(1, 2, 70, 1000, 3000), 1)
+  lists = app_history.history(each(IdScheme.all), each(1, 2, 70, 1000, 3000), 1)
   for turn in 1..lists.size { expect_same_as_plain(lists[turn - 1], lists[turn]) }
 }
 
@@ -253,7 +253,7 @@ test "a list with a few short edits, which may carry rows a long way" (
 
 test "the steps don't depend on the workspace's size or what it held" (seed: u32, spare: u8) {
   var rng = random.new(seed)
-  lists = app_load.history(:keys, 1 + rng.below(300), seed)
+  lists = app_history.history(:keys, 1 + rng.below(300), seed)
   for turn in 1..lists.size {
     (old_ids, new_ids) = (lists[turn - 1], lists[turn])
     size = reorder.workspace_size(max(old_ids.size, new_ids.size)) + spare
@@ -266,7 +266,7 @@ data Enough {}
 
 // Between them, an app's changes are planned in all three ways.
 test "each way of planning stops at whichever step its caller fails on" {
-  lists = app_load.history(:keys, 200, 1)
+  lists = app_history.history(:keys, 200, 1)
   var workspace = List.filled(reorder.workspace_size(300), u32(0))
   for turn in 1..lists.size {
     steps = steps_between(lists[turn - 1], lists[turn])

@@ -2,9 +2,9 @@
 // steps are the fewest.
 import reorder { TooManyBlocks }
 
-import ../../bench/app_load
-import ../../bench/loads { Change, Ids }
-import ../../bench/resorts
+import ../../bench/lists/app_history
+import ../../bench/lists/patterns { Pattern, IdSpread }
+import ../../bench/lists/swaps { swapped }
 import ../../parts/radix { multipliers }
 
 const rows = 1_000_000
@@ -199,7 +199,7 @@ fn check_drag(name: Str, old_ids: [u64], new_ids: [u64], edit workspace: [u32]) 
 
 // The longer part of a rotated list has to stay, though each of its rows has passed others.
 fn check_needed_row(old_ids: [u64], edit workspace: [u32]) {
-  new_ids = loads.new_list(old_ids, :rotated)
+  new_ids = patterns.new_list(old_ids, :rotated)
   usual = reorder.list_steps(old_ids, new_ids, edit workspace)
   named = reorder.list_steps(old_ids, new_ids, edit workspace, dragged: old_ids[rows / 2])
   check_that(named == usual, "a name never adds a step")
@@ -234,7 +234,7 @@ fn crowded_ids() -> List<u64> {
 // This takes seconds. If a crowded bucket took quadratic time, it would take many minutes.
 fn check_crowded(edit workspace: [u32]) {
   old_ids = crowded_ids()
-  new_ids = loads.new_list(old_ids, :shuffled)
+  new_ids = patterns.new_list(old_ids, :shuffled)
   start = Clock.monotonic()
   reorder.each_step(old_ids, new_ids, edit workspace, _ => {})
   all_same = List.filled(rows, u64(7))
@@ -248,28 +248,28 @@ fn main() {
   var workspace = List.filled(reorder.workspace_size(rows), u32(0))
 
   // Each change is tried once, and the kinds of identifier take turns.
-  for turn, change in Change.all {
-    kind = Ids.all[turn % Ids.all.size]
-    old_ids = loads.old_list(kind, rows)
-    new_ids = loads.new_list(old_ids, change)
+  for turn, change in Pattern.all {
+    kind = IdSpread.all[turn % IdSpread.all.size]
+    old_ids = patterns.old_list(kind, rows)
+    new_ids = patterns.new_list(old_ids, change)
     check_change("{kind.name} identifiers, {change.name}", old_ids, new_ids, edit workspace)
   }
 
-  lists = app_load.history(:stamps, rows, 1)
-  for turn, change in app_load.Change.all {
+  lists = app_history.history(:stamps, rows, 1)
+  for turn, change in app_history.AppChange.all {
     check_change("an app's list, {change.name}", lists[turn], lists[turn + 1], edit workspace)
   }
 
-  check_change("a fifth in place", resorts.swapped(0), resorts.swapped(800_000), edit workspace)
+  check_change("a fifth in place", swapped(0), swapped(800_000), edit workspace)
 
-  shorter = app_load.history(:keys, rows - 1, 1)
-  for change in [app_load.Change.resorted, :drifted, :refreshed] {
+  shorter = app_history.history(:keys, rows - 1, 1)
+  for change in [app_history.AppChange.reshuffled, :drifted, :refreshed] {
     turn = Int(change)
     check_drag("an app's list, {change.name}", shorter[turn], shorter[turn + 1], edit workspace)
   }
 
-  check_needed_row(loads.old_list(:random, rows), edit workspace)
+  check_needed_row(patterns.old_list(:random, rows), edit workspace)
 
-  check_duplicates(loads.old_list(:random, rows), edit workspace)
+  check_duplicates(patterns.old_list(:random, rows), edit workspace)
   check_crowded(edit workspace)
 }

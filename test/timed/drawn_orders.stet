@@ -2,8 +2,9 @@
 // name. The argument is how many orders to draw, and a few hundred make a search for the slowest.
 import random
 
-import ../../bench/orders
-import ../../bench/resorts { Timer, rows }
+import ../../bench/lists/orders
+import ../../bench/lists/swaps { rows }
+import ../../bench/resorts { Timer }
 
 fn main() -> u8 {
   count = if Env.args() is [text] and text.to_int() is some(number) { number } else { 10 }

@@ -1,7 +1,8 @@
 // Checks the steps and the times of re-sorts that leave some of a million rows in place.
 import reorder { Step, TooManyBlocks }
 
-import ../../bench/resorts { Timer, rows, swapped }
+import ../../bench/lists/swaps { rows, swapped }
+import ../../bench/resorts { Timer }
 
 data Broken { rule: Text }
 

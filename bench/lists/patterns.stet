@@ -1,11 +1,11 @@
-// Pairs of long lists, for the benchmark and for test/million_rows.sh.
+// Pairs of long lists, where the new one follows from the old by a simple pattern.
 import random
 
 // `numbered` is 0, 1, 2… in order, and `dense` is the same shuffled. `random` uses all 64 bits.
 // `skewed` has a few huge identifiers far above the rest.
-pub type Ids = numbered | dense | random | skewed
+pub type IdSpread = numbered | dense | random | skewed
 
-pub type Change =
+pub type Pattern =
   | identical
   | one_move
   | few_moves
@@ -15,7 +15,7 @@ pub type Change =
   | churned
   | replaced
 
-pub fn old_list(kind: Ids, size: Size) -> List<u64> {
+pub fn old_list(kind: IdSpread, size: Size) -> List<u64> {
   var rng = random.new(1)
   var ids = List.filled_by(size, row => match kind {
     :numbered | :dense => u64(row)
@@ -27,10 +27,10 @@ pub fn old_list(kind: Ids, size: Size) -> List<u64> {
   ids
 }
 
-pub fn new_list(old_ids: [u64], change: Change) -> List<u64> {
+pub fn new_list(old_ids: [u64], pattern: Pattern) -> List<u64> {
   var rng = random.new(2), ids = copy old_ids
   size = ids.size
-  match change {
+  match pattern {
     :identical => {}
     :one_move => if size / 3 < size / 2 { ids[size / 3..size / 2].rotate_left(1) }
     :few_moves => for _ in 0..size / 200 { ids.swap(rng.below(size), rng.below(size)) }

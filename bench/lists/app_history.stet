@@ -1,13 +1,15 @@
 // An app's list, and the changes that it goes through one after another.
 import random
 
-// `keys` count up with gaps, `stamps` have a time in their high bits, and `hashes` are random.
-pub type Ids = keys | stamps | hashes
+import ./drift
 
-pub type Change = resorted | reversed | drifted | refreshed | dragged | unchanged
+// `keys` count up with gaps, `stamps` have a time in their high bits, and `hashes` are random.
+pub type IdScheme = keys | stamps | hashes
+
+pub type AppChange = reshuffled | reversed | drifted | refreshed | dragged | unchanged
 
 // Hands out identifiers, as a database would to new rows.
-type Issuer { kind: Ids, rng: random.Rng, counter: u64 = 1000, millisecond: u64 = 1 << 39 }
+type Issuer { kind: IdScheme, rng: random.Rng, counter: u64 = 1000, millisecond: u64 = 1 << 39 }
 
 fn Issuer.next(edit self) -> u64 {
   match @kind {
@@ -30,7 +32,7 @@ fn Issuer.next(edit self) -> u64 {
 }
 
 // Returns a list as it is at first, and then after each of the changes in turn.
-pub fn history(kind: Ids, rows: Size, seed: Int) -> List<List<u64>> {
+pub fn history(kind: IdScheme, rows: Size, seed: Int) -> List<List<u64>> {
   require rows > 0
 
   var issuer = Issuer { kind, rng: random.stream(seed, 0) }, rng = random.stream(seed, 1)
@@ -38,15 +40,14 @@ pub fn history(kind: Ids, rows: Size, seed: Int) -> List<List<u64>> {
   rng.shuffle(edit ids)
 
   var lists: List<List<u64>> = [copy ids]
-  for change in Change.all {
+  for change in AppChange.all {
     match change {
-      :resorted => {
+      :reshuffled => {
         for _ in 0..rows / 50 { ids[rng.below(rows)] = issuer.next() }
         rng.shuffle(edit ids)
       }
       :reversed => ids.reverse()
-      :drifted =>
-        ids = in_order(List.filled_by(rows, row => (row + rng.between(-50, 50), ids[row])))
+      :drifted => ids = drift.drifted(ids, 50, edit rng)
       :refreshed => ids = refreshed(ids, edit issuer, edit rng)
       :dragged => {
         edit passed = ids[rng.below(rows.ceil_div(4))..rows - rng.below(rows.ceil_div(4))]
@@ -69,10 +70,5 @@ fn refreshed(ids: [u64], edit issuer: Issuer, edit rng: random.Rng) -> List<u64>
     placed[row] = (rng.below(ids.size), if turn % 2 == 0 { ids[row] } else { issuer.next() })
   }
 
-  in_order(placed)
-}
-
-fn in_order(take placed: List<(Int, u64)>) -> List<u64> {
-  placed.sort_by_int(((place, _)) => place)
-  placed.map(((_, id)) => id)
+  drift.sorted_by_place(placed)
 }
