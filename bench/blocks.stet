@@ -1,84 +1,39 @@
 // Times blocks against the same lists' steps. The argument is the number of rows.
-import reorder { Block, BlockLimit, Step }
+import reorder
 
 import ./lists/app_history
 import ./lists/patterns
+import ./tools/planner { Planner }
+import ./tools/report
+import ./tools/timing
 
-const rounds = 7
+type Call = each_step | each_block | each_limited | list_steps | list_blocks | list_limited
 
-// Every part of a step or a block is used, so that none of the work is dropped.
-inline fn step_sum(step: Step) -> u64 {
-  match step {
-    :remove(id, at) | :insert(id, at) => id ^ u64(at)
-    :move(id, from, to) => (id +% u64(from)) ^ u64(to)
-  }
-}
-
-inline fn block_sum(block: Block) -> u64 {
-  match block {
-    :remove(count, row) => u64.wrap(count ^ row)
-    :insert(count, row, after) => u64.wrap(count ^ row) +% (after else 1)
-    :move(count, old_row, new_row, from, to, after) =>
-      u64.wrap(count ^ old_row ^ new_row ^ from ^ to) +% (after else 1)
-  }
-}
-
-type Bench { workspace: List<u32>, repeats: Size, checksum: u64 = 0 }
-
-// Returns the best time in milliseconds.
-fn best_time<E>(repeats: Size, run: fn() fails E) -> F64 fails E {
-  var best = 1h
-  for _ in 0..rounds {
-    start = Clock.monotonic()
-    for _ in 0..repeats { run() }
-    best = min(best, Clock.monotonic() - start)
-  }
-
-  best.float_seconds() * 1000.0
-}
+// A short list is planned many times over, to make up a million rows.
+type Bench { planner: Planner, repeats: Size }
 
 fn Bench.compare(edit self, name: Str, old_ids: [u64], new_ids: [u64]) {
-  var sum = u64(0)
-  limits: List<BlockLimit?> = [none, reorder.list_blocks(old_ids, new_ids, edit @workspace).size]
+  limit = @planner.list_blocks(old_ids, new_ids, none).size
+  times = timing.take_turns(
+    Call.all.size,
+    job => for _ in 0..@repeats {
+      match Call.all[job] {
+        :each_step => @planner.each_step(old_ids, new_ids)
+        :each_block => @planner.each_block(old_ids, new_ids, none)
+        :each_limited => @planner.each_block(old_ids, new_ids, limit)
+        :list_steps => _ = @planner.list_steps(old_ids, new_ids)
+        :list_blocks => _ = @planner.list_blocks(old_ids, new_ids, none)
+        :list_limited => _ = @planner.list_blocks(old_ids, new_ids, limit)
+      }
+    },
+  )
 
-  each = best_time(@repeats, () => {
-    reorder.each_step(old_ids, new_ids, edit @workspace, step => sum = sum +% step_sum(step))
-  })
-
-  var line = name.pad_end(12) + cell(each)
-  for limit in limits {
-    time = best_time(@repeats, () => {
-      reorder.each_block(
-        old_ids,
-        new_ids,
-        edit @workspace,
-        block => sum = sum +% block_sum(block),
-        limit,
-      )
-    })
-
-    line.add(cell(time / each))
-  }
-
-  listed = best_time(@repeats, () => {
-    sum = sum +% (reorder.list_steps(old_ids, new_ids, edit @workspace).last().map(step_sum) else 0)
-  })
-
-  line.add(cell(listed))
-  for limit in limits {
-    time = best_time(@repeats, () => {
-      blocks = reorder.list_blocks(old_ids, new_ids, edit @workspace, limit)
-      sum = sum +% (blocks.last().map(block_sum) else 0)
-    })
-
-    line.add(cell(time / listed))
-  }
-
-  @checksum = @checksum +% sum
-  Console.print(line)
+  report.print_row(name, Call.all.map(call => match call {
+    :each_step | :list_steps => times.best_milliseconds(Int(call))
+    :each_block | :each_limited => times.ratio(Int(call), Int(Call.each_step))
+    :list_blocks | :list_limited => times.ratio(Int(call), Int(Call.list_steps))
+  }))
 }
-
-fn cell(number: F64) -> Text { number.to_fixed(2).pad_start(12) }
 
 fn main() -> u8 {
   rows = if Env.args() is [text] { text.to_int() else 0 } else { 1_000_000 }
@@ -87,11 +42,9 @@ fn main() -> u8 {
     return 2
   }
 
-  workspace = List.filled(reorder.workspace_size(rows), u32(0))
-  var bench = Bench { workspace, repeats: 1_000_000.ceil_div(rows) }
+  var bench = Bench { planner: Planner(rows), repeats: 1_000_000.ceil_div(rows) }
   Console.print("Milliseconds for a million rows' steps, and how many times as long blocks take")
-  titles = ["", "each_step", "each_block", "limited", "list_steps", "list_blocks", "limited"]
-  Console.print(titles.map(title => title.pad_start(12)).join(""))
+  report.print_titles(Call.all.map(call => call.name))
 
   ids = patterns.old_list(:random, rows)
   for change in patterns.Pattern.all {
@@ -106,6 +59,6 @@ fn main() -> u8 {
     bench.compare(change.name, lists[turn], lists[turn + 1])
   }
 
-  Console.print("checksum {bench.checksum}")
+  Console.print("checksum {bench.planner.checksum}")
   0
 }

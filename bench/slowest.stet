@@ -3,31 +3,36 @@ import random
 
 import ./lists/orders { Order }
 import ./lists/swaps { rows, swapped }
-import ./resorts { Timer }
+import ./tools/report
+import ./tools/resorts { Timer }
 
 fn print_times(edit timer: Timer, name: Str, new_ids: [u64]) {
-  times = [timer.resorts(new_ids, none), timer.resorts(new_ids, 500_000)]
-  Console.print(times.map(time => time.to_fixed(2).pad_start(8)).join("") + "  {name}")
+  old_ids = swapped(0)
+  report.print_row(name, [
+    timer.resorts(old_ids, new_ids, none),
+    timer.resorts(old_ids, new_ids, 500_000),
+  ])
 }
 
 fn main() {
   var timer = Timer(), rng = random.new(1)
-  Console.print("Re-sorts with no name, and with one")
+  Console.print("How many times as long as a re-sort each order takes")
+  report.print_titles(["no name", "named"])
 
   // The first two start well as bits, which wastes the most work before they're given up on.
-  slowest: List<Order> = [
-    [(rows / 4, :drifted(1.0, 2)), (3 * rows / 4, :shuffled(0.8))],
-    [(rows / 4, :shuffled(0.04)), (3 * rows / 4, :shuffled(0.8))],
-    [(rows, :shuffled(0.25))],
+  slowest: List<(Str, Order)> = [
+    ("drift, then 80%", [(rows / 4, :drifted(1.0, 2)), (3 * rows / 4, :shuffled(0.8))]),
+    ("4%, then 80%", [(rows / 4, :shuffled(0.04)), (3 * rows / 4, :shuffled(0.8))]),
+    ("25% shuffled", [(rows, :shuffled(0.25))]),
   ]
 
-  for order in slowest {
-    print_times(edit timer, "{order}", orders.ids_in(order, edit rng))
+  for (name, order) in slowest {
+    print_times(edit timer, name, orders.ids_in(order, edit rng))
   }
 
   for swaps in [400_000, 800_000, 1_000_000, 2_500_000] {
     print_times(edit timer, "{swaps} swaps", swapped(swaps))
   }
 
-  Console.print("checksum {timer.checksum}")
+  Console.print("checksum {timer.planner.checksum}")
 }

@@ -3,19 +3,20 @@
 import random
 
 import ../../bench/lists/orders
-import ../../bench/lists/swaps { rows }
-import ../../bench/resorts { Timer }
+import ../../bench/lists/swaps { rows, swapped }
+import ../../bench/tools/resorts { Timer }
 
 fn main() -> u8 {
   count = if Env.args() is [text] and text.to_int() is some(number) { number } else { 10 }
+  old_ids = swapped(0)
   var timer = Timer(), too_slow = 0
   Console.print("Re-sorts with no name, and with one")
   for seed in 0..count {
     var rng = random.new(seed)
     order = orders.draw(rows, edit rng)
     new_ids = orders.ids_in(order, edit rng)
-    unnamed = timer.resorts(new_ids, none)
-    named = timer.resorts(new_ids, u64(rng.below(rows)))
+    unnamed = timer.resorts(old_ids, new_ids, none)
+    named = timer.resorts(old_ids, new_ids, u64(rng.below(rows)))
     Console.print("{unnamed.to_fixed(2)} {named.to_fixed(2)} {order}")
     too_slow += Int(unnamed > 2.0 or named > 3.0)
   }

@@ -2,7 +2,7 @@
 import reorder { Step, TooManyBlocks }
 
 import ../../bench/lists/swaps { rows, swapped }
-import ../../bench/resorts { Timer }
+import ../../bench/tools/resorts { Timer }
 
 data Broken { rule: Text }
 
@@ -81,7 +81,7 @@ fn check_refusal(new_ids: [u64], limit: Size, blocks: Size) {
 }
 
 fn is_quick(edit timer: Timer, swaps: Size, dragged: u64?, limit: F64) -> Bool {
-  time = timer.resorts(swapped(swaps), dragged)
+  time = timer.resorts(swapped(0), swapped(swaps), dragged)
   name = if dragged is some(id) { "naming {id}" } else { "no name" }
   Console.print("{swaps} swaps, {name}: {time.to_fixed(2)} re-sorts, and the limit is {limit}")
   time <= limit
