@@ -1,7 +1,7 @@
-// The workspace is as small as is allowed, and starts out full of rubbish.
+import ./tests/helpers { Enough, dirty_workspace, moved_by }
+
 fn steps_between(old_ids: [u64], new_ids: [u64], dragged: u64? = none) -> List<Step> {
-  size = workspace_size(max(old_ids.size, new_ids.size))
-  var workspace = List.filled_by(size, i => u32.wrap(-1 - i % 3))
+  var workspace = dirty_workspace(old_ids, new_ids)
   list_steps(old_ids, new_ids, edit workspace, dragged)
 }
 
@@ -53,8 +53,6 @@ test workspace_size {
   1_000_000 => 2_162_340
   max_rows  => 9_261_023_248
 }
-
-data Enough {}
 
 test "it stops at the first step that its caller fails on" {
   limit = each(1, 2, 3)
@@ -108,7 +106,7 @@ test "a name can change many of the rows that stay" {
   new_ids = old_ids.map(id => 10 * id % 37)
   dragged: u64? = each(none, 0, 15)
   steps = steps_between(old_ids, new_ids, dragged)
-  staying = old_ids.filter(id => not steps.any(step => step is :move(moved, _, _) and moved == id))
+  staying = old_ids.filter(id => not moved_by(steps).has(id))
   expect steps.size == 27
   if dragged == 15 {
     expect staying == [0, 3, 6, 9, 12, 22, 25, 28, 31, 34]
@@ -140,8 +138,7 @@ fn blocks_between(
   limit: BlockLimit? = none,
   dragged: u64? = none,
 ) -> List<Block> {
-  size = workspace_size(max(old_ids.size, new_ids.size))
-  var workspace = List.filled_by(size, i => u32.wrap(-1 - i % 3))
+  var workspace = dirty_workspace(old_ids, new_ids)
   list_blocks(old_ids, new_ids, edit workspace, limit, dragged)
 }
 

@@ -1,3 +1,5 @@
+import ../tests/helpers { every_list }
+
 // Passes each step on whole, so that the tests see what blocks are made from.
 data Whole { given: ProofOnly<List<FullStep>> = proof_only([]) }
 
@@ -46,11 +48,8 @@ test "a step has its rows, and a move is never after an inserted row" {
 test "rows and runs give the same steps, for every list of up to six identifiers" {
   all_ids: List<u64> = [3, 0, 5, 1, 4, 2]
   old_ids = all_ids[..each(0..=6)]
-  var lists: List<List<u64>> = [[]]
-  for next in 0..1957 {
-    new_ids = copy lists[next]
+  for new_ids in every_list(all_ids) {
     expect by_runs(old_ids, new_ids) == by_rows(old_ids, new_ids)
-    for id in all_ids.filter(id => not new_ids.has(id)) { lists.push(new_ids + [id]) }
   }
 }
 

@@ -3,12 +3,12 @@ import random
 import reorder { Block, Duplicate, TooManyBlocks }
 
 import ../bench/lists/app_history { IdScheme }
+import ./helpers { Enough, dirty_workspace, every_list, id_of }
 import ./plain
 
 // The proofs are about a log of the blocks, so this also checks that `visit` gets the same ones.
 fn blocks_between(old_ids: [u64], new_ids: [u64], dragged: u64? = none) -> List<Block> {
-  size = reorder.workspace_size(max(old_ids.size, new_ids.size))
-  var workspace = List.filled_by(size, i => u32.wrap(-1 - i % 3)), visited = List<Block>()
+  var workspace = dirty_workspace(old_ids, new_ids), visited = List<Block>()
   reorder.each_block(
     old_ids,
     new_ids,
@@ -124,10 +124,7 @@ fn expect_rules(old_ids: [u64], new_ids: [u64], dragged: u64? = none) {
 // Trying every pair of blocks is only quick enough for short lists.
 fn expect_grouping(old_ids: [u64], new_ids: [u64], dragged: u64? = none) {
   var workspace = List.filled(reorder.workspace_size(max(old_ids.size, new_ids.size)), u32(0))
-  stepped = reorder.list_steps(old_ids, new_ids, edit workspace, dragged).map(step => match step {
-    :remove(id, _) | :move(id, _, _) | :insert(id, _) => id
-  })
-
+  stepped = reorder.list_steps(old_ids, new_ids, edit workspace, dragged).map(id_of)
   groups = blocks_between(old_ids, new_ids, dragged).map(block => rows_of(old_ids, new_ids, block))
   expect groups.flatten().sorted() == stepped.sorted()
   for rows in groups {
@@ -139,12 +136,9 @@ fn expect_grouping(old_ids: [u64], new_ids: [u64], dragged: u64? = none) {
 test "every list of up to six identifiers" {
   all_ids: List<u64> = [3, 0, 5, 1, 4, 2]
   old_ids = all_ids[..each(0..=6)]
-  var lists: List<List<u64>> = [[]]
-  for next in 0..1957 {
-    new_ids = copy lists[next]
+  for new_ids in every_list(all_ids) {
     expect_rules(old_ids, new_ids)
     expect_grouping(old_ids, new_ids)
-    for id in all_ids.filter(id => not new_ids.has(id)) { lists.push(new_ids + [id]) }
   }
 }
 
@@ -152,12 +146,9 @@ test "every list of up to five identifiers, whichever is named" {
   all_ids: List<u64> = [3, 0, 4, 1, 2]
   old_ids = all_ids[..each(0..=5)]
   dragged = u64(each(0..5))
-  var lists: List<List<u64>> = [[]]
-  for next in 0..326 {
-    new_ids = copy lists[next]
+  for new_ids in every_list(all_ids) {
     expect_rules(old_ids, new_ids, dragged)
     expect_grouping(old_ids, new_ids, dragged)
-    for id in all_ids.filter(id => not new_ids.has(id)) { lists.push(new_ids + [id]) }
   }
 }
 
@@ -211,8 +202,6 @@ test "an app's list gets the plain version's blocks, change after change" {
   lists = app_history.history(each(IdScheme.all), each(1, 2, 70, 400), 1)
   for turn in 1..lists.size { expect_rules(lists[turn - 1], lists[turn]) }
 }
-
-data Enough {}
 
 // Between them, an app's changes are planned in all three ways.
 test "each way of planning stops at whichever block its caller fails on" {

@@ -2,6 +2,8 @@
 // code with the package, and finds each position by searching a copy of the list.
 import reorder { Block, Duplicate, Step }
 
+import ./helpers { id_of }
+
 pub fn steps_between(old_ids: [u64], new_ids: [u64], dragged: u64? = none) -> List<Step>
     fails Duplicate {
   if smallest_repeat(old_ids) is some(id) { fail Duplicate.in_old(id) }
@@ -40,7 +42,7 @@ pub fn blocks_between(old_ids: [u64], new_ids: [u64], dragged: u64? = none) -> L
     fails Duplicate {
   var groups = List<List<u64>>()
   for step in steps_between(old_ids, new_ids, dragged) {
-    :remove(id, _) | :move(id, _, _) | :insert(id, _) = step
+    id = id_of(step)
     if edit groups.last() is some(rows) and can_join(old_ids, new_ids, rows + [id]) {
       rows.push(id)
     } else if edit groups.last() is some(rows) and can_join(old_ids, new_ids, [id] + rows) {

@@ -3,12 +3,12 @@ import random
 import reorder { Duplicate, Step }
 
 import ../bench/lists/app_history { IdScheme }
+import ./helpers { Enough, dirty_workspace, every_list, id_of, moved_by }
 import ./plain
 
 // The proofs are about a log of the steps, so this also checks that `visit` gets the same ones.
 fn steps_between(old_ids: [u64], new_ids: [u64], dragged: u64? = none) -> List<Step> {
-  size = reorder.workspace_size(max(old_ids.size, new_ids.size))
-  var workspace = List.filled_by(size, i => u32.wrap(-1 - i % 3)), visited = List<Step>()
+  var workspace = dirty_workspace(old_ids, new_ids), visited = List<Step>()
   reorder.each_step(old_ids, new_ids, edit workspace, step => visited.push(step), dragged)
   expect reorder.list_steps(old_ids, new_ids, edit workspace, dragged) == visited
   visited
@@ -18,7 +18,7 @@ fn steps_between(old_ids: [u64], new_ids: [u64], dragged: u64? = none) -> List<S
 fn replay(old_ids: [u64], steps: [Step]) -> List<u64> {
   var ids = copy old_ids, touched = Set<u64>()
   for step in steps {
-    :remove(id, _) | :move(id, _, _) | :insert(id, _) = step
+    id = id_of(step)
     expect not touched.has(id)
     touched.add(id)
 
@@ -100,7 +100,7 @@ test "no search finds a shorter way, between lists of up to six identifiers" {
   all_ids: List<u64> = [3, 0, 5, 1, 4, 2]
   old_ids = all_ids[..each(0..=6)]
   reached = distances(old_ids, 6)
-  expect reached.size == 1957
+  expect reached.size == every_list(all_ids).size
 
   for new_ids, distance in reached {
     steps = steps_between(old_ids, new_ids)
@@ -124,7 +124,7 @@ test "a dragged row moves just when some shortest way starts by moving it" {
     steps = steps_between(old_ids, new_ids, dragged)
     expect steps.size == distance
     if after_move.any(rest => rest[new_ids] == distance - 1) {
-      expect steps.any(step => step is :move(id, _, _) and id == dragged)
+      expect moved_by(steps).has(dragged)
     } else {
       expect steps == steps_between(old_ids, new_ids)
     }
@@ -207,7 +207,7 @@ test "an edited list in which a row that would have stayed is named" (
   for change in edits { apply_edit(edit new_ids, change, edit rng) }
 
   usual = plain.steps_between(old_ids, new_ids) catch _ { List<Step>() }
-  moved = Set.of(usual.filter_map(step => if step is :move(id, _, _) { id } else { none }))
+  moved = moved_by(usual)
   staying = new_ids.filter(id => id < old_ids.size and not moved.has(id))
   for dragged in rng.sample(staying, min(staying.size, 3)) + [old_ids[rng.below(old_ids.size)]] {
     expect_same_as_plain(old_ids, new_ids, dragged)
@@ -261,8 +261,6 @@ test "the steps don't depend on the workspace's size or what it held" (seed: u32
     expect reorder.list_steps(old_ids, new_ids, edit workspace) == steps_between(old_ids, new_ids)
   }
 }
-
-data Enough {}
 
 // Between them, an app's changes are planned in all three ways.
 test "each way of planning stops at whichever step its caller fails on" {

@@ -6,6 +6,7 @@ import ../../bench/lists/app_history
 import ../../bench/lists/patterns { Pattern, IdSpread }
 import ../../bench/lists/swaps { swapped }
 import ../../parts/radix { multipliers }
+import ../../tests/helpers { id_of }
 
 const rows = 1_000_000
 const piece_size = 4096
@@ -67,7 +68,7 @@ fn fewest_steps(old_ids: [u64], new_ids: [u64]) -> Int {
 fn check_steps(old_ids: [u64], new_ids: [u64], dragged: u64?, edit workspace: [u32]) -> Set<u64> {
   var list = Pieces(old_ids), touched = Set<u64>()
   reorder.each_step(old_ids, new_ids, edit workspace, step => {
-    :remove(id, _) | :move(id, _, _) | :insert(id, _) = step
+    id = id_of(step)
     check_that(not touched.has(id), "no row is in two steps")
     touched.add(id)
 
@@ -177,11 +178,6 @@ fn check_moved(
     others.size == touched.size - 1 and others.all(step => touched.has(id_of(step))),
     "the other rows move as if it were in neither list",
   )
-}
-
-fn id_of(step: reorder.Step) -> u64 {
-  :remove(id, _) | :move(id, _, _) | :insert(id, _) = step
-  id
 }
 
 // Adds a row to both lists, just ahead of one that stays in the old list and just behind it in the

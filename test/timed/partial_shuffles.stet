@@ -3,6 +3,7 @@ import reorder { Step, TooManyBlocks }
 
 import ../../bench/lists/swaps { rows, swapped }
 import ../../bench/tools/resorts { Timer }
+import ../../tests/helpers { moved_by }
 
 data Broken { rule: Text }
 
@@ -13,10 +14,6 @@ fn check_that(holds: Bool, rule: Str) {
 fn steps_to(new_ids: [u64], dragged: u64? = none) -> List<Step> {
   var workspace = List.filled(reorder.workspace_size(rows), u32(0))
   reorder.list_steps(swapped(0), new_ids, edit workspace, dragged)
-}
-
-fn moved_by(steps: [Step]) -> Set<u64> {
-  Set.of(steps.filter_map(step => if step is :move(id, _, _) { id } else { none }))
 }
 
 fn check_moves() {
