@@ -4,6 +4,13 @@ import reorder { Step }
 // What a test's `visit` fails with, to stop a call partway.
 pub data Enough {}
 
+// The programs under test/ can't use `expect`, so they fail with the rule that was broken.
+pub data Broken { rule: Text }
+
+pub fn check_that(holds: Bool, rule: Str) {
+  if not holds { fail Broken { rule } }
+}
+
 // Returns a workspace that's as small as is allowed for these lists, and full of rubbish.
 pub fn dirty_workspace(old_ids: [u64], new_ids: [u64]) -> List<u32> {
   size = reorder.workspace_size(max(old_ids.size, new_ids.size))

@@ -6,16 +6,10 @@ import ../../bench/lists/app_history
 import ../../bench/lists/patterns { Pattern, IdSpread }
 import ../../bench/lists/swaps { swapped }
 import ../../parts/radix { multipliers }
-import ../../tests/helpers { id_of }
+import ../../tests/helpers { check_that, id_of }
 
 const rows = 1_000_000
 const piece_size = 4096
-
-data Broken { rule: Text }
-
-fn check_that(holds: Bool, rule: Str) {
-  if not holds { fail Broken { rule } }
-}
 
 // A list that's kept in pieces, since a million insertions into a plain one would take minutes.
 type Pieces { pieces: List<List<u64>> }
@@ -233,6 +227,7 @@ fn check_crowded(edit workspace: [u32]) {
   new_ids = patterns.new_list(old_ids, :shuffled)
   start = Clock.monotonic()
   reorder.each_step(old_ids, new_ids, edit workspace, _ => {})
+  Console.print("crowded identifiers took {(Clock.monotonic() - start).ms()} ms")
   all_same = List.filled(rows, u64(7))
   check_that(duplicate_in(old_ids, all_same, edit workspace) == :in_new(7), "one id throughout")
   check_that(Clock.monotonic() - start < 60s, "crowded identifiers don't take quadratic time")
