@@ -16,10 +16,6 @@ These hold whichever row I name as dragged, and if I name none.
 8. The same lists and the same name always get the same answer, as steps or as blocks, whatever was in the workspace and however many answers are equally short.
 
 ## Other rules
-- An identifier is any `u64`, 0 and the largest included. An app whose keys are texts or UUIDs has to number them first.
 - Identifiers don't come from someone hostile, so their scrambling is fixed. Chosen ones can be slower, but get the right answer.
 - The radix sorting only goes as far as matching needs. Neither list ends up in order, and rows that plainly follow one another in both are matched without it.
-- Two rows passed each other if both are in both lists, in opposite orders.
 - Moves go in the new list's order. Each lands just behind the nearest row ahead of it in the new list that isn't inserted, or at the front.
-- Blocks take at most about three times as long as the same lists' steps, with a limit or without.
-- A million rows' steps take at most about twice as long as a full re-sort's do with no name, or three times with a name. That holds in the same workspace, whatever share of the rows stays in place and whichever row is named.
