@@ -73,7 +73,12 @@ pub fn each_between<L: StepLog, E>(
 pub type Way = reversal | sorting(named: u64?)
 
 // Chooses the way for steps and for blocks alike.
-internal fn choose_way(old_ids: [u64], new_ids: [u64], ends: SharedEnds, dragged: u64?) -> Way {
+internal inline fn choose_way(
+  old_ids: [u64],
+  new_ids: [u64],
+  ends: SharedEnds,
+  dragged: u64?,
+) -> Way {
   proved require ends.are_in(old_ids, new_ids)
   claim never panics
   claim if result is :reversal { ways.is_reversed(old_ids, new_ids, ends) }
