@@ -94,14 +94,7 @@ pub proof fn one_more_single(steps: [FullStep], blocks: [Block], step: FullStep,
   spec more = steps + [step]
   claim if are_apart(more) { are_grouped(more, more.size, blocks + [block]) }
 
-  if are_apart(more) {
-    prove every index in 0..steps.size { starts_block(steps, index) } by {
-      prove starts_block(more, index)
-    }
-
-    later_steps_are_ignored(steps, steps.size, blocks, step)
-    one_more_block(more, more.size, blocks, block)
-  }
+  if are_apart(more) { later_steps_are_ignored(steps, steps.size, blocks, step) }
 }
 
 pub proof fn blocks_are_counted(steps: [FullStep], done: Int, blocks: [Block]) {
